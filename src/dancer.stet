@@ -1,0 +1,53 @@
+// The eight dancers, and the groups that a figure can ask for.
+import ./picture { dancer_count }
+
+// A dancer's number is their position in this list. L is for leader and F for follower, and the
+// digit is the couple.
+pub const names: List<Text> = ["L1", "F1", "L2", "F2", "L3", "F3", "L4", "F4"]
+
+pub type Dancer = Int where 0 <= it < dancer_count
+
+// Says who is on each spot of a layout.
+pub type Arrangement = [Dancer; dancer_count]
+
+// A set of dancers, in which bit n stands for dancer n.
+pub type Group = u8
+
+pub const everyone: Group = 0b1111_1111
+
+pub fn is_in(group: Group, dancer: Dancer) -> Bool { (group >> dancer) & 1 == 1 }
+
+// A dancer's name is a group of one.
+pub fn group_named(name: Str) -> Group? {
+  match name {
+    "leaders" => 0b0101_0101
+    "followers" => 0b1010_1010
+    "heads" => 0b0011_0011
+    "sides" => 0b1100_1100
+    else => u8(1) << Dancer(try names.find(name))
+  }
+}
+
+// Returns none unless the labels name each dancer once.
+pub fn arrangement_of(labels: [Text]) -> Arrangement? {
+  if labels.sorted() != names.sorted() { return none }
+  var arrangement: Arrangement = [0; dancer_count]
+  for spot, label in labels { arrangement[spot] = try names.find(label) }
+  arrangement
+}
+
+// Returns whether all the dancers can be placed, with a member of groups[i] on each spot i.
+pub fn can_fill(groups: [Group; dancer_count]) -> Bool {
+  // fits[set] says whether the dancers in that set can fill the first so many spots.
+  var fits = [false; 256]
+  fits[0] = true
+  for placed in 0..255 {
+    if not fits[placed] { continue }
+    free = groups[placed.count_ones()] & ~u8(placed)
+    for dancer in 0..dancer_count {
+      if is_in(free, dancer) { fits[placed | (1 << dancer)] = true }
+    }
+  }
+
+  fits[255]
+}

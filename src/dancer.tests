@@ -1,0 +1,26 @@
+fn members(name: Str) -> Text? {
+  group = try group_named(name)
+  List.filled_by(8, n => n).filter(n => is_in(group, n)).map(n => names[n]).join(" ")
+}
+
+test members {
+  "leaders"   => "L1 L2 L3 L4"
+  "followers" => "F1 F2 F3 F4"
+  "heads"     => "L1 F1 L3 F3"
+  "sides"     => "L2 F2 L4 F4"
+  "F3"        => "F3"
+  "F5"        => none
+}
+
+test "an arrangement names each dancer once" {
+  expect arrangement_of(names.reversed()) == [7, 6, 5, 4, 3, 2, 1, 0]
+  expect arrangement_of(["L1", "L1", "L2", "F2", "L3", "F3", "L4", "F4"]) is none
+  expect arrangement_of(names[1..]) is none
+}
+
+test "spots can be filled only if there are enough dancers to go round" {
+  expect can_fill([everyone; 8])
+  expect can_fill([0x55, 0x55, 0x55, 0x55, 0xff, 0xff, 0xff, 0x02])
+  expect not can_fill([0x55, 0x55, 0x55, 0x55, 0xff, 0xff, 0xff, 0x01])
+  expect not can_fill([0xff, 0xff, 0xff, 0, 0xff, 0xff, 0xff, 0xff])
+}
