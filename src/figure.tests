@@ -1,0 +1,45 @@
+const leaders: Group = 0x55
+const followers: Group = 0xaa
+const start = Position { formation: 0, dancers: [0, 1, 2, 3, 4, 5, 6, 7] }
+
+// Returns a move in which the dancers on the first three spots each go one further round.
+fn cycle(first: Group, to: Size) -> Move {
+  var allowed = [dancer.everyone; 8]
+  allowed[0] = first
+  Move { from: 0, to, allowed, destinations: [1, 2, 0, 3, 4, 5, 6, 7] }
+}
+
+fn figure_with(hands: [Hand], moves: [Move]) -> Figure {
+  var figure = Figure { name: "test", beats: 4, hands, moves: [] }
+  for move in moves { figure.add_move(move) }
+  figure
+}
+
+test "each dancer goes to their spot's destination" {
+  expect figure_with([], [cycle(followers, 1), cycle(leaders, 2)]).dance(start)
+    == Position { formation: 2, dancers: [2, 0, 1, 3, 4, 5, 6, 7] }
+}
+
+test "a figure needs its formation, with the right dancers on its spots" {
+  expect figure_with([], [cycle(followers, 1)]).dance(start) is none
+  expect figure_with([], [cycle(leaders, 1)]).dance(Position { ..start, formation: 1 }) is none
+}
+
+test "two moves may overlap only if they do the same thing" {
+  heads: Group = 0x33
+  expect figure_with([], [cycle(leaders, 1), cycle(heads, 2)]) fails Ambiguous {}
+  still = Move { ..cycle(heads, 1), destinations: [0, 1, 2, 3, 4, 5, 6, 7] }
+  expect figure_with([], [cycle(leaders, 1), still]) fails Ambiguous {}
+  expect figure_with([], [cycle(leaders, 1), cycle(heads, 1), cycle(heads, 1)]).moves.size == 2
+}
+
+test "a figure's first hand has to differ from the last one used" {
+  figure = figure_with([:right, :left], [])
+  expect figure.can_follow(none) and figure.can_follow(:left) and not figure.can_follow(:right)
+  expect figure.hand_after(none) == :left
+}
+
+test "a figure without hands follows anything, and keeps the last hand" (last_hand: Hand?) {
+  expect figure_with([], []).can_follow(last_hand)
+  expect figure_with([], []).hand_after(last_hand) == last_hand
+}
