@@ -53,3 +53,69 @@ test "mistakes in formations" {
   expect mistake_in("formation x;a> > > > > > > >")
     == "8: a formation is drawn with only arrows and periods"
 }
+
+const heading = "figure trade;beats 4;hands right left;"
+const trade = "av bv cv dv | bv av cv dv;e^ f^ g^ h^ | e^ f^ g^ h^"
+
+test "a figure is danced whichever way its formation is turned" {
+  more = "{heading}from facing lines, L4 b;{trade}"
+  result = read_book(lines_book + more.replace(";", "\n"))
+  [only] = result.figures else panic("there's one figure")
+  expect only.name == "trade" and only.beats == 4 and only.hands == [Hand.right, :left]
+
+  var before = result.picture_of(result.home)
+  var after = Picture.parse(["L4v F4v F3v L3v", "L1^ F1^ L2^ F2^"])
+  for _ in 0..4 {
+    expect only.dance(book.position_of(result.formations, before))
+      == book.position_of(result.formations, after)
+    expect only.dance(book.position_of(result.formations, after)) is none
+    before = before.turned()
+    after = after.turned()
+  }
+}
+
+test "a figure that doesn't say which of two like lines it's for is refused" {
+  ambiguous = "11: 'trade' could mean two different things here, so say who it's for"
+  expect mistake_in("{heading}from facing lines;{trade}") == ambiguous
+  expect mistake_in("{heading}from facing lines, heads a b;{trade}") == ambiguous
+  expect mistake_in("{heading}from facing lines, heads a b c d;{trade}") is none
+}
+
+test "mistakes in a figure's heading" {
+  move = "from facing lines, L4 b;{trade}"
+  expect mistake_in("beats 4") == "8: this line has to be part of a figure"
+  expect mistake_in("figure x;beats 4;{move}")
+    == "8: a figure needs a line for beats, then hands, and then from"
+  expect mistake_in("figure x;beat 4") == "8: expected a keyword next, but found 'beat 4'"
+  expect mistake_in("figure x;beats {each("0", "256", "-1", "four")};hands none;{move}")
+    == "9: beats should be a whole number from 1 to 255"
+  expect mistake_in("figure x;beats 4;hands {each("", "both", "none left")};{move}")
+    == "10: hands should be none, or a list such as: right left"
+  expect mistake_in("figure x;beats 4;hands right left left;{move}")
+    == "10: this uses the left hand twice running"
+  expect mistake_in("{heading}{move};beats 2") == "14: 'trade' already has its beats"
+  expect mistake_in("{heading}{move};figure TRADE") == "14: there's already a figure called 'TRADE'"
+}
+
+fn mistake_in_move(from: Str, rows: Str) -> Text? { mistake_in("{heading}from {from};{rows}") }
+
+test "mistakes in a move" {
+  expect mistake_in_move("waves", trade) == "11: the picture on the left shows 'facing lines'"
+  expect mistake_in_move("facing lines", trade.replace("av bv", "a^ bv"))
+    == "11: the picture on the left isn't a formation from further up"
+  expect mistake_in_move("facing lines", trade.replace("bv av", "bv a^"))
+    == "11: the picture on the right isn't a formation from further up"
+  expect mistake_in_move("facing lines", "av bv")
+    == "11: 'av bv' needs a | between the two pictures"
+  expect mistake_in_move("facing lines", trade.replace(each("bv av", "av bv"), "av av"))
+    == "11: each dancer needs a different label, and the same one in both pictures"
+  expect mistake_in_move("facing lines", trade.replace("a", "F2"))
+    == "11: label the dancers with letters, and write a condition such as: F2 a"
+  expect mistake_in_move("facing lines, heads", trade)
+    == "11: a condition needs a group, and then labels"
+  expect mistake_in_move("facing lines, tall a", trade)
+    == "11: 'tall' isn't leaders, followers, heads, sides or a dancer"
+  expect mistake_in_move("facing lines, heads z", trade) == "11: nobody is labeled 'z'"
+  expect mistake_in_move("facing lines, heads a, sides a", trade)
+    == "11: no dancers meet these conditions"
+}
