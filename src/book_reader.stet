@@ -1,4 +1,4 @@
-// Reads a book. README.md describes the format.
+// Reads a book, and a class's list of figures. README.md describes the formats.
 import ./book { Book, Formation, is_same_name }
 import ./dancer { Group }
 import ./figure { Figure, FigureBeats, Hand, Move, Position, max_figure_beats }
@@ -36,6 +36,18 @@ pub fn read_book(text: Str) -> Book {
 
   home = draft.home else fail Mistake { line: none, message: "the book doesn't say where home is" }
   Book { formations: draft.formations, figures: draft.figures, home }
+}
+
+// Returns the figures that a class has been taught, by their places in the book.
+pub fn read_class(text: Str, of: Book) -> List<Size> {
+  var taught = List<Size>()
+  for (line, name) in content_lines(text) {
+    number = of.find_figure(name)
+      else fail Mistake { line, message: "the book has no figure called '{name}'" }
+    taught.push_unique(number)
+  }
+
+  taught
 }
 
 // Returns the number and the text of each line that has more than a comment.

@@ -1,3 +1,5 @@
+import ./samples { squares }
+
 const lines_book = """
   formation facing lines  # This has two ways round.
     v v v v
@@ -118,4 +120,15 @@ test "mistakes in a move" {
   expect mistake_in_move("facing lines, heads z", trade) == "11: nobody is labeled 'z'"
   expect mistake_in_move("facing lines, heads a, sides a", trade)
     == "11: no dancers meet these conditions"
+}
+
+test "a class lists each of its figures once" {
+  example = squares()
+  taught = read_class("# Week 1\nswing\n\n  Pass   Thru  # review this\nswing", example)
+  expect taught.map(number => example.figures[number].name) == ["swing", "pass thru"]
+  expect read_class("", example).is_empty()
+  expect read_class("swing\nswung", example) fails Mistake {
+    line: 2,
+    message: "the book has no figure called 'swung'",
+  }
 }
