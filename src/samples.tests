@@ -24,3 +24,7 @@ pub fn after(of: Book, calls: Str) -> Position {
 
   now
 }
+
+pub fn figures(of: Book, names: Str) -> List<Size> {
+  book_reader.read_class(names.replace(",", "\n"), of)
+}

@@ -1,0 +1,47 @@
+import ./book { Book }
+import ./figure { Figure, Move }
+import ./model { Sketch }
+import ./rank { SpotNumber }
+import ./samples { after, squares }
+
+test "the table agrees with a plain search" (sketch: Sketch) {
+  start = sketch.start()
+  distances = Distances.new(Graph.new(sketch.book(), sketch.taught()))
+  expect distances.beats_home(start.position, start.last_hand)
+    == model.fewest_beats(sketch.book(), sketch.taught(), start)
+}
+
+test "the last hand changes the distance" {
+  example = squares()
+  taught = samples.figures(example, "allemande left, swing, right and left thru, flutterwheel")
+  distances = Distances.new(Graph.new(example, taught))
+  box = after(example, "heads square thru")
+  expect distances.beats_home(box, none) == 16
+  expect distances.beats_home(box, :right) == 16
+  expect distances.beats_home(box, :left) is none
+  expect distances.beats_home(example.home, :left) == 0
+}
+
+// Returns a book whose one figure has to be danced 15 times for each formation, to go right round.
+fn long_loop(formation_count: Size, beats: Int) -> Book {
+  example = squares()
+  moves = List.filled_by(formation_count, from => {
+    destinations: [SpotNumber; 8] = if from == 0 {
+      [1, 2, 0, 4, 5, 6, 7, 3]
+    } else {
+      [0, 1, 2, 3, 4, 5, 6, 7]
+    }
+
+    Move { from, to: (from + 1) % formation_count, allowed: [255; 8], destinations }
+  })
+
+  Book { ..example, figures: [Figure { name: "creep", beats, hands: [], moves }] }
+}
+
+test "a distance that doesn't fit in the table is refused, and isn't taken for no way" {
+  // The step back from the farthest state to home is over the limit, but isn't needed.
+  fits = long_loop(18, 243)
+  distances = Distances.new(Graph.new(fits, [0]))
+  expect distances.beats_home(after(fits, "creep"), none) == 269 * 243
+  expect Distances.new(Graph.new(long_loop(18, 244), [0])) fails TooFar {}
+}

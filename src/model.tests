@@ -1,0 +1,127 @@
+// A slow and plain model, and small generated books to compare it on. It searches forward, keeps
+// "no hand yet" as a state of its own, and has no ranks or tables. It calls none of the program's
+// code.
+import ./book { Book, Formation }
+import ./dancer { Dancer, Group }
+import ./figure { Figure, Hand, Move, Position }
+import ./picture { Spot }
+import ./rank { SpotNumber }
+
+pub data Floor { position: Position, last_hand: Hand? }
+
+pub fn step(figure: Figure, floor: Floor) -> Floor? {
+  var last_hand = floor.last_hand
+  for hand in figure.hands {
+    if last_hand == hand { return none }
+    last_hand = hand
+  }
+
+  for move in figure.moves {
+    var fits = move.from == floor.position.formation, dancers = copy floor.position.dancers
+    for spot, number in floor.position.dancers {
+      fits = fits and Int(move.allowed[spot]) / 2.pow(number) % 2 == 1
+      dancers[move.destinations[spot]] = number
+    }
+
+    if fits {
+      return Floor { position: Position { formation: move.to, dancers }, last_hand }
+    }
+  }
+
+  none
+}
+
+pub fn fewest_beats(book: Book, taught: [Size], start: Floor) -> Int? {
+  var best = Map.of_pairs([(start, 0)]), changed: List<Floor> = [start]
+  while changed.pop() is some(floor) {
+    for number in taught {
+      next = step(book.figures[number], floor) else continue
+      total = (best.get(floor) else panic("it was reached")) + book.figures[number].beats
+      if best.get(next) is some(known) and known <= total { continue }
+      best[next] = total
+      changed.insert(0, next)
+    }
+  }
+
+  best.filter_map((floor, beats) => if floor.position == book.home { beats } else { none }).min()
+}
+
+// In a sketch, four of the dancers move among four spots of two formations, so ways home are
+// common.
+pub type Corner = Int where 0 <= it < 4
+pub type Swaps = [(Corner, Corner); 2]
+pub type Two = Int where 0 <= it < 2
+
+pub table Length | beats: Int {
+  one            | 1
+  two            | 2
+  three          | 3
+  eight          | 8
+  below_a_word   | 63
+  a_word         | 64
+  above_a_word   | 65
+  longest        | 255
+}
+
+pub data FigureSketch {
+  length: Length,
+  first_hand: Hand?,
+  changes_hands: Bool,
+  // For each formation, where the figure leads and how it swaps the dancers.
+  moves: [(Two, Swaps)?; 2],
+  barred: (Corner, Corner)?,
+  is_untaught: Bool,
+}
+
+pub data Sketch { figures: [FigureSketch; 6], formation: Two, mix_up: Swaps, last_hand: Hand? }
+
+// These are in both halves of a packed arrangement.
+const corners: [SpotNumber; 4] = [0, 3, 4, 7]
+
+fn swapped<T: Copy>(take items: [T; 8], swaps: Swaps) -> [T; 8] {
+  for (a, b) in swaps { items.swap(corners[a], corners[b]) }
+  items
+}
+
+pub fn Sketch.book(self) -> Book {
+  formations = List.filled_by(2, gap => {
+    layout = List.filled_by(8, i => Spot { row: 0, column: i * (gap + 1), facing: :up })
+    Formation { name: "line {gap}", layout }
+  })
+
+  figures = List.filled_by(6, i => @figures[i].figure("figure {i}"))
+  Book { formations, figures, home: Position { formation: 0, dancers: [5, 1, 7, 0, 2, 6, 4, 3] } }
+}
+
+fn FigureSketch.figure(self, name: Str) -> Figure {
+  var hands = List<Hand>(), moves = List<Move>(), allowed: [Group; 8] = [255; 8]
+  if @first_hand is some(hand) {
+    hands.push(hand)
+    if @changes_hands {
+      hands.push(if hand == :left { :right } else { :left })
+    }
+  }
+
+  if @barred is some((spot, who)) { allowed[corners[spot]] -= u8(1) << [5, 0, 2, 3][who] }
+  for from, sketch in @moves {
+    (to, swaps) = sketch else continue
+    destinations = swapped<SpotNumber>([0, 1, 2, 3, 4, 5, 6, 7], swaps)
+    moves.push(Move { from, to, allowed, destinations })
+  }
+
+  Figure { name, beats: @length.beats, hands, moves }
+}
+
+pub fn Sketch.taught(self) -> List<Size> {
+  var taught = List<Size>()
+  for number, figure in @figures {
+    if number < 4 or not figure.is_untaught { taught.push(number) }
+  }
+
+  taught
+}
+
+pub fn Sketch.start(self) -> Floor {
+  dancers = swapped<Dancer>(@book().home.dancers, @mix_up)
+  Floor { position: Position { formation: @formation, dancers }, last_hand: @last_hand }
+}
