@@ -60,4 +60,14 @@ pub fn Distances.beats_home(self, position: Position, last_hand: Hand?) -> Int? 
     .min()
 }
 
+// Returns the ranks in that block that have a way home, in order.
+pub fn Distances.ranks_with_a_way(self, block: Size) -> List<Rank> {
+  var ranks = List<Rank>()
+  for rank, beats in @cells.chunk(block, rank_count) {
+    if beats != no_way { ranks.push(u16(rank)) }
+  }
+
+  ranks
+}
+
 fn cell_of(state: State) -> Size { state.block * rank_count + state.rank }

@@ -46,6 +46,29 @@ pub fn fewest_beats(book: Book, taught: [Size], start: Floor) -> Int? {
   best.filter_map((floor, beats) => if floor.position == book.home { beats } else { none }).min()
 }
 
+// Returns how many ways home take each number of beats up to `most`, counting no higher than `cap`.
+pub fn count_ways(book: Book, taught: [Size], start: Floor, most: Size, cap: Int) -> List<Int> {
+  var reached = List.filled_by(most + 1, _ => Map<Floor, Int>()), counts = List<Int>()
+  reached[0][start] = 1
+  for beats in 0..=most {
+    var count = 0
+    for floor, ways in copy reached[beats] {
+      if floor.position == book.home { count += ways }
+      for number in taught {
+        later = beats + book.figures[number].beats
+        if later > most { continue }
+        next = step(book.figures[number], floor) else continue
+        edit total = reached[later].get_or_insert(next, 0)
+        total = min(total + ways, cap)
+      }
+    }
+
+    counts.push(min(count, cap))
+  }
+
+  counts
+}
+
 // In a sketch, four of the dancers move among four spots of two formations, so ways home are
 // common.
 pub type Corner = Int where 0 <= it < 4

@@ -28,3 +28,9 @@ pub fn after(of: Book, calls: Str) -> Position {
 pub fn figures(of: Book, names: Str) -> List<Size> {
   book_reader.read_class(names.replace(",", "\n"), of)
 }
+
+const beginners_bytes: [u8] = embed "../examples/beginners.class"
+
+pub fn beginners_text() -> Text { beginners_bytes.utf8_lossy() }
+
+pub fn beginners(of: Book) -> List<Size> { book_reader.read_class(beginners_text(), of) }
