@@ -1,0 +1,121 @@
+// Checks a way home against the rules, straight from the book. It trusts nothing that the tables
+// say, so a slip in them can't reach the teacher as a wrong sequence.
+import ./book { Book }
+import ./dancer
+import ./figure { Figure, Hand, Move, Position }
+import ./picture { dancer_count }
+
+// Where the dancers are, and the hand that they used last, if any.
+pub data Floor { position: Position, last_hand: Hand? }
+
+// A figure, by its place in the book, and where it leaves the dancers.
+pub data Step { figure: Size, after: Position }
+
+pub type Way = List<Step>
+
+pub spec fn obeys_rules(
+  book: Book,
+  taught: [Size],
+  start: Floor,
+  phrase: Size?,
+  way: [Step],
+) -> Bool {
+  (every step in way { step.figure < book.figures.size and taught.has(step.figure) })
+    and (every i in 0..way.size {
+      any move in moves_of(book, way[i]) { leads(move, before(start, way, i), way[i].after) }
+    })
+    and before(start, way, way.size) == book.home
+    and alternates(held(start) + way.flat_map(step => hands_of(book, step)))
+    and (if phrase is some(beats) { way.sum(step => beats_of(book, step)) == beats })
+}
+
+spec fn before(start: Floor, way: [Step], i: Int) -> Position {
+  if way.get(i - 1) is some(step) { step.after } else { start.position }
+}
+
+spec fn moves_of(book: Book, step: Step) -> [Move] {
+  if book.figures.get(step.figure) is some(figure) { figure.moves } else { [] }
+}
+
+spec fn hands_of(book: Book, step: Step) -> [Hand] {
+  if book.figures.get(step.figure) is some(figure) { figure.hands } else { [] }
+}
+
+spec fn beats_of(book: Book, step: Step) -> Int {
+  if book.figures.get(step.figure) is some(figure) { figure.beats } else { 0 }
+}
+
+spec fn held(start: Floor) -> [Hand] {
+  if start.last_hand is some(hand) { [hand] } else { [] }
+}
+
+spec fn alternates(hands: [Hand]) -> Bool {
+  every i in 1..hands.size { hands[i - 1] != hands[i] }
+}
+
+spec fn leads(move: Move, from: Position, to: Position) -> Bool {
+  from.formation == move.from and to.formation == move.to and every spot in 0..dancer_count {
+    dancer.is_in(move.allowed[spot], from.dancers[spot])
+      and to.dancers[move.destinations[spot]] == from.dancers[spot]
+  }
+}
+
+pub fn approves(book: Book, taught: [Size], start: Floor, phrase: Size?, way: [Step]) -> Bool {
+  claim result == obeys_rules(book, taught, start, phrase, way)
+
+  way.all(step => step.figure < book.figures.size and taught.has(step.figure))
+    and dances_home(book, start, way)
+    and changes_hands(book, start, way)
+    and (phrase is none or phrase == total_beats(book, way))
+}
+
+pub fn total_beats(book: Book, way: [Step]) -> Int {
+  require way.all(step => step.figure < book.figures.size)
+  claim result == way.sum(step => beats_of(book, step))
+
+  way.sum(step => Int(book.figures[step.figure].beats))
+}
+
+fn dances_home(book: Book, start: Floor, way: [Step]) -> Bool {
+  require way.all(step => step.figure < book.figures.size)
+  claim result
+    == ((every i in 0..way.size {
+      any move in moves_of(book, way[i]) { leads(move, before(start, way, i), way[i].after) }
+    }) and before(start, way, way.size) == book.home)
+
+  var position = start.position
+  for at, step in way {
+    invariant position == before(start, way, at)
+
+    moves = book.figures[step.figure].moves
+    if not moves.any(move => is_danced(move, position, step.after)) { return false }
+    position = step.after
+  }
+
+  position == book.home
+}
+
+fn is_danced(move: Move, from: Position, to: Position) -> Bool {
+  claim result == leads(move, from, to)
+
+  if not move.allows(from) or to.formation != move.to { return false }
+  for spot in 0..dancer_count {
+    if to.dancers[move.destinations[spot]] != from.dancers[spot] { return false }
+  }
+
+  true
+}
+
+fn changes_hands(book: Book, start: Floor, way: [Step]) -> Bool {
+  require way.all(step => step.figure < book.figures.size)
+  claim result == alternates(held(start) + way.flat_map(step => hands_of(book, step)))
+
+  var hands = List<Hand>()
+  if start.last_hand is some(hand) { hands.push(hand) }
+  hands.append(way.flat_map(step => book.figures[step.figure].hands))
+  for i in 1..hands.size {
+    if hands[i - 1] == hands[i] { return false }
+  }
+
+  true
+}
