@@ -6,8 +6,7 @@ import ./dancer { Dancer, Group }
 import ./figure { Figure, Hand, Move, Position }
 import ./picture { Spot }
 import ./rank { SpotNumber }
-
-pub data Floor { position: Position, last_hand: Hand? }
+import ./referee { Floor, Step }
 
 pub fn step(figure: Figure, floor: Floor) -> Floor? {
   var last_hand = floor.last_hand
@@ -29,6 +28,18 @@ pub fn step(figure: Figure, floor: Floor) -> Floor? {
   }
 
   none
+}
+
+// Returns the way's beats, or none if it breaks a rule.
+pub fn beats_of(book: Book, taught: [Size], start: Floor, way: [Step]) -> Int? {
+  var floor = start, beats = 0
+  for called in way {
+    floor = try step(book.figures[called.figure], floor)
+    if floor.position != called.after or not taught.has(called.figure) { return none }
+    beats += book.figures[called.figure].beats
+  }
+
+  if floor.position == book.home { beats } else { none }
 }
 
 pub fn fewest_beats(book: Book, taught: [Size], start: Floor) -> Int? {

@@ -1,6 +1,7 @@
 import ./book { Book }
 import ./figure { Figure }
-import ./model { Floor, Sketch }
+import ./model { Sketch }
+import ./referee { Floor }
 import ./samples { after, squares }
 
 // Returns the table, once it has been compared with the model for each length up to `most`.

@@ -1,0 +1,36 @@
+import ./model { Sketch }
+import ./samples { after, squares }
+import ./states { Graph }
+
+test "the ways are sound and different, and the first is the quickest" (sketch: Sketch) {
+  (book, taught, start) = (sketch.book(), sketch.taught(), sketch.start())
+  found = ways(book, taught, Distances.new(Graph.new(book, taught)), start, 4)
+  beats = found.filter_map(way => model.beats_of(book, taught, start, way))
+  expect beats.size == found.size and found.size <= 4
+  expect beats.first() == model.fewest_beats(book, taught, start)
+  expect beats.is_sorted()
+  expect Set.of(found).size == found.size
+}
+
+fn names_of_ways(taught_names: Str, start: Floor) -> List<Text> {
+  example = squares()
+  taught = samples.figures(example, taught_names)
+  found = ways(example, taught, Distances.new(Graph.new(example, taught)), start, 9)
+  found.map(way => way.map(step => example.figures[step.figure].name).join(", "))
+}
+
+test "a detour that only marks time isn't offered" {
+  start = Floor { position: after(squares(), "heads square thru"), last_hand: none }
+  taught = "dosado, allemande left, swing, right and left grand, promenade halfway"
+  expect names_of_ways(taught, start).join("; ")
+    == "allemande left, swing; allemande left, right and left grand, promenade halfway"
+}
+
+test "a way may come back to a position to free a hand" {
+  across = after(squares(), "allemande left, right and left grand")
+  taught = "allemande left, right and left grand, swing, dosado"
+  expect names_of_ways(taught, Floor { position: across, last_hand: :left }).join("; ")
+    == "right and left grand, swing"
+  expect names_of_ways(taught, Floor { position: across, last_hand: :right }).join("; ")
+    == "swing, allemande left, right and left grand, swing"
+}
