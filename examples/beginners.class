@@ -22,6 +22,7 @@ four followers chain
 # Week 3
 heads square thru
 sides square thru
+square thru three
 slide thru
 bend the line
 trade by

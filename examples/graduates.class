@@ -16,6 +16,7 @@ right and left thru
 followers chain
 slide thru
 square thru
+square thru three
 flutterwheel
 half sashay
 circle to a line
@@ -36,6 +37,7 @@ wheel and deal
 partner trade
 trade by
 centers pass thru
+centers square thru three
 zoom
 double pass thru
 first left next right

@@ -226,6 +226,16 @@ figure square thru
     a> b< c> d<  |  a^ b^ c^ d^
     e> f< g> h<  |  ev fv gv hv
 
+figure square thru three
+  beats 8
+  hands right left right
+  from facing lines
+    av bv cv dv  |  b^ a^ d^ c^
+    e^ f^ g^ h^  |  fv ev hv gv
+  from boxes
+    a> b< c> d<  |  e< f> g< h>
+    e> f< g> h<  |  a< b> c< d>
+
 figure flutterwheel
   beats 8
   hands right
@@ -405,6 +415,13 @@ figure centers pass thru
   from double pass thru
     a> b> c< d<  |  a> c< b> d<
     e> f> g< h<  |  e> g< f> h<
+
+figure centers square thru three
+  beats 8
+  hands right left right
+  from double pass thru
+    a> b> c< d<  |  a> f< g> d<
+    e> f> g< h<  |  e> b< c> h<
 
 figure zoom
   beats 4

@@ -11,6 +11,7 @@ test "well-known sequences come home" {
     "heads square thru, allemande left, swing",
     "sides square thru, allemande left, right and left grand, promenade halfway",
     "heads lead right, circle to a line, allemande left, promenade three quarters",
+    "heads slide thru, centers square thru three, allemande left, swing",
     "allemande left, weave the ring, promenade halfway",
     "four followers chain, four followers chain",
   ] {
@@ -28,6 +29,8 @@ test "well-known modules leave everyone where they were" {
       "right and left thru, pass thru, trade by, right and left thru, pass thru, trade by",
     ),
     (zero_box, "swing thru, swing thru, swing thru, swing thru, recycle, step to a wave, recycle"),
+    (zero_box, "square thru three, trade by, square thru three, trade by"),
+    (zero_lines, "square thru three, partner trade"),
     (zero_lines, "flutterwheel, flutterwheel"),
     (zero_lines, "followers chain, followers chain"),
     (zero_lines, "pass thru, partner trade, right and left thru"),
