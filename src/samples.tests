@@ -2,17 +2,12 @@
 import ./book { Book }
 import ./book_reader
 import ./figure { Position }
-import ./picture { Picture }
 
 const squares_bytes: [u8] = embed "../examples/squares.book"
 
 pub fn squares_text() -> Text { squares_bytes.utf8_lossy() }
 
 pub fn squares() -> Book { book_reader.read_book(squares_text()) }
-
-pub fn position(of: Book, rows: Str) -> Position {
-  book.position_of(of.formations, Picture.parse(rows.split('/').list()))
-}
 
 // Returns where these figures lead from home.
 pub fn after(of: Book, calls: Str) -> Position {

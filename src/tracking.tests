@@ -1,0 +1,40 @@
+import ./samples { squares }
+
+const zero_box = "L4> F3< L3> F2< / F4> L1< F1> L2<"
+
+fn from_home(calls: Str) -> Floor {
+  example = squares()
+  follow_calls(example, Floor { position: example.home, last_hand: none }, calls)
+}
+
+test "calls lead to a position and a last hand" {
+  expect from_home("Heads square thru, dosado,")
+    == Floor { position: read_position(squares(), zero_box), last_hand: :left }
+  expect from_home("") == Floor { position: squares().home, last_hand: none }
+}
+
+test "what has been danced may have used a hand twice" {
+  expect from_home("heads square thru, allemande left, swing").position == squares().home
+}
+
+test "a call that can't be danced is refused" {
+  expect from_home("swing, twirl") fails Refusal { message: "'swing' can't start from 'square'" }
+  expect from_home("dosado?") fails Refusal { message: "the book has no figure called 'dosado?'" }
+  expect from_home("heads square thru, half sashay, slide thru") fails Refusal {
+    message: "'slide thru' needs other dancers on these spots of 'boxes'",
+  }
+}
+
+test "a picture needs every dancer, in a formation that the book has" {
+  expect read_position(squares(), zero_box.replace("L4", "L3")) fails Refusal {
+    message: "the picture has to name each of L1 to L4 and F1 to F4 once",
+  }
+
+  expect read_position(squares(), zero_box.replace("L4>", "L4^")) fails Refusal {
+    message: "the book has no formation with these spots and facings",
+  }
+
+  expect read_position(squares(), "L1^") fails Refusal {
+    message: "a picture needs 8 dancers, and this one has 1",
+  }
+}
