@@ -10,6 +10,7 @@ import ./distance
 import ./figure { Hand }
 import ./referee { Floor }
 import ./report { Style, WayCount }
+import ./session { Session }
 import ./tracking { Refusal }
 
 // Finds sequences of figures that bring eight dancers home.
@@ -22,6 +23,7 @@ data Options {
   beats: PhraseBeats?,  // fill a phrase of exactly this many beats
   ways: WayCount = 3,   // offer up to this many ways
   pictures: Bool,       // draw the floor after each figure
+  live: Bool,           // then follow the figures that are typed, and answer after each line
 }
 
 Options is cli.Cli {
@@ -32,7 +34,8 @@ Options is cli.Cli {
   after as "-a --after FIGURES",
   beats as "-b --beats",
   ways as "-n --ways",
-  pictures as "-p --pictures"
+  pictures as "-p --pictures",
+  live as "-l --live"
 }
 
 data LostOutput { reason: Text }
@@ -63,7 +66,25 @@ fn run(options: Options) -> u8 {
   style = Style { way_count: options.ways, has_pictures: options.pictures }
   answer = report.answer(edit helper, floor, options.beats, style)
   print(answer.text)
-  if answer.has_way { 0 } else { 1 }
+  if not options.live {
+    return if answer.has_way { 0 } else { 1 }
+  }
+
+  converse(Session.new(helper, style, floor))
+  0
+}
+
+fn converse(take live: Session) {
+  var input = io.stdin()
+  print("\n{session.help}\n")
+  loop {
+    print("\n> ")
+    typed = input.read_line() catch e { fail Refusal { message: "{e}" } }
+    line = typed else break
+    print("\n{live.reply(line.utf8_lossy())}")
+  }
+
+  print("\n")
 }
 
 fn main() -> u8 {

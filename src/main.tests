@@ -105,6 +105,19 @@ test "bad input is refused, with its place" with scenarios {
   })
 }
 
+test "a live session answers each line, and carries on after a mistake" with scenarios {
+  with_tool(() => {
+    result = run_command("book class -l", input: "twirl\nheads lead right\n:beats 32\n")
+    expect result.exit_code == 0
+    expect result.stdout.split_text("\n> \n").list()[1..].map(reply => "{reply}") == [
+      "Not done: the book has no figure called 'twirl'\n",
+      run_command(`book class -a "heads lead right"`).stdout,
+      run_command(`book class -a "heads lead right" -b 32`).stdout,
+      "",
+    ]
+  })
+}
+
 test "a reader that goes away ends the tool with 141" with scenarios {
   with_tool(() => {
     process = start_command("book class")

@@ -1,0 +1,52 @@
+// Follows the teacher while she improvises, and answers after each line from the same tables.
+import ./caller { Caller, PhraseBeats }
+import ./distance
+import ./figure { Hand }
+import ./referee { Floor }
+import ./report { Style }
+import ./tracking { Refusal }
+
+pub const help = "Type the figures as you call them, or :beats N, :undo, :home, :at PICTURE or :hand left|right|none."
+
+// `earlier` has the floor from before each line that can be undone.
+pub type Session { caller: Caller, style: Style, floor: Floor, earlier: List<Floor> }
+
+pub fn Session.new(take caller: Caller, style: Style, floor: Floor) -> Session {
+  Session { caller, style, floor, earlier: [] }
+}
+
+// A line that's refused changes nothing.
+pub fn Session.reply(edit self, line: Str) -> Text {
+  phrase = @obey(line.trim()) catch refusal { return "Not done: {refusal.message}\n" }
+  report.answer(edit @caller, @floor, phrase, @style).text
+}
+
+// Returns the phrase length, if the line asks for one.
+fn Session.obey(edit self, line: Str) -> PhraseBeats? {
+  command = line.words().first() else return none
+  rest = line.trim_prefix(command).trim()
+  match (command, rest) {
+    (":beats", _) => return read_beats(rest)
+    (":undo", "") => @floor = @earlier.pop()
+      else fail Refusal { message: "there's nothing to undo" }
+    (":home", "") => @go_to(Floor { position: @caller.book.home, last_hand: none })
+    (":at", _) => {
+      @go_to(Floor { position: tracking.read_position(@caller.book, rest), last_hand: none })
+    }
+    (":hand", "left" | "right" | "none") => {
+      @go_to(Floor { ..@floor, last_hand: Hand.from_name(rest) })
+    }
+    _ if command.starts_with(":") => fail Refusal { message: "that isn't a command. {help}" }
+    _ => @go_to(tracking.follow_calls(@caller.book, @floor, line))
+  }
+
+  none
+}
+
+fn Session.go_to(edit self, floor: Floor) { @earlier.push(replace(edit @floor, floor)) }
+
+fn read_beats(text: Str) -> PhraseBeats {
+  problem = Refusal { message: "a phrase has from 1 to {distance.max_beats} beats" }
+  number = text.parse_digits(10) else fail problem
+  PhraseBeats.of(number) else fail problem
+}
