@@ -35,6 +35,7 @@ ferris wheel
 bend the line
 wheel and deal
 partner trade
+face in
 trade by
 centers pass thru
 centers square thru three
@@ -49,4 +50,5 @@ promenade a quarter
 promenade halfway
 promenade three quarters
 promenade all the way
+L1's couple and opposites lead right
 L1's couple half sashay

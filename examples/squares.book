@@ -402,6 +402,18 @@ figure partner trade
     a^ b^ c^ d^  |  bv av dv cv
     ev fv gv hv  |  f^ e^ h^ g^
 
+figure face in
+  beats 2
+  hands none
+  from columns
+    a> b> c> d>  |  av bv cv dv
+    e< f< g< h<  |  e^ f^ g^ h^
+  from ring
+    .  a> b< .   |  .  av bv .
+    cv .  .  dv  |  c> .  .  d<
+    e^ .  .  f^  |  e> .  .  f<
+    .  g> h< .   |  .  g^ h^ .
+
 figure trade by
   beats 4
   hands none
@@ -528,7 +540,21 @@ figure promenade all the way
     .  g> h< .   |  .  g^ h^ .
 
 # Every figure above treats opposite dancers alike, so it can't mend a set in which two dancers
-# have changed places by mistake. This one can.
+# have changed places by mistake. These can.
+figure L1's couple and opposites lead right
+  beats 4
+  hands none
+  from square, L1 g
+    .  av bv .   |  c> a< g> d<
+    c> .  .  d<  |  e> b< h> f<
+    e> .  .  f<  |
+    .  g^ h^ .   |
+  from square, L1 h
+    .  av bv .   |  c> a< g> d<
+    c> .  .  d<  |  e> b< h> f<
+    e> .  .  f<  |
+    .  g^ h^ .   |
+
 figure L1's couple half sashay
   beats 4
   hands none

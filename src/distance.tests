@@ -22,6 +22,13 @@ test "the last hand changes the distance" {
   expect distances.beats_home(example.home, :left) == 0
 }
 
+test "the whole example book brings home every arrangement in every formation" {
+  set_time_limit(120s)
+  example = squares()
+  distances = Distances.new(Graph.new(example, List.filled_by(example.figures.size, n => Size(n))))
+  expect distances.cells.size == 20 * 2 * 40_320 and not distances.cells.has(no_way)
+}
+
 // Returns a book whose one figure has to be danced 15 times for each formation, to go right round.
 fn long_loop(formation_count: Size, beats: Int) -> Book {
   example = squares()
