@@ -1,0 +1,162 @@
+#!/usr/bin/env python3
+"""Dances what the built program prints, from scrambled starts, on a floor of coordinates.
+
+This reads the example book for itself, and turns the floor where the program turns the figures. So
+it checks the reader, the turning and the printing, which the referee has to take on trust.
+"""
+import functools
+import heapq
+import os
+import random
+import re
+import subprocess
+from collections import namedtuple
+from pathlib import Path
+
+EXAMPLES = Path(__file__).resolve().parent.parent / "examples"
+ARROWS = "^>v<"
+GROUPS = {"leaders": "L.", "followers": "F.", "heads": ".[13]", "sides": ".[24]"}
+
+Figure = namedtuple("Figure", "beats hands moves")
+
+
+def tidy(cells):
+    """A floor is a sorted tuple of (row, column, arrow, label), from row 0 and column 0."""
+    top, left = min(cell[0] for cell in cells), min(cell[1] for cell in cells)
+    return tuple(sorted((row - top, column - left, *rest) for row, column, *rest in cells))
+
+
+def read_floor(rows):
+    return tidy([
+        (row, column, cell[-1], cell[:-1])
+        for row, line in enumerate(rows)
+        for column, cell in enumerate(line.split())
+        if cell != "."
+    ])
+
+
+def write_floor(floor):
+    cells = {(row, column): label + arrow for row, column, arrow, label in floor}
+    return " / ".join(" ".join(cells.get((r, c), ".") for c in range(4)) for r in range(4))
+
+
+@functools.cache
+def turn_left(floor, times):
+    for _ in range(times):
+        floor = tidy([(-c, r, ARROWS[ARROWS.index(a) - 1], label) for r, c, a, label in floor])
+    return floor
+
+
+def read_book():
+    text = re.sub("#.*", "", (EXAMPLES / "squares.book").read_text())
+    shapes, figures = [], {}
+    for paragraph in text.split("\n\n"):
+        heading, *lines = paragraph.strip().split("\n")
+        if heading.startswith("formation"):
+            shapes.append(read_floor(lines))
+        elif heading == "home":
+            home = read_floor(lines)
+        elif heading:
+            moves = []
+            for move in "\n".join(lines[2:]).split("from ")[1:]:
+                first, *rows = move.strip().split("\n")
+                before, after = (read_floor([row.split("|")[i] for row in rows]) for i in (0, 1))
+                moves.append(([part.split() for part in first.split(",")[1:]], before, after))
+            hands = [hand for hand in lines[1].split()[1:] if hand != "none"]
+            beats = int(lines[0].split()[1])
+            figures[heading.removeprefix("figure ")] = Figure(beats, hands, moves)
+    return shapes, home, figures
+
+
+SHAPES, HOME, FIGURES = read_book()
+
+
+def dance(figure, floor, hand):
+    """Returns the new floor and the last hand, or None if that breaks a rule."""
+    for given in figure.hands:
+        if given == hand:
+            return None
+        hand = given
+    for turns in range(4):
+        turned = turn_left(floor, turns)
+        for conditions, before, after in figure.moves:
+            if [cell[:3] for cell in before] != [cell[:3] for cell in turned]:
+                continue
+            who = {drawn[3]: real[3] for drawn, real in zip(before, turned)}
+            if all(re.fullmatch(GROUPS.get(group, group), who[label])
+                   for group, *labels in conditions for label in labels):
+                ended = tidy([(*cell[:3], who[cell[3]]) for cell in after])
+                return turn_left(ended, 4 - turns), hand
+    return None
+
+
+def fewest_beats(taught, floor, hand):
+    queue, seen = [(0, floor, hand)], set()
+    while queue:
+        beats, floor, hand = heapq.heappop(queue)
+        if floor == HOME:
+            return beats
+        if (floor, hand) not in seen:
+            seen.add((floor, hand))
+            for name in taught:
+                if after := dance(FIGURES[name], floor, hand):
+                    heapq.heappush(queue, (beats + FIGURES[name].beats, *after))
+    return None
+
+
+def checked_ways(taught, start, start_hand, *options):
+    """Runs the program, dances each way that it prints, and returns their beats."""
+    Path("class").write_text("\n".join(taught))
+    command = [os.environ["PROGRAM"], EXAMPLES / "squares.book", "class", "--pictures", *options]
+    command += ["--at", write_floor(start)] + (["--last-hand", start_hand] if start_hand else [])
+    result = subprocess.run(command, capture_output=True, text=True)
+    totals = []
+    for way in result.stdout.split("\nWay ")[1:]:
+        heading, *lines = way.strip().split("\n")
+        floor, hand, count = start, start_hand, 0
+        for step in re.split(r"\n(?= +\d+-\d+ )", "\n".join(lines)):
+            line, *picture = step.split("\n")
+            counts, name = re.split("  +", line.strip())[:2]
+            after = dance(FIGURES[name], floor, hand)
+            assert name in taught and after, (command, way, name)
+            floor, hand = after
+            assert counts == f"{count + 1}-{count + FIGURES[name].beats}", (command, way, name)
+            assert read_floor(picture) == floor, (command, way, name)
+            count += FIGURES[name].beats
+        assert floor == HOME and heading.endswith(f"in {count} beats"), (command, way)
+        totals.append(count)
+    assert result.returncode == (0 if totals else 1), (command, result)
+    return totals
+
+
+def check_scrambles(rng):
+    """With every figure, the example book can mend any arrangement in any of its formations."""
+    for shape in SHAPES:
+        names = rng.sample([cell[3] for cell in HOME], 8)
+        drawn = tidy([(*cell[:3], name) for cell, name in zip(shape, names)])
+        start = turn_left(drawn, rng.randrange(4))
+        hand = rng.choice(["", "left", "right"])
+        quickest, *_ = checked_ways(FIGURES, start, hand)
+        assert checked_ways(FIGURES, start, hand, "--beats", str(quickest - 2)) == []
+        assert checked_ways(FIGURES, start, hand, "--beats", "256") == [256] * 3
+
+
+def check_classes(rng):
+    """A class that knows only some figures gets the quickest way, if it has one at all."""
+    symmetric = [name for name in FIGURES if not name.startswith("L1")]
+    outcomes = set()
+    for _ in range(12):
+        start, hand = HOME, ""
+        while start == HOME or rng.random() < 0.85:
+            start, hand = rng.choice([
+                after for name in symmetric if (after := dance(FIGURES[name], start, hand))
+            ])
+        taught = [name for name in symmetric if rng.random() < 0.7]
+        totals = checked_ways(taught, start, hand)
+        assert (totals[0] if totals else None) == fewest_beats(taught, start, hand), (taught, start)
+        outcomes.add(bool(totals))
+    assert outcomes == {False, True}
+
+
+check_scrambles(random.Random(1))
+check_classes(random.Random(2))
