@@ -19,3 +19,21 @@
 6. I'm told that there's no way home only when there's none, and without a phrase length the first
    way is the quickest.
 7. A figure's name never leaves the dancers with two different things to do.
+
+## Other rules that a user would notice
+- Figures in `--after`, or typed in a live session, have been danced already. They have to be possible,
+  but may be untaught or repeat a hand.
+- With `--at` and no `--last-hand`, either hand may come first.
+- A picture whose spots and facings aren't a formation in the book is bad input, and not "no way".
+- A book whose figure repeats a hand within itself is refused.
+- Without a phrase, the ways after the first are the quickest that leave it at one point and don't
+  go round a useless loop. So there may be fewer than were asked for, even if others exist.
+- With a phrase, there are as many ways as were asked for, if that many exist. They favor figures that
+  haven't been used yet, and may pass through home on the way.
+- If a phrase can't be filled, the nearest lengths that can, within 64 beats, are suggested.
+- The same question always gets the same ways.
+- Names are matched without regard to spacing or the case of A to Z. They can't have a comma or a `#`,
+  or begin with a colon.
+- The table holds distances of up to 65534 beats. A book and class that need more are refused.
+- In a live session, `--beats` and `:beats` are for one answer, a refused line changes nothing, and
+  the exit code is 0 whether or not there were ways.
