@@ -1,5 +1,3 @@
-import arrays
-
 fn unpack(packed: Packed) -> Arrangement {
   var arrangement: Arrangement = [0; 8]
   for spot in 0..8 { arrangement[spot] = Int(packed >> (3 * spot)) % 8 }
@@ -24,7 +22,8 @@ test "a shuffle agrees with moving the dancers one at a time" (
   limits: List<(SpotNumber, Group)>,
 ) {
   before = unpack(unrank(start))
-  destinations: [SpotNumber; 8] = arrays.map(unpack(unrank(order)), n => SpotNumber(n))
+  var destinations: [SpotNumber; 8] = [0; 8]
+  for spot, number in unpack(unrank(order)) { destinations[spot] = number }
   var allowed = [dancer.everyone; 8], after = copy before
   for (spot, group) in limits.first_items(3) { allowed[spot] = group }
   for spot in 0..8 { after[destinations[spot]] = before[spot] }
