@@ -92,7 +92,8 @@ fn main() -> u8 {
   run(options) catch failure {
     match failure {
       Refusal(refusal) => io.report(2, "call-home: {system.unquoted_line(refusal.message)}")
-      LostOutput(lost) => io.report(3, "call-home: output was lost: {lost.reason}")
+      LostOutput(lost) =>
+        io.report(3, "call-home: output was lost: {system.unquoted_line(lost.reason)}")
     }
   }
 }
