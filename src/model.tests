@@ -1,6 +1,7 @@
 // A slow and plain model, and small generated books to compare it on. It searches forward, keeps
 // "no hand yet" as a state of its own, and has no ranks or tables. It calls none of the program's
 // code.
+import random
 import ./book { Book, Formation }
 import ./dancer { Dancer, Group }
 import ./figure { Figure, Hand, Move, Position }
@@ -118,12 +119,15 @@ fn swapped<T: Copy>(take items: [T; 8], swaps: Swaps) -> [T; 8] {
 }
 
 pub fn Sketch.book(self) -> Book {
+  book_with(List.filled_by(6, i => @figures[i].figure("figure {i}")))
+}
+
+fn book_with(take figures: List<Figure>) -> Book {
   formations = List.filled_by(2, gap => {
     layout = List.filled_by(8, i => Spot { row: 0, column: i * (gap + 1), facing: :up })
     Formation { name: "line {gap}", layout }
   })
 
-  figures = List.filled_by(6, i => @figures[i].figure("figure {i}"))
   Book { formations, figures, home: Position { formation: 0, dancers: [5, 1, 7, 0, 2, 6, 4, 3] } }
 }
 
@@ -158,4 +162,27 @@ pub fn Sketch.taught(self) -> List<Size> {
 pub fn Sketch.start(self) -> Floor {
   dancers = swapped<Dancer>(@book().home.dancers, @mix_up)
   Floor { position: Position { formation: @formation, dancers }, last_hand: @last_hand }
+}
+
+// Returns a book whose figures move all eight dancers at random, so that most of the 8!
+// arrangements usually have a way home. Each figure takes one of these numbers of beats.
+pub fn tangle(seed: u64, lengths: [Int]) -> Book {
+  var rng = random.new(seed)
+  hand_lists: List<List<Hand>> = [[], [], [:left], [:right], [:left, :right], [:right, :left]]
+  groups: [Group; 4] = [0x55, 0xcc, 0x01, 0x88]
+  book_with(List.filled_by(8, number => {
+    moves = List.filled_by(2, from => {
+      var destinations: [SpotNumber; 8] = [0, 1, 2, 3, 4, 5, 6, 7], allowed: [Group; 8] = [255; 8]
+      rng.shuffle(edit destinations)
+      if rng.below(4) == 0 { allowed[rng.below(8)] = groups[rng.below(4)] }
+      Move { from, to: rng.below(2), allowed, destinations }
+    })
+
+    beats = lengths[rng.below(lengths.size)]
+    Figure { name: "figure {number}", beats, hands: hand_lists[rng.below(6)], moves }
+  }))
+}
+
+pub fn every_figure(book: Book) -> List<Size> {
+  List.filled_by(book.figures.size, number => Size(number))
 }

@@ -1,0 +1,150 @@
+// The plain version of the caller, which says exactly which ways are offered, and in what order. It
+// lists every floor that the dancers can reach, and calls none of the program's code.
+import ./book { Book }
+import ./figure { Position }
+import ./model
+import ./referee { Floor, Step, Way }
+
+// `next` is a place in the list of floors.
+data Option { figure: Size, beats: Size, next: Size }
+
+type Route = List<Option>
+
+const no_way = 1 << 40
+
+pub type Atlas {
+  pub readonly floors: List<Floor>,
+  options: List<List<Option>>,
+  distances: List<Int>,
+  known_fits: Map<(Size, Int), Bool> = Map(),
+}
+
+// The start is floor 0.
+pub fn Atlas.new(book: Book, taught: [Size], start: Floor) -> Atlas {
+  var floors: List<Floor> = [start], places = Map.of_pairs([(start, 0)])
+  var options = List<List<Option>>()
+  while options.size < floors.size {
+    var found = List<Option>()
+    for figure in taught {
+      after = model.step(book.figures[figure], floors[options.size]) else continue
+      next = copy places.get_or_insert(after, floors.size)
+      if next == floors.size { floors.push(after) }
+      found.push(Option { figure, beats: book.figures[figure].beats, next })
+    }
+
+    options.push(found)
+  }
+
+  var distances = floors.map(floor => if floor.position == book.home { 0 } else { no_way })
+  var is_settled = false
+  while not is_settled {
+    is_settled = true
+    for floor in 0..floors.size {
+      for option in options[floor] {
+        if option.beats + distances[option.next] >= distances[floor] { continue }
+        distances[floor] = option.beats + distances[option.next]
+        is_settled = false
+      }
+    }
+  }
+
+  Atlas { floors, options, distances }
+}
+
+pub fn Atlas.fewest_beats(self, floor: Size) -> Int? {
+  if @distances[floor] == no_way { none } else { @distances[floor] }
+}
+
+pub fn Atlas.ways(edit self, start: Size, phrase: Size?, count: Size) -> List<Way> {
+  routes = if phrase is some(beats) { @fillings(start, beats, count) } else { @quickest(start) }
+  routes.first_items(count).map(route => {
+    route.map(option => Step { figure: option.figure, after: @floors[option.next].position })
+  })
+}
+
+fn Atlas.quickest(self, start: Size) -> List<Route> {
+  if @distances[start] == no_way { return [] }
+  best = @descend(start)
+  var detours = List<Route>(), floor = start
+  for shared, chosen in best {
+    for option in @options[floor] {
+      if option == chosen or @distances[option.next] == no_way { continue }
+      detours.push(best[..shared].list() + [option] + @descend(option.next))
+    }
+
+    floor = chosen.next
+  }
+
+  detours.retain(route => not @has_idle_loop(start, route))
+  detours.sort_by(route => route.sum(option => Int(option.beats)))
+  detours.insert(0, best)
+  detours
+}
+
+fn Atlas.descend(self, start: Size) -> Route {
+  var route: Route = [], floor = start
+  while @distances[floor] > 0 {
+    best = @options[floor].min_by(option => (option.beats + @distances[option.next], -option.beats))
+      else panic("the floor has a way home")
+    route.push(best)
+    floor = best.next
+  }
+
+  route
+}
+
+fn Atlas.has_idle_loop(self, start: Size, route: Route) -> Bool {
+  var seen = Map.of_pairs([(@floors[start].position, @distances[start])])
+  for option in route {
+    position = @floors[option.next].position
+    if seen.get(position) is some(earlier) and earlier <= @distances[option.next] { return true }
+    seen[position] = @distances[option.next]
+  }
+
+  false
+}
+
+fn Atlas.fillings(edit self, start: Size, beats: Size, count: Size) -> List<Route> {
+  var found = List<Route>()
+  while found.size < count and @has_another(start, beats, [], found) {
+    var route: Route = [], floor = start, left: Int = beats
+    var seen: List<Position> = [@floors[start].position]
+    while left > 0 {
+      open = @options[floor].list().filter(option => {
+        @has_another(option.next, left - option.beats, route + [option], found)
+      })
+
+      chosen = open.min_by(option => {
+        (
+          route.count(earlier => earlier.figure == option.figure),
+          seen.has(@floors[option.next].position),
+          found.flatten().count(earlier => earlier.figure == option.figure),
+        )
+      }) else panic("there's another way")
+
+      route.push(chosen)
+      seen.push(@floors[chosen.next].position)
+      (floor, left) = (chosen.next, left - chosen.beats)
+    }
+
+    found.push(route)
+  }
+
+  found
+}
+
+// Returns whether a route that has led to this floor can end in a way that hasn't been found.
+fn Atlas.has_another(edit self, floor: Size, left: Int, route: Route, found: [Route]) -> Bool {
+  if not found.any(earlier => earlier.starts_with(route)) { return @fits(floor, left) }
+  @options[floor].list().any(option => {
+    @has_another(option.next, left - option.beats, route + [option], found)
+  })
+}
+
+fn Atlas.fits(edit self, floor: Size, beats: Int) -> Bool {
+  if beats <= @distances[floor] { return beats == @distances[floor] }
+  if @known_fits.get((floor, beats)) is some(known) { return known }
+  result = @options[floor].list().any(option => @fits(option.next, beats - option.beats))
+  @known_fits[(floor, beats)] = result
+  result
+}

@@ -1,0 +1,41 @@
+#!/usr/bin/env python3
+"""Checks that the built program prints what the untuned one did, for each job in bench/loads.py.
+
+These books are too large for the plain version in src/plain.tests. If the wording or the choice of
+ways is changed on purpose, replace the checksums with those that this prints.
+"""
+import os
+import subprocess
+import sys
+import zlib
+from pathlib import Path
+
+sys.dont_write_bytecode = True
+sys.path.append(str(Path(__file__).resolve().parent.parent / "bench"))
+import loads
+
+CHECKSUMS = {
+    "repertoire, quickest": 0x40e1daf1,
+    "repertoire, 64 beats": 0x4dea217c,
+    "repertoire, live": 0x13fa1131,
+    "graduates, quickest": 0xab4504a5,
+    "graduates, 64 beats": 0x1ecb9b5e,
+    "graduates, live": 0x0d857bce,
+    "beginners, quickest": 0xafa7607d,
+    "beginners, 65534 beats": 0xa61a168b,
+    "graduates, 65534 beats": 0x7ae2a764,
+    "graduates, 10000 ways": 0x5d285948,
+    "repertoire, 65534 beats": 0x72838c73,
+    "repertoire, every detour": 0x1b4621b6,
+    "figures of up to 255 beats": 0xbf68cc25,
+    "the same, every detour": 0x80e203bd,
+}
+
+program, has_failed = os.environ["PROGRAM"], False
+for job in loads.all_jobs(Path.cwd(), program):
+    with open(job.typed) as typed:
+        checksum = zlib.crc32(subprocess.check_output([program, *job.arguments], stdin=typed))
+    if checksum != CHECKSUMS.get(job.name):
+        print(f'    "{job.name}": {checksum:#010x},')
+        has_failed = True
+sys.exit("these jobs' answers have changed" if has_failed else 0)
