@@ -5,7 +5,7 @@ import ./filling
 import ./phrase { Phrases }
 import ./quickest
 import ./referee { Floor, Way }
-import ./states { Graph }
+import ./states { Graph, State }
 
 pub type PhraseBeats = Int where 1 <= it <= distance.max_beats
 
@@ -45,9 +45,7 @@ pub fn Caller.ways(edit self, start: Floor, phrase: Size?, count: Size) -> List<
   found
 }
 
-pub fn Caller.fewest_beats(self, start: Floor) -> Int? {
-  @distances.beats_home(start.position, start.last_hand)
-}
+pub fn Caller.fewest_beats(self, start: Floor) -> Int? { @distances.beats_home(State.of(start)) }
 
 // Returns the nearest shorter and the nearest longer phrase that can be filled, where there's one
 // within a tune's length of this one.
@@ -57,7 +55,7 @@ pub fn Caller.nearest_phrases(edit self, start: Floor, beats: PhraseBeats) -> Li
   phrases = covering(edit @phrases, @graph, @distances, longest)
   var shorter: Size? = none, longer: Size? = none
   for length in max(beats - tune, 1)..=longest {
-    if not phrases.fits(start.position, start.last_hand, length) { continue }
+    if not phrases.fits(State.of(start), length) { continue }
     if length < beats { shorter = length }
     if length > beats and longer is none { longer = length }
   }
@@ -68,6 +66,6 @@ pub fn Caller.nearest_phrases(edit self, start: Floor, beats: PhraseBeats) -> Li
 fn covering(edit cache: Phrases?, graph: Graph, distances: Distances, beats: Size) -> edit Phrases {
   if cache is none { cache = Phrases.new(graph, distances) }
   edit phrases = cache else panic("it has just been made")
-  phrases.cover(graph, beats)
+  phrases.cover(beats)
   phrases
 }

@@ -1,13 +1,17 @@
 import ./book { Book }
-import ./figure { Figure, Move }
+import ./figure { Figure, Hand, Move, Position }
 import ./model { Sketch }
 import ./rank { SpotNumber }
+import ./referee { Floor }
 import ./samples { after, squares }
+import ./sparse { TooFar }
+
+fn state(position: Position, last_hand: Hand?) -> State { State.of(Floor { position, last_hand }) }
 
 test "the table agrees with a plain search" (sketch: Sketch) {
   start = sketch.start()
   distances = Distances.new(Graph.new(sketch.book(), sketch.taught()))
-  expect distances.beats_home(start.position, start.last_hand)
+  expect distances.beats_home(State.of(start))
     == model.fewest_beats(sketch.book(), sketch.taught(), start)
 }
 
@@ -16,17 +20,18 @@ test "the last hand changes the distance" {
   taught = samples.figures(example, "allemande left, swing, right and left thru, flutterwheel")
   distances = Distances.new(Graph.new(example, taught))
   box = after(example, "heads square thru")
-  expect distances.beats_home(box, none) == 16
-  expect distances.beats_home(box, :right) == 16
-  expect distances.beats_home(box, :left) is none
-  expect distances.beats_home(example.home, :left) == 0
+  expect distances.beats_home(state(box, none)) == 16
+  expect distances.beats_home(state(box, :right)) == 16
+  expect distances.beats_home(state(box, :left)) is none
+  expect distances.beats_home(state(example.home, :left)) == 0
 }
 
 test "the whole example book brings home every arrangement in every formation" {
   set_time_limit(120s)
   example = squares()
   distances = Distances.new(Graph.new(example, List.filled_by(example.figures.size, n => Size(n))))
-  expect distances.cells.size == 20 * 2 * 40_320 and not distances.cells.has(no_way)
+  expect example.formations.size == 20
+  for block in 0..40 { expect distances.ranks_with_a_way(block).size == 40_320 }
 }
 
 // Returns a book whose one figure has to be danced 15 times for each formation, to go right round.
@@ -49,6 +54,6 @@ test "a distance that doesn't fit in the table is refused, and isn't taken for n
   // The step back from the farthest state to home is over the limit, but isn't needed.
   fits = long_loop(18, 243)
   distances = Distances.new(Graph.new(fits, [0]))
-  expect distances.beats_home(after(fits, "creep"), none) == 269 * 243
+  expect distances.beats_home(state(after(fits, "creep"), none)) == 269 * 243
   expect Distances.new(Graph.new(long_loop(18, 244), [0])) fails TooFar {}
 }

@@ -6,6 +6,7 @@ import ./figure { Position }
 import ./options { Option, options_from }
 import ./phrase { Phrases }
 import ./referee { Floor, Way }
+import ./states { State }
 
 // The ways that haven't been offered yet are a tree, which grows as it's walked. A branch is cut
 // off once every way through it has been offered. `node` is none until the branch is first taken.
@@ -49,7 +50,7 @@ fn branches_from(
 ) -> List<Branch> {
   options_from(book, taught, floor).filter_map(option => {
     rest = try Size.of(beats - option.beats)
-    if not phrases.fits(option.next.position, option.next.last_hand, rest) { return none }
+    if not phrases.fits(State.of(option.next), rest) { return none }
     Branch { option, node: none }
   })
 }

@@ -6,7 +6,7 @@ import ./states { Graph }
 fn table_for(book: Book, taught: [Size], beats: Size) -> Phrases {
   graph = Graph.new(book, taught)
   var phrases = Phrases.new(graph, Distances.new(graph))
-  phrases.cover(graph, beats)
+  phrases.cover(beats)
   phrases
 }
 

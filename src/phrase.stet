@@ -4,9 +4,10 @@
 // So one shift of a word follows a figure backward for 64 phrase lengths at once. Page 0 ends at 0
 // beats, page 1 is for 1 to 64, and so on. Pages are made as longer phrases are asked for.
 import ./distance { Distances }
-import ./figure { Hand, Position, max_figure_beats }
-import ./rank { Packed, rank_count }
-import ./states { Graph, Link }
+import ./figure { max_figure_beats }
+import ./rank { Rank, rank_count }
+import ./rows { RowMap }
+import ./states { Graph, Link, State }
 
 const page_beats = 64
 
@@ -14,47 +15,72 @@ const page_beats = 64
 const reach = max_figure_beats / page_beats + 1
 
 // A page has words only for the states that have a way home. With figures that keep the set
-// symmetric, that's under 1% of them. `arrangements` lists a block's, and slots[rank] is a place in
+// symmetric, that's under 1% of them. `ranks` lists a block's, and slots[rank] is a place in
 // that list.
-data Members { arrangements: List<Packed>, slots: List<u16> }
+data Members { ranks: List<Rank>, slots: List<u16> }
 
 const no_slot = u16.max_value()
+
+// A step backward. `undo` gives the rank in block `from` that the figure started at.
+data Arrival { from: Size, beats: Size, undo: RowMap }
 
 // A state's word is page[block][slot].
 type Page = List<List<u64>>
 
 // Sooner or later the pages repeat. From then on, each is the same as the one `period` before it.
-pub type Phrases { members: List<Members>, pages: List<Page>, period: Size? }
+// arrivals[block] has a step for each link that ends in that block.
+pub type Phrases {
+  arrivals: List<List<Arrival>>,
+  members: List<Members>,
+  pages: List<Page>,
+  period: Size?,
+}
 
 pub fn Phrases.new(graph: Graph, distances: Distances) -> Phrases {
-  members = List.filled_by(graph.arrivals.size, block => {
+  members = List.filled_by(graph.block_count(), block => {
     ranks = distances.ranks_with_a_way(block)
     var slots = List.filled(rank_count, no_slot)
     for slot, rank in ranks { slots[rank] = u16(slot) }
-    Members { arrangements: ranks.map(each_rank => rank.unrank(each_rank)), slots }
+    Members { ranks, slots }
   })
 
   var first = blank_page(members)
-  for home in graph.home {
-    first[home.block][members[home.block].slots[home.rank]] = 1 << 63
+  for block in graph.home_blocks() {
+    first[block][members[block].slots[rank.rank_of(graph.home.arrangement)]] = 1 << 63
   }
 
-  Phrases { members, pages: [first], period: none }
+  var arrivals = List.filled_by(members.size, _ => List<Arrival>())
+  for from in 0..members.size {
+    for link in graph.exits(from) {
+      arrivals[link.block_after(from)].push(Arrival { from, beats: link.beats, undo: undo(link) })
+    }
+  }
+
+  Phrases { arrivals, members, pages: [first], period: none }
+}
+
+fn undo(link: Link) -> RowMap {
+  var barred: u64 = 0
+  for spot, group in link.barred.le_bytes() {
+    barred |= u64(group) << (8 * rank.item(link.shuffle, spot))
+  }
+
+  RowMap.new(link.undo, barred)
 }
 
 // Makes the table answer for phrases of up to this many beats.
-pub fn Phrases.cover(edit self, graph: Graph, beats: Size) {
+pub fn Phrases.cover(edit self, beats: Size) {
   while @period is none and @pages.size <= page_of(beats) {
     var page = blank_page(@members)
-    carry_over(edit page, @pages, graph, @members)
-    spread(edit page, graph, @members)
+    carry_over(edit page, @pages, @arrivals, @members)
+    spread(edit page, @arrivals, @members)
     @pages.push(page)
     @period = find_period(@pages)
   }
 }
 
 // The table has to cover that many beats.
-pub fn Phrases.fits(self, position: Position, last_hand: Hand?, beats: Size) -> Bool {
+pub fn Phrases.fits(self, state: State, beats: Size) -> Bool {
   var number = page_of(beats)
   if number >= @pages.size {
     period = @period else panic("the table doesn't cover {beats} beats")
@@ -62,16 +88,18 @@ pub fn Phrases.fits(self, position: Position, last_hand: Hand?, beats: Size) -> 
   }
 
   bit = (beats + page_beats - 1) % page_beats
-  states.states_of(position, last_hand).any(state => {
-    slot = @members[state.block].slots[state.rank]
-    slot != no_slot and (@pages[number][state.block][slot] >> bit) & 1 == 1
+  misses = state.lowest((block, rank) => {
+    slot = @members[block].slots[rank]
+    Int(slot == no_slot or (@pages[number][block][slot] >> bit) & 1 == 0)
   })
+
+  misses == 0
 }
 
 fn page_of(beats: Size) -> Size { beats.ceil_div(page_beats) }
 
 fn blank_page(members: [Members]) -> Page {
-  members.map(block => List.filled(block.arrangements.size, u64(0)))
+  members.map(block => List.filled(block.ranks.size, u64(0)))
 }
 
 // A page depends only on the `reach` pages before it, so once those repeat, everything does.
@@ -84,39 +112,39 @@ fn find_period(pages: [Page]) -> Size? {
 }
 
 // Sets the bits for the ways whose first figure leaves a number of beats that's on an earlier page.
-fn carry_over(edit page: Page, earlier: [Page], graph: Graph, members: [Members]) {
-  for block, links in graph.arrivals {
+fn carry_over(edit page: Page, earlier: [Page], arrivals: [List<Arrival>], members: [Members]) {
+  for block, links in arrivals {
     for link in links {
       whole = link.beats / page_beats
       part = link.beats % page_beats
-      arrangements = members[block].arrangements
+      ranks = members[block].ranks
       slots = members[link.from].slots
       if 0 < whole <= earlier.size {
         words = earlier[earlier.size - whole][block]
-        follow(link, arrangements, words, slots, edit page[link.from], word => word <<% part)
+        follow(link, ranks, words, slots, edit page[link.from], word => word <<% part)
       }
 
       if part > 0 and whole < earlier.size {
         words = earlier[earlier.size - whole - 1][block]
-        follow(link, arrangements, words, slots, edit page[link.from], word => word >> (64 - part))
+        follow(link, ranks, words, slots, edit page[link.from], word => word >> (64 - part))
       }
     }
   }
 }
 
 // Follows the links within one page until nothing changes. Each bit is passed on only once.
-fn spread(edit page: Page, graph: Graph, members: [Members]) {
-  var passed_on = blank_page(members), arrangements = List<Packed>(), words = List<u64>()
+fn spread(edit page: Page, arrivals: [List<Arrival>], members: [Members]) {
+  var passed_on = blank_page(members), ranks = List<Rank>(), words = List<u64>()
   var is_settled = false
   while not is_settled {
     is_settled = true
-    for block, links in graph.arrivals {
-      arrangements.clear()
+    for block, links in arrivals {
+      ranks.clear()
       words.clear()
       edit passed = passed_on[block]
       for slot, word in page[block] {
         if word == passed[slot] { continue }
-        arrangements.push(members[block].arrangements[slot])
+        ranks.push(members[block].ranks[slot])
         words.push(word & ~passed[slot])
         passed[slot] = word
         is_settled = false
@@ -125,7 +153,7 @@ fn spread(edit page: Page, graph: Graph, members: [Members]) {
       for link in links {
         if link.beats >= page_beats { continue }
         slots = members[link.from].slots
-        follow(link, arrangements, words, slots, edit page[link.from], word => word <<% link.beats)
+        follow(link, ranks, words, slots, edit page[link.from], word => word <<% link.beats)
       }
     }
   }
@@ -133,19 +161,19 @@ fn spread(edit page: Page, graph: Graph, members: [Members]) {
 
 // Adds each arrangement's word, once it's shifted, to the word of the state before the link.
 inline fn follow(
-  link: Link,
-  arrangements: [Packed],
+  link: Arrival,
+  ranks: [Rank],
   words: [u64],
   slots: [u16],
   edit targets: [u64],
   shift: fn(u64) -> u64,
 ) {
-  require words.size == arrangements.size, slots.size == rank_count
+  require words.size == ranks.size, slots.size == rank_count
 
   for i, word in words {
     bits = shift(word)
     if bits == 0 { continue }
-    start = link.undo.apply(arrangements[i]) else continue
+    start = link.undo.apply(ranks[i]) else continue
     targets[slots[start]] |= bits
   }
 }

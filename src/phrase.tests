@@ -9,8 +9,8 @@ fn compare(book: Book, taught: [Size], start: Floor, most: Size) -> Phrases {
   graph = Graph.new(book, taught)
   var phrases = Phrases.new(graph, Distances.new(graph))
   for beats, count in model.count_ways(book, taught, start, most, 1) {
-    phrases.cover(graph, beats)
-    expect phrases.fits(start.position, start.last_hand, beats) == (count > 0)
+    phrases.cover(beats)
+    expect phrases.fits(State.of(start), beats) == (count > 0)
   }
 
   phrases

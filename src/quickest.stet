@@ -3,6 +3,7 @@ import ./book { Book }
 import ./distance { Distances }
 import ./options { Option, options_from }
 import ./referee { Floor, Way }
+import ./states { State }
 
 // A way that follows the quickest for some figures, takes another, and then hurries home.
 data Detour { shared_figures: Size, option: Option, beats: Int }
@@ -17,7 +18,7 @@ pub fn ways(
 ) -> List<Way> {
   require count > 0
 
-  if distances.beats_home(start.position, start.last_hand) is none { return [] }
+  if distances.beats_home(State.of(start)) is none { return [] }
   best = descend(book, taught, distances, start)
 
   var detours = List<Detour>(), floor = start, spent = 0
@@ -46,7 +47,7 @@ pub fn ways(
 
 // Returns the beats of the quickest way home that begins with this option.
 fn beats_by(option: Option, distances: Distances) -> Int? {
-  option.beats + try distances.beats_home(option.next.position, option.next.last_hand)
+  option.beats + try distances.beats_home(State.of(option.next))
 }
 
 // Returns the quickest way from a start that has one. A tie goes to the longer figure, since that
@@ -78,5 +79,5 @@ fn has_idle_loop(distances: Distances, start: Floor, route: [Option]) -> Bool {
 }
 
 fn beats_left(distances: Distances, floor: Floor) -> Int {
-  distances.beats_home(floor.position, floor.last_hand) else panic("the floor is on a way home")
+  distances.beats_home(State.of(floor)) else panic("the floor is on a way home")
 }

@@ -1,108 +1,131 @@
-// Numbers the 8! arrangements from 0, in dictionary order, and moves dancers about by table
-// lookups. Ranking takes two lookups and a move takes four, where loops would take dozens of steps.
-import ./dancer { Arrangement, Dancer, Group, is_in }
+// Packs arrangements and the moves between them into words, and numbers the 8! arrangements from 0.
+//
+// The ranks come in rows of 64. The arrangements in a row differ only by renaming the dancers:
+// partners may swap names, and so may couples 1 and 2, or couples 3 and 4. A move treats every name
+// alike, so it takes a whole row to one other row. src/rows.stet relies on that.
+import ./dancer { Arrangement, Group }
 import ./picture { dancer_count }
 
 pub const rank_count = 40_320
+pub const row_size = 64
+pub const row_count = rank_count / row_size
 
 pub type Rank = u16 where it < rank_count
 
-// An arrangement in 24 bits. The dancer on spot i is in the three bits from bit 3 * i up.
-pub type Packed = u32 where it < 1 << 24
-
 pub type SpotNumber = Int where 0 <= it < dancer_count
 
-const factorials = [1, 1, 2, 6, 24, 120, 720, 5040]
+// A permutation in 24 bits, with item i in the three bits from bit 3 * i up. In an arrangement,
+// that's dancer i's spot. In a shuffle, it's where the dancer on spot i goes.
+pub type Packed = u32 where it < 1 << 24
 
-// A rank is the sum, over the spots, of how many later spots have a lower dancer, times the
-// factorial of how many later spots there are. That splits in two. The terms for the back four
-// spots depend only on who is there. So do those for the front four, because a lower dancer who
-// isn't on an earlier spot has to be on a later one.
-const front_terms: List<u16> = List.filled_by(1 << 12, front_term)
-const back_terms: List<u16> = List.filled_by(1 << 12, back_term)
+pub const identity: Packed = 0o76543210
 
-const packed_by_rank: List<Packed> = List.filled_by(rank_count, work_out_packed)
+// A set of dancers on spots, in which bit 8 * spot + dancer stands for that dancer on that spot.
+pub type Placings = u64
 
-pub fn pack(arrangement: Arrangement) -> Packed {
+pub inline fn item(packed: Packed, i: SpotNumber) -> SpotNumber { Int((packed >> (3 * i)) & 7) }
+
+// Returns the arrangement after the shuffle. Given two shuffles, it returns one that does both.
+pub inline fn shuffled(packed: Packed, shuffle: Packed) -> Packed {
+  var result: u32 = 0
+  for i in 0..dancer_count {
+    result |= ((shuffle >> (3 * item(packed, i))) & 7) << (3 * i)
+  }
+
+  result
+}
+
+pub fn inverse(packed: Packed) -> Packed {
+  var result: u32 = 0
+  for i in 0..dancer_count { result |= u32(i) << (3 * item(packed, i)) }
+  result
+}
+
+pub fn shuffle_of(destinations: [SpotNumber; dancer_count]) -> Packed {
   var packed: u32 = 0
-  for spot in 0..dancer_count { packed |= u32(arrangement[spot]) << (3 * spot) }
+  for spot in 0..dancer_count { packed |= u32(destinations[spot]) << (3 * spot) }
   packed
 }
 
 // The arrangement has to have each dancer once.
-pub inline fn rank_of(packed: Packed) -> Rank {
-  front_terms[packed & 0xfff] + back_terms[packed >> 12]
+pub fn pack(arrangement: Arrangement) -> Packed {
+  var packed: u32 = 0
+  for spot in 0..dancer_count { packed |= u32(spot) << (3 * arrangement[spot]) }
+  packed
 }
 
-pub inline fn unrank(rank: Rank) -> Packed { packed_by_rank[rank] }
+pub fn unpack(packed: Packed) -> Arrangement {
+  var arrangement: Arrangement = [0; dancer_count]
+  for dancer in 0..dancer_count { arrangement[item(packed, dancer)] = dancer }
+  arrangement
+}
 
-// A rearrangement of the dancers, which may apply to only some arrangements.
-//
-// pairs[p][bits] has the dancers from spots 2p and 2p + 1, already shifted to their new spots. If
-// either isn't allowed where it started, it has the refusal bit as well.
-pub type Shuffle { pairs: [[u32; 64]; 4] }
+pub inline fn placings_of(arrangement: Packed) -> Placings {
+  var placings: u64 = 0
+  for dancer in 0..dancer_count {
+    placings |= (u64(1) << dancer) << (8 * item(arrangement, dancer))
+  }
 
-const refusal: u32 = 1 << 24
+  placings
+}
 
-// The dancer on spot i has to be in allowed[i], and goes to destinations[i].
-pub fn Shuffle.new(
-  destinations: [SpotNumber; dancer_count],
-  allowed: [Group; dancer_count],
-) -> Shuffle {
-  var pairs = [[u32(0); 64]; 4]
-  for spot in 0..dancer_count {
-    for bits in 0..64 {
-      dancer = dancer_at(bits, spot % 2)
-      pairs[spot / 2][bits] |= u32(dancer) << (3 * destinations[spot])
-      if not is_in(allowed[spot], dancer) { pairs[spot / 2][bits] |= refusal }
+// Returns the placings that are ruled out, if the dancer on spot i has to be in allowed[i].
+pub fn barred_by(allowed: [Group; dancer_count]) -> Placings { ~allowed.load_le64(0) }
+
+// A rank is the sum of a term for the spots of couples 1 and 2, and one for those of 3 and 4.
+pub inline fn rank_of(arrangement: Packed) -> Rank {
+  front_terms[arrangement & 0xfff] + back_terms[arrangement >> 12]
+}
+
+pub inline fn unrank(rank: Rank) -> Packed {
+  shuffled(renamings[rank % row_size], row_starts[rank / row_size])
+}
+
+// Four spots can be split between two couples in three ways.
+const pairing_count = 3
+
+const front_terms: List<u16> = List.filled_by(1 << 12, bits => front_term(u32(bits)))
+const back_terms: List<u16> = List.filled_by(1 << 12, bits => back_term(u32(bits)))
+
+// Row 0 begins with the identity, so its arrangements are the renamings themselves.
+const renamings: List<Packed> = every_arrangement().first_items(row_size)
+pub const row_starts: List<Packed> = every_arrangement().chunks(row_size).map(row => row[0])
+
+fn front_term(spots: Packed) -> u16 {
+  var taken = 0, earlier_choices = 0
+  for i in 0..4 { taken |= 1 << item(spots, i) }
+  for choice in 0..taken { earlier_choices += Int(choice.count_ones() == 4) }
+  row = (earlier_choices * pairing_count + pairing(spots)) * pairing_count
+  u16(row * row_size + 8 * naming(spots))
+}
+
+fn back_term(spots: Packed) -> u16 { u16(pairing(spots) * row_size + naming(spots)) }
+
+// Returns how many of two couples' spots are between the lowest and its partner's.
+fn pairing(spots: Packed) -> Int {
+  four = List.filled_by(4, i => item(spots, i))
+  lowest = four.find_min_by(spot => spot) else panic("there are four")
+  four.count(spot => four[lowest] < spot < four[lowest ^ 1])
+}
+
+// Returns three bits, which say whether each couple is out of order, and whether the two are.
+fn naming(spots: Packed) -> Int {
+  (a, b, c, d) = (item(spots, 0), item(spots, 1), item(spots, 2), item(spots, 3))
+  Int(a > b) + 2 * Int(c > d) + 4 * Int(min(a, b) > min(c, d))
+}
+
+// They're in order of rank.
+fn every_arrangement() -> List<Packed> {
+  var by_rank = List.filled(rank_count, identity)
+  for number in 0..rank_count {
+    var dancers = unpack(identity), rest = number
+    for spot in 1..dancer_count {
+      dancers.swap(spot, rest % (spot + 1))
+      rest /= spot + 1
     }
+
+    by_rank[rank_of(pack(dancers))] = pack(dancers)
   }
 
-  Shuffle { pairs }
-}
-
-// Returns the rank of the new arrangement, or none if the shuffle doesn't apply to this one.
-pub inline fn Shuffle.apply(self, packed: Packed) -> Rank? {
-  moved = @pairs[0][packed & 63]
-    | @pairs[1][(packed >> 6) & 63]
-    | @pairs[2][(packed >> 12) & 63]
-    | @pairs[3][packed >> 18]
-  if moved >= refusal { none } else { rank_of(moved) }
-}
-
-fn dancer_at(bits: Int, spot: SpotNumber) -> Dancer { (bits >> (3 * spot)) & 7 }
-
-fn front_term(bits: Int) -> u16 {
-  var term = 0, unplaced: u8 = 0xff
-  for spot in 0..4 {
-    bit = u8(1) << dancer_at(bits, spot)
-    term += (unplaced & (bit - 1)).count_ones() * factorials[7 - spot]
-    unplaced &= ~bit
-  }
-
-  u16(term)
-}
-
-fn back_term(bits: Int) -> u16 {
-  var term = 0
-  for spot in 0..4 {
-    for later in spot + 1..4 {
-      if dancer_at(bits, later) < dancer_at(bits, spot) { term += factorials[3 - spot] }
-    }
-  }
-
-  u16(term)
-}
-
-fn work_out_packed(rank: Int) -> Packed {
-  // The dancers who are still to be placed are packed in rising order.
-  var packed = 0, unplaced = 0o76543210, rest = rank
-  for spot in 0..dancer_count {
-    shift = 3 * (rest / factorials[7 - spot])
-    rest %= factorials[7 - spot]
-    packed |= ((unplaced >> shift) & 7) << (3 * spot)
-    unplaced = (unplaced & ((1 << shift) - 1)) | ((unplaced >> (shift + 3)) << shift)
-  }
-
-  u32(packed)
+  by_rank
 }

@@ -1,57 +1,135 @@
 // The graph that the tables are built on. A state is a formation, which includes the facings, the
-// last hand used, and the rank of an arrangement. The states with one formation and one hand are a
-// block, and a figure links whole blocks, so the graph is never stored state by state.
+// last hand used, and an arrangement. The states with one formation and one hand are a block, and a
+// figure links whole blocks, so the graph is never stored state by state.
 //
 // No block is needed for "no hand yet". A way from there begins with the left hand, with the right
 // or has neither, so it's also a way from one of the other two.
 import ./book { Book }
-import ./dancer
-import ./figure { FigureBeats, Hand, Move, Position }
-import ./picture { dancer_count }
-import ./rank { Rank, Shuffle }
+import ./figure { Figure, Hand, Position }
+import ./rank { Packed, Placings, Rank }
+import ./referee { Floor }
 
-pub data State { block: Size, rank: Rank }
+pub type LastHand = left | right | neither
 
-// A step backward. `undo` gives the rank in block `from` that the figure started at.
-pub data Link { from: Size, beats: FigureBeats, undo: Shuffle }
+pub data State { formation: u32, last_hand: LastHand, arrangement: Packed }
 
-// arrivals[block] has a link for each taught move that ends in that block.
-pub data Graph { arrivals: List<List<Link>>, home: List<State> }
+pub fn State.of(floor: Floor) -> State {
+  State {
+    formation: u32(floor.position.formation),
+    last_hand: last_hand_of(floor.last_hand),
+    arrangement: rank.pack(floor.position.dancers),
+  }
+}
+
+pub fn State.position(self) -> Position {
+  Position { formation: @formation, dancers: rank.unpack(@arrangement) }
+}
+
+// Returns what `look` finds at this state's block and rank. If no hand has been used, it looks in
+// both of the formation's blocks, and returns the lower.
+pub inline fn State.lowest(self, look: fn(Size, Rank) -> Int) -> Int {
+  (first, ranked) = (2 * Int(@formation), rank.rank_of(@arrangement))
+  if @last_hand == :neither { return min(look(first, ranked), look(first + 1, ranked)) }
+  look(first + Int(@last_hand), ranked)
+}
+
+// One move of a taught figure. `lesson` is the figure's place in the class's list, `to` is the
+// formation that it ends in, and `last_hand` is the last that the figure itself uses.
+pub data Link {
+  barred: Placings,
+  shuffle: Packed,
+  undo: Packed,
+  lesson: u32,
+  to: u32,
+  beats: u8,
+  last_hand: LastHand,
+}
+
+// Returns the block that the link leads to from this one.
+pub inline fn Link.block_after(self, block: Size) -> Size {
+  2 * Int(@to) + Int(hands_after[Int(@last_hand)][block % 2])
+}
+
+// hands_after[the figure's][the one before it] is a table so that the hot loops don't branch.
+const hands_after: [[LastHand; 3]; 3] = [
+  [:left, :left, :left],
+  [:right, :right, :right],
+  [:left, :right, :neither],
+]
+
+// Each formation has three runs of links: those that begin with the right hand, those with no
+// hands, and those that begin with the left. So the ones that can follow either hand are together.
+// Run n is links[starts[n]..starts[n + 1]].
+//
+// Every link's beats are a multiple of `unit`, and at most `longest`.
+pub type Graph {
+  pub readonly links: List<Link>,
+  starts: List<Size>,
+  pub readonly home: State,
+  pub readonly unit: Size,
+  pub readonly longest: Size,
+}
 
 pub fn Graph.new(book: Book, taught: [Size]) -> Graph {
-  var arrivals = List.filled_by(2 * book.formations.size, _ => List<Link>())
+  var starts = List<Size>.filled(3 * book.formations.size + 1, 0), unit = 0, longest = 0
   for number in taught {
     figure = book.figures[number]
+    for move in figure.moves { starts[3 * move.from + run_of(figure) + 1] += 1 }
+    (unit, longest) = (unit.gcd(figure.beats), max(longest, figure.beats))
+  }
+
+  for run in 1..starts.size { starts[run] += starts[run - 1] }
+  home = State.of(Floor { position: book.home, last_hand: none })
+  Graph { links: links_in_runs(book, taught, starts), starts, home, unit: max(unit, 1), longest }
+}
+
+pub inline fn Graph.block_count(self) -> Size { @starts.size / 3 * 2 }
+
+pub fn Graph.home_blocks(self) -> [Size; 2] {
+  [2 * Int(@home.formation), 2 * Int(@home.formation) + 1]
+}
+
+// Returns the links that lead out of the block.
+pub inline fn Graph.exits(self, block: Size) -> [Link] {
+  run = block + block / 2
+  @links[@starts[run]..@starts[run + 2]]
+}
+
+fn links_in_runs(book: Book, taught: [Size], starts: [Size]) -> List<Link> {
+  blank = Link { barred: 0, shuffle: 0, undo: 0, lesson: 0, to: 0, beats: 0, last_hand: :neither }
+  var links = List.filled(starts[starts.size - 1], blank), ends = starts.list()
+  for lesson, number in taught {
+    figure = book.figures[number]
+    (run, last_hand) = (run_of(figure), last_hand_of(figure.hand_after(none)))
     for move in figure.moves {
-      undo = reversed(move)
-      for before in Hand.all {
-        if not figure.can_follow(before) { continue }
-        after = figure.hand_after(before) else panic("a figure never forgets the last hand")
-        link = Link { from: block_of(move.from, before), beats: figure.beats, undo }
-        arrivals[block_of(move.to, after)].push(link)
+      shuffle = rank.shuffle_of(move.destinations)
+      edit end = ends[3 * move.from + run]
+      links[end] = Link {
+        barred: rank.barred_by(move.allowed),
+        shuffle,
+        undo: rank.inverse(shuffle),
+        lesson: u32(lesson),
+        to: u32(move.to),
+        beats: u8(figure.beats),
+        last_hand,
       }
+
+      end += 1
     }
   }
 
-  Graph { arrivals, home: states_of(book.home, none) }
+  links
 }
 
-// Returns the state for that last hand, or both states if there's none.
-pub fn states_of(position: Position, last_hand: Hand?) -> List<State> {
-  ranked = rank.rank_of(rank.pack(position.dancers))
-  Hand.all
-    .filter(hand => last_hand is none or last_hand == hand)
-    .map(hand => State { block: block_of(position.formation, hand), rank: ranked })
+fn run_of(figure: Figure) -> Size {
+  first = figure.hands.first() else return 1
+  if first == :right { 0 } else { 2 }
 }
 
-fn block_of(formation: Size, last_hand: Hand) -> Size { 2 * formation + Int(last_hand) }
-
-fn reversed(move: Move) -> Shuffle {
-  var origins = copy move.destinations, allowed = [dancer.everyone; dancer_count]
-  for spot in 0..dancer_count {
-    origins[move.destinations[spot]] = spot
-    allowed[move.destinations[spot]] = move.allowed[spot]
+fn last_hand_of(hand: Hand?) -> LastHand {
+  match hand {
+    some(:left) => :left
+    some(:right) => :right
+    none => :neither
   }
-
-  Shuffle.new(origins, allowed)
 }
