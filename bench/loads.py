@@ -25,6 +25,13 @@ def any_formation(rng):
     return {place: rng.choice("^>v<") for place in sorted(rng.sample(range(16), 8))}
 
 
+def turned(formation, times):
+    for _ in range(times):
+        formation = {4 * (place % 4) + 3 - place // 4: ">v<^"["^>v<".index(arrow)]
+                     for place, arrow in formation.items()}
+    return formation
+
+
 def draw(formation, labels):
     cells = {place: label + formation[place] for place, label in zip(formation, labels)}
     return [" ".join(cells.get(4 * row + column, ".") for column in range(4)) for row in range(4)]
@@ -48,7 +55,7 @@ def write_repertoire(stem, rng, lengths):
                 spots = rng.sample(LETTERS, 1 if group == "L1" else rng.randint(1, 2))
                 condition = f", {group} {' '.join(spots)}"
             before = draw(formations[start], LETTERS)
-            after = draw(rng.choice(formations), rng.sample(LETTERS, 8))
+            after = draw(turned(rng.choice(formations), rng.randrange(4)), rng.sample(LETTERS, 8))
             lines.append(f"  from shape {start}{condition}")
             lines += [f"    {left:11}  |  {right}" for left, right in zip(before, after)]
     files = [stem.with_suffix(".book"), stem.with_suffix(".class")]

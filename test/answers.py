@@ -15,9 +15,9 @@ sys.path.append(str(Path(__file__).resolve().parent.parent / "bench"))
 import loads
 
 CHECKSUMS = {
-    "repertoire, quickest": 0x40e1daf1,
-    "repertoire, 64 beats": 0x4dea217c,
-    "repertoire, live": 0x13fa1131,
+    "repertoire, quickest": 0x461e294b,
+    "repertoire, 64 beats": 0xd22c3885,
+    "repertoire, live": 0x86bde5b7,
     "graduates, quickest": 0xab4504a5,
     "graduates, 64 beats": 0x1ecb9b5e,
     "graduates, live": 0x0d857bce,
@@ -25,10 +25,10 @@ CHECKSUMS = {
     "beginners, 65534 beats": 0xa61a168b,
     "graduates, 65534 beats": 0x7ae2a764,
     "graduates, 10000 ways": 0x5d285948,
-    "repertoire, 65534 beats": 0x72838c73,
-    "repertoire, every detour": 0x1b4621b6,
-    "figures of up to 255 beats": 0xbf68cc25,
-    "the same, every detour": 0x80e203bd,
+    "repertoire, 65534 beats": 0x34cadfeb,
+    "repertoire, every detour": 0x6987e9ba,
+    "figures of up to 255 beats": 0xa8f8d2ad,
+    "the same, every detour": 0x4be06cab,
 }
 
 program, has_failed = os.environ["PROGRAM"], False
