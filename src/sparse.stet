@@ -16,12 +16,14 @@ const batch = 8
 data Shell { arrangements: List<Packed>, starts: List<Size> }
 
 // Only the shells that a figure can reach back to are kept, and recent[n] is n beats inside the
-// radius. `farthest` is the distance of the last that wasn't empty.
+// radius. `farthest` is the distance of the last that wasn't empty, and `steps` counts the steps
+// backward that have been taken.
 pub type Sparse {
   blocks: List<RankMap>,
   recent: List<Shell>,
   pub readonly radius: Size,
   farthest: Size,
+  pub readonly steps: Size = 0,
 }
 
 pub fn Sparse.new(graph: Graph) -> Sparse {
@@ -64,6 +66,7 @@ pub simd fn Sparse.grow(edit self, graph: Graph) {
       count += step_back(link, inner.arrangements[start..end + batch], edit found[count..])
     }
 
+    @steps += count
     for arrangement in found[..count] {
       ranked = rank.rank_of(arrangement)
       if distance > max_beats {
