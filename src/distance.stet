@@ -6,27 +6,31 @@ import ./states { Graph, State }
 
 pub const max_beats = sparse.max_beats
 
-const no_way = 1 << 40
+// This is more than any number of beats.
+pub const no_way = 1 << 40
 
 // Making the dense table takes about as long as this many of the sparse one's steps for each link.
 const dense_cost = 1500
 
 type Table = sparse(Sparse) | dense(Dense)
 
-pub type Distances { table: Table }
+// `size` is the number of states that the table has.
+pub type Distances { table: Table, pub readonly size: Size }
 
 // The sparse table is the cheaper if few states have a way home, and it has room for longer ways.
 pub fn Distances.new(graph: Graph) -> Distances {
   var near = Sparse.new(graph), has_tried_dense = false
   while not near.is_complete(graph) {
     if near.steps > dense_cost / 2 * graph.links.size and not replace(edit has_tried_dense, true) {
-      if Dense.new(graph) is some(whole) { return Distances { table: :dense(whole) } }
+      if Dense.new(graph) is some(whole) {
+        return Distances { table: :dense(whole), size: graph.block_count() * rank_count }
+      }
     }
 
     near.grow(graph)
   }
 
-  Distances { table: :sparse(near) }
+  Distances { size: near.size(), table: :sparse(near) }
 }
 
 inline fn Distances.get(self, block: Size, rank: Rank) -> Int? {
@@ -36,9 +40,13 @@ inline fn Distances.get(self, block: Size, rank: Rank) -> Int? {
   }
 }
 
+pub inline fn Distances.at_least(self, state: State) -> Int {
+  state.lowest((block, rank) => @get(block, rank) else no_way)
+}
+
 // Returns the fewest beats that bring the dancers home, or none if nothing does.
 pub fn Distances.beats_home(self, state: State) -> Int? {
-  beats = state.lowest((block, rank) => @get(block, rank) else no_way)
+  beats = @at_least(state)
   if beats == no_way { none } else { beats }
 }
 

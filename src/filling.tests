@@ -1,21 +1,26 @@
-import ./distance { Distances }
+import ./book { Book }
 import ./model { Sketch }
+import ./referee { Floor, Way }
 import ./samples { squares }
-import ./states { Graph }
 
-fn table_for(book: Book, taught: [Size], beats: Size) -> Phrases {
+type Class { taught: List<Size>, graph: Graph, distances: Distances, filler: Filler }
+
+fn Class.new(book: Book, taught: [Size]) -> Class {
   graph = Graph.new(book, taught)
-  var phrases = Phrases.new(graph, Distances.new(graph))
-  phrases.cover(beats)
-  phrases
+  Class { taught, graph, distances: Distances.new(graph), filler: Filler.new() }
+}
+
+fn Class.ways(edit self, start: Floor, beats: Size, count: Size) -> List<Way> {
+  @filler.ways(@graph, @distances, State.of(start), u16(beats), count)
+    .map(route => route.map(option => option.step(@taught)))
 }
 
 test "each way fills the phrase, and none is missed or repeated" (sketch: Sketch) {
   set_time_limit(120s)
   (book, taught, start) = (sketch.book(), sketch.taught(), sketch.start())
-  phrases = table_for(book, taught, 70)
+  var class = Class.new(book, taught)
   for beats, count in model.count_ways(book, taught, start, 70, 6) {
-    found = ways(book, taught, phrases, start, beats, 6)
+    found = class.ways(start, beats, 6)
     expect found.size == count and Set.of(found).size == count
     expect found.all(way => model.beats_of(book, taught, start, way) == beats)
   }
@@ -25,7 +30,23 @@ test "the ways begin with different figures when they can" {
   example = squares()
   taught = samples.beginners(example)
   start = Floor { position: example.home, last_hand: none }
-  found = ways(example, taught, table_for(example, taught, 64), start, 64, 5)
+  var class = Class.new(example, taught)
+  found = class.ways(start, 64, 5)
   expect Set.of(found.map(way => way[0].figure)).size == 5
   expect found.all(way => model.beats_of(example, taught, start, way) == 64)
+}
+
+test "the phrase table takes over if nearly every walk is a dead end" {
+  set_time_limit(120s)
+
+  // Twenty figures of 31 or 32 beats are too few for 645, and twenty-one are too many.
+  book = model.tangle(0, [31, 32])
+  home = Floor { position: book.home, last_hand: none }
+  var class = Class.new(book, model.every_figure(book))
+  before = class.ways(home, 315, 5)
+  expect before.size == 5 and class.filler.phrases is none
+  expect class.ways(home, 645, 1).is_empty()
+  expect class.filler.phrases is not none
+  expect class.ways(home, 315, 5) == before
+  expect class.ways(home, 1000, 5).size == 5
 }

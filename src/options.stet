@@ -1,25 +1,23 @@
 // The figures that can be called next.
-import ./book { Book }
-import ./figure { Figure }
-import ./referee { Floor, Step }
+import ./rank
+import ./referee { Step }
+import ./states { Graph, State }
 
-pub data Option { figure: Size, beats: Size, next: Floor }
+// `lesson` is the figure's place in the class's list.
+pub data Option { next: State, lesson: u32, beats: u8 }
 
-pub fn Option.step(self) -> Step { Step { figure: @figure, after: @next.position } }
-
-// Returns each taught figure that the formation and the last hand allow.
-pub fn options_from(book: Book, taught: [Size], floor: Floor) -> List<Option> {
-  taught.filter_map(number => {
-    figure = book.figures[number]
-    if not figure.can_follow(floor.last_hand) { return none }
-    Option { figure: number, beats: figure.beats, next: try floor_after(figure, floor) }
-  })
+pub fn Option.step(self, taught: [Size]) -> Step {
+  Step { figure: taught[@lesson], after: @next.position() }
 }
 
-// Returns none if the figure can't start from there. It doesn't look at the last hand.
-pub fn floor_after(figure: Figure, floor: Floor) -> Floor? {
-  Floor {
-    position: try figure.dance(floor.position),
-    last_hand: figure.hand_after(floor.last_hand),
+// Visits each taught figure that the formation and the last hand allow, in no useful order.
+pub inline fn each_option(graph: Graph, state: State, visit: fn(Option)) {
+  placings = rank.placings_of(state.arrangement)
+  var last_lesson = -1
+  for link in graph.links_from(state) {
+    // Two of a figure's moves may both apply, if they do the same thing.
+    if (placings & link.barred != 0) | (link.lesson == last_lesson) { continue }
+    last_lesson = link.lesson
+    visit(Option { next: link.state_after(state), lesson: link.lesson, beats: link.beats })
   }
 }

@@ -1,83 +1,84 @@
 // Reads ways home out of the distance table: the quickest, and then the best detours from it.
-import ./book { Book }
-import ./distance { Distances }
-import ./options { Option, options_from }
-import ./referee { Floor, Way }
-import ./states { State }
+import ./distance { Distances, no_way }
+import ./options { Option, each_option }
+import ./states { Graph, State }
+import ./trail { Trail }
 
 // A way that follows the quickest for some figures, takes another, and then hurries home.
 data Detour { shared_figures: Size, option: Option, beats: Int }
 
 // Returns up to `count` different ways, quickest first. There are none only if there's no way home.
-pub fn ways(
-  book: Book,
-  taught: [Size],
+pub simd fn ways(
+  graph: Graph,
   distances: Distances,
-  start: Floor,
+  start: State,
   count: Size,
-) -> List<Way> {
+) -> List<List<Option>> {
   require count > 0
 
-  if distances.beats_home(State.of(start)) is none { return [] }
-  best = descend(book, taught, distances, start)
+  fewest = distances.at_least(start)
+  if fewest == no_way { return [] }
+  var best = List<Option>()
+  descend(graph, distances, start, edit best)
 
-  var detours = List<Detour>(), floor = start, spent = 0
+  var detours = List<Detour>(), state = start, spent = 0
   for shared_figures, chosen in best {
-    for option in options_from(book, taught, floor) {
-      if option == chosen { continue }
-      beats = spent + (beats_by(option, distances) else continue)
-      detours.push(Detour { shared_figures, option, beats })
-    }
+    each_option(graph, state, option => {
+      beats = spent + option.beats + distances.at_least(option.next)
+      if option.lesson != chosen.lesson and beats < no_way {
+        detours.push(Detour { shared_figures, option, beats })
+      }
+    })
 
-    floor = chosen.next
+    state = chosen.next
     spent += chosen.beats
   }
 
-  var found: List<Way> = [best.map(option => option.step())]
-  for detour in detours.sorted_by(detour => detour.beats) {
-    if found.size == count { break }
+  var found: List<List<Option>> = [best]
+  while found.size < count {
+    place = detours.find_min_by(
+      detour => (detour.beats, detour.shared_figures, detour.option.lesson)
+    ) else break
+    detour = detours.swap_remove(place)
     var route = copy best[..detour.shared_figures]
     route.push(detour.option)
-    route.append(descend(book, taught, distances, detour.option.next))
-    if not has_idle_loop(distances, start, route) { found.push(route.map(option => option.step())) }
+    descend(graph, distances, detour.option.next, edit route)
+    if not has_idle_loop(distances, start, route) { found.push(route) }
   }
 
   found
 }
 
-// Returns the beats of the quickest way home that begins with this option.
-fn beats_by(option: Option, distances: Distances) -> Int? {
-  option.beats + try distances.beats_home(State.of(option.next))
-}
-
-// Returns the quickest way from a start that has one. A tie goes to the longer figure, since that
+// Adds the quickest way from a start that has one. A tie goes to the longer figure, since that
 // tends to leave fewer to call.
-fn descend(book: Book, taught: [Size], distances: Distances, start: Floor) -> List<Option> {
-  var route = List<Option>(), floor = start
-  while floor.position != book.home {
-    beats = beats_left(distances, floor)
-    best = options_from(book, taught, floor).filter(option => beats_by(option, distances) == beats)
-    option = best.min_by(option => -option.beats) else panic("some figure accounts for a distance")
-    route.push(option)
-    floor = option.next
-  }
+simd fn descend(graph: Graph, distances: Distances, start: State, edit route: List<Option>) {
+  var state = start, left = distances.at_least(start)
+  while left > 0 {
+    var best = Option { next: state, lesson: 0, beats: 0 }
+    each_option(graph, state, option => {
+      if option.beats + distances.at_least(option.next) != left { return }
+      if (option.beats, best.lesson) > (best.beats, option.lesson) { best = option }
+    })
 
-  route
+    if best.beats == 0 { panic("some figure accounts for a distance") }
+    route.push(best)
+    (state, left) = (best.next, left - best.beats)
+  }
 }
 
 // Returns whether the dancers come back to a position and are no nearer home than they were. They
 // can be nearer, if the loop has freed a hand.
-fn has_idle_loop(distances: Distances, start: Floor, route: [Option]) -> Bool {
-  var seen = Map.of_pairs([(start.position, beats_left(distances, start))])
+simd fn has_idle_loop(distances: Distances, start: State, route: [Option]) -> Bool {
+  var trail = Trail.new(route.size)
+  trail.push(start)
   for option in route {
-    beats = beats_left(distances, option.next)
-    if seen.get(option.next.position) is some(earlier) and earlier <= beats { return true }
-    seen[option.next.position] = beats
+    if trail.last_visit(option.next) is some(earlier)
+        and distances.at_least(earlier) <= distances.at_least(option.next) {
+      return true
+    }
+
+    trail.push(option.next)
   }
 
   false
-}
-
-fn beats_left(distances: Distances, floor: Floor) -> Int {
-  distances.beats_home(State.of(floor)) else panic("the floor is on a way home")
 }

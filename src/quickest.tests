@@ -1,10 +1,17 @@
+import ./book { Book }
 import ./model { Sketch }
+import ./referee { Floor, Way }
 import ./samples { after, squares }
-import ./states { Graph }
+
+fn ways_for(book: Book, taught: [Size], start: Floor, count: Size) -> List<Way> {
+  graph = Graph.new(book, taught)
+  distances = Distances.new(graph)
+  ways(graph, distances, State.of(start), count).map(route => route.map(call => call.step(taught)))
+}
 
 test "the ways are sound and different, and the first is the quickest" (sketch: Sketch) {
   (book, taught, start) = (sketch.book(), sketch.taught(), sketch.start())
-  found = ways(book, taught, Distances.new(Graph.new(book, taught)), start, 4)
+  found = ways_for(book, taught, start, 4)
   beats = found.filter_map(way => model.beats_of(book, taught, start, way))
   expect beats.size == found.size and found.size <= 4
   expect beats.first() == model.fewest_beats(book, taught, start)
@@ -15,7 +22,7 @@ test "the ways are sound and different, and the first is the quickest" (sketch: 
 fn names_of_ways(taught_names: Str, start: Floor) -> List<Text> {
   example = squares()
   taught = samples.figures(example, taught_names)
-  found = ways(example, taught, Distances.new(Graph.new(example, taught)), start, 9)
+  found = ways_for(example, taught, start, 9)
   found.map(way => way.map(step => example.figures[step.figure].name).join(", "))
 }
 

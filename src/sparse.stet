@@ -44,6 +44,8 @@ pub fn Sparse.new(graph: Graph) -> Sparse {
 
 pub inline fn Sparse.get(self, block: Size, rank: Rank) -> u16? { @blocks[block].get(rank) }
 
+pub fn Sparse.size(self) -> Size { @blocks.sum(block => Int(block.size)) }
+
 // Returns whether the table has every state that has a way home.
 pub fn Sparse.is_complete(self, graph: Graph) -> Bool { @radius >= @farthest + graph.longest }
 

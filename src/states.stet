@@ -25,6 +25,14 @@ pub fn State.position(self) -> Position {
   Position { formation: @formation, dancers: rank.unpack(@arrangement) }
 }
 
+// Two states have the same key if they differ only in the last hand.
+pub inline fn State.position_key(self) -> u64 { (u64(@formation) << 24) | u64(@arrangement) }
+
+// Scatters keys evenly over a table of that size.
+pub inline fn slot_for(key: u64, size: Size) -> Size {
+  Int((key *% 0x9e37_79b9_7f4a_7c15).mul_high(u64(size)))
+}
+
 // Returns what `look` finds at this state's block and rank. If no hand has been used, it looks in
 // both of the formation's blocks, and returns the lower.
 pub inline fn State.lowest(self, look: fn(Size, Rank) -> Int) -> Int {
@@ -50,6 +58,15 @@ pub inline fn Link.block_after(self, block: Size) -> Size {
   2 * Int(@to) + Int(hands_after[Int(@last_hand)][block % 2])
 }
 
+// It doesn't check that the link applies.
+pub inline fn Link.state_after(self, state: State) -> State {
+  State {
+    formation: @to,
+    last_hand: hands_after[Int(@last_hand)][Int(state.last_hand)],
+    arrangement: rank.shuffled(state.arrangement, @shuffle),
+  }
+}
+
 // hands_after[the figure's][the one before it] is a table so that the hot loops don't branch.
 const hands_after: [[LastHand; 3]; 3] = [
   [:left, :left, :left],
@@ -66,6 +83,7 @@ pub type Graph {
   pub readonly links: List<Link>,
   starts: List<Size>,
   pub readonly home: State,
+  pub readonly lesson_count: Size,
   pub readonly unit: Size,
   pub readonly longest: Size,
 }
@@ -80,7 +98,14 @@ pub fn Graph.new(book: Book, taught: [Size]) -> Graph {
 
   for run in 1..starts.size { starts[run] += starts[run - 1] }
   home = State.of(Floor { position: book.home, last_hand: none })
-  Graph { links: links_in_runs(book, taught, starts), starts, home, unit: max(unit, 1), longest }
+  Graph {
+    links: links_in_runs(book, taught, starts),
+    starts,
+    home,
+    lesson_count: taught.size,
+    unit: max(unit, 1),
+    longest,
+  }
 }
 
 pub inline fn Graph.block_count(self) -> Size { @starts.size / 3 * 2 }
@@ -93,6 +118,13 @@ pub fn Graph.home_blocks(self) -> [Size; 2] {
 pub inline fn Graph.exits(self, block: Size) -> [Link] {
   run = block + block / 2
   @links[@starts[run]..@starts[run + 2]]
+}
+
+// Returns the links that the state's formation and last hand allow.
+pub inline fn Graph.links_from(self, state: State) -> [Link] {
+  first = 3 * Int(state.formation) + Int(state.last_hand == :right)
+  end = 3 * Int(state.formation) + 3 - Int(state.last_hand == :left)
+  @links[@starts[first]..@starts[end]]
 }
 
 fn links_in_runs(book: Book, taught: [Size], starts: [Size]) -> List<Link> {

@@ -1,7 +1,6 @@
 // Works out where the dancers are from what the teacher types.
 import ./book { Book }
 import ./figure { Position }
-import ./options
 import ./picture { Picture }
 import ./referee { Floor }
 
@@ -21,8 +20,9 @@ pub fn follow_calls(of: Book, start: Floor, calls: Str) -> Floor {
     if name.is_blank() { continue }
     number = of.find_figure(name)
       else fail Refusal { message: "the book has no figure called '{name.trim()}'" }
-    floor = options.floor_after(of.figures[number], floor)
-      else fail impossible(of, number, floor.position)
+    called = of.figures[number]
+    position = called.dance(floor.position) else fail impossible(of, number, floor.position)
+    floor = Floor { position, last_hand: called.hand_after(floor.last_hand) }
   }
 
   floor
