@@ -60,12 +60,7 @@ pub fn Phrases.new(graph: Graph, distances: Distances) -> Phrases {
 }
 
 fn undo(link: Link) -> RowMap {
-  var barred: u64 = 0
-  for spot, group in link.barred.le_bytes() {
-    barred |= u64(group) << (8 * rank.item(link.shuffle, spot))
-  }
-
-  RowMap.new(link.undo, barred)
+  RowMap.new(link.undo, rank.placings_after(link.barred, link.shuffle))
 }
 
 // Makes the table answer for phrases of up to this many beats.

@@ -69,6 +69,16 @@ pub inline fn placings_of(arrangement: Packed) -> Placings {
   placings
 }
 
+// Returns the same dancers, on the spots that the shuffle takes them to.
+pub fn placings_after(placings: Placings, shuffle: Packed) -> Placings {
+  var moved: u64 = 0
+  for spot in 0..dancer_count {
+    moved |= ((placings >> (8 * spot)) & 0xff) << (8 * item(shuffle, spot))
+  }
+
+  moved
+}
+
 // Returns the placings that are ruled out, if the dancer on spot i has to be in allowed[i].
 pub fn barred_by(allowed: [Group; dancer_count]) -> Placings { ~allowed.load_le64(0) }
 

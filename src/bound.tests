@@ -1,0 +1,59 @@
+import ./book { Book }
+import ./distance { Distances }
+import ./figure { Move }
+import ./model
+import ./samples { squares }
+import ./states { State }
+
+// Returns the bound, once it has been compared with every state's distance.
+fn checked_bound(book: Book, taught: [Size]) -> Int? {
+  graph = Graph.new(book, taught)
+  distances = Distances.new(graph)
+  hub = choose_hub(graph)
+  goal = rank.unrank(try distances.ranks_with_a_way(hub).first())
+  most = try farthest(graph, hub, goal, distances.at_least(state_in(hub, goal)))
+
+  expect distances.ranks_with_a_way(hub).size == rank_count
+  for block in 0..graph.block_count() {
+    for ranked in distances.ranks_with_a_way(block) {
+      expect distances.at_least(state_in(block, rank.unrank(ranked))) <= most
+    }
+  }
+
+  most
+}
+
+fn state_in(block: Size, arrangement: Packed) -> State {
+  State { formation: u32(block / 2), last_hand: states.LastHand.all[block % 2], arrangement }
+}
+
+test "well-connected books have a bound that fits the table" {
+  set_time_limit(120s)
+  seed = each(0..4)
+  book = if seed == 0 { squares() } else { model.tangle(u64(seed), [2, 7, 16]) }
+  expect checked_bound(book, model.every_figure(book)) is some(most) and most <= sparse.max_beats
+}
+
+test "a class that keeps the set symmetric has none" {
+  expect checked_bound(squares(), samples.beginners(squares())) is none
+}
+
+test "any bound that's found holds" {
+  set_time_limit(120s)
+  seed = each(4..16)
+  book = model.tangle(u64(seed), [1, 9, 255])
+  _ = checked_bound(book, model.every_figure(book)[seed % 4..])
+}
+
+test "a long way round that's outside the hub is counted" {
+  var book = model.tangle(1, [1])
+  book.formations.grow_by(15, copy book.formations[0])
+  var creep = copy book.figures[0]
+  (creep.beats, creep.hands, creep.moves) = (100, [], [])
+  still = Move { from: 2, to: 2, allowed: [255; 8], destinations: [0, 1, 2, 3, 4, 5, 6, 7] }
+  for from in 2..16 { creep.moves.push(Move { ..still, from, to: from + 1 }) }
+  creep.moves.push(Move { ..still, from: 16, destinations: [1, 2, 0, 4, 5, 6, 7, 3] })
+  book.figures.push(creep)
+  book.figures[0].moves.push(Move { ..still, to: 0, allowed: [1, 255, 255, 2, 255, 255, 255, 255] })
+  expect checked_bound(book, model.every_figure(book)) is some(most) and most > 22_400
+}
