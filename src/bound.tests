@@ -8,7 +8,8 @@ import ./states { State }
 // Returns the bound, once it has been compared with every state's distance.
 fn checked_bound(book: Book, taught: [Size]) -> Int? {
   graph = Graph.new(book, taught)
-  distances = Distances.new(graph)
+  var distances = Distances.new(graph)
+  distances.finish(graph)
   hub = choose_hub(graph)
   goal = rank.unrank(try distances.ranks_with_a_way(hub).first())
   most = try farthest(graph, hub, goal, distances.at_least(state_in(hub, goal)))

@@ -30,9 +30,9 @@ pub fn Caller.ways(edit self, start: Floor, phrase: Size?, count: Size) -> List<
   }
 
   routes = if phrase is some(beats) {
-    @filler.ways(@graph, @distances, State.of(start), u16(beats), count)
+    @filler.ways(@graph, edit @distances, State.of(start), u16(beats), count)
   } else {
-    quickest.ways(@graph, @distances, State.of(start), count)
+    quickest.ways(@graph, edit @distances, State.of(start), count)
   }
 
   found = routes.map(route => route.map(option => option.step(@taught)))
@@ -43,7 +43,9 @@ pub fn Caller.ways(edit self, start: Floor, phrase: Size?, count: Size) -> List<
   found
 }
 
-pub fn Caller.fewest_beats(self, start: Floor) -> Int? { @distances.beats_home(State.of(start)) }
+pub fn Caller.fewest_beats(edit self, start: Floor) -> Int? {
+  quickest.fewest_beats(@graph, edit @distances, State.of(start))
+}
 
 // Returns the nearest shorter and the nearest longer phrase that can be filled, where there's one
 // within a tune's length of this one.
@@ -66,5 +68,5 @@ pub fn Caller.nearest_phrases(edit self, start: Floor, beats: PhraseBeats) -> Li
 }
 
 fn Caller.can_fill(edit self, start: Floor, beats: PhraseBeats) -> Bool {
-  not @filler.ways(@graph, @distances, State.of(start), u16(beats), 1).is_empty()
+  not @filler.ways(@graph, edit @distances, State.of(start), u16(beats), 1).is_empty()
 }

@@ -1,4 +1,10 @@
-// The distance table, which has the fewest beats from every state to home.
+// The distance table, which has the fewest beats from a state to home.
+//
+// It's worked backward from home only as far as the questions need. Those from farther out are
+// answered by searching forward until the table is met, and whenever such searches have cost as
+// much as the table did, it grows. Where they meet in the middle, both are far smaller than a whole
+// table.
+import ./bound
 import ./dense { Dense }
 import ./rank { Rank, rank_count }
 import ./sparse { Sparse }
@@ -9,28 +15,65 @@ pub const max_beats = sparse.max_beats
 // This is more than any number of beats.
 pub const no_way = 1 << 40
 
-// Making the dense table takes about as long as this many of the sparse one's steps for each link.
-const dense_cost = 1500
+// The dense table is the better buy once the sparse one has taken this many steps for each link.
+const steps_before_dense = 1000
+
+// So it is once this many for each link have led to states that were known. The figures then mix
+// the dancers slowly, so ways are long, and a forward search would mostly go round in circles.
+const repeats_before_dense = 100
 
 type Table = sparse(Sparse) | dense(Dense)
 
-// `size` is the number of states that the table has.
-pub type Distances { table: Table, pub readonly size: Size }
+// The table has every state that's nearer than `horizon`. `search_work` counts the links that have
+// been followed forward for want of more.
+pub type Distances {
+  table: Table,
+  pub readonly horizon: Int,
+  search_work: Size = 0,
+  has_tried_dense: Bool = false,
+}
 
-// The sparse table is the cheaper if few states have a way home, and it has room for longer ways.
 pub fn Distances.new(graph: Graph) -> Distances {
-  var near = Sparse.new(graph), has_tried_dense = false
-  while not near.is_complete(graph) {
-    if near.steps > dense_cost / 2 * graph.links.size and not replace(edit has_tried_dense, true) {
-      if Dense.new(graph) is some(whole) {
-        return Distances { table: :dense(whole), size: graph.block_count() * rank_count }
-      }
-    }
+  var distances = Distances { table: :sparse(Sparse.new(graph)), horizon: graph.unit }
+  if not distances.surely_fits(graph) { distances.grow_fully(graph) }
+  distances
+}
 
-    near.grow(graph)
+// Returns the state's distance if the table has it, and otherwise the horizon.
+pub inline fn Distances.at_least(self, state: State) -> Int {
+  state.lowest((block, rank) => @get(block, rank) else @horizon)
+}
+
+pub fn Distances.is_finished(self) -> Bool { @horizon == no_way }
+
+pub fn Distances.finish(edit self, graph: Graph) {
+  @grow_fully(graph) catch _ { panic("every distance fits") }
+}
+
+// Notes that a search has followed this many links. Returns whether the table has grown as a
+// result.
+pub inline fn Distances.charge(edit self, graph: Graph, work: Size) -> Bool {
+  @search_work += work
+  if @is_finished() or @search_work <= @work() { return false }
+  @enlarge(graph)
+  true
+}
+
+// Returns how many states the table has room for.
+pub fn Distances.size(self, graph: Graph) -> Size {
+  if @table is :sparse(near) { near.size } else { graph.block_count() * rank_count }
+}
+
+// Returns the ranks in that block that have a way home, in order.
+pub fn Distances.ranks_with_a_way(self, block: Size) -> List<Rank> {
+  require @is_finished()
+
+  var ranks = List<Rank>()
+  for rank in 0..rank_count {
+    if @get(block, u16(rank)) is not none { ranks.push(u16(rank)) }
   }
 
-  Distances { size: near.size(), table: :sparse(near) }
+  ranks
 }
 
 inline fn Distances.get(self, block: Size, rank: Rank) -> Int? {
@@ -40,22 +83,47 @@ inline fn Distances.get(self, block: Size, rank: Rank) -> Int? {
   }
 }
 
-pub inline fn Distances.at_least(self, state: State) -> Int {
-  state.lowest((block, rank) => @get(block, rank) else no_way)
+inline fn Distances.work(self) -> Size {
+  if @table is :sparse(near) { near.work } else { 0 }
 }
 
-// Returns the fewest beats that bring the dancers home, or none if nothing does.
-pub fn Distances.beats_home(self, state: State) -> Int? {
-  beats = @at_least(state)
-  if beats == no_way { none } else { beats }
-}
+// Returns false if only finishing the table can tell whether every distance fits in it.
+fn Distances.surely_fits(edit self, graph: Graph) -> Bool {
+  hub = bound.choose_hub(graph)
+  while not @is_finished() {
+    if @table is :sparse(near) and near.outermost_in(hub) is some(goal) {
+      return bound.farthest(graph, hub, goal, near.radius) is some(beats) and beats <= max_beats
+    }
 
-// Returns the ranks in that block that have a way home, in order.
-pub fn Distances.ranks_with_a_way(self, block: Size) -> List<Rank> {
-  var ranks = List<Rank>()
-  for rank in 0..rank_count {
-    if @get(block, u16(rank)) is not none { ranks.push(u16(rank)) }
+    @grow(graph, repeats_allowed: steps_before_dense)
   }
 
-  ranks
+  true
+}
+
+// A search is unlikely to meet a table that has less than the square root of all the states.
+fn Distances.enlarge(edit self, graph: Graph) {
+  enough = max(3 * @search_work / 2, 4 * (graph.block_count() * rank_count).isqrt())
+  while not @is_finished() and @work() < enough {
+    @grow(graph, repeats_allowed: repeats_before_dense) catch _ { panic("every distance fits") }
+  }
+}
+
+fn Distances.grow_fully(edit self, graph: Graph) {
+  while not @is_finished() { @grow(graph, repeats_allowed: steps_before_dense) }
+}
+
+// Adds a shell to the sparse table, or replaces it with the dense one.
+fn Distances.grow(edit self, graph: Graph, repeats_allowed: Size) {
+  :sparse(near) = edit @table else panic("the dense table is always finished")
+  is_slow = near.size + near.repeats > steps_before_dense * graph.links.size
+    or near.repeats > repeats_allowed * graph.links.size
+  if @has_tried_dense or not is_slow {
+    near.grow(graph)
+    @horizon = if near.is_complete(graph) { no_way } else { near.radius + graph.unit }
+    return
+  }
+
+  @has_tried_dense = true
+  if Dense.new(graph) is some(whole) { (@table, @horizon) = (:dense(whole), no_way) }
 }

@@ -8,9 +8,19 @@ import ./sparse { TooFar }
 
 fn state(position: Position, last_hand: Hand?) -> State { State.of(Floor { position, last_hand }) }
 
+fn finished(graph: Graph) -> Distances {
+  var distances = Distances.new(graph)
+  distances.finish(graph)
+  distances
+}
+
+fn Distances.beats_home(self, from: State) -> Int? {
+  if @at_least(from) == no_way { none } else { @at_least(from) }
+}
+
 test "the table agrees with a plain search" (sketch: Sketch) {
   start = sketch.start()
-  distances = Distances.new(Graph.new(sketch.book(), sketch.taught()))
+  distances = finished(Graph.new(sketch.book(), sketch.taught()))
   expect distances.beats_home(State.of(start))
     == model.fewest_beats(sketch.book(), sketch.taught(), start)
 }
@@ -18,7 +28,7 @@ test "the table agrees with a plain search" (sketch: Sketch) {
 test "the last hand changes the distance" {
   example = squares()
   taught = samples.figures(example, "allemande left, swing, right and left thru, flutterwheel")
-  distances = Distances.new(Graph.new(example, taught))
+  distances = finished(Graph.new(example, taught))
   box = after(example, "heads square thru")
   expect distances.beats_home(state(box, none)) == 16
   expect distances.beats_home(state(box, :right)) == 16
@@ -29,7 +39,7 @@ test "the last hand changes the distance" {
 test "the whole example book brings home every arrangement in every formation" {
   set_time_limit(120s)
   example = squares()
-  distances = Distances.new(Graph.new(example, List.filled_by(example.figures.size, n => Size(n))))
+  distances = finished(Graph.new(example, List.filled_by(example.figures.size, n => Size(n))))
   expect example.formations.size == 20
   for block in 0..40 { expect distances.ranks_with_a_way(block).size == 40_320 }
 }
@@ -53,7 +63,7 @@ fn long_loop(formation_count: Size, beats: Int) -> Book {
 test "a distance that doesn't fit in the table is refused, and isn't taken for no way" {
   // The step back from the farthest state to home is over the limit, but isn't needed.
   fits = long_loop(18, 243)
-  distances = Distances.new(Graph.new(fits, [0]))
+  distances = finished(Graph.new(fits, [0]))
   expect distances.beats_home(state(after(fits, "creep"), none)) == 269 * 243
   expect Distances.new(Graph.new(long_loop(18, 244), [0])) fails TooFar {}
 }

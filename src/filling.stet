@@ -28,9 +28,16 @@ data Branch { option: Option, first: u32 = 0, end: u32 = 0 }
 // How often a figure has been called in the way that's being walked, and in the earlier ones.
 data Uses { here: u16 = 0, earlier: u32 = 0 }
 
-// `path` has the branches that the walk has taken, from the root at 0, and `left` the beats that it
-// has yet to fill.
-type Tree { branches: List<Branch>, uses: List<Uses>, path: List<Size>, trail: Trail, left: Int }
+// `path` has the branches that the walk has taken, from the root at 0, and `left` is how many of
+// the phrase's `beats` it has yet to fill.
+type Tree {
+  branches: List<Branch>,
+  uses: List<Uses>,
+  path: List<Size>,
+  trail: Trail,
+  beats: Size,
+  left: Int,
+}
 
 pub fn Filler.new() -> Filler { Filler {} }
 
@@ -38,7 +45,7 @@ pub fn Filler.new() -> Filler { Filler {} }
 pub fn Filler.ways(
   edit self,
   graph: Graph,
-  distances: Distances,
+  edit distances: Distances,
   start: State,
   beats: u16,
   count: Size,
@@ -52,7 +59,7 @@ pub fn Filler.ways(
   if edit @phrases is some(phrases) { phrases.cover(beats) }
 
   var tree = Tree.new(graph, start, beats), found = List<List<Option>>()
-  while found.size < count and @walk_home(graph, distances, edit tree) {
+  while found.size < count and @walk_home(graph, edit distances, edit tree) {
     found.push(tree.take_way())
   }
 
@@ -60,7 +67,12 @@ pub fn Filler.ways(
 }
 
 // Walks from the root to the end of a way, or returns false if there's none left.
-simd fn Filler.walk_home(edit self, graph: Graph, distances: Distances, edit tree: Tree) -> Bool {
+simd fn Filler.walk_home(
+  edit self,
+  graph: Graph,
+  edit distances: Distances,
+  edit tree: Tree,
+) -> Bool {
   old_size = tree.branches.size
   while tree.left > 0 {
     at = tree.path[tree.path.size - 1]
@@ -77,20 +89,40 @@ simd fn Filler.walk_home(edit self, graph: Graph, distances: Distances, edit tre
     // A branch that had children before this walk isn't a dead end. Its ways have been offered.
     if first >= old_size {
       tree.branches.truncate(first)
-      dead_end = DeadEnd { state: option.next, beats: u16(tree.left) }
-      @dead_ends[dead_end.slot()] = dead_end
-      @dead_end_count += 1
-      if @phrases is none and @dead_end_count > distances.size {
-        var phrases = Phrases.new(graph, distances)
-        phrases.cover(tree.phrase_beats())
-        @phrases = phrases
-      }
+      @note(
+        graph,
+        edit distances,
+        DeadEnd { state: option.next, beats: u16(tree.left) },
+        tree.beats,
+      )
     }
 
     tree.cut(tree.retreat())
   }
 
   true
+}
+
+// Enough dead ends pay for a larger distance table, and after that for the phrase table.
+inline fn Filler.note(
+  edit self,
+  graph: Graph,
+  edit distances: Distances,
+  dead_end: DeadEnd,
+  phrase_beats: Size,
+) {
+  @dead_ends[dead_end.slot()] = dead_end
+  if not distances.is_finished() {
+    _ = distances.charge(graph, graph.links_from(dead_end.state).size + 1)
+    return
+  }
+
+  @dead_end_count += 1
+  if @phrases is none and @dead_end_count > distances.size(graph) {
+    var phrases = Phrases.new(graph, distances)
+    phrases.cover(phrase_beats)
+    @phrases = phrases
+  }
 }
 
 // Gives the branch a child for each figure that might lead home in the beats that are left.
@@ -122,11 +154,10 @@ fn Tree.new(graph: Graph, start: State, beats: u16) -> Tree {
     uses: List.filled(graph.lesson_count, Uses {}),
     path: [0],
     trail,
+    beats,
     left: beats,
   }
 }
-
-fn Tree.phrase_beats(self) -> Size { @left + @path.sum(at => Int(@branches[at].option.beats)) }
 
 // What matters most is not to repeat a figure in this way, then to go somewhere new, and then to
 // differ from the earlier ways.

@@ -7,7 +7,9 @@ import ./samples { after, squares }
 // Returns the table, once it has been compared with the model for each length up to `most`.
 fn compare(book: Book, taught: [Size], start: Floor, most: Size) -> Phrases {
   graph = Graph.new(book, taught)
-  var phrases = Phrases.new(graph, Distances.new(graph))
+  var distances = Distances.new(graph)
+  distances.finish(graph)
+  var phrases = Phrases.new(graph, distances)
   for beats, count in model.count_ways(book, taught, start, most, 1) {
     phrases.cover(beats)
     expect phrases.fits(State.of(start), beats) == (count > 0)

@@ -2,61 +2,89 @@
 import ./distance { Distances, no_way }
 import ./options { Option, each_option }
 import ./states { Graph, State }
+import ./survey { Survey }
 import ./trail { Trail }
 
-// A way that follows the quickest for some figures, takes another, and then hurries home.
-data Detour { shared_figures: Size, option: Option, beats: Int }
+// A way that follows the quickest for some figures, takes another, and then hurries home. It has
+// `spent` so many beats by the end of that other figure, and has `beats` in all, as far as is
+// known.
+data Detour { shared_figures: Size, option: Option, spent: Int, beats: Int = no_way }
 
 // Returns up to `count` different ways, quickest first. There are none only if there's no way home.
 pub simd fn ways(
   graph: Graph,
-  distances: Distances,
+  edit distances: Distances,
   start: State,
   count: Size,
 ) -> List<List<Option>> {
   require count > 0
 
-  fewest = distances.at_least(start)
-  if fewest == no_way { return [] }
+  var survey = Survey.of(graph, edit distances, start) else return []
   var best = List<Option>()
-  descend(graph, distances, start, edit best)
+  descend(graph, distances, survey, start, edit best)
+  var detours = detours_from(graph, start, best), found: List<List<Option>> = [best]
+  measure(edit detours, distances, survey)
+  while found.size < count {
+    place = detours.find_min_by(detour => detour.order()) else break
+    if detours[place].beats >= survey.limit {
+      if survey.limit == no_way { break }
+      survey.widen(graph, edit distances, min(detours[place].beats + 1, no_way))
+      measure(edit detours, distances, survey)
+      continue
+    }
 
+    detour = detours.swap_remove(place)
+    var route = copy best[..detour.shared_figures]
+    route.push(detour.option)
+    descend(graph, distances, survey, detour.option.next, edit route)
+    if not has_idle_loop(distances, survey, start, route) { found.push(route) }
+  }
+
+  found
+}
+
+pub fn fewest_beats(graph: Graph, edit distances: Distances, start: State) -> Int? {
+  survey = try Survey.of(graph, edit distances, start)
+  survey.beats_home(distances, start)
+}
+
+inline fn Detour.order(self) -> (Int, Size, u32) { (@beats, @shared_figures, @option.lesson) }
+
+simd fn detours_from(graph: Graph, start: State, best: [Option]) -> List<Detour> {
   var detours = List<Detour>(), state = start, spent = 0
   for shared_figures, chosen in best {
     each_option(graph, state, option => {
-      beats = spent + option.beats + distances.at_least(option.next)
-      if option.lesson != chosen.lesson and beats < no_way {
-        detours.push(Detour { shared_figures, option, beats })
-      }
+      if option.lesson == chosen.lesson { return }
+      detours.push(Detour { shared_figures, option, spent: spent + option.beats })
     })
 
     state = chosen.next
     spent += chosen.beats
   }
 
-  var found: List<List<Option>> = [best]
-  while found.size < count {
-    place = detours.find_min_by(
-      detour => (detour.beats, detour.shared_figures, detour.option.lesson)
-    ) else break
-    detour = detours.swap_remove(place)
-    var route = copy best[..detour.shared_figures]
-    route.push(detour.option)
-    descend(graph, distances, detour.option.next, edit route)
-    if not has_idle_loop(distances, start, route) { found.push(route) }
-  }
-
-  found
+  detours
 }
 
-// Adds the quickest way from a start that has one. A tie goes to the longer figure, since that
-// tends to leave fewer to call.
-simd fn descend(graph: Graph, distances: Distances, start: State, edit route: List<Option>) {
-  var state = start, left = distances.at_least(start)
+simd fn measure(edit detours: [Detour], distances: Distances, survey: Survey) {
+  for edit detour in detours {
+    detour.beats = detour.spent + survey.beats_home(distances, detour.option.next)
+  }
+}
+
+// Adds the quickest way from a start whose distance is known. A tie goes to the longer figure,
+// since that tends to leave fewer to call, and then to the one that was taught first.
+simd fn descend(
+  graph: Graph,
+  distances: Distances,
+  survey: Survey,
+  start: State,
+  edit route: List<Option>,
+) {
+  var state = start, left = survey.beats_home(distances, start)
   while left > 0 {
     var best = Option { next: state, lesson: 0, beats: 0 }
     each_option(graph, state, option => {
-      if option.beats + distances.at_least(option.next) != left { return }
+      if option.beats + survey.beats_home(distances, option.next) != left { return }
       if (option.beats, best.lesson) > (best.beats, option.lesson) { best = option }
     })
 
@@ -68,12 +96,12 @@ simd fn descend(graph: Graph, distances: Distances, start: State, edit route: Li
 
 // Returns whether the dancers come back to a position and are no nearer home than they were. They
 // can be nearer, if the loop has freed a hand.
-simd fn has_idle_loop(distances: Distances, start: State, route: [Option]) -> Bool {
+simd fn has_idle_loop(distances: Distances, survey: Survey, start: State, route: [Option]) -> Bool {
   var trail = Trail.new(route.size)
   trail.push(start)
   for option in route {
     if trail.last_visit(option.next) is some(earlier)
-        and distances.at_least(earlier) <= distances.at_least(option.next) {
+        and survey.beats_home(distances, earlier) <= survey.beats_home(distances, option.next) {
       return true
     }
 

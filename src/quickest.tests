@@ -5,8 +5,9 @@ import ./samples { after, squares }
 
 fn ways_for(book: Book, taught: [Size], start: Floor, count: Size) -> List<Way> {
   graph = Graph.new(book, taught)
-  distances = Distances.new(graph)
-  ways(graph, distances, State.of(start), count).map(route => route.map(call => call.step(taught)))
+  var distances = Distances.new(graph)
+  ways(graph, edit distances, State.of(start), count)
+    .map(route => route.map(call => call.step(taught)))
 }
 
 test "the ways are sound and different, and the first is the quickest" (sketch: Sketch) {

@@ -16,14 +16,18 @@ const batch = 8
 data Shell { arrangements: List<Packed>, starts: List<Size> }
 
 // Only the shells that a figure can reach back to are kept, and recent[n] is n beats inside the
-// radius. `farthest` is the distance of the last that wasn't empty, and `steps` counts the steps
-// backward that have been taken.
+// radius. `farthest` is the distance of the last that wasn't empty.
+//
+// `size` counts the states, `repeats` the steps backward that led to one that was known, and `work`
+// all that growing has cost, in steps.
 pub type Sparse {
   blocks: List<RankMap>,
   recent: List<Shell>,
   pub readonly radius: Size,
   farthest: Size,
-  pub readonly steps: Size = 0,
+  pub readonly size: Size = 2,
+  pub readonly repeats: Size = 0,
+  pub readonly work: Size = 0,
 }
 
 pub fn Sparse.new(graph: Graph) -> Sparse {
@@ -44,7 +48,11 @@ pub fn Sparse.new(graph: Graph) -> Sparse {
 
 pub inline fn Sparse.get(self, block: Size, rank: Rank) -> u16? { @blocks[block].get(rank) }
 
-pub fn Sparse.size(self) -> Size { @blocks.sum(block => Int(block.size)) }
+// Returns one of the block's arrangements that's as far away as the radius.
+pub fn Sparse.outermost_in(self, block: Size) -> Packed? {
+  shell = @recent[0]
+  shell.arrangements[shell.starts[block]..shell.starts[block + 1]].first()
+}
 
 // Returns whether the table has every state that has a way home.
 pub fn Sparse.is_complete(self, graph: Graph) -> Bool { @radius >= @farthest + graph.longest }
@@ -56,7 +64,7 @@ pub simd fn Sparse.grow(edit self, graph: Graph) {
   @recent.truncate(graph.longest + 1)
 
   var shell = Shell { arrangements: [], starts: List.filled(@blocks.size + 1, 0) }
-  var found = List<Packed>()
+  var found = List<Packed>(), steps = 0
   for block, edit known in @blocks {
     var count: Size = 0
     for link in graph.exits(block) {
@@ -68,7 +76,7 @@ pub simd fn Sparse.grow(edit self, graph: Graph) {
       count += step_back(link, inner.arrangements[start..end + batch], edit found[count..])
     }
 
-    @steps += count
+    steps += count
     for arrangement in found[..count] {
       ranked = rank.rank_of(arrangement)
       if distance > max_beats {
@@ -81,6 +89,9 @@ pub simd fn Sparse.grow(edit self, graph: Graph) {
     shell.starts[block + 1] = shell.arrangements.size
   }
 
+  @size += shell.arrangements.size
+  @repeats += steps - shell.arrangements.size
+  @work += steps + graph.links.size / 8
   if not shell.arrangements.is_empty() { @farthest = distance }
   shell.arrangements.grow_by(batch, 0)
   (@recent[0], @radius) = (shell, distance)
