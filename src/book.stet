@@ -1,12 +1,18 @@
 // The teacher's book of formations and figures. src/book_reader.stet reads it from a file.
 import ./dancer
 import ./figure { Figure, Position }
-import ./picture { Layout, Picture }
+import ./picture { Layout, Picture, dancer_count }
 
 pub data Formation { name: Text, layout: Layout }
 
-// `formations` has an entry for each way round that a formation can be turned.
-pub data Book { formations: List<Formation>, figures: List<Figure>, home: Position }
+// `formations` has an entry for each way round that a formation can be turned. `figure_numbers`
+// has each figure's place, by the key of its name.
+pub data Book {
+  formations: List<Formation>,
+  figures: List<Figure>,
+  figure_numbers: Map<Text, Size>,
+  home: Position,
+}
 
 pub type PositionError = not_everyone | unknown_formation
 
@@ -15,28 +21,37 @@ pub table PositionError.message(self) -> Str {
   :unknown_formation => "the book has no formation with these spots and facings"
 }
 
-pub fn find_formation(formations: [Formation], layout: Layout) -> Size? {
-  formations.find_where(formation => formation.layout == layout)
-}
-
 pub fn position_of(formations: [Formation], picture: Picture) -> Position {
   dancers = dancer.arrangement_of(picture.labels) else fail PositionError.not_everyone
-  formation = find_formation(formations, picture.layout) else fail PositionError.unknown_formation
+  formation = formations.find_where(known => known.layout == picture.layout)
+    else fail PositionError.unknown_formation
   Position { formation, dancers }
 }
 
 pub fn Book.picture_of(self, position: Position) -> Picture {
-  Picture {
-    layout: @formations[position.formation].layout,
-    labels: position.dancers.map(number => dancer.names[number]),
-  }
+  var labels: [Str; dancer_count] = [""; dancer_count]
+  for spot, number in position.dancers { labels[spot] = dancer.names[number] }
+  Picture { layout: @formations[position.formation].layout, labels }
 }
 
-pub fn Book.find_figure(self, name: Str) -> Size? {
-  @figures.find_where(figure => is_same_name(figure.name, name))
-}
+pub fn Book.find_figure(self, name: Str) -> Size? { @figure_numbers.get(key_of(name)) }
 
 // Spacing makes no difference to a name, and nor does the case of A to Z.
-pub fn is_same_name(a: Str, b: Str) -> Bool { tidy(a).equals_no_case_ascii(tidy(b)) }
+pub fn key_of(name: Str) -> Text {
+  var key = tidy(name)
+  key.lower_from(0)
+  key
+}
 
-pub fn tidy(name: Str) -> Text { name.words().list().join(" ") }
+pub fn is_same_name(a: Str, b: Str) -> Bool { a == b or key_of(a) == key_of(b) }
+
+pub fn tidy(name: Str) -> Text {
+  var text = ""
+  text.reserve(name.size)
+  for word in name.words() {
+    if not text.is_empty() { text.push(' ') }
+    text.add(word)
+  }
+
+  text
+}

@@ -2,8 +2,7 @@
 import ./book { Book, Formation, is_same_name }
 import ./dancer { Group }
 import ./figure { Figure, FigureBeats, Hand, Move, Position, max_figure_beats }
-import ./picture { Picture, dancer_count }
-import ./rank { SpotNumber }
+import ./picture { Layout, Picture, SpotNumber, dancer_count }
 
 // `line` is none for a mistake that's in no one line.
 pub data Mistake { line: Int?, message: Text }
@@ -13,68 +12,78 @@ type Keyword = formation | home | figure | beats | hands | from
 // A line that begins with a keyword, and the rows of the picture below it.
 data Section { line: Int, keyword: Keyword, rest: Str, rows: List<Str> }
 
-type Draft { formations: List<Formation> = [], figures: List<Figure> = [], home: Position? = none }
+// A quarter turn makes a formation into the one at `to`, and its spot i into spots[i].
+data Turn { to: Size, spots: [SpotNumber; dancer_count] }
+
+// turns[n] is for formations[n].
+type Draft {
+  formations: List<Formation> = [],
+  turns: List<Turn> = [],
+  formation_numbers: Map<Layout, Size> = Map(),
+  formation_names: Set<Text> = Set(),
+  figures: List<Figure> = [],
+  figure_numbers: Map<Text, Size> = Map(),
+  home: Position? = none,
+}
 
 pub fn read_book(text: Str) -> Book {
-  sections = sections_of(text)
-  var draft = Draft {}, at = 0
-  while at < sections.size {
-    section = sections[at]
-    at += 1
-    match section.keyword {
-      :formation => draft.add_formation(section)
-      :home => draft.set_home(section)
-      :figure => {
-        rest = sections[at..]
-        size = rest.find_where(next => next.keyword is :formation | :home | :figure) else rest.size
-        draft.add_figure(section, rest[..size])
-        at += size
-      }
-      :beats | :hands | :from => fail section.mistake("this line has to be part of a figure")
-    }
-  }
-
-  home = draft.home else fail Mistake { line: none, message: "the book doesn't say where home is" }
-  Book { formations: draft.formations, figures: draft.figures, home }
-}
-
-// Returns the figures that a class has been taught, by their places in the book.
-pub fn read_class(text: Str, of: Book) -> List<Size> {
-  var taught = List<Size>()
-  for (line, name) in content_lines(text) {
-    number = of.find_figure(name)
-      else fail Mistake { line, message: "the book has no figure called '{name}'" }
-    taught.push_unique(number)
-  }
-
-  taught
-}
-
-// Returns the number and the text of each line that has more than a comment.
-fn content_lines(text: Str) -> List<(Int, Str)> {
-  var lines = List<(Int, Str)>()
-  for index, line in text.trim_prefix("\u{feff}").lines() {
-    content = line.cut('#').0.trim()
-    if not content.is_empty() { lines.push((index + 1, content)) }
-  }
-
-  lines
-}
-
-fn sections_of(text: Str) -> List<Section> {
-  var sections = List<Section>()
-  for (line, content) in content_lines(text) {
-    word = content.words().first() else panic("a line with content has a word")
+  // An entry is a formation, the home or a figure, with the sections that follow it.
+  var draft = Draft {}, entry = List<Section>(), line = 0
+  for whole_line in lines_of(text) {
+    line += 1
+    content = content_of(whole_line)
+    word = content.words().first() else continue
     if Keyword.from_name(word) is some(keyword) {
-      sections.push(Section { line, keyword, rest: content.trim_prefix(word).trim(), rows: [] })
-    } else if edit sections.last() is some(section) {
+      if keyword is :formation | :home | :figure {
+        draft.add_entry(entry)
+        entry.clear()
+      }
+
+      entry.push(Section { line, keyword, rest: content[word.size..].trim(), rows: [] })
+    } else if edit entry.last() is some(section) {
       section.rows.push(content)
     } else {
       fail Mistake { line, message: "'{word}' isn't a keyword" }
     }
   }
 
-  sections
+  draft.add_entry(entry)
+  home = draft.home else fail Mistake { line: none, message: "the book doesn't say where home is" }
+  Draft { formations, figures, figure_numbers, .. } = take draft
+  Book { formations, figures, figure_numbers, home }
+}
+
+// Returns the figures that a class has been taught, by their places in the book.
+pub fn read_class(text: Str, of: Book) -> List<Size> {
+  var taught = List<Size>(), is_taught = List.filled(of.figures.size, false), line = 0
+  for whole_line in lines_of(text) {
+    line += 1
+    name = content_of(whole_line)
+    if name.is_empty() { continue }
+    number = of.find_figure(name)
+      else fail Mistake { line, message: "the book has no figure called '{name}'" }
+    if not replace(edit is_taught[number], true) { taught.push(number) }
+  }
+
+  taught
+}
+
+// Some editors add a byte-order mark to a file that has one already.
+fn lines_of(text: Str) -> Parts {
+  text.trim_prefix("\u{feff}").trim_prefix("\u{feff}").split('\n')
+}
+
+inline fn content_of(line: Str) -> Str { line.cut('#').0.trim() }
+
+fn Draft.add_entry(edit self, sections: [Section]) {
+  for section in sections {
+    match section.keyword {
+      :formation => @add_formation(section)
+      :home => @set_home(section)
+      :figure => return @add_figure(section, sections[1..])
+      :beats | :hands | :from => fail section.mistake("this line has to be part of a figure")
+    }
+  }
 }
 
 fn Section.mistake(self, message: Str) -> Mistake { Mistake { line: @line, message } }
@@ -95,22 +104,28 @@ fn Section.name(self) -> Text {
 
 fn Draft.add_formation(edit self, section: Section) {
   name = section.name()
-  if @formations.any(other => is_same_name(other.name, name)) {
+  if not @formation_names.add(book.key_of(name)) {
     fail section.mistake("there's already a formation called '{name}'")
   }
 
-  var picture = section.picture(section.rows)
-  if picture.labels.any(label => not label.is_empty()) {
+  drawn = section.picture(section.rows)
+  if drawn.labels.any(label => not label.is_empty()) {
     fail section.mistake("a formation is drawn with only arrows and periods")
   }
 
-  if book.find_formation(@formations, picture.layout) is some(same) {
+  if @formation_numbers.get(drawn.layout) is some(same) {
     fail section.mistake("this is the same formation as '{@formations[same].name}'")
   }
 
-  for _ in 0..4 {
-    @formations.push_unique(Formation { name, layout: picture.layout })
-    picture = picture.turned()
+  first = @formations.size
+  var layout = drawn.layout
+  loop {
+    @formation_numbers[layout] = @formations.size
+    @formations.push(Formation { name, layout })
+    (next, spots) = picture.turned(layout)
+    @turns.push(Turn { to: if next == drawn.layout { first } else { @formations.size }, spots })
+    if next == drawn.layout { break }
+    layout = next
   }
 }
 
@@ -126,7 +141,7 @@ fn Draft.set_home(edit self, section: Section) {
 
 fn Draft.add_figure(edit self, heading: Section, parts: [Section]) {
   name = heading.name()
-  if @figures.any(other => is_same_name(other.name, name)) {
+  if @figure_numbers.get_or_insert(book.key_of(name), @figures.size) != @figures.size {
     fail heading.mistake("there's already a figure called '{name}'")
   }
 
@@ -136,12 +151,16 @@ fn Draft.add_figure(edit self, heading: Section, parts: [Section]) {
   }
 
   var result = Figure { name, beats: read_beats(parts[0]), hands: read_hands(parts[1]), moves: [] }
+  result.moves.reserve_exact(4 * (parts.size - 2))
   for part in parts[2..] {
     if part.keyword is not :from { fail part.mistake("'{name}' already has its {part.keyword}") }
-    for move in read_moves(part, @formations) {
+    var move = @read_move(part)
+    for _ in 0..4 {
       result.add_move(move) catch _ {
         fail part.mistake("'{name}' could mean two different things here, so say who it's for")
       }
+
+      move = @turned(move)
     }
   }
 
@@ -154,19 +173,21 @@ fn Section.refuse_rows(self) {
 
 fn read_beats(section: Section) -> FigureBeats {
   section.refuse_rows()
-  problem = section.mistake("beats should be a whole number from 1 to {max_figure_beats}")
-  number = section.rest.parse_digits(10) else fail problem
-  FigureBeats.of(number) else fail problem
+  if section.rest.parse_digits(10) is some(number) and FigureBeats.of(number) is some(beats) {
+    return beats
+  }
+
+  fail section.mistake("beats should be a whole number from 1 to {max_figure_beats}")
 }
 
 fn read_hands(section: Section) -> List<Hand> {
   section.refuse_rows()
   if section.rest == "none" { return [] }
 
-  problem = section.mistake("hands should be none, or a list such as: right left")
+  problem = "hands should be none, or a list such as: right left"
   var hands = List<Hand>()
   for word in section.rest.words() {
-    hand = Hand.from_name(word) else fail problem
+    hand = Hand.from_name(word) else fail section.mistake(problem)
     if hands.last() == hand {
       fail section.mistake("this uses the {hand} hand twice running")
     }
@@ -174,40 +195,37 @@ fn read_hands(section: Section) -> List<Hand> {
     hands.push(hand)
   }
 
-  if hands.is_empty() { fail problem }
+  if hands.is_empty() { fail section.mistake(problem) }
   hands
 }
 
-// Returns the section's move for each of the four ways that the floor can be turned.
-fn read_moves(section: Section, formations: [Formation]) -> List<Move> {
-  var (before, after) = read_picture_pair(section)
-  clauses = section.rest.split(',').list()
-  groups = read_conditions(section, clauses[1..], before.labels)
-
-  var moves = List<Move>()
-  for _ in 0..4 {
-    from = book.find_formation(formations, before.layout)
-      else fail section.mistake("the picture on the left isn't a formation from further up")
-    to = book.find_formation(formations, after.layout)
-      else fail section.mistake("the picture on the right isn't a formation from further up")
-    if not is_same_name(formations[from].name, clauses[0]) {
-      fail section.mistake("the picture on the left shows '{formations[from].name}'")
-    }
-
-    var allowed: [Group; dancer_count] = [0; dancer_count]
-    var destinations: [SpotNumber; dancer_count] = [0; dancer_count]
-    for spot, label in before.labels {
-      allowed[spot] = groups.get(label) else panic("every label has a group")
-      destinations[spot] = after.labels.find(label) else panic("both pictures have every label")
-    }
-
-    if not dancer.can_fill(allowed) { fail section.mistake("no dancers meet these conditions") }
-    moves.push(Move { from, to, allowed, destinations })
-    before = before.turned()
-    after = after.turned()
+fn Draft.read_move(self, section: Section) -> Move {
+  (before, after) = read_picture_pair(section)
+  destinations = match_labels(section, before, after)
+  (name, conditions) = section.rest.cut(',')
+  allowed = read_conditions(section, conditions, before.labels)
+  from = @formation_numbers.get(before.layout)
+    else fail section.mistake("the picture on the left isn't a formation from further up")
+  to = @formation_numbers.get(after.layout)
+    else fail section.mistake("the picture on the right isn't a formation from further up")
+  if not is_same_name(@formations[from].name, name) {
+    fail section.mistake("the picture on the left shows '{@formations[from].name}'")
   }
 
-  moves
+  if not dancer.can_fill(allowed) { fail section.mistake("no dancers meet these conditions") }
+  Move { from, to, allowed, destinations }
+}
+
+// Returns the move after the whole floor has made a quarter turn.
+fn Draft.turned(self, move: Move) -> Move {
+  (before, after) = (@turns[move.from], @turns[move.to])
+  var result = Move { ..move, from: before.to, to: after.to }
+  for spot, turned_spot in before.spots {
+    result.allowed[turned_spot] = move.allowed[spot]
+    result.destinations[turned_spot] = after.spots[move.destinations[spot]]
+  }
+
+  result
 }
 
 fn read_picture_pair(section: Section) -> (Picture, Picture) {
@@ -219,24 +237,36 @@ fn read_picture_pair(section: Section) -> (Picture, Picture) {
     right.push(second)
   }
 
-  before = section.picture(left)
-  after = section.picture(right)
-  if Set.of(before.labels).size != dancer_count or before.labels.sorted() != after.labels.sorted() {
+  (section.picture(left), section.picture(right))
+}
+
+// Returns the spot that each label goes to.
+fn match_labels(section: Section, before: Picture, after: Picture) -> [SpotNumber; dancer_count] {
+  var destinations: [SpotNumber; dancer_count] = [0; dancer_count], filled = 0
+  for spot, label in before.labels {
+    destination = after.labels.find(label) else break
+    destinations[spot] = u8(destination)
+    filled |= 1 << destination
+  }
+
+  if filled != (1 << dancer_count) - 1 {
     fail section.mistake("each dancer needs a different label, and the same one in both pictures")
   }
 
   // A label such as L1 would look like a condition, and not be one.
-  if before.labels.first_where(label => dancer.names.has(label)) is some(label) {
+  if before.labels.first_where(label => label.size == 2 and dancer.names.has(label))
+      is some(label) {
     fail section.mistake("label the dancers with letters, and write a condition such as: {label} a")
   }
 
-  (before, after)
+  destinations
 }
 
-// Returns who may stand at each label. A condition is a group and some labels, as in "leaders a c".
-fn read_conditions(section: Section, conditions: [Str], labels: [Text]) -> Map<Text, Group> {
-  var groups = Map.of(labels, label => (label, dancer.everyone))
-  for condition in conditions {
+// Returns who may stand on each spot. A condition is a group and some labels, as in "leaders a c".
+fn read_conditions(section: Section, conditions: Str?, labels: [Str]) -> [Group; dancer_count] {
+  var groups = [dancer.everyone; dancer_count]
+  listed = conditions else return groups
+  for condition in listed.split(',') {
     words = condition.words().list()
     if words.size < 2 {
       fail section.mistake("a condition needs a group, and then labels")
@@ -245,8 +275,8 @@ fn read_conditions(section: Section, conditions: [Str], labels: [Text]) -> Map<T
     group = dancer.group_named(words[0])
       else fail section.mistake("'{words[0]}' isn't leaders, followers, heads, sides or a dancer")
     for label in words[1..] {
-      edit allowed = groups.get(label) else fail section.mistake("nobody is labeled '{label}'")
-      allowed &= group
+      spot = labels.find(label) else fail section.mistake("nobody is labeled '{label}'")
+      groups[spot] &= group
     }
   }
 

@@ -71,8 +71,8 @@ test "a figure is danced whichever way its formation is turned" {
     expect only.dance(book.position_of(result.formations, before))
       == book.position_of(result.formations, after)
     expect only.dance(book.position_of(result.formations, after)) is none
-    before = before.turned()
-    after = after.turned()
+    before = samples.turned(before)
+    after = samples.turned(after)
   }
 }
 

@@ -29,25 +29,27 @@ pub fn group_named(name: Str) -> Group? {
 }
 
 // Returns none unless the labels name each dancer once.
-pub fn arrangement_of(labels: [Text]) -> Arrangement? {
-  if labels.sorted() != names.sorted() { return none }
+pub fn arrangement_of(labels: [Str]) -> Arrangement? {
+  if labels.size != dancer_count { return none }
   var arrangement: Arrangement = [0; dancer_count]
-  for spot, label in labels { arrangement[spot] = try names.find(label) }
+  for dancer, name in names { arrangement[try labels.find(name)] = dancer }
   arrangement
 }
 
-// Returns whether all the dancers can be placed, with a member of groups[i] on each spot i.
+// Returns whether all the dancers can be placed, with a member of groups[i] on each spot i. By
+// Hall's theorem they can, unless some spots have fewer dancers between them than there are spots.
 pub fn can_fill(groups: [Group; dancer_count]) -> Bool {
-  // fits[set] says whether the dancers in that set can fill the first so many spots.
-  var fits = [false; 256]
-  fits[0] = true
-  for placed in 0..255 {
-    if not fits[placed] { continue }
-    free = groups[placed.count_ones()] & ~u8(placed)
-    for dancer in 0..dancer_count {
-      if is_in(free, dancer) { fits[placed | (1 << dancer)] = true }
+  // candidates[set] has the dancers for a set of the spots that have conditions.
+  var candidates = [u8(0); 256], set_count = 1
+  for group in groups {
+    if group == everyone { continue }
+    for set in set_count..2 * set_count {
+      candidates[set] = candidates[set - set_count] | group
+      if candidates[set].count_ones() < set.count_ones() { return false }
     }
+
+    set_count *= 2
   }
 
-  fits[255]
+  true
 }

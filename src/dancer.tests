@@ -24,3 +24,14 @@ test "spots can be filled only if there are enough dancers to go round" {
   expect not can_fill([0x55, 0x55, 0x55, 0x55, 0xff, 0xff, 0xff, 0x01])
   expect not can_fill([0xff, 0xff, 0xff, 0, 0xff, 0xff, 0xff, 0xff])
 }
+
+fn can_place(groups: [Group], unplaced: Group) -> Bool {
+  first = groups.first() else return true
+  [0, 1, 2, 3, 4, 5, 6, 7].any(dancer => {
+    is_in(first & unplaced, dancer) and can_place(groups[1..], unplaced - (u8(1) << dancer))
+  })
+}
+
+test "that agrees with trying every placing" (groups: [Group; 8]) {
+  expect can_fill(groups) == can_place(groups, everyone)
+}

@@ -1,7 +1,7 @@
 import ./book { Book }
 import ./figure { Figure, Hand, Move, Position }
 import ./model { Sketch }
-import ./rank { SpotNumber }
+import ./picture { SpotNumber }
 import ./referee { Floor }
 import ./samples { after, squares }
 import ./sparse { TooFar }
@@ -57,7 +57,11 @@ fn long_loop(formation_count: Size, beats: Int) -> Book {
     Move { from, to: (from + 1) % formation_count, allowed: [255; 8], destinations }
   })
 
-  Book { ..example, figures: [Figure { name: "creep", beats, hands: [], moves }] }
+  Book {
+    ..example,
+    figures: [Figure { name: "creep", beats, hands: [], moves }],
+    figure_numbers: Map.of_pairs([("creep", 0)]),
+  }
 }
 
 test "a distance that doesn't fit in the table is refused, and isn't taken for no way" {

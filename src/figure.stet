@@ -1,8 +1,7 @@
 // What a figure does to the dancers, written plainly. The tables do the same with packed
 // arrangements.
 import ./dancer { Arrangement, Group, is_in }
-import ./picture { dancer_count }
-import ./rank { SpotNumber }
+import ./picture { SpotNumber, dancer_count }
 
 pub type Hand = left | right
 

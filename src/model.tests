@@ -5,8 +5,7 @@ import random
 import ./book { Book, Formation }
 import ./dancer { Dancer, Group }
 import ./figure { Figure, Hand, Move, Position }
-import ./picture { Spot }
-import ./rank { SpotNumber }
+import ./picture { Spot, SpotNumber }
 import ./referee { Floor, Step }
 
 pub fn step(figure: Figure, floor: Floor) -> Floor? {
@@ -124,11 +123,18 @@ pub fn Sketch.book(self) -> Book {
 
 fn book_with(take figures: List<Figure>) -> Book {
   formations = List.filled_by(2, gap => {
-    layout = List.filled_by(8, i => Spot { row: 0, column: i * (gap + 1), facing: :up })
+    var layout = [Spot { row: 0, column: 0, facing: :up }; 8]
+    for i in 0..8 { layout[i].column = i * (gap + 1) }
     Formation { name: "line {gap}", layout }
   })
 
-  Book { formations, figures, home: Position { formation: 0, dancers: [5, 1, 7, 0, 2, 6, 4, 3] } }
+  figure_numbers = Map.of_pairs(List.filled_by(figures.size, n => (figures[n].name, Size(n))))
+  Book {
+    formations,
+    figures,
+    figure_numbers,
+    home: Position { formation: 0, dancers: [5, 1, 7, 0, 2, 6, 4, 3] },
+  }
 }
 
 fn FigureSketch.figure(self, name: Str) -> Figure {

@@ -18,10 +18,13 @@ pub data Spot { row: Int, column: Int, facing: Facing }
 
 // A formation's spots in reading order, with the topmost in row 0 and the leftmost in column 0. So
 // two drawings of one formation have equal layouts, wherever they are on the page.
-pub type Layout = List<Spot> where it.size == dancer_count
+pub type Layout = [Spot; dancer_count]
+
+// A place in a layout.
+pub type SpotNumber = u8 where it < dancer_count
 
 // labels[i] is written at layout[i].
-pub data Picture { layout: Layout, labels: List<Text> } where labels.size == dancer_count
+pub data Picture { layout: Layout, labels: [Str; dancer_count] }
 
 pub type PictureError = no_arrow(Text) | wrong_count(Int)
 
@@ -32,30 +35,46 @@ pub fn PictureError.message(self) -> Text {
   }
 }
 
-data Cell { spot: Spot, label: Text }
+const corner = Spot { row: 0, column: 0, facing: :up }
+
+const facings_by_arrow: List<Facing?> =
+  List.filled_by(256, byte => { Facing.all.first_where(facing => facing.arrow[0] == byte) })
 
 pub fn Picture.parse(rows: [Str]) -> Picture {
-  var cells = List<Cell>()
+  var picture = Picture { layout: [corner; dancer_count], labels: [""; dancer_count] }, count = 0
   for row, line in rows {
-    for column, cell in line.words().list() {
+    var column = -1
+    for cell in line.words() {
+      column += 1
       if cell == "." { continue }
-      facing = Facing.all.first_where(facing => cell.ends_with(facing.arrow))
-        else fail PictureError.no_arrow(cell)
-      cells.push(Cell { spot: Spot { row, column, facing }, label: cell.trim_suffix(facing.arrow) })
+      facing = facings_by_arrow[cell[cell.size - 1]] else fail PictureError.no_arrow(cell)
+      if count < dancer_count {
+        picture.layout[count] = Spot { row, column, facing }
+        picture.labels[count] = cell[..cell.size - 1]
+      }
+
+      count += 1
     }
   }
 
-  if cells.size != dancer_count { fail PictureError.wrong_count(cells.size) }
-  from_cells(cells)
+  if count != dancer_count { fail PictureError.wrong_count(count) }
+  move_to_corner(edit picture.layout)
+  picture
 }
 
-// Returns the picture after the whole floor has made a quarter turn clockwise.
-pub fn Picture.turned(self) -> Picture {
-  from_cells(List.filled_by(dancer_count, i => {
-    Spot { row, column, facing } = @layout[i]
-    spot = Spot { row: column, column: -row, facing: Facing.all[(Int(facing) + 1) % 4] }
-    Cell { spot, label: @labels[i] }
-  }))
+// Returns the layout after the whole floor has made a quarter turn clockwise, and the new number of
+// each spot.
+pub fn turned(layout: Layout) -> (Layout, [SpotNumber; dancer_count]) {
+  var result = copy layout, numbers: [SpotNumber; dancer_count] = [0; dancer_count]
+  for i, spot in layout {
+    number = layout.count(other => (other.column, spot.row) < (spot.column, other.row))
+    facing = Facing.all[(Int(spot.facing) + 1) % 4]
+    result[number] = Spot { row: spot.column, column: -spot.row, facing }
+    numbers[i] = u8(number)
+  }
+
+  move_to_corner(edit result)
+  (result, numbers)
 }
 
 // Returns the rows of the picture, with the columns lined up.
@@ -78,18 +97,10 @@ fn Picture.cell_at(self, row: Int, column: Int) -> Text {
   "{@labels[i]}{@layout[i].facing.arrow}"
 }
 
-fn from_cells(take cells: List<Cell>) -> Picture {
-  require cells.size == dancer_count
-
-  cells.sort_by(cell => (cell.spot.row, cell.spot.column))
-  top = cells[0].spot.row
-  var left = cells[0].spot.column
-  for cell in cells { left = min(left, cell.spot.column) }
-
-  Picture {
-    layout: cells.map(cell => {
-      Spot { ..cell.spot, row: cell.spot.row - top, column: cell.spot.column - left }
-    }),
-    labels: cells.map(cell => cell.label),
+fn move_to_corner(edit layout: Layout) {
+  var top = layout[0].row, left = layout[0].column
+  for spot in layout { left = min(left, spot.column) }
+  for edit spot in layout {
+    (spot.row, spot.column) = (spot.row - top, spot.column - left)
   }
 }

@@ -1,3 +1,5 @@
+import ./samples
+
 fn picture(text: Str) -> Picture { Picture.parse(text.split('/').list()) }
 
 test "a picture is drawn as it was read" {
@@ -16,7 +18,8 @@ test "gaps and facings do" {
 }
 
 test "a quarter turn moves the dancers and their facings clockwise" {
-  expect picture("av bv cv d> / e^ f^ g^ h<").turned() == picture("e> a< / f> b< / g> c< / h^ dv")
+  expect samples.turned(picture("av bv cv d> / e^ f^ g^ h<"))
+    == picture("e> a< / f> b< / g> c< / h^ dv")
 }
 
 test "four quarter turns change nothing" (gaps: [Bool; 8], facings: [Facing; 8]) {
@@ -26,7 +29,9 @@ test "four quarter turns change nothing" (gaps: [Bool; 8], facings: [Facing; 8])
     if i % 3 == 2 { text.add("/") }
   }
 
-  expect picture(text).turned().turned().turned().turned() == picture(text)
+  var drawn = picture(text)
+  for _ in 0..4 { drawn = samples.turned(drawn) }
+  expect drawn == picture(text)
 }
 
 test "a bad picture is refused" {

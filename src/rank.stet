@@ -4,7 +4,7 @@
 // partners may swap names, and so may couples 1 and 2, or couples 3 and 4. A move treats every name
 // alike, so it takes a whole row to one other row. src/rows.stet relies on that.
 import ./dancer { Arrangement, Group }
-import ./picture { dancer_count }
+import ./picture { SpotNumber, dancer_count }
 
 pub const rank_count = 40_320
 pub const row_size = 64
@@ -12,7 +12,8 @@ pub const row_count = rank_count / row_size
 
 pub type Rank = u16 where it < rank_count
 
-pub type SpotNumber = Int where 0 <= it < dancer_count
+// A dancer or a spot.
+type Item = Int where 0 <= it < dancer_count
 
 // A permutation in 24 bits, with item i in the three bits from bit 3 * i up. In an arrangement,
 // that's dancer i's spot. In a shuffle, it's where the dancer on spot i goes.
@@ -23,7 +24,7 @@ pub const identity: Packed = 0o76543210
 // A set of dancers on spots, in which bit 8 * spot + dancer stands for that dancer on that spot.
 pub type Placings = u64
 
-pub inline fn item(packed: Packed, i: SpotNumber) -> SpotNumber { Int((packed >> (3 * i)) & 7) }
+pub inline fn item(packed: Packed, i: Item) -> Item { Int((packed >> (3 * i)) & 7) }
 
 // Returns the arrangement after the shuffle. Given two shuffles, it returns one that does both.
 pub inline fn shuffled(packed: Packed, shuffle: Packed) -> Packed {

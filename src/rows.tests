@@ -1,5 +1,6 @@
 import ./dancer { Group, is_in }
-import ./rank { SpotNumber, pack, unpack }
+import ./picture { SpotNumber }
+import ./rank { pack, unpack }
 
 test "a shuffle agrees with moving the dancers one at a time" (
   start: Rank,
@@ -8,7 +9,7 @@ test "a shuffle agrees with moving the dancers one at a time" (
 ) {
   before = unpack(unrank(start))
   var destinations: [SpotNumber; 8] = [0; 8]
-  for spot, number in unpack(unrank(order)) { destinations[spot] = number }
+  for spot, number in unpack(unrank(order)) { destinations[spot] = u8(number) }
   var allowed = [dancer.everyone; 8], after = copy before
   for (spot, group) in limits.first_items(3) { allowed[spot] = group }
   for spot in 0..8 { after[destinations[spot]] = before[spot] }

@@ -2,6 +2,7 @@
 import ./book { Book }
 import ./book_reader
 import ./figure { Position }
+import ./picture { Picture }
 
 const squares_bytes: [u8] = embed "../examples/squares.book"
 
@@ -18,6 +19,14 @@ pub fn after(of: Book, calls: Str) -> Position {
   }
 
   now
+}
+
+// Returns the picture after a quarter turn clockwise.
+pub fn turned(drawn: Picture) -> Picture {
+  (layout, spots) = picture.turned(drawn.layout)
+  var labels = copy drawn.labels
+  for spot, label in drawn.labels { labels[spots[spot]] = label }
+  Picture { layout, labels }
 }
 
 pub fn figures(of: Book, names: Str) -> List<Size> {
