@@ -22,7 +22,7 @@ fn mistake_in(more: Str) -> Text? {
 
 test "home is drawn as it was read" {
   result = read_book(lines_book)
-  expect result.picture_of(result.home).rows() == ["F4v L4v F3v L3v", "L1^ F1^ L2^ F2^"]
+  expect samples.rows(result.picture_of(result.home)) == ["F4v L4v F3v L3v", "L1^ F1^ L2^ F2^"]
 }
 
 test "a formation is listed once for each way round" {

@@ -9,7 +9,7 @@ import ./caller { Caller, PhraseBeats }
 import ./distance
 import ./figure { Hand }
 import ./referee { Floor }
-import ./report { Style, WayCount }
+import ./report { Reporter, Style, WayCount }
 import ./session { Session }
 import ./tracking { Refusal }
 
@@ -64,24 +64,31 @@ fn run(options: Options) -> u8 {
   }
 
   style = Style { way_count: options.ways, has_pictures: options.pictures }
-  answer = report.answer(edit helper, floor, options.beats, style)
+  reporter = Reporter.new(helper.book, style)
+  answer = reporter.answer(edit helper, floor, options.beats)
   print(answer.text)
   if not options.live {
     return if answer.has_way { 0 } else { 1 }
   }
 
-  converse(Session.new(helper, style, floor))
+  converse(Session.new(helper, reporter, floor))
   0
 }
 
+const output_batch_bytes = 32 * 1024
+
+// Replies to lines that have arrived together are printed together, but always before waiting.
 fn converse(take live: Session) {
-  var input = io.stdin()
-  print("\n{session.help}\n")
+  var input = io.stdin(), output = "\n{session.help}\n\n> "
   loop {
-    print("\n> ")
+    if output.size >= output_batch_bytes or not input.buffered().has('\n') {
+      print(output)
+      output.clear()
+    }
+
     typed = input.read_line() catch e { fail Refusal { message: "{e}" } }
     line = typed else break
-    print("\n{live.reply(line.utf8_lossy())}")
+    output.add("\n{live.reply(line.utf8_lossy())}\n> ")
   }
 
   print("\n")

@@ -77,24 +77,30 @@ pub fn turned(layout: Layout) -> (Layout, [SpotNumber; dancer_count]) {
   (result, numbers)
 }
 
-// Returns the rows of the picture, with the columns lined up.
-pub fn Picture.rows(self) -> List<Text> {
-  var height = 0, width = 0, cell_width = 0
+// Adds a line for each row of the picture, with the columns lined up.
+pub fn Picture.draw(self, indent: Str, edit text: Text) {
+  var width = 0, cell_width = 0
   for i, spot in @layout {
-    height = max(height, spot.row + 1)
     width = max(width, spot.column + 1)
     cell_width = max(cell_width, @labels[i].size + 1)
   }
 
-  List.filled_by(height, row => {
-    cells = List.filled_by(width, column => @cell_at(row, column).pad_end(cell_width))
-    cells.join(" ").trim_end()
-  })
-}
+  var next = 0
+  for row in 0..=@layout[dancer_count - 1].row {
+    text.add(indent)
+    line_start = text.size
+    for column in 0..width {
+      while text.size < line_start + column * (cell_width + 1) { text.push(' ') }
+      if @layout.get(next) is some(spot) and spot.row == row and spot.column == column {
+        text.add("{@labels[next]}{spot.facing.arrow}")
+        next += 1
+      } else {
+        text.push('.')
+      }
+    }
 
-fn Picture.cell_at(self, row: Int, column: Int) -> Text {
-  i = @layout.find_where(spot => spot.row == row and spot.column == column) else return "."
-  "{@labels[i]}{@layout[i].facing.arrow}"
+    text.push('\n')
+  }
 }
 
 fn move_to_corner(edit layout: Layout) {

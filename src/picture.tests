@@ -4,7 +4,7 @@ fn picture(text: Str) -> Picture { Picture.parse(text.split('/').list()) }
 
 test "a picture is drawn as it was read" {
   text = ".  av bv ./c> .  .  d</e> .  .  f</.  g^ h^ ."
-  expect picture(text).rows().join("/") == text
+  expect samples.rows(picture(text)).join("/") == text
 }
 
 test "margins and trailing periods make no difference" {

@@ -9,19 +9,34 @@ pub type WayCount = Int where it >= 1, "has to be at least 1"
 
 pub data Style { way_count: WayCount, has_pictures: Bool }
 
+// A name as it's printed in a column, and its width on a terminal.
+data Caption { text: Text, width: Size }
+
+// The captions are in the book's order.
+pub type Reporter { style: Style, figures: List<Caption>, formations: List<Caption> }
+
 pub data Report { text: Text, has_way: Bool }
 
-pub fn answer(edit caller: Caller, floor: Floor, phrase: PhraseBeats?, style: Style) -> Report {
-  var text = describe_floor(caller.book, floor)
+pub fn Reporter.new(book: Book, style: Style) -> Reporter {
+  Reporter {
+    style,
+    figures: book.figures.map(figure => Caption.of(figure.name)),
+    formations: book.formations.map(formation => Caption.of(formation.name)),
+  }
+}
+
+pub fn Reporter.answer(self, edit caller: Caller, floor: Floor, phrase: PhraseBeats?) -> Report {
+  var text = ""
+  describe_floor(caller.book, floor, edit text)
   if phrase is none and floor.position == caller.book.home {
     return Report { text: text + "\nEveryone is home.\n", has_way: true }
   }
 
-  ways = caller.ways(floor, phrase.map(beats => Size(beats)), style.way_count)
+  ways = caller.ways(floor, phrase.map(beats => Size(beats)), @style.way_count)
   for index, way in ways {
     beats = referee.total_beats(caller.book, way)
     text.add("\nWay {index + 1}, in {in_beats(beats)}\n")
-    text.add(describe_way(caller.book, way, style.has_pictures))
+    @describe_way(caller.book, way, edit text)
   }
 
   if ways.is_empty() { text.add("\n{explain_no_way(edit caller, floor, phrase)}\n") }
@@ -33,38 +48,64 @@ fn in_beats(count: Int) -> Text {
   if count == 1 { "1 beat" } else { "{count} beats" }
 }
 
-fn describe_floor(book: Book, floor: Floor) -> Text {
-  hand = if floor.last_hand is some(last) { ", after the {last} hand" } else { "" }
-  "Formation: {formation_name(book, floor.position)}{hand}\n{draw(book, floor.position, "  ")}"
+fn describe_floor(book: Book, floor: Floor, edit text: Text) {
+  text.add("Formation: {formation_name(book, floor.position)}")
+  if floor.last_hand is some(last) { text.add(", after the {last} hand") }
+  text.push('\n')
+  book.picture_of(floor.position).draw("  ", edit text)
 }
 
 fn formation_name(book: Book, position: Position) -> Str {
   book.formations[position.formation].name
 }
 
-fn draw(book: Book, position: Position, indent: Str) -> Text {
-  book.picture_of(position).rows().map(row => "{indent}{row}\n").join("")
-}
-
 // Each figure has a line, with its counts, its name, its hands and the formation that it ends in.
-fn describe_way(book: Book, way: Way, has_pictures: Bool) -> Text {
-  var rows = List<List<Text>>(), count = 0
+fn Reporter.describe_way(self, book: Book, way: Way, edit text: Text) {
+  var beats = 0, counts_width = 0, name_width = 0, hands_width = 0
   for step in way {
     figure = book.figures[step.figure]
-    hands = figure.hands.map(hand => if hand == :left { "L" } else { "R" }).join("")
-    end = if step.after == book.home { "home" } else { formation_name(book, step.after) }
-    rows.push(["{count + 1}-{count + figure.beats}", figure.name, hands, "-> {end}"])
+    counts_width = width_of_counts(beats + 1, beats + figure.beats)
+    name_width = max(name_width, @figures[step.figure].width)
+    hands_width = max(hands_width, figure.hands.size)
+    beats += figure.beats
+  }
+
+  var count = 0
+  for step in way {
+    figure = book.figures[step.figure]
+    add_gap(counts_width - width_of_counts(count + 1, count + figure.beats), edit text)
+    text.add("{count + 1}-{count + figure.beats}  {@figures[step.figure].text}")
+    add_gap(name_width - @figures[step.figure].width, edit text)
+    for hand in figure.hands {
+      text.push(if hand == :left { 'L' } else { 'R' })
+    }
+
+    add_gap(hands_width - figure.hands.size, edit text)
+    end: Str = if step.after == book.home { "home" } else { @formations[step.after.formation].text }
+    text.add("-> {end}\n")
+    if @style.has_pictures { book.picture_of(step.after).draw(spaces[..12], edit text) }
     count += figure.beats
   }
+}
 
-  table_text = unicode.format_table(rows, [:right])
-  var text = ""
-  for i, line in table_text.lines() {
-    text.add("  {line}\n")
-    if has_pictures { text.add(draw(book, way[i].after, " ".repeat(12))) }
-  }
+// Formatting a name as a table's cell makes any control characters safe to print.
+fn Caption.of(name: Str) -> Caption {
+  if name.bytes.all(byte => byte is ' '..='~') { return Caption { text: name, width: name.size } }
+  formatted = unicode.format_table([["{name}", "|"]], [])
+  text = formatted.trim_suffix("  |\n")
+  Caption { text, width: unicode.display_width(text) }
+}
 
-  text
+const spaces = " ".repeat(64)
+
+// Adds the padding for a cell, and the two spaces between columns.
+inline fn add_gap(padding: Size, edit text: Text) {
+  for _ in 0..(padding + 2) / spaces.size { text.add(spaces) }
+  text.add(spaces[..(padding + 2) % spaces.size])
+}
+
+inline fn width_of_counts(first: Size, last: Size) -> Size {
+  u64(first).ilog10() + u64(last).ilog10() + 3
 }
 
 fn explain_no_way(edit caller: Caller, floor: Floor, phrase: PhraseBeats?) -> Text {

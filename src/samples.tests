@@ -29,6 +29,12 @@ pub fn turned(drawn: Picture) -> Picture {
   Picture { layout, labels }
 }
 
+pub fn rows(drawn: Picture) -> List<Text> {
+  var text = ""
+  drawn.draw("", edit text)
+  text.lines().map(line => "{line}")
+}
+
 pub fn figures(of: Book, names: Str) -> List<Size> {
   book_reader.read_class(names.replace(",", "\n"), of)
 }

@@ -3,22 +3,22 @@ import ./caller { Caller, PhraseBeats }
 import ./distance
 import ./figure { Hand }
 import ./referee { Floor }
-import ./report { Style }
+import ./report { Reporter }
 import ./tracking { Refusal }
 
 pub const help = "Type the figures as you call them, or :beats N, :undo, :home, :at PICTURE or :hand left|right|none."
 
 // `earlier` has the floor from before each line that can be undone.
-pub type Session { caller: Caller, style: Style, floor: Floor, earlier: List<Floor> }
+pub type Session { caller: Caller, reporter: Reporter, floor: Floor, earlier: List<Floor> }
 
-pub fn Session.new(take caller: Caller, style: Style, floor: Floor) -> Session {
-  Session { caller, style, floor, earlier: [] }
+pub fn Session.new(take caller: Caller, take reporter: Reporter, floor: Floor) -> Session {
+  Session { caller, reporter, floor, earlier: [] }
 }
 
 // A line that's refused changes nothing.
 pub fn Session.reply(edit self, line: Str) -> Text {
   phrase = @obey(line.trim()) catch refusal { return "Not done: {refusal.message}\n" }
-  report.answer(edit @caller, @floor, phrase, @style).text
+  @reporter.answer(edit @caller, @floor, phrase).text
 }
 
 // Returns the phrase length, if the line asks for one.

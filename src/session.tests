@@ -1,10 +1,11 @@
+import ./report { Style }
 import ./samples { squares }
 
 fn beginners_session() -> Session {
   example = squares()
   home = Floor { position: example.home, last_hand: none }
-  style = Style { way_count: 1, has_pictures: false }
-  Session.new(Caller.new(example, samples.beginners(example)), style, home)
+  reporter = Reporter.new(example, Style { way_count: 1, has_pictures: false })
+  Session.new(Caller.new(example, samples.beginners(example)), reporter, home)
 }
 
 test "calls add up, and can be undone a line at a time" {

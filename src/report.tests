@@ -1,0 +1,36 @@
+import ./samples { squares }
+
+fn plain_table(book: Book, way: Way) -> Text {
+  var rows = List<List<Text>>(), count = 0
+  for step in way {
+    figure = book.figures[step.figure]
+    hands = figure.hands.map(hand => if hand == :left { "L" } else { "R" }).join("")
+    end = if step.after == book.home { "home" } else { formation_name(book, step.after) }
+    rows.push(["{count + 1}-{count + figure.beats}", figure.name, hands, "-> {end}"])
+    count += figure.beats
+  }
+
+  unicode.format_table(rows, [:right]).lines().map(line => "  {line}\n").join("")
+}
+
+fn compare_with_plain(name: Str, figures: [u8]) {
+  var book = squares(), text = ""
+  (book.figures[0].name, book.formations[1].name) = (name, name)
+  way = figures.map(n => referee.Step {
+    figure: n % 6,
+    after: Position { ..book.home, formation: n % 5 },
+  })
+
+  reporter = Reporter.new(book, Style { way_count: 1, has_pictures: false })
+  reporter.describe_way(book, way, edit text)
+  expect text == plain_table(book, way)
+}
+
+test "a way is laid out as the library's table is" (name: Text, figures: List<u8>) {
+  compare_with_plain("{name}.", figures)
+}
+
+test "so it is with wide, invisible and unsafe characters" {
+  name = each("舞踏", "e\u{301}", "a\u{1b}[2J", "a \u{200f}", "\u{200f}", "👩\u{200d}🔬", "long")
+  compare_with_plain(name.repeat(each(1, 40)), [0, 1, 2, 6, 5])
+}
