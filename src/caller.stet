@@ -25,7 +25,7 @@ pub fn Caller.new(take book: Book, take taught: List<Size>) -> Caller {
 // Returns up to `count` ways home, which fill the phrase if there is one.
 pub fn Caller.ways(edit self, start: Floor, phrase: Size?, count: Size) -> List<Way> {
   require count > 0
-  tested claim every way in result {
+  claim every way in result {
     referee.obeys_rules(old @book, old @taught, start, phrase, way)
   }
 

@@ -47,6 +47,10 @@ pub inline fn Dense.get(self, block: Size, rank: Rank) -> Int? {
   if units == no_way { none } else { units * @unit }
 }
 
+pub inline fn Dense.prefetch(self, block: Size, rank: Rank) {
+  @rows.prefetch(block * row_count + rank / row_size)
+}
+
 // Links that shuffle the dancers alike share a map. A block's links to itself come last, so that
 // they pass on what the others have found.
 fn exits_and_maps(graph: Graph) -> (List<List<Exit>>, List<RowMap>) {

@@ -4,6 +4,7 @@
 // answered by searching forward until the table is met, and whenever such searches have cost as
 // much as the table did, it grows. Where they meet in the middle, both are far smaller than a whole
 // table.
+import hint
 import ./bound
 import ./dense { Dense }
 import ./rank { Rank, rank_count }
@@ -42,6 +43,20 @@ pub fn Distances.new(graph: Graph) -> Distances {
 // Returns the state's distance if the table has it, and otherwise the horizon.
 pub inline fn Distances.at_least(self, state: State) -> Int {
   state.lowest((block, rank) => @get(block, rank) else @horizon)
+}
+
+// Returns false if the table shows that the state is more than so many beats from home.
+pub inline fn Distances.may_be_within(self, state: State, beats: Int) -> Bool {
+  beats >= @horizon or @at_least(state) <= beats
+}
+
+pub inline fn Distances.prefetch(self, state: State) {
+  block = 2 * Int(state.formation) + Int(state.last_hand) % 2
+  ranked = rank.rank_of(state.arrangement)
+  match @table {
+    :sparse(near) => near.prefetch(block, ranked)
+    :dense(whole) => whole.prefetch(block, ranked)
+  }
 }
 
 pub fn Distances.is_finished(self) -> Bool { @horizon == no_way }
@@ -91,7 +106,8 @@ inline fn Distances.work(self) -> Size {
 fn Distances.surely_fits(edit self, graph: Graph) -> Bool {
   hub = bound.choose_hub(graph)
   while not @is_finished() {
-    if @table is :sparse(near) and near.outermost_in(hub) is some(goal) {
+    if @table is :sparse(near) and near.ranks_in(hub).first() is some(nearest) {
+      goal = rank.unrank(nearest)
       return bound.farthest(graph, hub, goal, near.radius) is some(beats) and beats <= max_beats
     }
 
@@ -103,6 +119,7 @@ fn Distances.surely_fits(edit self, graph: Graph) -> Bool {
 
 // A search is unlikely to meet a table that has less than the square root of all the states.
 fn Distances.enlarge(edit self, graph: Graph) {
+  hint.no_inline()
   enough = max(3 * @search_work / 2, 4 * (graph.block_count() * rank_count).isqrt())
   while not @is_finished() and @work() < enough {
     @grow(graph, repeats_allowed: repeats_before_dense) catch _ { panic("every distance fits") }

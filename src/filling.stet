@@ -52,7 +52,7 @@ pub fn Filler.ways(
 ) -> List<List<Option>> {
   require count > 0
 
-  if beats % graph.unit != 0 or distances.at_least(start) > beats { return [] }
+  if beats % graph.unit != 0 or not distances.may_be_within(start, beats) { return [] }
   if beats == 0 { return [[]] }
 
   @dead_ends.grow_to(remembered_dead_ends, DeadEnd { state: start, beats: 0 })
@@ -113,7 +113,8 @@ inline fn Filler.note(
 ) {
   @dead_ends[dead_end.slot()] = dead_end
   if not distances.is_finished() {
-    _ = distances.charge(graph, graph.links_from(dead_end.state).size + 1)
+    (start, end) = graph.links_from(dead_end.state)
+    _ = distances.charge(graph, end - start + 1)
     return
   }
 
@@ -130,9 +131,9 @@ inline fn Filler.sprout(self, graph: Graph, distances: Distances, edit tree: Tre
   here = DeadEnd { state: tree.branches[at].option.next, beats: u16(tree.left) }
   tree.branches[at].first = u32(tree.branches.size)
   if @dead_ends[here.slot()] != here {
-    each_option(graph, here.state, option => {
+    each_option(graph, distances, here.state, option => {
       rest = Int(here.beats) - option.beats
-      if distances.at_least(option.next) > rest { return }
+      if not distances.may_be_within(option.next, rest) { return }
       if @phrases is some(phrases) and not phrases.fits(option.next, rest) { return }
       tree.branches.push(Branch { option })
     })

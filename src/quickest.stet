@@ -22,7 +22,7 @@ pub simd fn ways(
   var survey = Survey.of(graph, edit distances, start) else return []
   var best = List<Option>()
   descend(graph, distances, survey, start, edit best)
-  var detours = detours_from(graph, start, best), found: List<List<Option>> = [best]
+  var detours = detours_from(graph, distances, start, best), found: List<List<Option>> = [best]
   measure(edit detours, distances, survey)
   while found.size < count {
     place = detours.find_min_by(detour => detour.order()) else break
@@ -50,10 +50,15 @@ pub fn fewest_beats(graph: Graph, edit distances: Distances, start: State) -> In
 
 inline fn Detour.order(self) -> (Int, Size, u32) { (@beats, @shared_figures, @option.lesson) }
 
-simd fn detours_from(graph: Graph, start: State, best: [Option]) -> List<Detour> {
+simd fn detours_from(
+  graph: Graph,
+  distances: Distances,
+  start: State,
+  best: [Option],
+) -> List<Detour> {
   var detours = List<Detour>(), state = start, spent = 0
   for shared_figures, chosen in best {
-    each_option(graph, state, option => {
+    each_option(graph, distances, state, option => {
       if option.lesson == chosen.lesson { return }
       detours.push(Detour { shared_figures, option, spent: spent + option.beats })
     })
@@ -83,7 +88,7 @@ simd fn descend(
   var state = start, left = survey.beats_home(distances, start)
   while left > 0 {
     var best = Option { next: state, lesson: 0, beats: 0 }
-    each_option(graph, state, option => {
+    each_option(graph, distances, state, option => {
       if option.beats + survey.beats_home(distances, option.next) != left { return }
       if (option.beats, best.lesson) > (best.beats, option.lesson) { best = option }
     })

@@ -88,9 +88,7 @@ pub inline fn rank_of(arrangement: Packed) -> Rank {
   front_terms[arrangement & 0xfff] + back_terms[arrangement >> 12]
 }
 
-pub inline fn unrank(rank: Rank) -> Packed {
-  shuffled(renamings[rank % row_size], row_starts[rank / row_size])
-}
+pub inline fn unrank(rank: Rank) -> Packed { by_rank[rank] }
 
 // Four spots can be split between two couples in three ways.
 const pairing_count = 3
@@ -98,9 +96,8 @@ const pairing_count = 3
 const front_terms: List<u16> = List.filled_by(1 << 12, bits => front_term(u32(bits)))
 const back_terms: List<u16> = List.filled_by(1 << 12, bits => back_term(u32(bits)))
 
-// Row 0 begins with the identity, so its arrangements are the renamings themselves.
-const renamings: List<Packed> = every_arrangement().first_items(row_size)
-pub const row_starts: List<Packed> = every_arrangement().chunks(row_size).map(row => row[0])
+// Rank 0 is the identity, so the arrangements in row 0 are the renamings themselves.
+const by_rank: List<Packed> = every_arrangement()
 
 fn front_term(spots: Packed) -> u16 {
   var taken = 0, earlier_choices = 0
@@ -125,9 +122,8 @@ fn naming(spots: Packed) -> Int {
   Int(a > b) + 2 * Int(c > d) + 4 * Int(min(a, b) > min(c, d))
 }
 
-// They're in order of rank.
 fn every_arrangement() -> List<Packed> {
-  var by_rank = List.filled(rank_count, identity)
+  var ranked = List.filled(rank_count, identity)
   for number in 0..rank_count {
     var dancers = unpack(identity), rest = number
     for spot in 1..dancer_count {
@@ -135,8 +131,8 @@ fn every_arrangement() -> List<Packed> {
       rest /= spot + 1
     }
 
-    by_rank[rank_of(pack(dancers))] = pack(dancers)
+    ranked[rank_of(pack(dancers))] = pack(dancers)
   }
 
-  by_rank
+  ranked
 }

@@ -1,59 +1,87 @@
-// A hash table from ranks to beats. One vector comparison searches a bucket, and a bucket that's
-// full spills into the next.
-import masks
-import ./rank { Rank }
+// A map from ranks to beats, for ranks that are added in order of beats. They're kept in that
+// order, in two bytes each. Most lookups are for a rank that isn't there, which one bit usually
+// shows. The rest search the list, which a vector loop does quickly while it's short.
+import hint
+import ./rank { Rank, rank_count }
 
-const bucket_size = 16
+// Up to this many ranks share a short filter. After that, each rank has its own bit.
+const few = 192
+const short_filter_words = 32
 
-// The table grows when its buckets have this many entries on average.
-const usual_load = 11
+// Past this many ranks, each one's beats are also kept in a cell of its own.
+const many = 16_000
 
-const vacant = u16.max_value()
+// ranks[..end] have at most this many beats.
+data Run { end: u16, beats: u16 }
 
-// The entries come first, and then the vacant places.
-data Bucket { ranks: [u16; bucket_size], beats: [u16; bucket_size] }
+// `beats_by_rank` is empty until there are many.
+pub type RankMap {
+  pub readonly ranks: List<Rank> = [],
+  runs: List<Run> = [],
+  filter: List<u64>,
+  word_mask: u16,
+  beats_by_rank: List<u16> = [],
+}
 
-const empty = Bucket { ranks: [vacant; bucket_size], beats: [0; bucket_size] }
-
-pub type RankMap { buckets: List<Bucket>, pub readonly size: Size }
-
-pub fn RankMap.new() -> RankMap { RankMap { buckets: [empty], size: 0 } }
+pub fn RankMap.new() -> RankMap {
+  RankMap { filter: List.filled(short_filter_words, u64(0)), word_mask: short_filter_words - 1 }
+}
 
 pub inline fn RankMap.get(self, rank: Rank) -> u16? {
-  (at, place) = @find(rank)
-  if @buckets[at].ranks[place] == vacant { none } else { @buckets[at].beats[place] }
+  if is_marked(@filter, @word_mask, rank) { @search(rank) } else { none }
 }
 
-// Returns false, and changes nothing, if the rank is there already.
-pub inline fn RankMap.add(edit self, rank: Rank, beats: u16) -> Bool {
-  (at, place) = @find(rank)
-  edit bucket = @buckets[at]
-  if bucket.ranks[place] != vacant { return false }
+pub inline fn RankMap.prefetch(self, rank: Rank) { @filter.prefetch((rank / 64) & @word_mask) }
 
-  (bucket.ranks[place], bucket.beats[place]) = (rank, beats)
-  @size += 1
-  if @size > usual_load * @buckets.size { @grow() }
-  true
-}
+// Adds those that aren't there already.
+pub simd fn RankMap.add_all(edit self, more: [Rank], beats: u16) {
+  old_size = @ranks.size
+  if old_size + more.size > few and @filter.size == short_filter_words {
+    (@filter, @word_mask) = (List.filled(rank_count / 64, u64(0)), u16.max_value())
+    for rank in @ranks { mark(edit @filter, @word_mask, rank) }
+  }
 
-// Returns the bucket and the place in it where the rank is, or would go.
-inline fn RankMap.find(self, rank: u16) -> (Size, Size) {
-  var at = (Int(rank *% 40_503) * @buckets.size) >> 16
-  loop {
-    ranks = @buckets[at].ranks
-    places = masks.bitmask_x16(k => (ranks[k] == rank) | (ranks[k] == vacant))
-    if places != 0 { return (at, places.trailing_zeros()) }
-    at = if at + 1 == @buckets.size { 0 } else { at + 1 }
+  is_exact = @filter.size > short_filter_words
+  if more.size > few / 4 {
+    for word in 0..@filter.size by 8 { @filter.prefetch(word) }
+  }
+
+  @ranks.reserve(more.size)
+  for rank in more {
+    if is_marked(@filter, @word_mask, rank) and (is_exact or @ranks.has(rank)) { continue }
+    mark(edit @filter, @word_mask, rank)
+    @ranks.push(rank)
+  }
+
+  if @ranks.size == old_size { return }
+  @runs.push(Run { end: u16(@ranks.size), beats })
+  if not @beats_by_rank.is_empty() {
+    for rank in @ranks[old_size..] { @beats_by_rank[rank] = beats }
+  } else if @ranks.size > many {
+    @fill_cells()
   }
 }
 
-simd fn RankMap.grow(edit self) {
-  larger = List.filled(2 * @buckets.size, empty)
-  for bucket in replace(edit @buckets, larger) {
-    for k, rank in bucket.ranks {
-      if rank == vacant { break }
-      (at, place) = @find(rank)
-      (@buckets[at].ranks[place], @buckets[at].beats[place]) = (rank, bucket.beats[k])
-    }
+simd fn RankMap.search(self, rank: Rank) -> u16? {
+  hint.no_inline()
+  if not @beats_by_rank.is_empty() { return @beats_by_rank[rank] }
+  place = try @ranks.find(rank)
+  @runs[@runs.partition_point(run => run.end <= place)].beats
+}
+
+fn RankMap.fill_cells(edit self) {
+  @beats_by_rank = List.filled(rank_count, u16(0))
+  var start = 0
+  for run in @runs {
+    for rank in @ranks[start..run.end] { @beats_by_rank[rank] = run.beats }
+    start = run.end
   }
+}
+
+inline fn is_marked(filter: [u64], word_mask: u16, rank: Rank) -> Bool {
+  (filter[(rank / 64) & word_mask] >> (rank % 64)) & 1 == 1
+}
+
+inline fn mark(edit filter: [u64], word_mask: u16, rank: Rank) {
+  filter[(rank / 64) & word_mask] |= u64(1) << (rank % 64)
 }

@@ -16,7 +16,7 @@ const lanes_in: List<[u64; 256]> = List.filled_by(dancer_count, lanes_by_group)
 pub data RowMap { targets: List<Rank>, barred_lanes: List<u64> }
 
 pub simd fn RowMap.new(shuffle: Packed, barred: Placings) -> RowMap {
-  var moved = copy rank.row_starts
+  var moved = copy row_starts
   for edit arrangement in moved { arrangement = shuffled(arrangement, shuffle) }
 
   var barred_lanes = List.filled(if barred == 0 { 0 } else { row_count }, u64(0))
@@ -36,8 +36,9 @@ pub inline fn RowMap.apply(self, start: Rank) -> Rank? {
   target - target % row_size + lane_orders[target % row_size][lane]
 }
 
-// Who is on each spot, in lane 0 of each row.
-const occupants: List<Packed> = rank.row_starts.map(arrangement => rank.inverse(arrangement))
+// The arrangement in lane 0 of each row, and who is on each of its spots.
+const row_starts: List<Packed> = List.filled_by(row_count, row => unrank(u16(row * row_size)))
+const occupants: List<Packed> = row_starts.map(arrangement => rank.inverse(arrangement))
 
 fn lane_order(target: Int) -> Row {
   var order = [u8(0); row_size]

@@ -1,6 +1,6 @@
 // A distance table that holds only the states within some number of beats of home. It grows
 // backward from home by one shell at a time. A shell is the states that are exactly so far away.
-import ./rank { Packed, Rank, shuffled }
+import ./rank { Packed, Rank, rank_of, unrank }
 import ./rank_map { RankMap }
 import ./states { Graph, Link }
 
@@ -9,22 +9,19 @@ pub const max_beats = 65_534
 // Some state's quickest way home has more beats than the table can hold.
 pub data TooFar {}
 
-// Arrangements are shuffled this many at a time, so their lists have this many spare at the end.
-const batch = 8
+// A shell's part of one block's list of ranks.
+data Span { start: u16 = 0, end: u16 = 0 }
 
-// A block's arrangements are arrangements[starts[block]..starts[block + 1]].
-data Shell { arrangements: List<Packed>, starts: List<Size> }
-
-// Only the shells that a figure can reach back to are kept, and recent[n] is n beats inside the
-// radius. `farthest` is the distance of the last that wasn't empty.
+// spans[n * block_count + block] is for the shell that's n beats inside the radius, as far back as
+// a figure can reach. `farthest` is the distance of the last shell that wasn't empty.
 //
 // `size` counts the states, `repeats` the steps backward that led to one that was known, and `work`
 // all that growing has cost, in steps.
 pub type Sparse {
   blocks: List<RankMap>,
-  recent: List<Shell>,
-  pub readonly radius: Size,
-  farthest: Size,
+  spans: List<Span>,
+  pub readonly radius: Size = 0,
+  farthest: Size = 0,
   pub readonly size: Size = 2,
   pub readonly repeats: Size = 0,
   pub readonly work: Size = 0,
@@ -32,93 +29,105 @@ pub type Sparse {
 
 pub fn Sparse.new(graph: Graph) -> Sparse {
   var blocks = List.filled_by(graph.block_count(), _ => RankMap.new())
-  var shell = Shell { arrangements: [], starts: [0] }
-  for block in 0..blocks.size {
-    if graph.home_blocks().has(block) {
-      _ = blocks[block].add(rank.rank_of(graph.home.arrangement), 0)
-      shell.arrangements.push(graph.home.arrangement)
-    }
-
-    shell.starts.push(shell.arrangements.size)
+  var spans = List.filled((graph.longest + graph.unit) * blocks.size, Span {})
+  for block in graph.home_blocks() {
+    blocks[block].add_all([rank_of(graph.home.arrangement)], 0)
+    spans[block].end = 1
   }
 
-  shell.arrangements.grow_by(batch, 0)
-  Sparse { blocks, recent: [shell], radius: 0, farthest: 0 }
+  Sparse { blocks, spans }
 }
 
 pub inline fn Sparse.get(self, block: Size, rank: Rank) -> u16? { @blocks[block].get(rank) }
 
-// Returns one of the block's arrangements that's as far away as the radius.
-pub fn Sparse.outermost_in(self, block: Size) -> Packed? {
-  shell = @recent[0]
-  shell.arrangements[shell.starts[block]..shell.starts[block + 1]].first()
-}
+pub inline fn Sparse.prefetch(self, block: Size, rank: Rank) { @blocks[block].prefetch(rank) }
+
+pub fn Sparse.ranks_in(self, block: Size) -> [Rank] { @blocks[block].ranks }
 
 // Returns whether the table has every state that has a way home.
 pub fn Sparse.is_complete(self, graph: Graph) -> Bool { @radius >= @farthest + graph.longest }
 
 // Adds the next shell.
 pub simd fn Sparse.grow(edit self, graph: Graph) {
-  distance = @radius + graph.unit
-  for _ in 0..graph.unit { @recent.insert(0, Shell { arrangements: [], starts: [] }) }
-  @recent.truncate(graph.longest + 1)
+  @radius += graph.unit
+  @spans.copy_items(0, graph.unit * @blocks.size, graph.longest * @blocks.size)
+  @spans[..graph.unit * @blocks.size].fill(Span {})
+  @work += graph.links.size / 4
 
-  var shell = Shell { arrangements: [], starts: List.filled(@blocks.size + 1, 0) }
-  var found = List<Packed>(), steps = 0
-  for block, edit known in @blocks {
-    var count: Size = 0
-    for link in graph.exits(block) {
-      inner = @recent.get(link.beats) else continue
-      after = link.block_after(block)
-      (start, end) = (inner.starts[after], inner.starts[after + 1])
-      if start == end { continue }
-      found.grow_to(count + end - start + batch, 0)
-      count += step_back(link, inner.arrangements[start..end + batch], edit found[count..])
+  var steps = Steps {}
+  for block in 0..@blocks.size {
+    @step_back(graph, block, edit steps)
+    if steps.count == 0 { continue }
+
+    found = steps.ranked()
+    edit known = @blocks[block]
+    if @radius > max_beats {
+      if found.any(rank => known.get(rank) is none) { fail TooFar {} }
+      continue
     }
 
-    steps += count
-    for arrangement in found[..count] {
-      ranked = rank.rank_of(arrangement)
-      if distance > max_beats {
-        if known.get(ranked) is none { fail TooFar {} }
-      } else if known.add(ranked, u16(distance)) {
-        shell.arrangements.push(arrangement)
-      }
-    }
-
-    shell.starts[block + 1] = shell.arrangements.size
+    start = known.ranks.size
+    known.add_all(found, u16(@radius))
+    added = known.ranks.size - start
+    @spans[block] = Span { start: u16(start), end: u16(start + added) }
+    if added > 0 { @farthest = @radius }
+    @size += added
+    @repeats += found.size - added
+    @work += found.size
   }
+}
 
-  @size += shell.arrangements.size
-  @repeats += steps - shell.arrangements.size
-  @work += steps + graph.links.size / 8
-  if not shell.arrangements.is_empty() { @farthest = distance }
-  shell.arrangements.grow_by(batch, 0)
-  (@recent[0], @radius) = (shell, distance)
+// Arrangements are shuffled this many at a time, so their list has this many spare at the end.
+const batch = 8
+
+// Scratch space for one block's steps backward, which lead to arrangements[..count].
+type Steps { arrangements: List<Packed> = [], ranks: List<Rank> = [], count: Size = 0 }
+
+// Finds the block's arrangements that have a way home in exactly as many beats as the radius, by a
+// link and then a quickest way.
+inline fn Sparse.step_back(self, graph: Graph, block: Size, edit steps: Steps) {
+  steps.count = 0
+  for link in graph.exits(block) {
+    after = link.block_after(block)
+    span = @spans[link.beats * @blocks.size + after]
+    if span.start == span.end { continue }
+
+    ends = @blocks[after].ranks[span.start..span.end]
+    steps.arrangements.grow_to(steps.count + ends.size + batch, 0)
+    steps.count += undo(link, ends, edit steps.arrangements[steps.count..])
+  }
 }
 
 // Writes the arrangements that the link leads to `ends` from, and returns how many there are.
-inline fn step_back(link: Link, ends: [Packed], edit starts: [Packed]) -> Size {
-  require batch <= ends.size <= starts.size
+inline fn undo(link: Link, ends: [Rank], edit starts: [Packed]) -> Size {
+  require ends.size + batch <= starts.size
 
-  size = ends.size - batch
-  for at in 0..size by batch {
+  for at, end in ends { starts[at] = unrank(end) }
+  for at in 0..ends.size by batch {
     var lanes = [u32(0); batch]
     for i in 0..8 {
       for k in 0..batch {
-        lanes[k] |= ((link.undo >> (3 * rank.item(ends[at + k], i))) & 7) << (3 * i)
+        lanes[k] |= ((link.undo >> (3 * rank.item(starts[at + k], i))) & 7) << (3 * i)
       }
     }
 
     for k in 0..batch { starts[at + k] = lanes[k] }
   }
 
-  if link.barred == 0 { return size }
+  if link.barred == 0 { return ends.size }
   var count: Size = 0
-  for at in 0..size {
-    starts[count] = starts[at]
-    count += Int(rank.placings_of(starts[at]) & link.barred == 0)
+  for at in 0..ends.size {
+    start = starts[at]
+    starts[count] = start
+    count += Int(rank.placings_of(start) & link.barred == 0)
   }
 
   count
+}
+
+inline fn Steps.ranked(edit self) -> edit [Rank] {
+  @ranks.grow_to(@count, 0)
+  edit ranks = @ranks[..@count]
+  for at, arrangement in @arrangements[..@count] { ranks[at] = rank_of(arrangement) }
+  @ranks[..@count]
 }

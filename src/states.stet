@@ -58,12 +58,12 @@ pub inline fn Link.block_after(self, block: Size) -> Size {
   2 * Int(@to) + Int(hands_after[Int(@last_hand)][block % 2])
 }
 
-// It doesn't check that the link applies.
-pub inline fn Link.state_after(self, state: State) -> State {
+// Returns the state after the link, given the arrangement that its shuffle makes.
+pub inline fn Link.state_after(self, state: State, arrangement: Packed) -> State {
   State {
     formation: @to,
     last_hand: hands_after[Int(@last_hand)][Int(state.last_hand)],
-    arrangement: rank.shuffled(state.arrangement, @shuffle),
+    arrangement,
   }
 }
 
@@ -74,13 +74,17 @@ const hands_after: [[LastHand; 3]; 3] = [
   [:left, :right, :neither],
 ]
 
+pub const fan_size = 16
+
 // Each formation has three runs of links: those that begin with the right hand, those with no
 // hands, and those that begin with the left. So the ones that can follow either hand are together.
 // Run n is links[starts[n]..starts[n + 1]].
 //
-// Every link's beats are a multiple of `unit`, and at most `longest`.
+// `shuffles` has the links' shuffles again, and `fan_size` spare, so that a vector can hold that
+// many. Every link's beats are a multiple of `unit`, and at most `longest`.
 pub type Graph {
   pub readonly links: List<Link>,
+  pub readonly shuffles: List<Packed>,
   starts: List<Size>,
   pub readonly home: State,
   pub readonly lesson_count: Size,
@@ -98,8 +102,10 @@ pub fn Graph.new(book: Book, taught: [Size]) -> Graph {
 
   for run in 1..starts.size { starts[run] += starts[run - 1] }
   home = State.of(Floor { position: book.home, last_hand: none })
+  links = links_in_runs(book, taught, starts)
   Graph {
-    links: links_in_runs(book, taught, starts),
+    shuffles: List.filled_by(links.size + fan_size, n => links.get(n)?.shuffle else rank.identity),
+    links,
     starts,
     home,
     lesson_count: taught.size,
@@ -120,11 +126,11 @@ pub inline fn Graph.exits(self, block: Size) -> [Link] {
   @links[@starts[run]..@starts[run + 2]]
 }
 
-// Returns the links that the state's formation and last hand allow.
-pub inline fn Graph.links_from(self, state: State) -> [Link] {
+// Returns the start and the end of the links that the state's formation and last hand allow.
+pub inline fn Graph.links_from(self, state: State) -> (Size, Size) {
   first = 3 * Int(state.formation) + Int(state.last_hand == :right)
   end = 3 * Int(state.formation) + 3 - Int(state.last_hand == :left)
-  @links[@starts[first]..@starts[end]]
+  (@starts[first], @starts[end])
 }
 
 fn links_in_runs(book: Book, taught: [Size], starts: [Size]) -> List<Link> {

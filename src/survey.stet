@@ -77,7 +77,7 @@ pub simd fn Survey.widen(edit self, graph: Graph, edit distances: Distances, wan
 }
 
 inline fn Survey.expand(edit self, graph: Graph, distances: Distances, parent: u32) {
-  each_option(graph, copy @nodes[parent].state, option => {
+  each_option(graph, distances, copy @nodes[parent].state, option => {
     spent = @depth + option.beats
     next = replace(edit @waiting[spent], u32(@nodes.size))
     @nodes.push(Node { state: option.next, spent: u32(spent), parent, next })
