@@ -94,15 +94,19 @@ pub type Graph {
 
 pub fn Graph.new(book: Book, taught: [Size]) -> Graph {
   var starts = List<Size>.filled(3 * book.formations.size + 1, 0), unit = 0, longest = 0
+  leads_home = formations_leading_home(book, taught)
   for number in taught {
     figure = book.figures[number]
-    for move in figure.moves { starts[3 * move.from + run_of(figure) + 1] += 1 }
+    for move in figure.moves {
+      starts[3 * move.from + run_of(figure) + 1] += Int(leads_home[move.to])
+    }
+
     (unit, longest) = (unit.gcd(figure.beats), max(longest, figure.beats))
   }
 
   for run in 1..starts.size { starts[run] += starts[run - 1] }
   home = State.of(Floor { position: book.home, last_hand: none })
-  links = links_in_runs(book, taught, starts)
+  links = links_in_runs(book, taught, leads_home, starts)
   Graph {
     shuffles: List.filled_by(links.size + fan_size, n => links.get(n)?.shuffle else rank.identity),
     links,
@@ -133,13 +137,28 @@ pub inline fn Graph.links_from(self, state: State) -> (Size, Size) {
   (@starts[first], @starts[end])
 }
 
-fn links_in_runs(book: Book, taught: [Size], starts: [Size]) -> List<Link> {
+// A move into any other formation is on no way home, and gets no link.
+fn formations_leading_home(book: Book, taught: [Size]) -> List<Bool> {
+  var leads_home = List.filled(book.formations.size, false), old_count = 0
+  leads_home[book.home.formation] = true
+  loop {
+    count = leads_home.count(leads => leads)
+    if count == old_count or count == leads_home.size { return leads_home }
+    old_count = count
+    for number in taught {
+      for move in book.figures[number].moves { leads_home[move.from] |= leads_home[move.to] }
+    }
+  }
+}
+
+fn links_in_runs(book: Book, taught: [Size], leads_home: [Bool], starts: [Size]) -> List<Link> {
   blank = Link { barred: 0, shuffle: 0, undo: 0, lesson: 0, to: 0, beats: 0, last_hand: :neither }
   var links = List.filled(starts[starts.size - 1], blank), ends = starts.list()
   for lesson, number in taught {
     figure = book.figures[number]
     (run, last_hand) = (run_of(figure), last_hand_of(figure.hand_after(none)))
     for move in figure.moves {
+      if not leads_home[move.to] { continue }
       shuffle = rank.shuffle_of(move.destinations)
       edit end = ends[3 * move.from + run]
       links[end] = Link {
