@@ -4,7 +4,6 @@
 // answered by searching forward until the table is met, and whenever such searches have cost as
 // much as the table did, it grows. Where they meet in the middle, both are far smaller than a whole
 // table.
-import hint
 import ./bound
 import ./dense { Dense }
 import ./rank { Rank, rank_count }
@@ -119,7 +118,6 @@ fn Distances.surely_fits(edit self, graph: Graph) -> Bool {
 
 // A search is unlikely to meet a table that has less than the square root of all the states.
 fn Distances.enlarge(edit self, graph: Graph) {
-  hint.no_inline()
   enough = max(3 * @search_work / 2, 4 * (graph.block_count() * rank_count).isqrt())
   while not @is_finished() and @work() < enough {
     @grow(graph, repeats_allowed: repeats_before_dense) catch _ { panic("every distance fits") }

@@ -3,7 +3,6 @@
 // Each state has a bit for each number of beats, and a page holds 64 of those bits for every state.
 // So one shift of a word follows a figure backward for 64 phrase lengths at once. Page 0 ends at 0
 // beats, page 1 is for 1 to 64, and so on. Pages are made as longer phrases are asked for.
-import hint
 import ./distance { Distances }
 import ./figure { max_figure_beats }
 import ./rank { Rank, rank_count }
@@ -38,7 +37,6 @@ pub type Phrases {
 }
 
 pub fn Phrases.new(graph: Graph, distances: Distances) -> Phrases {
-  hint.no_inline()
   members = List.filled_by(graph.block_count(), block => {
     ranks = distances.ranks_with_a_way(block)
     var slots = List.filled(rank_count, no_slot)

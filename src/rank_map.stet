@@ -1,7 +1,6 @@
 // A map from ranks to beats, for ranks that are added in order of beats. They're kept in that
 // order, in two bytes each. Most lookups are for a rank that isn't there, which one bit usually
 // shows. The rest search the list, which a vector loop does quickly while it's short.
-import hint
 import ./rank { Rank, rank_count }
 
 // Up to this many ranks share a short filter. After that, each rank has its own bit.
@@ -63,7 +62,6 @@ pub simd fn RankMap.add_all(edit self, more: [Rank], beats: u16) {
 }
 
 simd fn RankMap.search(self, rank: Rank) -> u16? {
-  hint.no_inline()
   if not @beats_by_rank.is_empty() { return @beats_by_rank[rank] }
   place = try @ranks.find(rank)
   @runs[@runs.partition_point(run => run.end <= place)].beats
