@@ -43,6 +43,11 @@ pub fn Caller.ways(edit self, start: Floor, phrase: Size?, count: Size) -> List<
   found
 }
 
+// Gets ready for more questions like those so far. It changes no answer.
+pub fn Caller.prepare(edit self, asked: Size, to_come: Size) {
+  @distances.prepare(@graph, asked, to_come)
+}
+
 pub fn Caller.fewest_beats(edit self, start: Floor) -> Int? {
   quickest.fewest_beats(@graph, edit @distances, State.of(start))
 }

@@ -39,6 +39,7 @@ fn compare_with_plain(book: Book, taught: [Size], start: Floor, longest: Size, q
     phrase: Size? = if question % 2 == 0 { none } else { rng.below(longest) + 1 }
     count = [1, 3, 3, 12][rng.below(4)]
     expected = atlas.ways(place, phrase, count)
+    veteran.prepare(question, questions - question)
     var newcomer = copy unasked
     expect newcomer.ways(floor, phrase, count) == expected
     expect veteran.ways(floor, phrase, count) == expected

@@ -22,14 +22,19 @@ const steps_before_dense = 1000
 // the dancers slowly, so ways are long, and a forward search would mostly go round in circles.
 const repeats_before_dense = 100
 
+// Following a link forward takes as long as this many steps backward.
+const search_cost = 2.0
+
 type Table = sparse(Sparse) | dense(Dense)
 
 // The table has every state that's nearer than `horizon`. `search_work` counts the links that have
-// been followed forward for want of more.
+// been followed forward for want of more. A table that's twice the size halves a search, so
+// `difficulty` adds up each search's work times the table's.
 pub type Distances {
   table: Table,
   pub readonly horizon: Int,
   search_work: Size = 0,
+  difficulty: F64 = 0.0,
   has_tried_dense: Bool = false,
 }
 
@@ -68,9 +73,20 @@ pub fn Distances.finish(edit self, graph: Graph) {
 // result.
 pub inline fn Distances.charge(edit self, graph: Graph, work: Size) -> Bool {
   @search_work += work
+  @difficulty += F64(work) * F64(@work())
   if @is_finished() or @search_work <= @work() { return false }
-  @enlarge(graph)
+
+  // A search is unlikely to meet a table that has less than the square root of all the states.
+  @enlarge(graph, max(5 * @search_work / 4, 4 * (graph.block_count() * rank_count).isqrt()))
   true
+}
+
+// Grows the table to the size that's quickest for the questions to come, if they're like those that
+// have been asked. It takes a few to tell.
+pub fn Distances.prepare(edit self, graph: Graph, asked: Size, to_come: Size) {
+  if asked < 4 { return }
+  best_work = (search_cost * @difficulty * F64(to_come) / F64(asked)).sqrt()
+  @enlarge(graph, best_work.to_int() else panic("it's far less than an Int holds"))
 }
 
 // Returns how many states the table has room for.
@@ -116,9 +132,7 @@ fn Distances.surely_fits(edit self, graph: Graph) -> Bool {
   true
 }
 
-// A search is unlikely to meet a table that has less than the square root of all the states.
-fn Distances.enlarge(edit self, graph: Graph) {
-  enough = max(3 * @search_work / 2, 4 * (graph.block_count() * rank_count).isqrt())
+fn Distances.enlarge(edit self, graph: Graph, enough: Int) {
   while not @is_finished() and @work() < enough {
     @grow(graph, repeats_allowed: repeats_before_dense) catch _ { panic("every distance fits") }
   }

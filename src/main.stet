@@ -80,14 +80,23 @@ const output_batch_bytes = 32 * 1024
 // Replies to lines that have arrived together are printed together, but always before waiting.
 fn converse(take live: Session) {
   var input = io.stdin(), output = "\n{session.help}\n\n> "
+  var lines_read = 0, lines_waiting = 0
   loop {
-    if output.size >= output_batch_bytes or not input.buffered().has('\n') {
+    if output.size >= output_batch_bytes or lines_waiting == 0 {
       print(output)
       output.clear()
     }
 
     typed = input.read_line() catch e { fail Refusal { message: "{e}" } }
     line = typed else break
+    lines_waiting = if lines_waiting > 0 {
+      lines_waiting - 1
+    } else {
+      input.buffered().count(byte => byte == '\n')
+    }
+
+    live.prepare(lines_read, lines_waiting)
+    lines_read += 1
     output.add("\n{live.reply(line.utf8_lossy())}\n> ")
   }
 

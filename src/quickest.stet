@@ -25,7 +25,7 @@ pub simd fn ways(
   var detours = detours_from(graph, distances, start, best), found: List<List<Option>> = [best]
   measure(edit detours, distances, survey)
   while found.size < count {
-    place = detours.find_min_by(detour => detour.order()) else break
+    place = find_quickest(detours) else break
     if detours[place].beats >= survey.limit {
       if survey.limit == no_way { break }
       survey.widen(graph, edit distances, min(detours[place].beats + 1, no_way))
@@ -46,6 +46,17 @@ pub simd fn ways(
 pub fn fewest_beats(graph: Graph, edit distances: Distances, start: State) -> Int? {
   survey = try Survey.of(graph, edit distances, start)
   survey.beats_home(distances, start)
+}
+
+// A tie goes to the detour that leaves first, and then to the figure that was taught first.
+fn find_quickest(detours: [Detour]) -> Size? {
+  var best: Size = 0, fewest = (try detours.first()).beats
+  for place, detour in detours {
+    if detour.beats > fewest { continue }
+    if detour.order() < detours[best].order() { (best, fewest) = (place, detour.beats) }
+  }
+
+  best
 }
 
 inline fn Detour.order(self) -> (Int, Size, u32) { (@beats, @shared_figures, @option.lesson) }
@@ -89,6 +100,7 @@ simd fn descend(
   while left > 0 {
     var best = Option { next: state, lesson: 0, beats: 0 }
     each_option(graph, distances, state, option => {
+      if option.beats > left { return }
       if option.beats + survey.beats_home(distances, option.next) != left { return }
       if (option.beats, best.lesson) > (best.beats, option.lesson) { best = option }
     })

@@ -15,6 +15,10 @@ pub fn Session.new(take caller: Caller, take reporter: Reporter, floor: Floor) -
   Session { caller, reporter, floor, earlier: [] }
 }
 
+pub fn Session.prepare(edit self, lines_read: Size, lines_waiting: Size) {
+  @caller.prepare(lines_read, lines_waiting)
+}
+
 // A line that's refused changes nothing.
 pub fn Session.reply(edit self, line: Str) -> Text {
   phrase = @obey(line.trim()) catch refusal { return "Not done: {refusal.message}\n" }

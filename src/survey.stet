@@ -28,6 +28,7 @@ pub type Survey {
   waiting: List<u32> = [],
   meetings: List<Meeting> = [],
   learned: Map<State, Int> = Map(),
+  learned_filter: u64 = 0,  // This has each learned state's `filter_bit`.
 }
 
 // Searches until the quickest way home is known, or returns none if there's no way.
@@ -44,8 +45,11 @@ pub fn Survey.of(graph: Graph, edit distances: Distances, start: State) -> Surve
 
 pub inline fn Survey.beats_home(self, distances: Distances, state: State) -> Int {
   beats = distances.at_least(state)
-  if beats < distances.horizon { beats } else { @learned.get(state) else no_way }
+  if beats < distances.horizon { return beats }
+  if @learned_filter & filter_bit(state) == 0 { no_way } else { @learned.get(state) else no_way }
 }
+
+inline fn filter_bit(state: State) -> u64 { u64(1) << states.slot_for(state.position_key(), 64) }
 
 // Raises the limit to `wanted`, or stops sooner if some distance may have changed.
 pub simd fn Survey.widen(edit self, graph: Graph, edit distances: Distances, wanted: Int) {
@@ -100,6 +104,7 @@ fn Survey.learn(edit self, meeting: Meeting) {
   var at = meeting.node
   while at != 0 {
     at = @nodes[at].parent
+    @learned_filter |= filter_bit(@nodes[at].state)
     edit beats = @learned.get_or_insert(@nodes[at].state, no_way)
     beats = min(beats, meeting.beats - @nodes[at].spent)
   }
