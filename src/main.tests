@@ -1,5 +1,5 @@
 // These tests run the real main on a simulated machine.
-import server/scenarios { CommandResult, run_command, start_command, write_file }
+import server/scenarios { CommandResult, becomes_true, run_command, start_command, write_file }
 import ./samples
 
 fn with_tool(scene: fn()) {
@@ -116,6 +116,37 @@ test "a live session answers each line, and carries on after a mistake" with sce
       "",
     ]
   })
+}
+
+// Types the pieces into a session whose input stays open. After each, the screen has to show the
+// reply to every whole line so far, and then the prompt.
+fn expect_prompt_replies(pieces: [Text]) {
+  with_tool(() => {
+    live = start_command("book class -l")
+    var typed = ""
+    for piece in pieces {
+      live.type_text(piece)
+      typed.add(piece)
+      whole_lines = typed[..(typed.find_last('\n') else -1) + 1]
+      expected = run_command("book class -l", input: whole_lines).stdout.trim_suffix("\n")
+      expect expected.count("\n> ") == whole_lines.count("\n") + 1
+      expect becomes_true(1s, () => live.stdout() == expected)
+    }
+
+    live.close_input()
+    expect live.wait_for_exit(1s) == 0
+    expect live.stdout() == run_command("book class -l", input: typed).stdout
+  })
+}
+
+test "each reply comes before the session waits, wherever the typing pauses" with scenarios {
+  typed = "circle left\n\nx\r\n:undo\n:home"
+  pause = each(0..typed.size)
+  expect_prompt_replies(["", typed[..pause], typed[pause..]])
+}
+
+test "so it does when the replies are too long to print together" with scenarios {
+  expect_prompt_replies(["heads lead right\n" + ":beats 64\n".repeat(50) + ":be", "ats 32\n"])
 }
 
 test "a reader that goes away ends the tool with 141" with scenarios {
