@@ -1,7 +1,7 @@
 // Reads a book, and a class's list of figures. README.md describes the formats.
 import ./book { Book, Formation, is_same_name }
 import ./dancer { Group }
-import ./figure { Figure, FigureBeats, Hand, Move, Position, max_figure_beats }
+import ./figure { Destinations, Figure, FigureBeats, Hand, Move, Position, max_figure_beats }
 import ./picture { Layout, Picture, SpotNumber, dancer_count }
 
 // `line` is none for a mistake that's in no one line.
@@ -219,13 +219,13 @@ fn Draft.read_move(self, section: Section) -> Move {
 // Returns the move after the whole floor has made a quarter turn.
 fn Draft.turned(self, move: Move) -> Move {
   (before, after) = (@turns[move.from], @turns[move.to])
-  var result = Move { ..move, from: before.to, to: after.to }
+  var allowed = move.allowed, destinations: [SpotNumber; dancer_count] = move.destinations
   for spot, turned_spot in before.spots {
-    result.allowed[turned_spot] = move.allowed[spot]
-    result.destinations[turned_spot] = after.spots[move.destinations[spot]]
+    allowed[turned_spot] = move.allowed[spot]
+    destinations[turned_spot] = after.spots[move.destinations[spot]]
   }
 
-  result
+  Move { from: before.to, to: after.to, allowed, destinations }
 }
 
 fn read_picture_pair(section: Section) -> (Picture, Picture) {
@@ -241,7 +241,7 @@ fn read_picture_pair(section: Section) -> (Picture, Picture) {
 }
 
 // Returns the spot that each label goes to.
-fn match_labels(section: Section, before: Picture, after: Picture) -> [SpotNumber; dancer_count] {
+fn match_labels(section: Section, before: Picture, after: Picture) -> Destinations {
   var destinations: [SpotNumber; dancer_count] = [0; dancer_count], filled = 0
   for spot, label in before.labels {
     destination = after.labels.find(label) else break

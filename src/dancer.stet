@@ -7,8 +7,11 @@ pub const names: List<Text> = ["L1", "F1", "L2", "F2", "L3", "F3", "L4", "F4"]
 
 pub type Dancer = Int where 0 <= it < dancer_count
 
-// Says who is on each spot of a layout.
+// Says who is on each spot of a layout. With eight spots and nobody on two, everyone is on one.
 pub type Arrangement = [Dancer; dancer_count]
+  where every i in 0..dancer_count {
+    every j in 0..i { it[i] != it[j] }
+  }
 
 // A set of dancers, in which bit n stands for dancer n.
 pub type Group = u8
@@ -31,7 +34,7 @@ pub fn group_named(name: Str) -> Group? {
 // Returns none unless the labels name each dancer once.
 pub fn arrangement_of(labels: [Str]) -> Arrangement? {
   if labels.size != dancer_count { return none }
-  var arrangement: Arrangement = [0; dancer_count]
+  var arrangement: [Dancer; dancer_count] = [0; dancer_count]
   for dancer, name in names { arrangement[try labels.find(name)] = dancer }
   arrangement
 }

@@ -16,6 +16,7 @@ test "an arrangement names each dancer once" {
   expect arrangement_of(names.reversed()) == [7, 6, 5, 4, 3, 2, 1, 0]
   expect arrangement_of(["L1", "L1", "L2", "F2", "L3", "F3", "L4", "F4"]) is none
   expect arrangement_of(names[1..]) is none
+  expect Arrangement.of([7, 6, 5, 4, 3, 2, 1, 7]) is none
 }
 
 test "spots can be filled only if there are enough dancers to go round" {

@@ -1,6 +1,6 @@
 // What a figure does to the dancers, written plainly. The tables do the same with packed
 // arrangements.
-import ./dancer { Arrangement, Group, is_in }
+import ./dancer { Arrangement, Dancer, Group, is_in }
 import ./picture { SpotNumber, dancer_count }
 
 pub type Hand = left | right
@@ -13,14 +13,15 @@ pub type FigureBeats = Int where 1 <= it <= max_figure_beats
 // face.
 pub data Position { formation: Size, dancers: Arrangement }
 
+// Says where the dancer on each spot goes. No two go to the same spot, so none is left empty.
+pub type Destinations = [SpotNumber; dancer_count]
+  where every i in 0..dancer_count {
+    every j in 0..i { it[i] != it[j] }
+  }
+
 // One way to dance a figure, from one formation that's turned one way. The dancer on spot i has to
 // be in allowed[i], and goes to spot destinations[i] of the new formation.
-pub data Move {
-  from: Size,
-  to: Size,
-  allowed: [Group; dancer_count],
-  destinations: [SpotNumber; dancer_count],
-}
+pub data Move { from: Size, to: Size, allowed: [Group; dancer_count], destinations: Destinations }
 
 // `hands` lists the hands that the figure uses, in order.
 pub data Figure { name: Text, beats: FigureBeats, hands: List<Hand>, moves: List<Move> }
@@ -41,7 +42,7 @@ pub fn Move.allows(self, position: Position) -> Bool {
 // Returns where the figure leaves the dancers, or none if it can't start from this position.
 pub fn Figure.dance(self, position: Position) -> Position? {
   move = try @moves.first_where(move => move.allows(position))
-  var dancers = position.dancers
+  var dancers: [Dancer; dancer_count] = position.dancers
   for spot in 0..dancer_count { dancers[move.destinations[spot]] = position.dancers[spot] }
   Position { formation: move.to, dancers }
 }

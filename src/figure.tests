@@ -43,3 +43,8 @@ test "a figure without hands follows anything, and keeps the last hand" (last_ha
   expect figure_with([], []).can_follow(last_hand)
   expect figure_with([], []).hand_after(last_hand) == last_hand
 }
+
+test "no move sends two dancers to one spot" {
+  expect Destinations.of([1, 2, 0, 3, 4, 5, 7, 6]) is not none
+  expect Destinations.of([1, 2, 0, 3, 4, 5, 7, 1]) is none
+}

@@ -3,8 +3,9 @@
 // The ranks come in rows of 64. The arrangements in a row differ only by renaming the dancers:
 // partners may swap names, and so may couples 1 and 2, or couples 3 and 4. A move treats every name
 // alike, so it takes a whole row to one other row. src/rows.stet relies on that.
-import ./dancer { Arrangement, Group }
-import ./picture { SpotNumber, dancer_count }
+import ./dancer { Arrangement, Dancer, Group }
+import ./figure { Destinations }
+import ./picture { dancer_count }
 
 pub const rank_count = 40_320
 pub const row_size = 64
@@ -42,13 +43,12 @@ pub fn inverse(packed: Packed) -> Packed {
   result
 }
 
-pub fn shuffle_of(destinations: [SpotNumber; dancer_count]) -> Packed {
+pub fn shuffle_of(destinations: Destinations) -> Packed {
   var packed: u32 = 0
   for spot in 0..dancer_count { packed |= u32(destinations[spot]) << (3 * spot) }
   packed
 }
 
-// The arrangement has to have each dancer once.
 pub fn pack(arrangement: Arrangement) -> Packed {
   var packed: u32 = 0
   for spot in 0..dancer_count { packed |= u32(spot) << (3 * arrangement[spot]) }
@@ -56,7 +56,7 @@ pub fn pack(arrangement: Arrangement) -> Packed {
 }
 
 pub fn unpack(packed: Packed) -> Arrangement {
-  var arrangement: Arrangement = [0; dancer_count]
+  var arrangement: [Dancer; dancer_count] = [0; dancer_count]
   for dancer in 0..dancer_count { arrangement[item(packed, dancer)] = dancer }
   arrangement
 }
@@ -125,7 +125,7 @@ fn naming(spots: Packed) -> Int {
 fn every_arrangement() -> List<Packed> {
   var ranked = List.filled(rank_count, identity)
   for number in 0..rank_count {
-    var dancers = unpack(identity), rest = number
+    var dancers: [Dancer; dancer_count] = unpack(identity), rest = number
     for spot in 1..dancer_count {
       dancers.swap(spot, rest % (spot + 1))
       rest /= spot + 1
