@@ -150,8 +150,7 @@ fn Draft.add_figure(edit self, heading: Section, parts: [Section]) {
     fail heading.mistake("a figure needs a line for beats, then hands, and then from")
   }
 
-  var result = Figure { name, beats: read_beats(parts[0]), hands: read_hands(parts[1]), moves: [] }
-  result.moves.reserve_exact(4 * (parts.size - 2))
+  var result = Figure(name, read_beats(parts[0]), read_hands(parts[1]), room: 4 * (parts.size - 2))
   for part in parts[2..] {
     if part.keyword is not :from { fail part.mistake("'{name}' already has its {part.keyword}") }
     var move = @read_move(part)

@@ -49,12 +49,11 @@ test "any bound that's found holds" {
 test "a long way round that's outside the hub is counted" {
   var book = model.tangle(1, [1])
   book.formations.grow_by(15, copy book.formations[0])
-  var creep = copy book.figures[0]
-  (creep.beats, creep.hands, creep.moves) = (100, [], [])
+  var creep = model.figure_of("creep", 100, [], [])
   still = Move { from: 2, to: 2, allowed: [255; 8], destinations: [0, 1, 2, 3, 4, 5, 6, 7] }
-  for from in 2..16 { creep.moves.push(Move { ..still, from, to: from + 1 }) }
-  creep.moves.push(Move { ..still, from: 16, destinations: [1, 2, 0, 4, 5, 6, 7, 3] })
+  for from in 2..16 { creep.add_move(Move { ..still, from, to: from + 1 }) }
+  creep.add_move(Move { ..still, from: 16, destinations: [1, 2, 0, 4, 5, 6, 7, 3] })
   book.figures.push(creep)
-  book.figures[0].moves.push(Move { ..still, to: 0, allowed: [1, 255, 255, 2, 255, 255, 255, 255] })
+  book.figures[0].add_move(Move { ..still, to: 0, allowed: [1, 255, 255, 2, 255, 255, 255, 255] })
   expect checked_bound(book, model.every_figure(book)) is some(most) and most > 22_400
 }

@@ -1,4 +1,6 @@
 // The eight dancers, and the groups that a figure can ask for.
+part proofs/dancer
+
 import ./picture { dancer_count }
 
 // A dancer's number is their position in this list. L is for leader and F for follower, and the
@@ -19,6 +21,10 @@ pub type Group = u8
 pub const everyone: Group = 0b1111_1111
 
 pub fn is_in(group: Group, dancer: Dancer) -> Bool { (group >> dancer) & 1 == 1 }
+
+pub spec fn fills(dancers: Arrangement, groups: [Group; dancer_count]) -> Bool {
+  every spot in 0..dancer_count { is_in(groups[spot], dancers[spot]) }
+}
 
 // A dancer's name is a group of one.
 pub fn group_named(name: Str) -> Group? {
@@ -42,11 +48,29 @@ pub fn arrangement_of(labels: [Str]) -> Arrangement? {
 // Returns whether all the dancers can be placed, with a member of groups[i] on each spot i. By
 // Hall's theorem they can, unless some spots have fewer dancers between them than there are spots.
 pub fn can_fill(groups: [Group; dancer_count]) -> Bool {
+  claim every dancers: Arrangement {
+    if fills(dancers, groups) { result }
+  }
+
   // candidates[set] has the dancers for a set of the spots that have conditions.
   var candidates = [u8(0); 256], set_count = 1
-  for group in groups {
+  for spot, group in groups {
+    invariant is_single_bit(set_count), set_count <= 1 << spot
+    invariant are_enough(candidates, set_count, groups, spot)
+
+    proof one_more_spot(candidates, set_count, groups, spot)
     if group == everyone { continue }
     for set in set_count..2 * set_count {
+      invariant are_enough(candidates, set_count, groups, spot)
+      invariant are_enough(candidates, set, groups, spot + 1)
+
+      proof top_bit(set, set_count)
+      proof one_more_candidate(
+        candidates[set - set_count],
+        (set - set_count).count_ones(),
+        groups,
+        spot,
+      )
       candidates[set] = candidates[set - set_count] | group
       if candidates[set].count_ones() < set.count_ones() { return false }
     }

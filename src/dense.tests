@@ -22,6 +22,6 @@ test "a distance that doesn't fit in a byte isn't taken for no way" {
   example = squares()
   [to_ring, swing] = samples.figures(example, "allemande left, swing").map(n => example.figures[n])
     else panic("there are two")
-  figures: List<Figure> = [Figure { ..to_ring, beats: 254 }, Figure { ..swing, beats: 1 }]
+  figures: List<Figure> = [model.with_beats(to_ring, 254), model.with_beats(swing, 1)]
   expect Dense.new(Graph.new(Book { ..example, figures }, [0, 1])) is none
 }

@@ -59,7 +59,7 @@ fn long_loop(formation_count: Size, beats: Int) -> Book {
 
   Book {
     ..example,
-    figures: [Figure { name: "creep", beats, hands: [], moves }],
+    figures: [model.figure_of("creep", beats, [], moves)],
     figure_numbers: Map.of_pairs([("creep", 0)]),
   }
 }

@@ -24,7 +24,44 @@ pub type Destinations = [SpotNumber; dancer_count]
 pub data Move { from: Size, to: Size, allowed: [Group; dancer_count], destinations: Destinations }
 
 // `hands` lists the hands that the figure uses, in order.
-pub data Figure { name: Text, beats: FigureBeats, hands: List<Hand>, moves: List<Move> }
+pub type Figure {
+  pub name: Text,
+  pub beats: FigureBeats,
+  pub hands: List<Hand>,
+  pub readonly moves: List<Move>,
+}
+  // Its name never leaves the dancers with two different things to do.
+  claim every a in @moves {
+    every b in @moves { agree(a, b) }
+  }
+
+// Wherever both moves are allowed, they do the same thing.
+pub spec fn agree(a: Move, b: Move) -> Bool {
+  every position: Position {
+    if a.allows(position) and b.allows(position) {
+      a.to == b.to and a.destinations == b.destinations
+    }
+  }
+}
+
+// It has no moves yet, and room for that many.
+pub fn Figure.new(
+  take name: Text,
+  beats: FigureBeats,
+  take hands: List<Hand>,
+  room: Size,
+) -> Figure {
+  var moves = List<Move>()
+  moves.reserve_exact(room)
+  Figure { name, beats, hands, moves }
+}
+
+pub spec fn leads(move: Move, from: Position, to: Position) -> Bool {
+  from.formation == move.from and to.formation == move.to and every spot in 0..dancer_count {
+    is_in(move.allowed[spot], from.dancers[spot])
+      and to.dancers[move.destinations[spot]] == from.dancers[spot]
+  }
+}
 
 pub fn Move.allows(self, position: Position) -> Bool {
   claim result
@@ -41,18 +78,27 @@ pub fn Move.allows(self, position: Position) -> Bool {
 
 // Returns where the figure leaves the dancers, or none if it can't start from this position.
 pub fn Figure.dance(self, position: Position) -> Position? {
+  claim (result is none) == every move in @moves { not move.allows(position) }
+  claim if result is some(after) {
+    every move in @moves {
+      if move.allows(position) { leads(move, position, after) }
+    }
+  }
+
   move = try @moves.first_where(move => move.allows(position))
   var dancers: [Dancer; dancer_count] = position.dancers
   for spot in 0..dancer_count { dancers[move.destinations[spot]] = position.dancers[spot] }
   Position { formation: move.to, dancers }
 }
 
-pub fn Figure.can_follow(self, last_hand: Hand?) -> Bool {
-  last_hand is none or @hands.first() != last_hand
+pub spec fn held(last_hand: Hand?) -> [Hand] {
+  if last_hand is some(hand) { [hand] } else { [] }
 }
 
 // A figure without hands leaves the last hand as it was.
 pub fn Figure.hand_after(self, last_hand: Hand?) -> Hand? {
+  claim result == (held(last_hand) + @hands).last()
+
   if @hands.last() is some(hand) { hand } else { last_hand }
 }
 
@@ -60,15 +106,36 @@ pub fn Figure.hand_after(self, last_hand: Hand?) -> Hand? {
 pub data Ambiguous {}
 
 pub fn Figure.add_move(edit self, move: Move) {
+  claim if succeeds {
+    @moves == if (old @moves).has(move) { old @moves } else { old @moves + [move] }
+  }
+
+  claim if fails {
+    self == old self and any other in @moves { differ(other, move) }
+  }
+
   if @moves.any(other => other.conflicts_with(move)) { fail Ambiguous {} }
   @moves.push_unique(move)
 }
 
+// The moves start from one formation, and do different things.
+spec fn differ(a: Move, b: Move) -> Bool {
+  a.from == b.from and (a.to != b.to or a.destinations != b.destinations)
+}
+
 fn Move.conflicts_with(self, other: Move) -> Bool {
+  claim if result { differ(self, other) } else { agree(self, other) }
+
   if @from != other.from { return false }
   if @to == other.to and @destinations == other.destinations { return false }
 
   var allowed_by_both = @allowed
   for spot in 0..dancer_count { allowed_by_both[spot] &= other.allowed[spot] }
+  prove every position: Position {
+    if @allows(position) and other.allows(position) {
+      dancer.fills(position.dancers, allowed_by_both)
+    }
+  }
+
   dancer.can_fill(allowed_by_both)
 }

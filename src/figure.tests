@@ -10,7 +10,7 @@ fn cycle(first: Group, to: Size) -> Move {
 }
 
 fn figure_with(hands: [Hand], moves: [Move]) -> Figure {
-  var figure = Figure { name: "test", beats: 4, hands, moves: [] }
+  var figure = Figure("test", 4, hands, room: 0)
   for move in moves { figure.add_move(move) }
   figure
 }
@@ -33,14 +33,8 @@ test "two moves may overlap only if they do the same thing" {
   expect figure_with([], [cycle(leaders, 1), cycle(heads, 1), cycle(heads, 1)]).moves.size == 2
 }
 
-test "a figure's first hand has to differ from the last one used" {
-  figure = figure_with([:right, :left], [])
-  expect figure.can_follow(none) and figure.can_follow(:left) and not figure.can_follow(:right)
-  expect figure.hand_after(none) == :left
-}
-
-test "a figure without hands follows anything, and keeps the last hand" (last_hand: Hand?) {
-  expect figure_with([], []).can_follow(last_hand)
+test "the last hand is the figure's own, if it has any" (last_hand: Hand?) {
+  expect figure_with([:right, :left], []).hand_after(last_hand) == :left
   expect figure_with([], []).hand_after(last_hand) == last_hand
 }
 

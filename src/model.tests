@@ -1,6 +1,6 @@
 // A slow and plain model, and small generated books to compare it on. It searches forward, keeps
 // "no hand yet" as a state of its own, and has no ranks or tables. It calls none of the program's
-// code.
+// code, except to build a figure.
 import random
 import ./book { Book, Formation }
 import ./dancer { Dancer, Group }
@@ -121,6 +121,19 @@ pub fn Sketch.book(self) -> Book {
   book_with(List.filled_by(6, i => @figures[i].figure("figure {i}")))
 }
 
+pub fn figure_of(name: Str, beats: Int, hands: [Hand], moves: [Move]) -> Figure {
+  var figure = Figure(name, beats, hands, room: moves.size)
+  for move in moves {
+    figure.add_move(move) catch _ { panic("{name} is ambiguous") }
+  }
+
+  figure
+}
+
+pub fn with_beats(figure: Figure, beats: Int) -> Figure {
+  figure_of(figure.name, beats, figure.hands, figure.moves)
+}
+
 fn book_with(take figures: List<Figure>) -> Book {
   formations = List.filled_by(2, gap => {
     var layout = [Spot { row: 0, column: 0, facing: :up }; 8]
@@ -153,7 +166,7 @@ fn FigureSketch.figure(self, name: Str) -> Figure {
     moves.push(Move { from, to, allowed, destinations })
   }
 
-  Figure { name, beats: @length.beats, hands, moves }
+  figure_of(name, @length.beats, hands, moves)
 }
 
 pub fn Sketch.taught(self) -> List<Size> {
@@ -185,7 +198,7 @@ pub fn tangle(seed: u64, lengths: [Int]) -> Book {
     })
 
     beats = lengths[rng.below(lengths.size)]
-    Figure { name: "figure {number}", beats, hands: hand_lists[rng.below(6)], moves }
+    figure_of("figure {number}", beats, hand_lists[rng.below(6)], moves)
   }))
 }
 

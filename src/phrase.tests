@@ -1,5 +1,4 @@
 import ./book { Book }
-import ./figure { Figure }
 import ./model { Sketch }
 import ./referee { Floor }
 import ./samples { after, squares }
@@ -33,7 +32,7 @@ test "it's still right after the pages begin to repeat" {
   example = squares()
   circle = example.figures[samples.figures(example, "circle left")[0]]
   lengths: List<Int> = each([7], [64], [128], [255], [65, 191])
-  only = Book { ..example, figures: lengths.map(beats => Figure { ..circle, beats }) }
+  only = Book { ..example, figures: lengths.map(beats => model.with_beats(circle, beats)) }
   taught = List.filled_by(lengths.size, number => Size(number))
   phrases = compare(only, taught, Floor { position: only.home, last_hand: none }, 20_000)
   expect phrases.period is not none

@@ -1,8 +1,7 @@
 // Checks a way home against the rules, straight from the book. It trusts nothing that the tables
 // say, so a slip in them can't reach the teacher as a wrong sequence.
 import ./book { Book }
-import ./dancer
-import ./figure { Figure, Hand, Move, Position }
+import ./figure { Figure, Hand, Move, Position, held, leads }
 import ./picture { dancer_count }
 
 // Where the dancers are, and the hand that they used last, if any.
@@ -25,7 +24,7 @@ pub spec fn obeys_rules(
       any move in moves_of(book, way[i]) { leads(move, before(start, way, i), way[i].after) }
     })
     and before(start, way, way.size) == book.home
-    and alternates(held(start) + way.flat_map(step => hands_of(book, step)))
+    and alternates(held(start.last_hand) + way.flat_map(step => hands_of(book, step)))
     and (if phrase is some(beats) { way.sum(step => beats_of(book, step)) == beats })
 }
 
@@ -45,19 +44,8 @@ spec fn beats_of(book: Book, step: Step) -> Int {
   if book.figures.get(step.figure) is some(figure) { figure.beats } else { 0 }
 }
 
-spec fn held(start: Floor) -> [Hand] {
-  if start.last_hand is some(hand) { [hand] } else { [] }
-}
-
 spec fn alternates(hands: [Hand]) -> Bool {
   every i in 1..hands.size { hands[i - 1] != hands[i] }
-}
-
-spec fn leads(move: Move, from: Position, to: Position) -> Bool {
-  from.formation == move.from and to.formation == move.to and every spot in 0..dancer_count {
-    dancer.is_in(move.allowed[spot], from.dancers[spot])
-      and to.dancers[move.destinations[spot]] == from.dancers[spot]
-  }
 }
 
 pub fn approves(book: Book, taught: [Size], start: Floor, phrase: Size?, way: [Step]) -> Bool {
@@ -108,7 +96,7 @@ fn is_danced(move: Move, from: Position, to: Position) -> Bool {
 
 fn changes_hands(book: Book, start: Floor, way: [Step]) -> Bool {
   require way.all(step => step.figure < book.figures.size)
-  claim result == alternates(held(start) + way.flat_map(step => hands_of(book, step)))
+  claim result == alternates(held(start.last_hand) + way.flat_map(step => hands_of(book, step)))
 
   var hands = List<Hand>()
   if start.last_hand is some(hand) { hands.push(hand) }
