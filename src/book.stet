@@ -22,6 +22,12 @@ pub table PositionError.message(self) -> Str {
 }
 
 pub fn position_of(formations: [Formation], picture: Picture) -> Position {
+  claim if succeeds {
+    formations[result.formation].layout == picture.layout and every spot in 0..dancer_count {
+      dancer.names[result.dancers[spot]] == picture.labels[spot]
+    }
+  }
+
   dancers = dancer.arrangement_of(picture.labels) else fail PositionError.not_everyone
   formation = formations.find_where(known => known.layout == picture.layout)
     else fail PositionError.unknown_formation

@@ -39,6 +39,12 @@ pub fn group_named(name: Str) -> Group? {
 
 // Returns none unless the labels name each dancer once.
 pub fn arrangement_of(labels: [Str]) -> Arrangement? {
+  claim (result is not none)
+    == (labels.size == dancer_count and every name in names { labels.has(name) })
+  claim if result is some(dancers) {
+    every spot in 0..dancer_count { names[dancers[spot]] == labels[spot] }
+  }
+
   if labels.size != dancer_count { return none }
   var arrangement: [Dancer; dancer_count] = [0; dancer_count]
   for dancer, name in names { arrangement[try labels.find(name)] = dancer }

@@ -27,6 +27,8 @@ pub fn Session.reply(edit self, line: Str) -> Text {
 
 // Returns the phrase length, if the line asks for one.
 fn Session.obey(edit self, line: Str) -> PhraseBeats? {
+  claim if fails { identical(self, old self) }
+
   command = line.words().first() else return none
   rest = line.trim_prefix(command).trim()
   match (command, rest) {

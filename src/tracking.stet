@@ -6,6 +6,9 @@ import ./referee { Floor }
 
 pub data Refusal { message: Text }
 
+// A name that the teacher has typed, and its place in the book if it has one.
+data Call { name: Str, figure: Size? }
+
 // Reads a picture on one line, with a slash between its rows.
 pub fn read_position(of: Book, text: Str) -> Position {
   drawn = Picture.parse(text.split('/').list()) catch e { fail Refusal { message: e.message() } }
@@ -15,17 +18,48 @@ pub fn read_position(of: Book, text: Str) -> Position {
 // Follows a list of figures, with commas between them. These have been danced already, so they may
 // be untaught or awkward for the hands, but they have to be possible.
 pub fn follow_calls(of: Book, start: Floor, calls: Str) -> Floor {
+  claim if succeeds {
+    followed(of, start, read_calls(of, calls)) == result
+  } else {
+    followed(of, start, read_calls(of, calls)) is none
+  }
+
   var floor = start
-  for name in calls.split(',') {
-    if name.is_blank() { continue }
-    number = of.find_figure(name)
-      else fail Refusal { message: "the book has no figure called '{name.trim()}'" }
+  listed = read_calls(of, calls)
+  for done, call in listed {
+    invariant followed(of, start, listed[..done]) == floor
+
+    proof stays_refused(of, start, listed, done + 1)
+    number = call.figure
+      else fail Refusal { message: "the book has no figure called '{call.name.trim()}'" }
     called = of.figures[number]
     position = called.dance(floor.position) else fail impossible(of, number, floor.position)
     floor = Floor { position, last_hand: called.hand_after(floor.last_hand) }
   }
 
   floor
+}
+
+fn read_calls(of: Book, calls: Str) -> List<Call> {
+  calls.split(',')
+    .filter(name => not name.is_blank())
+    .map(name => Call { name, figure: of.find_figure(name) })
+}
+
+// Returns where the calls leave the dancers, or none if one of them can't be danced in its turn.
+spec fn followed(of: Book, start: Floor, calls: [Call]) -> Floor? {
+  call = calls.last() else return start
+  before = try followed(of, start, calls[..calls.size - 1])
+  called = try of.figures.get(try call.figure)
+  Floor {
+    position: try called.dance(before.position),
+    last_hand: called.hand_after(before.last_hand),
+  }
+}
+
+proof fn stays_refused(of: Book, start: Floor, calls: [Call], done: Int) {
+  require 0 <= done <= calls.size
+  claim if followed(of, start, calls[..done]) is none { followed(of, start, calls) is none }
 }
 
 fn impossible(of: Book, number: Size, position: Position) -> Refusal {

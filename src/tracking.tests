@@ -1,3 +1,4 @@
+import ./model { Sketch }
 import ./samples { squares }
 
 const zero_box = "L4> F3< L3> F2< / F4> L1< F1> L2<"
@@ -36,5 +37,23 @@ test "a picture needs every dancer, in a formation that the book has" {
 
   expect read_position(squares(), "L1^") fails Refusal {
     message: "a picture needs 8 dancers, and this one has 1",
+  }
+}
+
+type Number = Int where 0 <= it < 6
+
+test "typed names are followed as the model dances them" (sketch: Sketch, numbers: [Number; 3]) {
+  var expected = sketch.start(), calls = ""
+  for number in numbers {
+    calls.add(" FIGURE  {number} , ,")
+    figure = sketch.book().figures[number]
+    after = model.step(figure, Floor { ..expected, last_hand: none }) else {
+      expect follow_calls(sketch.book(), sketch.start(), calls) fails Refusal { .. }
+      return
+    }
+
+    expected.position = after.position
+    if after.last_hand is not none { expected.last_hand = after.last_hand }
+    expect follow_calls(sketch.book(), sketch.start(), calls) == expected
   }
 }
