@@ -15,6 +15,12 @@ pub type Arrangement = [Dancer; dancer_count]
     every j in 0..i { it[i] != it[j] }
   }
 
+pub proof fn everyone_has_a_spot(dancers: Arrangement) {
+  claim every dancer in 0..dancer_count { dancers.has(dancer) }
+
+  pigeonhole_in_range(dancers, dancer => dancer, 0, dancer_count)
+}
+
 // A set of dancers, in which bit n stands for dancer n.
 pub type Group = u8
 

@@ -3,6 +3,8 @@
 // The ranks come in rows of 64. The arrangements in a row differ only by renaming the dancers:
 // partners may swap names, and so may couples 1 and 2, or couples 3 and 4. A move treats every name
 // alike, so it takes a whole row to one other row. src/rows.stet relies on that.
+part proofs/rank
+
 import ./dancer { Arrangement, Dancer, Group }
 import ./figure { Destinations }
 import ./picture { dancer_count }
@@ -27,8 +29,24 @@ pub type Placings = u64
 
 pub inline fn item(packed: Packed, i: Item) -> Item { Int((packed >> (3 * i)) & 7) }
 
+// This is `item` for claims, which do better without its shifts.
+pub spec fn nth(packed: Packed, i: Item) -> Item {
+  opaque
+  item(packed, i)
+}
+
+// No two of its items are the same.
+pub spec fn is_one_to_one(packed: Packed) -> Bool {
+  opaque
+  every i in 0..8 {
+    every j in 0..8 { i == j or nth(packed, i) != nth(packed, j) }
+  }
+}
+
 // Returns the arrangement after the shuffle. Given two shuffles, it returns one that does both.
 pub inline fn shuffled(packed: Packed, shuffle: Packed) -> Packed {
+  claim every i in 0..8 { nth(result, i) == nth(shuffle, nth(packed, i)) } by bits
+
   var result: u32 = 0
   for i in 0..dancer_count {
     result |= ((shuffle >> (3 * item(packed, i))) & 7) << (3 * i)
@@ -38,18 +56,34 @@ pub inline fn shuffled(packed: Packed, shuffle: Packed) -> Packed {
 }
 
 pub fn inverse(packed: Packed) -> Packed {
+  claim if is_one_to_one(packed) {
+    every i in 0..8 { nth(result, nth(packed, i)) == i }
+  } by bits
+
+  claim if is_one_to_one(packed) {
+    every i in 0..8 { nth(packed, nth(result, i)) == i }
+  } by bits
+
   var result: u32 = 0
   for i in 0..dancer_count { result |= u32(i) << (3 * item(packed, i)) }
   result
 }
 
 pub fn shuffle_of(destinations: Destinations) -> Packed {
+  claim every spot in 0..8 { nth(result, spot) == destinations[spot] }
+  claim is_one_to_one(result)
+
   var packed: u32 = 0
   for spot in 0..dancer_count { packed |= u32(destinations[spot]) << (3 * spot) }
   packed
 }
 
 pub fn pack(arrangement: Arrangement) -> Packed {
+  claim every spot in 0..8 { nth(result, arrangement[spot]) == spot }
+  claim every number in 0..8 { arrangement[nth(result, number)] == number }
+  claim is_one_to_one(result)
+
+  proof dancer.everyone_has_a_spot(arrangement)
   var packed: u32 = 0
   for spot in 0..dancer_count { packed |= u32(spot) << (3 * arrangement[spot]) }
   packed
@@ -61,9 +95,26 @@ pub fn unpack(packed: Packed) -> Arrangement {
   arrangement
 }
 
+pub spec fn placing(number: Item, spot: Item) -> Placings {
+  opaque
+  u64(1) << (8 * spot + number)
+}
+
+// None of the arrangement's dancers is on a spot that's barred to them.
+pub spec fn is_free(arrangement: Packed, barred: Placings) -> Bool {
+  opaque
+  every number in 0..8 { barred & placing(number, nth(arrangement, number)) == 0 }
+}
+
 pub inline fn placings_of(arrangement: Packed) -> Placings {
+  claim result == placings_below(arrangement, 8)
+
   var placings: u64 = 0
   for dancer in 0..dancer_count {
+    invariant placings == placings_below(arrangement, dancer)
+
+    prove (u64(1) << dancer) << (8 * item(arrangement, dancer))
+      == placing(dancer, nth(arrangement, dancer)) by bits
     placings |= (u64(1) << dancer) << (8 * item(arrangement, dancer))
   }
 
@@ -72,23 +123,90 @@ pub inline fn placings_of(arrangement: Packed) -> Placings {
 
 // Returns the same dancers, on the spots that the shuffle takes them to.
 pub fn placings_after(placings: Placings, shuffle: Packed) -> Placings {
-  var moved: u64 = 0
-  for spot in 0..dancer_count {
-    moved |= ((placings >> (8 * spot)) & 0xff) << (8 * item(shuffle, spot))
+  claim if is_one_to_one(shuffle) {
+    every spot in 0..8 {
+      every number in 0..8 {
+        if placings & placing(number, spot) == 0 {
+          result & placing(number, nth(shuffle, spot)) == 0
+        }
+      }
+    }
   }
 
-  moved
+  var after: u64 = 0
+  for from in 0..dancer_count {
+    invariant if is_one_to_one(shuffle) {
+      every spot in 0..8 {
+        every number in 0..8 {
+          if placings & placing(number, spot) == 0 {
+            after & placing(number, nth(shuffle, spot)) == 0
+          }
+        }
+      }
+    }
+
+    proof byte_moves(placings, after, from, nth(shuffle, from))
+    after |= ((placings >> (8 * from)) & 0xff) << (8 * item(shuffle, from))
+  }
+
+  after
 }
 
 // Returns the placings that are ruled out, if the dancer on spot i has to be in allowed[i].
-pub fn barred_by(allowed: [Group; dancer_count]) -> Placings { ~allowed.load_le64(0) }
+pub fn barred_by(allowed: [Group; dancer_count]) -> Placings {
+  claim every spot in 0..8 {
+    every number in 0..8 {
+      (result & placing(number, spot) == 0) == dancer.is_in(allowed[spot], number)
+    }
+  } by bits
+
+  ~allowed.load_le64(0)
+}
 
 // A rank is the sum of a term for the spots of couples 1 and 2, and one for those of 3 and 4.
 pub inline fn rank_of(arrangement: Packed) -> Rank {
+  claim result == ranked(arrangement)
+
   front_terms[arrangement & 0xfff] + back_terms[arrangement >> 12]
 }
 
-pub inline fn unrank(rank: Rank) -> Packed { by_rank[rank] }
+pub inline fn unrank(rank: Rank) -> Packed {
+  claim result == unranked(rank)
+
+  by_rank[rank]
+}
+
+// These are `rank_of` and `unrank` for claims, which need an answer for any bits at all.
+pub spec fn ranked(arrangement: Packed) -> Rank {
+  opaque
+  u16(sum_of_terms(arrangement) % rank_count)
+}
+
+pub spec fn unranked(rank: Rank) -> Packed {
+  opaque
+  by_rank[rank]
+}
+
+// The rank of the arrangement after the shuffle.
+pub spec fn moved(rank: Rank, shuffle: Packed) -> Rank {
+  opaque
+  ranked(shuffled(unranked(rank), shuffle))
+}
+
+// Every arrangement has a rank of its own.
+pub proof fn rank_round_trip(arrangement: Packed) {
+  require is_one_to_one(arrangement)
+  claim unranked(ranked(arrangement)) == arrangement
+
+  prove arrangements_return(checked_ranks, 0, 0)
+}
+
+// And every rank is an arrangement's.
+pub proof fn unrank_round_trip(rank: Rank) {
+  claim is_one_to_one(unranked(rank)), ranked(unranked(rank)) == rank
+
+  prove ranks_return(checked_ranks)
+}
 
 // Four spots can be split between two couples in three ways.
 const pairing_count = 3
@@ -123,16 +241,17 @@ fn naming(spots: Packed) -> Int {
 }
 
 fn every_arrangement() -> List<Packed> {
-  var ranked = List.filled(rank_count, identity)
+  var arrangements = List.filled(rank_count, identity)
   for number in 0..rank_count {
-    var dancers: [Dancer; dancer_count] = unpack(identity), rest = number
+    var dancers: [Dancer; dancer_count] = [0, 1, 2, 3, 4, 5, 6, 7], rest = number
     for spot in 1..dancer_count {
       dancers.swap(spot, rest % (spot + 1))
       rest /= spot + 1
     }
 
-    ranked[rank_of(pack(dancers))] = pack(dancers)
+    packed = pack(dancers)
+    arrangements[rank_of(packed)] = packed
   }
 
-  ranked
+  arrangements
 }
