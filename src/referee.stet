@@ -1,5 +1,7 @@
 // Checks a way home against the rules, straight from the book. It trusts nothing that the tables
 // say, so a slip in them can't reach the teacher as a wrong sequence.
+part proofs/referee
+
 import ./book { Book }
 import ./figure { Figure, Hand, Move, Position, held, leads }
 import ./picture { dancer_count }
@@ -25,8 +27,10 @@ pub spec fn obeys_rules(
     })
     and before(start, way, way.size) == book.home
     and alternates(held(start.last_hand) + way.flat_map(step => hands_of(book, step)))
-    and (if phrase is some(beats) { way.sum(step => beats_of(book, step)) == beats })
+    and (if phrase is some(beats) { length(book, way) == beats })
 }
+
+pub spec fn length(book: Book, way: [Step]) -> Int { way.sum(step => beats_of(book, step)) }
 
 spec fn before(start: Floor, way: [Step], i: Int) -> Position {
   if way.get(i - 1) is some(step) { step.after } else { start.position }
@@ -59,7 +63,7 @@ pub fn approves(book: Book, taught: [Size], start: Floor, phrase: Size?, way: [S
 
 pub fn total_beats(book: Book, way: [Step]) -> Int {
   require way.all(step => step.figure < book.figures.size)
-  claim result == way.sum(step => beats_of(book, step))
+  claim result == length(book, way)
 
   way.sum(step => Int(book.figures[step.figure].beats))
 }

@@ -4,16 +4,22 @@
 //
 // No block is needed for "no hand yet". A way from there begins with the left hand, with the right
 // or has neither, so it's also a way from one of the other two.
+part proofs/states
+
 import ./book { Book }
-import ./figure { Figure, Hand, Position }
-import ./rank { Packed, Placings, Rank }
-import ./referee { Floor }
+import ./dancer { Arrangement }
+import ./figure { Figure, Hand, Move, Position, leads, max_figure_beats }
+import ./multiples { is_multiple }
+import ./rank { Packed, Placings, Rank, is_free, is_one_to_one, moved, nth, ranked, unranked }
+import ./referee { Floor, Step, Way, is_way }
 
 pub type LastHand = left | right | neither
 
 pub data State { formation: u32, last_hand: LastHand, arrangement: Packed }
 
 pub fn State.of(floor: Floor) -> State {
+  claim floor.position.formation <= u32.max_value(), result == state_of(floor)
+
   State {
     formation: u32(floor.position.formation),
     last_hand: last_hand_of(floor.last_hand),
@@ -36,25 +42,32 @@ pub inline fn slot_for(key: u64, size: Size) -> Size {
 // Returns what `look` finds at this state's block and rank. If no hand has been used, it looks in
 // both of the formation's blocks, and returns the lower.
 pub inline fn State.lowest(self, look: fn(Size, Rank) -> Int) -> Int {
-  (first, ranked) = (2 * Int(@formation), rank.rank_of(@arrangement))
-  if @last_hand == :neither { return min(look(first, ranked), look(first + 1, ranked)) }
-  look(first + Int(@last_hand), ranked)
+  (first, number) = (2 * Int(@formation), rank.rank_of(@arrangement))
+  if @last_hand == :neither { return min(look(first, number), look(first + 1, number)) }
+  look(first + Int(@last_hand), number)
 }
 
 // One move of a taught figure. `lesson` is the figure's place in the class's list, `to` is the
 // formation that it ends in, and `last_hand` is the last that the figure itself uses.
-pub data Link {
-  barred: Placings,
-  shuffle: Packed,
-  undo: Packed,
-  lesson: u32,
-  to: u32,
-  beats: u8,
-  last_hand: LastHand,
+pub type Link {
+  pub readonly barred: Placings,
+  pub readonly shuffle: Packed,
+  pub readonly undo: Packed,
+  pub readonly lesson: u32,
+  pub readonly to: u32,
+  pub readonly beats: u8,
+  pub readonly last_hand: LastHand,
+}
+  claim @beats > 0, is_one_to_one(@shuffle), @undo == rank.inverse(@shuffle)
+
+pub spec fn Link.next_block(self, block: Int) -> Int {
+  2 * Int(@to) + if @last_hand == :neither { block % 2 } else { Int(@last_hand) }
 }
 
 // Returns the block that the link leads to from this one.
 pub inline fn Link.block_after(self, block: Size) -> Size {
+  claim result == @next_block(block)
+
   2 * Int(@to) + Int(hands_after[Int(@last_hand)][block % 2])
 }
 
@@ -91,12 +104,65 @@ pub type Graph {
   pub readonly unit: Size,
   pub readonly longest: Size,
 }
+  claim @starts.size % 3 == 1, @home.formation < @starts.size / 3, is_one_to_one(@home.arrangement)
+  claim @unit > 0, @longest <= max_figure_beats
+  claim are_runs(@starts, @links.size), links_fit(@links, @starts, @unit, @longest)
+  claim lessons_agree(@links, @starts), are_shuffles_of(@shuffles, @links)
+
+// The state with that block and rank has a way home in exactly that many beats. Every table is
+// proved to account for all such ways.
+pub spec fn Graph.gets_home(self, block: Int, rank: Rank, beats: Int) -> Bool {
+  opaque
+
+  decreases beats
+  claim if result { 0 <= block < @blocks() and beats >= 0 }
+
+  if beats <= 0 { return beats == 0 and @is_home(block, rank) }
+  any link in @exits_of(block) {
+    is_free(unranked(rank), link.barred)
+      and @gets_home(link.next_block(block), moved(rank, link.shuffle), beats - link.beats)
+  }
+}
+
+pub spec fn Graph.is_home(self, block: Int, rank: Rank) -> Bool {
+  0 <= block - 2 * Int(@home.formation) <= 1 and rank == ranked(@home.arrangement)
+}
+
+// If no hand has been used, a way from either of the formation's blocks will do.
+pub spec fn Graph.has_way(self, state: State, beats: Int) -> Bool {
+  opaque
+  (first, number) = (2 * Int(state.formation), ranked(state.arrangement))
+  is_one_to_one(state.arrangement)
+    and ((state.last_hand != :right and @gets_home(first, number, beats))
+      or (state.last_hand != :left and @gets_home(first + 1, number, beats)))
+}
+
+// Every way that obeys the rules is in the graph.
+pub spec fn Graph.covers(self, book: Book, taught: [Size]) -> Bool {
+  opaque
+  every start: Floor {
+    every way: Way {
+      if is_way(book, taught, start, way) { @has_way_from(start, referee.length(book, way)) }
+    }
+  }
+}
+
+pub spec fn Graph.has_way_from(self, start: Floor, beats: Int) -> Bool {
+  start.position.formation > u32.max_value() or @has_way(state_of(start), beats)
+}
 
 pub fn Graph.new(book: Book, taught: [Size]) -> Graph {
+  claim result.covers(book, taught)
+
   var starts = List<Size>.filled(3 * book.formations.size + 1, 0), unit = 0, longest = 0
   leads_home = formations_leading_home(book, taught)
-  for number in taught {
+  for done, number in taught {
+    invariant starts.size == 3 * book.formations.size + 1
+    invariant 0 <= longest <= max_figure_beats, 0 <= unit, done == 0 or unit > 0
+    invariant beats_fit(book, taught[..done], unit, longest)
+
     figure = book.figures[number]
+    proof beats_still_fit(book, taught[..done], unit, longest, figure.beats)
     for move in figure.moves {
       starts[3 * move.from + run_of(figure) + 1] += Int(leads_home[move.to])
     }
@@ -104,10 +170,18 @@ pub fn Graph.new(book: Book, taught: [Size]) -> Graph {
     (unit, longest) = (unit.gcd(figure.beats), max(longest, figure.beats))
   }
 
-  for run in 1..starts.size { starts[run] += starts[run - 1] }
+  for run in 1..starts.size {
+    invariant every i in 0..run {
+      every j in 0..i { starts[j] <= starts[i] }
+    }
+
+    starts[run] += starts[run - 1]
+  }
+
   home = State.of(Floor { position: book.home, last_hand: none })
   links = links_in_runs(book, taught, leads_home, starts)
-  Graph {
+  proof links_are_sound(links, starts, book, taught, max(unit, 1), longest)
+  graph = Graph {
     shuffles: List.filled_by(links.size + fan_size, n => links.get(n)?.shuffle else rank.identity),
     links,
     starts,
@@ -116,7 +190,12 @@ pub fn Graph.new(book: Book, taught: [Size]) -> Graph {
     unit: max(unit, 1),
     longest,
   }
+
+  proof covers_every_way(graph, book, taught, leads_home)
+  graph
 }
+
+pub spec fn Graph.blocks(self) -> Int { @starts.size / 3 * 2 }
 
 pub inline fn Graph.block_count(self) -> Size { @starts.size / 3 * 2 }
 
@@ -126,6 +205,21 @@ pub fn Graph.home_blocks(self) -> [Size; 2] {
 
 // Returns the links that lead out of the block.
 pub inline fn Graph.exits(self, block: Size) -> [Link] {
+  claim result == @exits_of(block)
+
+  run = block + block / 2
+  @links[@starts[run]..@starts[run + 2]]
+}
+
+pub spec fn Graph.exits_of(self, block: Int) -> [Link] {
+  opaque
+
+  claim result.is_empty() or 0 <= block < @blocks()
+  claim every link in result {
+    link.to < @blocks() / 2 and link.beats <= @longest and is_multiple(link.beats, @unit)
+  }
+
+  if not 0 <= block < @blocks() { return [] }
   run = block + block / 2
   @links[@starts[run]..@starts[run + 2]]
 }
@@ -139,43 +233,117 @@ pub inline fn Graph.links_from(self, state: State) -> (Size, Size) {
 
 // A move into any other formation is on no way home, and gets no link.
 fn formations_leading_home(book: Book, taught: [Size]) -> List<Bool> {
+  claim result.size == book.formations.size, is_set(result, book.home.formation)
+  claim every number in taught { passes_back(result, moves_of(book, number)) }
+
   var leads_home = List.filled(book.formations.size, false), old_count = 0
   leads_home[book.home.formation] = true
   loop {
-    count = leads_home.count(leads => leads)
+    invariant leads_home.size == book.formations.size, is_set(leads_home, book.home.formation)
+    invariant if leads_home.count(flag => flag) == old_count {
+      every number in taught { passes_back(leads_home, moves_of(book, number)) }
+    }
+
+    count = leads_home.count(flag => flag)
     if count == old_count or count == leads_home.size { return leads_home }
     old_count = count
-    for number in taught {
-      for move in book.figures[number].moves { leads_home[move.from] |= leads_home[move.to] }
+    spec before = leads_home
+    for done, number in taught {
+      invariant leads_home.size == before.size, is_set(leads_home, book.home.formation)
+      invariant leads_home.count(flag => flag) >= old_count
+      invariant if leads_home.count(flag => flag) == old_count {
+        leads_home == before
+          and every earlier in taught[..done] { passes_back(before, moves_of(book, earlier)) }
+      }
+
+      for at, move in book.figures[number].moves {
+        invariant leads_home.size == before.size, is_set(leads_home, book.home.formation)
+        invariant leads_home.count(flag => flag) >= old_count
+        invariant if leads_home.count(flag => flag) == old_count {
+          leads_home == before
+            and passes_back(before, moves_of(book, number)[..at])
+            and every earlier in taught[..done] { passes_back(before, moves_of(book, earlier)) }
+        }
+
+        leads_home[move.from] |= leads_home[move.to]
+      }
     }
   }
 }
 
 fn links_in_runs(book: Book, taught: [Size], leads_home: [Bool], starts: [Size]) -> List<Link> {
-  blank = Link { barred: 0, shuffle: 0, undo: 0, lesson: 0, to: 0, beats: 0, last_hand: :neither }
-  var links = List.filled(starts[starts.size - 1], blank), ends = starts.list()
+  proved require leads_home.size == book.formations.size
+  proved require starts.size > 0, are_runs(starts, starts[starts.size - 1])
+  claim result.size == starts[starts.size - 1]
+  claim come_from_moves(result, starts, starts[1..], book, taught)
+  claim every number in taught {
+    has_links(result, starts, starts[1..], book, number, moves_of(book, number), leads_home)
+  }
+
+  var links = List.filled(starts[starts.size - 1], Link.blank())
+  var ends = starts[..starts.size - 1].list()
   for lesson, number in taught {
+    invariant links.size == starts[starts.size - 1], are_ends(starts, ends)
+    invariant come_from_moves(links, starts, ends, book, taught)
+    invariant every earlier in taught[..lesson] {
+      has_links(links, starts, ends, book, earlier, moves_of(book, earlier), leads_home)
+    }
+
     figure = book.figures[number]
-    (run, last_hand) = (run_of(figure), last_hand_of(figure.hand_after(none)))
-    for move in figure.moves {
-      if not leads_home[move.to] { continue }
-      shuffle = rank.shuffle_of(move.destinations)
-      edit end = ends[3 * move.from + run]
-      links[end] = Link {
-        barred: rank.barred_by(move.allowed),
-        shuffle,
-        undo: rank.inverse(shuffle),
-        lesson: u32(lesson),
-        to: u32(move.to),
-        beats: u8(figure.beats),
-        last_hand,
+    for done, move in figure.moves {
+      invariant links.size == starts[starts.size - 1], are_ends(starts, ends)
+      invariant come_from_moves(links, starts, ends, book, taught)
+      invariant every earlier in taught[..lesson] {
+        has_links(links, starts, ends, book, earlier, moves_of(book, earlier), leads_home)
       }
 
-      end += 1
+      invariant has_links(links, starts, ends, book, number, figure.moves[..done], leads_home)
+
+      if not leads_home[move.to] { continue }
+      run = 3 * move.from + run_of(figure)
+      if ends[run] == starts[run + 1] { panic("each link has been counted") }
+      link = Link.of(figure, u32(lesson), move)
+      spec (old_links, old_ends) = (links, ends)
+      links[ends[run]] = link
+      ends[run] += 1
+      proof link_is_added(
+        old_links, links, starts, old_ends, ends, run, link, book, taught, leads_home,
+      )
+      prove has_link(links, starts, ends, figure, move)
     }
   }
 
+  if ends != starts[1..] { panic("each link that was counted has been made") }
   links
+}
+
+inline fn Link.of(figure: Figure, lesson: u32, move: Move) -> Link {
+  claim result.lesson == lesson, result.stands_for(figure, move)
+
+  shuffle = rank.shuffle_of(move.destinations)
+  Link {
+    barred: rank.barred_by(move.allowed),
+    shuffle,
+    undo: rank.inverse(shuffle),
+    lesson,
+    to: u32(move.to),
+    beats: u8(figure.beats),
+    last_hand: last_hand_of(figure.hand_after(none)),
+  }
+}
+
+fn Link.blank() -> Link {
+  proof rank.identity_moves_nobody(0)
+  shuffle = rank.identity
+  Link {
+    barred: 0,
+    shuffle,
+    undo: rank.inverse(shuffle),
+    lesson: 0,
+    to: 0,
+    beats: 1,
+    last_hand: :neither,
+  }
 }
 
 fn run_of(figure: Figure) -> Size {
