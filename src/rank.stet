@@ -46,9 +46,12 @@ pub spec fn is_one_to_one(packed: Packed) -> Bool {
 // Returns the arrangement after the shuffle. Given two shuffles, it returns one that does both.
 pub inline fn shuffled(packed: Packed, shuffle: Packed) -> Packed {
   claim every i in 0..8 { nth(result, i) == nth(shuffle, nth(packed, i)) } by bits
+  claim result == partly_shuffled(packed, shuffle, 8)
 
   var result: u32 = 0
   for i in 0..dancer_count {
+    invariant result == partly_shuffled(packed, shuffle, i)
+
     result |= ((shuffle >> (3 * item(packed, i))) & 7) << (3 * i)
   }
 

@@ -190,3 +190,10 @@ pub proof fn stays_free(rank: Rank, shuffle: Packed, barred: Placings) {
 
   moved_is_shuffled(rank, shuffle)
 }
+
+// The first so many items of `shuffled`, for loops that work it out in several lanes at once.
+pub spec fn partly_shuffled(packed: Packed, shuffle: Packed, count: Int) -> u32 {
+  if count <= 0 or count > 8 { return 0 }
+  partly_shuffled(packed, shuffle, count - 1)
+    | (((shuffle >> (3 * item(packed, count - 1))) & 7) << (3 * (count - 1)))
+}

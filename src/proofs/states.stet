@@ -417,3 +417,30 @@ proof fn covers_every_way(graph: Graph, book: Book, taught: [Size], leads_home: 
     covers_way(graph, book, taught, leads_home, start, way)
   }
 }
+
+// The first link of some way that takes that many beats.
+pub spec fn Graph.first_link(self, block: Int, rank: Rank, beats: Int) -> Link {
+  opaque
+
+  require @gets_home(block, rank, beats), beats > 0
+  claim @exits_of(block).has(result), is_free(unranked(rank), result.barred)
+  claim @gets_home(result.next_block(block), moved(rank, result.shuffle), beats - result.beats)
+
+  @exits_of(block).first_where(link => {
+    is_free(unranked(rank), link.barred)
+      and @gets_home(link.next_block(block), moved(rank, link.shuffle), beats - link.beats)
+  }) else never
+}
+
+pub proof fn way_is_multiple(graph: Graph, block: Int, rank: Rank, beats: Int) {
+  require graph.gets_home(block, rank, beats)
+  decreases beats
+  claim is_multiple(beats, graph.unit)
+
+  multiples.first_two(graph.unit)
+  if beats > 0 {
+    link = graph.first_link(block, rank, beats)
+    way_is_multiple(graph, link.next_block(block), moved(rank, link.shuffle), beats - link.beats)
+    multiples.sum(beats - link.beats, link.beats, graph.unit)
+  }
+}
