@@ -20,3 +20,7 @@ pub spec fn with_bit(word: u64, bit: Bit) -> u64 {
 pub proof fn zero_has_none() {
   claim every bit in 0..64 { not has_bit(0, bit) } by bits
 }
+
+pub proof fn of_either(a: u64, b: u64) {
+  claim every bit in 0..64 { has_bit(a | b, bit) == (has_bit(a, bit) or has_bit(b, bit)) } by bits
+}

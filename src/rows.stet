@@ -1,6 +1,12 @@
 // What a shuffle does to whole rows of ranks.
+part proofs/rows
+
+import ./bits { has_bit }
 import ./picture { dancer_count }
-import ./rank { Packed, Placings, Rank, item, rank_of, row_count, row_size, shuffled, unrank }
+import ./rank {
+  Packed, Placings, Rank, is_free, is_one_to_one, item, moved, nth, rank_count, rank_of, ranked,
+  row_count, row_size, shuffled, unrank, unranked,
+}
 
 // A byte for each rank in a row. A rank's place in its row is its lane.
 pub type Row = [u8; row_size]
@@ -15,21 +21,62 @@ const lanes_in: List<[u64; 256]> = List.filled_by(dancer_count, lanes_by_group)
 // that the shuffle doesn't apply to, and the list is empty if it applies to all.
 pub data RowMap { targets: List<Rank>, barred_lanes: List<u64> }
 
-pub simd fn RowMap.new(shuffle: Packed, barred: Placings) -> RowMap {
-  var moved = copy row_starts
-  for edit arrangement in moved { arrangement = shuffled(arrangement, shuffle) }
+// The map does what the shuffle does, to each arrangement that has none of the barred placings.
+pub spec fn RowMap.follows(self, shuffle: Packed, barred: Placings) -> Bool {
+  opaque
+  every start: Rank {
+    if is_free(unranked(start), barred) { @takes(start, moved(start, shuffle)) }
+  }
+}
 
-  var barred_lanes = List.filled(if barred == 0 { 0 } else { row_count }, u64(0))
-  for spot, group in barred.le_bytes() {
-    if group == 0 { continue }
-    for row, edit lanes in barred_lanes { lanes |= lanes_in[item(occupants[row], spot)][group] }
+pub spec fn RowMap.takes(self, start: Rank, end: Rank) -> Bool {
+  opaque
+  (row, lane) = (start / row_size, start % row_size)
+  row < @targets.size
+    and (@barred_lanes.is_empty()
+      or (row < @barred_lanes.size and not has_bit(@barred_lanes[row], lane)))
+    and end / row_size == @targets[row] / row_size
+    and end % row_size == lane_orders[@targets[row] % row_size][lane]
+}
+
+pub simd fn RowMap.new(shuffle: Packed, barred: Placings) -> RowMap {
+  claim if is_one_to_one(shuffle) { result.follows(shuffle, barred) }
+
+  var ends = copy row_starts
+  for row, edit arrangement in ends {
+    invariant every other in 0..row_count {
+      ends[other]
+        == if other < row { shuffled(row_starts[other], shuffle) } else { row_starts[other] }
+    }
+
+    arrangement = shuffled(arrangement, shuffle)
   }
 
-  RowMap { targets: moved.map(arrangement => rank_of(arrangement)), barred_lanes }
+  var barred_lanes = List.filled(if barred == 0 { 0 } else { row_count }, u64(0))
+  proof bits.zero_has_none()
+  for spot, group in barred.le_bytes() {
+    invariant every row, lanes in barred_lanes { are_barred(lanes, row, barred) }
+
+    if group == 0 { continue }
+    for row, edit lanes in barred_lanes {
+      invariant every other, known in barred_lanes { are_barred(known, other, barred) }
+
+      proof more_are_barred(lanes, row, barred, spot, group)
+      lanes |= lanes_in[item(occupants[row], spot)][group]
+    }
+  }
+
+  map = RowMap { targets: ends.map(arrangement => rank_of(arrangement)), barred_lanes }
+  proof if is_one_to_one(shuffle) { rows_follow(map, shuffle, barred) }
+  map
 }
 
 // Returns the rank of the new arrangement, or none if the shuffle doesn't apply to this one.
 pub inline fn RowMap.apply(self, start: Rank) -> Rank? {
+  claim every end: Rank {
+    if @takes(start, end) { result == end }
+  }
+
   (row, lane) = (start / row_size, start % row_size)
   if not @barred_lanes.is_empty() and (@barred_lanes[row] >> lane) & 1 == 1 { return none }
   target = @targets[row]
