@@ -40,7 +40,8 @@ pub spec fn RowMap.takes(self, start: Rank, end: Rank) -> Bool {
 }
 
 pub simd fn RowMap.new(shuffle: Packed, barred: Placings) -> RowMap {
-  claim if is_one_to_one(shuffle) { result.follows(shuffle, barred) }
+  claim result.targets.size == row_count,
+    if is_one_to_one(shuffle) { result.follows(shuffle, barred) }
 
   var ends = copy row_starts
   for row, edit arrangement in ends {
