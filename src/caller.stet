@@ -15,6 +15,7 @@ pub type Caller {
   distances: Distances,
   filler: Filler,
 }
+  claim @graph.covers(@book, @taught), @distances.is_sound(@graph)
 
 pub fn Caller.new(take book: Book, take taught: List<Size>) -> Caller {
   graph = Graph.new(book, taught)

@@ -6,7 +6,7 @@
 // table.
 import ./bound
 import ./dense { Dense }
-import ./rank { Rank, rank_count }
+import ./rank { Rank, rank_count, ranked }
 import ./sparse { Sparse }
 import ./states { Graph, State }
 
@@ -38,7 +38,60 @@ pub type Distances {
   has_tried_dense: Bool = false,
 }
 
+pub spec fn Distances.is_sound(self, graph: Graph) -> Bool {
+  opaque
+
+  claim if result { @horizon > 0 }
+
+  match @table {
+    :sparse(near) => near.is_sound(graph)
+      and (@horizon == near.radius + graph.unit or (@horizon == no_way and near.is_complete(graph)))
+    :dense(whole) => whole.is_sound(graph) and @horizon == no_way
+  }
+}
+
+spec fn Distances.entry(self, block: Int, rank: Rank) -> Int? {
+  match @table {
+    :sparse(near) => Int(try near.entry(block, rank))
+    :dense(whole) => whole.entry(block, rank)
+  }
+}
+
+// This is `at_least` for claims.
+pub spec fn Distances.estimate(self, state: State) -> Int {
+  opaque
+  (first, number) = (2 * Int(state.formation), ranked(state.arrangement))
+  (left, right) = (@entry(first, number) else @horizon, @entry(first + 1, number) else @horizon)
+  match state.last_hand {
+    :left => left
+    :right => right
+    :neither => min(left, right)
+  }
+}
+
+// Whichever table is in use, and however far it has grown, it never says that a state is farther
+// from home than it is.
+pub proof fn never_overestimates(distances: Distances, graph: Graph, state: State, beats: Int) {
+  require distances.is_sound(graph), graph.has_way(state, beats), beats < no_way
+  claim distances.estimate(state) <= beats
+
+  (first, number) = (2 * Int(state.formation), ranked(state.arrangement))
+  if graph.gets_home(first, number, beats) { entry_is_low(distances, graph, first, number, beats) }
+  if graph.gets_home(first + 1, number, beats) {
+    entry_is_low(distances, graph, first + 1, number, beats)
+  }
+}
+
+proof fn entry_is_low(distances: Distances, graph: Graph, block: Int, rank: Rank, beats: Int) {
+  require distances.is_sound(graph), graph.gets_home(block, rank, beats), beats < no_way
+  claim (distances.entry(block, rank) else distances.horizon) <= beats
+
+  if distances.table is :sparse(near) { sparse.has_every_way(near, graph, block, rank, beats) }
+}
+
 pub fn Distances.new(graph: Graph) -> Distances {
+  claim if succeeds { result.is_sound(graph) }
+
   var distances = Distances { table: :sparse(Sparse.new(graph)), horizon: graph.unit }
   if not distances.surely_fits(graph) { distances.grow_fully(graph) }
   distances
@@ -46,32 +99,47 @@ pub fn Distances.new(graph: Graph) -> Distances {
 
 // Returns the state's distance if the table has it, and otherwise the horizon.
 pub inline fn Distances.at_least(self, state: State) -> Int {
+  claim result == @estimate(state)
+
   state.lowest((block, rank) => @get(block, rank) else @horizon)
 }
 
 // Returns false if the table shows that the state is more than so many beats from home.
 pub inline fn Distances.may_be_within(self, state: State, beats: Int) -> Bool {
+  claim result or @estimate(state) > beats
+
   beats >= @horizon or @at_least(state) <= beats
 }
 
 pub inline fn Distances.prefetch(self, state: State) {
   block = 2 * Int(state.formation) + Int(state.last_hand) % 2
-  ranked = rank.rank_of(state.arrangement)
+  number = rank.rank_of(state.arrangement)
   match @table {
-    :sparse(near) => near.prefetch(block, ranked)
-    :dense(whole) => whole.prefetch(block, ranked)
+    :sparse(near) => near.prefetch(block, number)
+    :dense(whole) => whole.prefetch(block, number)
   }
 }
 
 pub fn Distances.is_finished(self) -> Bool { @horizon == no_way }
 
 pub fn Distances.finish(edit self, graph: Graph) {
+  proved require @is_sound(graph)
+  claim @is_sound(graph)
+  claim @is_finished()
+
   @grow_fully(graph) catch _ { panic("every distance fits") }
 }
 
 // Notes that a search has followed this many links. Returns whether the table has grown as a
 // result.
 pub inline fn Distances.charge(edit self, graph: Graph, work: Size) -> Bool {
+  proved require @is_sound(graph)
+  claim @is_sound(graph)
+  claim if old @horizon == no_way { not result }
+  claim result
+    or (@horizon == old @horizon
+      and every state: State { @estimate(state) == (old self).estimate(state) })
+
   @search_work += work
   @difficulty += F64(work) * F64(@work())
   if @is_finished() or @search_work <= @work() { return false }
@@ -84,6 +152,9 @@ pub inline fn Distances.charge(edit self, graph: Graph, work: Size) -> Bool {
 // Grows the table to the size that's quickest for the questions to come, if they're like those that
 // have been asked. It takes a few to tell.
 pub fn Distances.prepare(edit self, graph: Graph, asked: Size, to_come: Size) {
+  proved require @is_sound(graph)
+  claim @is_sound(graph)
+
   if asked < 4 { return }
   best_work = (search_cost * @difficulty * F64(to_come) / F64(asked)).sqrt()
   @enlarge(graph, best_work.to_int() else panic("it's far less than an Int holds"))
@@ -107,6 +178,8 @@ pub fn Distances.ranks_with_a_way(self, block: Size) -> List<Rank> {
 }
 
 inline fn Distances.get(self, block: Size, rank: Rank) -> Int? {
+  claim result == @entry(block, rank)
+
   match @table {
     :sparse(near) => Int(try near.get(block, rank))
     :dense(whole) => whole.get(block, rank)
@@ -119,8 +192,13 @@ inline fn Distances.work(self) -> Size {
 
 // Returns false if only finishing the table can tell whether every distance fits in it.
 fn Distances.surely_fits(edit self, graph: Graph) -> Bool {
+  proved require @is_sound(graph)
+  claim if succeeds { @is_sound(graph) }
+
   hub = bound.choose_hub(graph)
   while not @is_finished() {
+    invariant @is_sound(graph)
+
     if @table is :sparse(near) and near.ranks_in(hub).first() is some(nearest) {
       goal = rank.unrank(nearest)
       return bound.farthest(graph, hub, goal, near.radius) is some(beats) and beats <= max_beats
@@ -133,17 +211,33 @@ fn Distances.surely_fits(edit self, graph: Graph) -> Bool {
 }
 
 fn Distances.enlarge(edit self, graph: Graph, enough: Int) {
+  proved require @is_sound(graph)
+  claim @is_sound(graph)
+
   while not @is_finished() and @work() < enough {
+    invariant @is_sound(graph)
+
     @grow(graph, repeats_allowed: repeats_before_dense) catch _ { panic("every distance fits") }
   }
 }
 
 fn Distances.grow_fully(edit self, graph: Graph) {
-  while not @is_finished() { @grow(graph, repeats_allowed: steps_before_dense) }
+  proved require @is_sound(graph)
+  claim if succeeds { @is_sound(graph) }
+  claim if succeeds { @is_finished() }
+
+  while not @is_finished() {
+    invariant @is_sound(graph)
+
+    @grow(graph, repeats_allowed: steps_before_dense)
+  }
 }
 
 // Adds a shell to the sparse table, or replaces it with the dense one.
 fn Distances.grow(edit self, graph: Graph, repeats_allowed: Size) {
+  proved require @is_sound(graph)
+  claim if succeeds { @is_sound(graph) }
+
   :sparse(near) = edit @table else panic("the dense table is always finished")
   is_slow = near.size + near.repeats > steps_before_dense * graph.links.size
     or near.repeats > repeats_allowed * graph.links.size

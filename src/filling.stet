@@ -51,6 +51,8 @@ pub fn Filler.ways(
   count: Size,
 ) -> List<List<Option>> {
   require count > 0
+  proved require distances.is_sound(graph)
+  claim distances.is_sound(graph)
 
   if beats % graph.unit != 0 or not distances.may_be_within(start, beats) { return [] }
   if beats == 0 { return [[]] }
@@ -60,6 +62,8 @@ pub fn Filler.ways(
 
   var tree = Tree.new(graph, start, beats), found = List<List<Option>>()
   while found.size < count and @walk_home(graph, edit distances, edit tree) {
+    invariant distances.is_sound(graph)
+
     found.push(tree.take_way())
   }
 
@@ -73,8 +77,13 @@ simd fn Filler.walk_home(
   edit distances: Distances,
   edit tree: Tree,
 ) -> Bool {
+  proved require distances.is_sound(graph)
+  claim distances.is_sound(graph)
+
   old_size = tree.branches.size
   while tree.left > 0 {
+    invariant distances.is_sound(graph)
+
     at = tree.path[tree.path.size - 1]
     if tree.branches[at].first == 0 { @sprout(graph, distances, edit tree, at) }
 
@@ -111,6 +120,9 @@ inline fn Filler.note(
   dead_end: DeadEnd,
   phrase_beats: Size,
 ) {
+  proved require distances.is_sound(graph)
+  claim distances.is_sound(graph)
+
   @dead_ends[dead_end.slot()] = dead_end
   if not distances.is_finished() {
     (start, end) = graph.links_from(dead_end.state)

@@ -18,6 +18,8 @@ pub simd fn ways(
   count: Size,
 ) -> List<List<Option>> {
   require count > 0
+  proved require distances.is_sound(graph)
+  claim distances.is_sound(graph)
 
   var survey = Survey.of(graph, edit distances, start) else return []
   var best = List<Option>()
@@ -25,6 +27,8 @@ pub simd fn ways(
   var detours = detours_from(graph, distances, start, best), found: List<List<Option>> = [best]
   measure(edit detours, distances, survey)
   while found.size < count {
+    invariant distances.is_sound(graph)
+
     place = find_quickest(detours) else break
     if detours[place].beats >= survey.limit {
       if survey.limit == no_way { break }
@@ -44,6 +48,9 @@ pub simd fn ways(
 }
 
 pub fn fewest_beats(graph: Graph, edit distances: Distances, start: State) -> Int? {
+  proved require distances.is_sound(graph)
+  claim distances.is_sound(graph)
+
   survey = try Survey.of(graph, edit distances, start)
   survey.beats_home(distances, start)
 }

@@ -33,9 +33,14 @@ pub type Survey {
 
 // Searches until the quickest way home is known, or returns none if there's no way.
 pub fn Survey.of(graph: Graph, edit distances: Distances, start: State) -> Survey? {
+  proved require distances.is_sound(graph)
+  claim distances.is_sound(graph)
+
   root = Node { state: start, spent: 0, parent: 0, next: 0 }
   var survey = Survey { limit: distances.horizon, nodes: [root] }
   while survey.beats_home(distances, start) >= survey.limit {
+    invariant distances.is_sound(graph)
+
     if survey.limit == no_way { return none }
     survey.widen(graph, edit distances, no_way)
   }
@@ -53,8 +58,13 @@ inline fn filter_bit(state: State) -> u64 { u64(1) << states.slot_for(state.posi
 
 // Raises the limit to `wanted`, or stops sooner if some distance may have changed.
 pub simd fn Survey.widen(edit self, graph: Graph, edit distances: Distances, wanted: Int) {
+  proved require distances.is_sound(graph)
+  claim distances.is_sound(graph)
+
   var has_news = false
   while @limit < wanted and not has_news {
+    invariant distances.is_sound(graph)
+
     old_size = @nodes.size
     @waiting.grow_to(@depth + graph.longest + graph.unit + 1, 0)
     if @depth == 0 { @expand(graph, distances, 0) }
