@@ -3,7 +3,7 @@
 // and a state with beats to spare can nearly always use them up, so the walk seldom backs up far.
 // For a book where it does, the phrase table is made, which rules out every dead end.
 import ./distance { Distances }
-import ./options { Option, each_option }
+import ./options { Option, Options }
 import ./phrase { Phrases }
 import ./states { Graph, State }
 import ./trail { Trail }
@@ -143,12 +143,12 @@ inline fn Filler.sprout(self, graph: Graph, distances: Distances, edit tree: Tre
   here = DeadEnd { state: tree.branches[at].option.next, beats: u16(tree.left) }
   tree.branches[at].first = u32(tree.branches.size)
   if @dead_ends[here.slot()] != here {
-    each_option(graph, distances, here.state, option => {
+    for option in Options(graph, distances, here.state) {
       rest = Int(here.beats) - option.beats
-      if not distances.may_be_within(option.next, rest) { return }
-      if @phrases is some(phrases) and not phrases.fits(option.next, rest) { return }
+      if not distances.may_be_within(option.next, rest) { continue }
+      if @phrases is some(phrases) and not phrases.fits(option.next, rest) { continue }
       tree.branches.push(Branch { option })
-    })
+    }
   }
 
   tree.branches[at].end = u32(tree.branches.size)

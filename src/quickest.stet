@@ -1,6 +1,6 @@
 // Reads ways home out of the distance table: the quickest, and then the best detours from it.
 import ./distance { Distances, no_way }
-import ./options { Option, each_option }
+import ./options { Option, Options }
 import ./states { Graph, State }
 import ./survey { Survey }
 import ./trail { Trail }
@@ -76,10 +76,10 @@ simd fn detours_from(
 ) -> List<Detour> {
   var detours = List<Detour>(), state = start, spent = 0
   for shared_figures, chosen in best {
-    each_option(graph, distances, state, option => {
-      if option.lesson == chosen.lesson { return }
+    for option in Options(graph, distances, state) {
+      if option.lesson == chosen.lesson { continue }
       detours.push(Detour { shared_figures, option, spent: spent + option.beats })
-    })
+    }
 
     state = chosen.next
     spent += chosen.beats
@@ -106,11 +106,11 @@ simd fn descend(
   var state = start, left = survey.beats_home(distances, start)
   while left > 0 {
     var best = Option { next: state, lesson: 0, beats: 0 }
-    each_option(graph, distances, state, option => {
-      if option.beats > left { return }
-      if option.beats + survey.beats_home(distances, option.next) != left { return }
+    for option in Options(graph, distances, state) {
+      if option.beats > left { continue }
+      if option.beats + survey.beats_home(distances, option.next) != left { continue }
       if (option.beats, best.lesson) > (best.beats, option.lesson) { best = option }
-    })
+    }
 
     if best.beats == 0 { panic("some figure accounts for a distance") }
     route.push(best)

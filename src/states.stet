@@ -226,6 +226,8 @@ pub spec fn Graph.exits_of(self, block: Int) -> [Link] {
 
 // Returns the start and the end of the links that the state's formation and last hand allow.
 pub inline fn Graph.links_from(self, state: State) -> (Size, Size) {
+  claim result.0 == @first_from(state), result.1 == @end_from(state)
+
   first = 3 * Int(state.formation) + Int(state.last_hand == :right)
   end = 3 * Int(state.formation) + 3 - Int(state.last_hand == :left)
   (@starts[first], @starts[end])

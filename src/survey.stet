@@ -6,7 +6,7 @@
 // The search is a tree, and doesn't notice a state that it has seen before. That's rare while it's
 // small, and one that gets large makes the table grow.
 import ./distance { Distances, no_way }
-import ./options { each_option }
+import ./options { Options }
 import ./states { Graph, State }
 
 // Past this size, finishing the table takes less memory than going on.
@@ -91,12 +91,12 @@ pub simd fn Survey.widen(edit self, graph: Graph, edit distances: Distances, wan
 }
 
 inline fn Survey.expand(edit self, graph: Graph, distances: Distances, parent: u32) {
-  each_option(graph, distances, copy @nodes[parent].state, option => {
+  for option in Options(graph, distances, copy @nodes[parent].state) {
     spent = @depth + option.beats
     next = replace(edit @waiting[spent], u32(@nodes.size))
     @nodes.push(Node { state: option.next, spent: u32(spent), parent, next })
     @look_up(distances, @nodes.size - 1)
-  })
+  }
 }
 
 inline fn Survey.look_up(edit self, distances: Distances, node: Size) {

@@ -444,3 +444,96 @@ pub proof fn way_is_multiple(graph: Graph, block: Int, rank: Rank, beats: Int) {
     multiples.sum(beats - link.beats, link.beats, graph.unit)
   }
 }
+
+// These two are `links_from` for claims.
+pub spec fn Graph.first_from(self, state: State) -> Size {
+  opaque
+  @starts.get(3 * Int(state.formation) + Int(state.last_hand == :right)) else 0
+}
+
+pub spec fn Graph.end_from(self, state: State) -> Size {
+  opaque
+
+  claim result <= @links.size
+
+  @starts.get(3 * Int(state.formation) + 3 - Int(state.last_hand == :left)) else 0
+}
+
+pub spec fn Link.next_state(self, state: State) -> State {
+  @state_after(state, rank.shuffled(state.arrangement, @shuffle))
+}
+
+// Link n applies to the state, and is the first in a way home of that many beats.
+pub spec fn Graph.begins_way(self, state: State, n: Int, beats: Int) -> Bool {
+  0 <= n < @links.size
+    and is_one_to_one(state.arrangement)
+    and is_free(state.arrangement, @links[n].barred)
+    and @has_way(@links[n].next_state(state), beats - @links[n].beats)
+}
+
+proof fn way_begins_with_link(graph: Graph, state: State, block: Int, beats: Int) {
+  require is_one_to_one(state.arrangement),
+    graph.gets_home(block, ranked(state.arrangement), beats),
+    beats > 0
+  require block / 2 == state.formation,
+    state.last_hand == :neither or block % 2 == Int(state.last_hand)
+  claim any n in graph.first_from(state)..graph.end_from(state) {
+    graph.begins_way(state, n, beats)
+  }
+
+  link = graph.first_link(block, ranked(state.arrangement), beats)
+  rank.rank_round_trip(state.arrangement)
+  rank.stays_one_to_one(state.arrangement, link.shuffle)
+  prove graph.has_way(link.next_state(state), beats - link.beats)
+  prove block + block / 2 == 3 * Int(state.formation) + block % 2
+  n = graph.starts[block + block / 2] + (graph.exits_of(block).find(link) else never)
+  prove graph.first_from(state) <= n < graph.end_from(state), graph.links[n] == link
+  prove graph.begins_way(state, n, beats)
+}
+
+pub proof fn ways_begin_with_links(graph: Graph, state: State) {
+  claim every beats: Int {
+    if beats > 0 and graph.has_way(state, beats) {
+      any n in graph.first_from(state)..graph.end_from(state) { graph.begins_way(state, n, beats) }
+    }
+  } by {
+    (first, number) = (2 * Int(state.formation), ranked(state.arrangement))
+    way_begins_with_link(
+      graph,
+      state,
+      if state.last_hand != :right and graph.gets_home(first, number, beats) {
+        first
+      } else {
+        first + 1
+      },
+      beats,
+    )
+  }
+}
+
+pub proof fn about_link(graph: Graph, state: State, n: Int) {
+  require graph.first_from(state) <= n < graph.end_from(state)
+
+  spec link = graph.links[n]
+  claim is_multiple(link.beats, graph.unit),
+    n < graph.shuffles.size,
+    graph.shuffles[n] == link.shuffle
+  claim every other in n..graph.end_from(state) {
+    if graph.links[other].lesson == link.lesson
+        and is_one_to_one(state.arrangement)
+        and is_free(state.arrangement, link.barred)
+        and is_free(state.arrangement, graph.links[other].barred) {
+      graph.links[other].next_state(state) == link.next_state(state)
+        and graph.links[other].beats == link.beats
+    }
+  }
+
+  run = 3 * Int(state.formation)
+  prove run + 3 < graph.starts.size,
+    graph.starts[run] <= n,
+    graph.end_from(state) <= graph.starts[run + 3]
+  prove n < graph.starts[run + 1]
+    or graph.starts[run + 1] <= n < graph.starts[run + 2]
+    or graph.starts[run + 2] <= n < graph.starts[run + 3]
+  prove every other in n..graph.end_from(state) { link.agrees_with(graph.links[other]) }
+}
