@@ -27,12 +27,12 @@ pub simd fn ways(
   var detours = detours_from(graph, distances, start, best), found: List<List<Option>> = [best]
   measure(edit detours, distances, survey)
   while found.size < count {
-    invariant distances.is_sound(graph)
+    invariant distances.is_sound(graph), survey.is_sound(graph, distances, start)
 
     place = find_quickest(detours) else break
     if detours[place].beats >= survey.limit {
       if survey.limit == no_way { break }
-      survey.widen(graph, edit distances, min(detours[place].beats + 1, no_way))
+      survey.widen(graph, edit distances, min(detours[place].beats + 1, no_way), proof_only(start))
       measure(edit detours, distances, survey)
       continue
     }

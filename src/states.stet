@@ -131,6 +131,9 @@ pub spec fn Graph.is_home(self, block: Int, rank: Rank) -> Bool {
 // If no hand has been used, a way from either of the formation's blocks will do.
 pub spec fn Graph.has_way(self, state: State, beats: Int) -> Bool {
   opaque
+
+  claim not result or beats >= 0
+
   (first, number) = (2 * Int(state.formation), ranked(state.arrangement))
   is_one_to_one(state.arrangement)
     and ((state.last_hand != :right and @gets_home(first, number, beats))

@@ -5,7 +5,10 @@
 //
 // The search is a tree, and doesn't notice a state that it has seen before. That's rare while it's
 // small, and one that gets large makes the table grow.
+part proofs/survey
+
 import ./distance { Distances, no_way }
+import ./multiples { is_multiple }
 import ./options { Options }
 import ./states { Graph, State }
 
@@ -31,50 +34,80 @@ pub type Survey {
   learned_filter: u64 = 0,  // This has each learned state's `filter_bit`.
 }
 
+// The survey accounts for each way home from the start that's within its limit.
+pub spec fn Survey.is_sound(self, graph: Graph, distances: Distances, start: State) -> Bool {
+  opaque
+  @is_between_rounds(graph, distances, start) and every beats in 0..min(@limit, no_way) {
+    if graph.has_way(start, beats) { @estimate(distances, start) <= beats }
+  }
+}
+
 // Searches until the quickest way home is known, or returns none if there's no way.
 pub fn Survey.of(graph: Graph, edit distances: Distances, start: State) -> Survey? {
   proved require distances.is_sound(graph)
   claim distances.is_sound(graph)
+  claim if result is some(survey) { survey.is_sound(graph, distances, start) }
+  claim every beats in 0..no_way {
+    if graph.has_way(start, beats) {
+      result is some(survey) and survey.estimate(distances, start) <= beats
+    }
+  }
 
   root = Node { state: start, spent: 0, parent: 0, next: 0 }
   var survey = Survey { limit: distances.horizon, nodes: [root] }
+  proof starts_sound(survey, graph, distances, start)
   while survey.beats_home(distances, start) >= survey.limit {
-    invariant distances.is_sound(graph)
+    invariant distances.is_sound(graph), survey.is_sound(graph, distances, start)
 
     if survey.limit == no_way { return none }
-    survey.widen(graph, edit distances, no_way)
+    survey.widen(graph, edit distances, no_way, proof_only(start))
   }
 
   survey
 }
 
+// This is `beats_home` for claims.
+pub spec fn Survey.estimate(self, distances: Distances, state: State) -> Int {
+  opaque
+  beats = distances.estimate(state)
+  if beats < distances.horizon {
+    beats
+  } else {
+    recalled(@learned, @learned_filter, state) else no_way
+  }
+}
+
 pub inline fn Survey.beats_home(self, distances: Distances, state: State) -> Int {
+  claim result == @estimate(distances, state)
+
   beats = distances.at_least(state)
   if beats < distances.horizon { return beats }
   if @learned_filter & filter_bit(state) == 0 { no_way } else { @learned.get(state) else no_way }
 }
 
-inline fn filter_bit(state: State) -> u64 { u64(1) << states.slot_for(state.position_key(), 64) }
+inline fn filter_bit(state: State) -> u64 {
+  claim result == bit_of(state)
+
+  u64(1) << states.slot_for(state.position_key(), 64)
+}
 
 // Raises the limit to `wanted`, or stops sooner if some distance may have changed.
-pub simd fn Survey.widen(edit self, graph: Graph, edit distances: Distances, wanted: Int) {
-  proved require distances.is_sound(graph)
-  claim distances.is_sound(graph)
+pub simd fn Survey.widen(
+  edit self,
+  graph: Graph,
+  edit distances: Distances,
+  wanted: Int,
+  start: ProofOnly<State>,
+) {
+  proved require distances.is_sound(graph), @is_sound(graph, distances, start)
+  claim distances.is_sound(graph), @is_sound(graph, distances, start)
 
   var has_news = false
   while @limit < wanted and not has_news {
-    invariant distances.is_sound(graph)
+    invariant distances.is_sound(graph), @is_sound(graph, distances, start)
 
     old_size = @nodes.size
-    @waiting.grow_to(@depth + graph.longest + graph.unit + 1, 0)
-    if @depth == 0 { @expand(graph, distances, 0) }
-    var at = @waiting[@depth]
-    while at != 0 {
-      @expand(graph, distances, at)
-      at = @nodes[at].next
-    }
-
-    @depth += graph.unit
+    @expand_round(graph, distances, start)
     if @nodes.size > max_nodes { distances.finish(graph) }
     if distances.charge(graph, @nodes.size - old_size) {
       if not distances.is_finished() { @look_again(distances) }
@@ -84,38 +117,138 @@ pub simd fn Survey.widen(edit self, graph: Graph, edit distances: Distances, wan
     is_over = distances.is_finished() or @waiting[@depth..].all(first => first == 0)
     @limit = if is_over { no_way } else { @depth + distances.horizon }
     while @meetings.find_where(meeting => meeting.beats < @limit) is some(place) {
-      @learn(@meetings.swap_remove(place))
+      invariant @has_met(distances)
+
+      @learn(place)
       has_news = true
     }
+
+    proof round_is_sound(self, graph, distances, start)
   }
 }
 
+// Expands the nodes that have spent `depth`, and moves on to the next.
+inline fn Survey.expand_round(
+  edit self,
+  graph: Graph,
+  distances: Distances,
+  start: ProofOnly<State>,
+) {
+  proved require @is_between_rounds(graph, distances, start)
+  claim @is_between_rounds(graph, distances, start), @depth > 0
+
+  @waiting.grow_to(@depth + graph.longest + graph.unit + 1, 0)
+  proof chains_widen(@nodes, old @waiting, @waiting)
+  if @depth == 0 { @expand(graph, distances, 0) }
+  var at = @waiting[@depth]
+  proof round_begins(old @nodes, @nodes, @waiting, graph, start, @depth)
+  while at != 0 {
+    invariant @depth == old @depth,
+      is_tree(@nodes, start, graph.unit),
+      are_chained(@nodes, @waiting),
+      @has_met(distances)
+    invariant at < @nodes.size, at == 0 or @nodes[at].spent == @depth
+    invariant has_frontier(@nodes, graph, start, @depth, at)
+
+    spec before = @nodes
+    @expand(graph, distances, at)
+    proof frontier_moves(before, @nodes, @waiting, graph, start, @depth, at)
+    at = @nodes[at].next
+  }
+
+  proof round_ends(@nodes, graph, start, @depth)
+  @depth += graph.unit
+}
+
 inline fn Survey.expand(edit self, graph: Graph, distances: Distances, parent: u32) {
-  for option in Options(graph, distances, copy @nodes[parent].state) {
+  proved require parent < @nodes.size, is_multiple(@depth, graph.unit)
+  proved require are_chained(@nodes, @waiting), @has_met(distances)
+  claim are_chained(@nodes, @waiting),
+    @has_met(distances),
+    @depth == old @depth,
+    @waiting.size == (old @waiting).size
+  claim adds_children(old @nodes, @nodes, graph, @depth, parent)
+
+  state = copy @nodes[parent].state
+  for option in Options(graph, distances, state) {
+    invariant identical(_rest.graph, graph),
+      @depth == old @depth,
+      @waiting.size == (old @waiting).size
+    invariant are_chained(@nodes, @waiting),
+      @has_met(distances),
+      adds_deeper(old @nodes, @nodes, graph.unit, @depth)
+    invariant every beats: Int {
+      if beats > 0 and graph.has_way(state, beats) {
+        _rest.has_way(beats) or has_child(@nodes, graph, @depth, beats)
+      }
+    }
+
+    spec before = self
     spent = @depth + option.beats
     next = replace(edit @waiting[spent], u32(@nodes.size))
     @nodes.push(Node { state: option.next, spent: u32(spent), parent, next })
+    proof {
+      multiples.sum(@depth, option.beats, graph.unit)
+      chain_grows(before.nodes, @nodes, before.waiting, @waiting)
+    }
+
+    prove @nodes[before.nodes.size].spent == spent
+      and @nodes[before.nodes.size].state == option.next
     @look_up(distances, @nodes.size - 1)
   }
 }
 
 inline fn Survey.look_up(edit self, distances: Distances, node: Size) {
+  proved require @has_met_before(distances, node)
+  claim @has_met_before(distances, node + 1),
+    identical(self, Survey { ..old self, meetings: @meetings })
+
   beats = distances.at_least(@nodes[node].state)
   if beats < distances.horizon {
     @meetings.push(Meeting { node, beats: @nodes[node].spent + beats })
+    prove @meetings[@meetings.size - 1].node == node
   }
 }
 
 simd fn Survey.look_again(edit self, distances: Distances) {
-  for node in 0..@nodes.size { @look_up(distances, node) }
+  claim @has_met(distances), identical(self, Survey { ..old self, meetings: @meetings })
+
+  for node in 0..@nodes.size {
+    invariant @has_met_before(distances, node),
+      identical(self, Survey { ..old self, meetings: @meetings })
+
+    @look_up(distances, node)
+  }
 }
 
-fn Survey.learn(edit self, meeting: Meeting) {
+// Passes that meeting's beats back to each node on the way to it.
+fn Survey.learn(edit self, place: Size) {
+  proved require @nodes.size > 0, @nodes[0].spent == 0
+  claim every beats: Int {
+    if (old self).has_found(beats) { @has_found(beats) }
+  }
+
+  claim identical(self, Survey {
+    ..old self,
+    meetings: @meetings,
+    learned: @learned,
+    learned_filter: @learned_filter,
+  })
+
+  meeting = @meetings.swap_remove(place)
   var at = meeting.node
   while at != 0 {
+    invariant every beats: Int {
+      if (old self).knows(beats) { @knows(beats) }
+    }
+
+    invariant at != 0 or meeting.node == 0 or @knows(meeting.beats)
+
     at = @nodes[at].parent
-    @learned_filter |= filter_bit(@nodes[at].state)
-    edit beats = @learned.get_or_insert(@nodes[at].state, no_way)
-    beats = min(beats, meeting.beats - @nodes[at].spent)
+    node = @nodes[at]
+    proof filter_keeps(@learned_filter, node.state, @nodes[0].state)
+    @learned_filter |= filter_bit(node.state)
+    edit beats = @learned.get_or_insert(node.state, no_way)
+    beats = min(beats, meeting.beats - node.spent)
   }
 }
