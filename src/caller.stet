@@ -2,8 +2,9 @@
 import ./book { Book }
 import ./distance { Distances }
 import ./filling { Filler }
+import ./options { Option }
 import ./quickest
-import ./referee { Floor, Way }
+import ./referee { Floor, Step, Way, length, obeys_rules }
 import ./states { Graph, State }
 
 pub type PhraseBeats = Int where 1 <= it <= distance.max_beats
@@ -16,6 +17,18 @@ pub type Caller {
   filler: Filler,
 }
   claim @graph.covers(@book, @taught), @distances.is_sound(@graph)
+  claim every method { identical(@book, old @book) and @taught == old @taught }
+
+// The claims leave out ways of a trillion beats or more, which would take millennia to dance.
+pub spec fn is_danceable(
+  book: Book,
+  taught: [Size],
+  start: Floor,
+  phrase: Size?,
+  way: Way,
+) -> Bool {
+  obeys_rules(book, taught, start, phrase, way) and length(book, way) < 1_000_000_000_000
+}
 
 pub fn Caller.new(take book: Book, take taught: List<Size>) -> Caller {
   graph = Graph.new(book, taught)
@@ -26,8 +39,13 @@ pub fn Caller.new(take book: Book, take taught: List<Size>) -> Caller {
 // Returns up to `count` ways home, which fill the phrase if there is one.
 pub fn Caller.ways(edit self, start: Floor, phrase: Size?, count: Size) -> List<Way> {
   require count > 0
-  claim every way in result {
-    referee.obeys_rules(old @book, old @taught, start, phrase, way)
+  claim every way in result { obeys_rules(@book, @taught, start, phrase, way) }
+
+  // If there's any way home, one is offered, and none is quicker than the first.
+  claim every way: Way {
+    if phrase is none and is_danceable(@book, @taught, start, phrase, way) {
+      result.size > 0 and length(@book, result[0]) <= length(@book, way)
+    }
   }
 
   routes = if phrase is some(beats) {
@@ -37,6 +55,11 @@ pub fn Caller.ways(edit self, start: Floor, phrase: Size?, count: Size) -> List<
   }
 
   found = routes.map(route => route.map(option => option.step(@taught)))
+  proof are_in_graph(@graph, @book, @taught, start, phrase)
+  proof if routes.size > 0 and options.are_lessons(@graph, routes[0]) {
+    same_length(@graph, @book, @taught, routes[0], found[0])
+  }
+
   if not found.all(way => referee.approves(@book, @taught, start, phrase, way)) {
     panic("the tables gave a way that breaks a rule")
   }
@@ -50,6 +73,13 @@ pub fn Caller.prepare(edit self, asked: Size, to_come: Size) {
 }
 
 pub fn Caller.fewest_beats(edit self, start: Floor) -> Int? {
+  claim every way: Way {
+    if is_danceable(@book, @taught, start, none, way) {
+      result is some(fewest) and fewest <= length(@book, way)
+    }
+  }
+
+  proof are_in_graph(@graph, @book, @taught, start, none)
   quickest.fewest_beats(@graph, edit @distances, State.of(start))
 }
 
@@ -75,4 +105,25 @@ pub fn Caller.nearest_phrases(edit self, start: Floor, beats: PhraseBeats) -> Li
 
 fn Caller.can_fill(edit self, start: Floor, beats: PhraseBeats) -> Bool {
   not @filler.ways(@graph, edit @distances, State.of(start), u16(beats), 1).is_empty()
+}
+
+proof fn are_in_graph(graph: Graph, book: Book, taught: [Size], start: Floor, phrase: Size?) {
+  require graph.covers(book, taught)
+  claim every way: Way {
+    if obeys_rules(book, taught, start, phrase, way) {
+      graph.has_way_from(start, length(book, way))
+    }
+  } by {
+    prove referee.is_way(book, taught, start, way)
+  }
+}
+
+proof fn same_length(graph: Graph, book: Book, taught: [Size], route: [Option], way: [Step]) {
+  require graph.covers(book, taught), options.are_lessons(graph, route), way.size == route.size
+  require every n, option in route { taught.get(option.lesson) == way[n].figure }
+  claim length(book, way) == options.length(route)
+
+  if route.size > 0 {
+    same_length(graph, book, taught, route[..route.size - 1], way[..way.size - 1])
+  }
 }

@@ -12,6 +12,12 @@ pub fn Option.step(self, taught: [Size]) -> Step {
   Step { figure: taught[@lesson], after: @next.position() }
 }
 
+pub spec fn length(route: [Option]) -> Int { route.sum(option => Int(option.beats)) }
+
+pub spec fn are_lessons(graph: Graph, route: [Option]) -> Bool {
+  every option in route { graph.has_lesson(option.lesson, option.beats) }
+}
+
 // Yields each taught figure that the formation and the last hand allow, in no useful order. The
 // caller is likely to look up their distances, so those are fetched from memory a fan at a time.
 //
@@ -57,6 +63,7 @@ pub Options is Iterator {
   inline fn next(edit self) -> Option? {
     claim identical(@graph, old @graph), @state == old @state
     claim if result is some(option) { option.beats > 0 and is_multiple(option.beats, @graph.unit) }
+    claim if result is some(option) { @graph.has_lesson(option.lesson, option.beats) }
     claim every beats: Int {
       if (old self).has_way(beats) {
         result is some(option)

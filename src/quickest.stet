@@ -1,6 +1,6 @@
 // Reads ways home out of the distance table: the quickest, and then the best detours from it.
 import ./distance { Distances, no_way }
-import ./options { Option, Options }
+import ./options { Option, Options, are_lessons, length }
 import ./states { Graph, State }
 import ./survey { Survey }
 import ./trail { Trail }
@@ -20,6 +20,11 @@ pub simd fn ways(
   require count > 0
   proved require distances.is_sound(graph)
   claim distances.is_sound(graph)
+  claim every beats in 0..no_way {
+    if graph.has_way(start, beats) {
+      result.size > 0 and length(result[0]) <= beats and are_lessons(graph, result[0])
+    }
+  }
 
   var survey = Survey.of(graph, edit distances, start) else return []
   var best = List<Option>()
@@ -28,6 +33,7 @@ pub simd fn ways(
   measure(edit detours, distances, survey)
   while found.size < count {
     invariant distances.is_sound(graph), survey.is_sound(graph, distances, start)
+    invariant found.size > 0, found[0] == best
 
     place = find_quickest(detours) else break
     if detours[place].beats >= survey.limit {
@@ -50,6 +56,9 @@ pub simd fn ways(
 pub fn fewest_beats(graph: Graph, edit distances: Distances, start: State) -> Int? {
   proved require distances.is_sound(graph)
   claim distances.is_sound(graph)
+  claim every beats in 0..no_way {
+    if graph.has_way(start, beats) { result is some(fewest) and fewest <= beats }
+  }
 
   survey = try Survey.of(graph, edit distances, start)
   survey.beats_home(distances, start)
@@ -103,10 +112,21 @@ simd fn descend(
   start: State,
   edit route: List<Option>,
 ) {
+  claim length(route) == length(old route) + max(survey.estimate(distances, start), 0)
+  claim if are_lessons(graph, old route) { are_lessons(graph, route) }
+
   var state = start, left = survey.beats_home(distances, start)
   while left > 0 {
+    invariant length(route) + max(left, 0)
+      == length(old route) + max(survey.estimate(distances, start), 0)
+    invariant if are_lessons(graph, old route) { are_lessons(graph, route) }
+
     var best = Option { next: state, lesson: 0, beats: 0 }
     for option in Options(graph, distances, state) {
+      invariant identical(_rest.graph, graph),
+        best.beats <= left,
+        best.beats == 0 or graph.has_lesson(best.lesson, best.beats)
+
       if option.beats > left { continue }
       if option.beats + survey.beats_home(distances, option.next) != left { continue }
       if (option.beats, best.lesson) > (best.beats, option.lesson) { best = option }

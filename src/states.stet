@@ -140,10 +140,10 @@ pub spec fn Graph.has_way(self, state: State, beats: Int) -> Bool {
       or (state.last_hand != :left and @gets_home(first + 1, number, beats)))
 }
 
-// Every way that obeys the rules is in the graph.
+// Every way that obeys the rules is in the graph, and each link has its figure's beats.
 pub spec fn Graph.covers(self, book: Book, taught: [Size]) -> Bool {
   opaque
-  every start: Floor {
+  @has_beats_of(book, taught) and every start: Floor {
     every way: Way {
       if is_way(book, taught, start, way) { @has_way_from(start, referee.length(book, way)) }
     }
@@ -194,6 +194,7 @@ pub fn Graph.new(book: Book, taught: [Size]) -> Graph {
     longest,
   }
 
+  proof beats_are_the_books(graph, book, taught)
   proof covers_every_way(graph, book, taught, leads_home)
   graph
 }

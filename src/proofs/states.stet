@@ -406,7 +406,7 @@ proof fn covers_way(
 }
 
 proof fn covers_every_way(graph: Graph, book: Book, taught: [Size], leads_home: [Bool]) {
-  require graph.is_made_from(book, taught, leads_home)
+  require graph.is_made_from(book, taught, leads_home), graph.has_beats_of(book, taught)
   claim graph.covers(book, taught)
 
   prove every start: Floor {
@@ -515,6 +515,7 @@ pub proof fn about_link(graph: Graph, state: State, n: Int) {
   require graph.first_from(state) <= n < graph.end_from(state)
 
   spec link = graph.links[n]
+  claim graph.has_lesson(link.lesson, link.beats)
   claim is_multiple(link.beats, graph.unit),
     n < graph.shuffles.size,
     graph.shuffles[n] == link.shuffle
@@ -536,4 +537,37 @@ pub proof fn about_link(graph: Graph, state: State, n: Int) {
     or graph.starts[run + 1] <= n < graph.starts[run + 2]
     or graph.starts[run + 2] <= n < graph.starts[run + 3]
   prove every other in n..graph.end_from(state) { link.agrees_with(graph.links[other]) }
+}
+
+// Some link is for that lesson, and has that many beats.
+pub spec fn Graph.has_lesson(self, lesson: u32, beats: u8) -> Bool {
+  opaque
+  any run in 0..@starts.size - 1 {
+    any n in @starts[run]..min(@starts[run + 1], @links.size) {
+      @links[n].lesson == lesson and @links[n].beats == beats
+    }
+  }
+}
+
+pub spec fn Graph.has_beats_of(self, book: Book, taught: [Size]) -> Bool {
+  every lesson: u32 {
+    every beats: u8 {
+      if @has_lesson(lesson, beats) {
+        lesson < taught.size
+          and taught[lesson] < book.figures.size
+          and book.figures[taught[lesson]].beats == beats
+      }
+    }
+  }
+}
+
+proof fn beats_are_the_books(graph: Graph, book: Book, taught: [Size]) {
+  require come_from_moves(graph.links, graph.starts, graph.starts[1..], book, taught)
+  claim graph.has_beats_of(book, taught)
+
+  prove every run in 0..graph.starts.size - 1 {
+    every n in graph.starts[run]..min(graph.starts[run + 1], graph.links.size) {
+      graph.links[n].comes_from(book, taught, run / 3)
+    }
+  }
 }
