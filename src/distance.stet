@@ -168,6 +168,7 @@ pub fn Distances.size(self, graph: Graph) -> Size {
 // Returns the ranks in that block that have a way home, in order.
 pub fn Distances.ranks_with_a_way(self, block: Size) -> List<Rank> {
   require @is_finished()
+  claim result.size <= rank_count
 
   var ranks = List<Rank>()
   for rank in 0..rank_count {
