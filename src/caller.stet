@@ -16,7 +16,7 @@ pub type Caller {
   distances: Distances,
   filler: Filler,
 }
-  claim @graph.covers(@book, @taught), @distances.is_sound(@graph)
+  claim @graph.covers(@book, @taught), @distances.is_sound(@graph), @filler.is_sound(@graph)
   claim every method { identical(@book, old @book) and @taught == old @taught }
 
 // The claims leave out ways of a trillion beats or more, which would take millennia to dance.
@@ -43,7 +43,7 @@ pub fn Caller.ways(edit self, start: Floor, phrase: Size?, count: Size) -> List<
 
   // If there's any way home, one is offered, and none is quicker than the first.
   claim every way: Way {
-    if phrase is none and is_danceable(@book, @taught, start, phrase, way) {
+    if is_danceable(@book, @taught, start, phrase, way) {
       result.size > 0 and length(@book, result[0]) <= length(@book, way)
     }
   }

@@ -2,6 +2,8 @@
 // and backs up from a dead end. The distance table rules out the figures that leave too few beats,
 // and a state with beats to spare can nearly always use them up, so the walk seldom backs up far.
 // For a book where it does, the phrase table is made, which rules out every dead end.
+part proofs/filling
+
 import ./distance { Distances }
 import ./options { Option, Options }
 import ./phrase { Phrases }
@@ -39,6 +41,13 @@ type Tree {
   left: Int,
 }
 
+// Nothing that it has learned rules out a way that exists.
+pub spec fn Filler.is_sound(self, graph: Graph) -> Bool {
+  (every dead_end in @dead_ends {
+    dead_end.beats == 0 or not graph.has_way(dead_end.state, dead_end.beats)
+  }) and if @phrases is some(phrases) { phrases.is_for(graph) }
+}
+
 pub fn Filler.new() -> Filler { Filler {} }
 
 // Returns `count` different ways of exactly that many beats, or all of them if there are fewer.
@@ -51,9 +60,11 @@ pub fn Filler.ways(
   count: Size,
 ) -> List<List<Option>> {
   require count > 0
-  proved require distances.is_sound(graph)
-  claim distances.is_sound(graph)
+  proved require distances.is_sound(graph), @is_sound(graph)
+  claim distances.is_sound(graph), @is_sound(graph)
+  claim if graph.has_way(start, beats) { result.size > 0 }
 
+  proof if graph.has_way(start, beats) { is_not_ruled_out(graph, distances, start, beats) }
   if beats % graph.unit != 0 or not distances.may_be_within(start, beats) { return [] }
   if beats == 0 { return [[]] }
 
@@ -62,7 +73,8 @@ pub fn Filler.ways(
 
   var tree = Tree.new(graph, start, beats), found = List<List<Option>>()
   while found.size < count and @walk_home(graph, edit distances, edit tree) {
-    invariant distances.is_sound(graph)
+    invariant distances.is_sound(graph), @is_sound(graph)
+    invariant found.size > 0 or tree.is_new(start, beats)
 
     found.push(tree.take_way())
   }
@@ -77,26 +89,37 @@ simd fn Filler.walk_home(
   edit distances: Distances,
   edit tree: Tree,
 ) -> Bool {
-  proved require distances.is_sound(graph)
-  claim distances.is_sound(graph)
+  proved require distances.is_sound(graph), @is_sound(graph)
+  claim distances.is_sound(graph), @is_sound(graph)
+  spec has_way = (old tree).is_new_with_way(graph)
+  claim if has_way { result }
 
-  old_size = tree.branches.size
+  // The last so many branches on the path were sprouted by this walk.
+  var fresh: Size = 0
   while tree.left > 0 {
-    invariant distances.is_sound(graph)
+    invariant distances.is_sound(graph), @is_sound(graph), tree.keeps_ways(graph, fresh, has_way)
 
     at = tree.path[tree.path.size - 1]
-    if tree.branches[at].first == 0 { @sprout(graph, distances, edit tree, at) }
+    if tree.branches[at].first == 0 {
+      spec before = tree
+      @sprout(graph, distances, edit tree, at)
+      proof sprouting_keeps_ways(before, tree, graph, fresh, has_way)
+      fresh += 1
+    }
 
+    spec before = tree
     Branch { option, first, end } = tree.branches[at]
     if first < end {
       tree.advance(tree.freshest(first, end))
+      proof advancing_keeps_ways(before, tree, graph, fresh, has_way)
       continue
     }
 
-    if at == 0 { return false }
+    proof at_dead_end(tree, graph, fresh, has_way)
+    if tree.path.size == 1 { return false }
 
     // A branch that had children before this walk isn't a dead end. Its ways have been offered.
-    if first >= old_size {
+    if fresh > 0 {
       tree.branches.truncate(first)
       @note(
         graph,
@@ -104,9 +127,12 @@ simd fn Filler.walk_home(
         DeadEnd { state: option.next, beats: u16(tree.left) },
         tree.beats,
       )
+      fresh -= 1
     }
 
+    spec pruned = tree
     tree.cut(tree.retreat())
+    proof cutting_keeps_ways(pruned, tree, graph, fresh, has_way)
   }
 
   true
@@ -120,8 +146,9 @@ inline fn Filler.note(
   dead_end: DeadEnd,
   phrase_beats: Size,
 ) {
-  proved require distances.is_sound(graph)
-  claim distances.is_sound(graph)
+  proved require distances.is_sound(graph), @is_sound(graph)
+  proved require not graph.has_way(dead_end.state, dead_end.beats)
+  claim distances.is_sound(graph), @is_sound(graph)
 
   @dead_ends[dead_end.slot()] = dead_end
   if not distances.is_finished() {
@@ -140,14 +167,38 @@ inline fn Filler.note(
 
 // Gives the branch a child for each figure that might lead home in the beats that are left.
 inline fn Filler.sprout(self, graph: Graph, distances: Distances, edit tree: Tree, at: Size) {
+  proved require distances.is_sound(graph), @is_sound(graph), tree.left > 0
+  claim tree.path == old tree.path, tree.left == old tree.left
+  claim sprouts(old tree.branches, tree.branches, at), has_heir(tree.branches, graph, at, tree.left)
+
   here = DeadEnd { state: tree.branches[at].option.next, beats: u16(tree.left) }
   tree.branches[at].first = u32(tree.branches.size)
   if @dead_ends[here.slot()] != here {
     for option in Options(graph, distances, here.state) {
+      invariant identical(_rest.graph, graph),
+        tree.path == old tree.path,
+        tree.left == old tree.left
+      invariant is_sprouting(old tree.branches, tree.branches, at)
+      invariant if graph.has_way(here.state, here.beats) {
+        _rest.has_way(here.beats)
+          or any_leads_home(
+            tree.branches,
+            graph,
+            (old tree.branches).size,
+            tree.branches.size,
+            here.beats,
+          )
+      }
+
       rest = Int(here.beats) - option.beats
+      proof if graph.has_way(option.next, rest) {
+        distance.never_overestimates(distances, graph, option.next, rest)
+      }
+
       if not distances.may_be_within(option.next, rest) { continue }
       if @phrases is some(phrases) and not phrases.fits(option.next, rest) { continue }
       tree.branches.push(Branch { option })
+      prove tree.branches[tree.branches.size - 1].option == option
     }
   }
 
@@ -159,6 +210,8 @@ inline fn DeadEnd.slot(self) -> Size {
 }
 
 fn Tree.new(graph: Graph, start: State, beats: u16) -> Tree {
+  claim result.is_new(start, beats)
+
   var trail = Trail.new(beats / 4)
   trail.push(start)
   root = Branch { option: Option { next: start, lesson: 0, beats: 0 } }
@@ -175,6 +228,8 @@ fn Tree.new(graph: Graph, start: State, beats: u16) -> Tree {
 // What matters most is not to repeat a figure in this way, then to go somewhere new, and then to
 // differ from the earlier ways.
 inline fn Tree.freshest(self, first: Size, end: Size) -> Size {
+  claim first <= result < end
+
   if end - first == 1 { return first }
   place = @branches[first..end].find_min_by(branch => {
     Option { next, lesson, .. } = branch.option
