@@ -9,6 +9,8 @@ import ./states { Graph, State }
 
 pub type PhraseBeats = Int where 1 <= it <= distance.max_beats
 
+const tune = 64
+
 pub type Caller {
   pub readonly book: Book,
   pub readonly taught: List<Size>,
@@ -31,6 +33,8 @@ pub spec fn is_danceable(
 }
 
 pub fn Caller.new(take book: Book, take taught: List<Size>) -> Caller {
+  claim if succeeds { identical(result.book, book) and result.taught == taught }
+
   graph = Graph.new(book, taught)
   distances = Distances.new(graph)
   Caller { book, taught, graph, distances, filler: Filler.new() }
@@ -72,31 +76,55 @@ pub fn Caller.prepare(edit self, asked: Size, to_come: Size) {
   @distances.prepare(@graph, asked, to_come)
 }
 
-pub fn Caller.fewest_beats(edit self, start: Floor) -> Int? {
+// Some way home obeys the rules, and takes exactly that many beats.
+pub spec fn can_take(book: Book, taught: [Size], start: Floor, beats: Size) -> Bool {
+  opaque
+  any way: Way { obeys_rules(book, taught, start, beats, way) }
+}
+
+pub fn Caller.fewest_beats(edit self, start: Floor) -> Size? {
+  claim if result is some(fewest) { can_take(@book, @taught, start, fewest) }
   claim every way: Way {
     if is_danceable(@book, @taught, start, none, way) {
       result is some(fewest) and fewest <= length(@book, way)
     }
   }
 
-  proof are_in_graph(@graph, @book, @taught, start, none)
-  quickest.fewest_beats(@graph, edit @distances, State.of(start))
+  found = @ways(start, none, 1)
+  beats = Size(referee.total_beats(@book, try found.first()))
+  prove obeys_rules(@book, @taught, start, beats, found[0])
+  beats
 }
 
 // Returns the nearest shorter and the nearest longer phrase that can be filled, where there's one
 // within a tune's length of this one.
 pub fn Caller.nearest_phrases(edit self, start: Floor, beats: PhraseBeats) -> List<Size> {
-  tune = 64
+  claim every offered in result {
+    offered != beats and can_take(@book, @taught, start, offered)
+  }
+
+  claim every other in max(beats - tune, 1)..beats {
+    if can_take(@book, @taught, start, other) {
+      any offered in result { other <= offered < beats }
+    }
+  }
+
+  claim every other in beats + 1..=min(beats + tune, distance.max_beats) {
+    if can_take(@book, @taught, start, other) {
+      any offered in result { beats < offered <= other }
+    }
+  }
+
   var nearest = List<Size>()
-  for length in reverse max(beats - tune, 1)..beats {
-    if not @can_fill(start, length) { continue }
-    nearest.push(length)
+  for shorter in reverse max(beats - tune, 1)..beats {
+    if not @can_fill(start, shorter) { continue }
+    nearest.push(shorter)
     break
   }
 
-  for length in beats + 1..=min(beats + tune, distance.max_beats) {
-    if not @can_fill(start, length) { continue }
-    nearest.push(length)
+  for longer in beats + 1..=min(beats + tune, distance.max_beats) {
+    if not @can_fill(start, longer) { continue }
+    nearest.push(longer)
     break
   }
 
@@ -104,7 +132,11 @@ pub fn Caller.nearest_phrases(edit self, start: Floor, beats: PhraseBeats) -> Li
 }
 
 fn Caller.can_fill(edit self, start: Floor, beats: PhraseBeats) -> Bool {
-  not @filler.ways(@graph, edit @distances, State.of(start), u16(beats), 1).is_empty()
+  claim result == can_take(@book, @taught, start, beats)
+
+  found = @ways(start, Size(beats), 1)
+  prove found.is_empty() or obeys_rules(@book, @taught, start, Size(beats), found[0])
+  not found.is_empty()
 }
 
 proof fn are_in_graph(graph: Graph, book: Book, taught: [Size], start: Floor, phrase: Size?) {

@@ -53,17 +53,6 @@ pub simd fn ways(
   found
 }
 
-pub fn fewest_beats(graph: Graph, edit distances: Distances, start: State) -> Int? {
-  proved require distances.is_sound(graph)
-  claim distances.is_sound(graph)
-  claim every beats in 0..no_way {
-    if graph.has_way(start, beats) { result is some(fewest) and fewest <= beats }
-  }
-
-  survey = try Survey.of(graph, edit distances, start)
-  survey.beats_home(distances, start)
-}
-
 // A tie goes to the detour that leaves first, and then to the figure that was taught first.
 fn find_quickest(detours: [Detour]) -> Size? {
   var best: Size = 0, fewest = (try detours.first()).beats

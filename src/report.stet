@@ -1,7 +1,7 @@
 // Words the answer for the teacher.
 import unicode
 import ./book { Book }
-import ./caller { Caller, PhraseBeats }
+import ./caller { Caller, PhraseBeats, is_danceable }
 import ./figure { Position }
 import ./referee { Floor, Way }
 
@@ -26,13 +26,26 @@ pub fn Reporter.new(book: Book, style: Style) -> Reporter {
 }
 
 pub fn Reporter.answer(self, edit caller: Caller, floor: Floor, phrase: PhraseBeats?) -> Report {
+  spec book = old caller.book
+  spec taught = old caller.taught
+  spec wanted = phrase.map(beats => Size(beats))
+  claim if result.has_way {
+    any way: Way { referee.obeys_rules(book, taught, floor, wanted, way) }
+  }
+
+  claim every way: Way {
+    if is_danceable(book, taught, floor, wanted, way) { result.has_way }
+  }
+
   var text = ""
   describe_floor(caller.book, floor, edit text)
   if phrase is none and floor.position == caller.book.home {
+    prove referee.obeys_rules(book, taught, floor, wanted, Way())
     return Report { text: text + "\nEveryone is home.\n", has_way: true }
   }
 
   ways = caller.ways(floor, phrase.map(beats => Size(beats)), @style.way_count)
+  prove ways.is_empty() or referee.obeys_rules(book, taught, floor, wanted, ways[0])
   for index, way in ways {
     beats = referee.total_beats(caller.book, way)
     text.add("\nWay {index + 1}, in {in_beats(beats)}\n")
