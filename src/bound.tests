@@ -1,7 +1,8 @@
 import ./book { Book }
 import ./distance { Distances }
-import ./figure { Move }
+import ./figure { Hand, Move }
 import ./model
+import ./picture { SpotNumber }
 import ./samples { squares }
 import ./states { State }
 
@@ -33,6 +34,20 @@ test "well-connected books have a bound that fits the table" {
   seed = each(0..4)
   book = if seed == 0 { squares() } else { model.tangle(u64(seed), [2, 7, 16]) }
   expect checked_bound(book, model.every_figure(book)) is some(most) and most <= sparse.max_beats
+}
+
+test "so has a book whose loops make every shuffle before they've all been tried" {
+  set_time_limit(120s)
+  var book = model.tangle(1, [1])
+  hand_lists: List<List<Hand>> = [[:left], [:right], []]
+  book.figures = List.filled_by(64, number => {
+    var destinations: [SpotNumber; 8] = [0, 1, 2, 3, 4, 5, 6, 7]
+    destinations.swap(number / 8, number % 8)
+    swap_two = Move { from: 0, to: 0, allowed: [255; 8], destinations }
+    model.figure_of("swap {number}", number + 1, hand_lists[min(number, 2)], [swap_two])
+  })
+
+  expect checked_bound(book, model.every_figure(book)) is not none
 }
 
 test "a class that keeps the set symmetric has none" {

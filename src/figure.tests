@@ -1,3 +1,5 @@
+import ./rank
+
 const leaders: Group = 0x55
 const followers: Group = 0xaa
 const start = Position { formation: 0, dancers: [0, 1, 2, 3, 4, 5, 6, 7] }
@@ -41,4 +43,37 @@ test "the last hand is the figure's own, if it has any" (last_hand: Hand?) {
 test "no move sends two dancers to one spot" {
   expect Destinations.of([1, 2, 0, 3, 4, 5, 7, 6]) is not none
   expect Destinations.of([1, 2, 0, 3, 4, 5, 7, 1]) is none
+}
+
+table Condition | group: Group {
+  leaders       | 0x55
+  followers     | 0xaa
+  heads         | 0x33
+  sides         | 0xcc
+  first         | 0x01
+  last          | 0x80
+}
+
+fn with_conditions(to: Size, conditions: [(SpotNumber, Condition)]) -> Move {
+  var move = cycle(dancer.everyone, to)
+  for (spot, condition) in conditions { move.allowed[spot] &= condition.group }
+  move
+}
+
+// It's proved that a real conflict is refused, but not that every refusal is for a real one.
+test "a move is refused only if some position allows both" (
+  first: [(SpotNumber, Condition); 3],
+  second: [(SpotNumber, Condition); 3],
+) {
+  set_time_limit(120s)
+  (a, b) = (with_conditions(1, first), with_conditions(2, second))
+  for number in 0..rank.rank_count {
+    position = Position { formation: 0, dancers: rank.unpack(rank.unrank(u16(number))) }
+    if a.allows(position) and b.allows(position) {
+      expect figure_with([], [a, b]) fails Ambiguous {}
+      return
+    }
+  }
+
+  expect figure_with([], [a, b]).moves == [a, b]
 }

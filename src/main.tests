@@ -105,6 +105,42 @@ test "bad input is refused, with its place" with scenarios {
   })
 }
 
+// A row of dancers with a gap after the first. Each is a different formation.
+fn row_with_gap(gap: Size, labels: Str) -> Text {
+  cells = labels.split(' ').map(label => "{label}^")
+  "{cells[0]} {". ".repeat(gap)}{cells[1..].join(" ")}"
+}
+
+// Its one figure has to be danced 270 times to go right round.
+fn long_loop_book(beats: Int) -> Text {
+  var text = ""
+  for gap in 0..18 {
+    text.add("formation gap {gap}\n{row_with_gap(gap, " ".repeat(7))}\n")
+  }
+
+  text.add("home\n{row_with_gap(0, "L1 F1 L2 F2 L3 F3 L4 F4")}\n")
+  text.add("figure creep\nbeats {beats}\nhands none\n")
+  letters = "a b c d e f g h"
+  for gap in 0..18 {
+    after = row_with_gap((gap + 1) % 18, if gap == 0 { "b c a e f g h d" } else { letters })
+    text.add("from gap {gap}\n{row_with_gap(gap, letters)} | {after}\n")
+  }
+
+  text
+}
+
+test "a way that's too long for the table is bad input, and one that just fits is found"
+    with scenarios {
+  with_tool(() => {
+    write_file("class", "creep")
+    write_file("book", long_loop_book(243))
+    expect last_line(run_command("book class -a creep")) == (0, "  65125-65367  creep    -> home")
+    write_file("book", long_loop_book(244))
+    expect run_command("book class -a creep")
+      == refusal("some way home is longer than the 65534 beats that fit")
+  })
+}
+
 test "a live session answers each line, and carries on after a mistake" with scenarios {
   with_tool(() => {
     result = run_command("book class -l", input: "twirl\nheads lead right\n:beats 32\n")
