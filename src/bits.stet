@@ -34,9 +34,3 @@ pub proof fn of_shifted(word: u64, shift: Int) {
     if 0 <= bit + shift < 64 { has_bit(shifted, bit + shift) == has_bit(word, bit) }
   } by bits
 }
-
-pub proof fn of_difference(a: u64, b: u64) {
-  claim every bit in 0..64 {
-    has_bit(a & ~b, bit) == (has_bit(a, bit) and not has_bit(b, bit))
-  } by bits
-}

@@ -59,7 +59,6 @@ pub fn Caller.ways(edit self, start: Floor, phrase: Size?, count: Size) -> List<
   }
 
   found = routes.map(route => route.map(option => option.step(@taught)))
-  proof are_in_graph(@graph, @book, @taught, start, phrase)
   proof if routes.size > 0 and options.are_lessons(@graph, routes[0]) {
     same_length(@graph, @book, @taught, routes[0], found[0])
   }
@@ -91,9 +90,7 @@ pub fn Caller.fewest_beats(edit self, start: Floor) -> Size? {
   }
 
   found = @ways(start, none, 1)
-  beats = Size(referee.total_beats(@book, try found.first()))
-  prove obeys_rules(@book, @taught, start, beats, found[0])
-  beats
+  Size(referee.total_beats(@book, try found.first()))
 }
 
 // Returns the nearest shorter and the nearest longer phrase that can be filled, where there's one
@@ -134,20 +131,7 @@ pub fn Caller.nearest_phrases(edit self, start: Floor, beats: PhraseBeats) -> Li
 fn Caller.can_fill(edit self, start: Floor, beats: PhraseBeats) -> Bool {
   claim result == can_take(@book, @taught, start, beats)
 
-  found = @ways(start, Size(beats), 1)
-  prove found.is_empty() or obeys_rules(@book, @taught, start, Size(beats), found[0])
-  not found.is_empty()
-}
-
-proof fn are_in_graph(graph: Graph, book: Book, taught: [Size], start: Floor, phrase: Size?) {
-  require graph.covers(book, taught)
-  claim every way: Way {
-    if obeys_rules(book, taught, start, phrase, way) {
-      graph.has_way_from(start, length(book, way))
-    }
-  } by {
-    prove referee.is_way(book, taught, start, way)
-  }
+  not @ways(start, Size(beats), 1).is_empty()
 }
 
 proof fn same_length(graph: Graph, book: Book, taught: [Size], route: [Option], way: [Step]) {

@@ -68,12 +68,10 @@ pub fn can_fill(groups: [Group; dancer_count]) -> Bool {
   var candidates = [u8(0); 256], set_count = 1
   for spot, group in groups {
     invariant is_single_bit(set_count), set_count <= 1 << spot
-    invariant are_enough(candidates, set_count, groups, spot)
 
     proof one_more_spot(candidates, set_count, groups, spot)
     if group == everyone { continue }
     for set in set_count..2 * set_count {
-      invariant are_enough(candidates, set_count, groups, spot)
       invariant are_enough(candidates, set, groups, spot + 1)
 
       proof top_bit(set, set_count)

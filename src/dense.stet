@@ -48,12 +48,6 @@ pub fn Dense.new(graph: Graph) -> Dense? {
   var changed_at = List.filled(exits.size, Int.min_value()), turn = 0, last_change = -1
   home = rank.rank_of(graph.home.arrangement)
   for done, block in graph.home_blocks() {
-    invariant rows.size == exits.size * row_count, changed_at.size == exits.size
-    invariant every other in 0..exits.size {
-      changed_at[other]
-        == if other / 2 == graph.home.formation and other % 2 < done { -1 } else { Int.min_value() }
-    }
-
     invariant every other in 0..exits.size {
       every rank: Rank {
         cell(rows, other, rank)
@@ -76,13 +70,9 @@ pub fn Dense.new(graph: Graph) -> Dense? {
 
     block = order[turn % order.size]
     for done, exit in exits[block] {
-      invariant last_change <= turn,
-        changed_at.size == exits.size,
-        every at in changed_at { at <= last_change }
       invariant has_home(rows, graph), are_waiting(rows, exits, maps, changed_at, order, turn)
       invariant are_settled_since(rows, block, exits[block][..done], maps, changed_at, turn)
 
-      proof its_turn(rows, exits, maps, changed_at, order, turn)
       if changed_at[exit.after] < turn - order.size { continue }
       spec (old_rows, old_changed_at) = (rows, changed_at)
       if improve(edit rows, block, exit, maps[exit.map]) {
@@ -140,9 +130,6 @@ fn exits_and_maps(graph: Graph) -> (List<List<Exit>>, List<RowMap>) {
   var exits = List<List<Exit>>(), maps = List<RowMap>(), numbers = Map<(Packed, Placings), Size>()
   for block in 0..graph.block_count() {
     invariant exits.size == block, are_numbered(maps, numbers)
-    invariant every earlier, known in exits {
-      have_exits(graph.exits_of(earlier), earlier, graph.unit, known, maps)
-    }
 
     var found = List<Exit>()
     spec old_maps = maps
@@ -155,7 +142,6 @@ fn exits_and_maps(graph: Graph) -> (List<List<Exit>>, List<RowMap>) {
       map = copy numbers.get_or_insert((link.shuffle, link.barred), maps.size)
       if map == maps.size { maps.push(RowMap.new(link.shuffle, link.barred)) }
       found.push(Exit { after, units: u8(link.beats / graph.unit), map })
-      prove found[found.size - 1].stands_for(link, block, graph.unit, maps)
     }
 
     exits.push(found.sorted_by(exit => exit.after == block))
@@ -170,15 +156,7 @@ fn sweep_order(exits: [List<Exit>]) -> List<Size> {
   claim every block in 0..exits.size { result.has(block) }
 
   var is_seen = List.filled(exits.size, false), order = List<Size>()
-  for block in 0..exits.size {
-    invariant is_seen.size == exits.size
-    invariant every other in 0..exits.size {
-      if other < block or is_seen[other] { order.has(other) }
-    }
-
-    visit(block, exits, edit is_seen, edit order)
-  }
-
+  for block in 0..exits.size { visit(block, exits, edit is_seen, edit order) }
   order
 }
 
@@ -190,15 +168,6 @@ fn visit(block: Size, exits: [List<Exit>], edit is_seen: [Bool], edit order: Lis
 
   if replace(edit is_seen[block], true) { return }
   for exit in exits[block].sorted_by(exit => exit.units) {
-    invariant is_seen[block], every known in old order { order.has(known) }
-    invariant every other in 0..is_seen.size {
-      if (old is_seen)[other] {
-        is_seen[other]
-      } else {
-        not is_seen[other] or other == block or order.has(other)
-      }
-    }
-
     visit(exit.after, exits, edit is_seen, edit order)
   }
 
@@ -229,10 +198,6 @@ inline fn improve_lanes(
   (first, first_after, units) = (block * row_count, exit.after * row_count, exit.units)
   var changes = [u8(0); row_size]
   for number, target in map.targets {
-    invariant are_lowered(old rows, rows, block),
-      are_reached(old rows, rows, block, exit, map, number)
-    invariant rows == old rows or any k in 0..row_size { changes[k] != 0 }
-
     after = copy rows[first_after + target / row_size]
     order = copy lane_orders[target % row_size]
     barred = if has_bars { map.barred_lanes[number] } else { 0 }
@@ -240,10 +205,6 @@ inline fn improve_lanes(
     var row = copy rows[first + number]
     spec (old_row, old_changes, before) = (row, changes, rows)
     for k in 0..row_size {
-      invariant every lane in 0..row_size {
-        if lane < k { row[lane] <= old_row[lane] } else { row[lane] == old_row[lane] }
-      }
-
       invariant every lane in 0..k {
         has_bit(barred, lane) or row[lane] <= Int(after[order[lane] % row_size]) + units
       }
@@ -254,7 +215,6 @@ inline fn improve_lanes(
 
       shorter = min(row[k], after[order[k] % row_size].saturating_add(units))
       kept = if (allowed >> k) & 1 == 1 { shorter } else { row[k] }
-      proof lane_facts(barred, k, changes[k], kept, row[k])
       changes[k] |= kept ^ row[k]
       row[k] = kept
     }
@@ -278,13 +238,7 @@ simd fn farthest(rows: [Row]) -> Int {
       every lane in 0..row_size { rows[n][lane] == no_way or rows[n][lane] <= highest[lane] }
     }
 
-    spec before = highest
     for k in 0..row_size {
-      invariant every lane in 0..row_size {
-        before[lane] <= highest[lane]
-          and (lane >= k or row[lane] == no_way or row[lane] <= highest[lane])
-      }
-
       highest[k] = max(highest[k], if row[k] == no_way { 0 } else { row[k] })
     }
   }

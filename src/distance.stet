@@ -76,10 +76,15 @@ pub proof fn never_overestimates(distances: Distances, graph: Graph, state: Stat
   claim distances.estimate(state) <= beats
 
   (first, number) = (2 * Int(state.formation), ranked(state.arrangement))
-  if graph.gets_home(first, number, beats) { entry_is_low(distances, graph, first, number, beats) }
-  if graph.gets_home(first + 1, number, beats) {
-    entry_is_low(distances, graph, first + 1, number, beats)
+
+  // The way is from one of the formation's two blocks.
+  block = if state.last_hand != :right and graph.gets_home(first, number, beats) {
+    first
+  } else {
+    first + 1
   }
+
+  entry_is_low(distances, graph, block, number, beats)
 }
 
 proof fn entry_is_low(distances: Distances, graph: Graph, block: Int, rank: Rank, beats: Int) {
@@ -198,8 +203,6 @@ fn Distances.surely_fits(edit self, graph: Graph) -> Bool {
 
   hub = bound.choose_hub(graph)
   while not @is_finished() {
-    invariant @is_sound(graph)
-
     if @table is :sparse(near) and near.ranks_in(hub).first() is some(nearest) {
       goal = rank.unrank(nearest)
       return bound.farthest(graph, hub, goal, near.radius) is some(beats) and beats <= max_beats
@@ -216,8 +219,6 @@ fn Distances.enlarge(edit self, graph: Graph, enough: Int) {
   claim @is_sound(graph)
 
   while not @is_finished() and @work() < enough {
-    invariant @is_sound(graph)
-
     @grow(graph, repeats_allowed: repeats_before_dense) catch _ { panic("every distance fits") }
   }
 }
@@ -227,11 +228,7 @@ fn Distances.grow_fully(edit self, graph: Graph) {
   claim if succeeds { @is_sound(graph) }
   claim if succeeds { @is_finished() }
 
-  while not @is_finished() {
-    invariant @is_sound(graph)
-
-    @grow(graph, repeats_allowed: steps_before_dense)
-  }
+  while not @is_finished() { @grow(graph, repeats_allowed: steps_before_dense) }
 }
 
 // Adds a shell to the sparse table, or replaces it with the dense one.

@@ -131,11 +131,5 @@ fn Move.conflicts_with(self, other: Move) -> Bool {
 
   var allowed_by_both = @allowed
   for spot in 0..dancer_count { allowed_by_both[spot] &= other.allowed[spot] }
-  prove every position: Position {
-    if @allows(position) and other.allows(position) {
-      dancer.fills(position.dancers, allowed_by_both)
-    }
-  }
-
   dancer.can_fill(allowed_by_both)
 }

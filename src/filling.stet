@@ -73,7 +73,6 @@ pub fn Filler.ways(
 
   var tree = Tree.new(graph, start, beats), found = List<List<Option>>()
   while found.size < count and @walk_home(graph, edit distances, edit tree) {
-    invariant distances.is_sound(graph), @is_sound(graph)
     invariant found.size > 0 or tree.is_new(start, beats)
 
     found.push(tree.take_way())
@@ -115,7 +114,6 @@ simd fn Filler.walk_home(
       continue
     }
 
-    proof at_dead_end(tree, graph, fresh, has_way)
     if tree.path.size == 1 { return false }
 
     // A branch that had children before this walk isn't a dead end. Its ways have been offered.
@@ -175,10 +173,6 @@ inline fn Filler.sprout(self, graph: Graph, distances: Distances, edit tree: Tre
   tree.branches[at].first = u32(tree.branches.size)
   if @dead_ends[here.slot()] != here {
     for option in Options(graph, distances, here.state) {
-      invariant identical(_rest.graph, graph),
-        tree.path == old tree.path,
-        tree.left == old tree.left
-      invariant is_sprouting(old tree.branches, tree.branches, at)
       invariant if graph.has_way(here.state, here.beats) {
         _rest.has_way(here.beats)
           or any_leads_home(
@@ -198,7 +192,6 @@ inline fn Filler.sprout(self, graph: Graph, distances: Distances, edit tree: Tre
       if not distances.may_be_within(option.next, rest) { continue }
       if @phrases is some(phrases) and not phrases.fits(option.next, rest) { continue }
       tree.branches.push(Branch { option })
-      prove tree.branches[tree.branches.size - 1].option == option
     }
   }
 

@@ -125,13 +125,7 @@ inline fn fan_out(arrangement: Packed, shuffles: [Packed]) -> [u32; fan_size] {
     invariant every n in 0..fan_size { lanes[n] == partly_shuffled(arrangement, shuffles[n], i) }
 
     shift = 3 * rank.item(arrangement, i)
-    for k in 0..fan_size {
-      invariant every n in 0..fan_size {
-        lanes[n] == partly_shuffled(arrangement, shuffles[n], i + Int(n < k))
-      }
-
-      lanes[k] |= ((shuffles[k] >> shift) & 7) << (3 * i)
-    }
+    for k in 0..fan_size { lanes[k] |= ((shuffles[k] >> shift) & 7) << (3 * i) }
   }
 
   lanes

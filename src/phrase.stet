@@ -63,7 +63,6 @@ pub fn Phrases.new(graph: Graph, distances: Distances) -> Phrases {
     invariant fits_members(first, members), has_home(first, members, graph, done)
 
     first[block][members[block].slots[rank.rank_of(graph.home.arrangement)]] = 1 << 63
-    prove has_bit(1 << 63, 63) by bits
   }
 
   Phrases { arrivals: arrivals_in(graph), members, pages: [first], period: none }
@@ -74,12 +73,7 @@ fn Members.of(take ranks: List<Rank>) -> Members {
   claim result.are_sound()
 
   var slots = List.filled(rank_count, no_slot)
-  for slot, rank in ranks {
-    invariant Members { ranks, slots }.are_sound()
-
-    slots[rank] = u16(slot)
-  }
-
+  for slot, rank in ranks { slots[rank] = u16(slot) }
   Members { ranks, slots }
 }
 
@@ -88,25 +82,12 @@ fn arrivals_in(graph: Graph) -> List<List<Arrival>> {
 
   var arrivals = List.filled_by(graph.block_count(), _ => List<Arrival>())
   for from in 0..arrivals.size {
-    invariant arrivals.size == graph.blocks(), have_arrivals(arrivals, graph, from)
-
     for done, link in graph.exits(from) {
-      invariant arrivals.size == graph.blocks(), have_arrivals(arrivals, graph, from)
       invariant every earlier in graph.exits_of(from)[..done] {
         has_arrival(arrivals, from, earlier)
       }
 
-      spec before = arrivals
       arrivals[link.block_after(from)].push(Arrival.of(from, link))
-      prove every block: Size {
-        every other: Link {
-          if has_arrival(before, block, other) { has_arrival(arrivals, block, other) }
-        }
-      }
-
-      prove arrivals[link.next_block(from)][before[link.next_block(from)].size].stands_for(
-        from, link,
-      )
     }
   }
 
@@ -134,17 +115,7 @@ pub fn Phrases.cover(edit self, beats: Size) {
   }
 
   while @period is none and @pages.size <= page_of(beats) {
-    invariant @pages.size > 0, @pages[0] == (old @pages)[0]
-    invariant every page in @pages { fits_members(page, @members) }
-    invariant every number in 1..@pages.size {
-      is_closed(@pages[..number], @pages[number], @arrivals, @members)
-    }
-
-    invariant if @period is some(period) { repeats(@pages, period) }
-
-    spec before = @pages
     @pages.push(next_page(@pages, @arrivals, @members))
-    prove every number in 1..@pages.size { @pages[..number] == before[..number] }
     @period = find_period(@pages)
   }
 }
@@ -155,9 +126,7 @@ fn next_page(earlier: [Page], arrivals: [List<Arrival>], members: [Members]) -> 
 
   var page = blank_page(members)
   carry_over(edit page, earlier, arrivals, members)
-  spec carried = page
   spread(edit page, arrivals, members)
-  proof still_carried(earlier, carried, page, arrivals, members, arrivals.size)
   page
 }
 
@@ -213,18 +182,12 @@ fn carry_over(edit page: Page, earlier: [Page], arrivals: [List<Arrival>], membe
   claim fits_members(page, members), are_carried(earlier, page, arrivals, members, arrivals.size)
 
   for block, links in arrivals {
-    invariant fits_members(page, members), are_carried(earlier, page, arrivals, members, block)
-
     for done, link in links {
-      invariant fits_members(page, members), are_carried(earlier, page, arrivals, members, block)
       invariant every other in links[..done] { is_carried(earlier, page, block, other, members) }
 
       spec before = page
       carry_link(edit page, earlier, block, link, members)
       proof still_carried(earlier, before, page, arrivals, members, block)
-      prove every other in links[..done] { is_carried(earlier, page, block, other, members) } by {
-        link_still_carried(earlier, before, page, block, other, members)
-      }
     }
   }
 }
@@ -258,24 +221,17 @@ fn spread(edit page: Page, arrivals: [List<Arrival>], members: [Members]) {
   var is_settled = false
   proof bits.zero_has_none()
   while not is_settled {
-    invariant grows(old page, page),
-      fits_members(passed_on, members),
-      are_spread(passed_on, page, arrivals, members)
+    // Whatever is marked as passed on has reached the state before each link.
+    invariant are_spread(passed_on, page, arrivals, members)
     invariant not is_settled or passed_on == page
 
     is_settled = true
     for block, links in arrivals {
-      invariant grows(old page, page),
-        fits_members(passed_on, members),
-        are_spread(passed_on, page, arrivals, members)
       invariant not is_settled or every done in 0..block { passed_on[done] == page[done] }
 
       spec (old_passed_on, before) = (passed_on, page)
       news.gather(members[block].ranks, page[block], edit passed_on[block])
-      if news.words.is_empty() {
-        prove passed_on == old_passed_on
-        continue
-      }
+      if news.words.is_empty() { continue }
 
       is_settled = false
       news.pass_on(links, members, edit page)
@@ -296,19 +252,13 @@ inline fn News.gather(edit self, ranks: [Rank], words: [u64], edit passed: [u64]
   @ranks.clear()
   @words.clear()
   for slot, word in words {
-    invariant every other in 0..words.size {
-      passed[other] == if other < slot { words[other] } else { (old passed)[other] }
-    }
-
     invariant @ranks.size == @words.size,
       @has_gains(ranks, old passed, words, slot),
       not @words.is_empty() or passed == old passed
 
     if word == passed[slot] { continue }
-    proof bits.of_difference(word, passed[slot])
     @ranks.push(ranks[slot])
     @words.push(word & ~passed[slot])
-    prove @ranks[@ranks.size - 1] == ranks[slot]
     passed[slot] = word
   }
 }
@@ -317,10 +267,7 @@ inline fn News.pass_on(self, links: [Arrival], members: [Members], edit page: Pa
   claim grows(old page, page),
     every link in links { passes(link, @ranks, @words, members, page, link.beats) }
 
-  for done, link in links {
-    invariant grows(old page, page),
-      every other in links[..done] { passes(other, @ranks, @words, members, page, other.beats) }
-
+  for link in links {
     if link.beats < page_beats { follow(link, @ranks, @words, members, edit page, link.beats) }
   }
 }
@@ -343,10 +290,7 @@ inline fn follow(
     invariant grows(old page, page), passes(link, ranks, words[..i], members, page, shift)
 
     shifted = if shift >= 0 { word <<% shift } else { word >> -shift }
-    proof {
-      bits.of_shifted(word, shift)
-      bits.zero_has_none()
-    }
+    proof bits.of_shifted(word, shift)
 
     if shifted == 0 { continue }
     start = link.undo.apply(ranks[i]) else continue

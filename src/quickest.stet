@@ -32,9 +32,6 @@ pub simd fn ways(
   var detours = detours_from(graph, distances, start, best), found: List<List<Option>> = [best]
   measure(edit detours, distances, survey)
   while found.size < count {
-    invariant distances.is_sound(graph), survey.is_sound(graph, distances, start)
-    invariant found.size > 0, found[0] == best
-
     place = find_quickest(detours) else break
     if detours[place].beats >= survey.limit {
       if survey.limit == no_way { break }
@@ -108,7 +105,6 @@ simd fn descend(
   while left > 0 {
     invariant length(route) + max(left, 0)
       == length(old route) + max(survey.estimate(distances, start), 0)
-    invariant if are_lessons(graph, old route) { are_lessons(graph, route) }
 
     var best = Option { next: state, lesson: 0, beats: 0 }
     for option in Options(graph, distances, state) {

@@ -138,16 +138,6 @@ pub fn placings_after(placings: Placings, shuffle: Packed) -> Placings {
 
   var after: u64 = 0
   for from in 0..dancer_count {
-    invariant if is_one_to_one(shuffle) {
-      every spot in 0..8 {
-        every number in 0..8 {
-          if placings & placing(number, spot) == 0 {
-            after & placing(number, nth(shuffle, spot)) == 0
-          }
-        }
-      }
-    }
-
     proof byte_moves(placings, after, from, nth(shuffle, from))
     after |= ((placings >> (8 * from)) & 0xff) << (8 * item(shuffle, from))
   }

@@ -64,14 +64,12 @@ pub simd fn RankMap.add_all(edit self, more: [Rank], beats: u16) {
   old_size = @ranks.size
   if old_size + more.size > few and @filter.size == short_filter_words {
     (@filter, @word_mask) = (List.filled(rank_count / 64, u64(0)), u16.max_value())
-    proof blank_filter(@filter, @word_mask)
     for done, rank in @ranks {
       invariant is_filter(@filter, @word_mask, @ranks[..done]), @filter.size > short_filter_words
 
       spec before = @filter
       mark(edit @filter, @word_mask, rank)
       proof filter_grows(before, @filter, @word_mask, @ranks[..done], rank)
-      prove @ranks[..done + 1] == @ranks[..done] + [rank]
     }
   }
 
@@ -83,7 +81,6 @@ pub simd fn RankMap.add_all(edit self, more: [Rank], beats: u16) {
   @ranks.reserve(more.size)
   for done, rank in more {
     invariant lists(@ranks, @entries), is_filter(@filter, @word_mask, @ranks)
-    invariant is_exact == (@filter.size > short_filter_words)
     invariant (old @ranks).is_prefix_of(@ranks), @ranks.size <= old_size + done
     invariant every other: Rank {
       @entries.get(other)
@@ -97,9 +94,7 @@ pub simd fn RankMap.add_all(edit self, more: [Rank], beats: u16) {
     invariant every place in old_size..@ranks.size { @entries.get(@ranks[place]) == beats }
 
     if is_marked(@filter, @word_mask, rank) and (is_exact or @ranks.has(rank)) { continue }
-    spec before = @filter
     mark(edit @filter, @word_mask, rank)
-    proof filter_grows(before, @filter, @word_mask, @ranks, rank)
     @ranks.push(rank)
     @entries = proof_only(@entries.with_entry(rank, beats))
   }

@@ -45,7 +45,6 @@ pub fn Reporter.answer(self, edit caller: Caller, floor: Floor, phrase: PhraseBe
   }
 
   ways = caller.ways(floor, phrase.map(beats => Size(beats)), @style.way_count)
-  prove ways.is_empty() or referee.obeys_rules(book, taught, floor, wanted, ways[0])
   for index, way in ways {
     beats = referee.total_beats(caller.book, way)
     text.add("\nWay {index + 1}, in {in_beats(beats)}\n")

@@ -44,24 +44,14 @@ pub simd fn RowMap.new(shuffle: Packed, barred: Placings) -> RowMap {
     if is_one_to_one(shuffle) { result.follows(shuffle, barred) }
 
   var ends = copy row_starts
-  for row, edit arrangement in ends {
-    invariant every other in 0..row_count {
-      ends[other]
-        == if other < row { shuffled(row_starts[other], shuffle) } else { row_starts[other] }
-    }
-
-    arrangement = shuffled(arrangement, shuffle)
-  }
+  for edit arrangement in ends { arrangement = shuffled(arrangement, shuffle) }
 
   var barred_lanes = List.filled(if barred == 0 { 0 } else { row_count }, u64(0))
-  proof bits.zero_has_none()
   for spot, group in barred.le_bytes() {
     invariant every row, lanes in barred_lanes { are_barred(lanes, row, barred) }
 
     if group == 0 { continue }
     for row, edit lanes in barred_lanes {
-      invariant every other, known in barred_lanes { are_barred(known, other, barred) }
-
       proof more_are_barred(lanes, row, barred, spot, group)
       lanes |= lanes_in[item(occupants[row], spot)][group]
     }

@@ -51,8 +51,6 @@ pub fn Sparse.new(graph: Graph) -> Sparse {
   var blocks = List.filled_by(graph.block_count(), _ => RankMap.new())
   var spans = List.filled((graph.longest + graph.unit) * blocks.size, Span {})
   for done, block in graph.home_blocks() {
-    invariant blocks.size == graph.blocks(),
-      spans.size == (graph.longest + graph.unit) * blocks.size
     invariant every other in 0..blocks.size {
       every rank: Rank {
         entry_in(blocks, other, rank)
@@ -60,15 +58,12 @@ pub fn Sparse.new(graph: Graph) -> Sparse {
       }
     }
 
-    invariant lists_shells(blocks, spans, 0, graph.longest)
-
     spec (old_blocks, old_spans) = (blocks, spans)
     blocks[block].add_all([rank_of(graph.home.arrangement)], 0)
     spans[block] = Span { start: 0, end: u16(blocks[block].ranks.size) }
     proof still_lists(old_blocks, blocks, old_spans, spans, block, 0, graph.longest)
   }
 
-  proof multiples.first_two(graph.unit)
   Sparse { blocks, spans }
 }
 
@@ -94,11 +89,7 @@ pub simd fn Sparse.grow(edit self, graph: Graph) {
   @spans.copy_items(0, graph.unit * @blocks.size, graph.longest * @blocks.size)
   @spans[..graph.unit * @blocks.size].fill(Span {})
   @work += graph.links.size / 4
-  proof {
-    multiples.first_two(graph.unit)
-    multiples.sum(old @radius, graph.unit, graph.unit)
-    shells_move_in(@blocks, old @spans, @spans, old @radius, graph.unit, graph.longest)
-  }
+  proof shells_move_in(@blocks, old @spans, @spans, old @radius, graph.unit, graph.longest)
 
   var steps = Steps {}
   for block in 0..@blocks.size {
@@ -180,12 +171,10 @@ inline fn Sparse.step_back(self, graph: Graph, block: Size, edit steps: Steps) {
     steps.arrangements.grow_to(steps.count + ends.size + batch, 0)
     steps.count += undo(link, ends, edit steps.arrangements[steps.count..])
     spec added = steps.arrangements[earlier.size..steps.count]
-    prove steps.arrangements[..steps.count] == earlier + added
     prove every due: Rank {
       if is_due_by(@blocks, link, block, due, @radius) { added.has(unranked(due)) }
     } by {
       rank.inverse_undoes(due, link.shuffle)
-      prove ends.has(moved(due, link.shuffle))
     }
   }
 }
@@ -198,11 +187,7 @@ inline fn undo(link: Link, ends: [Rank], edit starts: [Packed]) -> Size {
     if is_free(undone(link, end), link.barred) { starts[..result].has(undone(link, end)) }
   }
 
-  for at, end in ends {
-    invariant every n in 0..at { starts[n] == unranked(ends[n]) }
-
-    starts[at] = unrank(end)
-  }
+  for at, end in ends { starts[at] = unrank(end) }
 
   for number in 0..ends.size.ceil_div(batch) {
     invariant every n in 0..ends.size {
@@ -223,15 +208,7 @@ inline fn undo(link: Link, ends: [Rank], edit starts: [Packed]) -> Size {
       }
     }
 
-    prove every n in 0..batch { lanes[n] == shuffled(starts[at + n], link.undo) }
-    spec before = starts
-    for k in 0..batch {
-      invariant every n in 0..ends.size {
-        starts[n] == if at <= n < at + k { lanes[n - at] } else { before[n] }
-      }
-
-      starts[at + k] = lanes[k]
-    }
+    for k in 0..batch { starts[at + k] = lanes[k] }
   }
 
   if link.barred == 0 { return ends.size }

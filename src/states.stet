@@ -160,10 +160,6 @@ pub fn Graph.new(book: Book, taught: [Size]) -> Graph {
   var starts = List<Size>.filled(3 * book.formations.size + 1, 0), unit = 0, longest = 0
   leads_home = formations_leading_home(book, taught)
   for done, number in taught {
-    invariant starts.size == 3 * book.formations.size + 1
-    invariant 0 <= longest <= max_figure_beats, 0 <= unit, done == 0 or unit > 0
-    invariant beats_fit(book, taught[..done], unit, longest)
-
     figure = book.figures[number]
     proof beats_still_fit(book, taught[..done], unit, longest, figure.beats)
     for move in figure.moves {
@@ -245,7 +241,6 @@ fn formations_leading_home(book: Book, taught: [Size]) -> List<Bool> {
   var leads_home = List.filled(book.formations.size, false), old_count = 0
   leads_home[book.home.formation] = true
   loop {
-    invariant leads_home.size == book.formations.size, is_set(leads_home, book.home.formation)
     invariant if leads_home.count(flag => flag) == old_count {
       every number in taught { passes_back(leads_home, moves_of(book, number)) }
     }
@@ -255,7 +250,6 @@ fn formations_leading_home(book: Book, taught: [Size]) -> List<Bool> {
     old_count = count
     spec before = leads_home
     for done, number in taught {
-      invariant leads_home.size == before.size, is_set(leads_home, book.home.formation)
       invariant leads_home.count(flag => flag) >= old_count
       invariant if leads_home.count(flag => flag) == old_count {
         leads_home == before
@@ -263,8 +257,6 @@ fn formations_leading_home(book: Book, taught: [Size]) -> List<Bool> {
       }
 
       for at, move in book.figures[number].moves {
-        invariant leads_home.size == before.size, is_set(leads_home, book.home.formation)
-        invariant leads_home.count(flag => flag) >= old_count
         invariant if leads_home.count(flag => flag) == old_count {
           leads_home == before
             and passes_back(before, moves_of(book, number)[..at])
@@ -315,7 +307,6 @@ fn links_in_runs(book: Book, taught: [Size], leads_home: [Bool], starts: [Size])
       proof link_is_added(
         old_links, links, starts, old_ends, ends, run, link, book, taught, leads_home,
       )
-      prove has_link(links, starts, ends, figure, move)
     }
   }
 
@@ -339,7 +330,6 @@ inline fn Link.of(figure: Figure, lesson: u32, move: Move) -> Link {
 }
 
 fn Link.blank() -> Link {
-  proof rank.identity_moves_nobody(0)
   shuffle = rank.identity
   Link {
     barred: 0,

@@ -57,8 +57,6 @@ pub fn Survey.of(graph: Graph, edit distances: Distances, start: State) -> Surve
   var survey = Survey { limit: distances.horizon, nodes: [root] }
   proof starts_sound(survey, graph, distances, start)
   while survey.beats_home(distances, start) >= survey.limit {
-    invariant distances.is_sound(graph), survey.is_sound(graph, distances, start)
-
     if survey.limit == no_way { return none }
     survey.widen(graph, edit distances, no_way, proof_only(start))
   }
@@ -104,8 +102,6 @@ pub simd fn Survey.widen(
 
   var has_news = false
   while @limit < wanted and not has_news {
-    invariant distances.is_sound(graph), @is_sound(graph, distances, start)
-
     old_size = @nodes.size
     @expand_round(graph, distances, start)
     if @nodes.size > max_nodes { distances.finish(graph) }
@@ -138,16 +134,10 @@ inline fn Survey.expand_round(
   claim @is_between_rounds(graph, distances, start), @depth > 0
 
   @waiting.grow_to(@depth + graph.longest + graph.unit + 1, 0)
-  proof chains_widen(@nodes, old @waiting, @waiting)
   if @depth == 0 { @expand(graph, distances, 0) }
   var at = @waiting[@depth]
-  proof round_begins(old @nodes, @nodes, @waiting, graph, start, @depth)
   while at != 0 {
-    invariant @depth == old @depth,
-      is_tree(@nodes, start, graph.unit),
-      are_chained(@nodes, @waiting),
-      @has_met(distances)
-    invariant at < @nodes.size, at == 0 or @nodes[at].spent == @depth
+    // Each way home ends at a node, or passes through one that's still to be expanded.
     invariant has_frontier(@nodes, graph, start, @depth, at)
 
     spec before = @nodes
@@ -171,9 +161,6 @@ inline fn Survey.expand(edit self, graph: Graph, distances: Distances, parent: u
 
   state = copy @nodes[parent].state
   for option in Options(graph, distances, state) {
-    invariant identical(_rest.graph, graph),
-      @depth == old @depth,
-      @waiting.size == (old @waiting).size
     invariant are_chained(@nodes, @waiting),
       @has_met(distances),
       adds_deeper(old @nodes, @nodes, graph.unit, @depth)
@@ -183,17 +170,11 @@ inline fn Survey.expand(edit self, graph: Graph, distances: Distances, parent: u
       }
     }
 
-    spec before = self
     spent = @depth + option.beats
     next = replace(edit @waiting[spent], u32(@nodes.size))
     @nodes.push(Node { state: option.next, spent: u32(spent), parent, next })
-    proof {
-      multiples.sum(@depth, option.beats, graph.unit)
-      chain_grows(before.nodes, @nodes, before.waiting, @waiting)
-    }
+    proof multiples.sum(@depth, option.beats, graph.unit)
 
-    prove @nodes[before.nodes.size].spent == spent
-      and @nodes[before.nodes.size].state == option.next
     @look_up(distances, @nodes.size - 1)
   }
 }
@@ -206,19 +187,13 @@ inline fn Survey.look_up(edit self, distances: Distances, node: Size) {
   beats = distances.at_least(@nodes[node].state)
   if beats < distances.horizon {
     @meetings.push(Meeting { node, beats: @nodes[node].spent + beats })
-    prove @meetings[@meetings.size - 1].node == node
   }
 }
 
 simd fn Survey.look_again(edit self, distances: Distances) {
   claim @has_met(distances), identical(self, Survey { ..old self, meetings: @meetings })
 
-  for node in 0..@nodes.size {
-    invariant @has_met_before(distances, node),
-      identical(self, Survey { ..old self, meetings: @meetings })
-
-    @look_up(distances, node)
-  }
+  for node in 0..@nodes.size { @look_up(distances, node) }
 }
 
 // Passes that meeting's beats back to each node on the way to it.

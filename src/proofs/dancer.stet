@@ -40,13 +40,6 @@ proof fn top_bit(set: Size, bit: Size) {
   claim set.count_ones() == (set - bit).count_ones() + 1 by bits
 }
 
-proof fn shared_grows(a: Group, b: Group, group: Group, dancer: Dancer) {
-  claim shared(a, b | (u8(1) << dancer)) >= shared(a, b) by bits
-  claim if is_in(group, dancer) and not is_in(b, dancer) {
-    shared(a | group, b | (u8(1) << dancer)) > shared(a, b)
-  } by bits
-}
-
 proof fn one_more_candidate(
   candidates: Group,
   needed: Int,
@@ -62,8 +55,6 @@ proof fn one_more_candidate(
       shared(candidates | groups[spot], on_first(dancers, spot + 1)) > needed
         and shared(candidates, on_first(dancers, spot + 1)) >= needed
     }
-  } by {
-    shared_grows(candidates, on_first(dancers, spot), groups[spot], dancers[spot])
   }
 }
 

@@ -75,11 +75,6 @@ spec fn are_reached(
   }
 }
 
-proof fn lane_facts(barred: u64, lane: bits.Bit, changes: u8, new: u8, was: u8) {
-  claim ((~barred >> lane) & 1 == 1) == not has_bit(barred, lane) by bits
-  claim (changes | (new ^ was) == 0) == (changes == 0 and new == was) by bits
-}
-
 proof fn row_is_done(
   first: [Row],
   before: [Row],
@@ -115,27 +110,6 @@ proof fn row_is_done(
   }
 
   claim are_lowered(first, after, block), are_reached(first, after, block, exit, map, number + 1)
-
-  bits.zero_has_none()
-  prove every other: Int {
-    every rank: Rank {
-      cell(after, other, rank)
-        == if other == block and rank / row_size == number {
-          row[rank % row_size]
-        } else {
-          cell(before, other, rank)
-        }
-    }
-  }
-
-  prove are_lowered(before, after, block)
-  prove every start: Rank {
-    every end: Rank {
-      if map.takes(start, end) and start / row_size == number {
-        row[start % row_size] <= Int(cell(before, exit.after, end)) + exit.units
-      }
-    }
-  }
 }
 
 spec fn is_settled(rows: [Row], block: Int, exit: Exit, maps: [RowMap]) -> Bool {
@@ -166,14 +140,6 @@ spec fn last_turn(place: Int, turn: Int, size: Int) -> Int {
   claim (result == turn - size) == (place == turn % size)
 
   turn - turn % size + place - if place < turn % size { 0 } else { size }
-}
-
-proof fn last_turn_moves(place: Int, turn: Int, size: Int) {
-  require 0 <= place < size, 0 <= turn
-  claim last_turn(place, turn + 1, size)
-    == if place == turn % size { turn } else { last_turn(place, turn, size) }
-
-  prove (turn + 1) % size == if turn % size + 1 == size { 0 } else { turn % size + 1 }
 }
 
 // Any exit that isn't settled will be followed at its block's next turn.
@@ -212,29 +178,6 @@ proof fn all_wait_at_first(
   }
 
   claim are_waiting(rows, exits, maps, changed_at, order, 0)
-
-  prove every block: Size {
-    every rank: Rank { block < changed_at.size or cell(rows, block, rank) == no_way }
-  }
-}
-
-proof fn its_turn(
-  rows: [Row],
-  exits: [List<Exit>],
-  maps: [RowMap],
-  changed_at: [Int],
-  order: [Size],
-  turn: Int,
-) {
-  require are_waiting(rows, exits, maps, changed_at, order, turn), turn >= 0, order.size > 0
-
-  spec block = order[turn % order.size]
-
-  require block < exits.size
-
-  claim are_settled_since(rows, block, exits[block], maps, changed_at, turn - order.size)
-
-  prove last_turn(turn % order.size, turn, order.size) == turn - order.size
 }
 
 // Nothing has changed, or else only this block has, and that has been noted.
@@ -302,32 +245,6 @@ proof fn still_waiting(
     is_noted(before, after, old_changed_at, changed_at, order[turn % order.size], turn)
   require are_waiting(before, exits, maps, old_changed_at, order, turn)
   claim are_waiting(after, exits, maps, changed_at, order, turn)
-
-  prove every place, block in order {
-    if block < exits.size {
-      are_settled_since(
-        after,
-        block,
-        exits[block],
-        maps,
-        changed_at,
-        last_turn(place, turn, order.size),
-      )
-    }
-  } by {
-    still_settled(
-      before,
-      after,
-      block,
-      exits[block],
-      maps,
-      old_changed_at,
-      changed_at,
-      last_turn(place, turn, order.size),
-      order[turn % order.size],
-      turn,
-    )
-  }
 }
 
 proof fn next_turn(
@@ -346,21 +263,6 @@ proof fn next_turn(
     are_settled_since(rows, current, exits[current], maps, changed_at, turn)
 
   claim are_waiting(rows, exits, maps, changed_at, order, turn + 1)
-
-  prove every place, block in order {
-    if block < exits.size {
-      are_settled_since(
-        rows,
-        block,
-        exits[block],
-        maps,
-        changed_at,
-        last_turn(place, turn + 1, order.size),
-      )
-    }
-  } by {
-    last_turn_moves(place, turn, order.size)
-  }
 }
 
 spec fn are_all_settled(rows: [Row], exits: [List<Exit>], maps: [RowMap]) -> Bool {
@@ -446,8 +348,6 @@ proof fn follow_way(
     (after, end, rest) = (link.next_block(block), moved(start, link.shuffle), beats - link.beats)
     follow_way(whole, graph, exits, maps, after, end, rest)
     follow_link(whole, graph, exits, maps, block, start, link)
-    states.way_is_multiple(graph, after, end, rest)
-    multiples.sum(rest, link.beats, graph.unit)
   }
 }
 
@@ -466,9 +366,6 @@ proof fn has_every_way(whole: Dense, graph: Graph, exits: [List<Exit>], maps: [R
   } by {
     if graph.gets_home(block, rank, beats) {
       follow_way(whole, graph, exits, maps, block, rank, beats)
-      prove Int(cell(whole.rows, block, rank)) * graph.unit
-        <= beats / graph.unit * graph.unit
-        <= beats
     }
   }
 }

@@ -118,36 +118,6 @@ spec fn sprouts(before: [Branch], after: [Branch], at: Size) -> Bool {
   is_sprouting(before, after, at) and after[at].end == after.size
 }
 
-// What's known of its parents doesn't depend on a branch's own children.
-proof fn parents_stay_fresh(
-  before: [Branch],
-  after: [Branch],
-  graph: Graph,
-  path: [Size],
-  left: Int,
-  count: Int,
-  has_way: Bool,
-) {
-  require has_fresh_parents(before, graph, path, left, count, has_way),
-    path.size > 0,
-    after.size == before.size
-
-  spec at = path[path.size - 1]
-
-  require every other in 0..before.size {
-    after[other].option == before[other].option and (other == at or after[other] == before[other])
-  }
-
-  claim has_fresh_parents(after, graph, path, left, count, has_way)
-
-  unfold has_fresh_parents(before, graph, path, left, count, has_way)
-  unfold has_fresh_parents(after, graph, path, left, count, has_way)
-  if count > 0 {
-    parent = path[path.size - 2]
-    prove after[..after[parent].first] == before[..before[parent].first]
-  }
-}
-
 proof fn sprouting_keeps_ways(before: Tree, after: Tree, graph: Graph, fresh: Size, has_way: Bool) {
   require before.keeps_ways(graph, fresh, has_way),
     before.path.size > 0,
@@ -161,17 +131,6 @@ proof fn sprouting_keeps_ways(before: Tree, after: Tree, graph: Graph, fresh: Si
     before.branches[at].first == 0
 
   claim after.keeps_ways(graph, fresh + 1, has_way), after.branches[at].first != 0
-
-  prove has_fresh_parents(before.branches, graph, before.path, before.left, fresh, has_way)
-  parents_stay_fresh(
-    before.branches,
-    after.branches[..before.branches.size],
-    graph,
-    before.path,
-    before.left,
-    fresh,
-    has_way,
-  )
 }
 
 proof fn advancing_keeps_ways(before: Tree, after: Tree, graph: Graph, fresh: Size, has_way: Bool) {
@@ -188,43 +147,6 @@ proof fn advancing_keeps_ways(before: Tree, after: Tree, graph: Graph, fresh: Si
   require after.left == before.left - before.branches[child].option.beats
 
   claim after.keeps_ways(graph, fresh, has_way)
-
-  unfold has_fresh_parents(after.branches, graph, after.path, after.left, fresh, has_way)
-}
-
-// The walk is at a branch that has no children left.
-proof fn at_dead_end(tree: Tree, graph: Graph, fresh: Size, has_way: Bool) {
-  require tree.keeps_ways(graph, fresh, has_way), tree.path.size > 0
-
-  spec at = tree.path[tree.path.size - 1]
-
-  require at < tree.branches.size,
-    tree.branches[at].end <= tree.branches[at].first,
-    tree.branches[at].first != 0
-
-  claim fresh == 0 or not graph.has_way(tree.branches[at].option.next, tree.left)
-  claim not has_way or (fresh > 1 and tree.path.size > 1)
-  claim fresh == 0
-    or (at < tree.branches[at].first <= tree.branches.size
-      and has_fresh_parents(
-        tree.branches[..tree.branches[at].first],
-        graph,
-        tree.path,
-        tree.left,
-        fresh - 1,
-        has_way,
-      ))
-
-  if fresh > 0 {
-    unfold has_fresh_parents(
-      tree.branches[..tree.branches[at].first],
-      graph,
-      tree.path,
-      tree.left,
-      fresh - 1,
-      has_way,
-    )
-  }
 }
 
 proof fn cutting_keeps_ways(before: Tree, after: Tree, graph: Graph, fresh: Size, has_way: Bool) {
@@ -249,20 +171,4 @@ proof fn cutting_keeps_ways(before: Tree, after: Tree, graph: Graph, fresh: Size
   require after.branches == shorter.with_item_at(at, shorter[last])
 
   claim after.keeps_ways(graph, fresh, has_way)
-
-  if fresh > 0 {
-    unfold has_fresh_parents(before.branches, graph, before.path, before.left, fresh, has_way)
-    first = before.branches[parent].first
-    parents_stay_fresh(
-      before.branches[..first],
-      after.branches[..first],
-      graph,
-      after.path,
-      after.left,
-      fresh - 1,
-      has_way,
-    )
-    prove after.branches[at] == before.branches[last]
-    prove is_fresh(after.branches, graph, parent, after.left, -1)
-  }
 }

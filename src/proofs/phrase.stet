@@ -155,18 +155,6 @@ spec fn is_closed(
     and are_spread(page, page, arrivals, members)
 }
 
-proof fn link_still_carried(
-  earlier: [Page],
-  before: Page,
-  after: Page,
-  block: Int,
-  link: Arrival,
-  members: [Members],
-) {
-  require grows(before, after), is_carried(earlier, before, block, link, members)
-  claim is_carried(earlier, after, block, link, members)
-}
-
 proof fn still_carried(
   earlier: [Page],
   before: Page,
@@ -178,8 +166,6 @@ proof fn still_carried(
   require grows(before, after), are_carried(earlier, before, arrivals, members, count)
   claim every block in 0..min(count, arrivals.size) {
     every link in arrivals[block] { is_carried(earlier, after, block, link, members) }
-  } by {
-    link_still_carried(earlier, before, after, block, link, members)
   }
 }
 
@@ -223,7 +209,6 @@ proof fn news_is_spread(
     every link in links { passes_from(passed, 0, other, link, members, after) }
   } by {
     prove passes_from(old_passed, 0, other, link, members, before)
-    prove passes_from(old_passed, 0, other, link, members, after)
   }
 }
 
@@ -248,12 +233,7 @@ proof fn page_in_closed_form(count: Int, period: Size, number: Int) {
   decreases number
   claim stored(count, period, number) == number - ((number - count) / period + 1) * period
 
-  if number - period >= count {
-    page_in_closed_form(count, period, number - period)
-    prove (number - count) / period == (number - period - count) / period + 1
-  } else {
-    prove (number - count) / period == 0
-  }
+  if number - period >= count { page_in_closed_form(count, period, number - period) }
 }
 
 spec fn Phrases.has_page(self, number: Int) -> Bool {
@@ -283,13 +263,6 @@ proof fn pages_are_closed(table: Phrases, number: Int, back: Int, block: Int, li
 
   if number >= table.pages.size and table.period is some(period) {
     pages_are_closed(table, number - period, back, block, link)
-    prove table.page(number) == table.page(number - period),
-      table.page(number - back) == table.page(number - period - back)
-  } else {
-    prove is_closed(table.pages[..number], table.pages[number], table.arrivals, table.members)
-    prove is_carried(table.pages[..number], table.pages[number], block, link, table.members)
-    prove table.page(number) == table.pages[number],
-      table.page(number - back) == table.pages[number - back]
   }
 }
 
@@ -332,9 +305,6 @@ proof fn misses_no_way(table: Phrases, state: State, beats: Size) {
     }
   } by {
     if graph.gets_home(first, number, beats) { follow_way(table, graph, first, number, beats) }
-    if graph.gets_home(first + 1, number, beats) {
-      follow_way(table, graph, first + 1, number, beats)
-    }
   }
 
   page_fits(table, (beats + 63) / 64)

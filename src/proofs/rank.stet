@@ -53,15 +53,7 @@ fn arrangements_return(table: [Packed], first: Packed, count: Size) -> Bool {
     }
   }
 
-  if count == 8 {
-    prove every packed: Packed {
-      if begins_with(packed, first, 8) { packed == first }
-    } by {
-      same_items(packed, first)
-    }
-
-    return table[sum_of_terms(first) % rank_count] == first
-  }
+  if count == 8 { return table[sum_of_terms(first) % rank_count] == first }
 
   for spot in 0..8 {
     invariant every packed: Packed {
@@ -116,7 +108,6 @@ pub proof fn moved_is_shuffled(rank: Rank, shuffle: Packed) {
   claim unranked(moved(rank, shuffle)) == shuffled(unranked(rank), shuffle)
 
   unrank_round_trip(rank)
-  stays_one_to_one(unranked(rank), shuffle)
   rank_round_trip(shuffled(unranked(rank), shuffle))
 }
 
@@ -147,23 +138,12 @@ pub spec fn placings_below(arrangement: Packed, count: Int) -> Placings {
   placings_below(arrangement, count - 1) | placing(count - 1, nth(arrangement, count - 1))
 }
 
-proof fn misses_both(a: u64, b: u64, barred: u64) {
-  claim ((a | b) & barred == 0) == (a & barred == 0 and barred & b == 0) by bits
-}
-
 proof fn free_below(arrangement: Packed, barred: Placings, count: Int) {
   require 0 <= count <= 8
   claim (placings_below(arrangement, count) & barred == 0)
     == every number in 0..count { barred & placing(number, nth(arrangement, number)) == 0 }
 
-  if count > 0 {
-    free_below(arrangement, barred, count - 1)
-    misses_both(
-      placings_below(arrangement, count - 1),
-      placing(count - 1, nth(arrangement, count - 1)),
-      barred,
-    )
-  }
+  if count > 0 { free_below(arrangement, barred, count - 1) }
 }
 
 pub proof fn free_by_placings(arrangement: Packed, barred: Placings) {

@@ -40,15 +40,6 @@ spec fn is_filter(filter: [u64], word_mask: u16, ranks: [Rank]) -> Bool {
     })
 }
 
-proof fn blank_filter(filter: [u64], word_mask: u16) {
-  require filter.size == rank_count / 64,
-    word_mask == u16.max_value(),
-    every word in filter { word == 0 }
-  claim is_filter(filter, word_mask, [])
-
-  bits.zero_has_none()
-}
-
 proof fn filter_grows(before: [u64], after: [u64], word_mask: u16, ranks: [Rank], rank: Rank) {
   spec word = word_of(word_mask, rank)
 
@@ -56,12 +47,4 @@ proof fn filter_grows(before: [u64], after: [u64], word_mask: u16, ranks: [Rank]
   require after == before.with_item_at(word, with_bit(before[word], rank % 64))
 
   claim is_filter(after, word_mask, ranks + [rank])
-
-  prove every other: Rank {
-    marks(after, word_mask, other)
-      == (marks(before, word_mask, other)
-        or (word_of(word_mask, other) == word and other % 64 == rank % 64))
-  }
-
-  prove every other: Rank { word_of(u16.max_value(), other) == other / 64 } by bits
 }

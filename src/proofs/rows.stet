@@ -105,10 +105,6 @@ fn groups_are_right() -> Bool {
   }
 
   for lane in 0..row_size {
-    invariant every earlier in 0..lane {
-      every number in 0..dancer_count { is_listed_rightly(earlier, number) }
-    }
-
     for number in 0..dancer_count {
       invariant every earlier in 0..number { is_listed_rightly(lane, earlier) }
 
@@ -174,7 +170,6 @@ proof fn more_are_barred(lanes: u64, row: Int, barred: Placings, spot: Int, grou
   spec more = lanes_in[nth(occupants[row], spot)][group]
   claim are_barred(lanes | more, row, barred)
 
-  bits.of_either(lanes, more)
   prove every start: Rank {
     if start / row_size == row and has_bit(more, start % row_size) {
       not is_free(unranked(start), barred)

@@ -104,22 +104,6 @@ proof fn shells_move_in(
   require before.size == (longest + unit) * blocks.size, after.size == before.size
   require every at in 0..longest * blocks.size { after[at + unit * blocks.size] == before[at] }
   claim lists_shells(blocks, after, radius + unit, longest)
-
-  prove every block in 0..blocks.size {
-    every rank: Rank {
-      if entry_in(blocks, block, rank) is some(beats) and radius + unit - longest <= beats {
-        span_of(after, blocks.size, radius + unit - beats, block)
-          == span_of(before, blocks.size, radius - beats, block)
-      }
-    }
-  } by {
-    if entry_in(blocks, block, rank) is some(beats) and radius + unit - longest <= beats {
-      depth = radius - beats
-      prove 0 <= depth * blocks.size, (depth + 1) * blocks.size <= longest * blocks.size
-      prove after[depth * blocks.size + block + unit * blocks.size]
-        == before[depth * blocks.size + block]
-    }
-  }
 }
 
 // One block has gained some ranks at the radius, and no other has changed.
@@ -157,19 +141,6 @@ proof fn still_lists(
   }
 
   claim lists_shells(after, spans, radius, longest)
-
-  prove every other in 0..after.size {
-    every rank: Rank {
-      if entry_in(after, other, rank) is some(beats) and radius - longest <= beats {
-        beats <= radius
-          and span_of(spans, after.size, radius - beats, other).lists(after[other].ranks, rank)
-      }
-    }
-  } by {
-    if entry_in(after, other, rank) is some(beats) and beats < radius {
-      prove (radius - beats) * after.size >= after.size
-    }
-  }
 }
 
 proof fn stays_closed(
@@ -238,7 +209,6 @@ proof fn block_is_done(before: Sparse, after: Sparse, graph: Graph, block: Int) 
   claim after.is_growing(graph, block + 1)
 
   radius = after.radius
-  prove after.is_tidy(graph)
   prove every other in 0..after.blocks.size {
     is_closed(after.blocks, graph, other, if other < block { radius } else { radius - graph.unit })
   } by {

@@ -33,10 +33,6 @@ spec fn beats_fit(book: Book, taught: [Size], unit: Int, longest: Int) -> Bool {
 proof fn beats_still_fit(book: Book, taught: [Size], unit: Size, longest: Int, beats: Size) {
   require beats_fit(book, taught, unit, longest), beats > 0
   claim beats_fit(book, taught, unit.gcd(beats), longest), is_multiple(beats, unit.gcd(beats))
-
-  prove every number in taught { is_multiple(book.figures[number].beats, unit.gcd(beats)) } by {
-    multiples.of_a_multiple(book.figures[number].beats, unit, unit.gcd(beats))
-  }
 }
 
 spec fn are_runs(starts: [Size], end: Int) -> Bool {
@@ -140,10 +136,6 @@ proof fn link_is_added(
       }
     }
   }
-
-  prove every other in 0..ends.size {
-    not is_in_run(old_links, starts, old_ends, other, old_ends[run])
-  }
 }
 
 spec fn links_fit(links: [Link], starts: [Size], unit: Int, longest: Int) -> Bool {
@@ -201,12 +193,6 @@ proof fn links_are_sound(
   require beats_fit(book, taught, unit, longest)
   claim links_fit(links, starts, unit, longest), lessons_agree(links, starts)
 
-  prove every run in 0..starts.size - 1 {
-    every n in starts[run]..min(starts[run + 1], links.size) {
-      links[n].comes_from(book, taught, run / 3)
-    }
-  }
-
   prove every formation in 0..book.formations.size {
     (first, end) = (starts[3 * formation], min(starts[3 * formation + 3], links.size))
     every n in first..end {
@@ -231,12 +217,6 @@ proof fn formation_agrees(
   spec (first, end) = (starts[3 * formation], min(starts[3 * formation + 3], links.size))
   claim every n in first..end {
     every m in first..end { links[n].agrees_with(links[m]) }
-  }
-
-  prove every n in first..end { links[n].comes_from(book, taught, formation) } by {
-    prove is_in_run(links, starts, starts[1..], 3 * formation, n)
-      or is_in_run(links, starts, starts[1..], 3 * formation + 1, n)
-      or is_in_run(links, starts, starts[1..], 3 * formation + 2, n)
   }
 
   prove every n in first..end {
@@ -332,17 +312,6 @@ proof fn exit_for(graph: Graph, figure: Figure, move: Move, hand: Hand) {
   require has_link(graph.links, graph.starts, graph.starts[1..], figure, move),
     figure.hands.first() != hand
   claim any link in graph.exits_of(2 * move.from + Int(hand)) { link.stands_for(figure, move) }
-
-  run = 3 * move.from + run_of(figure)
-  block = 2 * move.from + Int(hand)
-  prove block + block / 2 == 3 * move.from + Int(hand)
-  first = graph.starts[block + block / 2]
-  prove every n in 0..graph.links.size {
-    if is_in_run(graph.links, graph.starts, graph.starts[1..], run, n) {
-      0 <= n - first < graph.exits_of(block).size
-        and graph.exits_of(block)[n - first] == graph.links[n]
-    }
-  }
 }
 
 proof fn follows_way(
@@ -437,11 +406,9 @@ pub proof fn way_is_multiple(graph: Graph, block: Int, rank: Rank, beats: Int) {
   decreases beats
   claim is_multiple(beats, graph.unit)
 
-  multiples.first_two(graph.unit)
   if beats > 0 {
     link = graph.first_link(block, rank, beats)
     way_is_multiple(graph, link.next_block(block), moved(rank, link.shuffle), beats - link.beats)
-    multiples.sum(beats - link.beats, link.beats, graph.unit)
   }
 }
 
@@ -484,11 +451,6 @@ proof fn way_begins_with_link(graph: Graph, state: State, block: Int, beats: Int
   link = graph.first_link(block, ranked(state.arrangement), beats)
   rank.rank_round_trip(state.arrangement)
   rank.stays_one_to_one(state.arrangement, link.shuffle)
-  prove graph.has_way(link.next_state(state), beats - link.beats)
-  prove block + block / 2 == 3 * Int(state.formation) + block % 2
-  n = graph.starts[block + block / 2] + (graph.exits_of(block).find(link) else never)
-  prove graph.first_from(state) <= n < graph.end_from(state), graph.links[n] == link
-  prove graph.begins_way(state, n, beats)
 }
 
 pub proof fn ways_begin_with_links(graph: Graph, state: State) {
@@ -533,9 +495,6 @@ pub proof fn about_link(graph: Graph, state: State, n: Int) {
   prove run + 3 < graph.starts.size,
     graph.starts[run] <= n,
     graph.end_from(state) <= graph.starts[run + 3]
-  prove n < graph.starts[run + 1]
-    or graph.starts[run + 1] <= n < graph.starts[run + 2]
-    or graph.starts[run + 2] <= n < graph.starts[run + 3]
   prove every other in n..graph.end_from(state) { link.agrees_with(graph.links[other]) }
 }
 
@@ -564,10 +523,4 @@ pub spec fn Graph.has_beats_of(self, book: Book, taught: [Size]) -> Bool {
 proof fn beats_are_the_books(graph: Graph, book: Book, taught: [Size]) {
   require come_from_moves(graph.links, graph.starts, graph.starts[1..], book, taught)
   claim graph.has_beats_of(book, taught)
-
-  prove every run in 0..graph.starts.size - 1 {
-    every n in graph.starts[run]..min(graph.starts[run + 1], graph.links.size) {
-      graph.links[n].comes_from(book, taught, run / 3)
-    }
-  }
 }

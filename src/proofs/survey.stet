@@ -14,13 +14,6 @@ spec fn bit_of(state: State) -> u64 {
 proof fn filter_keeps(filter: u64, added: State, other: State) {
   claim (filter | bit_of(added)) & bit_of(added) != 0
   claim filter & bit_of(other) == 0 or (filter | bit_of(added)) & bit_of(other) != 0
-
-  bits_stay(filter, bit_of(added), bit_of(other))
-}
-
-proof fn bits_stay(filter: u64, added: u64, other: u64) {
-  claim (filter | added) & added == added,
-    filter & other == 0 or (filter | added) & other != 0 by bits
 }
 
 spec fn recalled(learned: Map<State, Int>, filter: u64, state: State) -> Int? {
@@ -74,31 +67,6 @@ spec fn are_chained(nodes: [Node], waiting: [u32]) -> Bool {
     and every n in 1..nodes.size {
       nodes[n].spent < waiting.size and is_latest(nodes, nodes[n].next, nodes[n].spent, n)
     }
-}
-
-proof fn chains_widen(nodes: [Node], before: [u32], after: [u32]) {
-  require are_chained(nodes, before), before.size <= after.size
-  require every spent, first in after {
-    first == if spent < before.size { before[spent] } else { 0 }
-  }
-
-  claim are_chained(nodes, after)
-}
-
-proof fn chain_grows(old_nodes: [Node], nodes: [Node], before: [u32], after: [u32]) {
-  require are_chained(old_nodes, before),
-    old_nodes.size > 0,
-    nodes.size == old_nodes.size + 1,
-    old_nodes.is_prefix_of(nodes)
-
-  spec added = nodes[old_nodes.size]
-
-  require added.spent < before.size, added.next == before[added.spent], after.size == before.size
-  require every spent, first in after {
-    first == if spent == added.spent { old_nodes.size } else { Int(before[spent]) }
-  }
-
-  claim are_chained(nodes, after)
 }
 
 // The node is on a way home from the start that takes that many beats.
@@ -163,38 +131,10 @@ proof fn starts_sound(survey: Survey, graph: Graph, distances: Distances, start:
   require survey.nodes.size == 1, survey.nodes[0].state == start, survey.nodes[0].spent == 0
   claim survey.is_sound(graph, distances, start)
 
-  multiples.first_two(graph.unit)
-  prove every beats: Int {
-    if graph.has_way(start, beats) { survey.nodes[0].is_on_way(graph, beats) }
-  }
-
   prove every beats in 0..no_way {
     if graph.has_way(start, beats) { distances.estimate(start) <= beats }
   } by {
     distance.never_overestimates(distances, graph, start, beats)
-  }
-}
-
-proof fn round_begins(
-  before: [Node],
-  after: [Node],
-  waiting: [u32],
-  graph: Graph,
-  start: State,
-  depth: Size,
-) {
-  require is_tree(before, start, graph.unit), has_frontier(before, graph, start, depth - 1, 0)
-  require if depth == 0 { adds_children(before, after, graph, 0, 0) } else { after == before }
-  require are_chained(after, waiting), depth < waiting.size
-  claim has_frontier(after, graph, start, depth, waiting[depth])
-  claim waiting[depth] < after.size, waiting[depth] == 0 or after[waiting[depth]].spent == depth
-
-  prove is_latest(after, waiting[depth], depth, after.size)
-  prove every beats: Int {
-    if graph.has_way(start, beats) { meets_way(after, graph, depth, waiting[depth], beats) }
-  } by {
-    prove meets_way(before, graph, depth - 1, 0, beats)
-    prove depth != 0 or beats == 0 or has_child(after, graph, 0, beats)
   }
 }
 
@@ -215,16 +155,6 @@ proof fn frontier_moves(
   claim has_frontier(after, graph, start, depth, next),
     next < after.size,
     next == 0 or after[next].spent == depth
-
-  prove is_latest(after, next, depth, at)
-  prove every beats: Int {
-    if graph.has_way(start, beats) { meets_way(after, graph, depth, next, beats) }
-  } by {
-    prove meets_way(before, graph, depth, at, beats)
-    prove if before[at].is_on_way(graph, beats) and beats != depth {
-      has_child(after, graph, depth, beats - depth)
-    }
-  }
 }
 
 proof fn round_ends(nodes: [Node], graph: Graph, start: State, depth: Int) {
@@ -233,12 +163,6 @@ proof fn round_ends(nodes: [Node], graph: Graph, start: State, depth: Int) {
     has_frontier(nodes, graph, start, depth, 0)
   claim has_frontier(nodes, graph, start, depth + graph.unit - 1, 0),
     is_multiple(depth + graph.unit, graph.unit)
-
-  multiples.first_two(graph.unit)
-  multiples.sum(depth, graph.unit, graph.unit)
-  prove every node in nodes { node.spent <= depth or node.spent >= depth + graph.unit } by {
-    multiples.gap(depth, node.spent, graph.unit)
-  }
 }
 
 proof fn way_is_known(
@@ -263,10 +187,11 @@ proof fn way_is_known(
         node => node.is_on_way(graph, beats) and (node.spent == beats or node.spent >= survey.depth)
       ) is some(n) {
     node = survey.nodes[n]
-    distance.never_overestimates(distances, graph, node.state, beats - node.spent)
     if n > 0 {
       prove node.spent < survey.waiting.size, survey.waiting[node.spent] != 0
-      prove beats - node.spent < distances.horizon
+
+      // The rest of the way is within the horizon, so the node has met the table.
+      distance.never_overestimates(distances, graph, node.state, beats - node.spent)
       prove survey.has_found(node.spent + distances.estimate(node.state))
     }
   }
