@@ -9,8 +9,6 @@ import ./states { Graph, State }
 
 pub type PhraseBeats = Int where 1 <= it <= distance.max_beats
 
-const tune = 64
-
 pub type Caller {
   pub readonly book: Book,
   pub readonly taught: List<Size>,
@@ -100,18 +98,19 @@ pub fn Caller.nearest_phrases(edit self, start: Floor, beats: PhraseBeats) -> Li
     offered != beats and can_take(@book, @taught, start, offered)
   }
 
-  claim every other in max(beats - tune, 1)..beats {
+  claim every other in max(beats - 64, 1)..beats {
     if can_take(@book, @taught, start, other) {
       any offered in result { other <= offered < beats }
     }
   }
 
-  claim every other in beats + 1..=min(beats + tune, distance.max_beats) {
+  claim every other in beats + 1..=min(beats + 64, distance.max_beats) {
     if can_take(@book, @taught, start, other) {
       any offered in result { beats < offered <= other }
     }
   }
 
+  tune = 64
   var nearest = List<Size>()
   for shorter in reverse max(beats - tune, 1)..beats {
     if not @can_fill(start, shorter) { continue }
