@@ -29,6 +29,8 @@ pub simd fn ways(
   var survey = Survey.of(graph, edit distances, start) else return []
   var best = List<Option>()
   descend(graph, distances, survey, start, edit best)
+  if count == 1 { return [best] }
+
   var detours = detours_from(graph, distances, start, best), found: List<List<Option>> = [best]
   measure(edit detours, distances, survey)
   while found.size < count {
