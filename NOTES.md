@@ -16,9 +16,10 @@
 3. I'm never offered a figure that the class hasn't been taught.
 4. No way uses the same hand twice running, counting the hand that the dancers have just used.
 5. When I give a phrase length, the beats add up to it exactly.
-6. I'm told that there's no way home only when there's none, and without a phrase length the first
-   way is the quickest.
+6. I'm told that there's no way home, or none that fills the phrase, only when there's none. Without
+   a phrase length, the first way is the quickest.
 7. A figure's name never leaves the dancers with two different things to do.
+8. No dancer is ever lost, or on two spots.
 
 ## Other rules that a user would notice
 - Figures in `--after`, or typed in a live session, have been danced already. They have to be possible,
@@ -37,3 +38,4 @@
 - The table holds distances of up to 65534 beats. A book and class that need more are refused.
 - In a live session, `--beats` and `:beats` are for one answer, a refused line changes nothing, and
   the exit code is 0 whether or not there were ways.
+- A live session prints the reply to every whole line before it waits for more.
