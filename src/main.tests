@@ -105,6 +105,13 @@ test "bad input is refused, with its place" with scenarios {
   })
 }
 
+test "the largest number of ways asks for all of them" with scenarios {
+  with_tool(() => {
+    expect run_command("book class {box} -n 9223372036854775807")
+      == run_command("book class {box} -n 100")
+  })
+}
+
 // A row of dancers with a gap after the first. Each is a different formation.
 fn row_with_gap(gap: Size, labels: Str) -> Text {
   cells = labels.split(' ').map(label => "{label}^")
