@@ -112,6 +112,27 @@ test "the largest number of ways asks for all of them" with scenarios {
   })
 }
 
+test "any number that's typed gets its answer, or is bad input" (number: Int) with scenarios {
+  with_tool(() => {
+    write_file("class", "allemande left\nswing")
+    ways = run_command("book class {box} --ways={number}")
+    expect last_line(ways)
+      == if number >= 1 { (0, "  9-16  swing              -> home") } else { (2, "") }
+
+    write_file("class", "circle left")
+    is_phrase = 1 <= number <= 65_534
+    phrase = run_command("book class --beats={number}")
+    expect phrase.exit_code == if is_phrase { Int(number % 16 != 0) } else { 2 }
+    reply: Text = if is_phrase {
+      phrase.stdout
+    } else {
+      "Not done: a phrase has from 1 to 65534 beats\n"
+    }
+
+    expect run_command("book class -l", input: ":beats {number}").stdout.ends_with("{reply}\n> \n")
+  })
+}
+
 // A row of dancers with a gap after the first. Each is a different formation.
 fn row_with_gap(gap: Size, labels: Str) -> Text {
   cells = labels.split(' ').map(label => "{label}^")
