@@ -39,7 +39,7 @@ pub fn Caller.new(take book: Book, take taught: List<Size>) -> Caller {
 }
 
 // Returns up to `count` ways home, which fill the phrase if there is one.
-pub fn Caller.ways(edit self, start: Floor, phrase: Size?, count: Size) -> List<Way> {
+pub fn Caller.ways(edit self, start: Floor, phrase: Size?, count: Int) -> List<Way> {
   require count > 0
   claim every way in result { obeys_rules(@book, @taught, start, phrase, way) }
 

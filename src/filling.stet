@@ -57,7 +57,7 @@ pub fn Filler.ways(
   edit distances: Distances,
   start: State,
   beats: u16,
-  count: Size,
+  count: Int,
 ) -> List<List<Option>> {
   require count > 0
   proved require distances.is_sound(graph), @is_sound(graph)

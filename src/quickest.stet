@@ -15,7 +15,7 @@ pub simd fn ways(
   graph: Graph,
   edit distances: Distances,
   start: State,
-  count: Size,
+  count: Int,
 ) -> List<List<Option>> {
   require count > 0
   proved require distances.is_sound(graph)
