@@ -220,3 +220,12 @@ test "a reader that goes away ends the tool with 141" with scenarios {
     expect process.wait_for_exit(1m) == 141
   })
 }
+
+test "an escape in a formation's name or a typed line doesn't reach the terminal" with scenarios {
+  with_tool(() => {
+    write_file("book", samples.squares_text().replace("boxes", "boxes\u{1b}[2J"))
+    screen = run_command("book class {box} -l", input: "twirl\u{1b}[A\n").stdout
+    expect screen.starts_with("Formation: boxes\u{fffd}[2J\n")
+    expect screen.ends_with("Not done: the book has no figure called 'twirl\u{fffd}[A'\n\n> \n")
+  })
+}
