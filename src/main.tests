@@ -229,3 +229,26 @@ test "an escape in a formation's name or a typed line doesn't reach the terminal
     expect screen.ends_with("Not done: the book has no figure called 'twirl\u{fffd}[A'\n\n> \n")
   })
 }
+
+fn is_safe_to_print(text: Str) -> Bool {
+  text.char_list().all(letter => letter == '\n' or not letter.is_unsafe_to_print())
+}
+
+test "nothing in the book or typed can control the terminal" (odd: Text) with scenarios {
+  // Every name has the odd text in it, and so has each kind of line that's refused.
+  name = "x{odd.replace("\n", "").replace("#", "").replace(",", "")}x"
+  lines = [name, "swing {name}", "pass thru", "half sashay, slide thru", ":at {name}", ":{name}"]
+  with_tool(() => {
+    renamed = samples.squares_text().replace("boxes", name).replace("ring", "ring {name}")
+    write_file("book", renamed.replace("swing", "swing {name}"))
+    write_file("class", "allemande left\nswing {name}")
+    for line in lines {
+      live = run_command("book class {box} -l", input: line)
+      expect live.exit_code == 0 and is_safe_to_print(live.stdout)
+    }
+
+    write_file("class", "twirl {name}")
+    refused = run_command("book class")
+    expect refused.exit_code == 2 and is_safe_to_print(refused.stderr)
+  })
+}
