@@ -2,7 +2,6 @@
 import unicode
 import ./book { Book }
 import ./caller { Caller, PhraseBeats, is_danceable }
-import ./figure { Position }
 import ./referee { Floor, Way }
 
 pub type WayCount = Int where it >= 1, "has to be at least 1"
@@ -38,7 +37,7 @@ pub fn Reporter.answer(self, edit caller: Caller, floor: Floor, phrase: PhraseBe
   }
 
   var text = ""
-  describe_floor(caller.book, floor, edit text)
+  @describe_floor(caller.book, floor, edit text)
   if phrase is none and floor.position == caller.book.home {
     prove referee.obeys_rules(book, taught, floor, wanted, Way())
     return Report { text: text + "\nEveryone is home.\n", has_way: true }
@@ -60,15 +59,11 @@ fn in_beats(count: Int) -> Text {
   if count == 1 { "1 beat" } else { "{count} beats" }
 }
 
-fn describe_floor(book: Book, floor: Floor, edit text: Text) {
-  text.add("Formation: {formation_name(book, floor.position)}")
+fn Reporter.describe_floor(self, book: Book, floor: Floor, edit text: Text) {
+  text.add("Formation: {@formations[floor.position.formation].text}")
   if floor.last_hand is some(last) { text.add(", after the {last} hand") }
   text.push('\n')
   book.picture_of(floor.position).draw("  ", edit text)
-}
-
-fn formation_name(book: Book, position: Position) -> Str {
-  book.formations[position.formation].name
 }
 
 // Each figure has a line, with its counts, its name, its hands and the formation that it ends in.

@@ -1,3 +1,4 @@
+import ./figure { Position }
 import ./samples { squares }
 
 fn plain_table(book: Book, way: Way) -> Text {
@@ -5,7 +6,8 @@ fn plain_table(book: Book, way: Way) -> Text {
   for step in way {
     figure = book.figures[step.figure]
     hands = figure.hands.map(hand => if hand == :left { "L" } else { "R" }).join("")
-    end = if step.after == book.home { "home" } else { formation_name(book, step.after) }
+    formation = book.formations[step.after.formation]
+    end: Str = if step.after == book.home { "home" } else { formation.name }
     rows.push(["{count + 1}-{count + figure.beats}", figure.name, hands, "-> {end}"])
     count += figure.beats
   }

@@ -1,4 +1,5 @@
 // Follows the teacher while she improvises, and answers after each line from the same tables.
+import printf
 import ./caller { Caller, PhraseBeats }
 import ./distance
 import ./figure { Hand }
@@ -21,7 +22,10 @@ pub fn Session.prepare(edit self, lines_read: Size, lines_waiting: Size) {
 
 // A line that's refused changes nothing.
 pub fn Session.reply(edit self, line: Str) -> Text {
-  phrase = @obey(line.trim()) catch refusal { return "Not done: {refusal.message}\n" }
+  phrase = @obey(line.trim()) catch refusal {
+    return "Not done: {printf.replace_control_chars(refusal.message)}\n"
+  }
+
   @reporter.answer(edit @caller, @floor, phrase).text
 }
 
