@@ -132,3 +132,19 @@ test "a class lists each of its figures once" {
     message: "the book has no figure called 'swung'",
   }
 }
+
+test "a name is the same however its accents, capitals and spaces were typed" {
+  move = "beats 4;hands none;from facing\u{a0}lines, L4 b;{trade}"
+  first = "figure grand chass\u{e9};{move}"
+  other = each("grand chasse\u{301}", "GRAND CHASS\u{c9}", "\u{a0}grand\u{a0}chass\u{e9}\u{3000}")
+  result = read_book(lines_book + first.replace(";", "\n"))
+  expect read_class("\u{a0}\n{other}", result) == [0]
+  expect mistake_in("{first};figure {other};{move}") is some(mistake)
+    and mistake.starts_with("14: there's already a figure called")
+  expect mistake_in("{first};figure grand chasse;{move}") is none
+}
+
+test "a space of any kind isn't a name, and doesn't hide a colon" {
+  expect mistake_in("figure {each("\u{a0}", "\u{200b}")}") == "8: a figure needs a name"
+  expect mistake_in("figure \u{a0}:x") == "8: a name can't have a comma, or begin with a colon"
+}
