@@ -33,8 +33,8 @@
   haven't been used yet, and may pass through home on the way.
 - If a phrase can't be filled, the nearest lengths that can, within 64 beats, are suggested.
 - The same question always gets the same ways.
-- Names are matched without regard to spacing or the case of A to Z. They can't have a comma or a `#`,
-  or begin with a colon.
+- Names are matched without regard to spacing, case, or whether an accent was typed as a separate
+  character. They can't have a comma or a `#`, or begin with a colon.
 - The table holds distances of up to 65534 beats. A book and class that need more are refused.
 - In a live session, `--beats` and `:beats` are for one answer, a refused line changes nothing, and
   the exit code is 0 whether or not there were ways.

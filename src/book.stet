@@ -1,4 +1,5 @@
 // The teacher's book of formations and figures. src/book_reader.stet reads it from a file.
+import unicode
 import ./dancer
 import ./figure { Figure, Position }
 import ./picture { Layout, Picture, dancer_count }
@@ -42,22 +43,9 @@ pub fn Book.picture_of(self, position: Position) -> Picture {
 
 pub fn Book.find_figure(self, name: Str) -> Size? { @figure_numbers.get(key_of(name)) }
 
-// Spacing makes no difference to a name, and nor does the case of A to Z.
-pub fn key_of(name: Str) -> Text {
-  var key = tidy(name)
-  key.lower_from(0)
-  key
-}
+// Spacing and case make no difference to a name, and nor does the way that an accent was typed.
+pub fn key_of(name: Str) -> Text { unicode.name_key(tidy(name)) }
 
 pub fn is_same_name(a: Str, b: Str) -> Bool { a == b or key_of(a) == key_of(b) }
 
-pub fn tidy(name: Str) -> Text {
-  var text = ""
-  text.reserve(name.size)
-  for word in name.words() {
-    if not text.is_empty() { text.push(' ') }
-    text.add(word)
-  }
-
-  text
-}
+pub fn tidy(name: Str) -> Text { unicode.words(name).join(" ") }

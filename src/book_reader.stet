@@ -59,7 +59,7 @@ pub fn read_class(text: Str, of: Book) -> List<Size> {
   for whole_line in lines_of(text) {
     line += 1
     name = content_of(whole_line)
-    if name.is_empty() { continue }
+    if name.is_blank() { continue }
     number = of.find_figure(name)
       else fail Mistake { line, message: "the book has no figure called '{name}'" }
     if not replace(edit is_taught[number], true) { taught.push(number) }
@@ -94,12 +94,13 @@ fn Section.picture(self, rows: [Str]) -> Picture {
 
 // Commas separate the names in a list, and a colon begins a command at the prompt.
 fn Section.name(self) -> Text {
-  if @rest.is_empty() { fail @mistake("a {@keyword.name} needs a name") }
-  if @rest.has(',') or @rest.starts_with(":") {
+  name = book.tidy(@rest)
+  if name.is_blank() { fail @mistake("a {@keyword.name} needs a name") }
+  if name.has(',') or name.starts_with(":") {
     fail @mistake("a name can't have a comma, or begin with a colon")
   }
 
-  book.tidy(@rest)
+  name
 }
 
 fn Draft.add_formation(edit self, section: Section) {
