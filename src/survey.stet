@@ -103,8 +103,14 @@ pub simd fn Survey.widen(
   var has_news = false
   while @limit < wanted and not has_news {
     old_size = @nodes.size
+    if old_size + @links_in_round(graph) > max_nodes {
+      distances.finish(graph)
+      @limit = no_way
+      proof finished_is_sound(self, graph, distances, start)
+      return
+    }
+
     @expand_round(graph, distances, start)
-    if @nodes.size > max_nodes { distances.finish(graph) }
     if distances.charge(graph, @nodes.size - old_size) {
       if not distances.is_finished() { @look_again(distances) }
       has_news = true
@@ -121,6 +127,18 @@ pub simd fn Survey.widen(
 
     proof round_is_sound(self, graph, distances, start)
   }
+}
+
+// Returns the most nodes that the next round could add, if it isn't the first.
+inline fn Survey.links_in_round(self, graph: Graph) -> Int {
+  var at = if @depth == 0 { 0 } else { @waiting[@depth] }, count = 0
+  while at != 0 {
+    (start, end) = graph.links_from(@nodes[at].state)
+    count += end - start
+    at = @nodes[at].next
+  }
+
+  count
 }
 
 // Expands the nodes that have spent `depth`, and moves on to the next.

@@ -217,3 +217,15 @@ proof fn round_is_sound(survey: Survey, graph: Graph, distances: Distances, star
     way_is_known(survey, graph, distances, start, beats)
   }
 }
+
+proof fn finished_is_sound(survey: Survey, graph: Graph, distances: Distances, start: State) {
+  require distances.is_sound(graph), distances.horizon == no_way
+  require survey.is_between_rounds(graph, distances, start)
+  claim survey.is_sound(graph, distances, start)
+
+  prove every beats in 0..no_way {
+    if graph.has_way(start, beats) { survey.estimate(distances, start) <= beats }
+  } by {
+    distance.never_overestimates(distances, graph, start, beats)
+  }
+}
