@@ -37,9 +37,9 @@ def draw(formation, labels):
     return [" ".join(cells.get(4 * row + column, ".") for column in range(4)) for row in range(4)]
 
 
-def write_repertoire(stem, rng, lengths):
+def write_repertoire(stem, rng, lengths, formation_count=40):
     """Returns the arguments for a book and its class, and a picture of a scrambled set."""
-    formations = [any_formation(rng) for _ in range(40)]
+    formations = [any_formation(rng) for _ in range(formation_count)]
     names = [f"call {number}" for number in range(250)]
     lines = []
     for number, formation in enumerate(formations):
@@ -48,7 +48,7 @@ def write_repertoire(stem, rng, lengths):
     for name in names:
         hands = rng.choice(["none", "none", "left", "right", "left right", "right left"])
         lines += ["", f"figure {name}", f"  beats {rng.choice(lengths)}", f"  hands {hands}"]
-        for start in rng.sample(range(40), rng.randint(1, 4)):
+        for start in rng.sample(range(formation_count), min(rng.randint(1, 4), formation_count)):
             condition = ""
             if rng.random() < 0.2:
                 group = rng.choice(["leaders", "followers", "heads", "sides", "L1"])

@@ -1,0 +1,53 @@
+#!/usr/bin/env python3
+"""Checks that the built program answers awkward questions about large books without a long wait.
+
+The limit is on processor time, and is a multiple of what a whole distance table takes, so it suits
+any machine and any build. It's about four seconds, and no question needs more than half of one.
+"""
+import math
+import multiprocessing
+import os
+import random
+import resource
+import subprocess
+import sys
+from collections import namedtuple
+from pathlib import Path
+
+sys.dont_write_bytecode = True
+sys.path.append(str(Path(__file__).resolve().parent.parent / "bench"))
+import loads
+
+# Each is about a scrambled set, in a book of 250 random figures that take those lengths.
+Question = namedtuple("Question", "seed lengths formation_count options exit_code", defaults=[0])
+
+WHOLE_TABLE = Question(3, range(1, 256), 40, "--ways 1000")
+
+QUESTIONS = [
+    # The search meets the table at very many points, most of them on ways too long to use yet.
+    Question(3, range(100, 256), 1, "--ways 1000"),
+]
+
+
+def ask(question, seconds):
+    """Returns what went wrong, if anything did."""
+    seed, lengths, formation_count, options, exit_code = question
+    stem = Path(f"large{os.getpid()}")
+    files, scrambled = loads.write_repertoire(stem, random.Random(seed), lengths, formation_count)
+    code = subprocess.call(
+        [os.environ["PROGRAM"], *files, "--at", scrambled, *options.split()],
+        stdout=subprocess.DEVNULL,
+        preexec_fn=lambda: resource.setrlimit(resource.RLIMIT_CPU, (seconds, seconds)),
+    )
+    if code != exit_code:
+        outcome = f"was stopped after {seconds} s" if code < 0 else f"exited with {code}"
+        book = f"seed {seed}, {min(lengths)} to {max(lengths)} beats, formations: {formation_count}"
+        return f"{options} {outcome} ({book})"
+
+
+if __name__ == "__main__":
+    failures = [ask(WHOLE_TABLE, 300)]
+    limit = math.ceil(8 * (os.times().children_user + os.times().children_system))
+    with multiprocessing.Pool(4) as pool:
+        failures += pool.starmap(ask, [(question, limit) for question in QUESTIONS])
+    sys.exit("\n".join(filter(None, failures)) or 0)
