@@ -26,6 +26,12 @@ WHOLE_TABLE = Question(3, range(1, 256), 40, "--ways 1000")
 QUESTIONS = [
     # The search meets the table at very many points, most of them on ways too long to use yet.
     Question(3, range(100, 256), 1, "--ways 1000"),
+    *(
+        Question(seed, lengths, formation_count, "--ways 1000")
+        for formation_count in [1, 2, 6]
+        for lengths in [[8, 16], [1, 100, 255], range(1, 256), range(100, 256)]
+        for seed in range(2)
+    ),
 ]
 
 
