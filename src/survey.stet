@@ -118,9 +118,13 @@ pub simd fn Survey.widen(
 
     is_over = distances.is_finished() or @waiting[@depth..].all(first => first == 0)
     @limit = if is_over { no_way } else { @depth + distances.horizon }
-    while @meetings.find_where(meeting => meeting.beats < @limit) is some(place) {
-      invariant @has_met(distances)
 
+    // Learning from a meeting moves the last one into its place, and that has been looked at.
+    for place in reverse 0..@meetings.size {
+      invariant @has_met(distances), place <= @meetings.size
+      invariant every later in place..@meetings.size { @meetings[later].beats >= @limit }
+
+      if @meetings[place].beats >= @limit { continue }
       @learn(place)
       has_news = true
     }
