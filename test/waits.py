@@ -32,6 +32,12 @@ QUESTIONS = [
         for lengths in [[8, 16], [1, 100, 255], range(1, 256), range(100, 256)]
         for seed in range(2)
     ),
+
+    # Twenty figures are too few for this phrase, and twenty-one are too many.
+    Question(0, [31, 32], 40, "--beats 645", exit_code=1),
+
+    # Only the rare figures of 3 beats can make this one come out, and it takes seven of them.
+    Question(2, [8] * 250 + [3], 40, "--beats 133"),
 ]
 
 
