@@ -38,6 +38,19 @@ QUESTIONS = [
 
     # Only the rare figures of 3 beats can make this one come out, and it takes seven of them.
     Question(2, [8] * 250 + [3], 40, "--beats 133"),
+
+    # Few sums of these figures' beats are near the phrase, or none is.
+    *(
+        Question(seed, lengths, 40, f"--beats {beats}", exit_code)
+        for lengths, beats, exit_code in [
+            ([8] * 250 + [3], 207, 0),
+            ([254, 255], 15797, 0),
+            ([254, 255], 4740, 1),
+            ([15, 16], 193, 1),
+            ([31, 32], 900, 0),
+        ]
+        for seed in range(3)
+    ),
 ]
 
 
