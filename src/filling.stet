@@ -1,10 +1,12 @@
 // Finds ways of an exact length, by a walk that always takes the figure that gives most variety,
 // and backs up from a dead end. The distance table rules out the figures that leave too few beats,
 // and a state with beats to spare can nearly always use them up, so the walk seldom backs up far.
-// For a book where it does, the phrase table is made, which rules out every dead end.
+// When it does, the table of lengths follows it, and rules out beats that can't add up. If that
+// isn't enough either, the phrase table is made, which rules out every dead end.
 part proofs/filling
 
 import ./distance { Distances }
+import ./lengths { Lengths }
 import ./options { Option, Options }
 import ./phrase { Phrases }
 import ./states { Graph, State }
@@ -17,6 +19,7 @@ data DeadEnd { state: State, beats: u16 }
 pub type Filler {
   dead_ends: List<DeadEnd> = [],
   dead_end_count: Size = 0,
+  lengths: Lengths,
   phrases: Phrases? = none,
 }
 
@@ -45,10 +48,12 @@ type Tree {
 pub spec fn Filler.is_sound(self, graph: Graph) -> Bool {
   (every dead_end in @dead_ends {
     dead_end.beats == 0 or not graph.has_way(dead_end.state, dead_end.beats)
-  }) and if @phrases is some(phrases) { phrases.is_for(graph) }
+  })
+    and @lengths.is_sound(graph)
+    and if @phrases is some(phrases) { phrases.is_for(graph) }
 }
 
-pub fn Filler.new() -> Filler { Filler {} }
+pub fn Filler.new() -> Filler { Filler { lengths: Lengths.new() } }
 
 // Returns `count` different ways of exactly that many beats, or all of them if there are fewer.
 pub fn Filler.ways(
@@ -136,7 +141,8 @@ simd fn Filler.walk_home(
   true
 }
 
-// Enough dead ends pay for a larger distance table, and after that for the phrase table.
+// Each dead end pays for a row of lengths. Enough of them pay for a larger distance table, and
+// after that for the phrase table.
 inline fn Filler.note(
   edit self,
   graph: Graph,
@@ -149,6 +155,7 @@ inline fn Filler.note(
   claim distances.is_sound(graph), @is_sound(graph)
 
   @dead_ends[dead_end.slot()] = dead_end
+  @lengths.grow_toward(graph, dead_end.beats)
   if not distances.is_finished() {
     (start, end) = graph.links_from(dead_end.state)
     _ = distances.charge(graph, end - start + 1)
@@ -190,6 +197,7 @@ inline fn Filler.sprout(self, graph: Graph, distances: Distances, edit tree: Tre
       }
 
       if not distances.may_be_within(option.next, rest) { continue }
+      if not @lengths.may_fit(option.next, rest) { continue }
       if @phrases is some(phrases) and not phrases.fits(option.next, rest) { continue }
       tree.branches.push(Branch { option })
     }

@@ -1,5 +1,7 @@
 import ./book { Book }
+import ./figure { Move }
 import ./model { Sketch }
+import ./picture { SpotNumber }
 import ./referee { Floor, Way }
 import ./samples { squares }
 
@@ -36,17 +38,36 @@ test "the ways begin with different figures when they can" {
   expect found.all(way => model.beats_of(example, taught, start, way) == 64)
 }
 
-test "the phrase table takes over if nearly every walk is a dead end" {
-  set_time_limit(120s)
-
+test "a length that the beats can't add up to is refused without the phrase table" {
   // Twenty figures of 31 or 32 beats are too few for 645, and twenty-one are too many.
   book = model.tangle(0, [31, 32])
   home = Floor { position: book.home, last_hand: none }
   var class = Class.new(book, model.every_figure(book))
   before = class.ways(home, 315, 5)
-  expect before.size == 5 and class.filler.phrases is none
   expect class.ways(home, 645, 1).is_empty()
+  expect before.size == 5 and class.ways(home, 315, 5) == before
+  expect class.ways(home, 1000, 5).size == 5 and class.filler.phrases is none
+}
+
+test "the phrase table takes over if nearly every walk is a dead end" {
+  set_time_limit(120s)
+
+  // Each figure swaps two dancers in 31 or 33 beats. An odd phrase has an odd number of swaps,
+  // which never come home, though the beats can add up to it.
+  var book = model.tangle(0, [1])
+  book.figures = List.filled_by(7, spot => {
+    var destinations: [SpotNumber; 8] = [0, 1, 2, 3, 4, 5, 6, 7]
+    destinations.swap(spot, spot + 1)
+    swap_two = Move { from: 0, to: 0, allowed: [255; 8], destinations }
+    model.figure_of("swap {spot}", 31 + 2 * (spot % 2), [], [swap_two])
+  })
+
+  home = Floor { position: book.home, last_hand: none }
+  var class = Class.new(book, model.every_figure(book))
+  before = class.ways(home, 318, 5)
+  expect before.size == 5 and class.filler.phrases is none
+  expect class.ways(home, 671, 1).is_empty()
   expect class.filler.phrases is not none
-  expect class.ways(home, 315, 5) == before
+  expect class.ways(home, 318, 5) == before
   expect class.ways(home, 1000, 5).size == 5
 }
