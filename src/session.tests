@@ -32,6 +32,14 @@ test "a phrase length is for one answer" {
   expect session.reply(":hand none") == quickest
 }
 
+test "a new picture forgets the last hand, and undoing it brings the hand back" {
+  var session = beginners_session()
+  after_left = session.reply("heads square thru")
+  expect after_left.starts_with("Formation: boxes, after the left hand\n")
+  expect session.reply(":at L4> F3< L3> F2< / F4> L1< F1> L2<").starts_with("Formation: boxes\n")
+  expect session.reply(":undo") == after_left
+}
+
 test "a line that's refused changes nothing" {
   var session = beginners_session()
   before = session.reply("heads square thru")
