@@ -9,6 +9,12 @@
   so there's one for the whole set, even after a figure that only some of the dancers take part in.
 - **Does a phrase include what has been danced already?** It's taken not to: the beats of the way
   home alone add up to the phrase.
+- **Does a phrase need to be as long as 65534 beats?** The spec gives no limit. On an odd book, one
+  that long can take over a minute and 12 GB. A limit of a few hundred would keep that to seconds.
+- **Should a second `--after` add to the first?** It replaces it without a word, as with any option,
+  so the ways are from where the second list alone leads. It could be joined on, or refused.
+- **May a formation be called "home"?** It may, and then a step that ends in it says `-> home` even if
+  the dancers aren't on their own spots. The name could be refused.
 
 ## Rules that must always hold
 1. I'm never told to call a figure from a formation that it doesn't allow.
@@ -35,7 +41,9 @@
 - The same question always gets the same ways.
 - Names are matched without regard to spacing, case, or whether an accent was typed as a separate
   character. They can't have a comma or a `#`, or begin with a colon.
+- A control character in a name or a typed line is printed as a stand-in or an escape, or left out.
 - The table holds distances of up to 65534 beats. A book and class that need more are refused.
 - In a live session, `--beats` and `:beats` are for one answer, a refused line changes nothing, and
   the exit code is 0 whether or not there were ways.
+- `:at` and `:home` forget the last hand.
 - A live session prints the reply to every whole line before it waits for more.
