@@ -107,7 +107,9 @@ fn main() -> u8 {
   options = cli.read<Options>("call-home") catch e { return cli.report(e) }
   run(options) catch failure {
     match failure {
-      Refusal(refusal) => io.report(2, "call-home: {system.unquoted_line(refusal.message)}")
+      // The library escapes every other control character.
+      Refusal(refusal) =>
+        io.report(2, "call-home: {system.unquoted_line(refusal.message.replace("\t", " "))}")
       LostOutput(lost) =>
         io.report(3, "call-home: output was lost: {system.unquoted_line(lost.reason)}")
     }

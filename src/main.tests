@@ -100,6 +100,9 @@ test "bad input is refused, with its place" with scenarios {
 
     write_file("class", "swing\ntwirl")
     expect run_command("book class") == refusal("class:2: the book has no figure called 'twirl'")
+    write_file("class", "twirl\tleft")
+    expect run_command("book class")
+      == refusal("class:1: the book has no figure called 'twirl left'")
     write_file("book", "")
     expect run_command("book class") == refusal("book: the book doesn't say where home is")
   })
