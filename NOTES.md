@@ -10,7 +10,7 @@
 - **Does a phrase include what has been danced already?** It's taken not to: the beats of the way
   home alone add up to the phrase.
 - **Does a phrase need to be as long as 65534 beats?** The spec gives no limit. On an odd book, one
-  that long can take over a minute and 12 GB. A limit of a few hundred would keep that to seconds.
+  that long can take over a minute and 12 GB. A lower limit would cut both.
 - **Should a second `--after` add to the first?** It replaces it without a word, as with any option,
   so the ways are from where the second list alone leads. It could be joined on, or refused.
 - **May a formation be called "home"?** It may, and then a step that ends in it says `-> home` even if

@@ -2,7 +2,7 @@
 //
 // That rules out a length that the figures can't add up to, or only by way of a formation that's
 // out of reach. It's far smaller than the phrase table, which rules out every dead end.
-import ./rank { Rank, is_free, moved, ranked, unranked }
+import ./rank { Rank }
 import ./states { Graph, State }
 
 // rows[beats][block] is false if no state in that block has a way home in exactly that many beats.
