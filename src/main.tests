@@ -43,6 +43,15 @@ test "ways home after some calls" with scenarios {
   })
 }
 
+test "a second --after adds to the first" with scenarios {
+  with_tool(() => {
+    expect run_command(`book class -a "four followers chain" --after "heads lead right"`)
+      == run_command(`book class --after "four followers chain, heads lead right"`)
+    expect run_command(`book class --after "heads lead right" --after "circle left"`)
+      == refusal("'circle left' can't start from 'boxes'")
+  })
+}
+
 test "a phrase, with pictures" with scenarios {
   expected = """
     Formation: boxes
