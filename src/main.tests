@@ -52,6 +52,36 @@ test "a second --after adds to the first" with scenarios {
   })
 }
 
+// The first few keep the set in a square, so most lists get some way before they're refused.
+table Called | text: Str {
+  chain      | "four followers chain"
+  heads_thru | "heads right and left thru"
+  sides_thru | "sides right and left thru"
+  circle     | "circle left"
+  nothing    | ""
+  lead_right | "heads lead right"
+  unknown    | "twirl"
+}
+
+// Each ends one quoted list and begins another, apart from the comma.
+table Separator | text: Str {
+  comma         | ", "
+  short         | `" -a "`
+  long          | `" --after "`
+  joined        | `" -p --after="`
+}
+
+test "every figure is counted, however the list is split among the options" (
+  calls: [(Separator, Called); 4],
+) with scenarios {
+  split = calls.map(((separator, called)) => "{separator.text}{called.text}").join("")
+  whole = calls.map(((_, called)) => "{called.text}").join(",")
+  with_tool(() => {
+    expect run_command("book class -p -a \"{split}\"")
+      == run_command("book class -p -a \"{whole}\"")
+  })
+}
+
 test "a phrase, with pictures" with scenarios {
   expected = """
     Formation: boxes
