@@ -11,8 +11,6 @@
   home alone add up to the phrase.
 - **Does a phrase need to be as long as 65534 beats?** The spec gives no limit. On an odd book, one
   that long can take over a minute and 12 GB. A lower limit would cut both.
-- **Should a second `--after` add to the first?** It replaces it without a word, as with any option,
-  so the ways are from where the second list alone leads. It could be joined on, or refused.
 - **May a formation be called "home"?** It may, and then a step that ends in it says `-> home` even if
   the dancers aren't on their own spots. The name could be refused.
 
@@ -26,10 +24,13 @@
    a phrase length, the first way is the quickest.
 7. A figure's name never leaves the dancers with two different things to do.
 8. No dancer is ever lost, or on two spots.
+9. Every figure that I say has been danced is counted.
 
 ## Other rules that a user would notice
 - Figures in `--after`, or typed in a live session, have been danced already. They have to be possible,
   but may be untaught or repeat a hand.
+- Several `--after` lists are answered or refused as one list would be. With any other option that's
+  repeated, the last one counts.
 - With `--at` and no `--last-hand`, either hand may come first.
 - A picture whose spots and facings aren't a formation in the book is bad input, and not "no way".
 - A book whose figure repeats a hand within itself is refused.

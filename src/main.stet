@@ -19,7 +19,7 @@ data Options {
   class: cli.File,      // the figures that the class knows, one on each line
   at: Text?,            // start from this picture, with / between its rows, and not from home
   last_hand: Hand?,     // the hand that was used last, at the start
-  after: Text = "",     // the figures danced since the start, with commas between them
+  after: List<Text>,    // the figures danced since the start, with commas between them
   beats: PhraseBeats?,  // fill a phrase of exactly this many beats
   ways: WayCount = 3,   // offer up to this many ways
   pictures: Bool,       // draw the floor after each figure
@@ -57,7 +57,7 @@ fn run(options: Options) -> u8 {
   taught = read_file(options.class, text => book_reader.read_class(text, book))
   position = if options.at is some(drawn) { tracking.read_position(book, drawn) } else { book.home }
   start = Floor { position, last_hand: options.last_hand }
-  floor = tracking.follow_calls(book, start, options.after)
+  floor = tracking.follow_calls(book, start, options.after.join(","))
 
   var helper = Caller.new(book, taught) catch _ {
     fail Refusal { message: "some way home is longer than the {distance.max_beats} beats that fit" }
