@@ -147,6 +147,21 @@ test "bad input is refused, with its place" with scenarios {
   })
 }
 
+// Returns the example book, with another name for the formation that home is in.
+fn with_square_called(name: Str) -> Text {
+  samples.squares_text()
+    .replace("formation square\n", "formation {name}\n")
+    .replace("from square", "from {name}")
+}
+
+test "a formation can't be called home" with scenarios {
+  with_tool(() => {
+    write_file("book", with_square_called(each("home", "Home")))
+    expect run_command(`book class -a "heads square thru"`)
+      == refusal("book:6: a formation can't be called 'home', which means that everyone is home")
+  })
+}
+
 test "the largest number of ways asks for all of them" with scenarios {
   with_tool(() => {
     expect run_command("book class {box} -n 9223372036854775807")
