@@ -1,4 +1,5 @@
 // These tests run the real main on a simulated machine.
+import unicode
 import server/scenarios { CommandResult, becomes_true, run_command, start_command, write_file }
 import ./samples
 
@@ -159,6 +160,42 @@ test "a formation can't be called home" with scenarios {
     write_file("book", with_square_called(each("home", "Home")))
     expect run_command(`book class -a "heads square thru"`)
       == refusal("book:6: a formation can't be called 'home', which means that everyone is home")
+  })
+}
+
+// Text to put beside a word, and whether a reader would see that it's there.
+table Extra     | text: Str  | is_seen: Bool {
+  nothing       | ""         | false
+  wide_space    | "\u{3000}" | false
+  left_to_right | "\u{200e}" | false
+  right_to_left | "\u{200f}" | false
+  arabic_mark   | " \u{61c}" | false
+  accent        | "\u{301}"  | true
+  escape        | "\u{1b}"   | true
+  word          | " square " | true
+}
+
+test "a step says home only if everyone is, whatever its formation is called" with scenarios {
+  (before, after) = (each(Extra.all), each(Extra.all))
+  name = "{before.text}{each("home", "hOME", "ho\u{200e}me")}{after.text}"
+  with_tool(() => {
+    write_file("book", with_square_called(name))
+    write_file("class", "four followers chain")
+
+    // The followers cross the set, and then come back.
+    result = run_command("book class -b 16")
+    ends = result.stdout.lines().filter_map(line => line.cut_text("-> ").1)
+    says_home = ends.map(end => unicode.trim(end).lower_ascii() == "home")
+    expect says_home.is_empty() or says_home == [false, true]
+    expect result.exit_code == if before.is_seen or after.is_seen { 0 } else { 2 }
+  })
+}
+
+test "a figure can be called home" with scenarios {
+  with_tool(() => {
+    write_file("book", samples.squares_text().replace("figure swing\n", "figure home\n"))
+    write_file("class", "allemande left\nhome")
+    expect last_line(run_command("book class {box}")) == (0, "  9-16  home               -> home")
   })
 }
 
