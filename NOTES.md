@@ -11,8 +11,6 @@
   home alone add up to the phrase.
 - **Does a phrase need to be as long as 65534 beats?** The spec gives no limit. On an odd book, one
   that long can take over a minute and 12 GB. A lower limit would cut both.
-- **May a formation be called "home"?** It may, and then a step that ends in it says `-> home` even if
-  the dancers aren't on their own spots. The name could be refused.
 
 ## Rules that must always hold
 1. I'm never told to call a figure from a formation that it doesn't allow.
@@ -42,6 +40,8 @@
 - The same question always gets the same ways.
 - Names are matched without regard to spacing, case, or whether an accent was typed as a separate
   character. They can't have a comma or a `#`, or begin with a colon.
+- A step says `-> home` only if everyone is. So a book is refused if a formation's name matches "home",
+  once any marks that aren't printed are left out. "home square" is fine, and so is a figure called "home".
 - A control character in a name or a typed line is printed as a stand-in or an escape, or left out.
 - The table holds distances of up to 65534 beats. A book and class that need more are refused.
 - In a live session, `--beats` and `:beats` are for one answer, a refused line changes nothing, and

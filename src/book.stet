@@ -48,4 +48,10 @@ pub fn key_of(name: Str) -> Text { unicode.name_key(tidy(name)) }
 
 pub fn is_same_name(a: Str, b: Str) -> Bool { a == b or key_of(a) == key_of(b) }
 
+// Formatting a name as a table's cell makes any control characters safe to print, and leaves out
+// the marks that set the direction of text.
+pub fn as_printed(name: Str) -> Text {
+  unicode.format_table([["{name}", "|"]], []).trim_suffix("  |\n")
+}
+
 pub fn tidy(name: Str) -> Text { unicode.words(name).join(" ") }

@@ -105,6 +105,10 @@ fn Section.name(self) -> Text {
 
 fn Draft.add_formation(edit self, section: Section) {
   name = section.name()
+  if is_same_name(book.as_printed(name), "home") {
+    fail section.mistake("a formation can't be called 'home', which means that everyone is home")
+  }
+
   if not @formation_names.add(book.key_of(name)) {
     fail section.mistake("there's already a formation called '{name}'")
   }

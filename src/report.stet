@@ -95,11 +95,9 @@ fn Reporter.describe_way(self, book: Book, way: Way, edit text: Text) {
   }
 }
 
-// Formatting a name as a table's cell makes any control characters safe to print.
 fn Caption.of(name: Str) -> Caption {
   if name.bytes.all(byte => byte is ' '..='~') { return Caption { text: name, width: name.size } }
-  formatted = unicode.format_table([["{name}", "|"]], [])
-  text = formatted.trim_suffix("  |\n")
+  text = book.as_printed(name)
   Caption { text, width: unicode.display_width(text) }
 }
 
