@@ -227,6 +227,22 @@ test "any number that's typed gets its answer, or is bad input" (number: Int) wi
   })
 }
 
+test "a phrase has at most 1024 beats, and no longer one is suggested" with scenarios {
+  with_tool(() => {
+    write_file("class", "heads right and left thru")
+    for beats in [1025, 61_690] {
+      expect run_command("book class -b {beats}")
+        == refusal("--beats must be 1 to 1024 (see --help)")
+      expect run_command("book class -l", input: ":beats {beats}").stdout
+        .ends_with("Not done: a phrase has from 1 to 1024 beats\n\n> \n")
+    }
+
+    expect last_line(run_command("book class -b 1024"))
+      == (1, "No way home takes exactly 1024 beats. Try 1020.")
+    expect run_command("--help").stdout.contains("(1 to 1024)")
+  })
+}
+
 // A row of dancers with a gap after the first. Each is a different formation.
 fn row_with_gap(gap: Size, labels: Str) -> Text {
   cells = labels.split(' ').map(label => "{label}^")
