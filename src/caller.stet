@@ -1,7 +1,7 @@
 // Keeps one class's tables, and offers only ways that the referee has approved.
 import ./book { Book }
 import ./distance { Distances }
-import ./filling { Filler }
+import ./filling { Filler, max_phrase_beats }
 import ./options { Option }
 import ./quickest
 import ./referee { Floor, Step, Way, length, obeys_rules }
@@ -41,6 +41,7 @@ pub fn Caller.new(take book: Book, take taught: List<Size>) -> Caller {
 // Returns up to `count` ways home, which fill the phrase if there is one.
 pub fn Caller.ways(edit self, start: Floor, phrase: Size?, count: Int) -> List<Way> {
   require count > 0
+  proved require (phrase else 0) <= max_phrase_beats
   claim every way in result { obeys_rules(@book, @taught, start, phrase, way) }
 
   // If there's any way home, one is offered, and none is quicker than the first.

@@ -12,6 +12,9 @@ import ./phrase { Phrases }
 import ./states { Graph, State }
 import ./trail { Trail }
 
+// The phrase table grows with a phrase's length, and no dance needs a longer one.
+pub const max_phrase_beats = 1024
+
 // A state that has no way home in exactly this many beats.
 data DeadEnd { state: State, beats: u16 }
 
@@ -65,6 +68,7 @@ pub fn Filler.ways(
   count: Int,
 ) -> List<List<Option>> {
   require count > 0
+  proved require beats <= max_phrase_beats
   proved require distances.is_sound(graph), @is_sound(graph)
   claim distances.is_sound(graph), @is_sound(graph)
   claim if graph.has_way(start, beats) { result.size > 0 }
