@@ -9,8 +9,6 @@
   so there's one for the whole set, even after a figure that only some of the dancers take part in.
 - **Does a phrase include what has been danced already?** It's taken not to: the beats of the way
   home alone add up to the phrase.
-- **Does a phrase need to be as long as 65534 beats?** The spec gives no limit. On an odd book, one
-  that long can take over a minute and 12 GB. A lower limit would cut both.
 
 ## Rules that must always hold
 1. I'm never told to call a figure from a formation that it doesn't allow.
@@ -36,14 +34,16 @@
   go round a useless loop. So there may be fewer than were asked for, even if others exist.
 - With a phrase, there are as many ways as were asked for, if that many exist. They favor figures that
   haven't been used yet, and may pass through home on the way.
-- If a phrase can't be filled, the nearest lengths that can, within 64 beats, are suggested.
+- If a phrase can't be filled, the nearest lengths that can, within 64 beats, are suggested. None is
+  over 1024, the most that a phrase can have.
 - The same question always gets the same ways.
 - Names are matched without regard to spacing, case, or whether an accent was typed as a separate
   character. They can't have a comma or a `#`, or begin with a colon.
 - A step says `-> home` only if everyone is. So a book is refused if a formation's name matches "home",
   once any marks that aren't printed are left out. "home square" is fine, and so is a figure called "home".
 - A control character in a name or a typed line is printed as a stand-in or an escape, or left out.
-- The table holds distances of up to 65534 beats. A book and class that need more are refused.
+- The table holds distances of up to 65534 beats. A book and class that need more are refused. A way
+  without a phrase, or the number in "The quickest takes", may be that long.
 - In a live session, `--beats` and `:beats` are for one answer, a refused line changes nothing, and
   the exit code is 0 whether or not there were ways.
 - `:at` and `:home` forget the last hand.

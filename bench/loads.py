@@ -109,10 +109,10 @@ def all_jobs(folder, program):
         *three_jobs("repertoire", repertoire, scrambled, folder, program),
         *three_jobs("graduates", graduates, "F2> L4< L3> F1< / L1> F4< F3> L2<", folder, program),
         Job("beginners, quickest", [*beginners, "--after", "heads lead right"]),
-        Job("beginners, 65534 beats", [*beginners, "--beats", "65534"]),
-        Job("graduates, 65534 beats", [*graduates, "--beats", "65534"]),
+        Job("beginners, 1024 beats", [*beginners, "--beats", "1024"]),
+        Job("graduates, 1024 beats", [*graduates, "--beats", "1024"]),
         Job("graduates, 10000 ways", [*graduates, "--beats", "64", "--ways", "10000"]),
-        Job("repertoire, 65534 beats", [*repertoire, "--beats", "65534"]),
+        Job("repertoire, 1024 beats", [*repertoire, "--beats", "1024"]),
         Job("repertoire, every detour", [*repertoire, "--at", scrambled, "--ways", "1000"]),
         Job("figures of up to 255 beats", [*slow, "--at", slow_scrambled]),
         Job("the same, every detour", [*slow, "--at", slow_scrambled, "--ways", "1000"]),

@@ -7,7 +7,7 @@ import ./quickest
 import ./referee { Floor, Step, Way, length, obeys_rules }
 import ./states { Graph, State }
 
-pub type PhraseBeats = Int where 1 <= it <= distance.max_beats
+pub type PhraseBeats = Int where 1 <= it <= max_phrase_beats
 
 pub type Caller {
   pub readonly book: Book,
@@ -105,7 +105,7 @@ pub fn Caller.nearest_phrases(edit self, start: Floor, beats: PhraseBeats) -> Li
     }
   }
 
-  claim every other in beats + 1..=min(beats + 64, distance.max_beats) {
+  claim every other in beats + 1..=min(beats + 64, max_phrase_beats) {
     if can_take(@book, @taught, start, other) {
       any offered in result { beats < offered <= other }
     }
@@ -119,7 +119,7 @@ pub fn Caller.nearest_phrases(edit self, start: Floor, beats: PhraseBeats) -> Li
     break
   }
 
-  for longer in beats + 1..=min(beats + tune, distance.max_beats) {
+  for longer in beats + 1..=min(beats + tune, max_phrase_beats) {
     if not @can_fill(start, longer) { continue }
     nearest.push(longer)
     break

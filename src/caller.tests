@@ -24,7 +24,8 @@ test "the nearest phrases that can be filled" {
   home = Floor { position: example.home, last_hand: none }
   expect caller.nearest_phrases(home, 40) == [32, 48]
   expect caller.nearest_phrases(home, 3) == [16]
-  expect caller.nearest_phrases(home, 65_534) == [65_520]
+  expect caller.nearest_phrases(home, 1023) == [1008, 1024]
+  expect caller.nearest_phrases(home, 1024) == [1008]
 }
 
 // Asks about floors all over the book, with phrases of up to `longest` beats. One caller answers

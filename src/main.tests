@@ -134,7 +134,7 @@ test "bad input is refused, with its place" with scenarios {
       == refusal("a picture needs 8 dancers, and this one has 1")
     expect run_command("book nobody") == refusal(`"nobody": no such file or folder`)
     expect run_command("class book") == refusal("class:2: 'circle' isn't a keyword")
-    for option in ["-b 0", "-b 65535", "-n 0", "--last-hand both"] {
+    for option in ["-b 0", "-b 1025", "-b 65535", "-n 0", "--last-hand both"] {
       expect run_command("book class {option}").exit_code == 2
     }
 
@@ -214,13 +214,13 @@ test "any number that's typed gets its answer, or is bad input" (number: Int) wi
       == if number >= 1 { (0, "  9-16  swing              -> home") } else { (2, "") }
 
     write_file("class", "circle left")
-    is_phrase = 1 <= number <= 65_534
+    is_phrase = 1 <= number <= 1024
     phrase = run_command("book class --beats={number}")
     expect phrase.exit_code == if is_phrase { Int(number % 16 != 0) } else { 2 }
     reply: Text = if is_phrase {
       phrase.stdout
     } else {
-      "Not done: a phrase has from 1 to 65534 beats\n"
+      "Not done: a phrase has from 1 to 1024 beats\n"
     }
 
     expect run_command("book class -l", input: ":beats {number}").stdout.ends_with("{reply}\n> \n")

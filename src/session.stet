@@ -1,8 +1,8 @@
 // Follows the teacher while she improvises, and answers after each line from the same tables.
 import printf
 import ./caller { Caller, PhraseBeats }
-import ./distance
 import ./figure { Hand }
+import ./filling
 import ./referee { Floor }
 import ./report { Reporter }
 import ./tracking { Refusal }
@@ -56,7 +56,7 @@ fn Session.obey(edit self, line: Str) -> PhraseBeats? {
 fn Session.go_to(edit self, floor: Floor) { @earlier.push(replace(edit @floor, floor)) }
 
 fn read_beats(text: Str) -> PhraseBeats {
-  problem = Refusal { message: "a phrase has from 1 to {distance.max_beats} beats" }
+  problem = Refusal { message: "a phrase has from 1 to {filling.max_phrase_beats} beats" }
   number = text.parse_digits(10) else fail problem
   PhraseBeats.of(number) else fail problem
 }

@@ -22,10 +22,10 @@ CHECKSUMS = {
     "graduates, 64 beats": 0x1ecb9b5e,
     "graduates, live": 0x0d857bce,
     "beginners, quickest": 0xafa7607d,
-    "beginners, 65534 beats": 0xa61a168b,
-    "graduates, 65534 beats": 0x7ae2a764,
+    "beginners, 1024 beats": 0xeae24fa0,
+    "graduates, 1024 beats": 0x47575982,
     "graduates, 10000 ways": 0x5d285948,
-    "repertoire, 65534 beats": 0x34cadfeb,
+    "repertoire, 1024 beats": 0x4fed85a9,
     "repertoire, every detour": 0x6987e9ba,
     "figures of up to 255 beats": 0xa8f8d2ad,
     "the same, every detour": 0x4be06cab,

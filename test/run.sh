@@ -25,11 +25,11 @@ expect_exit 0 --at 'L4> F3< L3> F2< / L1> F4< F1> L2<'
 expect_text out "L1's couple half sashay"
 
 # This is the longest phrase, on a table in which every arrangement has a way home.
-expect_exit 0 --beats 65534
-expect_text out 'Way 3, in 65534 beats'
+expect_exit 0 --beats 1024
+expect_text out 'Way 3, in 1024 beats'
 
-expect_exit 1 --beats 65533
-expect_text out 'Try 65532 or 65534.'
+expect_exit 1 --beats 1023
+expect_text out 'Try 1022 or 1024.'
 
 expect_exit 0 --beats 64 --ways 10000
 expect_text out 'Way 10000, in 64 beats'

@@ -44,8 +44,10 @@ QUESTIONS = [
         Question(seed, lengths, 40, f"--beats {beats}", exit_code)
         for lengths, beats, exit_code in [
             ([8] * 250 + [3], 207, 0),
-            ([254, 255], 15797, 0),
-            ([254, 255], 4740, 1),
+            ([63, 64], 1012, 0),
+            ([63, 64], 920, 1),
+            ([247, 248], 1024, 1),
+            ([254, 255], 15797, 2),
             ([15, 16], 193, 1),
             ([31, 32], 900, 0),
         ]
