@@ -18,7 +18,7 @@ pub fn choose_hub(graph: Graph) -> Size {
   var counts = List.filled(graph.block_count(), (0, 0))
   for block in 0..counts.size {
     for link in graph.exits(block) {
-      after = link.block_after(block)
+      after = link.next_block()
       is_open = Int((link.barred == 0) & (after != block))
       counts[block].0 += is_open
       counts[after].1 += is_open
@@ -57,7 +57,7 @@ fn routes_from(graph: Graph, hub: Size) -> List<Route?> {
   waiting.push_back((hub, Route {}))
   while waiting.pop_front() is some((block, route)) {
     for link in graph.exits(block) {
-      after = link.block_after(block)
+      after = link.next_block()
       if (link.barred != 0) | (routes[after] is not none) { continue }
       longer = route.then(Route.of(link))
       routes[after] = longer
@@ -77,7 +77,7 @@ fn routes_to(graph: Graph, hub: Size) -> List<Route?> {
     for block, route in routes {
       if route is not none { continue }
       for link in graph.exits(block) {
-        onward = routes[link.block_after(block)] else continue
+        onward = routes[link.next_block()] else continue
         if link.barred != 0 { continue }
         found.push((block, Route.of(link).then(onward)))
         break
@@ -94,7 +94,7 @@ fn beats_within_hub(graph: Graph, outward: [Route?], inward: [Route?], goal: Pac
   for block, route in outward {
     there = route else continue
     for link in graph.exits(block) {
-      back = inward[link.block_after(block)] else continue
+      back = inward[link.next_block()] else continue
       round_trip = there.then(Route.of(link)).then(back)
       if round_trip.barred != 0 {
         conditional.push(round_trip)
@@ -166,7 +166,7 @@ fn beats_in_outskirts(graph: Graph, inward: [Route?]) -> Int? {
   while waiting.pop() is some((block, arrangement)) {
     if seen.size * graph.longest > sparse.max_beats { return none }
     for link in graph.exits(block) {
-      next = (link.block_after(block), shuffled(arrangement, link.shuffle))
+      next = (link.next_block(), shuffled(arrangement, link.shuffle))
       if inward[next.0] is none and seen.add(next) { waiting.push(next) }
     }
   }

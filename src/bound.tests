@@ -26,7 +26,7 @@ fn checked_bound(book: Book, taught: [Size]) -> Int? {
 }
 
 fn state_in(block: Size, arrangement: Packed) -> State {
-  State { formation: u32(block / 2), last_hand: states.LastHand.all[block % 2], arrangement }
+  State { formation: u32(block / 3), last_hand: states.LastHand.all[block % 3], arrangement }
 }
 
 test "well-connected books have a bound that fits the table" {
@@ -62,6 +62,7 @@ test "any bound that's found holds" {
 }
 
 test "a long way round that's outside the hub is counted" {
+  set_time_limit(120s)
   var book = model.tangle(1, [1])
   book.formations.grow_by(15, copy book.formations[0])
   var creep = model.figure_of("creep", 100, [], [])

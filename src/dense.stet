@@ -51,7 +51,7 @@ pub fn Dense.new(graph: Graph) -> Dense? {
     invariant every other in 0..exits.size {
       every rank: Rank {
         cell(rows, other, rank)
-          == if graph.is_home(other, rank) and other % 2 < done { 0 } else { no_way }
+          == if graph.is_home(other, rank) and other % 3 < done { 0 } else { no_way }
       }
     }
 
@@ -137,7 +137,7 @@ fn exits_and_maps(graph: Graph) -> (List<List<Exit>>, List<RowMap>) {
       invariant are_numbered(maps, numbers), is_start_of(old_maps, maps)
       invariant have_exits(graph.exits_of(block)[..done], block, graph.unit, found, maps)
 
-      after = link.block_after(block)
+      after = link.next_block()
       if after == block and link.shuffle == rank.identity { continue }
       map = copy numbers.get_or_insert((link.shuffle, link.barred), maps.size)
       if map == maps.size { maps.push(RowMap.new(link.shuffle, link.barred)) }

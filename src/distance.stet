@@ -60,13 +60,7 @@ spec fn Distances.entry(self, block: Int, rank: Rank) -> Int? {
 // This is `at_least` for claims.
 pub spec fn Distances.estimate(self, state: State) -> Int {
   opaque
-  (first, number) = (2 * Int(state.formation), ranked(state.arrangement))
-  (left, right) = (@entry(first, number) else @horizon, @entry(first + 1, number) else @horizon)
-  match state.last_hand {
-    :left => left
-    :right => right
-    :neither => min(left, right)
-  }
+  @entry(state.block(), ranked(state.arrangement)) else @horizon
 }
 
 // Whichever table is in use, and however far it has grown, it never says that a state is farther
@@ -75,23 +69,9 @@ pub proof fn never_overestimates(distances: Distances, graph: Graph, state: Stat
   require distances.is_sound(graph), graph.has_way(state, beats), beats < no_way
   claim distances.estimate(state) <= beats
 
-  (first, number) = (2 * Int(state.formation), ranked(state.arrangement))
-
-  // The way is from one of the formation's two blocks.
-  block = if state.last_hand != :right and graph.gets_home(first, number, beats) {
-    first
-  } else {
-    first + 1
+  if distances.table is :sparse(near) {
+    sparse.has_every_way(near, graph, state.block(), ranked(state.arrangement), beats)
   }
-
-  entry_is_low(distances, graph, block, number, beats)
-}
-
-proof fn entry_is_low(distances: Distances, graph: Graph, block: Int, rank: Rank, beats: Int) {
-  require distances.is_sound(graph), graph.gets_home(block, rank, beats), beats < no_way
-  claim (distances.entry(block, rank) else distances.horizon) <= beats
-
-  if distances.table is :sparse(near) { sparse.has_every_way(near, graph, block, rank, beats) }
 }
 
 pub fn Distances.new(graph: Graph) -> Distances {
@@ -106,7 +86,7 @@ pub fn Distances.new(graph: Graph) -> Distances {
 pub inline fn Distances.at_least(self, state: State) -> Int {
   claim result == @estimate(state)
 
-  state.lowest((block, rank) => @get(block, rank) else @horizon)
+  @get(state.block(), rank.rank_of(state.arrangement)) else @horizon
 }
 
 // Returns false if the table shows that the state is more than so many beats from home.
@@ -117,8 +97,7 @@ pub inline fn Distances.may_be_within(self, state: State, beats: Int) -> Bool {
 }
 
 pub inline fn Distances.prefetch(self, state: State) {
-  block = 2 * Int(state.formation) + Int(state.last_hand) % 2
-  number = rank.rank_of(state.arrangement)
+  (block, number) = (state.block(), rank.rank_of(state.arrangement))
   match @table {
     :sparse(near) => near.prefetch(block, number)
     :dense(whole) => whole.prefetch(block, number)

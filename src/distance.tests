@@ -41,7 +41,7 @@ test "the whole example book brings home every arrangement in every formation" {
   example = squares()
   distances = finished(Graph.new(example, List.filled_by(example.figures.size, n => Size(n))))
   expect example.formations.size == 20
-  for block in 0..40 { expect distances.ranks_with_a_way(block).size == 40_320 }
+  for block in 0..60 { expect distances.ranks_with_a_way(block).size == 40_320 }
 }
 
 // Returns a book whose one figure has to be danced 15 times for each formation, to go right round.

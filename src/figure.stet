@@ -91,16 +91,8 @@ pub fn Figure.dance(self, position: Position) -> Position? {
   Position { formation: move.to, dancers }
 }
 
-pub spec fn held(last_hand: Hand?) -> [Hand] {
-  if last_hand is some(hand) { [hand] } else { [] }
-}
-
-// A figure without hands leaves the last hand as it was.
-pub fn Figure.hand_after(self, last_hand: Hand?) -> Hand? {
-  claim result == (held(last_hand) + @hands).last()
-
-  if @hands.last() is some(hand) { hand } else { last_hand }
-}
+// A figure without hands leaves no last hand, so either may come next.
+pub fn Figure.last_hand(self) -> Hand? { @hands.last() }
 
 // The figure already has a move that does something else from some position that this one allows.
 pub data Ambiguous {}

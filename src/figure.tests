@@ -35,9 +35,9 @@ test "two moves may overlap only if they do the same thing" {
   expect figure_with([], [cycle(leaders, 1), cycle(heads, 1), cycle(heads, 1)]).moves.size == 2
 }
 
-test "the last hand is the figure's own, if it has any" (last_hand: Hand?) {
-  expect figure_with([:right, :left], []).hand_after(last_hand) == :left
-  expect figure_with([], []).hand_after(last_hand) == last_hand
+test "the last hand is the figure's own, and there's none after a figure without hands" {
+  expect figure_with([:right, :left], []).last_hand() == :left
+  expect figure_with([], []).last_hand() is none
 }
 
 test "no move sends two dancers to one spot" {

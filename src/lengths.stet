@@ -40,7 +40,7 @@ fn next_row(earlier: [List<Bool>], graph: Graph) -> List<Bool> {
   List.filled_by(graph.block_count(), block => {
     if earlier.is_empty() { return graph.home_blocks().has(block) }
     graph.exits(block).any(link => {
-      link.beats <= earlier.size and earlier[earlier.size - link.beats][link.block_after(block)]
+      link.beats <= earlier.size and earlier[earlier.size - link.beats][link.next_block()]
     })
   })
 }
@@ -52,6 +52,5 @@ pub inline fn Lengths.may_fit(self, state: State, beats: Int) -> Bool {
   }
 
   row = @rows.get(beats) else return true
-  first = 2 * Int(state.formation)
-  (state.last_hand != :right and row[first]) or (state.last_hand != :left and row[first + 1])
+  row[state.block()]
 }

@@ -27,5 +27,5 @@ fn lengths_from_boxes(last_hand: Hand?) -> List<Int> {
 
 test "it rules out what the formations and hands don't allow, as far as it has been made" {
   expect lengths_from_boxes(each<Hand?>(none, :right)) == [16, 22, 28, 31, 32]
-  expect lengths_from_boxes(:left) == [31, 32]
+  expect lengths_from_boxes(:left) == [22, 28, 31, 32]
 }

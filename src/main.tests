@@ -40,7 +40,46 @@ test "ways home after some calls" with scenarios {
     expect run_command("book class -n 2 --last-hand right {box}")
       == CommandResult { stdout: expected }
     calls = "heads square thru, square thru three, trade by, square thru three, trade by"
-    expect run_command("book class -n 2 --after \"{calls}\"") == CommandResult { stdout: expected }
+    expect run_command("book class -n 2 --after \"{calls}\"")
+      == CommandResult { stdout: expected.replace(", after the right hand", "") }
+  })
+}
+
+test "a dosado frees the hand that has just been used" with scenarios {
+  expected = """
+    Formation: boxes, after the left hand
+      L4> F3< L3> F2<
+      F4> L1< F1> L2<
+
+    Way 1, in 22 beats
+        1-6  dosado             -> boxes
+       7-14  allemande left  L  -> ring
+      15-22  swing              -> home
+
+    """
+  with_tool(() => {
+    start = each(`-a "heads square thru"`, "{box} --last-hand left")
+    expect run_command("book class {start} -n 1") == CommandResult { stdout: expected }
+    expect run_command("book class {start} -a dosado") == run_command("book class {box}")
+
+    // A second dosado would be a useless loop.
+    write_file("class", "dosado\nallemande left\nswing")
+    expect run_command("book class {start}") == CommandResult { stdout: expected }
+  })
+}
+
+test "a phrase may use a hand again after a figure without hands" with scenarios {
+  expected = """
+    Way 1, in 32 beats
+        1-8  allemande left  L  -> ring
+       9-16  swing              -> home
+      17-24  allemande left  L  -> ring
+      25-32  swing              -> home
+
+    """
+  with_tool(() => {
+    write_file("class", "allemande left\nswing")
+    expect run_command("book class -b 32").stdout.ends_with(expected)
   })
 }
 
@@ -50,6 +89,11 @@ test "a second --after adds to the first" with scenarios {
       == run_command(`book class --after "four followers chain, heads lead right"`)
     expect run_command(`book class --after "heads lead right" --after "circle left"`)
       == refusal("'circle left' can't start from 'boxes'")
+
+    write_file("class", "dosado\nallemande left\nswing\nfour followers chain")
+    calls = `--after "four followers chain" -a "heads square thru, dosado"`
+    expect last_line(run_command("book class -n 1 {calls}"))
+      == (0, "  17-24  four followers chain  RL  -> home")
   })
 }
 
@@ -117,9 +161,17 @@ test "each reason for having nothing to offer" with scenarios {
 
     write_file("class", "allemande left\nswing")
     expect last_line(run_command("book class {box} -b 200"))
-      == (1, "No way home takes exactly 200 beats.")
+      == (1, "No way home takes exactly 200 beats. Try 192 or 208.")
     expect last_line(run_command("book class {box} --last-hand left"))
       == (1, "Every way home that this class knows would use the same hand twice running.")
+
+    write_file("class", "dosado\nallemande left\nswing")
+    expect last_line(run_command("book class {box} --last-hand left -b 16"))
+      == (1, "No way home takes exactly 16 beats. The quickest takes 22.")
+
+    write_file("class", "swing")
+    expect last_line(run_command(`book class -a "allemande left" -b 200`))
+      == (1, "No way home takes exactly 200 beats.")
 
     write_file("class", "")
     expect last_line(run_command("book class {box} {each("", "-b 16")}"))

@@ -1,6 +1,5 @@
-// A slow and plain model, and small generated books to compare it on. It searches forward, keeps
-// "no hand yet" as a state of its own, and has no ranks or tables. It calls none of the program's
-// code, except to build a figure.
+// A slow and plain model, and small generated books to compare it on. It searches forward, and has
+// no ranks or tables. It calls none of the program's code, except to build a figure.
 import random
 import ./book { Book, Formation }
 import ./dancer { Dancer, Group }
@@ -15,6 +14,7 @@ pub fn step(figure: Figure, floor: Floor) -> Floor? {
     last_hand = hand
   }
 
+  if figure.hands.is_empty() { last_hand = none }
   for move in figure.moves {
     var fits = move.from == floor.position.formation, dancers = copy floor.position.dancers
     for spot, number in floor.position.dancers {

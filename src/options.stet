@@ -79,7 +79,7 @@ pub Options is Iterator {
       if @lane == 0 {
         @arrangements = fan_out(@state.arrangement, @graph.shuffles[@at..@at + fan_size])
         for k, link in @graph.links[@at..min(@at + fan_size, @end)] {
-          @distances.prefetch(link.state_after(@state, @arrangements[k]))
+          @distances.prefetch(link.state_after(@arrangements[k]))
         }
       }
 
@@ -94,11 +94,7 @@ pub Options is Iterator {
       // Two of a figure's moves may both apply, if they do the same thing.
       if (@placings & link.barred != 0) | (link.lesson == @last_lesson) { continue }
       @last_lesson = link.lesson
-      return Option {
-        next: link.state_after(@state, arrangement),
-        lesson: link.lesson,
-        beats: link.beats,
-      }
+      return Option { next: link.state_after(arrangement), lesson: link.lesson, beats: link.beats }
     }
 
     none

@@ -49,7 +49,7 @@ pub type Phrases {
 pub spec fn Phrases.is_for(self, graph: Graph) -> Bool {
   opaque
   @members.size == graph.blocks()
-    and has_home(@pages[0], @members, graph, 2)
+    and has_home(@pages[0], @members, graph, 3)
     and have_arrivals(@arrivals, graph, graph.blocks())
 }
 
@@ -87,7 +87,7 @@ fn arrivals_in(graph: Graph) -> List<List<Arrival>> {
         has_arrival(arrivals, from, earlier)
       }
 
-      arrivals[link.block_after(from)].push(Arrival.of(from, link))
+      arrivals[link.next_block()].push(Arrival.of(from, link))
     }
   }
 
@@ -146,12 +146,8 @@ pub fn Phrases.fits(self, state: State, beats: Size) -> Bool {
   bit = (beats + page_beats - 1) % page_beats
   prove number == stored(@pages.size, @period, page_of(beats))
   proof misses_no_way(self, state, beats)
-  misses = state.lowest((block, rank) => {
-    slot = @members[block].slots[rank]
-    Int(slot == no_slot or (@pages[number][block][slot] >> bit) & 1 == 0)
-  })
-
-  misses == 0
+  slot = @members[state.block()].slots[rank.rank_of(state.arrangement)]
+  slot != no_slot and (@pages[number][state.block()][slot] >> bit) & 1 == 1
 }
 
 fn page_of(beats: Size) -> Size { beats.ceil_div(page_beats) }

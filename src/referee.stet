@@ -3,7 +3,7 @@
 part proofs/referee
 
 import ./book { Book }
-import ./figure { Figure, Hand, Move, Position, held, leads }
+import ./figure { Figure, Hand, Move, Position, leads }
 import ./picture { dancer_count }
 
 // Where the dancers are, and the hand that they used last, if any.
@@ -26,7 +26,9 @@ pub spec fn obeys_rules(
       any move in moves_of(book, way[i]) { leads(move, before(start, way, i), way[i].after) }
     })
     and before(start, way, way.size) == book.home
-    and alternates(held(start.last_hand) + way.flat_map(step => hands_of(book, step)))
+    and (every i in 0..way.size {
+      alternates(held(hand_before(book, start, way, i)) + hands_of(book, way[i]))
+    })
     and (if phrase is some(beats) { length(book, way) == beats })
 }
 
@@ -34,6 +36,15 @@ pub spec fn length(book: Book, way: [Step]) -> Int { way.sum(step => beats_of(bo
 
 spec fn before(start: Floor, way: [Step], i: Int) -> Position {
   if way.get(i - 1) is some(step) { step.after } else { start.position }
+}
+
+// Only the figure directly before counts, so there's none after one without hands.
+spec fn hand_before(book: Book, start: Floor, way: [Step], i: Int) -> Hand? {
+  if way.get(i - 1) is some(step) { hands_of(book, step).last() } else { start.last_hand }
+}
+
+spec fn held(last_hand: Hand?) -> [Hand] {
+  if last_hand is some(hand) { [hand] } else { [] }
 }
 
 spec fn moves_of(book: Book, step: Step) -> [Move] {
@@ -100,11 +111,26 @@ fn is_danced(move: Move, from: Position, to: Position) -> Bool {
 
 fn changes_hands(book: Book, start: Floor, way: [Step]) -> Bool {
   require way.all(step => step.figure < book.figures.size)
-  claim result == alternates(held(start.last_hand) + way.flat_map(step => hands_of(book, step)))
+  claim result == every i in 0..way.size {
+    alternates(held(hand_before(book, start, way, i)) + hands_of(book, way[i]))
+  }
 
-  var hands = List<Hand>()
-  if start.last_hand is some(hand) { hands.push(hand) }
-  hands.append(way.flat_map(step => book.figures[step.figure].hands))
+  var last_hand = start.last_hand
+  for at, step in way {
+    invariant last_hand == hand_before(book, start, way, at)
+
+    figure = book.figures[step.figure]
+    if not can_follow(last_hand, figure.hands) { return false }
+    last_hand = figure.last_hand()
+  }
+
+  true
+}
+
+fn can_follow(last_hand: Hand?, hands: [Hand]) -> Bool {
+  claim result == alternates(held(last_hand) + hands)
+
+  if last_hand is some(last) and hands.first() == last { return false }
   for i in 1..hands.size {
     if hands[i - 1] == hands[i] { return false }
   }

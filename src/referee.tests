@@ -29,10 +29,23 @@ test "a good way is approved, and each broken rule is noticed" {
   expect not approves(example, taught, home, none, shortcut)
 }
 
-test "figures without hands don't excuse the same hand twice" {
+test "a figure without hands frees both, and only for the figure directly after it" {
   example = squares()
+  taught = samples.beginners(example)
   home = Floor { position: example.home, last_hand: none }
-  way = way_of(example, "allemande left, swing, allemande left, swing")
-  expect approves(example, samples.beginners(example), home, none, way[..2])
-  expect not approves(example, samples.beginners(example), home, none, way)
+  twice = way_of(example, "allemande left, swing, allemande left, swing")
+  expect approves(example, taught, home, none, twice)
+
+  after_left = Floor { ..home, last_hand: :left }
+  expect approves(
+    example,
+    taught,
+    after_left,
+    none,
+    way_of(example, "circle left, allemande left, swing"),
+  )
+
+  freed = way_of(example, "circle left, heads square thru, dosado, allemande left, swing")
+  expect approves(example, taught, home, none, freed)
+  expect not approves(example, taught, home, none, freed[..2].list() + freed[3..].list())
 }

@@ -28,7 +28,7 @@ test "a phrase length is for one answer" {
   expect quickest.contains("Way 1, in 16 beats")
   expect session.reply(":beats 32").contains("Way 1, in 32 beats")
   expect session.reply("") == quickest
-  expect session.reply(":hand left").contains("square thru three")
+  expect session.reply(":hand left").contains("Way 1, in 22 beats")
   expect session.reply(":hand none") == quickest
 }
 
@@ -37,6 +37,15 @@ test "a new picture forgets the last hand, and undoing it brings the hand back" 
   after_left = session.reply("heads square thru")
   expect after_left.starts_with("Formation: boxes, after the left hand\n")
   expect session.reply(":at L4> F3< L3> F2< / F4> L1< F1> L2<").starts_with("Formation: boxes\n")
+  expect session.reply(":undo") == after_left
+}
+
+test "a figure without hands frees the last hand, and undoing it brings the hand back" {
+  var session = beginners_session()
+  free = session.reply(":at L4> F3< L3> F2< / F4> L1< F1> L2<")
+  after_left = session.reply(each(":hand left", "allemande left, swing, heads square thru"))
+  expect after_left.starts_with("Formation: boxes, after the left hand\n")
+  expect session.reply("dosado") == free
   expect session.reply(":undo") == after_left
 }
 

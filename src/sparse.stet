@@ -25,7 +25,7 @@ pub type Sparse {
   spans: List<Span>,
   pub readonly radius: Size = 0,
   farthest: Size = 0,
-  pub readonly size: Size = 2,
+  pub readonly size: Size = 3,
   pub readonly repeats: Size = 0,
   pub readonly work: Size = 0,
 }
@@ -54,7 +54,7 @@ pub fn Sparse.new(graph: Graph) -> Sparse {
     invariant every other in 0..blocks.size {
       every rank: Rank {
         entry_in(blocks, other, rank)
-          == if graph.is_home(other, rank) and other % 2 < done { 0 } else { none }
+          == if graph.is_home(other, rank) and other % 3 < done { 0 } else { none }
       }
     }
 
@@ -105,7 +105,7 @@ pub simd fn Sparse.grow(edit self, graph: Graph) {
     steps.find_ranks()
     found = steps.ranks[..steps.count]
     prove every due: Rank {
-      if is_due(@blocks, graph.exits_of(block), block, due, @radius) { found.has(due) }
+      if is_due(@blocks, graph.exits_of(block), due, @radius) { found.has(due) }
     } by {
       rank.unrank_round_trip(due)
     }
@@ -142,7 +142,7 @@ inline fn Sparse.step_back(self, graph: Graph, block: Size, edit steps: Steps) {
   proved require lists_shells(@blocks, @spans, @radius, graph.longest)
   claim steps.count <= steps.arrangements.size
   claim every due: Rank {
-    if is_due(@blocks, graph.exits_of(block), block, due, @radius) {
+    if is_due(@blocks, graph.exits_of(block), due, @radius) {
       steps.arrangements[..steps.count].has(unranked(due))
     }
   }
@@ -151,15 +151,15 @@ inline fn Sparse.step_back(self, graph: Graph, block: Size, edit steps: Steps) {
   for done, link in graph.exits(block) {
     invariant steps.count <= steps.arrangements.size
     invariant every due: Rank {
-      if is_due(@blocks, graph.exits_of(block)[..done], block, due, @radius) {
+      if is_due(@blocks, graph.exits_of(block)[..done], due, @radius) {
         steps.arrangements[..steps.count].has(unranked(due))
       }
     }
 
-    after = link.block_after(block)
+    after = link.next_block()
     span = @spans[link.beats * @blocks.size + after]
     prove every due: Rank {
-      if is_due_by(@blocks, link, block, due, @radius) {
+      if is_due_by(@blocks, link, due, @radius) {
         span.lists(@blocks[after].ranks, moved(due, link.shuffle))
       }
     }
@@ -172,7 +172,7 @@ inline fn Sparse.step_back(self, graph: Graph, block: Size, edit steps: Steps) {
     steps.count += undo(link, ends, edit steps.arrangements[steps.count..])
     spec added = steps.arrangements[earlier.size..steps.count]
     prove every due: Rank {
-      if is_due_by(@blocks, link, block, due, @radius) { added.has(unranked(due)) }
+      if is_due_by(@blocks, link, due, @radius) { added.has(unranked(due)) }
     } by {
       rank.inverse_undoes(due, link.shuffle)
     }

@@ -2,8 +2,8 @@
 // last hand used, and an arrangement. The states with one formation and one hand are a block, and a
 // figure links whole blocks, so the graph is never stored state by state.
 //
-// No block is needed for "no hand yet". A way from there begins with the left hand, with the right
-// or has neither, so it's also a way from one of the other two.
+// A formation has three blocks, since there's no last hand at first, or after a figure without
+// hands.
 part proofs/states
 
 import ./book { Book }
@@ -39,13 +39,7 @@ pub inline fn slot_for(key: u64, size: Size) -> Size {
   Int((key *% 0x9e37_79b9_7f4a_7c15).mul_high(u64(size)))
 }
 
-// Returns what `look` finds at this state's block and rank. If no hand has been used, it looks in
-// both of the formation's blocks, and returns the lower.
-pub inline fn State.lowest(self, look: fn(Size, Rank) -> Int) -> Int {
-  (first, number) = (2 * Int(@formation), rank.rank_of(@arrangement))
-  if @last_hand == :neither { return min(look(first, number), look(first + 1, number)) }
-  look(first + Int(@last_hand), number)
-}
+pub inline fn State.block(self) -> Size { 3 * Int(@formation) + Int(@last_hand) }
 
 // One move of a taught figure. `lesson` is the figure's place in the class's list, `to` is the
 // formation that it ends in, and `last_hand` is the last that the figure itself uses.
@@ -60,32 +54,13 @@ pub type Link {
 }
   claim @beats > 0, is_one_to_one(@shuffle), @undo == rank.inverse(@shuffle)
 
-pub spec fn Link.next_block(self, block: Int) -> Int {
-  2 * Int(@to) + if @last_hand == :neither { block % 2 } else { Int(@last_hand) }
-}
-
-// Returns the block that the link leads to from this one.
-pub inline fn Link.block_after(self, block: Size) -> Size {
-  claim result == @next_block(block)
-
-  2 * Int(@to) + Int(hands_after[Int(@last_hand)][block % 2])
-}
+// Returns the block that the link leads to, whichever hand came before it.
+pub inline fn Link.next_block(self) -> Size { 3 * Int(@to) + Int(@last_hand) }
 
 // Returns the state after the link, given the arrangement that its shuffle makes.
-pub inline fn Link.state_after(self, state: State, arrangement: Packed) -> State {
-  State {
-    formation: @to,
-    last_hand: hands_after[Int(@last_hand)][Int(state.last_hand)],
-    arrangement,
-  }
+pub inline fn Link.state_after(self, arrangement: Packed) -> State {
+  State { formation: @to, last_hand: @last_hand, arrangement }
 }
-
-// hands_after[the figure's][the one before it] is a table so that the hot loops don't branch.
-const hands_after: [[LastHand; 3]; 3] = [
-  [:left, :left, :left],
-  [:right, :right, :right],
-  [:left, :right, :neither],
-]
 
 pub const fan_size = 16
 
@@ -120,24 +95,20 @@ pub spec fn Graph.gets_home(self, block: Int, rank: Rank, beats: Int) -> Bool {
   if beats <= 0 { return beats == 0 and @is_home(block, rank) }
   any link in @exits_of(block) {
     is_free(unranked(rank), link.barred)
-      and @gets_home(link.next_block(block), moved(rank, link.shuffle), beats - link.beats)
+      and @gets_home(link.next_block(), moved(rank, link.shuffle), beats - link.beats)
   }
 }
 
 pub spec fn Graph.is_home(self, block: Int, rank: Rank) -> Bool {
-  0 <= block - 2 * Int(@home.formation) <= 1 and rank == ranked(@home.arrangement)
+  0 <= block - 3 * Int(@home.formation) <= 2 and rank == ranked(@home.arrangement)
 }
 
-// If no hand has been used, a way from either of the formation's blocks will do.
 pub spec fn Graph.has_way(self, state: State, beats: Int) -> Bool {
   opaque
 
   claim not result or beats >= 0
 
-  (first, number) = (2 * Int(state.formation), ranked(state.arrangement))
-  is_one_to_one(state.arrangement)
-    and ((state.last_hand != :right and @gets_home(first, number, beats))
-      or (state.last_hand != :left and @gets_home(first + 1, number, beats)))
+  is_one_to_one(state.arrangement) and @gets_home(state.block(), ranked(state.arrangement), beats)
 }
 
 // Every way that obeys the rules is in the graph, and each link has its figure's beats.
@@ -195,20 +166,20 @@ pub fn Graph.new(book: Book, taught: [Size]) -> Graph {
   graph
 }
 
-pub spec fn Graph.blocks(self) -> Int { @starts.size / 3 * 2 }
+pub spec fn Graph.blocks(self) -> Int { @starts.size - 1 }
 
-pub inline fn Graph.block_count(self) -> Size { @starts.size / 3 * 2 }
+pub inline fn Graph.block_count(self) -> Size { @starts.size - 1 }
 
-pub fn Graph.home_blocks(self) -> [Size; 2] {
-  [2 * Int(@home.formation), 2 * Int(@home.formation) + 1]
+pub fn Graph.home_blocks(self) -> [Size; 3] {
+  first = 3 * Int(@home.formation)
+  [first, first + 1, first + 2]
 }
 
 // Returns the links that lead out of the block.
 pub inline fn Graph.exits(self, block: Size) -> [Link] {
   claim result == @exits_of(block)
 
-  run = block + block / 2
-  @links[@starts[run]..@starts[run + 2]]
+  @links[@starts[first_run(block)]..@starts[end_run(block)]]
 }
 
 pub spec fn Graph.exits_of(self, block: Int) -> [Link] {
@@ -216,13 +187,17 @@ pub spec fn Graph.exits_of(self, block: Int) -> [Link] {
 
   claim result.is_empty() or 0 <= block < @blocks()
   claim every link in result {
-    link.to < @blocks() / 2 and link.beats <= @longest and is_multiple(link.beats, @unit)
+    link.to < @blocks() / 3 and link.beats <= @longest and is_multiple(link.beats, @unit)
   }
 
   if not 0 <= block < @blocks() { return [] }
-  run = block + block / 2
-  @links[@starts[run]..@starts[run + 2]]
+  @links[@starts[first_run(block)]..@starts[end_run(block)]]
 }
+
+// After the right hand, a formation's first run is left out, and after the left, its last.
+inline fn first_run(block: Size) -> Size { block / 3 * 3 + Int(block % 3 == Int(LastHand.right)) }
+
+inline fn end_run(block: Size) -> Int { block / 3 * 3 + 3 - Int(block % 3 == Int(LastHand.left)) }
 
 // Returns the start and the end of the links that the state's formation and last hand allow.
 pub inline fn Graph.links_from(self, state: State) -> (Size, Size) {
@@ -325,7 +300,7 @@ inline fn Link.of(figure: Figure, lesson: u32, move: Move) -> Link {
     lesson,
     to: u32(move.to),
     beats: u8(figure.beats),
-    last_hand: last_hand_of(figure.hand_after(none)),
+    last_hand: last_hand_of(figure.last_hand()),
   }
 }
 

@@ -34,7 +34,7 @@ pub fn follow_calls(of: Book, start: Floor, calls: Str) -> Floor {
       else fail Refusal { message: "the book has no figure called '{call.name.trim()}'" }
     called = of.figures[number]
     position = called.dance(floor.position) else fail impossible(of, number, floor.position)
-    floor = Floor { position, last_hand: called.hand_after(floor.last_hand) }
+    floor = Floor { position, last_hand: called.last_hand() }
   }
 
   floor
@@ -51,10 +51,7 @@ spec fn followed(of: Book, start: Floor, calls: [Call]) -> Floor? {
   call = calls.last() else return start
   before = try followed(of, start, calls[..calls.size - 1])
   called = try of.figures.get(try call.figure)
-  Floor {
-    position: try called.dance(before.position),
-    last_hand: called.hand_after(before.last_hand),
-  }
+  Floor { position: try called.dance(before.position), last_hand: called.hands.last() }
 }
 
 proof fn stays_refused(of: Book, start: Floor, calls: [Call], done: Int) {

@@ -9,8 +9,9 @@ fn from_home(calls: Str) -> Floor {
 }
 
 test "calls lead to a position and a last hand" {
-  expect from_home("Heads square thru, dosado,")
-    == Floor { position: read_position(squares(), zero_box), last_hand: :left }
+  position = read_position(squares(), zero_box)
+  expect from_home("Heads square thru,") == Floor { position, last_hand: :left }
+  expect from_home("Heads square thru, dosado,") == Floor { position, last_hand: none }
   expect from_home("") == Floor { position: squares().home, last_hand: none }
 }
 
@@ -52,8 +53,7 @@ test "typed names are followed as the model dances them" (sketch: Sketch, number
       return
     }
 
-    expected.position = after.position
-    if after.last_hand is not none { expected.last_hand = after.last_hand }
+    expected = after
     expect follow_calls(sketch.book(), sketch.start(), calls) == expected
   }
 }

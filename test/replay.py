@@ -77,6 +77,8 @@ def dance(figure, floor, hand):
         if given == hand:
             return None
         hand = given
+    if not figure.hands:
+        hand = ""
     for turns in range(4):
         turned = turn_left(floor, turns)
         for conditions, before, after in figure.moves:

@@ -13,8 +13,10 @@ spec fn cell(rows: [Row], block: Int, rank: Rank) -> u8 {
 }
 
 spec fn has_home(rows: [Row], graph: Graph) -> Bool {
-  (block, rank) = (2 * Int(graph.home.formation), ranked(graph.home.arrangement))
-  cell(rows, block, rank) == 0 and cell(rows, block + 1, rank) == 0
+  (block, rank) = (3 * Int(graph.home.formation), ranked(graph.home.arrangement))
+  cell(rows, block, rank) == 0
+    and cell(rows, block + 1, rank) == 0
+    and cell(rows, block + 2, rank) == 0
 }
 
 spec fn are_numbered(maps: [RowMap], numbers: Map<(Packed, Placings), Size>) -> Bool {
@@ -26,8 +28,8 @@ spec fn is_start_of(first: [RowMap], maps: [RowMap]) -> Bool {
   first.size <= maps.size and every n, map in first { identical(maps[n], map) }
 }
 
-spec fn Exit.stands_for(self, link: Link, block: Int, unit: Int, maps: [RowMap]) -> Bool {
-  @after == link.next_block(block)
+spec fn Exit.stands_for(self, link: Link, unit: Int, maps: [RowMap]) -> Bool {
+  @after == link.next_block()
     and unit > 0
     and @units == link.beats / unit
     and @map < maps.size
@@ -37,8 +39,8 @@ spec fn Exit.stands_for(self, link: Link, block: Int, unit: Int, maps: [RowMap])
 // Each link has an exit, unless it changes nothing.
 spec fn have_exits(links: [Link], block: Int, unit: Int, exits: [Exit], maps: [RowMap]) -> Bool {
   every link in links {
-    (link.next_block(block) == block and link.shuffle == rank.identity)
-      or any exit in exits { exit.stands_for(link, block, unit, maps) }
+    (link.next_block() == block and link.shuffle == rank.identity)
+      or any exit in exits { exit.stands_for(link, unit, maps) }
   }
 }
 
@@ -313,7 +315,7 @@ proof fn follow_link(
     graph.exits_of(block).has(link),
     is_free(unranked(start), link.barred)
 
-  spec rest = cell(whole.rows, link.next_block(block), moved(start, link.shuffle))
+  spec rest = cell(whole.rows, link.next_block(), moved(start, link.shuffle))
 
   require rest != no_way
 
@@ -322,8 +324,7 @@ proof fn follow_link(
   rank.identity_moves_nobody(start)
   prove link.beats / graph.unit <= graph.longest / graph.unit
   prove rest + graph.longest / graph.unit < no_way
-  if exits[block].first_where(exit => exit.stands_for(link, block, graph.unit, maps))
-      is some(exit) {
+  if exits[block].first_where(exit => exit.stands_for(link, graph.unit, maps)) is some(exit) {
     prove is_settled(whole.rows, block, exit, maps),
       maps[exit.map].takes(start, moved(start, link.shuffle))
   }
@@ -345,7 +346,7 @@ proof fn follow_way(
 
   if beats > 0 {
     link = graph.first_link(block, start, beats)
-    (after, end, rest) = (link.next_block(block), moved(start, link.shuffle), beats - link.beats)
+    (after, end, rest) = (link.next_block(), moved(start, link.shuffle), beats - link.beats)
     follow_way(whole, graph, exits, maps, after, end, rest)
     follow_link(whole, graph, exits, maps, block, start, link)
   }

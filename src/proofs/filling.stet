@@ -9,13 +9,7 @@ proof fn is_not_ruled_out(graph: Graph, distances: Distances, start: State, beat
   claim beats % graph.unit == 0, distances.estimate(start) <= beats
 
   distance.never_overestimates(distances, graph, start, beats)
-  (first, number) = (2 * Int(start.formation), rank.ranked(start.arrangement))
-  states.way_is_multiple(
-    graph,
-    if graph.gets_home(first, number, beats) { first } else { first + 1 },
-    number,
-    beats,
-  )
+  states.way_is_multiple(graph, start.block(), rank.ranked(start.arrangement), beats)
 }
 
 spec fn Tree.is_new(self, start: State, beats: Int) -> Bool {

@@ -33,9 +33,10 @@ spec fn slot_of(members: [Members], block: Int, rank: Rank) -> Int {
 }
 
 spec fn has_home(page: Page, members: [Members], graph: Graph, count: Int) -> Bool {
-  (block, rank) = (2 * Int(graph.home.formation), ranked(graph.home.arrangement))
+  (block, rank) = (3 * Int(graph.home.formation), ranked(graph.home.arrangement))
   (count < 1 or is_set(page, block, slot_of(members, block, rank), 63))
     and (count < 2 or is_set(page, block + 1, slot_of(members, block + 1, rank), 63))
+    and (count < 3 or is_set(page, block + 2, slot_of(members, block + 2, rank), 63))
 }
 
 spec fn Arrival.stands_for(self, from: Int, link: Link) -> Bool {
@@ -46,8 +47,8 @@ spec fn Arrival.stands_for(self, from: Int, link: Link) -> Bool {
 }
 
 spec fn has_arrival(arrivals: [List<Arrival>], from: Int, link: Link) -> Bool {
-  0 <= link.next_block(from) < arrivals.size
-    and any arrival in arrivals[link.next_block(from)] { arrival.stands_for(from, link) }
+  0 <= link.next_block() < arrivals.size
+    and any arrival in arrivals[link.next_block()] { arrival.stands_for(from, link) }
 }
 
 spec fn have_arrivals(arrivals: [List<Arrival>], graph: Graph, count: Int) -> Bool {
@@ -279,7 +280,7 @@ proof fn follow_way(table: Phrases, graph: Graph, block: Int, start: Rank, beats
 
   if beats > 0 {
     link = graph.first_link(block, start, beats)
-    (after, end, rest) = (link.next_block(block), moved(start, link.shuffle), beats - link.beats)
+    (after, end, rest) = (link.next_block(), moved(start, link.shuffle), beats - link.beats)
     follow_way(table, graph, after, end, rest)
     prove has_arrival(table.arrivals, block, link)
     arrival =
@@ -296,15 +297,14 @@ proof fn follow_way(table: Phrases, graph: Graph, block: Int, start: Rank, beats
 proof fn misses_no_way(table: Phrases, state: State, beats: Size) {
   require table.has_page((beats + 63) / 64)
 
-  spec (first, number) = (2 * Int(state.formation), ranked(state.arrangement))
+  spec (block, number) = (state.block(), ranked(state.arrangement))
   claim fits_members(table.page((beats + 63) / 64), table.members)
   claim every graph: Graph {
     if table.is_for(graph) and graph.has_way(state, beats) {
-      (state.last_hand != :right and table.has_bit_for(first, number, beats))
-        or (state.last_hand != :left and table.has_bit_for(first + 1, number, beats))
+      table.has_bit_for(block, number, beats)
     }
   } by {
-    if graph.gets_home(first, number, beats) { follow_way(table, graph, first, number, beats) }
+    if graph.gets_home(block, number, beats) { follow_way(table, graph, block, number, beats) }
   }
 
   page_fits(table, (beats + 63) / 64)

@@ -18,23 +18,12 @@ pub proof fn first_step(book: Book, taught: [Size], start: Floor, way: [Step]) {
   claim way[0].figure < book.figures.size, taught.has(way[0].figure)
   claim any move in book.figures[way[0].figure].moves { leads(move, start.position, way[0].after) }
   claim start.last_hand is none or book.figures[way[0].figure].hands.first() != start.last_hand
-  claim is_way(book, taught, after_first(book, start, way[0]), way[1..])
+  claim is_way(book, taught, after_first(book, way[0]), way[1..])
   claim length(book, way) == book.figures[way[0].figure].beats + length(book, way[1..])
 
-  rest = way[1..]
-  later = rest.flat_map(step => hands_of(book, step))
   prove obeys_rules(book, taught, start, none, way)
-  prove way.flat_map(step => hands_of(book, step)) == hands_of(book, way[0]) + later
 }
 
-pub spec fn after_first(book: Book, start: Floor, step: Step) -> Floor {
-  Floor { position: step.after, last_hand: (held(start.last_hand) + hands_of(book, step)).last() }
-}
-
-// A way that may begin with either hand is also a way after one of them.
-pub proof fn one_hand_will_do(book: Book, taught: [Size], start: Floor, way: [Step]) {
-  require is_way(book, taught, start, way)
-  claim start.last_hand is not none
-    or is_way(book, taught, Floor { ..start, last_hand: :left }, way)
-    or is_way(book, taught, Floor { ..start, last_hand: :right }, way)
+pub spec fn after_first(book: Book, step: Step) -> Floor {
+  Floor { position: step.after, last_hand: hands_of(book, step).last() }
 }

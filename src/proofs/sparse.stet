@@ -33,7 +33,7 @@ spec fn Sparse.is_tidy(self, graph: Graph) -> Bool {
     and @farthest <= @radius
     and (every block in 0..@blocks.size { are_within(@blocks[block], @farthest, graph.unit) })
     and (every block in 0..@blocks.size {
-      block / 2 != graph.home.formation
+      block / 3 != graph.home.formation
         or entry_in(@blocks, block, rank.ranked(graph.home.arrangement)) == 0
     })
     and lists_shells(@blocks, @spans, @radius, graph.longest)
@@ -50,7 +50,7 @@ spec fn is_closed(blocks: [RankMap], graph: Graph, block: Int, radius: Int) -> B
   every link in graph.exits_of(block) {
     every rank: Rank {
       if is_free(unranked(rank), link.barred)
-          and entry_in(blocks, link.next_block(block), moved(rank, link.shuffle)) is some(rest)
+          and entry_in(blocks, link.next_block(), moved(rank, link.shuffle)) is some(rest)
           and rest + link.beats <= radius {
         entry_in(blocks, block, rank) is some(beats) and beats <= rest + link.beats
       }
@@ -59,14 +59,14 @@ spec fn is_closed(blocks: [RankMap], graph: Graph, block: Int, radius: Int) -> B
 }
 
 // The link and then a quickest way take exactly as many beats as the radius.
-spec fn is_due_by(blocks: [RankMap], link: Link, block: Int, rank: Rank, radius: Int) -> Bool {
+spec fn is_due_by(blocks: [RankMap], link: Link, rank: Rank, radius: Int) -> Bool {
   is_free(unranked(rank), link.barred)
-    and entry_in(blocks, link.next_block(block), moved(rank, link.shuffle)) is some(rest)
+    and entry_in(blocks, link.next_block(), moved(rank, link.shuffle)) is some(rest)
     and rest + link.beats == radius
 }
 
-spec fn is_due(blocks: [RankMap], links: [Link], block: Int, rank: Rank, radius: Int) -> Bool {
-  any link in links { is_due_by(blocks, link, block, rank, radius) }
+spec fn is_due(blocks: [RankMap], links: [Link], rank: Rank, radius: Int) -> Bool {
+  any link in links { is_due_by(blocks, link, rank, radius) }
 }
 
 spec fn undone(link: Link, end: Rank) -> Packed { shuffled(unranked(end), link.undo) }
@@ -164,7 +164,7 @@ proof fn closes(before: [RankMap], after: [RankMap], graph: Graph, block: Int, r
   require is_multiple(radius - graph.unit, graph.unit),
     every other in 0..after.size { are_within(after[other], radius, graph.unit) }
   require every due: Rank {
-    if is_due(before, graph.exits_of(block), block, due, radius) {
+    if is_due(before, graph.exits_of(block), due, radius) {
       entry_in(after, block, due) is not none
     }
   }
@@ -174,17 +174,17 @@ proof fn closes(before: [RankMap], after: [RankMap], graph: Graph, block: Int, r
   prove every link in graph.exits_of(block) {
     every rank: Rank {
       if is_free(unranked(rank), link.barred)
-          and entry_in(after, link.next_block(block), moved(rank, link.shuffle)) is some(rest)
+          and entry_in(after, link.next_block(), moved(rank, link.shuffle)) is some(rest)
           and rest + link.beats <= radius {
         entry_in(after, block, rank) is some(beats) and beats <= rest + link.beats
       }
     }
   } by {
     if is_free(unranked(rank), link.barred)
-        and entry_in(after, link.next_block(block), moved(rank, link.shuffle)) is some(rest) {
+        and entry_in(after, link.next_block(), moved(rank, link.shuffle)) is some(rest) {
       multiples.sum(rest, link.beats, graph.unit)
       multiples.gap(radius - graph.unit, rest + link.beats, graph.unit)
-      prove rest + link.beats != radius or is_due_by(before, link, block, rank, radius)
+      prove rest + link.beats != radius or is_due_by(before, link, rank, radius)
     }
   }
 }
@@ -201,7 +201,7 @@ proof fn block_is_done(before: Sparse, after: Sparse, graph: Graph, block: Int) 
     })
 
   require every due: Rank {
-    if is_due(before.blocks, graph.exits_of(block), block, due, after.radius) {
+    if is_due(before.blocks, graph.exits_of(block), due, after.radius) {
       entry_in(after.blocks, block, due) is not none
     }
   }
@@ -237,7 +237,7 @@ proof fn follow_way(near: Sparse, graph: Graph, block: Int, rank: Rank, beats: I
 
   if beats > 0 {
     link = graph.first_link(block, rank, beats)
-    follow_way(near, graph, link.next_block(block), moved(rank, link.shuffle), beats - link.beats)
+    follow_way(near, graph, link.next_block(), moved(rank, link.shuffle), beats - link.beats)
     prove is_closed(near.blocks, graph, block, near.radius)
     states.way_is_multiple(graph, block, rank, beats)
     multiples.gap(near.radius, beats, graph.unit)

@@ -308,52 +308,15 @@ spec fn Graph.is_made_from(self, book: Book, taught: [Size], leads_home: [Bool])
     }
 }
 
-proof fn exit_for(graph: Graph, figure: Figure, move: Move, hand: Hand) {
+spec fn block_of(formation: Int, hand: Hand?) -> Int { 3 * formation + Int(last_hand_of(hand)) }
+
+proof fn exit_for(graph: Graph, figure: Figure, move: Move, hand: Hand?) {
   require has_link(graph.links, graph.starts, graph.starts[1..], figure, move),
-    figure.hands.first() != hand
-  claim any link in graph.exits_of(2 * move.from + Int(hand)) { link.stands_for(figure, move) }
+    hand is none or figure.hands.first() != hand
+  claim any link in graph.exits_of(block_of(move.from, hand)) { link.stands_for(figure, move) }
 }
 
 proof fn follows_way(
-  graph: Graph,
-  book: Book,
-  taught: [Size],
-  leads_home: [Bool],
-  position: Position,
-  hand: Hand,
-  way: [Step],
-) {
-  require graph.is_made_from(book, taught, leads_home),
-    is_way(book, taught, Floor { position, last_hand: hand }, way)
-  decreases way.size
-
-  spec block = 2 * position.formation + Int(hand)
-  claim is_set(leads_home, position.formation)
-  claim graph.gets_home(block, ranked(rank.pack(position.dancers)), referee.length(book, way))
-
-  start = Floor { position, last_hand: hand }
-  if way.is_empty() {
-    referee.no_steps(book, taught, start, way)
-    return
-  }
-
-  referee.first_step(book, taught, start, way)
-  figure = book.figures[way[0].figure]
-  next_hand = figure.hands.last() else hand
-  prove referee.after_first(book, start, way[0])
-    == Floor { position: way[0].after, last_hand: next_hand }
-  follows_way(graph, book, taught, leads_home, way[0].after, next_hand, way[1..])
-  if figure.moves.first_where(move => leads(move, position, way[0].after)) is some(move) {
-    prove has_link(graph.links, graph.starts, graph.starts[1..], figure, move)
-    exit_for(graph, figure, move, hand)
-    link_follows(move, position, way[0].after)
-    if graph.exits_of(block).first_where(link => link.stands_for(figure, move)) is some(link) {
-      prove link.next_block(block) == 2 * way[0].after.formation + Int(next_hand)
-    }
-  }
-}
-
-proof fn covers_way(
   graph: Graph,
   book: Book,
   taught: [Size],
@@ -362,15 +325,29 @@ proof fn covers_way(
   way: [Step],
 ) {
   require graph.is_made_from(book, taught, leads_home), is_way(book, taught, start, way)
-  claim graph.has_way_from(start, referee.length(book, way))
+  decreases way.size
 
-  referee.one_hand_will_do(book, taught, start, way)
-  if is_way(book, taught, Floor { ..start, last_hand: :left }, way) {
-    follows_way(graph, book, taught, leads_home, start.position, :left, way)
+  spec position = start.position
+  spec block = block_of(position.formation, start.last_hand)
+  claim is_set(leads_home, position.formation)
+  claim graph.gets_home(block, ranked(rank.pack(position.dancers)), referee.length(book, way))
+
+  if way.is_empty() {
+    referee.no_steps(book, taught, start, way)
+    return
   }
 
-  if is_way(book, taught, Floor { ..start, last_hand: :right }, way) {
-    follows_way(graph, book, taught, leads_home, start.position, :right, way)
+  referee.first_step(book, taught, start, way)
+  figure = book.figures[way[0].figure]
+  next = referee.after_first(book, way[0])
+  follows_way(graph, book, taught, leads_home, next, way[1..])
+  if figure.moves.first_where(move => leads(move, position, way[0].after)) is some(move) {
+    prove has_link(graph.links, graph.starts, graph.starts[1..], figure, move)
+    exit_for(graph, figure, move, start.last_hand)
+    link_follows(move, position, way[0].after)
+    if graph.exits_of(block).first_where(link => link.stands_for(figure, move)) is some(link) {
+      prove link.next_block() == block_of(next.position.formation, next.last_hand)
+    }
   }
 }
 
@@ -383,7 +360,7 @@ proof fn covers_every_way(graph: Graph, book: Book, taught: [Size], leads_home: 
       if is_way(book, taught, start, way) { graph.has_way_from(start, referee.length(book, way)) }
     }
   } by {
-    covers_way(graph, book, taught, leads_home, start, way)
+    follows_way(graph, book, taught, leads_home, start, way)
   }
 }
 
@@ -393,11 +370,11 @@ pub spec fn Graph.first_link(self, block: Int, rank: Rank, beats: Int) -> Link {
 
   require @gets_home(block, rank, beats), beats > 0
   claim @exits_of(block).has(result), is_free(unranked(rank), result.barred)
-  claim @gets_home(result.next_block(block), moved(rank, result.shuffle), beats - result.beats)
+  claim @gets_home(result.next_block(), moved(rank, result.shuffle), beats - result.beats)
 
   @exits_of(block).first_where(link => {
     is_free(unranked(rank), link.barred)
-      and @gets_home(link.next_block(block), moved(rank, link.shuffle), beats - link.beats)
+      and @gets_home(link.next_block(), moved(rank, link.shuffle), beats - link.beats)
   }) else never
 }
 
@@ -408,7 +385,7 @@ pub proof fn way_is_multiple(graph: Graph, block: Int, rank: Rank, beats: Int) {
 
   if beats > 0 {
     link = graph.first_link(block, rank, beats)
-    way_is_multiple(graph, link.next_block(block), moved(rank, link.shuffle), beats - link.beats)
+    way_is_multiple(graph, link.next_block(), moved(rank, link.shuffle), beats - link.beats)
   }
 }
 
@@ -427,7 +404,7 @@ pub spec fn Graph.end_from(self, state: State) -> Size {
 }
 
 pub spec fn Link.next_state(self, state: State) -> State {
-  @state_after(state, rank.shuffled(state.arrangement, @shuffle))
+  @state_after(rank.shuffled(state.arrangement, @shuffle))
 }
 
 // Link n applies to the state, and is the first in a way home of that many beats.
@@ -438,17 +415,13 @@ pub spec fn Graph.begins_way(self, state: State, n: Int, beats: Int) -> Bool {
     and @has_way(@links[n].next_state(state), beats - @links[n].beats)
 }
 
-proof fn way_begins_with_link(graph: Graph, state: State, block: Int, beats: Int) {
-  require is_one_to_one(state.arrangement),
-    graph.gets_home(block, ranked(state.arrangement), beats),
-    beats > 0
-  require block / 2 == state.formation,
-    state.last_hand == :neither or block % 2 == Int(state.last_hand)
+proof fn way_begins_with_link(graph: Graph, state: State, beats: Int) {
+  require graph.has_way(state, beats), beats > 0
   claim any n in graph.first_from(state)..graph.end_from(state) {
     graph.begins_way(state, n, beats)
   }
 
-  link = graph.first_link(block, ranked(state.arrangement), beats)
+  link = graph.first_link(state.block(), ranked(state.arrangement), beats)
   rank.rank_round_trip(state.arrangement)
   rank.stays_one_to_one(state.arrangement, link.shuffle)
 }
@@ -459,17 +432,7 @@ pub proof fn ways_begin_with_links(graph: Graph, state: State) {
       any n in graph.first_from(state)..graph.end_from(state) { graph.begins_way(state, n, beats) }
     }
   } by {
-    (first, number) = (2 * Int(state.formation), ranked(state.arrangement))
-    way_begins_with_link(
-      graph,
-      state,
-      if state.last_hand != :right and graph.gets_home(first, number, beats) {
-        first
-      } else {
-        first + 1
-      },
-      beats,
-    )
+    way_begins_with_link(graph, state, beats)
   }
 }
 
