@@ -1,8 +1,8 @@
 #!/usr/bin/env python3
-"""Checks that the built program answers awkward questions about large books without a long wait.
+"""Checks that the built program answers awkward phrases in large books without a long wait.
 
 The limit is on processor time, and is a multiple of what a whole distance table takes, so it suits
-any machine and any build. It's about four seconds, and no question needs more than half of one.
+any machine and any build.
 """
 import math
 import multiprocessing
@@ -24,15 +24,6 @@ Question = namedtuple("Question", "seed lengths formation_count options exit_cod
 WHOLE_TABLE = Question(3, range(1, 256), 40, "--ways 1000")
 
 QUESTIONS = [
-    # The search meets the table at very many points, most of them on ways too long to use yet.
-    Question(3, range(100, 256), 1, "--ways 1000"),
-    *(
-        Question(seed, lengths, formation_count, "--ways 1000")
-        for formation_count in [1, 2, 6]
-        for lengths in [[8, 16], [1, 100, 255], range(1, 256), range(100, 256)]
-        for seed in range(2)
-    ),
-
     # Twenty figures are too few for this phrase, and twenty-one are too many.
     Question(0, [31, 32], 40, "--beats 645", exit_code=1),
 
@@ -72,9 +63,13 @@ def ask(question, seconds):
         return f"{options} {outcome} ({book})"
 
 
-if __name__ == "__main__":
+def check(questions):
     failures = [ask(WHOLE_TABLE, 300)]
     limit = math.ceil(8 * (os.times().children_user + os.times().children_system))
     with multiprocessing.Pool(4) as pool:
-        failures += pool.starmap(ask, [(question, limit) for question in QUESTIONS])
+        failures += pool.starmap(ask, [(question, limit) for question in questions])
     sys.exit("\n".join(filter(None, failures)) or 0)
+
+
+if __name__ == "__main__":
+    check(QUESTIONS)
