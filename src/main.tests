@@ -325,6 +325,8 @@ test "a way that's too long for the table is bad input, and one that just fits i
     write_file("class", "creep")
     write_file("book", long_loop_book(243))
     expect last_line(run_command("book class -a creep")) == (0, "  65125-65367  creep    -> home")
+    expect last_line(run_command("book class -a creep -b 1024"))
+      == (1, "No way home takes exactly 1024 beats. The quickest takes 65367.")
     write_file("book", long_loop_book(244))
     expect run_command("book class -a creep")
       == refusal("some way home is longer than the 65534 beats that fit")
@@ -339,6 +341,21 @@ test "a live session answers each line, and carries on after a mistake" with sce
       "Not done: the book has no figure called 'twirl'\n",
       run_command(`book class -a "heads lead right"`).stdout,
       run_command(`book class -a "heads lead right" -b 32`).stdout,
+      "",
+    ]
+  })
+}
+
+test "a typed figure that the class doesn't know still frees a hand" with scenarios {
+  with_tool(() => {
+    write_file("class", "allemande left\nswing")
+    stuck = run_command("book class {box} --last-hand left").stdout
+    result = run_command("book class -l", input: "heads square thru\ndosado\n:beats 1025\n:undo\n")
+    expect result.stdout.split_text("\n> \n").list()[1..].map(reply => "{reply}") == [
+      stuck,
+      run_command("book class {box}").stdout,
+      "Not done: a phrase has from 1 to 1024 beats\n",
+      stuck,
       "",
     ]
   })
