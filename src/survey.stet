@@ -221,6 +221,7 @@ simd fn Survey.look_again(edit self, distances: Distances) {
 // Passes that meeting's beats back to each node on the way to it.
 fn Survey.learn(edit self, place: Size) {
   proved require @nodes.size > 0, @nodes[0].spent == 0
+  claim @meetings.size == (old @meetings).size - 1
   claim every beats: Int {
     if (old self).has_found(beats) { @has_found(beats) }
   }
