@@ -10,11 +10,16 @@ None.
 4. No way uses the same hand twice running. That is, no figure begins with the hand that the figure
    directly before it ended with, counting the one just danced.
 5. When I give a phrase length, the beats add up to it exactly.
-6. I'm told that there's no way home, or none that fills the phrase, only when there's none. Without
-   a phrase length, the first way is the quickest.
+6. I'm told that there's no way home, none that fills the phrase or none that fits the music, only
+   when there's none. Without a phrase length, the first way is the quickest, or with a strain the
+   quickest that fits.
 7. A figure's name never leaves the dancers with two different things to do.
 8. No dancer is ever lost, or on two spots.
-9. Every figure that I say has been danced is counted.
+9. Every figure that I say has been danced is counted, and adds its beats to the count, whether or
+   not it fitted the music.
+10. With a strain, every way fits the music. Each figure lies inside one strain or fills whole ones,
+    and the way ends on a strain's last beat and takes at most 1024 beats.
+11. A wait or a length that's suggested always works.
 
 ## Other rules that a user would notice
 - After a figure without hands there's no last hand, so either may come next, and the heading names
@@ -29,14 +34,24 @@ None.
 - With `--at` and no `--last-hand`, either hand may come first.
 - A picture whose spots and facings aren't a formation in the book is bad input, and not "no way".
 - A book whose figure repeats a hand within itself is refused.
-- Without a phrase, the ways after the first are the quickest that leave it at one point and don't
-  go round a useless loop. So there may be fewer than were asked for, even if others exist. A loop
-  is useless if it leaves the dancers no nearer home, so a dosado is offered only where the hand that
-  it frees brings them nearer.
+- Without a phrase or a strain, the ways after the first are the quickest that leave it at one point
+  and don't go round a useless loop. So there may be fewer than were asked for, even if others exist.
+  A loop is useless if it leaves the dancers no nearer home, so a dosado is offered only where the
+  hand that it frees brings them nearer.
 - With a phrase, there are as many ways as were asked for, if that many exist. They favor figures that
   haven't been used yet, and may pass through home on the way.
 - If a phrase can't be filled, the nearest lengths that can, within 64 beats, are suggested. None is
   over 1024, the most that a phrase can have.
+- With a strain and no phrase, the ways are those for a phrase of the quickest length that fits. So a
+  dosado may be there only to fill time.
+- With a strain, "Everyone is home." is said only at the end of one, which includes count 0.
+- With a strain and nothing to offer, the reason is the first of these that applies: there's no way
+  even without the music, no way fits at any length, or none that fits takes exactly the phrase.
+  "The quickest takes" and "Try" then name only lengths that fit.
+- If no way fits at any length, the shortest wait of less than a strain that lets one fit is
+  suggested. Waiting frees no hand. The way after the wait needn't have the length that was asked for.
+- Being home at the end of a strain counts as a way that fits, with or without a wait. So a phrase
+  that can't be filled from there gets "No way home takes exactly", and never "fits the music".
 - The same question always gets the same ways.
 - Names are matched without regard to spacing, case, or whether an accent was typed as a separate
   character. They can't have a comma or a `#`, or begin with a colon.
@@ -44,8 +59,10 @@ None.
   once any marks that aren't printed are left out. "home square" is fine, and so is a figure called "home".
 - A control character in a name or a typed line is printed as a stand-in or an escape, or left out.
 - The table holds distances of up to 65534 beats. A book and class that need more are refused. A way
-  without a phrase, or the number in "The quickest takes", may be that long.
+  without a phrase or a strain, or the number in "The quickest takes", may be that long.
 - In a live session, `--beats` and `:beats` are for one answer, a refused line changes nothing, and
   the exit code is 0 whether or not there were ways.
-- `:at` and `:home` forget the last hand.
+- `:at` and `:home` forget the last hand. `:home` also puts the count back to 0, and `:at` and `:hand`
+  keep it. All three keep the strain, and `:undo` restores both the count and the strain.
+- The count is kept without a strain too, and may pass 1024, though it can't be set above that.
 - A live session prints the reply to every whole line before it waits for more.
