@@ -1,7 +1,8 @@
 #!/usr/bin/env python3
 """Checks that the built program finds every detour in large books without a long wait.
 
-It's too slow for the gate. Run it in an empty folder, with the program's whole path in PROGRAM.
+The gate runs only a few of these, from test/waits.py. Run this in an empty folder, with the
+program's whole path in PROGRAM.
 """
 import sys
 from pathlib import Path

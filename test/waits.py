@@ -1,14 +1,13 @@
 #!/usr/bin/env python3
-"""Checks that the built program answers awkward phrases in large books without a long wait.
+"""Checks that the built program answers awkward questions about large books without a long wait.
 
 The limit is on processor time, and is a multiple of what a whole distance table takes, so it suits
 any machine and any build.
 """
-import math
 import multiprocessing
 import os
 import random
-import resource
+import signal
 import subprocess
 import sys
 from collections import namedtuple
@@ -18,8 +17,11 @@ sys.dont_write_bytecode = True
 sys.path.append(str(Path(__file__).resolve().parent.parent / "bench"))
 import loads
 
-# Each is about a scrambled set, in a book of 250 random figures that take those lengths.
-Question = namedtuple("Question", "seed lengths formation_count options exit_code", defaults=[0])
+# Each is about a scrambled set, in a book of 250 random figures that take those lengths. It may
+# take as long as that many whole `tables`.
+Question = namedtuple(
+    "Question", "seed lengths formation_count options exit_code tables", defaults=[0, 8]
+)
 
 WHOLE_TABLE = Question(3, range(1, 256), 40, "--ways 1000")
 
@@ -44,30 +46,40 @@ QUESTIONS = [
         ]
         for seed in range(3)
     ),
+
+    # The search for every detour meets the table at very many points, most of them on ways too long
+    # to use yet. These take a third of a table, and over two if the meetings are searched afresh
+    # for each one that's used.
+    *(Question(seed, range(100, 256), 1, "--ways 1000", tables=1) for seed in [0, 1, 3]),
+
+    # One of each other kind of book in slow/detours.py.
+    Question(0, [8, 16], 2, "--ways 1000"),
+    Question(0, [1, 100, 255], 2, "--ways 1000"),
+    Question(0, range(1, 256), 6, "--ways 1000"),
 ]
 
 
 def ask(question, seconds):
     """Returns what went wrong, if anything did."""
-    seed, lengths, formation_count, options, exit_code = question
+    seed, lengths, formation_count, options, exit_code, _ = question
     stem = Path(f"large{os.getpid()}")
     files, scrambled = loads.write_repertoire(stem, random.Random(seed), lengths, formation_count)
     code = subprocess.call(
         [os.environ["PROGRAM"], *files, "--at", scrambled, *options.split()],
         stdout=subprocess.DEVNULL,
-        preexec_fn=lambda: resource.setrlimit(resource.RLIMIT_CPU, (seconds, seconds)),
+        preexec_fn=lambda: signal.setitimer(signal.ITIMER_PROF, seconds),
     )
     if code != exit_code:
-        outcome = f"was stopped after {seconds} s" if code < 0 else f"exited with {code}"
+        outcome = f"was stopped after {seconds:.1f} s" if code < 0 else f"exited with {code}"
         book = f"seed {seed}, {min(lengths)} to {max(lengths)} beats, formations: {formation_count}"
         return f"{options} {outcome} ({book})"
 
 
 def check(questions):
-    failures = [ask(WHOLE_TABLE, 300)]
-    limit = math.ceil(8 * (os.times().children_user + os.times().children_system))
+    failures = [ask(WHOLE_TABLE, 60)]
+    seconds = os.times().children_user + os.times().children_system
     with multiprocessing.Pool(4) as pool:
-        failures += pool.starmap(ask, [(question, limit) for question in questions])
+        failures += pool.starmap(ask, [(asked, asked.tables * seconds) for asked in questions])
     sys.exit("\n".join(filter(None, failures)) or 0)
 
 
