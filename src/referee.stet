@@ -6,8 +6,8 @@ import ./book { Book }
 import ./figure { Figure, Hand, Move, Position, leads }
 import ./picture { dancer_count }
 
-// Where the dancers are, and the hand that they used last, if any.
-pub data Floor { position: Position, last_hand: Hand? }
+// Where the dancers are, the hand that they used last, if any, and how many beats have gone by.
+pub data Floor { position: Position, last_hand: Hand?, count: Size = 0 }
 
 // A figure, by its place in the book, and where it leaves the dancers.
 pub data Step { figure: Size, after: Position }

@@ -16,7 +16,7 @@ pub fn read_position(of: Book, text: Str) -> Position {
 }
 
 // Follows a list of figures, with commas between them. These have been danced already, so they may
-// be untaught or awkward for the hands, but they have to be possible.
+// be untaught, awkward for the hands or out of time, but they have to be possible.
 pub fn follow_calls(of: Book, start: Floor, calls: Str) -> Floor {
   claim if succeeds {
     followed(of, start, read_calls(of, calls)) == result
@@ -34,7 +34,7 @@ pub fn follow_calls(of: Book, start: Floor, calls: Str) -> Floor {
       else fail Refusal { message: "the book has no figure called '{call.name.trim()}'" }
     called = of.figures[number]
     position = called.dance(floor.position) else fail impossible(of, number, floor.position)
-    floor = Floor { position, last_hand: called.last_hand() }
+    floor = Floor { position, last_hand: called.last_hand(), count: floor.count + called.beats }
   }
 
   floor
@@ -51,7 +51,11 @@ spec fn followed(of: Book, start: Floor, calls: [Call]) -> Floor? {
   call = calls.last() else return start
   before = try followed(of, start, calls[..calls.size - 1])
   called = try of.figures.get(try call.figure)
-  Floor { position: try called.dance(before.position), last_hand: called.hands.last() }
+  Floor {
+    position: try called.dance(before.position),
+    last_hand: called.hands.last(),
+    count: try Size.of(before.count + called.beats),
+  }
 }
 
 proof fn stays_refused(of: Book, start: Floor, calls: [Call], done: Int) {

@@ -8,11 +8,16 @@ fn from_home(calls: Str) -> Floor {
   follow_calls(example, Floor { position: example.home, last_hand: none }, calls)
 }
 
-test "calls lead to a position and a last hand" {
+test "calls lead to a position, a last hand and a count" {
   position = read_position(squares(), zero_box)
-  expect from_home("Heads square thru,") == Floor { position, last_hand: :left }
-  expect from_home("Heads square thru, dosado,") == Floor { position, last_hand: none }
+  expect from_home("Heads square thru,") == Floor { position, last_hand: :left, count: 10 }
+  expect from_home("Heads square thru, dosado,") == Floor { position, last_hand: none, count: 16 }
   expect from_home("") == Floor { position: squares().home, last_hand: none }
+}
+
+test "the count goes on from where it was, and may pass 1024" {
+  start = Floor { position: squares().home, last_hand: none, count: 1020 }
+  expect follow_calls(squares(), start, "circle left, heads lead right").count == 1040
 }
 
 test "what has been danced may have used a hand twice" {
@@ -53,7 +58,7 @@ test "typed names are followed as the model dances them" (sketch: Sketch, number
       return
     }
 
-    expected = after
+    expected = Floor { ..after, count: expected.count + figure.beats }
     expect follow_calls(sketch.book(), sketch.start(), calls) == expected
   }
 }
