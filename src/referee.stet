@@ -4,10 +4,12 @@ part proofs/referee
 
 import ./book { Book }
 import ./figure { Figure, Hand, Move, Position, leads }
+import ./music { Strain, max_fitting_beats }
 import ./picture { dancer_count }
 
 // Where the dancers are, the hand that they used last, if any, and how many beats have gone by.
-pub data Floor { position: Position, last_hand: Hand?, count: Size = 0 }
+// With a strain, a way from here has to fit the music.
+pub data Floor { position: Position, last_hand: Hand?, count: Size = 0, strain: Strain? = none }
 
 // A figure, by its place in the book, and where it leaves the dancers.
 pub data Step { figure: Size, after: Position }
@@ -30,6 +32,21 @@ pub spec fn obeys_rules(
       alternates(held(hand_before(book, start, way, i)) + hands_of(book, way[i]))
     })
     and (if phrase is some(beats) { length(book, way) == beats })
+    and (if start.strain is some(strain) { fits_music(book, strain, start.count, way) })
+}
+
+spec fn fits_music(book: Book, strain: Strain, count: Int, way: [Step]) -> Bool {
+  (every i, step in way {
+    is_in_time(strain, count + length(book, way[..i]), beats_of(book, step))
+  })
+    and (count + length(book, way)) % strain == 0
+    and length(book, way) <= 1024
+}
+
+// A figure that follows this count has its first and last beats in one strain, or fills whole ones.
+spec fn is_in_time(strain: Strain, count: Int, beats: Int) -> Bool {
+  count / strain == (count + beats - 1) / strain
+    or (count % strain == 0 and (count + beats) % strain == 0)
 }
 
 pub spec fn length(book: Book, way: [Step]) -> Int { way.sum(step => beats_of(book, step)) }
@@ -70,6 +87,7 @@ pub fn approves(book: Book, taught: [Size], start: Floor, phrase: Size?, way: [S
     and dances_home(book, start, way)
     and changes_hands(book, start, way)
     and (phrase is none or phrase == total_beats(book, way))
+    and if start.strain is some(strain) { keeps_time(book, strain, start.count, way) } else { true }
 }
 
 pub fn total_beats(book: Book, way: [Step]) -> Int {
@@ -136,4 +154,21 @@ fn can_follow(last_hand: Hand?, hands: [Hand]) -> Bool {
   }
 
   true
+}
+
+fn keeps_time(book: Book, strain: Strain, start: Size, way: [Step]) -> Bool {
+  require way.all(step => step.figure < book.figures.size)
+  claim result == fits_music(book, strain, start, way)
+
+  var count = start
+  for at, step in way {
+    invariant count == start + length(book, way[..at])
+
+    end = count + book.figures[step.figure].beats
+    is_inside = count / strain == (end - 1) / strain
+    if not is_inside and (count % strain != 0 or end % strain != 0) { return false }
+    count = end
+  }
+
+  count % strain == 0 and count - start <= max_fitting_beats
 }

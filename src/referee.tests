@@ -49,3 +49,29 @@ test "a figure without hands frees both, and only for the figure directly after 
   expect approves(example, taught, home, none, freed)
   expect not approves(example, taught, home, none, freed[..2].list() + freed[3..].list())
 }
+
+fn fits(calls: Str, strain: Strain, count: Size) -> Bool {
+  example = squares()
+  home = Floor { position: example.home, last_hand: none, count, strain }
+  approves(example, samples.beginners(example), home, none, way_of(example, calls))
+}
+
+test "each figure lies inside a strain, and the last ends one" {
+  // These take 10, 6, 8 and 8 beats.
+  calls = "heads square thru, dosado, allemande left, swing"
+  expect fits(calls, 16, each(0, 16, 2048)) and fits(calls, 40, 8)
+  expect not fits(calls, 16, each(1..16))
+  expect not fits(calls, 8, 0)
+  expect not fits(calls, 64, each(0, 31, 33))
+}
+
+test "a longer figure has to fill whole strains, from first beat to last" {
+  expect fits("circle left", each<Strain>(1, 4, 8, 16), 16)
+  expect not fits("circle left", 12, 8)
+  expect not fits("forward and back, circle left, forward and back", 16, 0)
+}
+
+test "a way that fits takes at most 1024 beats, whatever the count" {
+  expect fits("circle left,".repeat(63) + "circle left", 16, 1024)
+  expect not fits("circle left,".repeat(64) + "circle left", 16, 0)
+}

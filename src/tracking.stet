@@ -34,7 +34,8 @@ pub fn follow_calls(of: Book, start: Floor, calls: Str) -> Floor {
       else fail Refusal { message: "the book has no figure called '{call.name.trim()}'" }
     called = of.figures[number]
     position = called.dance(floor.position) else fail impossible(of, number, floor.position)
-    floor = Floor { position, last_hand: called.last_hand(), count: floor.count + called.beats }
+    count = floor.count + called.beats
+    floor = Floor { ..floor, position, last_hand: called.last_hand(), count }
   }
 
   floor
@@ -55,6 +56,7 @@ spec fn followed(of: Book, start: Floor, calls: [Call]) -> Floor? {
     position: try called.dance(before.position),
     last_hand: called.hands.last(),
     count: try Size.of(before.count + called.beats),
+    strain: start.strain,
   }
 }
 

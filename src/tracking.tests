@@ -15,9 +15,10 @@ test "calls lead to a position, a last hand and a count" {
   expect from_home("") == Floor { position: squares().home, last_hand: none }
 }
 
-test "the count goes on from where it was, and may pass 1024" {
-  start = Floor { position: squares().home, last_hand: none, count: 1020 }
-  expect follow_calls(squares(), start, "circle left, heads lead right").count == 1040
+test "the count goes on from where it was, whether or not a figure fits, and may pass 1024" {
+  start = Floor { position: squares().home, last_hand: none, count: 1020, strain: 16 }
+  expect follow_calls(squares(), start, "circle left, forward and back")
+    == Floor { ..start, count: 1044 }
 }
 
 test "what has been danced may have used a hand twice" {
