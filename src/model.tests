@@ -30,16 +30,38 @@ pub fn step(figure: Figure, floor: Floor) -> Floor? {
   none
 }
 
+// A strain may end during a figure only if the figure both begins and ends with one.
+pub fn is_in_time(strain: Int, count: Int, beats: Int) -> Bool {
+  if count % strain == 0 and (count + beats) % strain == 0 { return true }
+  for beat in count + 1..count + beats {
+    if beat % strain == 0 { return false }
+  }
+
+  true
+}
+
+// Returns whether a figure of that many beats may come next, once a way has `spent` so many.
+fn may_follow(start: Floor, spent: Int, beats: Int) -> Bool {
+  strain = start.strain else return true
+  is_in_time(strain, start.count + spent, beats)
+}
+
+pub fn may_end(start: Floor, spent: Int) -> Bool {
+  strain = start.strain else return true
+  (start.count + spent) % strain == 0 and spent <= 1024
+}
+
 // Returns the way's beats, or none if it breaks a rule.
 pub fn beats_of(book: Book, taught: [Size], start: Floor, way: [Step]) -> Int? {
   var floor = start, beats = 0
   for called in way {
     floor = try step(book.figures[called.figure], floor)
     if floor.position != called.after or not taught.has(called.figure) { return none }
+    if not may_follow(start, beats, book.figures[called.figure].beats) { return none }
     beats += book.figures[called.figure].beats
   }
 
-  if floor.position == book.home { beats } else { none }
+  if floor.position == book.home and may_end(start, beats) { beats } else { none }
 }
 
 pub fn fewest_beats(book: Book, taught: [Size], start: Floor) -> Int? {
@@ -64,10 +86,10 @@ pub fn count_ways(book: Book, taught: [Size], start: Floor, most: Size, cap: Int
   for beats in 0..=most {
     var count = 0
     for floor, ways in copy reached[beats] {
-      if floor.position == book.home { count += ways }
+      if floor.position == book.home and may_end(start, beats) { count += ways }
       for number in taught {
         later = beats + book.figures[number].beats
-        if later > most { continue }
+        if later > most or not may_follow(start, beats, later - beats) { continue }
         next = step(book.figures[number], floor) else continue
         edit total = reached[later].get_or_insert(next, 0)
         total = min(total + ways, cap)

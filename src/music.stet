@@ -6,3 +6,9 @@ pub type Strain = Int where 1 <= it <= max_strain_beats
 
 // A way that's longer than this doesn't fit the music.
 pub const max_fitting_beats = 1024
+
+// Returns whether a figure fits the music, in a way that ends with a strain `rest` beats after it.
+// Counting back from that end, it doesn't matter where the way began.
+pub fn can_come_before(strain: Strain, beats: Size, rest: Size) -> Bool {
+  rest % strain + beats <= strain or (rest % strain == 0 and beats % strain == 0)
+}

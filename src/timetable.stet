@@ -1,0 +1,104 @@
+// The timetable, which says whether a state can get home in exactly so many beats, in time with the
+// music. It's worked backward from home at the end of a strain, and has a layer for each beat.
+//
+// A layer has a set of ranks for each block. The same sets soon come round again, so each is kept
+// once, and so is each step from some sets to the next. After that, a layer costs next to nothing.
+import ./music { Strain, can_come_before }
+import ./rank { Rank, row_count, row_size }
+import ./rows { RowMap, lane_orders }
+import ./states { Graph, State }
+
+// A word for each row, with a bit for each lane.
+type Ranks = [u64; row_count]
+
+const no_ranks: Ranks = [0; row_count]
+
+// A link out of a block, into the block `after`.
+data Exit { after: Size, beats: u8, map: RowMap }
+
+// A block, and for each of its exits, the place of the set that the exit has to lead into.
+data Goal { block: Size, ends: List<Size> }
+
+// layers[beats][block] is a place in `sets`, where the empty set is first. So is starts[goal],
+// which has the ranks that reach that goal by some exit.
+pub type Timetable {
+  pub readonly strain: Strain,
+  exits: List<List<Exit>>,
+  sets: Set<Ranks>,
+  starts: Map<Goal, Size>,
+  layers: List<List<Size>>,
+}
+
+pub fn Timetable.new(graph: Graph, strain: Strain) -> Timetable {
+  exits = List.filled_by(graph.block_count(), block => {
+    graph.exits(block).map(link => Exit {
+      after: link.next_block(),
+      beats: link.beats,
+      map: RowMap.new(link.shuffle, link.barred),
+    })
+  })
+
+  var at_home = no_ranks
+  home = rank.rank_of(graph.home.arrangement)
+  at_home[home / row_size] = u64(1) << (home % row_size)
+  first = List.filled_by(exits.size, block => Size(Int(graph.home_blocks().has(block))))
+  Timetable { strain, exits, sets: Set.of([no_ranks, at_home]), starts: Map(), layers: [first] }
+}
+
+// Makes the table answer for ways of up to this many beats.
+pub fn Timetable.cover(edit self, beats: Size) {
+  while @layers.size <= beats {
+    var layer = List<Size>()
+    for block in 0..@exits.size { layer.push(@start_of(@next_goal(block))) }
+    @layers.push(layer)
+  }
+}
+
+// The table has to cover that many beats.
+pub fn Timetable.fits(self, state: State, beats: Size) -> Bool {
+  number = rank.rank_of(state.arrangement)
+  word = @sets.key_at(@layers[beats][state.block()])[number / row_size]
+  (word >> (number % row_size)) & 1 == 1
+}
+
+// Returns the block's goal in the layer that's to be made next.
+fn Timetable.next_goal(self, block: Size) -> Goal {
+  ends = @exits[block].map(exit => {
+    rest = Size.of(@layers.size - exit.beats) else return Size(0)
+    if can_come_before(@strain, exit.beats, rest) { @layers[rest][exit.after] } else { 0 }
+  })
+
+  Goal { block, ends }
+}
+
+fn Timetable.start_of(edit self, take goal: Goal) -> Size {
+  if @starts.get(goal) is some(known) { return known }
+
+  var ranks = no_ranks
+  for n, exit in @exits[goal.block] {
+    if goal.ends[n] != 0 { step_back(exit.map, @sets.key_at(goal.ends[n]), edit ranks) }
+  }
+
+  @sets.add(ranks)
+  place = @sets.position(ranks) else panic("it has just been added")
+  @starts[goal] = place
+  place
+}
+
+// Adds each rank that the map takes to one of the ends.
+simd fn step_back(map: RowMap, ends: Ranks, edit starts: Ranks) {
+  for row, target in map.targets {
+    word = ends[target / row_size]
+    allowed = if map.barred_lanes.is_empty() { u64.max_value() } else { ~map.barred_lanes[row] }
+    if word == 0 or allowed & ~starts[row] == 0 { continue }
+    starts[row] |= allowed & reordered(word, lane_orders[target % row_size])
+  }
+}
+
+// Lane k of the result is the word's lane order[k].
+inline fn reordered(word: u64, order: rows.Row) -> u64 {
+  if word == u64.max_value() { return word }
+  var lanes: u64 = 0
+  for k in 0..row_size { lanes |= ((word >> (order[k] % row_size)) & 1) << k }
+  lanes
+}

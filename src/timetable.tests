@@ -1,0 +1,46 @@
+import ./book { Book }
+import ./model { Sketch }
+import ./referee { Floor }
+import ./samples { after, squares }
+
+// Returns the table, once it has been compared with the model for each length up to `most` that
+// ends a strain.
+fn compare(book: Book, taught: [Size], start: Floor, strain: Strain, most: Size) -> Timetable {
+  var table = Timetable.new(Graph.new(book, taught), strain)
+  for beats, count in model.count_ways(book, taught, Floor { ..start, strain }, most, 1) {
+    if (start.count + beats) % strain != 0 { continue }
+    table.cover(beats)
+    expect table.fits(State.of(start), beats) == (count > 0)
+  }
+
+  table
+}
+
+test "the table agrees with a plain search" (sketch: Sketch, strain: Strain, count: u8) {
+  set_time_limit(120s)
+  start = Floor { ..sketch.start(), count }
+  _ = compare(sketch.book(), sketch.taught(), start, strain, 400)
+}
+
+test "it agrees on real figures, from any count" {
+  example = squares()
+  position = after(example, "heads square thru, slide thru")
+  start = Floor { position, last_hand: :left, count: each(0..12) }
+  _ = compare(example, samples.beginners(example), start, 12, 70)
+}
+
+test "it agrees where most arrangements are reached" {
+  set_time_limit(120s)
+  book = model.tangle(each<u64>(0, 1), [2, 3, 5, 8, 16])
+  start = Floor { position: book.home, last_hand: none, count: each(0, 3) }
+  _ = compare(book, model.every_figure(book), start, 8, 40)
+}
+
+test "it stops growing once the sets come round again" {
+  example = squares()
+  var table = Timetable.new(Graph.new(example, samples.beginners(example)), 16)
+  table.cover(512)
+  sizes = (table.sets.size, table.starts.size)
+  table.cover(1024)
+  expect (table.sets.size, table.starts.size) == sizes
+}
