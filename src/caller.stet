@@ -2,10 +2,12 @@
 import ./book { Book }
 import ./distance { Distances }
 import ./filling { Filler, max_phrase_beats }
+import ./music { Strain, max_fitting_beats }
 import ./options { Option }
 import ./quickest
 import ./referee { Floor, Step, Way, length, obeys_rules }
 import ./states { Graph, State }
+import ./timetable { Timetable }
 
 pub type PhraseBeats = Int where 1 <= it <= max_phrase_beats
 
@@ -15,6 +17,7 @@ pub type Caller {
   graph: Graph,
   distances: Distances,
   filler: Filler,
+  timetable: Timetable? = none,  // This is for the last strain that was asked about.
 }
   claim @graph.covers(@book, @taught), @distances.is_sound(@graph), @filler.is_sound(@graph)
   claim every method { identical(@book, old @book) and @taught == old @taught }
@@ -38,7 +41,8 @@ pub fn Caller.new(take book: Book, take taught: List<Size>) -> Caller {
   Caller { book, taught, graph, distances, filler: Filler.new() }
 }
 
-// Returns up to `count` ways home, which fill the phrase if there is one.
+// Returns up to `count` ways home, which fill the phrase if there is one, and fit the music if
+// there's a strain.
 pub fn Caller.ways(edit self, start: Floor, phrase: Size?, count: Int) -> List<Way> {
   require count > 0
   proved require (phrase else 0) <= max_phrase_beats
@@ -51,17 +55,41 @@ pub fn Caller.ways(edit self, start: Floor, phrase: Size?, count: Int) -> List<W
     }
   }
 
+  if start.strain is some(strain) { return @ways_in_time(start, strain, phrase, count) }
+
   routes = if phrase is some(beats) {
     @filler.ways(@graph, edit @distances, State.of(start), u16(beats), count)
   } else {
     quickest.ways(@graph, edit @distances, State.of(start), count)
   }
 
-  found = routes.map(route => route.map(option => option.step(@taught)))
+  found = @approved(start, phrase, routes)
   proof if routes.size > 0 and options.are_lessons(@graph, routes[0]) {
     same_length(@graph, @book, @taught, routes[0], found[0])
   }
 
+  found
+}
+
+// Without a phrase, these are the ways for a phrase of the quickest length that fits.
+fn Caller.ways_in_time(
+  edit self,
+  start: Floor,
+  strain: Strain,
+  phrase: Size?,
+  count: Int,
+) -> List<Way> {
+  if @timetable?.strain != strain { @timetable = Timetable.new(@graph, strain) }
+  edit table = @timetable else panic("it has been made")
+  state = State.of(start)
+  beats =
+    table.first_fit(state, start.count, phrase else 0, phrase else max_fitting_beats) else return []
+  routes = filling.ways_in_time(@graph, @distances, table, state, u16(beats), count)
+  @approved(start, beats, routes)
+}
+
+fn Caller.approved(self, start: Floor, phrase: Size?, routes: [List<Option>]) -> List<Way> {
+  found = routes.map(route => route.map(option => option.step(@taught)))
   if not found.all(way => referee.approves(@book, @taught, start, phrase, way)) {
     panic("the tables gave a way that breaks a rule")
   }

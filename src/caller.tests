@@ -69,3 +69,59 @@ test "the ways are the plain version's, on real figures" {
   taught = each(samples.beginners(example), symmetric.reversed())
   compare_with_plain(example, taught, Floor { position: example.home, last_hand: none }, 128, 40)
 }
+
+// Asks about floors all over the book, with these strains and all sorts of counts. Half of the
+// questions have a phrase, and most of those end with a strain.
+fn compare_in_time(book: Book, taught: [Size], start: Floor, strains: [Strain], questions: Size) {
+  var atlas = Atlas.new(book, taught, start), rng = random.new(1), caller = Caller.new(book, taught)
+  for question in 0..questions {
+    place = rng.below(min(atlas.floors.size, 1 << min(question, 30)))
+    strain = strains[question * strains.size / questions]
+    floor = Floor { ..atlas.floors[place], count: rng.below(600) * [1, 2, 2][question % 3], strain }
+    ending = (floor.count + 1 + rng.below(96)).round_up(if question % 8 == 1 { 1 } else { strain })
+    phrase: Size? = if question % 2 == 0 { none } else { ending - floor.count }
+    count = [1, 3, 3, 12][rng.below(4)]
+    expect caller.ways(floor, phrase, count)
+      == atlas.ways_in_time(place, strain, floor.count, phrase, count)
+  }
+}
+
+test "the ways in time are the plain version's, on small books" (
+  sketch: Sketch,
+  strains: [Strain; 2],
+) {
+  set_time_limit(120s)
+  compare_in_time(sketch.book(), sketch.taught(), sketch.start(), strains, 8)
+}
+
+test "the ways in time are the plain version's, on real figures" {
+  set_time_limit(120s)
+  example = squares()
+  symmetric = model.every_figure(example).filter(n => not example.figures[n].name.starts_with("L1"))
+  taught = each(samples.beginners(example), symmetric.reversed())
+  home = Floor { position: example.home, last_hand: none }
+  compare_in_time(example, taught, home, [16, 8, 4, 10, 64, 31], 36)
+}
+
+test "every way fits, none is missed, and none is quicker" (
+  sketch: Sketch,
+  strain: Strain,
+  count: u16,
+) {
+  set_time_limit(120s)
+  (book, taught) = (sketch.book(), sketch.taught())
+  start = Floor { ..sketch.start(), count, strain }
+  counts = model.count_ways(book, taught, start, 1024, 6)
+  fewest = counts.find_where(ways => ways > 0)
+  var caller = Caller.new(book, taught)
+  found = caller.ways(start, none, 6)
+  expect found.size == (fewest.map(beats => counts[beats]) else 0)
+  expect Set.of(found).size == found.size
+  expect found.all(way => model.beats_of(book, taught, start, way) == fewest)
+}
+
+test "strains of one beat change nothing about a phrase" (sketch: Sketch, beats: u8, count: u8) {
+  var caller = Caller.new(sketch.book(), sketch.taught())
+  expect caller.ways(Floor { ..sketch.start(), count, strain: 1 }, Size(beats), 5)
+    == caller.ways(Floor { ..sketch.start(), count }, Size(beats), 5)
+}

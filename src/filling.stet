@@ -3,13 +3,17 @@
 // and a state with beats to spare can nearly always use them up, so the walk seldom backs up far.
 // When it does, the table of lengths follows it, and rules out beats that can't add up. If that
 // isn't enough either, the phrase table is made, which rules out every dead end.
+//
+// With a strain, the timetable steers the same walk, and leaves no dead ends to learn from.
 part proofs/filling
 
 import ./distance { Distances }
 import ./lengths { Lengths }
+import ./music { can_come_before }
 import ./options { Option, Options }
 import ./phrase { Phrases }
 import ./states { Graph, State }
+import ./timetable { Timetable }
 import ./trail { Trail }
 
 // The phrase table grows with a phrase's length, and no dance needs a longer one.
@@ -208,6 +212,69 @@ inline fn Filler.sprout(self, graph: Graph, distances: Distances, edit tree: Tre
   }
 
   tree.branches[at].end = u32(tree.branches.size)
+}
+
+// Returns `count` different ways that fit the music in exactly that many beats, or all of them if
+// there are fewer. The timetable has to say that there's one.
+pub fn ways_in_time(
+  graph: Graph,
+  distances: Distances,
+  table: Timetable,
+  start: State,
+  beats: u16,
+  count: Int,
+) -> List<List<Option>> {
+  require count > 0
+  proved require beats <= max_phrase_beats
+  claim result.size > 0
+
+  if beats == 0 { return [[]] }
+
+  var tree = Tree.new(graph, start, beats), found = List<List<Option>>()
+  while found.size < count and tree.walk_in_time(graph, distances, table) {
+    found.push(tree.take_way())
+  }
+
+  if found.is_empty() { panic("some way accounts for each bit of the timetable") }
+  found
+}
+
+// Walks from the root to the end of a way, or returns false if there's none left.
+simd fn Tree.walk_in_time(edit self, graph: Graph, distances: Distances, table: Timetable) -> Bool {
+  while @left > 0 {
+    at = @path[@path.size - 1]
+    if @branches[at].first == 0 { @sprout_in_time(graph, distances, table, at) }
+
+    Branch { first, end, .. } = @branches[at]
+    if first < end {
+      @advance(@freshest(first, end))
+      continue
+    }
+
+    if @path.size == 1 { return false }
+    @cut(@retreat())
+  }
+
+  true
+}
+
+// Gives the branch a child for each figure that fits the music, and leaves a way home that does.
+inline fn Tree.sprout_in_time(
+  edit self,
+  graph: Graph,
+  distances: Distances,
+  table: Timetable,
+  at: Size,
+) {
+  @branches[at].first = u32(@branches.size)
+  for option in Options(graph, distances, @branches[at].option.next) {
+    rest = Size.of(@left - option.beats) else continue
+    if can_come_before(table.strain, option.beats, rest) and table.fits(option.next, rest) {
+      @branches.push(Branch { option })
+    }
+  }
+
+  @branches[at].end = u32(@branches.size)
 }
 
 inline fn DeadEnd.slot(self) -> Size {

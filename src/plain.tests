@@ -10,6 +10,9 @@ data Option { figure: Size, beats: Size, next: Size }
 
 type Route = List<Option>
 
+// `end` is the count at which the way has to be home. Every figure fits strains of one beat.
+data Music { strain: Int, end: Int }
+
 const no_way = 1 << 40
 
 pub type Atlas {
@@ -17,6 +20,7 @@ pub type Atlas {
   options: List<List<Option>>,
   distances: List<Int>,
   known_fits: Map<(Size, Int), Bool> = Map(),
+  music: Music = Music { strain: 1, end: 0 },
 }
 
 // The start is floor 0.
@@ -60,6 +64,34 @@ pub fn Atlas.ways(edit self, start: Size, phrase: Size?, count: Size) -> List<Wa
   routes.first_items(count).map(route => {
     route.map(option => Step { figure: option.figure, after: @floors[option.next].position })
   })
+}
+
+// Returns the ways that fit the music, for the phrase or else for the quickest length that has any.
+pub fn Atlas.ways_in_time(
+  edit self,
+  start: Size,
+  strain: Int,
+  beats_gone: Int,
+  phrase: Size?,
+  count: Size,
+) -> List<Way> {
+  var found = List<Way>()
+  @known_fits.clear()
+  for beats in 0..=1024 {
+    if (beats_gone + beats) % strain != 0 or beats != (phrase else beats) { continue }
+    @music = Music { strain, end: beats_gone + beats }
+    found = @ways(start, Size(beats), count)
+    if not found.is_empty() { break }
+  }
+
+  @music = Music { strain: 1, end: 0 }
+  @known_fits.clear()
+  found
+}
+
+// Returns the options that fit the music, with so many beats left.
+fn Atlas.in_time(self, floor: Size, left: Int) -> List<Option> {
+  @options[floor].filter(option => model.is_in_time(@music.strain, @music.end - left, option.beats))
 }
 
 fn Atlas.quickest(self, start: Size) -> List<Route> {
@@ -110,7 +142,7 @@ fn Atlas.fillings(edit self, start: Size, beats: Size, count: Size) -> List<Rout
     var route: Route = [], floor = start, left: Int = beats
     var seen: List<Position> = [@floors[start].position]
     while left > 0 {
-      open = @options[floor].list().filter(option => {
+      open = @in_time(floor, left).filter(option => {
         @has_another(option.next, left - option.beats, route + [option], found)
       })
 
@@ -136,15 +168,16 @@ fn Atlas.fillings(edit self, start: Size, beats: Size, count: Size) -> List<Rout
 // Returns whether a route that has led to this floor can end in a way that hasn't been found.
 fn Atlas.has_another(edit self, floor: Size, left: Int, route: Route, found: [Route]) -> Bool {
   if not found.any(earlier => earlier.starts_with(route)) { return @fits(floor, left) }
-  @options[floor].list().any(option => {
+  @in_time(floor, left).any(option => {
     @has_another(option.next, left - option.beats, route + [option], found)
   })
 }
 
 fn Atlas.fits(edit self, floor: Size, beats: Int) -> Bool {
-  if beats <= @distances[floor] { return beats == @distances[floor] }
+  if beats < @distances[floor] { return false }
+  if beats == 0 { return true }
   if @known_fits.get((floor, beats)) is some(known) { return known }
-  result = @options[floor].list().any(option => @fits(option.next, beats - option.beats))
+  result = @in_time(floor, beats).any(option => @fits(option.next, beats - option.beats))
   @known_fits[(floor, beats)] = result
   result
 }

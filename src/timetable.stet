@@ -45,8 +45,20 @@ pub fn Timetable.new(graph: Graph, strain: Strain) -> Timetable {
   Timetable { strain, exits, sets: Set.of([no_ranks, at_home]), starts: Map(), layers: [first] }
 }
 
+// Returns the fewest beats, from `least` to `most`, of a way that fits if it follows this count.
+// The table then covers that many.
+pub fn Timetable.first_fit(edit self, state: State, count: Size, least: Size, most: Size) -> Size? {
+  for beats in least..=most {
+    if (count + beats) % @strain != 0 { continue }
+    @cover(beats)
+    if @fits(state, beats) { return beats }
+  }
+
+  none
+}
+
 // Makes the table answer for ways of up to this many beats.
-pub fn Timetable.cover(edit self, beats: Size) {
+fn Timetable.cover(edit self, beats: Size) {
   while @layers.size <= beats {
     var layer = List<Size>()
     for block in 0..@exits.size { layer.push(@start_of(@next_goal(block))) }
