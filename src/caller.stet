@@ -120,6 +120,15 @@ pub fn Caller.fewest_beats(edit self, start: Floor) -> Size? {
   Size(referee.total_beats(@book, try found.first()))
 }
 
+// Returns the shortest wait, of less than a strain, after which some way fits the music.
+pub fn Caller.shortest_wait(edit self, start: Floor) -> Size? {
+  for wait in 1..try start.strain {
+    if @fewest_beats(start.after_waiting(wait)) is not none { return wait }
+  }
+
+  none
+}
+
 // Returns the nearest shorter and the nearest longer phrase that can be filled, where there's one
 // within a tune's length of this one.
 pub fn Caller.nearest_phrases(edit self, start: Floor, beats: PhraseBeats) -> List<Size> {

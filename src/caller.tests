@@ -120,6 +120,23 @@ test "every way fits, none is missed, and none is quicker" (
   expect found.all(way => model.beats_of(book, taught, start, way) == fewest)
 }
 
+test "a suggested wait is the shortest that works" (sketch: Sketch, strain: Strain, count: u8) {
+  set_time_limit(120s)
+  (book, taught) = (sketch.book(), sketch.taught())
+  start = Floor { ..sketch.start(), count, strain }
+  var expected: Size? = none
+  for wait in 1..strain {
+    later = Floor { ..start, count: Int(count) + wait }
+    if model.count_ways(book, taught, later, 1024, 1).has(1) {
+      expected = wait
+      break
+    }
+  }
+
+  var caller = Caller.new(book, taught)
+  expect caller.shortest_wait(start) == expected
+}
+
 test "strains of one beat change nothing about a phrase" (sketch: Sketch, beats: u8, count: u8) {
   var caller = Caller.new(sketch.book(), sketch.taught())
   expect caller.ways(Floor { ..sketch.start(), count, strain: 1 }, Size(beats), 5)

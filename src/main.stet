@@ -8,6 +8,7 @@ import ./book_reader { Mistake }
 import ./caller { Caller, PhraseBeats }
 import ./distance
 import ./figure { Hand }
+import ./music { SetCount, Strain }
 import ./referee { Floor }
 import ./report { Reporter, Style, WayCount }
 import ./session { Session }
@@ -21,6 +22,8 @@ data Options {
   last_hand: Hand?,     // the hand that was used last, at the start
   after: List<Text>,    // the figures danced since the start, with commas between them
   beats: PhraseBeats?,  // fill a phrase of exactly this many beats
+  strain: Strain?,      // offer only ways that fit strains of this many beats
+  count: SetCount = 0,  // the beats that had gone by, at the start
   ways: WayCount = 3,   // offer up to this many ways
   pictures: Bool,       // draw the floor after each figure
   live: Bool,           // then follow the figures that are typed, and answer after each line
@@ -33,6 +36,8 @@ Options is cli.Cli {
   last_hand as "--last-hand",
   after as "-a --after FIGURES",
   beats as "-b --beats",
+  strain as "--strain",
+  count as "--count",
   ways as "-n --ways",
   pictures as "-p --pictures",
   live as "-l --live"
@@ -56,7 +61,8 @@ fn run(options: Options) -> u8 {
   book = read_file(options.book, text => book_reader.read_book(text))
   taught = read_file(options.class, text => book_reader.read_class(text, book))
   position = if options.at is some(drawn) { tracking.read_position(book, drawn) } else { book.home }
-  start = Floor { position, last_hand: options.last_hand }
+  Options { last_hand, count, strain, .. } = options
+  start = Floor { position, last_hand, count, strain }
   floor = tracking.follow_calls(book, start, options.after.join(","))
 
   var helper = Caller.new(book, taught) catch _ {

@@ -4,6 +4,11 @@ pub const max_strain_beats = 64
 
 pub type Strain = Int where 1 <= it <= max_strain_beats
 
+pub const max_set_count = 1024
+
+// The count can be set this high. Figures and waits may take it higher.
+pub type SetCount = Int where 0 <= it <= max_set_count
+
 // A way that's longer than this doesn't fit the music.
 pub const max_fitting_beats = 1024
 

@@ -11,6 +11,8 @@ import ./picture { dancer_count }
 // With a strain, a way from here has to fit the music.
 pub data Floor { position: Position, last_hand: Hand?, count: Size = 0, strain: Strain? = none }
 
+pub fn Floor.after_waiting(self, beats: Size) -> Floor { Floor { ..self, count: @count + beats } }
+
 // A figure, by its place in the book, and where it leaves the dancers.
 pub data Step { figure: Size, after: Position }
 

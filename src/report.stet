@@ -38,7 +38,8 @@ pub fn Reporter.answer(self, edit caller: Caller, floor: Floor, phrase: PhraseBe
 
   var text = ""
   @describe_floor(caller.book, floor, edit text)
-  if phrase is none and floor.position == caller.book.home {
+  is_mid_strain = floor.strain is some(strain) and floor.count % strain != 0
+  if phrase is none and floor.position == caller.book.home and not is_mid_strain {
     prove referee.obeys_rules(book, taught, floor, wanted, Way())
     return Report { text: text + "\nEveryone is home.\n", has_way: true }
   }
@@ -47,7 +48,7 @@ pub fn Reporter.answer(self, edit caller: Caller, floor: Floor, phrase: PhraseBe
   for index, way in ways {
     beats = referee.total_beats(caller.book, way)
     text.add("\nWay {index + 1}, in {in_beats(beats)}\n")
-    @describe_way(caller.book, way, edit text)
+    @describe_way(caller.book, way, if floor.strain is none { 0 } else { floor.count }, edit text)
   }
 
   if ways.is_empty() { text.add("\n{explain_no_way(edit caller, floor, phrase)}\n") }
@@ -62,13 +63,15 @@ fn in_beats(count: Int) -> Text {
 fn Reporter.describe_floor(self, book: Book, floor: Floor, edit text: Text) {
   text.add("Formation: {@formations[floor.position.formation].text}")
   if floor.last_hand is some(last) { text.add(", after the {last} hand") }
+  if floor.strain is not none { text.add(", count {floor.count}") }
   text.push('\n')
   book.picture_of(floor.position).draw("  ", edit text)
 }
 
 // Each figure has a line, with its counts, its name, its hands and the formation that it ends in.
-fn Reporter.describe_way(self, book: Book, way: Way, edit text: Text) {
-  var beats = 0, counts_width = 0, name_width = 0, hands_width = 0
+// The counts go on from `start`.
+fn Reporter.describe_way(self, book: Book, way: Way, start: Size, edit text: Text) {
+  var beats = start, counts_width = 0, name_width = 0, hands_width = 0
   for step in way {
     figure = book.figures[step.figure]
     counts_width = width_of_counts(beats + 1, beats + figure.beats)
@@ -77,7 +80,7 @@ fn Reporter.describe_way(self, book: Book, way: Way, edit text: Text) {
     beats += figure.beats
   }
 
-  var count = 0
+  var count = start
   for step in way {
     figure = book.figures[step.figure]
     add_gap(counts_width - width_of_counts(count + 1, count + figure.beats), edit text)
@@ -114,14 +117,7 @@ inline fn width_of_counts(first: Size, last: Size) -> Size {
 }
 
 fn explain_no_way(edit caller: Caller, floor: Floor, phrase: PhraseBeats?) -> Text {
-  fewest = caller.fewest_beats(floor) else {
-    if caller.fewest_beats(Floor { ..floor, last_hand: none }) is none {
-      return "There's no way home with the figures that this class knows."
-    }
-
-    return "Every way home that this class knows would use the same hand twice running."
-  }
-
+  fewest = caller.fewest_beats(floor) else return explain_no_length(edit caller, floor)
   beats = phrase else panic("there's a way, so only a phrase can have ruled it out")
   refusal = "No way home takes exactly {in_beats(beats)}."
   if beats < fewest { return "{refusal} The quickest takes {fewest}." }
@@ -129,4 +125,20 @@ fn explain_no_way(edit caller: Caller, floor: Floor, phrase: PhraseBeats?) -> Te
     [] => refusal
     nearest => "{refusal} Try {nearest.map(length => "{length}").join(" or ")}."
   }
+}
+
+// Says why there's no way of any length.
+fn explain_no_length(edit caller: Caller, floor: Floor) -> Text {
+  without_music = Floor { ..floor, strain: none }
+  if floor.strain is not none and caller.fewest_beats(without_music) is not none {
+    refusal = "No way home fits the music."
+    wait = caller.shortest_wait(floor) else return refusal
+    return "{refusal} Try waiting {in_beats(wait)}."
+  }
+
+  if caller.fewest_beats(Floor { ..without_music, last_hand: none }) is none {
+    return "There's no way home with the figures that this class knows."
+  }
+
+  "Every way home that this class knows would use the same hand twice running."
 }

@@ -1,8 +1,8 @@
 import ./figure { Position }
 import ./samples { squares }
 
-fn plain_table(book: Book, way: Way) -> Text {
-  var rows = List<List<Text>>(), count = 0
+fn plain_table(book: Book, way: Way, start: Size) -> Text {
+  var rows = List<List<Text>>(), count = start
   for step in way {
     figure = book.figures[step.figure]
     hands = figure.hands.map(hand => if hand == :left { "L" } else { "R" }).join("")
@@ -15,7 +15,7 @@ fn plain_table(book: Book, way: Way) -> Text {
   unicode.format_table(rows, [:right]).lines().map(line => "  {line}\n").join("")
 }
 
-fn compare_with_plain(name: Str, figures: [u8]) {
+fn compare_with_plain(name: Str, figures: [u8], start: Size) {
   var book = squares(), text = ""
   (book.figures[0].name, book.formations[1].name) = (name, name)
   way = figures.map(n => referee.Step {
@@ -24,15 +24,15 @@ fn compare_with_plain(name: Str, figures: [u8]) {
   })
 
   reporter = Reporter.new(book, Style { way_count: 1, has_pictures: false })
-  reporter.describe_way(book, way, edit text)
-  expect text == plain_table(book, way)
+  reporter.describe_way(book, way, start, edit text)
+  expect text == plain_table(book, way, start)
 }
 
-test "a way is laid out as the library's table is" (name: Text, figures: List<u8>) {
-  compare_with_plain("{name}.", figures)
+test "a way is laid out as the library's table is" (name: Text, figures: List<u8>, start: u16) {
+  compare_with_plain("{name}.", figures, each(0, start))
 }
 
 test "so it is with wide, invisible and unsafe characters" {
   name = each("舞踏", "e\u{301}", "a\u{1b}[2J", "a \u{200f}", "\u{200f}", "👩\u{200d}🔬", "long")
-  compare_with_plain(name.repeat(each(1, 40)), [0, 1, 2, 6, 5])
+  compare_with_plain(name.repeat(each(1, 40)), [0, 1, 2, 6, 5], 0)
 }
