@@ -555,6 +555,92 @@ test "a live session answers each line, and carries on after a mistake" with sce
   })
 }
 
+test "a live session keeps time" with scenarios {
+  typed = "heads square thru\n:strain 16\n:count 12\n:wait 8\n:undo\n:home\n:strain none\n"
+  expected = """
+    Formation: square
+      .   F3v L3v .
+      L4> .   .   F2<
+      F4> .   .   L2<
+      .   L1^ F1^ .
+
+    Everyone is home.
+
+    Type the figures as you call them, or :beats N, :strain N|none, :count N, :wait N, :undo, :home, :at PICTURE or :hand left|right|none.
+
+    >
+    Formation: boxes, after the left hand
+      L4> F3< L3> F2<
+      F4> L1< F1> L2<
+
+    Way 1, in 22 beats
+        1-6  dosado             -> boxes
+       7-14  allemande left  L  -> ring
+      15-22  swing              -> home
+
+    >
+    Formation: boxes, after the left hand, count 10
+      L4> F3< L3> F2<
+      F4> L1< F1> L2<
+
+    Way 1, in 22 beats
+      11-16  dosado             -> boxes
+      17-24  allemande left  L  -> ring
+      25-32  swing              -> home
+
+    >
+    Formation: boxes, after the left hand, count 12
+      L4> F3< L3> F2<
+      F4> L1< F1> L2<
+
+    No way home fits the music. Try waiting 8 beats.
+
+    >
+    Formation: boxes, after the left hand, count 20
+      L4> F3< L3> F2<
+      F4> L1< F1> L2<
+
+    Way 1, in 28 beats
+      21-26  dosado             -> boxes
+      27-32  dosado             -> boxes
+      33-40  allemande left  L  -> ring
+      41-48  swing              -> home
+
+    >
+    Formation: boxes, after the left hand, count 12
+      L4> F3< L3> F2<
+      F4> L1< F1> L2<
+
+    No way home fits the music. Try waiting 8 beats.
+
+    >
+    Formation: square, count 0
+      .   F3v L3v .
+      L4> .   .   F2<
+      F4> .   .   L2<
+      .   L1^ F1^ .
+
+    Everyone is home.
+
+    >
+    Formation: square
+      .   F3v L3v .
+      L4> .   .   F2<
+      F4> .   .   L2<
+      .   L1^ F1^ .
+
+    Everyone is home.
+
+    >
+
+    """
+  with_tool(() => {
+    write_file("class", three_figures)
+    screen = run_command("book class --live -n 1", input: typed).stdout
+    expect screen.replace("\n> \n", "\n>\n") == expected
+  })
+}
+
 test "a typed figure that the class doesn't know still frees a hand" with scenarios {
   with_tool(() => {
     write_file("class", "allemande left\nswing")

@@ -9,6 +9,10 @@ pub const max_set_count = 1024
 // The count can be set this high. Figures and waits may take it higher.
 pub type SetCount = Int where 0 <= it <= max_set_count
 
+pub const max_wait_beats = 1024
+
+pub type Wait = Int where 1 <= it <= max_wait_beats
+
 // A way that's longer than this doesn't fit the music.
 pub const max_fitting_beats = 1024
 

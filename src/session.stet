@@ -3,11 +3,12 @@ import printf
 import ./caller { Caller, PhraseBeats }
 import ./figure { Hand }
 import ./filling
+import ./music { SetCount, Strain, Wait }
 import ./referee { Floor }
 import ./report { Reporter }
 import ./tracking { Refusal }
 
-pub const help = "Type the figures as you call them, or :beats N, :undo, :home, :at PICTURE or :hand left|right|none."
+pub const help = "Type the figures as you call them, or :beats N, :strain N|none, :count N, :wait N, :undo, :home, :at PICTURE or :hand left|right|none."
 
 // `earlier` has the floor from before each line that can be undone.
 pub type Session { caller: Caller, reporter: Reporter, floor: Floor, earlier: List<Floor> }
@@ -37,11 +38,17 @@ fn Session.obey(edit self, line: Str) -> PhraseBeats? {
   rest = line.trim_prefix(command).trim()
   match (command, rest) {
     (":beats", _) => return read_beats(rest)
+    (":strain", "none") => @go_to(Floor { ..@floor, strain: none })
+    (":strain", _) => @go_to(Floor { ..@floor, strain: read_strain(rest) })
+    (":count", _) => @go_to(Floor { ..@floor, count: read_count(rest) })
+    (":wait", _) => @go_to(@floor.after_waiting(read_wait(rest)))
     (":undo", "") => @floor = @earlier.pop()
       else fail Refusal { message: "there's nothing to undo" }
-    (":home", "") => @go_to(Floor { position: @caller.book.home, last_hand: none })
+    (":home", "") =>
+      @go_to(Floor { ..@floor, position: @caller.book.home, last_hand: none, count: 0 })
     (":at", _) => {
-      @go_to(Floor { position: tracking.read_position(@caller.book, rest), last_hand: none })
+      position = tracking.read_position(@caller.book, rest)
+      @go_to(Floor { ..@floor, position, last_hand: none })
     }
     (":hand", "left" | "right" | "none") => {
       @go_to(Floor { ..@floor, last_hand: Hand.from_name(rest) })
@@ -59,4 +66,22 @@ fn read_beats(text: Str) -> PhraseBeats {
   problem = Refusal { message: "a phrase has from 1 to {filling.max_phrase_beats} beats" }
   number = text.parse_digits(10) else fail problem
   PhraseBeats.of(number) else fail problem
+}
+
+fn read_strain(text: Str) -> Strain {
+  problem = Refusal { message: "a strain has from 1 to {music.max_strain_beats} beats" }
+  number = text.parse_digits(10) else fail problem
+  Strain.of(number) else fail problem
+}
+
+fn read_count(text: Str) -> SetCount {
+  problem = Refusal { message: "the count can be set from 0 to {music.max_set_count} beats" }
+  number = text.parse_digits(10) else fail problem
+  SetCount.of(number) else fail problem
+}
+
+fn read_wait(text: Str) -> Wait {
+  problem = Refusal { message: "a wait has from 1 to {music.max_wait_beats} beats" }
+  number = text.parse_digits(10) else fail problem
+  Wait.of(number) else fail problem
 }

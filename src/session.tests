@@ -57,3 +57,78 @@ test "a line that's refused changes nothing" {
   expect session.reply("") == before
   expect session.reply(":undo").ends_with("Everyone is home.\n")
 }
+
+test "a bad number is refused with its limits, and changes nothing" {
+  (command, outside, limits) = each(
+    (":strain", each(0, 65), "a strain has from 1 to 64"),
+    (":count", each(-1, 1025), "the count can be set from 0 to 1024"),
+    (":wait", each(0, 1025), "a wait has from 1 to 1024"),
+  )
+
+  var session = beginners_session()
+  at_first = session.reply("")
+  before = session.reply(":strain 16")
+  number = each("{outside}", "", "x", "1 2", "None", "9".repeat(30))
+  expect session.reply("{command} {number}") == "Not done: {limits} beats\n"
+  expect session.reply("") == before
+  expect session.reply(":undo") == at_first
+}
+
+test "waiting frees no hand" {
+  var session = beginners_session()
+  _ = session.reply("heads square thru")
+  _ = session.reply(":wait 6")
+  expect session.reply(":strain 16")
+    .starts_with("Formation: boxes, after the left hand, count 16\n")
+}
+
+type Line =
+  | circle
+  | circle_twice
+  | circle_and_stumble
+  | strain(Strain?)
+  | count(SetCount)
+  | wait(Wait)
+  | home
+  | at
+  | hand
+  | beats
+  | undo
+
+test "the count and the strain follow every line" (lines: [Line; 12]) {
+  var session = beginners_session()
+  var count = 0, strain: Strain? = none, earlier = List<(Int, Strain?)>()
+  for line in lines {
+    if line is not :circle_and_stumble | :beats | :undo { earlier.push((count, strain)) }
+    reply = session.reply(match line {
+      :circle => "circle left"
+      :circle_twice => "circle left, circle left"
+      :circle_and_stumble => "circle left, swing"
+      :strain(some(beats)) => ":strain {beats}"
+      :strain(none) => ":strain none"
+      :count(beats) => ":count {beats}"
+      :wait(beats) => ":wait {beats}"
+      :home => ":home"
+      :at => ":at . F1v L1v . / L4> . . F2< / F4> . . L2< / . L3^ F3^ ."
+      :hand => ":hand none"
+      :beats => ":beats 32"
+      :undo => ":undo"
+    })
+
+    match line {
+      :circle => count += 16
+      :circle_twice => count += 32
+      :strain(beats) => strain = beats
+      :count(beats) => count = beats
+      :wait(beats) => count += beats
+      :home => count = 0
+      :undo => (count, strain) = earlier.pop() else continue
+      :circle_and_stumble => continue
+      :at | :hand | :beats => {}
+    }
+
+    shown = if strain is none { "" } else { ", count {count}" }
+    expect reply.starts_with("Formation: square{shown}\n")
+    expect (session.floor.count, session.floor.strain) == (count, strain)
+  }
+}
