@@ -110,7 +110,16 @@ simd fn step_back(map: RowMap, ends: Ranks, edit starts: Ranks) {
 // Lane k of the result is the word's lane order[k].
 inline fn reordered(word: u64, order: rows.Row) -> u64 {
   if word == u64.max_value() { return word }
-  var lanes: u64 = 0
-  for k in 0..row_size { lanes |= ((word >> (order[k] % row_size)) & 1) << k }
+
+  // With a byte for each lane, this takes a few vector instructions.
+  var bytes = [u8(0); row_size], lanes: u64 = 0
+  for k in 0..row_size {
+    bytes[k] = if (word >> k) & 1 == 1 { 255 } else { 0 }
+  }
+
+  for k in 0..row_size {
+    lanes |= if bytes[order[k] % row_size] != 0 { u64(1) << k } else { 0 }
+  }
+
   lanes
 }
