@@ -106,16 +106,37 @@ def fewest_beats(taught, floor, hand):
     return None
 
 
-def checked_ways(taught, start, start_hand, *options):
+def is_in_time(strain, count, beats):
+    strains = {beat // strain for beat in range(count, count + beats)}
+    return len(strains) == 1 or len(strains) * strain == beats
+
+
+def fewest_in_time(taught, floor, hand, strain, count):
+    queue, seen = [(0, floor, hand)], set()
+    while queue:
+        beats, floor, hand = heapq.heappop(queue)
+        phase = (count + beats) % strain
+        if floor == HOME and phase == 0:
+            return beats
+        if (floor, hand, phase) not in seen:
+            seen.add((floor, hand, phase))
+            for figure in (FIGURES[name] for name in taught):
+                if is_in_time(strain, phase, figure.beats) and (after := dance(figure, floor, hand)):
+                    heapq.heappush(queue, (beats + figure.beats, *after))
+    return None
+
+
+def checked_ways(taught, start, start_hand, *options, strain=None, start_count=0):
     """Runs the program, dances each way that it prints, and returns their beats."""
     Path("class").write_text("\n".join(taught))
     command = [os.environ["PROGRAM"], EXAMPLES / "squares.book", "class", "--pictures", *options]
     command += ["--at", write_floor(start)] + (["--last-hand", start_hand] if start_hand else [])
+    command += ["--strain", str(strain), "--count", str(start_count)] if strain else []
     result = subprocess.run(command, capture_output=True, text=True)
     totals = []
     for way in result.stdout.split("\nWay ")[1:]:
         heading, *lines = way.strip().split("\n")
-        floor, hand, count = start, start_hand, 0
+        floor, hand, count = start, start_hand, start_count
         for step in re.split(r"\n(?= +\d+-\d+ )", "\n".join(lines)):
             line, *picture = step.split("\n")
             counts, name = re.split("  +", line.strip())[:2]
@@ -124,9 +145,11 @@ def checked_ways(taught, start, start_hand, *options):
             floor, hand = after
             assert counts == f"{count + 1}-{count + FIGURES[name].beats}", (command, way, name)
             assert read_floor(picture) == floor, (command, way, name)
+            assert is_in_time(strain or 1, count, FIGURES[name].beats), (command, way, name)
             count += FIGURES[name].beats
-        assert floor == HOME and heading.endswith(f"in {count} beats"), (command, way)
-        totals.append(count)
+        assert floor == HOME and count % (strain or 1) == 0, (command, way)
+        assert heading.endswith(f"in {count - start_count} beats"), (command, way)
+        totals.append(count - start_count)
     assert result.returncode == (0 if totals else 1), (command, result)
     return totals
 
@@ -141,6 +164,8 @@ def check_scrambles(rng):
         quickest, *_ = checked_ways(FIGURES, start, hand)
         assert checked_ways(FIGURES, start, hand, "--beats", str(quickest - 2)) == []
         assert checked_ways(FIGURES, start, hand, "--beats", "256") == [256] * 3
+        in_time = checked_ways(FIGURES, start, hand, strain=32, start_count=1000)
+        assert in_time and in_time[0] >= quickest and len(set(in_time)) == 1
 
 
 def check_classes(rng):
@@ -160,5 +185,23 @@ def check_classes(rng):
     assert outcomes == {False, True}
 
 
+def check_music(rng):
+    """With a strain, a class gets the quickest ways that fit, if it has any."""
+    beginners = re.sub("#.*", "", (EXAMPLES / "beginners.class").read_text())
+    taught = [name for name in beginners.split("\n") if name]
+    outcomes = set()
+    for strain in [4, 6, 8, 10, 12, 16, 16, 16, 31, 32, 64]:
+        start, hand, count = HOME, "", 0
+        while start == HOME or rng.random() < 0.7:
+            name = rng.choice([name for name in taught if dance(FIGURES[name], start, hand)])
+            (start, hand), count = dance(FIGURES[name], start, hand), count + FIGURES[name].beats
+        totals = checked_ways(taught, start, hand, strain=strain, start_count=count)
+        fewest = fewest_in_time(taught, start, hand, strain, count)
+        assert set(totals) == {fewest} - {None}, (start, hand, strain, count)
+        outcomes.add(bool(totals))
+    assert outcomes == {False, True}
+
+
 check_scrambles(random.Random(1))
 check_classes(random.Random(2))
+check_music(random.Random(3))

@@ -34,6 +34,9 @@ expect_text out 'Try 1022 or 1024.'
 expect_exit 0 --beats 64 --ways 10000
 expect_text out 'Way 10000, in 64 beats'
 
+expect_exit 0 --strain 64 --count 1024 --beats 1024 --ways 1000
+expect_text out 'Way 1000, in 1024 beats'
+
 expect_exit 2 --after 'swing'
 expect_text err "'swing' can't start from 'square'"
 
