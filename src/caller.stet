@@ -20,6 +20,7 @@ pub type Caller {
   timetable: Timetable? = none,  // This is for the last strain that was asked about.
 }
   claim @graph.covers(@book, @taught), @distances.is_sound(@graph), @filler.is_sound(@graph)
+  claim if @timetable is some(table) { table.is_sound(@graph) }
   claim every method { identical(@book, old @book) and @taught == old @taught }
 
 // The claims leave out ways of a trillion beats or more, which would take millennia to dance.
@@ -63,12 +64,7 @@ pub fn Caller.ways(edit self, start: Floor, phrase: Size?, count: Int) -> List<W
     quickest.ways(@graph, edit @distances, State.of(start), count)
   }
 
-  found = @approved(start, phrase, routes)
-  proof if routes.size > 0 and options.are_lessons(@graph, routes[0]) {
-    same_length(@graph, @book, @taught, routes[0], found[0])
-  }
-
-  found
+  @approved(start, phrase, routes)
 }
 
 // Without a phrase, these are the ways for a phrase of the quickest length that fits.
@@ -79,17 +75,36 @@ fn Caller.ways_in_time(
   phrase: Size?,
   count: Int,
 ) -> List<Way> {
+  require count > 0
+  proved require start.strain == strain, (phrase else 0) <= max_phrase_beats
+  claim every way in result { obeys_rules(@book, @taught, start, phrase, way) }
+  claim every way: Way {
+    if is_danceable(@book, @taught, start, phrase, way) {
+      result.size > 0 and length(@book, result[0]) <= length(@book, way)
+    }
+  }
+
   if @timetable?.strain != strain { @timetable = Timetable.new(@graph, strain) }
   edit table = @timetable else panic("it has been made")
   state = State.of(start)
-  beats =
-    table.first_fit(state, start.count, phrase else 0, phrase else max_fitting_beats) else return []
+  (least, most) = (phrase else 0, phrase else max_fitting_beats)
+  beats = table.first_fit(state, start.count, least, most, proof_only(@graph)) else return []
   routes = filling.ways_in_time(@graph, @distances, table, state, u16(beats), count)
   @approved(start, beats, routes)
 }
 
 fn Caller.approved(self, start: Floor, phrase: Size?, routes: [List<Option>]) -> List<Way> {
+  claim result.size == routes.size
+  claim every way in result { obeys_rules(@book, @taught, start, phrase, way) }
+  claim if routes.size > 0 and options.are_lessons(@graph, routes[0]) {
+    length(@book, result[0]) == options.length(routes[0])
+  }
+
   found = routes.map(route => route.map(option => option.step(@taught)))
+  proof if routes.size > 0 and options.are_lessons(@graph, routes[0]) {
+    same_length(@graph, @book, @taught, routes[0], found[0])
+  }
+
   if not found.all(way => referee.approves(@book, @taught, start, phrase, way)) {
     panic("the tables gave a way that breaks a rule")
   }
@@ -120,13 +135,37 @@ pub fn Caller.fewest_beats(edit self, start: Floor) -> Size? {
   Size(referee.total_beats(@book, try found.first()))
 }
 
+// Some way home obeys the rules, if the dancers first stand still for that many beats.
+pub spec fn wait_works(book: Book, taught: [Size], start: Floor, wait: Int) -> Bool {
+  opaque
+  count = Size.of(start.count + wait) else return false
+  any way: Way {
+    is_danceable(book, taught, Floor { ..start, count }, none, way)
+  }
+}
+
 // Returns the shortest wait, of less than a strain, after which some way fits the music.
 pub fn Caller.shortest_wait(edit self, start: Floor) -> Size? {
+  claim if result is some(wait) {
+    0 < wait < (start.strain else 0) and wait_works(@book, @taught, start, wait)
+  }
+
+  claim every other in 1..(start.strain else 0) {
+    if wait_works(@book, @taught, start, other) { result is some(wait) and wait <= other }
+  }
+
   for wait in 1..try start.strain {
-    if @fewest_beats(start.after_waiting(wait)) is not none { return wait }
+    if @can_wait(start, wait) { return wait }
   }
 
   none
+}
+
+fn Caller.can_wait(edit self, start: Floor, wait: Size) -> Bool {
+  proved require start.strain is not none
+  claim result == wait_works(@book, @taught, start, wait)
+
+  not @ways(start.after_waiting(wait), none, 1).is_empty()
 }
 
 // Returns the nearest shorter and the nearest longer phrase that can be filled, where there's one

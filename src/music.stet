@@ -19,5 +19,13 @@ pub const max_fitting_beats = 1024
 // Returns whether a figure fits the music, in a way that ends with a strain `rest` beats after it.
 // Counting back from that end, it doesn't matter where the way began.
 pub fn can_come_before(strain: Strain, beats: Size, rest: Size) -> Bool {
+  claim result == fits_before(strain, beats, rest)
+
+  rest % strain + beats <= strain or (rest % strain == 0 and beats % strain == 0)
+}
+
+// This is `can_come_before` for claims.
+pub spec fn fits_before(strain: Strain, beats: Int, rest: Int) -> Bool {
+  opaque
   rest % strain + beats <= strain or (rest % strain == 0 and beats % strain == 0)
 }

@@ -4,7 +4,7 @@ part proofs/referee
 
 import ./book { Book }
 import ./figure { Figure, Hand, Move, Position, leads }
-import ./music { Strain, max_fitting_beats }
+import ./music { Strain, fits_before, max_fitting_beats }
 import ./picture { dancer_count }
 
 // Where the dancers are, the hand that they used last, if any, and how many beats have gone by.

@@ -10,6 +10,7 @@ import ./book { Book }
 import ./dancer { Arrangement }
 import ./figure { Figure, Hand, Move, Position, leads, max_figure_beats }
 import ./multiples { is_multiple }
+import ./music { Strain, fits_before }
 import ./rank { Packed, Placings, Rank, is_free, is_one_to_one, moved, nth, ranked, unranked }
 import ./referee { Floor, Step, Way, is_way }
 
@@ -99,6 +100,28 @@ pub spec fn Graph.gets_home(self, block: Int, rank: Rank, beats: Int) -> Bool {
   }
 }
 
+// So it does, by a way that fits the music if it ends with a strain.
+pub spec fn Graph.gets_home_in_time(
+  self,
+  block: Int,
+  rank: Rank,
+  beats: Int,
+  strain: Strain,
+) -> Bool {
+  opaque
+
+  decreases beats
+  claim if result { 0 <= block < @blocks() and beats >= 0 }
+
+  if beats <= 0 { return beats == 0 and @is_home(block, rank) }
+  any link in @exits_of(block) {
+    rest = beats - link.beats
+    is_free(unranked(rank), link.barred)
+      and fits_before(strain, link.beats, rest)
+      and @gets_home_in_time(link.next_block(), moved(rank, link.shuffle), rest, strain)
+  }
+}
+
 pub spec fn Graph.is_home(self, block: Int, rank: Rank) -> Bool {
   0 <= block - 3 * Int(@home.formation) <= 2 and rank == ranked(@home.arrangement)
 }
@@ -109,6 +132,11 @@ pub spec fn Graph.has_way(self, state: State, beats: Int) -> Bool {
   claim not result or beats >= 0
 
   is_one_to_one(state.arrangement) and @gets_home(state.block(), ranked(state.arrangement), beats)
+}
+
+pub spec fn Graph.has_way_in_time(self, state: State, beats: Int, strain: Strain) -> Bool {
+  opaque
+  @gets_home_in_time(state.block(), ranked(state.arrangement), beats, strain)
 }
 
 // Every way that obeys the rules is in the graph, and each link has its figure's beats.
@@ -122,7 +150,9 @@ pub spec fn Graph.covers(self, book: Book, taught: [Size]) -> Bool {
 }
 
 pub spec fn Graph.has_way_from(self, start: Floor, beats: Int) -> Bool {
-  start.position.formation > u32.max_value() or @has_way(state_of(start), beats)
+  if start.position.formation > u32.max_value() { return true }
+  @has_way(state_of(start), beats)
+    and if start.strain is some(strain) { @has_way_in_time(state_of(start), beats, strain) }
 }
 
 pub fn Graph.new(book: Book, taught: [Size]) -> Graph {

@@ -3,10 +3,13 @@
 //
 // A layer has a set of ranks for each block. The same sets soon come round again, so each is kept
 // once, and so is each step from some sets to the next. After that, a layer costs next to nothing.
-import ./music { Strain, can_come_before }
-import ./rank { Rank, row_count, row_size }
+part proofs/timetable
+
+import ./bits { has_bit }
+import ./music { Strain, can_come_before, fits_before }
+import ./rank { Rank, is_free, moved, ranked, row_count, row_size, unranked }
 import ./rows { RowMap, lane_orders }
-import ./states { Graph, State }
+import ./states { Graph, Link, State }
 
 // A word for each row, with a bit for each lane.
 type Ranks = [u64; row_count]
@@ -29,7 +32,20 @@ pub type Timetable {
   layers: List<List<Size>>,
 }
 
+// The table misses no way that fits the music, as far as it has been made.
+pub spec fn Timetable.is_sound(self, graph: Graph) -> Bool {
+  opaque
+  are_exits_of(@exits, graph)
+    and are_starts(@starts, @sets, @exits)
+    and @layers.size > 0
+    and every beats, layer in @layers {
+      layer.size == @exits.size and misses_no_way(layer, @sets, graph, beats, @strain)
+    }
+}
+
 pub fn Timetable.new(graph: Graph, strain: Strain) -> Timetable {
+  claim result.is_sound(graph), result.strain == strain
+
   exits = List.filled_by(graph.block_count(), block => {
     graph.exits(block).map(link => Exit {
       after: link.next_block(),
@@ -47,10 +63,26 @@ pub fn Timetable.new(graph: Graph, strain: Strain) -> Timetable {
 
 // Returns the fewest beats, from `least` to `most`, of a way that fits if it follows this count.
 // The table then covers that many.
-pub fn Timetable.first_fit(edit self, state: State, count: Size, least: Size, most: Size) -> Size? {
+pub fn Timetable.first_fit(
+  edit self,
+  state: State,
+  count: Size,
+  least: Size,
+  most: Size,
+  graph: ProofOnly<Graph>,
+) -> Size? {
+  proved require @is_sound(graph)
+  claim @is_sound(graph), @strain == old @strain
+  claim if result is some(fewest) { least <= fewest <= most }
+  claim every beats in least..=most {
+    if (count + beats) % @strain == 0 and graph.has_way_in_time(state, beats, @strain) {
+      result is some(fewest) and fewest <= beats
+    }
+  }
+
   for beats in least..=most {
     if (count + beats) % @strain != 0 { continue }
-    @cover(beats)
+    @cover(beats, graph)
     if @fits(state, beats) { return beats }
   }
 
@@ -58,16 +90,33 @@ pub fn Timetable.first_fit(edit self, state: State, count: Size, least: Size, mo
 }
 
 // Makes the table answer for ways of up to this many beats.
-fn Timetable.cover(edit self, beats: Size) {
+fn Timetable.cover(edit self, beats: Size, graph: ProofOnly<Graph>) {
+  proved require @is_sound(graph)
+  claim @is_sound(graph), @strain == old @strain
+
   while @layers.size <= beats {
     var layer = List<Size>()
-    for block in 0..@exits.size { layer.push(@start_of(@next_goal(block))) }
+    for block in 0..@exits.size {
+      invariant @is_sound(graph), layer.size == block
+      invariant misses_no_way(layer, @sets, graph, @layers.size, @strain)
+
+      goal = @next_goal(block)
+      spec before = self
+      place = @start_of(goal)
+      proof block_is_done(before, self, graph, layer, goal, place)
+      layer.push(place)
+    }
+
     @layers.push(layer)
   }
 }
 
 // The table has to cover that many beats.
 pub fn Timetable.fits(self, state: State, beats: Size) -> Bool {
+  claim every graph: Graph {
+    if @is_sound(graph) and graph.has_way_in_time(state, beats, @strain) { result }
+  }
+
   number = rank.rank_of(state.arrangement)
   word = @sets.key_at(@layers[beats][state.block()])[number / row_size]
   (word >> (number % row_size)) & 1 == 1
@@ -75,6 +124,8 @@ pub fn Timetable.fits(self, state: State, beats: Size) -> Bool {
 
 // Returns the block's goal in the layer that's to be made next.
 fn Timetable.next_goal(self, block: Size) -> Goal {
+  claim result.block == block, @is_next_goal(result)
+
   ends = @exits[block].map(exit => {
     rest = Size.of(@layers.size - exit.beats) else return Size(0)
     if can_come_before(@strain, exit.beats, rest) { @layers[rest][exit.after] } else { 0 }
@@ -83,32 +134,66 @@ fn Timetable.next_goal(self, block: Size) -> Goal {
   Goal { block, ends }
 }
 
-fn Timetable.start_of(edit self, take goal: Goal) -> Size {
+fn Timetable.start_of(edit self, goal: Goal) -> Size {
+  proved require are_starts(@starts, @sets, @exits)
+  claim identical(self, Timetable { ..old self, sets: @sets, starts: @starts })
+  claim is_start_of(old @sets, @sets), are_starts(@starts, @sets, @exits)
+  claim reaches(@sets, @exits, goal, result)
+
   if @starts.get(goal) is some(known) { return known }
 
   var ranks = no_ranks
   for n, exit in @exits[goal.block] {
+    invariant every done in 0..n {
+      is_reached(@sets, @exits[goal.block][done], goal.ends, done, ranks)
+    }
+
     if goal.ends[n] != 0 { step_back(exit.map, @sets.key_at(goal.ends[n]), edit ranks) }
   }
 
-  @sets.add(ranks)
-  place = @sets.position(ranks) else panic("it has just been added")
+  place = place_of(edit @sets, ranks)
   @starts[goal] = place
   place
 }
 
+// Adds the set if it's new.
+fn place_of(edit sets: Set<Ranks>, ranks: Ranks) -> Size {
+  claim is_start_of(old sets, sets), result < sets.size, sets.key_at(result) == ranks
+
+  sets.add(ranks)
+  sets.position(ranks) else panic("it has just been added")
+}
+
 // Adds each rank that the map takes to one of the ends.
 simd fn step_back(map: RowMap, ends: Ranks, edit starts: Ranks) {
+  claim every start: Rank {
+    if has_rank(old starts, start) { has_rank(starts, start) }
+  }
+
+  claim steps_back(map, ends, starts, row_count)
+
   for row, target in map.targets {
+    invariant every start: Rank {
+      if has_rank(old starts, start) { has_rank(starts, start) }
+    }
+
+    invariant steps_back(map, ends, starts, row)
+
+    spec before = starts
     word = ends[target / row_size]
-    allowed = if map.barred_lanes.is_empty() { u64.max_value() } else { ~map.barred_lanes[row] }
-    if word == 0 or allowed & ~starts[row] == 0 { continue }
-    starts[row] |= allowed & reordered(word, lane_orders[target % row_size])
+    barred = if map.barred_lanes.is_empty() { 0 } else { map.barred_lanes[row] }
+    if word != 0 and starts[row] | barred != u64.max_value() {
+      starts[row] |= reordered(word, lane_orders[target % row_size]) & ~barred
+    }
   }
 }
 
 // Lane k of the result is the word's lane order[k].
 inline fn reordered(word: u64, order: rows.Row) -> u64 {
+  claim every k in 0..row_size {
+    if has_bit(word, order[k] % row_size) { has_bit(result, k) }
+  }
+
   if word == u64.max_value() { return word }
 
   // With a byte for each lane, this takes a few vector instructions.

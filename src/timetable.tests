@@ -6,10 +6,11 @@ import ./samples { after, squares }
 // Returns the table, once it has been compared with the model for each length up to `most` that
 // ends a strain.
 fn compare(book: Book, taught: [Size], start: Floor, strain: Strain, most: Size) -> Timetable {
-  var table = Timetable.new(Graph.new(book, taught), strain)
+  graph = Graph.new(book, taught)
+  var table = Timetable.new(graph, strain)
   for beats, count in model.count_ways(book, taught, Floor { ..start, strain }, most, 1) {
     if (start.count + beats) % strain != 0 { continue }
-    table.cover(beats)
+    table.cover(beats, proof_only(graph))
     expect table.fits(State.of(start), beats) == (count > 0)
   }
 
@@ -38,9 +39,10 @@ test "it agrees where most arrangements are reached" {
 
 test "it stops growing once the sets come round again" {
   example = squares()
-  var table = Timetable.new(Graph.new(example, samples.beginners(example)), 16)
-  table.cover(512)
+  graph = Graph.new(example, samples.beginners(example))
+  var table = Timetable.new(graph, 16)
+  table.cover(512, proof_only(graph))
   sizes = (table.sets.size, table.starts.size)
-  table.cover(1024)
+  table.cover(1024, proof_only(graph))
   expect (table.sets.size, table.starts.size) == sizes
 }

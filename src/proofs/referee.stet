@@ -27,3 +27,43 @@ pub proof fn first_step(book: Book, taught: [Size], start: Floor, way: [Step]) {
 pub spec fn after_first(book: Book, step: Step) -> Floor {
   Floor { position: step.after, last_hand: hands_of(book, step).last() }
 }
+
+// Each figure fits the music, counting back from the end of the way as the timetable does.
+pub spec fn fits_from_end(book: Book, strain: Strain, way: [Step]) -> Bool {
+  decreases way.size
+
+  first = way.first() else return true
+  fits_before(strain, beats_of(book, first), length(book, way[1..]))
+    and fits_from_end(book, strain, way[1..])
+}
+
+pub proof fn way_fits_from_end(book: Book, taught: [Size], start: Floor, way: [Step]) {
+  require is_way(book, taught, start, way)
+  claim if start.strain is some(strain) { fits_from_end(book, strain, way) }
+
+  prove obeys_rules(book, taught, start, none, way)
+
+  if start.strain is some(strain) { rest_fits_from_end(book, strain, start.count, way, 0) }
+}
+
+proof fn rest_fits_from_end(book: Book, strain: Strain, count: Size, way: [Step], done: Int) {
+  require fits_music(book, strain, count, way), 0 <= done <= way.size
+  require every step in way { step.figure < book.figures.size }
+  decreases way.size - done
+  claim fits_from_end(book, strain, way[done..])
+
+  if done < way.size {
+    rest_fits_from_end(book, strain, count, way, done + 1)
+    (spent, beats) = (length(book, way[..done]), beats_of(book, way[done]))
+    rest = length(book, way[done + 1..])
+    prove length(book, way) == spent + beats + rest
+    same_from_either_end(strain, count + spent, beats, rest)
+    prove way[done..][1..] == way[done + 1..]
+  }
+}
+
+proof fn same_from_either_end(strain: Strain, count: Int, beats: Int, rest: Int) {
+  require count >= 0, beats > 0, rest >= 0, (count + beats + rest) % strain == 0
+  require is_in_time(strain, count, beats)
+  claim fits_before(strain, beats, rest) by { cases strain }
+}

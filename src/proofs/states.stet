@@ -331,6 +331,12 @@ proof fn follows_way(
   spec block = block_of(position.formation, start.last_hand)
   claim is_set(leads_home, position.formation)
   claim graph.gets_home(block, ranked(rank.pack(position.dancers)), referee.length(book, way))
+  claim every strain: Strain {
+    if referee.fits_from_end(book, strain, way) {
+      arrangement = ranked(rank.pack(position.dancers))
+      graph.gets_home_in_time(block, arrangement, referee.length(book, way), strain)
+    }
+  }
 
   if way.is_empty() {
     referee.no_steps(book, taught, start, way)
@@ -361,6 +367,7 @@ proof fn covers_every_way(graph: Graph, book: Book, taught: [Size], leads_home: 
     }
   } by {
     follows_way(graph, book, taught, leads_home, start, way)
+    referee.way_fits_from_end(book, taught, start, way)
   }
 }
 
