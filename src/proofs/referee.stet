@@ -41,8 +41,6 @@ pub proof fn way_fits_from_end(book: Book, taught: [Size], start: Floor, way: [S
   require is_way(book, taught, start, way)
   claim if start.strain is some(strain) { fits_from_end(book, strain, way) }
 
-  prove obeys_rules(book, taught, start, none, way)
-
   if start.strain is some(strain) { rest_fits_from_end(book, strain, start.count, way, 0) }
 }
 
@@ -56,9 +54,7 @@ proof fn rest_fits_from_end(book: Book, strain: Strain, count: Size, way: [Step]
     rest_fits_from_end(book, strain, count, way, done + 1)
     (spent, beats) = (length(book, way[..done]), beats_of(book, way[done]))
     rest = length(book, way[done + 1..])
-    prove length(book, way) == spent + beats + rest
     same_from_either_end(strain, count + spent, beats, rest)
-    prove way[done..][1..] == way[done + 1..]
   }
 }
 
