@@ -93,6 +93,7 @@ fn Caller.ways_in_time(
   @approved(start, beats, routes)
 }
 
+// Returns the routes as ways, once the referee has checked each.
 fn Caller.approved(self, start: Floor, phrase: Size?, routes: [List<Option>]) -> List<Way> {
   claim result.size == routes.size
   claim every way in result { obeys_rules(@book, @taught, start, phrase, way) }

@@ -7,7 +7,7 @@ part proofs/timetable
 
 import ./bits { has_bit }
 import ./music { Strain, can_come_before, fits_before }
-import ./rank { Rank, is_free, moved, ranked, row_count, row_size, unranked }
+import ./rank { Rank, row_count, row_size }
 import ./rows { RowMap, lane_orders }
 import ./states { Graph, Link, State }
 
@@ -134,6 +134,7 @@ fn Timetable.next_goal(self, block: Size) -> Goal {
   Goal { block, ends }
 }
 
+// Returns the place of the set of ranks from which some exit reaches the goal.
 fn Timetable.start_of(edit self, goal: Goal) -> Size {
   proved require are_starts(@starts, @sets, @exits)
   claim identical(self, Timetable { ..old self, sets: @sets, starts: @starts })
@@ -156,7 +157,7 @@ fn Timetable.start_of(edit self, goal: Goal) -> Size {
   place
 }
 
-// Adds the set if it's new.
+// Returns the set's place, after adding it if it's new.
 fn place_of(edit sets: Set<Ranks>, ranks: Ranks) -> Size {
   claim is_start_of(old sets, sets), result < sets.size, sets.key_at(result) == ranks
 
@@ -179,7 +180,6 @@ simd fn step_back(map: RowMap, ends: Ranks, edit starts: Ranks) {
 
     invariant steps_back(map, ends, starts, row)
 
-    spec before = starts
     word = ends[target / row_size]
     barred = if map.barred_lanes.is_empty() { 0 } else { map.barred_lanes[row] }
     if word != 0 and starts[row] | barred != u64.max_value() {
