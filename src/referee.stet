@@ -51,6 +51,16 @@ spec fn is_in_time(strain: Strain, count: Int, beats: Int) -> Bool {
     or (count % strain == 0 and (count + beats) % strain == 0)
 }
 
+// However the rule is worded, no strain ends partway through a figure that's short enough for one.
+pub proof fn no_figure_runs_over(book: Book, taught: [Size], start: Floor, way: [Step], i: Int) {
+  require obeys_rules(book, taught, start, none, way), 0 <= i < way.size
+
+  spec (count, beats) = (start.count + length(book, way[..i]), beats_of(book, way[i]))
+  claim if start.strain is some(strain) and beats <= strain {
+    every beat in count + 1..count + beats { beat % strain != 0 }
+  }
+}
+
 pub spec fn length(book: Book, way: [Step]) -> Int { way.sum(step => beats_of(book, step)) }
 
 spec fn before(start: Floor, way: [Step], i: Int) -> Position {
