@@ -12,14 +12,15 @@ None.
 5. When I give a phrase length, the beats add up to it exactly.
 6. I'm told that there's no way home, none that fills the phrase or none that fits the music, only
    when there's none. Without a phrase length, the first way is the quickest, or with a strain the
-   quickest that fits.
+   quickest that fits. If I've chosen a figure, all of that is about the ways that begin with it.
 7. A figure's name never leaves the dancers with two different things to do.
 8. No dancer is ever lost, or on two spots.
 9. Every figure that I say has been danced is counted, and adds its beats to the count, whether or
    not it fitted the music.
 10. With a strain, every way fits the music. Each figure lies inside one strain or fills whole ones,
     and the way ends on a strain's last beat and takes at most 1024 beats.
-11. A wait or a length that's suggested always works.
+11. A wait or a length that's suggested always works, with the figure that I chose if there's one.
+12. Every way begins with the figure that I chose, and I'm told that none does only when none does.
 
 ## Other rules that a user would notice
 - After a figure without hands there's no last hand, so either may come next, and the heading names
@@ -44,7 +45,8 @@ None.
   over 1024, the most that a phrase can have.
 - With a strain and no phrase, the ways are those for a phrase of the quickest length that fits. So a
   dosado may be there only to fill time.
-- With a strain, "Everyone is home." is said only at the end of one, which includes count 0.
+- With a strain, "Everyone is home." is said only at the end of one, which includes count 0. With a
+  chosen figure, it's never said.
 - With a strain and nothing to offer, the reason is the first of these that applies: there's no way
   even without the music, no way fits at any length, or none that fits takes exactly the phrase.
   "The quickest takes" and "Try" then name only lengths that fit.
@@ -52,6 +54,16 @@ None.
   suggested. Waiting frees no hand. The way after the wait needn't have the length that was asked for.
 - Being home at the end of a strain counts as a way that fits, with or without a wait. So a phrase
   that can't be filled from there gets "No way home takes exactly", and never "fits the music".
+  With a chosen figure, staying at home doesn't count.
+- A chosen figure is part of the way, so it has to be taught, change hands and fit the music, and its
+  beats count toward a phrase and the 1024. A suggested wait comes before it.
+- If no way begins with the chosen figure even without a phrase or the music, the reason is always
+  "No way home begins with", whether it's untaught, repeats a hand, can't start or leads nowhere.
+  The other reasons name it too, and their waits and lengths are for ways that begin with it.
+- Without a phrase or a strain, what follows a chosen figure is what would be offered once it had been
+  danced. So it may be a useless loop or part of one, and if it ends at home, it's the only way.
+- With a phrase or a strain, a chosen figure counts as used, so what follows it favors other figures.
+- `--first` and `:first` take one name, and not a list. A blank one is refused as not in the book.
 - The same question always gets the same ways.
 - Names are matched without regard to spacing, case, or whether an accent was typed as a separate
   character. They can't have a comma or a `#`, or begin with a colon.
@@ -60,8 +72,10 @@ None.
 - A control character in a name or a typed line is printed as a stand-in or an escape, or left out.
 - The table holds distances of up to 65534 beats. A book and class that need more are refused. A way
   without a phrase or a strain, or the number in "The quickest takes", may be that long.
-- In a live session, `--beats` and `:beats` are for one answer, a refused line changes nothing, and
-  the exit code is 0 whether or not there were ways.
+- In a live session, `--beats`, `--first`, `:beats` and `:first` are each for one answer, and leave
+  nothing to undo. So only the first answer can have both a phrase and a chosen figure.
+- In a live session, a refused line changes nothing, and the exit code is 0 whether or not there were
+  ways.
 - `:at` and `:home` forget the last hand. `:home` also puts the count back to 0, and `:at` and `:hand`
   keep it. All three keep the strain, and `:undo` restores both the count and the strain.
 - The count is kept without a strain too, and may pass 1024, though it can't be set above that.
