@@ -8,8 +8,15 @@ import ./music { Strain, fits_before, max_fitting_beats }
 import ./picture { dancer_count }
 
 // Where the dancers are, the hand that they used last, if any, and how many beats have gone by.
-// With a strain, a way from here has to fit the music.
-pub data Floor { position: Position, last_hand: Hand?, count: Size = 0, strain: Strain? = none }
+// With a strain, a way from here has to fit the music. With `first`, which is a place in the book,
+// it has to begin with that figure.
+pub data Floor {
+  position: Position,
+  last_hand: Hand?,
+  count: Size = 0,
+  strain: Strain? = none,
+  first: Size? = none,
+}
 
 pub fn Floor.after_waiting(self, beats: Size) -> Floor { Floor { ..self, count: @count + beats } }
 
@@ -35,6 +42,7 @@ pub spec fn obeys_rules(
     })
     and (if phrase is some(beats) { length(book, way) == beats })
     and (if start.strain is some(strain) { fits_music(book, strain, start.count, way) })
+    and (if start.first is some(chosen) { way.size > 0 and way[0].figure == chosen })
 }
 
 spec fn fits_music(book: Book, strain: Strain, count: Int, way: [Step]) -> Bool {
@@ -99,6 +107,7 @@ pub fn approves(book: Book, taught: [Size], start: Floor, phrase: Size?, way: [S
     and dances_home(book, start, way)
     and changes_hands(book, start, way)
     and (phrase is none or phrase == total_beats(book, way))
+    and (start.first is none or start.first == way.first()?.figure)
     and if start.strain is some(strain) { keeps_time(book, strain, start.count, way) } else { true }
 }
 

@@ -50,6 +50,16 @@ test "a figure without hands frees both, and only for the figure directly after 
   expect not approves(example, taught, home, none, freed[..2].list() + freed[3..].list())
 }
 
+test "a way has to begin with the chosen figure, and it isn't enough to have it later" {
+  example = squares()
+  taught = samples.beginners(example)
+  way = way_of(example, "allemande left, swing")
+  chosen = Floor { position: example.home, last_hand: none, first: way[0].figure }
+  expect approves(example, taught, chosen, none, way)
+  expect not approves(example, taught, Floor { ..chosen, first: way[1].figure }, none, way)
+  expect not approves(example, taught, chosen, none, [])
+}
+
 fn fits(calls: Str, strain: Strain, count: Size) -> Bool {
   example = squares()
   home = Floor { position: example.home, last_hand: none, count, strain }

@@ -57,6 +57,7 @@ spec fn followed(of: Book, start: Floor, calls: [Call]) -> Floor? {
     last_hand: called.hands.last(),
     count: try Size.of(before.count + called.beats),
     strain: start.strain,
+    first: start.first,
   }
 }
 
