@@ -2,8 +2,8 @@
 import ./book { Book }
 import ./distance { Distances }
 import ./filling { Filler, max_phrase_beats }
-import ./music { Strain, max_fitting_beats }
-import ./options { Option }
+import ./music { Strain, can_come_after, max_fitting_beats }
+import ./options { Opening, Option }
 import ./quickest
 import ./referee { Floor, Step, Way, length, obeys_rules }
 import ./states { Graph, State }
@@ -42,8 +42,8 @@ pub fn Caller.new(take book: Book, take taught: List<Size>) -> Caller {
   Caller { book, taught, graph, distances, filler: Filler.new() }
 }
 
-// Returns up to `count` ways home, which fill the phrase if there is one, and fit the music if
-// there's a strain.
+// Returns up to `count` ways home, which fill the phrase if there is one, fit the music if there's
+// a strain, and begin with the chosen figure if there's one.
 pub fn Caller.ways(edit self, start: Floor, phrase: Size?, count: Int) -> List<Way> {
   require count > 0
   proved require (phrase else 0) <= max_phrase_beats
@@ -56,21 +56,36 @@ pub fn Caller.ways(edit self, start: Floor, phrase: Size?, count: Int) -> List<W
     }
   }
 
-  if start.strain is some(strain) { return @ways_in_time(start, strain, phrase, count) }
+  opening = @opening(start) else return []
+  if phrase is some(beats) and beats < opening.beats() { return [] }
+  if start.strain is some(strain) { return @ways_in_time(start, opening, strain, phrase, count) }
 
   routes = if phrase is some(beats) {
-    @filler.ways(@graph, edit @distances, State.of(start), u16(beats), count)
+    @filler.ways(@graph, edit @distances, opening, u16(beats - opening.beats()), count)
   } else {
-    quickest.ways(@graph, edit @distances, State.of(start), count)
+    quickest.ways(@graph, edit @distances, opening.end(), count)
   }
 
-  @approved(start, phrase, routes)
+  @approved(start, phrase, opening, routes)
+}
+
+// Returns none if the chosen figure is untaught, would repeat a hand or can't start from here.
+fn Caller.opening(self, start: Floor) -> Opening? {
+  number = start.first else return Opening { start: State.of(start) }
+  lesson = try @taught.find(number)
+  figure = @book.figures[number]
+  if start.last_hand is some(hand) and figure.hands.first() == hand { return none }
+
+  after = Floor { position: try figure.dance(start.position), last_hand: figure.last_hand() }
+  chosen = Option { next: State.of(after), lesson: u32(lesson), beats: u8(figure.beats) }
+  Opening { start: State.of(start), chosen }
 }
 
 // Without a phrase, these are the ways for a phrase of the quickest length that fits.
 fn Caller.ways_in_time(
   edit self,
   start: Floor,
+  opening: Opening,
   strain: Strain,
   phrase: Size?,
   count: Int,
@@ -84,24 +99,33 @@ fn Caller.ways_in_time(
     }
   }
 
+  spent = opening.beats()
+  if not can_come_after(strain, spent, start.count) { return [] }
+
   if @timetable?.strain != strain { @timetable = Timetable.new(@graph, strain) }
   edit table = @timetable else panic("it has been made")
-  state = State.of(start)
-  (least, most) = (phrase else 0, phrase else max_fitting_beats)
-  beats = table.first_fit(state, start.count, least, most, proof_only(@graph)) else return []
-  routes = filling.ways_in_time(@graph, @distances, table, state, u16(beats), count)
-  @approved(start, beats, routes)
+  (least, most) = ((phrase else spent) - spent, (phrase else max_fitting_beats) - spent)
+  rest = table.first_fit(opening.end(), start.count + spent, least, most, proof_only(@graph))
+    else return []
+  routes = filling.ways_in_time(@graph, @distances, table, opening, u16(rest), count)
+  @approved(start, spent + rest, opening, routes)
 }
 
-// Returns the routes as ways, once the referee has checked each.
-fn Caller.approved(self, start: Floor, phrase: Size?, routes: [List<Option>]) -> List<Way> {
+// Returns the ways that follow the opening by these routes, once the referee has checked each.
+fn Caller.approved(
+  self,
+  start: Floor,
+  phrase: Size?,
+  opening: Opening,
+  routes: [List<Option>],
+) -> List<Way> {
   claim result.size == routes.size
   claim every way in result { obeys_rules(@book, @taught, start, phrase, way) }
   claim if routes.size > 0 and options.are_lessons(@graph, routes[0]) {
-    length(@book, result[0]) == options.length(routes[0])
+    length(@book, result[0]) == opening.beats() + options.length(routes[0])
   }
 
-  found = routes.map(route => route.map(option => option.step(@taught)))
+  found = routes.map(route => opening.way(route, @taught))
   proof if routes.size > 0 and options.are_lessons(@graph, routes[0]) {
     same_length(@graph, @book, @taught, routes[0], found[0])
   }

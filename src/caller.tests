@@ -120,10 +120,9 @@ test "every way fits, none is missed, and none is quicker" (
   expect found.all(way => model.beats_of(book, taught, start, way) == fewest)
 }
 
-test "a suggested wait is the shortest that works" (sketch: Sketch, strain: Strain, count: u8) {
-  set_time_limit(120s)
+fn expect_shortest_wait(sketch: Sketch, strain: Strain, count: u8, first: Size?) {
   (book, taught) = (sketch.book(), sketch.taught())
-  start = Floor { ..sketch.start(), count, strain }
+  start = Floor { ..sketch.start(), count, strain, first }
   var expected: Size? = none
   for wait in 1..strain {
     later = Floor { ..start, count: Int(count) + wait }
@@ -137,8 +136,117 @@ test "a suggested wait is the shortest that works" (sketch: Sketch, strain: Stra
   expect caller.shortest_wait(start) == expected
 }
 
+test "a suggested wait is the shortest that works" (sketch: Sketch, strain: Strain, count: u8) {
+  set_time_limit(120s)
+  expect_shortest_wait(sketch, strain, count, none)
+}
+
+test "so it is before a chosen figure" (sketch: Sketch, strain: Strain, count: u8, first: u8) {
+  set_time_limit(120s)
+  expect_shortest_wait(sketch, strain, count, first % 6)
+}
+
 test "strains of one beat change nothing about a phrase" (sketch: Sketch, beats: u8, count: u8) {
   var caller = Caller.new(sketch.book(), sketch.taught())
   expect caller.ways(Floor { ..sketch.start(), count, strain: 1 }, Size(beats), 5)
     == caller.ways(Floor { ..sketch.start(), count }, Size(beats), 5)
+}
+
+// Chooses a figure that can be danced in three questions out of four, and otherwise any in the
+// book. Questions without a strain come first, and then those with each of these.
+fn compare_with_first(
+  book: Book,
+  taught: [Size],
+  start: Floor,
+  strains: [Strain],
+  questions: Size,
+) {
+  var atlas = Atlas.new(book, taught, start), rng = random.new(1), caller = Caller.new(book, taught)
+  for question in 0..questions {
+    place = rng.below(min(atlas.floors.size, 1 << min(question, 30)))
+    possible = taught.filter(n => model.step(book.figures[n], atlas.floors[place]) is not none)
+    choices = if possible.is_empty() or rng.below(4) == 0 {
+      model.every_figure(book)
+    } else {
+      possible
+    }
+
+    first = choices[rng.below(choices.size)]
+    strain = strains.get(question * (strains.size + 1) / questions - 1)
+    floor = Floor { ..atlas.floors[place], count: 2 * rng.below(300), strain, first }
+    ending = floor.count + book.figures[first].beats + 2 * rng.below(48)
+    phrase: Size? = if question % 2 == 0 {
+      none
+    } else {
+      ending.round_up(strain else 1) - floor.count
+    }
+
+    count = [1, 3, 3, 12][rng.below(4)]
+    expect caller.ways(floor, phrase, count)
+      == if strain is some(beats) {
+        atlas.ways_in_time(place, beats, floor.count, phrase, count, first)
+      } else {
+        atlas.ways(place, phrase, count, first)
+      }
+  }
+}
+
+test "the ways with a chosen figure are the plain version's, on small books" (
+  sketch: Sketch,
+  strain: Strain,
+) {
+  set_time_limit(120s)
+  compare_with_first(sketch.book(), sketch.taught(), sketch.start(), [strain], 12)
+}
+
+test "the ways with a chosen figure are the plain version's, on real figures" {
+  set_time_limit(120s)
+  example = squares()
+  symmetric = model.every_figure(example).filter(n => not example.figures[n].name.starts_with("L1"))
+  taught = each(samples.beginners(example), symmetric.reversed())
+  compare_with_first(
+    example,
+    taught,
+    Floor { position: example.home, last_hand: none },
+    [16, 8],
+    90,
+  )
+}
+
+test "every way begins with the chosen figure, none is missed, and none is quicker" (
+  sketch: Sketch,
+  strain: Strain?,
+  count: u8,
+) {
+  set_time_limit(120s)
+  (book, taught) = (sketch.book(), sketch.taught())
+  var caller = Caller.new(book, taught)
+  for first in model.every_figure(book) {
+    start = Floor { ..sketch.start(), count, strain, first }
+    counts = model.count_ways(book, taught, start, 1024, 4)
+    fewest = counts.find_where(ways => ways > 0)
+    found_fewest = caller.fewest_beats(start)
+    expect found_fewest == fewest
+      or (fewest is none and strain is none and (found_fewest else 0) > 1024)
+
+    own = book.figures[first].beats
+    for beats in [0, own - 1, own, own + 1, own + 8, fewest else 0, counts.find(4) else 0, 1024] {
+      found = caller.ways(start, Size(beats), 4)
+      expect found.size == counts[beats] and Set.of(found).size == found.size
+      expect found.all(way => model.beats_of(book, taught, start, way) == beats)
+    }
+  }
+}
+
+test "choosing the figure that the first way begins with leaves that way as it was" (
+  sketch: Sketch,
+  strain: Strain?,
+  beats: u8?,
+) {
+  set_time_limit(120s)
+  var caller = Caller.new(sketch.book(), sketch.taught())
+  (start, phrase) = (Floor { ..sketch.start(), strain }, beats.map(number => Size(number)))
+  free = caller.ways(start, phrase, 1)
+  step = free.first()?.first() else return
+  expect caller.ways(Floor { ..start, first: step.figure }, phrase, 1) == free
 }

@@ -10,7 +10,7 @@ part proofs/filling
 import ./distance { Distances }
 import ./lengths { Lengths }
 import ./music { can_come_before }
-import ./options { Option, Options }
+import ./options { Opening, Option, Options }
 import ./phrase { Phrases }
 import ./states { Graph, State }
 import ./timetable { Timetable }
@@ -40,9 +40,10 @@ data Branch { option: Option, first: u32 = 0, end: u32 = 0 }
 // How often a figure has been called in the way that's being walked, and in the earlier ones.
 data Uses { here: u16 = 0, earlier: u32 = 0 }
 
-// `path` has the branches that the walk has taken, from the root at 0, and `left` is how many of
-// the phrase's `beats` it has yet to fill.
+// The root is where the opening ends. `path` has the branches that the walk has taken, from the
+// root at 0, and `left` is how many of the `beats` after the opening it has yet to fill.
 type Tree {
+  opening: Opening,
   branches: List<Branch>,
   uses: List<Uses>,
   path: List<Size>,
@@ -62,12 +63,13 @@ pub spec fn Filler.is_sound(self, graph: Graph) -> Bool {
 
 pub fn Filler.new() -> Filler { Filler { lengths: Lengths.new() } }
 
-// Returns `count` different ways of exactly that many beats, or all of them if there are fewer.
+// Returns `count` different ways to follow the opening in exactly that many beats, or all of them
+// if there are fewer.
 pub fn Filler.ways(
   edit self,
   graph: Graph,
   edit distances: Distances,
-  start: State,
+  opening: Opening,
   beats: u16,
   count: Int,
 ) -> List<List<Option>> {
@@ -75,8 +77,9 @@ pub fn Filler.ways(
   proved require beats <= max_phrase_beats
   proved require distances.is_sound(graph), @is_sound(graph)
   claim distances.is_sound(graph), @is_sound(graph)
-  claim if graph.has_way(start, beats) { result.size > 0 }
+  claim if graph.has_way(opening.end(), beats) { result.size > 0 }
 
+  start = opening.end()
   proof if graph.has_way(start, beats) { is_not_ruled_out(graph, distances, start, beats) }
   if beats % graph.unit != 0 or not distances.may_be_within(start, beats) { return [] }
   if beats == 0 { return [[]] }
@@ -84,7 +87,7 @@ pub fn Filler.ways(
   @dead_ends.grow_to(remembered_dead_ends, DeadEnd { state: start, beats: 0 })
   if edit @phrases is some(phrases) { phrases.cover(beats) }
 
-  var tree = Tree.new(graph, start, beats), found = List<List<Option>>()
+  var tree = Tree.new(graph, opening, beats), found = List<List<Option>>()
   while found.size < count and @walk_home(graph, edit distances, edit tree) {
     invariant found.size > 0 or tree.is_new(start, beats)
 
@@ -214,13 +217,13 @@ inline fn Filler.sprout(self, graph: Graph, distances: Distances, edit tree: Tre
   tree.branches[at].end = u32(tree.branches.size)
 }
 
-// Returns `count` different ways that fit the music in exactly that many beats, or all of them if
-// there are fewer. The timetable has to say that there's one.
+// Returns `count` different ways to follow the opening that fit the music in exactly that many
+// beats, or all of them if there are fewer. The timetable has to say that there's one.
 pub fn ways_in_time(
   graph: Graph,
   distances: Distances,
   table: Timetable,
-  start: State,
+  opening: Opening,
   beats: u16,
   count: Int,
 ) -> List<List<Option>> {
@@ -230,7 +233,7 @@ pub fn ways_in_time(
 
   if beats == 0 { return [[]] }
 
-  var tree = Tree.new(graph, start, beats), found = List<List<Option>>()
+  var tree = Tree.new(graph, opening, beats), found = List<List<Option>>()
   while found.size < count and tree.walk_in_time(graph, distances, table) {
     found.push(tree.take_way())
   }
@@ -281,20 +284,19 @@ inline fn DeadEnd.slot(self) -> Size {
   states.slot_for(@state.position_key() ^ (u64(@beats) << 48), remembered_dead_ends)
 }
 
-fn Tree.new(graph: Graph, start: State, beats: u16) -> Tree {
-  claim result.is_new(start, beats)
+// A chosen figure counts for variety just as if the walk had taken it.
+fn Tree.new(graph: Graph, opening: Opening, beats: u16) -> Tree {
+  claim result.is_new(opening.end(), beats)
 
-  var trail = Trail.new(beats / 4)
-  trail.push(start)
-  root = Branch { option: Option { next: start, lesson: 0, beats: 0 } }
-  Tree {
-    branches: [root],
-    uses: List.filled(graph.lesson_count, Uses {}),
-    path: [0],
-    trail,
-    beats,
-    left: beats,
+  var trail = Trail.new(beats / 4), uses = List.filled(graph.lesson_count, Uses {})
+  trail.push(opening.start)
+  if opening.chosen is some(option) {
+    trail.push(option.next)
+    uses[option.lesson].here = 1
   }
+
+  root = Branch { option: Option { next: opening.end(), lesson: 0, beats: 0 } }
+  Tree { opening, branches: [root], uses, path: [0], trail, beats, left: beats }
 }
 
 // What matters most is not to repeat a figure in this way, then to go somewhere new, and then to
@@ -342,6 +344,7 @@ inline fn Tree.cut(edit self, child: Size) {
 fn Tree.take_way(edit self) -> List<Option> {
   way = @path[1..].map(at => @branches[at].option)
   for option in way { @uses[option.lesson].earlier += 1 }
+  if @opening.chosen is some(option) { @uses[option.lesson].earlier += 1 }
   @cut(@retreat())
   while @path.size > 1 { _ = @retreat() }
   way

@@ -13,7 +13,7 @@ fn Class.new(book: Book, taught: [Size]) -> Class {
 }
 
 fn Class.ways(edit self, start: Floor, beats: Size, count: Size) -> List<Way> {
-  @filler.ways(@graph, edit @distances, State.of(start), u16(beats), count)
+  @filler.ways(@graph, edit @distances, Opening { start: State.of(start) }, u16(beats), count)
     .map(route => route.map(option => option.step(@taught)))
 }
 

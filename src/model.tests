@@ -53,6 +53,8 @@ pub fn may_end(start: Floor, spent: Int) -> Bool {
 
 // Returns the way's beats, or none if it breaks a rule.
 pub fn beats_of(book: Book, taught: [Size], start: Floor, way: [Step]) -> Int? {
+  if start.first is some(chosen) and (way.is_empty() or way[0].figure != chosen) { return none }
+
   var floor = start, beats = 0
   for called in way {
     floor = try step(book.figures[called.figure], floor)
@@ -86,8 +88,9 @@ pub fn count_ways(book: Book, taught: [Size], start: Floor, most: Size, cap: Int
   for beats in 0..=most {
     var count = 0
     for floor, ways in copy reached[beats] {
-      if floor.position == book.home and may_end(start, beats) { count += ways }
-      for number in taught {
+      chosen = if beats == 0 { start.first } else { none }
+      if floor.position == book.home and may_end(start, beats) and chosen is none { count += ways }
+      for number in taught.filter(number => number == (chosen else number)) {
         later = beats + book.figures[number].beats
         if later > most or not may_follow(start, beats, later - beats) { continue }
         next = step(book.figures[number], floor) else continue

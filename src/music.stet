@@ -24,6 +24,11 @@ pub fn can_come_before(strain: Strain, beats: Size, rest: Size) -> Bool {
   rest % strain + beats <= strain or (rest % strain == 0 and beats % strain == 0)
 }
 
+// Returns whether a figure fits the music if it follows this count. The rule is the same forward.
+pub fn can_come_after(strain: Strain, beats: Size, count: Size) -> Bool {
+  can_come_before(strain, beats, count)
+}
+
 // This is `can_come_before` for claims.
 pub spec fn fits_before(strain: Strain, beats: Int, rest: Int) -> Bool {
   opaque

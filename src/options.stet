@@ -2,7 +2,7 @@
 import ./distance { Distances }
 import ./multiples { is_multiple }
 import ./rank { Packed, Placings, partly_shuffled }
-import ./referee { Step }
+import ./referee { Step, Way }
 import ./states { Graph, State, fan_size }
 
 // `lesson` is the figure's place in the class's list.
@@ -10,6 +10,21 @@ pub data Option { next: State, lesson: u32, beats: u8 }
 
 pub fn Option.step(self, taught: [Size]) -> Step {
   Step { figure: taught[@lesson], after: @next.position() }
+}
+
+// How every way has to begin, which is from `start`, and with the chosen figure if there's one.
+pub data Opening { start: State, chosen: Option? = none }
+
+// Returns the state from which the rest of a way is looked for.
+pub inline fn Opening.end(self) -> State { @chosen?.next else @start }
+
+pub inline fn Opening.beats(self) -> Size { @chosen?.beats else 0 }
+
+// Returns the whole way, given the route that follows the opening.
+pub fn Opening.way(self, route: [Option], taught: [Size]) -> Way {
+  var way = route.map(option => option.step(taught))
+  if @chosen is some(option) { way.insert(0, option.step(taught)) }
+  way
 }
 
 pub spec fn length(route: [Option]) -> Int { route.sum(option => Int(option.beats)) }

@@ -59,8 +59,25 @@ pub fn Atlas.fewest_beats(self, floor: Size) -> Int? {
   if @distances[floor] == no_way { none } else { @distances[floor] }
 }
 
-pub fn Atlas.ways(edit self, start: Size, phrase: Size?, count: Size) -> List<Way> {
-  routes = if phrase is some(beats) { @fillings(start, beats, count) } else { @quickest(start) }
+// `first` is the figure that every way has to begin with, if one has been chosen.
+pub fn Atlas.ways(
+  edit self,
+  start: Size,
+  phrase: Size?,
+  count: Size,
+  first: Size? = none,
+) -> List<Way> {
+  var opening: Route = []
+  if first is some(figure) {
+    opening.push(@options[start].first_where(option => option.figure == figure) else return [])
+  }
+
+  routes = if phrase is some(beats) {
+    @fillings(start, opening, beats, count)
+  } else {
+    @quickest(opening.last()?.next else start).map(route => opening + route)
+  }
+
   routes.first_items(count).map(route => {
     route.map(option => Step { figure: option.figure, after: @floors[option.next].position })
   })
@@ -74,13 +91,14 @@ pub fn Atlas.ways_in_time(
   beats_gone: Int,
   phrase: Size?,
   count: Size,
+  first: Size? = none,
 ) -> List<Way> {
   var found = List<Way>()
   @known_fits.clear()
   for beats in 0..=1024 {
     if (beats_gone + beats) % strain != 0 or beats != (phrase else beats) { continue }
     @music = Music { strain, end: beats_gone + beats }
-    found = @ways(start, Size(beats), count)
+    found = @ways(start, Size(beats), count, first)
     if not found.is_empty() { break }
   }
 
@@ -136,14 +154,19 @@ fn Atlas.has_idle_loop(self, start: Size, route: Route) -> Bool {
   false
 }
 
-fn Atlas.fillings(edit self, start: Size, beats: Size, count: Size) -> List<Route> {
+// The opening has the one option that a way may begin with, or is empty if any will do.
+fn Atlas.fillings(edit self, start: Size, opening: Route, beats: Size, count: Size) -> List<Route> {
+  if not opening.all(option => @in_time(start, beats).has(option)) { return [] }
+
+  (next, rest) = (opening.last()?.next else start, beats - opening.sum(option => Int(option.beats)))
   var found = List<Route>()
-  while found.size < count and @has_another(start, beats, [], found) {
+  while found.size < count and @has_another(next, rest, opening, found) {
     var route: Route = [], floor = start, left: Int = beats
     var seen: List<Position> = [@floors[start].position]
     while left > 0 {
       open = @in_time(floor, left).filter(option => {
-        @has_another(option.next, left - option.beats, route + [option], found)
+        (route + [option]).starts_with(opening)
+          and @has_another(option.next, left - option.beats, route + [option], found)
       })
 
       chosen = open.min_by(option => {
