@@ -21,6 +21,7 @@ data Options {
   at: Text?,            // start from this picture, with / between its rows, and not from home
   last_hand: Hand?,     // the hand that was used last, at the start
   after: List<Text>,    // the figures danced since the start, with commas between them
+  first: Text?,         // offer only ways that begin with this figure
   beats: PhraseBeats?,  // fill a phrase of exactly this many beats
   strain: Strain?,      // offer only ways that fit strains of this many beats
   count: SetCount = 0,  // the beats that had gone by, at the start
@@ -35,6 +36,7 @@ Options is cli.Cli {
   at as "--at PICTURE",
   last_hand as "--last-hand",
   after as "-a --after FIGURES",
+  first as "--first FIGURE",
   beats as "-b --beats",
   strain as "--strain",
   count as "--count",
@@ -64,6 +66,7 @@ fn run(options: Options) -> u8 {
   Options { last_hand, count, strain, .. } = options
   start = Floor { position, last_hand, count, strain }
   floor = tracking.follow_calls(book, start, options.after.join(","))
+  first = if options.first is some(name) { tracking.read_figure(book, name) } else { none }
 
   var helper = Caller.new(book, taught) catch _ {
     fail Refusal { message: "some way home is longer than the {distance.max_beats} beats that fit" }
@@ -71,7 +74,7 @@ fn run(options: Options) -> u8 {
 
   style = Style { way_count: options.ways, has_pictures: options.pictures }
   reporter = Reporter.new(helper.book, style)
-  answer = reporter.answer(edit helper, floor, options.beats)
+  answer = reporter.answer(edit helper, Floor { ..floor, first }, options.beats)
   print(answer.text)
   if not options.live {
     return if answer.has_way { 0 } else { 1 }

@@ -39,7 +39,8 @@ pub fn Reporter.answer(self, edit caller: Caller, floor: Floor, phrase: PhraseBe
   var text = ""
   @describe_floor(caller.book, floor, edit text)
   is_mid_strain = floor.strain is some(strain) and floor.count % strain != 0
-  if phrase is none and floor.position == caller.book.home and not is_mid_strain {
+  wants_figures = phrase is not none or floor.first is not none or is_mid_strain
+  if floor.position == caller.book.home and not wants_figures {
     prove referee.obeys_rules(book, taught, floor, wanted, Way())
     return Report { text: text + "\nEveryone is home.\n", has_way: true }
   }
@@ -51,7 +52,10 @@ pub fn Reporter.answer(self, edit caller: Caller, floor: Floor, phrase: PhraseBe
     @describe_way(caller.book, way, if floor.strain is none { 0 } else { floor.count }, edit text)
   }
 
-  if ways.is_empty() { text.add("\n{explain_no_way(edit caller, floor, phrase)}\n") }
+  if ways.is_empty() {
+    text.add("\n{@explain_no_way(edit caller, floor, phrase)}\n")
+  }
+
   Report { text, has_way: not ways.is_empty() }
 }
 
@@ -116,10 +120,10 @@ inline fn width_of_counts(first: Size, last: Size) -> Size {
   u64(first).ilog10() + u64(last).ilog10() + 3
 }
 
-fn explain_no_way(edit caller: Caller, floor: Floor, phrase: PhraseBeats?) -> Text {
-  fewest = caller.fewest_beats(floor) else return explain_no_length(edit caller, floor)
+fn Reporter.explain_no_way(self, edit caller: Caller, floor: Floor, phrase: PhraseBeats?) -> Text {
+  fewest = caller.fewest_beats(floor) else return @explain_no_length(edit caller, floor)
   beats = phrase else panic("there's a way, so only a phrase can have ruled it out")
-  refusal = "No way home takes exactly {in_beats(beats)}."
+  refusal = "{@no_way_home(floor)} takes exactly {in_beats(beats)}."
   if beats < fewest { return "{refusal} The quickest takes {fewest}." }
   match caller.nearest_phrases(floor, beats) {
     [] => refusal
@@ -128,17 +132,24 @@ fn explain_no_way(edit caller: Caller, floor: Floor, phrase: PhraseBeats?) -> Te
 }
 
 // Says why there's no way of any length.
-fn explain_no_length(edit caller: Caller, floor: Floor) -> Text {
+fn Reporter.explain_no_length(self, edit caller: Caller, floor: Floor) -> Text {
   without_music = Floor { ..floor, strain: none }
   if floor.strain is not none and caller.fewest_beats(without_music) is not none {
-    refusal = "No way home fits the music."
+    refusal = "{@no_way_home(floor)} fits the music."
     wait = caller.shortest_wait(floor) else return refusal
     return "{refusal} Try waiting {in_beats(wait)}."
   }
 
+  if floor.first is some(chosen) { return "No way home begins with '{@figures[chosen].text}'." }
   if caller.fewest_beats(Floor { ..without_music, last_hand: none }) is none {
     return "There's no way home with the figures that this class knows."
   }
 
   "Every way home that this class knows would use the same hand twice running."
+}
+
+// Begins a refusal, which is only about the ways that begin with the chosen figure if there's one.
+fn Reporter.no_way_home(self, floor: Floor) -> Text {
+  chosen = floor.first else return "No way home"
+  "No way home that begins with '{@figures[chosen].text}'"
 }

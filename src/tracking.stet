@@ -15,6 +15,9 @@ pub fn read_position(of: Book, text: Str) -> Position {
   book.position_of(of.formations, drawn) catch e { fail Refusal { message: e.message() } }
 }
 
+// Returns the place in the book of the figure that has this name.
+pub fn read_figure(of: Book, name: Str) -> Size { of.find_figure(name) else fail unknown(name) }
+
 // Follows a list of figures, with commas between them. These have been danced already, so they may
 // be untaught, awkward for the hands or out of time, but they have to be possible.
 pub fn follow_calls(of: Book, start: Floor, calls: Str) -> Floor {
@@ -30,8 +33,7 @@ pub fn follow_calls(of: Book, start: Floor, calls: Str) -> Floor {
     invariant followed(of, start, listed[..done]) == floor
 
     proof stays_refused(of, start, listed, done + 1)
-    number = call.figure
-      else fail Refusal { message: "the book has no figure called '{call.name.trim()}'" }
+    number = call.figure else fail unknown(call.name)
     called = of.figures[number]
     position = called.dance(floor.position) else fail impossible(of, number, floor.position)
     count = floor.count + called.beats
@@ -64,6 +66,10 @@ spec fn followed(of: Book, start: Floor, calls: [Call]) -> Floor? {
 proof fn stays_refused(of: Book, start: Floor, calls: [Call], done: Int) {
   require 0 <= done <= calls.size
   claim if followed(of, start, calls[..done]) is none { followed(of, start, calls) is none }
+}
+
+fn unknown(name: Str) -> Refusal {
+  Refusal { message: "the book has no figure called '{name.trim()}'" }
 }
 
 fn impossible(of: Book, number: Size, position: Position) -> Refusal {
