@@ -746,7 +746,7 @@ test "a live session keeps time" with scenarios {
 
     Everyone is home.
 
-    Type the figures as you call them, or :beats N, :strain N|none, :count N, :wait N, :undo, :home, :at PICTURE or :hand left|right|none.
+    Type the figures as you call them, or :first FIGURE, :beats N, :strain N|none, :count N, :wait N, :undo, :home, :at PICTURE or :hand left|right|none.
 
     >
     Formation: boxes, after the left hand
@@ -818,6 +818,64 @@ test "a live session keeps time" with scenarios {
     write_file("class", three_figures)
     screen = run_command("book class --live -n 1", input: typed).stdout
     expect screen.replace("\n> \n", "\n>\n") == expected
+  })
+}
+
+test "a live session takes a chosen figure for one answer" with scenarios {
+  typed = "allemande left\n:first dosado\n:first grand square\n:undo\n"
+  expected = """
+    Formation: boxes
+      L4> F3< L3> F2<
+      F4> L1< F1> L2<
+
+    Way 1, in 22 beats
+        1-6  dosado             -> boxes
+       7-14  allemande left  L  -> ring
+      15-22  swing              -> home
+
+    Type the figures as you call them, or :first FIGURE, :beats N, :strain N|none, :count N, :wait N, :undo, :home, :at PICTURE or :hand left|right|none.
+
+    >
+    Formation: ring, after the left hand
+      .   F3> L3< .
+      L4v .   .   F2v
+      F4^ .   .   L2^
+      .   L1> F1< .
+
+    Way 1, in 8 beats
+      1-8  swing    -> home
+
+    >
+    Formation: ring, after the left hand
+      .   F3> L3< .
+      L4v .   .   F2v
+      F4^ .   .   L2^
+      .   L1> F1< .
+
+    Way 1, in 14 beats
+       1-6  dosado    -> ring
+      7-14  swing     -> home
+
+    >
+    Not done: the book has no figure called 'grand square'
+
+    >
+    Formation: boxes
+      L4> F3< L3> F2<
+      F4> L1< F1> L2<
+
+    Way 1, in 16 beats
+       1-8  allemande left  L  -> ring
+      9-16  swing              -> home
+
+    >
+
+    """
+  with_tool(() => {
+    write_file("class", three_figures)
+    question = `book class --after "heads square thru, dosado" --first dosado --live -n 1`
+    result = run_command(question, input: typed)
+    expect result.exit_code == 0 and result.stdout.replace("\n> \n", "\n>\n") == expected
   })
 }
 
@@ -901,7 +959,16 @@ fn is_safe_to_print(text: Str) -> Bool {
 test "nothing in the book or typed can control the terminal" (odd: Text) with scenarios {
   // Every name has the odd text in it, and so has each kind of line that's refused.
   name = "x{odd.replace("\n", "").replace("#", "").replace(",", "")}x"
-  lines = [name, "swing {name}", "pass thru", "half sashay, slide thru", ":at {name}", ":{name}"]
+  lines = [
+    name,
+    "swing {name}",
+    "pass thru",
+    "half sashay, slide thru",
+    ":at {name}",
+    ":{name}",
+    ":first {name}",
+    ":first swing {name}",
+  ]
   with_tool(() => {
     renamed = samples.squares_text().replace("boxes", name).replace("ring", "ring {name}")
     write_file("book", renamed.replace("swing", "swing {name}"))

@@ -8,10 +8,13 @@ import ./referee { Floor }
 import ./report { Reporter }
 import ./tracking { Refusal }
 
-pub const help = "Type the figures as you call them, or :beats N, :strain N|none, :count N, :wait N, :undo, :home, :at PICTURE or :hand left|right|none."
+pub const help = "Type the figures as you call them, or :first FIGURE, :beats N, :strain N|none, :count N, :wait N, :undo, :home, :at PICTURE or :hand left|right|none."
 
 // `earlier` has the floor from before each line that can be undone.
 pub type Session { caller: Caller, reporter: Reporter, floor: Floor, earlier: List<Floor> }
+
+// What a line asks of its own answer. The next answer knows nothing of it.
+data Request { phrase: PhraseBeats? = none, first: Size? = none }
 
 pub fn Session.new(take caller: Caller, take reporter: Reporter, floor: Floor) -> Session {
   Session { caller, reporter, floor, earlier: [] }
@@ -23,21 +26,24 @@ pub fn Session.prepare(edit self, lines_read: Size, lines_waiting: Size) {
 
 // A line that's refused changes nothing.
 pub fn Session.reply(edit self, line: Str) -> Text {
-  phrase = @obey(line.trim()) catch refusal {
+  Request { phrase, first } = @obey(line.trim()) catch refusal {
     return "Not done: {printf.replace_control_chars(refusal.message)}\n"
   }
 
-  @reporter.answer(edit @caller, @floor, phrase).text
+  @reporter.answer(edit @caller, Floor { ..@floor, first }, phrase).text
 }
 
-// Returns the phrase length, if the line asks for one.
-fn Session.obey(edit self, line: Str) -> PhraseBeats? {
+fn Session.obey(edit self, line: Str) -> Request {
   claim if fails { identical(self, old self) }
 
-  command = line.words().first() else return none
+  // Choosing a figure moves nobody, counts nothing and leaves nothing to undo.
+  claim if succeeds and result.first is not none { identical(self, old self) }
+
+  command = line.words().first() else return Request {}
   rest = line.trim_prefix(command).trim()
   match (command, rest) {
-    (":beats", _) => return read_beats(rest)
+    (":first", _) => return Request { first: tracking.read_figure(@caller.book, rest) }
+    (":beats", _) => return Request { phrase: read_beats(rest) }
     (":strain", "none") => @go_to(Floor { ..@floor, strain: none })
     (":strain", _) => @go_to(Floor { ..@floor, strain: read_strain(rest) })
     (":count", _) => @go_to(Floor { ..@floor, count: read_count(rest) })
@@ -57,7 +63,7 @@ fn Session.obey(edit self, line: Str) -> PhraseBeats? {
     _ => @go_to(tracking.follow_calls(@caller.book, @floor, line))
   }
 
-  none
+  Request {}
 }
 
 fn Session.go_to(edit self, floor: Floor) { @earlier.push(replace(edit @floor, floor)) }

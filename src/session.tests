@@ -32,6 +32,29 @@ test "a phrase length is for one answer" {
   expect session.reply(":hand none") == quickest
 }
 
+test "a chosen figure is for one answer, and leaves nothing to undo" {
+  var session = beginners_session()
+  at_home = session.reply(":strain 16")
+  in_boxes = session.reply("heads square thru")
+  heading = in_boxes.cut_text("Way 1").0
+  expect session.reply(":first  Pass THRU")
+    .starts_with("{heading}Way 1, in 54 beats\n  11-12  pass thru ")
+  expect session.reply(":first swing") == "{heading}No way home begins with 'swing'.\n"
+  expect session.reply(":beats 22") == in_boxes
+  _ = session.reply(":first pass thru")
+  expect session.reply("") == in_boxes
+  expect session.reply(":undo") == at_home
+}
+
+test "a chosen figure that isn't in the book is refused, and changes nothing" {
+  var session = beginners_session()
+  before = session.reply("heads square thru")
+  name = each("twirl", "", "dosado, swing")
+  expect session.reply(":first {name}") == "Not done: the book has no figure called '{name}'\n"
+  expect session.reply("") == before
+  expect session.reply(":undo").ends_with("Everyone is home.\n")
+}
+
 test "a new picture forgets the last hand, and undoing it brings the hand back" {
   var session = beginners_session()
   after_left = session.reply("heads square thru")
@@ -93,13 +116,14 @@ type Line =
   | at
   | hand
   | beats
+  | first
   | undo
 
 test "the count and the strain follow every line" (lines: [Line; 12]) {
   var session = beginners_session()
   var count = 0, strain: Strain? = none, earlier = List<(Int, Strain?)>()
   for line in lines {
-    if line is not :circle_and_stumble | :beats | :undo { earlier.push((count, strain)) }
+    if line is not :circle_and_stumble | :beats | :first | :undo { earlier.push((count, strain)) }
     reply = session.reply(match line {
       :circle => "circle left"
       :circle_twice => "circle left, circle left"
@@ -112,6 +136,7 @@ test "the count and the strain follow every line" (lines: [Line; 12]) {
       :at => ":at . F1v L1v . / L4> . . F2< / F4> . . L2< / . L3^ F3^ ."
       :hand => ":hand none"
       :beats => ":beats 32"
+      :first => ":first circle left"
       :undo => ":undo"
     })
 
@@ -124,7 +149,7 @@ test "the count and the strain follow every line" (lines: [Line; 12]) {
       :home => count = 0
       :undo => (count, strain) = earlier.pop() else continue
       :circle_and_stumble => continue
-      :at | :hand | :beats => {}
+      :at | :hand | :beats | :first => {}
     }
 
     shown = if strain is none { "" } else { ", count {count}" }

@@ -17,10 +17,10 @@ import loads
 CHECKSUMS = {
     "repertoire, quickest": 0x662a6828,
     "repertoire, 64 beats": 0xeb10e6f6,
-    "repertoire, live": 0xe54ab39b,
+    "repertoire, live": 0x0e86ab07,
     "graduates, quickest": 0x0a9e29d6,
     "graduates, 64 beats": 0x010c0488,
-    "graduates, live": 0x39a67303,
+    "graduates, live": 0x34f7bd49,
     "beginners, quickest": 0xafa7607d,
     "beginners, 1024 beats": 0x5750a075,
     "graduates, 1024 beats": 0xd46fc2ca,
