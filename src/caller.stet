@@ -1,11 +1,14 @@
 // Keeps one class's tables, and offers only ways that the referee has approved.
+part proofs/caller
+
 import ./book { Book }
 import ./distance { Distances }
+import ./figure { leads }
 import ./filling { Filler, max_phrase_beats }
-import ./music { Strain, can_come_after, max_fitting_beats }
+import ./music { Strain, can_come_after, fits_before, max_fitting_beats }
 import ./options { Opening, Option }
 import ./quickest
-import ./referee { Floor, Step, Way, length, obeys_rules }
+import ./referee { Floor, Step, Way, is_way, length, obeys_rules }
 import ./states { Graph, State }
 import ./timetable { Timetable }
 
@@ -71,6 +74,21 @@ pub fn Caller.ways(edit self, start: Floor, phrase: Size?, count: Int) -> List<W
 
 // Returns none if the chosen figure is untaught, would repeat a hand or can't start from here.
 fn Caller.opening(self, start: Floor) -> Opening? {
+  claim if result is some(opening) { is_lesson(opening, @book, @taught) }
+  claim begins_every_way(result, @graph, @book, @taught, start) by {
+    prove every way: Way {
+      if is_way(@book, @taught, start, way) {
+        result is some(known) and begins_way(known, @graph, start, length(@book, way))
+      }
+    } by {
+      if start.first is some(number) {
+        chosen_begins_way(@graph, @book, @taught, start, way, number)
+      } else {
+        free_start_begins_way(@graph, @book, @taught, start, way)
+      }
+    }
+  }
+
   number = start.first else return Opening { start: State.of(start) }
   lesson = try @taught.find(number)
   figure = @book.figures[number]
@@ -92,6 +110,8 @@ fn Caller.ways_in_time(
 ) -> List<Way> {
   require count > 0
   proved require start.strain == strain, (phrase else 0) <= max_phrase_beats
+  proved require is_lesson(opening, @book, @taught),
+    begins_every_way(opening, @graph, @book, @taught, start)
   claim every way in result { obeys_rules(@book, @taught, start, phrase, way) }
   claim every way: Way {
     if is_danceable(@book, @taught, start, phrase, way) {
@@ -119,6 +139,7 @@ fn Caller.approved(
   opening: Opening,
   routes: [List<Option>],
 ) -> List<Way> {
+  proved require is_lesson(opening, @book, @taught)
   claim result.size == routes.size
   claim every way in result { obeys_rules(@book, @taught, start, phrase, way) }
   claim if routes.size > 0 and options.are_lessons(@graph, routes[0]) {
@@ -127,7 +148,7 @@ fn Caller.approved(
 
   found = routes.map(route => opening.way(route, @taught))
   proof if routes.size > 0 and options.are_lessons(@graph, routes[0]) {
-    same_length(@graph, @book, @taught, routes[0], found[0])
+    same_length(@graph, @book, @taught, routes[0], found[0][Int(opening.chosen is not none)..])
   }
 
   if not found.all(way => referee.approves(@book, @taught, start, phrase, way)) {
@@ -233,14 +254,4 @@ fn Caller.can_fill(edit self, start: Floor, beats: PhraseBeats) -> Bool {
   claim result == can_take(@book, @taught, start, beats)
 
   not @ways(start, Size(beats), 1).is_empty()
-}
-
-proof fn same_length(graph: Graph, book: Book, taught: [Size], route: [Option], way: [Step]) {
-  require graph.covers(book, taught), options.are_lessons(graph, route), way.size == route.size
-  require every n, option in route { taught.get(option.lesson) == way[n].figure }
-  claim length(book, way) == options.length(route)
-
-  if route.size > 0 {
-    same_length(graph, book, taught, route[..route.size - 1], way[..way.size - 1])
-  }
 }

@@ -63,6 +63,14 @@ pub spec fn leads(move: Move, from: Position, to: Position) -> Bool {
   }
 }
 
+// A move leaves the dancers in just one position.
+proof fn leads_to_one(move: Move, from: Position, a: Position, b: Position) {
+  require leads(move, from, a), leads(move, from, b)
+  claim a == b
+
+  dancer.everyone_has_a_spot(move.destinations)
+}
+
 pub fn Move.allows(self, position: Position) -> Bool {
   claim result
     == (position.formation == @from
@@ -83,6 +91,14 @@ pub fn Figure.dance(self, position: Position) -> Position? {
     every move in @moves {
       if move.allows(position) { leads(move, position, after) }
     }
+  }
+
+  claim every move in @moves {
+    every after: Position {
+      if leads(move, position, after) { result == after }
+    }
+  } by {
+    if result is some(found) { leads_to_one(move, position, found, after) }
   }
 
   move = try @moves.first_where(move => move.allows(position))

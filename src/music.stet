@@ -26,6 +26,8 @@ pub fn can_come_before(strain: Strain, beats: Size, rest: Size) -> Bool {
 
 // Returns whether a figure fits the music if it follows this count. The rule is the same forward.
 pub fn can_come_after(strain: Strain, beats: Size, count: Size) -> Bool {
+  claim result == fits_before(strain, beats, count)
+
   can_come_before(strain, beats, count)
 }
 

@@ -22,6 +22,12 @@ pub inline fn Opening.beats(self) -> Size { @chosen?.beats else 0 }
 
 // Returns the whole way, given the route that follows the opening.
 pub fn Opening.way(self, route: [Option], taught: [Size]) -> Way {
+  claim result.size == route.size + Int(@chosen is not none)
+  claim if @chosen is some(option) { taught.get(option.lesson) == result[0].figure }
+  claim every n, option in route {
+    taught.get(option.lesson) == result[n + Int(@chosen is not none)].figure
+  }
+
   var way = route.map(option => option.step(taught))
   if @chosen is some(option) { way.insert(0, option.step(taught)) }
   way

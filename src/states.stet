@@ -144,15 +144,18 @@ pub spec fn Graph.covers(self, book: Book, taught: [Size]) -> Bool {
   opaque
   @has_beats_of(book, taught) and every start: Floor {
     every way: Way {
-      if is_way(book, taught, start, way) { @has_way_from(start, referee.length(book, way)) }
+      if is_way(book, taught, start, way) { @follows(book, start, way) }
     }
   }
 }
 
-pub spec fn Graph.has_way_from(self, start: Floor, beats: Int) -> Bool {
+// The graph has a way of the same length, and one in time with any strain that this way fits.
+pub spec fn Graph.follows(self, book: Book, start: Floor, way: [Step]) -> Bool {
   if start.position.formation > u32.max_value() { return true }
-  @has_way(state_of(start), beats)
-    and if start.strain is some(strain) { @has_way_in_time(state_of(start), beats, strain) }
+  beats = referee.length(book, way)
+  @has_way(state_of(start), beats) and every strain: Strain {
+    if referee.fits_from_end(book, strain, way) { @has_way_in_time(state_of(start), beats, strain) }
+  }
 }
 
 pub fn Graph.new(book: Book, taught: [Size]) -> Graph {

@@ -363,11 +363,10 @@ proof fn covers_every_way(graph: Graph, book: Book, taught: [Size], leads_home: 
 
   prove every start: Floor {
     every way: Way {
-      if is_way(book, taught, start, way) { graph.has_way_from(start, referee.length(book, way)) }
+      if is_way(book, taught, start, way) { graph.follows(book, start, way) }
     }
   } by {
     follows_way(graph, book, taught, leads_home, start, way)
-    referee.way_fits_from_end(book, taught, start, way)
   }
 }
 
