@@ -133,6 +133,8 @@ fn Reporter.explain_no_way(self, edit caller: Caller, floor: Floor, phrase: Phra
 
 // Says why there's no way of any length.
 fn Reporter.explain_no_length(self, edit caller: Caller, floor: Floor) -> Text {
+  proved require has_no_way(caller, floor)
+
   without_music = Floor { ..floor, strain: none }
   if floor.strain is not none and caller.fewest_beats(without_music) is not none {
     refusal = "{@no_way_home(floor)} fits the music."
@@ -140,12 +142,33 @@ fn Reporter.explain_no_length(self, edit caller: Caller, floor: Floor) -> Text {
     return "{refusal} Try waiting {in_beats(wait)}."
   }
 
-  if floor.first is some(chosen) { return "No way home begins with '{@figures[chosen].text}'." }
+  if floor.first is some(chosen) {
+    return @refuse_figure(chosen, proof_only(caller), proof_only(floor))
+  }
+
   if caller.fewest_beats(Floor { ..without_music, last_hand: none }) is none {
     return "There's no way home with the figures that this class knows."
   }
 
   "Every way home that this class knows would use the same hand twice running."
+}
+
+spec fn has_no_way(caller: Caller, floor: Floor) -> Bool {
+  every way: Way {
+    not is_danceable(caller.book, caller.taught, floor, none, way)
+  }
+}
+
+// The teacher is told this only if no way begins with the figure, even without the music.
+fn Reporter.refuse_figure(
+  self,
+  chosen: Size,
+  caller: ProofOnly<Caller>,
+  floor: ProofOnly<Floor>,
+) -> Text {
+  proved require has_no_way(caller, Floor { ..floor, strain: none, first: chosen })
+
+  "No way home begins with '{@figures[chosen].text}'."
 }
 
 // Begins a refusal, which is only about the ways that begin with the chosen figure if there's one.
