@@ -126,12 +126,13 @@ def fewest_in_time(taught, floor, hand, strain, count):
     return None
 
 
-def checked_ways(taught, start, start_hand, *options, strain=None, start_count=0):
+def checked_ways(taught, start, start_hand, *options, strain=None, start_count=0, first=None):
     """Runs the program, dances each way that it prints, and returns their beats."""
     Path("class").write_text("\n".join(taught))
     command = [os.environ["PROGRAM"], EXAMPLES / "squares.book", "class", "--pictures", *options]
     command += ["--at", write_floor(start)] + (["--last-hand", start_hand] if start_hand else [])
     command += ["--strain", str(strain), "--count", str(start_count)] if strain else []
+    command += ["--first", first] if first else []
     result = subprocess.run(command, capture_output=True, text=True)
     totals = []
     for way in result.stdout.split("\nWay ")[1:]:
@@ -142,6 +143,7 @@ def checked_ways(taught, start, start_hand, *options, strain=None, start_count=0
             counts, name = re.split("  +", line.strip())[:2]
             after = dance(FIGURES[name], floor, hand)
             assert name in taught and after, (command, way, name)
+            assert count > start_count or first in (None, name), (command, way, name)
             floor, hand = after
             assert counts == f"{count + 1}-{count + FIGURES[name].beats}", (command, way, name)
             assert read_floor(picture) == floor, (command, way, name)
@@ -202,6 +204,30 @@ def check_music(rng):
     assert outcomes == {False, True}
 
 
+def check_choices(rng):
+    """A chosen figure gets the quickest way that begins with it, if any does."""
+    beginners = re.sub("#.*", "", (EXAMPLES / "beginners.class").read_text())
+    taught = [name for name in beginners.split("\n") if name]
+    outcomes = set()
+    for strain in [None, None, None, 8, 16, 16, 32]:
+        start, hand, count = HOME, "", 0
+        while rng.random() < 0.7:
+            name = rng.choice([name for name in taught if dance(FIGURES[name], start, hand)])
+            (start, hand), count = dance(FIGURES[name], start, hand), count + FIGURES[name].beats
+        possible = [name for name in FIGURES if dance(FIGURES[name], start, "")]
+        for first in rng.sample(possible, min(len(possible), 4)) + [rng.choice(taught)]:
+            beats, after = FIGURES[first].beats, dance(FIGURES[first], start, hand)
+            rest = None
+            if first in taught and after and is_in_time(strain or 1, count, beats):
+                rest = fewest_in_time(taught, *after, strain or 1, count + beats)
+            music = {"strain": strain, "start_count": count} if strain else {}
+            totals = checked_ways(taught, start, hand, first=first, **music)
+            assert totals[:1] == ([] if rest is None else [beats + rest]), (start, hand, first)
+            outcomes.add(bool(totals))
+    assert outcomes == {False, True}
+
+
 check_scrambles(random.Random(1))
 check_classes(random.Random(2))
 check_music(random.Random(3))
+check_choices(random.Random(4))

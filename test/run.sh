@@ -37,6 +37,15 @@ expect_text out 'Way 10000, in 64 beats'
 expect_exit 0 --strain 64 --count 1024 --beats 1024 --ways 1000
 expect_text out 'Way 1000, in 1024 beats'
 
+expect_exit 0 --first 'heads lead right' --beats 1024 --ways 1000
+expect_text out 'Way 1000, in 1024 beats'
+
+expect_exit 0 --first 'heads lead right' --strain 64 --count 1024 --beats 1024 --ways 1000
+expect_text out 'Way 1000, in 1024 beats'
+
+expect_exit 1 --first 'heads lead right' --beats 1023
+expect_text out "that begins with 'heads lead right' takes exactly 1023 beats. Try 1022 or 1024."
+
 expect_exit 2 --after 'swing'
 expect_text err "'swing' can't start from 'square'"
 

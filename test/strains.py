@@ -18,6 +18,7 @@ QUESTIONS = [
     ("graduates", SCRAMBLED),
     ("graduates", [*SCRAMBLED, "--count", "51"]),
     ("graduates", [*SCRAMBLED, "--beats", "1023"]),
+    ("graduates", [*SCRAMBLED, "--first", "dosado", "--count", "51"]),
     ("beginners", SCRAMBLED),
     ("beginners", ["--after", "heads lead right", "--count", "1"]),
     ("beginners", ["--beats", "960", "--ways", "100"]),
