@@ -75,17 +75,13 @@ pub fn Caller.ways(edit self, start: Floor, phrase: Size?, count: Int) -> List<W
 // Returns none if the chosen figure is untaught, would repeat a hand or can't start from here.
 fn Caller.opening(self, start: Floor) -> Opening? {
   claim if result is some(opening) { is_lesson(opening, @book, @taught) }
-  claim begins_every_way(result, @graph, @book, @taught, start) by {
-    prove every way: Way {
-      if is_way(@book, @taught, start, way) {
-        result is some(known) and begins_way(known, @graph, start, length(@book, way))
-      }
-    } by {
-      if start.first is some(number) {
-        chosen_begins_way(@graph, @book, @taught, start, way, number)
-      } else {
-        free_start_begins_way(@graph, @book, @taught, start, way)
-      }
+  claim every way: Way {
+    if is_way(@book, @taught, start, way) {
+      result is some(opening) and begins_way(opening, @graph, start, length(@book, way))
+    }
+  } by {
+    if start.first is some(number) {
+      chosen_begins_way(@graph, @book, @taught, start, way, number)
     }
   }
 

@@ -22,25 +22,15 @@ spec fn begins_way(opening: Opening, graph: Graph, start: Floor, beats: Int) -> 
 
 // Each way from the start is one that the opening begins.
 spec fn begins_every_way(
-  opening: Opening?,
+  opening: Opening,
   graph: Graph,
   book: Book,
   taught: [Size],
   start: Floor,
 ) -> Bool {
   every way: Way {
-    if is_way(book, taught, start, way) {
-      opening is some(known) and begins_way(known, graph, start, length(book, way))
-    }
+    if is_way(book, taught, start, way) { begins_way(opening, graph, start, length(book, way)) }
   }
-}
-
-proof fn free_start_begins_way(graph: Graph, book: Book, taught: [Size], start: Floor, way: Way) {
-  require graph.covers(book, taught), is_way(book, taught, start, way)
-  require start.position.formation <= u32.max_value()
-  claim begins_way(Opening { start: states.state_of(start) }, graph, start, length(book, way))
-
-  referee.way_fits_from_end(book, taught, start, way)
 }
 
 // A way begins with the chosen figure, so that can be danced, and the graph has the rest.
@@ -66,16 +56,9 @@ proof fn chosen_begins_way(
     or (graph.has_way(next, rest)
       and if start.strain is some(strain) { graph.has_way_in_time(next, rest, strain) })
 
-  prove obeys_rules(book, taught, start, none, way)
   referee.first_step(book, taught, start, way)
   referee.first_fits_from_start(book, taught, start, way)
   referee.way_fits_from_end(book, taught, start, way)
-  graph_follows(graph, book, taught, referee.after_first(book, way[0]), way[1..])
-}
-
-proof fn graph_follows(graph: Graph, book: Book, taught: [Size], start: Floor, way: Way) {
-  require graph.covers(book, taught), is_way(book, taught, start, way)
-  claim graph.follows(book, start, way)
 }
 
 proof fn same_length(graph: Graph, book: Book, taught: [Size], route: [Option], way: [Step]) {

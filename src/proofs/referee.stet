@@ -48,15 +48,6 @@ pub proof fn way_fits_from_end(book: Book, taught: [Size], start: Floor, way: [S
 pub proof fn first_fits_from_start(book: Book, taught: [Size], start: Floor, way: [Step]) {
   require is_way(book, taught, start, way), way.size > 0
   claim if start.strain is some(strain) { fits_before(strain, beats_of(book, way[0]), start.count) }
-
-  prove obeys_rules(book, taught, start, none, way)
-
-  if start.strain is some(strain) { same_forward(strain, start.count, beats_of(book, way[0])) }
-}
-
-proof fn same_forward(strain: Strain, count: Int, beats: Int) {
-  require count >= 0, beats > 0, is_in_time(strain, count, beats)
-  claim fits_before(strain, beats, count) by { cases strain }
 }
 
 proof fn rest_fits_from_end(book: Book, strain: Strain, count: Size, way: [Step], done: Int) {
