@@ -71,7 +71,8 @@ None.
   once any marks that aren't printed are left out. "home square" is fine, and so is a figure called "home".
 - A control character in a name or a typed line is printed as a stand-in or an escape, or left out.
 - The table holds distances of up to 65534 beats. A book and class that need more are refused. A way
-  without a phrase or a strain, or the number in "The quickest takes", may be that long.
+  without a phrase or a strain, or the number in "The quickest takes", may be that long, and longer
+  by a chosen figure's beats.
 - In a live session, `--beats`, `--first`, `:beats` and `:first` are each for one answer, and leave
   nothing to undo. So only the first answer can have both a phrase and a chosen figure.
 - In a live session, a refused line changes nothing, and the exit code is 0 whether or not there were
