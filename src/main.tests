@@ -200,6 +200,32 @@ test "bad input is refused, with its place" with scenarios {
   })
 }
 
+test "a class with other line endings has the same ways" with scenarios {
+  question = `book class --after "heads lead right"`
+  with_tool(() => {
+    expected = run_command(question)
+    expect expected.stdout.contains("Way 1, in 28 beats")
+    write_file("class", samples.beginners_text().replace("\n", each("\r", "\u{2028}")))
+    expect run_command(question) == expected
+  })
+}
+
+test "line endings may be mixed, and a message counts them all" with scenarios {
+  with_tool(() => {
+    write_file("book", samples.squares_text().replace("\n", "\r"))
+    write_file(
+      "class",
+      "# Week 1\rcircle left\rheads square thru # new\u{2028}dosado\r\nallemande left\rswing\r",
+    )
+    expect last_line(run_command(`book class --after "heads square thru"`))
+      == (0, "  15-22  swing              -> home")
+
+    write_file("class", "# Week 1\r\ncircle left\r\rdosado\u{2028}grand square\nswing\n")
+    expect run_command("book class")
+      == refusal("class:5: the book has no figure called 'grand square'")
+  })
+}
+
 // Returns the example book, with another name for the formation that home is in.
 fn with_square_called(name: Str) -> Text {
   samples.squares_text()
