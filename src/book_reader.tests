@@ -133,6 +133,63 @@ test "a class lists each of its figures once" {
   }
 }
 
+table Ending          | text: Str {
+  lf                  | "\n"
+  cr                  | "\r"
+  cr_lf               | "\r\n"
+  vertical_tab        | "\u{b}"
+  form_feed           | "\u{c}"
+  next_line           | "\u{85}"
+  line_separator      | "\u{2028}"
+  paragraph_separator | "\u{2029}"
+}
+
+// The last has characters that share bytes with an ending, or are next to one.
+table Comment  | text: Str {
+  nothing      | ""
+  bare         | "#"
+  figure       | " # swing"
+  near_endings | " #\t\u{e}\u{1c}\u{84}\u{145}\u{2005}\u{2027}\u{202a}\u{20a8}\u{3028} twirl"
+}
+
+data Trailer { comment: Comment, ending: Ending }
+
+// Returns a file with these lines, which take the trailers in turn.
+fn file_of(lines: [Str], trailers: [Trailer]) -> Text {
+  var text = ""
+  for n, line in lines {
+    Trailer { comment, ending } = trailers[n % trailers.size]
+    text.add("{line}{comment.text}")
+
+    // Without a space between them, a CR and an LF would be one ending.
+    if text.ends_with("\r") and ending == :lf { text.push(' ') }
+    text.add(ending.text)
+  }
+
+  text
+}
+
+test "every figure that a class lists is taught, however its lines end" (
+  listed: List<u8?>,
+  trailers: [Trailer; 7],
+) {
+  example = squares()
+  numbers = listed.map(line => line.map(n => Size(n % example.figures.size)))
+  lines = numbers.map(line => if line is some(n) { example.figures[n].name[..] } else { "" })
+  text = file_of(lines, trailers)
+  expect read_class(text, example) == Set.of(numbers.filter_map(line => line)).keys()
+  expect read_class("{text}twirl", example) fails Mistake { line: some(n), .. }
+    and n == lines.size + 1
+}
+
+test "a book is the same however its lines end" (trailers: [Trailer; 7]) {
+  plain = samples.squares_text()
+  text = file_of(plain.lines(), trailers)
+  expect read_book(text) == squares()
+  expect read_book("{text}figure") fails Mistake { line: some(n), .. }
+    and n == plain.lines().size + 1
+}
+
 test "a name is the same however its accents, capitals and spaces were typed" {
   move = "beats 4;hands none;from facing\u{a0}lines, L4 b;{trade}"
   first = "figure grand chass\u{e9};{move}"
