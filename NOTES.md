@@ -21,6 +21,7 @@ None.
     and the way ends on a strain's last beat and takes at most 1024 beats.
 11. A wait or a length that's suggested always works, with the figure that I chose if there's one.
 12. Every way begins with the figure that I chose, and I'm told that none does only when none does.
+13. Every figure that my class file lists counts as taught.
 
 ## Other rules that a user would notice
 - After a figure without hands there's no last hand, so either may come next, and the heading names
@@ -80,4 +81,5 @@ None.
 - `:at` and `:home` forget the last hand. `:home` also puts the count back to 0, and `:at` and `:hand`
   keep it. All three keep the strain, and `:undo` restores both the count and the strain.
 - The count is kept without a strain too, and may pass 1024, though it can't be set above that.
+- A typed line ends only at LF or CR LF. The other endings that a file may have are spaces there.
 - A live session prints the reply to every whole line before it waits for more.

@@ -29,7 +29,8 @@ type Draft {
 pub fn read_book(text: Str) -> Book {
   // An entry is a formation, the home or a figure, with the sections that follow it.
   var draft = Draft {}, entry = List<Section>(), line = 0
-  for whole_line in lines_of(text) {
+  plain = with_line_feeds(text)
+  for whole_line in lines_of(plain) {
     line += 1
     content = content_of(whole_line)
     word = content.words().first() else continue
@@ -56,7 +57,8 @@ pub fn read_book(text: Str) -> Book {
 // Returns the figures that a class has been taught, by their places in the book.
 pub fn read_class(text: Str, of: Book) -> List<Size> {
   var taught = List<Size>(), is_taught = List.filled(of.figures.size, false), line = 0
-  for whole_line in lines_of(text) {
+  plain = with_line_feeds(text)
+  for whole_line in lines_of(plain) {
     line += 1
     name = content_of(whole_line)
     if name.is_blank() { continue }
@@ -66,6 +68,27 @@ pub fn read_class(text: Str, of: Book) -> List<Size> {
   }
 
   taught
+}
+
+// CR LF comes before CR, since it's one ending.
+const other_line_endings: List<Text> = [
+  "\r\n",
+  "\r",
+  "\u{b}",
+  "\u{c}",
+  "\u{85}",
+  "\u{2028}",
+  "\u{2029}",
+]
+
+// Returns the text with an LF for each line ending.
+fn with_line_feeds(text: Str) -> Text {
+  var plain: Text = text
+  for ending in other_line_endings {
+    if plain.contains(ending) { plain = plain.replace(ending, "\n") }
+  }
+
+  plain
 }
 
 // Some editors add a byte-order mark to a file that has one already.

@@ -761,6 +761,14 @@ test "a live session answers each line, and carries on after a mistake" with sce
   })
 }
 
+test "only LF ends a typed line, and the files' other endings are spaces there" with scenarios {
+  space = each("\r", "\u{b}", "\u{c}", "\u{85}", "\u{2028}", "\u{2029}")
+  with_tool(() => {
+    expect run_command("book class -l", input: "heads lead{space}right\n")
+      == run_command("book class -l", input: "heads lead right\n")
+  })
+}
+
 test "a live session keeps time" with scenarios {
   typed = "heads square thru\n:strain 16\n:count 12\n:wait 8\n:undo\n:home\n:strain none\n"
   expected = """
@@ -995,10 +1003,15 @@ test "nothing in the book or typed can control the terminal" (odd: Text) with sc
     ":first {name}",
     ":first swing {name}",
   ]
+
+  // A line ending is only a space when it's typed, but in a file it would end the name.
+  written = unicode
+    .split_where(name, letter => letter is '\n'..='\r' | '\u{85}' | '\u{2028}' | '\u{2029}')
+    .join(" ")
   with_tool(() => {
-    renamed = samples.squares_text().replace("boxes", name).replace("ring", "ring {name}")
-    write_file("book", renamed.replace("swing", "swing {name}"))
-    write_file("class", "allemande left\nswing {name}")
+    renamed = samples.squares_text().replace("boxes", written).replace("ring", "ring {written}")
+    write_file("book", renamed.replace("swing", "swing {written}"))
+    write_file("class", "allemande left\nswing {written}")
     for line in lines {
       live = run_command("book class {box} -l", input: line)
       expect live.exit_code == 0 and is_safe_to_print(live.stdout)
