@@ -513,6 +513,27 @@ test "if no way fits the music, the shortest wait that helps is suggested" with 
   })
 }
 
+test "with a phrase, the suggested wait is one after which the phrase fits" with scenarios {
+  question = `book class --after "heads square thru" --strain 16`
+  refused = "No way home fits the music."
+  with_tool(() => {
+    expect last_line(run_command("{question} --count 1 --beats 32"))
+      == (1, "{refused} Try waiting 5 beats.")
+    expect run_command("{question} --count 6 --beats 32").exit_code == 0
+    expect last_line(run_command("{question} --count 1")) == (1, "{refused} Try waiting 1 beat.")
+    expect last_line(run_command("{question} --count 1 --beats 31")) == (1, refused)
+
+    live = run_command("{question} --count 1 --live", input: ":beats 32\n:wait 5\n:beats 32\n")
+    replies = live.stdout.split_text("\n> \n")
+    expect replies[1].ends_with("Try waiting 5 beats.\n")
+    expect replies[3].contains("Way 1, in 32 beats")
+
+    write_file("class", five_figures)
+    expect last_line(run_command("{question} --first dosado --count 14 --beats 20"))
+      == (1, "No way home that begins with 'dosado' fits the music.")
+  })
+}
+
 test "having no way at all comes before the music" with scenarios {
   question = "book class {box} --strain 5 --last-hand left {each("", "-b 20")}"
   with_tool(() => {
