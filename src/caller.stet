@@ -177,23 +177,24 @@ pub fn Caller.fewest_beats(edit self, start: Floor) -> Size? {
   Size(referee.total_beats(@book, try found.first()))
 }
 
-// Some way home obeys the rules, if the dancers first stand still for that many beats.
-pub spec fn wait_works(book: Book, taught: [Size], start: Floor, wait: Int) -> Bool {
+// Some way home obeys the rules, and fills the phrase if there is one, if the dancers first stand
+// still for that many beats.
+pub spec fn wait_works(book: Book, taught: [Size], start: Floor, phrase: Size?, wait: Int) -> Bool {
   opaque
   count = Size.of(start.count + wait) else return false
   any way: Way {
-    is_danceable(book, taught, Floor { ..start, count }, none, way)
+    is_danceable(book, taught, Floor { ..start, count }, phrase, way)
   }
 }
 
 // Returns the shortest wait, of less than a strain, after which some way fits the music.
 pub fn Caller.shortest_wait(edit self, start: Floor) -> Size? {
   claim if result is some(wait) {
-    0 < wait < (start.strain else 0) and wait_works(@book, @taught, start, wait)
+    0 < wait < (start.strain else 0) and wait_works(@book, @taught, start, none, wait)
   }
 
   claim every other in 1..(start.strain else 0) {
-    if wait_works(@book, @taught, start, other) { result is some(wait) and wait <= other }
+    if wait_works(@book, @taught, start, none, other) { result is some(wait) and wait <= other }
   }
 
   for wait in 1..try start.strain {
@@ -205,7 +206,7 @@ pub fn Caller.shortest_wait(edit self, start: Floor) -> Size? {
 
 fn Caller.can_wait(edit self, start: Floor, wait: Size) -> Bool {
   proved require start.strain is not none
-  claim result == wait_works(@book, @taught, start, wait)
+  claim result == wait_works(@book, @taught, start, none, wait)
 
   not @ways(start.after_waiting(wait), none, 1).is_empty()
 }

@@ -1,7 +1,7 @@
 // Words the answer for the teacher.
 import unicode
 import ./book { Book }
-import ./caller { Caller, PhraseBeats, is_danceable }
+import ./caller { Caller, PhraseBeats, is_danceable, wait_works }
 import ./referee { Floor, Way }
 
 pub type WayCount = Int where it >= 1, "has to be at least 1"
@@ -121,7 +121,7 @@ inline fn width_of_counts(first: Size, last: Size) -> Size {
 }
 
 fn Reporter.explain_no_way(self, edit caller: Caller, floor: Floor, phrase: PhraseBeats?) -> Text {
-  fewest = caller.fewest_beats(floor) else return @explain_no_length(edit caller, floor)
+  fewest = caller.fewest_beats(floor) else return @explain_no_length(edit caller, floor, phrase)
   beats = phrase else panic("there's a way, so only a phrase can have ruled it out")
   refusal = "{@no_way_home(floor)} takes exactly {in_beats(beats)}."
   if beats < fewest { return "{refusal} The quickest takes {fewest}." }
@@ -132,14 +132,21 @@ fn Reporter.explain_no_way(self, edit caller: Caller, floor: Floor, phrase: Phra
 }
 
 // Says why there's no way of any length.
-fn Reporter.explain_no_length(self, edit caller: Caller, floor: Floor) -> Text {
+fn Reporter.explain_no_length(
+  self,
+  edit caller: Caller,
+  floor: Floor,
+  phrase: PhraseBeats?,
+) -> Text {
   proved require has_no_way(caller, floor)
 
   without_music = Floor { ..floor, strain: none }
   if floor.strain is not none and caller.fewest_beats(without_music) is not none {
     refusal = "{@no_way_home(floor)} fits the music."
+    wanted = phrase.map(beats => Size(beats))
     wait = caller.shortest_wait(floor) else return refusal
-    return "{refusal} Try waiting {in_beats(wait)}."
+    advice = suggest_wait(wait, proof_only(caller), proof_only(floor), proof_only(wanted))
+    return "{refusal} {advice}"
   }
 
   if floor.first is some(chosen) {
@@ -151,6 +158,18 @@ fn Reporter.explain_no_length(self, edit caller: Caller, floor: Floor) -> Text {
   }
 
   "Every way home that this class knows would use the same hand twice running."
+}
+
+// The teacher is told to wait only if the same question then has a way.
+fn suggest_wait(
+  wait: Size,
+  caller: ProofOnly<Caller>,
+  floor: ProofOnly<Floor>,
+  phrase: ProofOnly<Size?>,
+) -> Text {
+  proved require wait_works(caller.book, caller.taught, floor, phrase, wait)
+
+  "Try waiting {in_beats(wait)}."
 }
 
 spec fn has_no_way(caller: Caller, floor: Floor) -> Bool {

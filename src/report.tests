@@ -1,4 +1,6 @@
 import ./figure { Position }
+import ./model { Sketch }
+import ./music { Strain }
 import ./samples { squares }
 
 fn plain_table(book: Book, way: Way, start: Size) -> Text {
@@ -35,4 +37,22 @@ test "a way is laid out as the library's table is" (name: Text, figures: List<u8
 test "so it is with wide, invisible and unsafe characters" {
   name = each("舞踏", "e\u{301}", "a\u{1b}[2J", "a \u{200f}", "\u{200f}", "👩\u{200d}🔬", "long")
   compare_with_plain(name.repeat(each(1, 40)), [0, 1, 2, 6, 5], 0)
+}
+
+test "after a suggested wait, the same question isn't refused" (
+  sketch: Sketch,
+  strain: Strain,
+  phrase: PhraseBeats?,
+  first: u8?,
+) {
+  set_time_limit(120s)
+  var caller = Caller.new(sketch.book(), sketch.taught())
+  reporter = Reporter.new(caller.book, Style { way_count: 1, has_pictures: false })
+  for count in 0..min(strain, 8) {
+    floor = Floor { ..sketch.start(), count, strain, first: first.map(n => Size(n % 6)) }
+    text = reporter.answer(edit caller, floor, phrase).text
+    advice = text.cut_text("Try waiting ").1 else continue
+    wait = try advice.cut(' ').0.to_int()
+    expect reporter.answer(edit caller, floor.after_waiting(wait), phrase).has_way
+  }
 }
