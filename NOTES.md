@@ -20,6 +20,7 @@ None.
 10. With a strain, every way fits the music. Each figure lies inside one strain or fills whole ones,
     and the way ends on a strain's last beat and takes at most 1024 beats.
 11. A wait or a length that's suggested always works, with the figure that I chose if there's one.
+    After a suggested wait, the same question is never refused.
 12. Every way begins with the figure that I chose, and I'm told that none does only when none does.
 13. Every figure that my class file lists counts as taught.
 
@@ -52,7 +53,8 @@ None.
   even without the music, no way fits at any length, or none that fits takes exactly the phrase.
   "The quickest takes" and "Try" then name only lengths that fit.
 - If no way fits at any length, the shortest wait of less than a strain that lets one fit is
-  suggested. Waiting frees no hand. The way after the wait needn't have the length that was asked for.
+  suggested. With a phrase, that way has to fill it exactly. If there's no such wait, none is
+  suggested, and nor is one with any other reason. Waiting frees no hand.
 - Being home at the end of a strain counts as a way that fits, with or without a wait. So a phrase
   that can't be filled from there gets "No way home takes exactly", and never "fits the music".
   With a chosen figure, staying at home doesn't count.

@@ -187,28 +187,30 @@ pub spec fn wait_works(book: Book, taught: [Size], start: Floor, phrase: Size?, 
   }
 }
 
-// Returns the shortest wait, of less than a strain, after which some way fits the music.
-pub fn Caller.shortest_wait(edit self, start: Floor) -> Size? {
+// Returns the shortest wait, of less than a strain, after which some way fits the music, and fills
+// the phrase if there is one.
+pub fn Caller.shortest_wait(edit self, start: Floor, phrase: Size?) -> Size? {
+  proved require (phrase else 0) <= max_phrase_beats
   claim if result is some(wait) {
-    0 < wait < (start.strain else 0) and wait_works(@book, @taught, start, none, wait)
+    0 < wait < (start.strain else 0) and wait_works(@book, @taught, start, phrase, wait)
   }
 
   claim every other in 1..(start.strain else 0) {
-    if wait_works(@book, @taught, start, none, other) { result is some(wait) and wait <= other }
+    if wait_works(@book, @taught, start, phrase, other) { result is some(wait) and wait <= other }
   }
 
   for wait in 1..try start.strain {
-    if @can_wait(start, wait) { return wait }
+    if @can_wait(start, phrase, wait) { return wait }
   }
 
   none
 }
 
-fn Caller.can_wait(edit self, start: Floor, wait: Size) -> Bool {
-  proved require start.strain is not none
-  claim result == wait_works(@book, @taught, start, none, wait)
+fn Caller.can_wait(edit self, start: Floor, phrase: Size?, wait: Size) -> Bool {
+  proved require start.strain is not none, (phrase else 0) <= max_phrase_beats
+  claim result == wait_works(@book, @taught, start, phrase, wait)
 
-  not @ways(start.after_waiting(wait), none, 1).is_empty()
+  not @ways(start.after_waiting(wait), phrase, 1).is_empty()
 }
 
 // Returns the nearest shorter and the nearest longer phrase that can be filled, where there's one

@@ -120,20 +120,27 @@ test "every way fits, none is missed, and none is quicker" (
   expect found.all(way => model.beats_of(book, taught, start, way) == fewest)
 }
 
-fn expect_shortest_wait(sketch: Sketch, strain: Strain, count: u8, first: Size?) {
+fn expect_shortest_wait(
+  sketch: Sketch,
+  strain: Strain,
+  count: u8,
+  first: Size?,
+  phrase: Size? = none,
+) {
   (book, taught) = (sketch.book(), sketch.taught())
   start = Floor { ..sketch.start(), count, strain, first }
   var expected: Size? = none
   for wait in 1..strain {
     later = Floor { ..start, count: Int(count) + wait }
-    if model.count_ways(book, taught, later, 1024, 1).has(1) {
+    counts = model.count_ways(book, taught, later, phrase else 1024, 1)
+    if counts[(phrase else 0)..].has(1) {
       expected = wait
       break
     }
   }
 
   var caller = Caller.new(book, taught)
-  expect caller.shortest_wait(start) == expected
+  expect caller.shortest_wait(start, phrase) == expected
 }
 
 test "a suggested wait is the shortest that works" (sketch: Sketch, strain: Strain, count: u8) {
@@ -144,6 +151,11 @@ test "a suggested wait is the shortest that works" (sketch: Sketch, strain: Stra
 test "so it is before a chosen figure" (sketch: Sketch, strain: Strain, count: u8, first: u8) {
   set_time_limit(120s)
   expect_shortest_wait(sketch, strain, count, first % 6)
+}
+
+test "so it is for a phrase" (sketch: Sketch, strain: Strain, count: u8, first: u8?, beats: u8) {
+  set_time_limit(120s)
+  expect_shortest_wait(sketch, strain, count, first.map(n => Size(n % 6)), Size(beats))
 }
 
 test "strains of one beat change nothing about a phrase" (sketch: Sketch, beats: u8, count: u8) {

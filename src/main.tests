@@ -494,8 +494,10 @@ test "if no way fits the music, the shortest wait that helps is suggested" with 
   with_tool(() => {
     write_file("class", "circle left\nallemande left\nswing\ndosado")
     calls = `--after "allemande left, swing, allemande left, swing"`
-    expect run_command("book class --strain 16 --count 10 -n 5 {calls} {each("", "-b 6")}")
+    expect run_command("book class --strain 16 --count 10 -n 5 {calls} {each("", "-b 16")}")
       == CommandResult { exit_code: 1, stdout: expected }
+    expect run_command("book class --strain 16 --count 10 -n 5 {calls} -b 6")
+      == CommandResult { exit_code: 1, stdout: expected.replace(" Try waiting 6 beats.", "") }
 
     // Being home when the wait ends a strain is enough.
     write_file("class", "")
@@ -725,8 +727,10 @@ test "a suggested wait is for ways that begin with the chosen figure" with scena
   with_tool(() => {
     write_file("class", five_figures)
     question = `book class --after "heads square thru" --first dosado --strain 16 --count 14`
-    expect run_command("{question} {each("", "-b 24")}")
+    expect run_command("{question} {each("", "-b 22")}")
       == CommandResult { exit_code: 1, stdout: expected }
+    expect run_command("{question} -b 24")
+      == CommandResult { exit_code: 1, stdout: expected.replace(" Try waiting 2 beats.", "") }
 
     // Other ways fit in both of these.
     expect last_line(run_command(`book class --first "circle left" --strain 16 --count 8`))

@@ -144,7 +144,7 @@ fn Reporter.explain_no_length(
   if floor.strain is not none and caller.fewest_beats(without_music) is not none {
     refusal = "{@no_way_home(floor)} fits the music."
     wanted = phrase.map(beats => Size(beats))
-    wait = caller.shortest_wait(floor) else return refusal
+    wait = caller.shortest_wait(floor, wanted) else return refusal
     advice = suggest_wait(wait, proof_only(caller), proof_only(floor), proof_only(wanted))
     return "{refusal} {advice}"
   }
