@@ -269,6 +269,29 @@ test "a step says home only if everyone is, whatever its formation is called" wi
   })
 }
 
+test "a figure is called by its name without the invisible characters" with scenarios {
+  with_tool(() => {
+    write_file("book", samples.squares_text().replace("figure swing\n", "figure swing\u{200e}\n"))
+    write_file("class", "\u{200b}dosado\nallemande left\n{each("swing\u{200e}", "swing")}\n")
+    expect last_line(run_command(`book class -a "allemande left"`))
+      == (0, "  1-8  swing    -> home")
+    calls = each("allemande left, swing", "alle\u{ad}mande left, \u{200e}, swing")
+    expect last_line(run_command("book class -a \"{calls}\"")) == (0, "Everyone is home.")
+  })
+}
+
+test "a book is refused if invisible characters are all that tell names apart" with scenarios {
+  with_tool(() => {
+    write_file("book", samples.squares_text().replace("promenade three quarters", "swing\u{200e}"))
+    twice = run_command("book class")
+    expect twice.exit_code == 2 and twice.stderr.contains("there's already a figure called 'swing")
+
+    write_file("book", with_square_called("home\u{200b}"))
+    expect run_command(`book class -a "four followers chain"`)
+      == refusal("book:6: a formation can't be called 'home', which means that everyone is home")
+  })
+}
+
 test "a figure can be called home" with scenarios {
   with_tool(() => {
     write_file("book", samples.squares_text().replace("figure swing\n", "figure home\n"))
