@@ -1,3 +1,5 @@
+import unicode
+import ./tracking
 import ./samples { squares }
 
 const lines_book = """
@@ -204,4 +206,73 @@ test "a name is the same however its accents, capitals and spaces were typed" {
 test "a space of any kind isn't a name, and doesn't hide a colon" {
   expect mistake_in("figure {each("\u{a0}", "\u{200b}")}") == "8: a figure needs a name"
   expect mistake_in("figure \u{a0}:x") == "8: a name can't have a comma, or begin with a colon"
+}
+
+fn every_character() -> List<Char> {
+  List.filled_by(0x110000, code => Char.of(u32(code))).filter_map(letter => letter)
+}
+
+test "no invisible character counts, wherever a name is matched or checked" {
+  set_time_limit(120s)
+  move = "beats 4;hands none;from facing lines, L4 b;{trade}"
+  one_figure = read_book(lines_book + "figure x;{move}".replace(";", "\n"))
+  for c in every_character().filter(letter => unicode.is_default_ignorable(letter)) {
+    expect read_class("{c}\n{c} x{c}", one_figure) == [0]
+    expect mistake_in("figure {c} {c}") == "8: a figure needs a name"
+    expect mistake_in("formation {c}") == "8: a formation needs a name"
+    expect mistake_in("figure {c} :x") == "8: a name can't have a comma, or begin with a colon"
+    expect mistake_in("formation ho{c}me")
+      == "8: a formation can't be called 'home', which means that everyone is home"
+    expect mistake_in("formation facing {c} lines")
+      == "8: there's already a formation called 'facing {c} lines'"
+    expect mistake_in("figure \u{e9};{move.replace("facing", "fa{c}cing")};figure e{c}\u{301}")
+      == "14: there's already a figure called 'e{c}\u{301}'"
+  }
+}
+
+test "printing leaves out only invisible characters" {
+  set_time_limit(120s)
+  for letters in every_character().filter(c => not unicode.is_default_ignorable(c)).chunks(4096) {
+    expect book.as_printed(letters.map(c => "{c}").join("")).char_count() == letters.size
+  }
+}
+
+// A part of a name, what's left of it without invisible characters, and what a reader then sees.
+table Piece   | text: Str  | visible: Str | seen: Str {
+  nothing     | ""         | ""           | ""
+  letter      | "x"        | "x"          | "x"
+  space       | " "        | " "          | " "
+  mark        | "\u{200e}" | ""           | ""
+  soft_hyphen | "\u{ad}"   | ""           | ""
+  override    | "\u{202e}" | ""           | "\u{fffd}"
+  escape      | "\u{1b}"   | "\u{1b}"     | "\u{fffd}"
+  bell        | "\u{7}"    | "\u{7}"      | "\u{fffd}"
+  stand_in    | "\u{fffd}" | "\u{fffd}"   | "\u{fffd}"
+}
+
+fn spelled(pieces: [Piece], part: fn(Piece) -> Text) -> Text {
+  "swing{pieces.map(piece => part(piece)).join("")}".words().list().join(" ")
+}
+
+test "a printed name calls just that figure" {
+  set_time_limit(120s)
+  (first, second) = ([each(Piece.all), each(Piece.all)], [each(Piece.all), each(Piece.all)])
+  names = [first, second].map(pieces => spelled(pieces, piece => piece.text))
+  looks = [first, second].map(pieces => {
+    [spelled(pieces, piece => piece.visible), spelled(pieces, piece => piece.seen)]
+  })
+
+  figures =
+    names.map(name => "figure {name};beats 4;hands none;from facing lines, L4 b;{trade}").join(";")
+  if looks[0].any(look => looks[1].has(look)) {
+    expect mistake_in(figures) == "14: there's already a figure called '{names[1]}'"
+    return
+  }
+
+  result = read_book(lines_book + figures.replace(";", "\n"))
+  for number, figure in result.figures {
+    for name in [figure.name, book.as_printed(figure.name), looks[number][0], looks[number][1]] {
+      expect tracking.read_figure(result, name) == number and read_class(name, result) == [number]
+    }
+  }
 }
