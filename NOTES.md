@@ -13,7 +13,8 @@ None.
 6. I'm told that there's no way home, none that fills the phrase or none that fits the music, only
    when there's none. Without a phrase length, the first way is the quickest, or with a strain the
    quickest that fits. If I've chosen a figure, all of that is about the ways that begin with it.
-7. A figure's name never leaves the dancers with two different things to do.
+7. A figure's name never leaves the dancers with two different things to do. A printed name calls
+   just that figure.
 8. No dancer is ever lost, or on two spots.
 9. Every figure that I say has been danced is counted, and adds its beats to the count, whether or
    not it fitted the music.
@@ -70,9 +71,14 @@ None.
 - The same question always gets the same ways.
 - Names are matched without regard to spacing, case, or whether an accent was typed as a separate
   character. They can't have a comma or a `#`, or begin with a colon.
-- A step says `-> home` only if everyone is. So a book is refused if a formation's name matches "home",
-  once any marks that aren't printed are left out. "home square" is fine, and so is a figure called "home".
+- Wherever a name is matched or checked, invisible characters are disregarded, and a name with nothing
+  else in it is blank. They're those that Unicode calls default ignorable, which include all that
+  printing leaves out.
+- A step says `-> home` only if everyone is. So a book is refused if a formation's name matches "home".
+  "home square" is fine, and so is a figure called "home".
 - A control character in a name or a typed line is printed as a stand-in or an escape, or left out.
+  A figure can be called by its name with the stand-in too, so a book is refused if that would match
+  another figure's name, as it's written or as it's printed.
 - The table holds distances of up to 65534 beats. A book and class that need more are refused. A way
   without a phrase or a strain, or the number in "The quickest takes", may be that long, and longer
   by a chosen figure's beats.

@@ -7,7 +7,7 @@ import ./picture { Layout, Picture, dancer_count }
 pub data Formation { name: Text, layout: Layout }
 
 // `formations` has an entry for each way round that a formation can be turned. `figure_numbers`
-// has each figure's place, by the key of its name.
+// has each figure's place, by the key of its name, and by the key of what's printed for that.
 pub data Book {
   formations: List<Formation>,
   figures: List<Figure>,
@@ -43,14 +43,26 @@ pub fn Book.picture_of(self, position: Position) -> Picture {
 
 pub fn Book.find_figure(self, name: Str) -> Size? { @figure_numbers.get(key_of(name)) }
 
-// Spacing and case make no difference to a name, and nor does the way that an accent was typed.
-pub fn key_of(name: Str) -> Text { unicode.name_key(tidy(name)) }
+// Spacing, case and invisible characters make no difference to a name, and nor does the way that an
+// accent was typed.
+pub fn key_of(name: Str) -> Text {
+  if name.is_ascii() { return unicode.name_key(tidy(name)) }
+  unicode.name_key(tidy(unicode.split_where(name, is_invisible).join("")))
+}
+
+pub fn is_blank(name: Str) -> Bool {
+  unicode.trim_where(name, letter => letter.is_space() or is_invisible(letter)).is_empty()
+}
+
+// These include all that `as_printed` leaves out.
+fn is_invisible(letter: Char) -> Bool { unicode.is_default_ignorable(letter) }
 
 pub fn is_same_name(a: Str, b: Str) -> Bool { a == b or key_of(a) == key_of(b) }
 
 // Formatting a name as a table's cell makes any control characters safe to print, and leaves out
 // the marks that set the direction of text.
 pub fn as_printed(name: Str) -> Text {
+  if name.bytes.all(byte => byte is ' '..='~') { return name }
   unicode.format_table([["{name}", "|"]], []).trim_suffix("  |\n")
 }
 

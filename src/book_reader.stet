@@ -61,7 +61,7 @@ pub fn read_class(text: Str, of: Book) -> List<Size> {
   for whole_line in lines_of(plain) {
     line += 1
     name = content_of(whole_line)
-    if name.is_blank() { continue }
+    if book.is_blank(name) { continue }
     number = of.find_figure(name)
       else fail Mistake { line, message: "the book has no figure called '{name}'" }
     if not replace(edit is_taught[number], true) { taught.push(number) }
@@ -118,8 +118,8 @@ fn Section.picture(self, rows: [Str]) -> Picture {
 // Commas separate the names in a list, and a colon begins a command at the prompt.
 fn Section.name(self) -> Text {
   name = book.tidy(@rest)
-  if name.is_blank() { fail @mistake("a {@keyword.name} needs a name") }
-  if name.has(',') or name.starts_with(":") {
+  if book.is_blank(name) { fail @mistake("a {@keyword.name} needs a name") }
+  if name.has(',') or book.key_of(name).starts_with(":") {
     fail @mistake("a name can't have a comma, or begin with a colon")
   }
 
@@ -128,7 +128,7 @@ fn Section.name(self) -> Text {
 
 fn Draft.add_formation(edit self, section: Section) {
   name = section.name()
-  if is_same_name(book.as_printed(name), "home") {
+  if is_same_name(name, "home") {
     fail section.mistake("a formation can't be called 'home', which means that everyone is home")
   }
 
@@ -169,8 +169,12 @@ fn Draft.set_home(edit self, section: Section) {
 
 fn Draft.add_figure(edit self, heading: Section, parts: [Section]) {
   name = heading.name()
-  if @figure_numbers.get_or_insert(book.key_of(name), @figures.size) != @figures.size {
-    fail heading.mistake("there's already a figure called '{name}'")
+
+  // A control character is printed as a stand-in, and what's printed has to call this figure too.
+  for spelling in [name, book.as_printed(name)] {
+    if @figure_numbers.get_or_insert(book.key_of(spelling), @figures.size) != @figures.size {
+      fail heading.mistake("there's already a figure called '{name}'")
+    }
   }
 
   heading.refuse_rows()

@@ -45,7 +45,7 @@ pub fn follow_calls(of: Book, start: Floor, calls: Str) -> Floor {
 
 fn read_calls(of: Book, calls: Str) -> List<Call> {
   calls.split(',')
-    .filter(name => not name.is_blank())
+    .filter(name => not book.is_blank(name))
     .map(name => Call { name, figure: of.find_figure(name) })
 }
 
