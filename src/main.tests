@@ -68,6 +68,22 @@ test "a dosado frees the hand that has just been used" with scenarios {
   })
 }
 
+test "an alternative is offered though another way on from it would loop" with scenarios {
+  expected = """
+    Way 3, in 32 beats
+        1-8  allemande left       L  -> ring
+       9-12  promenade a quarter     -> square
+      13-16  heads lead right        -> boxes
+      17-24  allemande left       L  -> ring
+      25-32  swing                   -> home
+
+    """
+  with_tool(() => {
+    calls = "heads lead right, allemande left, promenade three quarters"
+    expect run_command("book class --after \"{calls}\"").stdout.ends_with(expected)
+  })
+}
+
 test "a phrase may use a hand again after a figure without hands" with scenarios {
   expected = """
     Way 1, in 32 beats
