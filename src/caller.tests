@@ -70,6 +70,25 @@ test "the ways are the plain version's, on real figures" {
   compare_with_plain(example, taught, Floor { position: example.home, last_hand: none }, 128, 40)
 }
 
+fn compare_every_alternative(book: Book, taught: [Size], start: Floor) {
+  var atlas = Atlas.new(book, taught, start), caller = Caller.new(book, taught)
+  for place in 0..atlas.floors.size {
+    expect caller.ways(atlas.floors[place], none, 1000) == atlas.ways(place, none, 1000)
+  }
+}
+
+test "every alternative is the plain version's, from every floor of a small book" (sketch: Sketch) {
+  set_time_limit(120s)
+  compare_every_alternative(sketch.book(), sketch.taught(), sketch.start())
+}
+
+test "every alternative is the plain version's, from every floor that the beginners reach" {
+  set_time_limit(120s)
+  example = squares()
+  home = Floor { position: example.home, last_hand: none }
+  compare_every_alternative(example, samples.beginners(example), home)
+}
+
 // Asks about floors all over the book, with these strains and all sorts of counts. Half of the
 // questions have a phrase, and most of those end with a strain.
 fn compare_in_time(book: Book, taught: [Size], start: Floor, strains: [Strain], questions: Size) {

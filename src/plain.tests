@@ -119,13 +119,12 @@ fn Atlas.quickest(self, start: Size) -> List<Route> {
   for shared, chosen in best {
     for option in @options[floor] {
       if option == chosen or @distances[option.next] == no_way { continue }
-      detours.push(best[..shared].list() + [option] + @descend(option.next))
+      detours.push(@first_without_loop(start, best[..shared].list() + [option]) else continue)
     }
 
     floor = chosen.next
   }
 
-  detours.retain(route => not @has_idle_loop(start, route))
   detours.sort_by(route => route.sum(option => Int(option.beats)))
   detours.insert(0, best)
   detours
@@ -141,6 +140,20 @@ fn Atlas.descend(self, start: Size) -> Route {
   }
 
   route
+}
+
+// Tries each of the quickest ways on from the route, with the longer figure first at each step, and
+// then the one that was taught first.
+fn Atlas.first_without_loop(self, start: Size, route: Route) -> Route? {
+  if @has_idle_loop(start, route) { return none }
+  floor = route[route.size - 1].next
+  if @distances[floor] == 0 { return route }
+  for option in @options[floor].sorted_by(option => -option.beats) {
+    if option.beats + @distances[option.next] != @distances[floor] { continue }
+    if @first_without_loop(start, route + [option]) is some(whole) { return whole }
+  }
+
+  none
 }
 
 fn Atlas.has_idle_loop(self, start: Size, route: Route) -> Bool {
