@@ -42,6 +42,9 @@ None.
   and don't go round a useless loop. So there may be fewer than were asked for, even if others exist.
   A loop is useless if it leaves the dancers no nearer home, so a dosado is offered only where the
   hand that it frees brings them nearer.
+- Each figure that leaves Way 1 gives one such way, if any of the quickest ways on from it has no useless
+  loop, and otherwise none. Among those, the longer figure is taken at each step, and then the one
+  that was taught first.
 - With a phrase, there are as many ways as were asked for, if that many exist. They favor figures that
   haven't been used yet, and may pass through home on the way.
 - If a phrase can't be filled, the nearest lengths that can, within 64 beats, are suggested. None is

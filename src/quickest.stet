@@ -27,11 +27,11 @@ pub simd fn ways(
   }
 
   var survey = Survey.of(graph, edit distances, start) else return []
-  var best = List<Option>()
-  descend(graph, distances, survey, start, edit best)
+  best = descend(graph, distances, survey, start)
   if count == 1 { return [best] }
 
   var detours = detours_from(graph, distances, start, best), found: List<List<Option>> = [best]
+  var loops = Loops {}
   measure(edit detours, distances, survey)
   while found.size < count {
     place = find_quickest(detours) else break
@@ -42,11 +42,10 @@ pub simd fn ways(
       continue
     }
 
-    detour = detours.swap_remove(place)
-    var route = copy best[..detour.shared_figures]
-    route.push(detour.option)
-    descend(graph, distances, survey, detour.option.next, edit route)
-    if not has_idle_loop(distances, survey, start, route) { found.push(route) }
+    Detour { shared_figures, option, .. } = detours.swap_remove(place)
+    shared = best[..shared_figures]
+    route = complete(graph, distances, survey, start, shared, option, edit loops) else continue
+    found.push(route)
   }
 
   found
@@ -91,53 +90,102 @@ simd fn measure(edit detours: [Detour], distances: Distances, survey: Survey) {
   }
 }
 
-// Adds the quickest way from a start whose distance is known. A tie goes to the longer figure,
-// since that tends to leave fewer to call, and then to the one that was taught first.
-simd fn descend(
+// Returns the quickest way from a start whose distance is known.
+simd fn descend(graph: Graph, distances: Distances, survey: Survey, start: State) -> List<Option> {
+  claim length(result) == max(survey.estimate(distances, start), 0), are_lessons(graph, result)
+
+  var route = List<Option>(), state = start, left = survey.beats_home(distances, start)
+  while left > 0 {
+    invariant length(route) + max(left, 0) == max(survey.estimate(distances, start), 0)
+
+    best = next_step(graph, distances, survey, state, left, _ => true)
+      else panic("some figure accounts for a distance")
+    route.push(best)
+    (state, left) = (best.next, left - best.beats)
+  }
+
+  route
+}
+
+// Returns a figure that begins a quickest way, of `left` beats, and leads to a state that's open. A
+// tie goes to the longer figure, since that tends to leave fewer to call, and then to the one that
+// was taught first.
+inline fn next_step(
+  graph: Graph,
+  distances: Distances,
+  survey: Survey,
+  state: State,
+  left: Int,
+  is_open: fn(State) -> Bool,
+) -> Option? {
+  claim if result is some(best) {
+    best.beats <= left and graph.has_lesson(best.lesson, best.beats)
+  }
+
+  var best = Option { next: state, lesson: 0, beats: 0 }
+  for option in Options(graph, distances, state) {
+    invariant identical(_rest.graph, graph),
+      best.beats == 0 or (best.beats <= left and graph.has_lesson(best.lesson, best.beats))
+
+    if option.beats > left { continue }
+    if option.beats + survey.beats_home(distances, option.next) != left { continue }
+    if (option.beats, best.lesson) > (best.beats, option.lesson) and is_open(option.next) {
+      best = option
+    }
+  }
+
+  if best.beats == 0 { none } else { best }
+}
+
+// Returns the whole way for a detour, by the first of the quickest ways on from it that has no
+// useless loop, or none if they all have one. Each figure after the detour brings the dancers
+// nearer home, so such a loop can only go back into the part that's `shared` with the quickest way.
+simd fn complete(
   graph: Graph,
   distances: Distances,
   survey: Survey,
   start: State,
-  edit route: List<Option>,
-) {
-  claim length(route) == length(old route) + max(survey.estimate(distances, start), 0)
-  claim if are_lessons(graph, old route) { are_lessons(graph, route) }
+  shared: [Option],
+  detour: Option,
+  edit loops: Loops,
+) -> List<Option>? {
+  var trail = Trail.new(shared.size), route = copy shared
+  trail.push(start)
+  for option in shared { trail.push(option.next) }
 
-  var state = start, left = survey.beats_home(distances, start)
-  while left > 0 {
-    invariant length(route) + max(left, 0)
-      == length(old route) + max(survey.estimate(distances, start), 0)
+  route.push(detour)
+  while route.size > shared.size {
+    state = route[route.size - 1].next
+    left = survey.beats_home(distances, state)
+    if left == 0 { return route }
 
-    var best = Option { next: state, lesson: 0, beats: 0 }
-    for option in Options(graph, distances, state) {
-      invariant identical(_rest.graph, graph),
-        best.beats <= left,
-        best.beats == 0 or graph.has_lesson(best.lesson, best.beats)
-
-      if option.beats > left { continue }
-      if option.beats + survey.beats_home(distances, option.next) != left { continue }
-      if (option.beats, best.lesson) > (best.beats, option.lesson) { best = option }
+    // The dancers can be nearer home when they come back to a position, if a hand has been freed.
+    is_idle =
+      trail.last_visit(state) is some(earlier) and survey.beats_home(distances, earlier) <= left
+    if not is_idle {
+      step =
+        next_step(graph, distances, survey, state, left, next => not loops.has(next, shared.size))
+      if step is some(option) {
+        route.push(option)
+        continue
+      }
     }
 
-    if best.beats == 0 { panic("some figure accounts for a distance") }
-    route.push(best)
-    (state, left) = (best.next, left - best.beats)
+    loops.add(state, shared.size)
+    _ = route.pop()
   }
+
+  none
 }
 
-// Returns whether the dancers come back to a position and are no nearer home than they were. They
-// can be nearer, if the loop has freed a hand.
-simd fn has_idle_loop(distances: Distances, survey: Survey, start: State, route: [Option]) -> Bool {
-  var trail = Trail.new(route.size)
-  trail.push(start)
-  for option in route {
-    if trail.last_visit(option.next) is some(earlier)
-        and survey.beats_home(distances, earlier) <= survey.beats_home(distances, option.next) {
-      return true
-    }
+// The states from which every quickest way is known to make a useless loop, if so many figures of
+// the quickest way came first. With more of them it still would, so only the fewest is kept.
+type Loops { fewest_shared: Map<State, Size> = Map() }
 
-    trail.push(option.next)
-  }
+fn Loops.has(self, state: State, shared_figures: Size) -> Bool {
+  @fewest_shared.get(state) is some(fewest) and fewest <= shared_figures
+}
 
-  false
+fn Loops.add(edit self, state: State, shared_figures: Size) {
+  if not @has(state, shared_figures) { @fewest_shared[state] = shared_figures }
 }

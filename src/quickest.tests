@@ -1,4 +1,5 @@
 import ./book { Book }
+import ./figure { Move, Position }
 import ./model { Sketch }
 import ./referee { Floor, Way }
 import ./samples { after, squares }
@@ -44,4 +45,17 @@ test "a way may come back to a position to free a hand" {
     == "right and left grand, swing"
   expect names_of_ways(taught, Floor { position: across, last_hand: :right }).join("; ")
     == "dosado, right and left grand, swing; swing, allemande left, right and left grand, swing"
+}
+
+test "a detour isn't tried by each of its countless ways on, if they all loop" {
+  // From the start, one figure goes home. Each of the others is as good as any for the next of 40
+  // steps round a ring of formations, which ends at the start.
+  var book = model.tangle(0, [1])
+  book.formations = List.filled(41, book.formations[0])
+  stay = Move { from: 1, to: 0, allowed: [255; 8], destinations: [0, 1, 2, 3, 4, 5, 6, 7] }
+  ring = List.filled_by(40, n => Move { ..stay, from: n + 1, to: (n + 1) % 40 + 1 })
+  book.figures =
+    List.filled_by(4, n => model.figure_of("figure {n}", 1, [], if n == 0 { [stay] } else { ring }))
+  start = Floor { position: Position { ..book.home, formation: 1 }, last_hand: none }
+  expect ways_for(book, model.every_figure(book), start, 9).map(way => way.size) == [1]
 }

@@ -26,7 +26,7 @@ CHECKSUMS = {
     "graduates, 1024 beats": 0xd46fc2ca,
     "graduates, 10000 ways": 0xab40fe3c,
     "repertoire, 1024 beats": 0xdb22d133,
-    "repertoire, every detour": 0x415b6ff6,
+    "repertoire, every detour": 0x492e9eda,
     "figures of up to 255 beats": 0x5f4ab724,
     "the same, every detour": 0x0b8bf90a,
 }
