@@ -20,6 +20,16 @@ LETTERS = "abcdefgh"
 Job = namedtuple("Job", "name arguments typed", defaults=["/dev/null"])
 
 
+class Swaps(random.Random):
+    """Makes `write_repertoire` write figures that each swap two dancers, and so mix them slowly."""
+
+    def sample(self, items, k):
+        if (items, k) != (LETTERS, 8):
+            return super().sample(items, k)
+        i = self.randrange(7)
+        return list(items[:i] + items[i + 1] + items[i] + items[i + 2:])
+
+
 def any_formation(rng):
     """A formation maps eight of the places in a four by four grid to arrows."""
     return {place: rng.choice("^>v<") for place in sorted(rng.sample(range(16), 8))}
