@@ -6,6 +6,7 @@ and memory, and come from the runs with the strain, so they suit any machine and
 """
 import multiprocessing
 import os
+import random
 import signal
 import subprocess
 import sys
@@ -16,20 +17,43 @@ sys.dont_write_bytecode = True
 sys.path.append(str(Path(__file__).resolve().parent.parent / "bench"))
 import loads
 
-# Each is about a book of 250 figures that take those lengths.
+# Each is about a book of 250 figures that take those lengths. An option SCRAMBLED stands for a
+# picture of a scrambled set.
 Question = namedtuple("Question", "kind seed lengths formation_count options")
 
 Run = namedtuple("Run", "answer seconds kilobytes")
 
 LARGEST = Question(loads.Swaps, 0, [15, 16], 40, ["--beats", "943"])
 
-QUESTIONS = [LARGEST, LARGEST._replace(options=["--beats", "256"])]
+
+
+def drawn_questions(rng):
+    """Most are on few formations, which keeps them quick to answer with the strain."""
+    for kind in [loads.Swaps, loads.Swaps, loads.Swaps, random.Random]:
+        for lengths in [[15, 16], [7, 8], [17, 19], [8] * 250 + [3], range(2, 17)]:
+            beats = rng.choice([rng.randint(1, 64), rng.randint(64, 256), rng.randint(256, 1024)])
+            start = rng.choice([[], ["--at", "SCRAMBLED"]])
+            book = (kind, rng.randrange(100), lengths, rng.choice([2, 6, 10]))
+            yield Question(*book, ["--beats", str(beats), *start])
+
+
+QUESTIONS = [
+    LARGEST,
+    LARGEST._replace(options=["--beats", "256"]),
+    LARGEST._replace(options=["--beats", "193", "--at", "SCRAMBLED"]),
+    LARGEST._replace(options=["--beats", "256", "--first", "call 77"]),
+
+    # This is refused at once, and the work is in finding what the quickest takes.
+    LARGEST._replace(formation_count=6, options=["--beats", "33", "--at", "SCRAMBLED"]),
+    *drawn_questions(random.Random(1)),
+]
 
 
 def run(question, more_options, seconds):
     kind, seed, lengths, formation_count, options = question
     stem = Path(f"large{os.getpid()}")
-    files, _ = loads.write_repertoire(stem, kind(seed), lengths, formation_count)
+    files, scrambled = loads.write_repertoire(stem, kind(seed), lengths, formation_count)
+    options = [scrambled if option == "SCRAMBLED" else option for option in options]
     process = subprocess.Popen(
         [os.environ["PROGRAM"], *files, *options, *more_options],
         stdout=subprocess.PIPE,
