@@ -144,11 +144,6 @@ pub fn Distances.prepare(edit self, graph: Graph, asked: Size, to_come: Size) {
   @enlarge(graph, best_work.to_int() else panic("it's far less than an Int holds"))
 }
 
-// Returns how many states the table has room for.
-pub fn Distances.size(self, graph: Graph) -> Size {
-  if @table is :sparse(near) { near.size } else { graph.block_count() * rank_count }
-}
-
 // Returns the ranks in that block that have a way home, in order.
 pub fn Distances.ranks_with_a_way(self, block: Size) -> List<Rank> {
   require @is_finished()

@@ -2,7 +2,8 @@
 // and backs up from a dead end. The distance table rules out the figures that leave too few beats,
 // and a state with beats to spare can nearly always use them up, so the walk seldom backs up far.
 // When it does, the table of lengths follows it, and rules out beats that can't add up. If that
-// isn't enough either, the phrase table is made, which rules out every dead end.
+// isn't enough either, so does a timetable for strains of one beat, which every way fits. That
+// rules out every dead end, as far as it has been made.
 //
 // With a strain, the timetable steers the same walk, and leaves no dead ends to learn from.
 part proofs/filling
@@ -11,26 +12,34 @@ import ./distance { Distances }
 import ./lengths { Lengths }
 import ./music { can_come_before }
 import ./options { Opening, Option, Options }
-import ./phrase { Phrases }
 import ./states { Graph, State }
 import ./timetable { Timetable }
 import ./trail { Trail }
 
-// The phrase table grows with a phrase's length, and no dance needs a longer one.
+// A timetable grows with a phrase's length, and no dance needs a longer one.
 pub const max_phrase_beats = 1024
 
 // A state that has no way home in exactly this many beats.
 data DeadEnd { state: State, beats: u16 }
 
-// What has been learned from the phrases so far. Each dead end takes the place of an older one.
+// What has been learned from the phrases so far. Each dead end takes the place of an older one, and
+// `wasted` counts the links that have been followed from them.
 pub type Filler {
   dead_ends: List<DeadEnd> = [],
-  dead_end_count: Size = 0,
+  wasted: Size = 0,
   lengths: Lengths,
-  phrases: Phrases? = none,
+  timetable: Timetable? = none,
 }
 
 const remembered_dead_ends = 2048
+
+// The timetable is begun once the dead ends have wasted this many steps, which is too few to
+// notice.
+const waste_before_timetable = 2_000_000
+
+// It then covers another unit of beats whenever they've wasted this many more for each link in the
+// graph. That's a small part of what the unit costs, so the walk never adds much to the wait.
+const waste_per_unit = 4
 
 // The ways that haven't been offered yet are a tree, which grows as it's walked. A branch is cut
 // off once it has no way left to offer. Its children are branches[first..end], and `first` is 0
@@ -41,14 +50,13 @@ data Branch { option: Option, first: u32 = 0, end: u32 = 0 }
 data Uses { here: u16 = 0, earlier: u32 = 0 }
 
 // The root is where the opening ends. `path` has the branches that the walk has taken, from the
-// root at 0, and `left` is how many of the `beats` after the opening it has yet to fill.
+// root at 0, and `left` is how many of the beats after the opening it has yet to fill.
 type Tree {
   opening: Opening,
   branches: List<Branch>,
   uses: List<Uses>,
   path: List<Size>,
   trail: Trail,
-  beats: Size,
   left: Int,
 }
 
@@ -58,7 +66,7 @@ pub spec fn Filler.is_sound(self, graph: Graph) -> Bool {
     dead_end.beats == 0 or not graph.has_way(dead_end.state, dead_end.beats)
   })
     and @lengths.is_sound(graph)
-    and if @phrases is some(phrases) { phrases.is_for(graph) }
+    and if @timetable is some(table) { table.is_sound(graph) and table.strain == 1 }
 }
 
 pub fn Filler.new() -> Filler { Filler { lengths: Lengths.new() } }
@@ -85,7 +93,6 @@ pub fn Filler.ways(
   if beats == 0 { return [[]] }
 
   @dead_ends.grow_to(remembered_dead_ends, DeadEnd { state: start, beats: 0 })
-  if edit @phrases is some(phrases) { phrases.cover(beats) }
 
   var tree = Tree.new(graph, opening, beats), found = List<List<Option>>()
   while found.size < count and @walk_home(graph, edit distances, edit tree) {
@@ -135,12 +142,7 @@ simd fn Filler.walk_home(
     // A branch that had children before this walk isn't a dead end. Its ways have been offered.
     if fresh > 0 {
       tree.branches.truncate(first)
-      @note(
-        graph,
-        edit distances,
-        DeadEnd { state: option.next, beats: u16(tree.left) },
-        tree.beats,
-      )
+      @note(graph, edit distances, DeadEnd { state: option.next, beats: u16(tree.left) })
       fresh -= 1
     }
 
@@ -153,32 +155,25 @@ simd fn Filler.walk_home(
 }
 
 // Each dead end pays for a row of lengths. Enough of them pay for a larger distance table, and
-// after that for the phrase table.
-inline fn Filler.note(
-  edit self,
-  graph: Graph,
-  edit distances: Distances,
-  dead_end: DeadEnd,
-  phrase_beats: Size,
-) {
+// after that for the timetable.
+inline fn Filler.note(edit self, graph: Graph, edit distances: Distances, dead_end: DeadEnd) {
   proved require distances.is_sound(graph), @is_sound(graph)
   proved require not graph.has_way(dead_end.state, dead_end.beats)
   claim distances.is_sound(graph), @is_sound(graph)
 
   @dead_ends[dead_end.slot()] = dead_end
   @lengths.grow_toward(graph, dead_end.beats)
-  if not distances.is_finished() {
-    (start, end) = graph.links_from(dead_end.state)
-    _ = distances.charge(graph, end - start + 1)
-    return
-  }
+  (start, end) = graph.links_from(dead_end.state)
+  if not distances.is_finished() { _ = distances.charge(graph, end - start + 1) }
 
-  @dead_end_count += 1
-  if @phrases is none and @dead_end_count > distances.size(graph) {
-    var phrases = Phrases.new(graph, distances)
-    phrases.cover(phrase_beats)
-    @phrases = phrases
-  }
+  @wasted += end - start + 1
+  excess = @wasted - waste_before_timetable
+  if excess <= 0 { return }
+
+  if @timetable is none { @timetable = Timetable.new(graph, 1) }
+  edit table = @timetable else panic("it has been made")
+  paid_for = excess / (waste_per_unit * graph.links.size) * graph.unit
+  table.cover(min(paid_for, dead_end.beats), proof_only(graph))
 }
 
 // Gives the branch a child for each figure that might lead home in the beats that are left.
@@ -205,11 +200,12 @@ inline fn Filler.sprout(self, graph: Graph, distances: Distances, edit tree: Tre
       rest = Int(here.beats) - option.beats
       proof if graph.has_way(option.next, rest) {
         distance.never_overestimates(distances, graph, option.next, rest)
+        states.fits_one_beat(graph, option.next, rest)
       }
 
       if not distances.may_be_within(option.next, rest) { continue }
       if not @lengths.may_fit(option.next, rest) { continue }
-      if @phrases is some(phrases) and not phrases.fits(option.next, rest) { continue }
+      if @timetable is some(table) and not table.may_fit(option.next, rest) { continue }
       tree.branches.push(Branch { option })
     }
   }
@@ -296,7 +292,7 @@ fn Tree.new(graph: Graph, opening: Opening, beats: u16) -> Tree {
   }
 
   root = Branch { option: Option { next: opening.end(), lesson: 0, beats: 0 } }
-  Tree { opening, branches: [root], uses, path: [0], trail, beats, left: beats }
+  Tree { opening, branches: [root], uses, path: [0], trail, left: beats }
 }
 
 // What matters most is not to repeat a figure in this way, then to go somewhere new, and then to

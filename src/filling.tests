@@ -21,6 +21,7 @@ test "each way fills the phrase, and none is missed or repeated" (sketch: Sketch
   set_time_limit(120s)
   (book, taught, start) = (sketch.book(), sketch.taught(), sketch.start())
   var class = Class.new(book, taught)
+  class.filler.wasted = each(0, waste_before_timetable)
   for beats, count in model.count_ways(book, taught, start, 70, 6) {
     found = class.ways(start, beats, 6)
     expect found.size == count and Set.of(found).size == count
@@ -38,7 +39,7 @@ test "the ways begin with different figures when they can" {
   expect found.all(way => model.beats_of(example, taught, start, way) == 64)
 }
 
-test "a length that the beats can't add up to is refused without the phrase table" {
+test "a length that the beats can't add up to is refused without a timetable" {
   // Twenty figures of 31 or 32 beats are too few for 645, and twenty-one are too many.
   book = model.tangle(0, [31, 32])
   home = Floor { position: book.home, last_hand: none }
@@ -46,10 +47,10 @@ test "a length that the beats can't add up to is refused without the phrase tabl
   before = class.ways(home, 315, 5)
   expect class.ways(home, 645, 1).is_empty()
   expect before.size == 5 and class.ways(home, 315, 5) == before
-  expect class.ways(home, 1000, 5).size == 5 and class.filler.phrases is none
+  expect class.ways(home, 1000, 5).size == 5 and class.filler.timetable is none
 }
 
-test "the phrase table takes over if nearly every walk is a dead end" {
+test "a timetable takes over if nearly every walk is a dead end" {
   set_time_limit(120s)
 
   // Each figure swaps two dancers in 31 or 33 beats. An odd phrase has an odd number of swaps,
@@ -65,9 +66,9 @@ test "the phrase table takes over if nearly every walk is a dead end" {
   home = Floor { position: book.home, last_hand: none }
   var class = Class.new(book, model.every_figure(book))
   before = class.ways(home, 318, 5)
-  expect before.size == 5 and class.filler.phrases is none
+  expect before.size == 5 and class.filler.timetable is none
   expect class.ways(home, 671, 1).is_empty()
-  expect class.filler.phrases is not none
+  expect class.filler.timetable is not none
   expect class.ways(home, 318, 5) == before
   expect class.ways(home, 1000, 5).size == 5
 }

@@ -1,7 +1,7 @@
 // The numbers of beats in which each block could get home, if it didn't matter who stood where.
 //
 // That rules out a length that the figures can't add up to, or only by way of a formation that's
-// out of reach. It's far smaller than the phrase table, which rules out every dead end.
+// out of reach. It's far smaller than a timetable, which rules out every dead end.
 import ./rank { Rank }
 import ./states { Graph, State }
 

@@ -62,18 +62,6 @@ pub simd fn RowMap.new(shuffle: Packed, barred: Placings) -> RowMap {
   map
 }
 
-// Returns the rank of the new arrangement, or none if the shuffle doesn't apply to this one.
-pub inline fn RowMap.apply(self, start: Rank) -> Rank? {
-  claim every end: Rank {
-    if @takes(start, end) { result == end }
-  }
-
-  (row, lane) = (start / row_size, start % row_size)
-  if not @barred_lanes.is_empty() and (@barred_lanes[row] >> lane) & 1 == 1 { return none }
-  target = @targets[row]
-  target - target % row_size + lane_orders[target % row_size][lane]
-}
-
 // The arrangement in lane 0 of each row, and who is on each of its spots.
 const row_starts: List<Packed> = List.filled_by(row_count, row => unrank(u16(row * row_size)))
 const occupants: List<Packed> = row_starts.map(arrangement => rank.inverse(arrangement))

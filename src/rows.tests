@@ -2,6 +2,14 @@ import ./dancer { Group, is_in }
 import ./picture { SpotNumber }
 import ./rank { pack, unpack }
 
+// Returns the rank of the new arrangement, or none if the shuffle doesn't apply to this one.
+fn RowMap.apply(self, start: Rank) -> Rank? {
+  (row, lane) = (start / row_size, start % row_size)
+  if not @barred_lanes.is_empty() and (@barred_lanes[row] >> lane) & 1 == 1 { return none }
+  target = @targets[row]
+  target - target % row_size + lane_orders[target % row_size][lane]
+}
+
 test "a shuffle agrees with moving the dancers one at a time" (
   start: Rank,
   order: Rank,

@@ -90,7 +90,7 @@ pub fn Timetable.first_fit(
 }
 
 // Makes the table answer for ways of up to this many beats.
-fn Timetable.cover(edit self, beats: Size, graph: ProofOnly<Graph>) {
+pub fn Timetable.cover(edit self, beats: Size, graph: ProofOnly<Graph>) {
   proved require @is_sound(graph)
   claim @is_sound(graph), @strain == old @strain
 
@@ -120,6 +120,15 @@ pub fn Timetable.fits(self, state: State, beats: Size) -> Bool {
   number = rank.rank_of(state.arrangement)
   word = @sets.key_at(@layers[beats][state.block()])[number / row_size]
   (word >> (number % row_size)) & 1 == 1
+}
+
+// Returns false if the table covers that many beats, and shows that no way that fits takes them.
+pub inline fn Timetable.may_fit(self, state: State, beats: Size) -> Bool {
+  claim every graph: Graph {
+    if @is_sound(graph) and graph.has_way_in_time(state, beats, @strain) { result }
+  }
+
+  beats >= @layers.size or @fits(state, beats)
 }
 
 // Returns the block's goal in the layer that's to be made next.

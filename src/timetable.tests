@@ -37,6 +37,31 @@ test "it agrees where most arrangements are reached" {
   _ = compare(book, model.every_figure(book), start, 8, 40)
 }
 
+test "with strains of one beat, it has every length that a plain search finds" (sketch: Sketch) {
+  set_time_limit(120s)
+  _ = compare(sketch.book(), sketch.taught(), sketch.start(), 1, 600)
+}
+
+test "so it has on real figures" {
+  example = squares()
+  start = Floor { position: after(example, "heads square thru, slide thru"), last_hand: :left }
+  _ = compare(example, samples.beginners(example), start, 1, 70)
+}
+
+test "so it has for long figures, up to the longest phrase" {
+  example = squares()
+  circle = example.figures[samples.figures(example, "circle left")[0]]
+  lengths: List<Int> = each([7], [64], [128], [255], [65, 191])
+  only = Book { ..example, figures: lengths.map(beats => model.with_beats(circle, beats)) }
+  _ = compare(
+    only,
+    model.every_figure(only),
+    Floor { position: only.home, last_hand: none },
+    1,
+    1024,
+  )
+}
+
 test "it stops growing once the sets come round again" {
   example = squares()
   graph = Graph.new(example, samples.beginners(example))

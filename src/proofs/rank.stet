@@ -164,13 +164,6 @@ proof fn byte_moves(placings: Placings, after: Placings, from: Item, to: Item) {
   } by bits
 }
 
-pub proof fn stays_free(rank: Rank, shuffle: Packed, barred: Placings) {
-  require is_one_to_one(shuffle), is_free(unranked(rank), barred)
-  claim is_free(unranked(moved(rank, shuffle)), placings_after(barred, shuffle))
-
-  moved_is_shuffled(rank, shuffle)
-}
-
 // The first so many items of `shuffled`, for loops that work it out in several lanes at once.
 pub spec fn partly_shuffled(packed: Packed, shuffle: Packed, count: Int) -> u32 {
   if count <= 0 or count > 8 { return 0 }

@@ -395,6 +395,25 @@ pub proof fn way_is_multiple(graph: Graph, block: Int, rank: Rank, beats: Int) {
   }
 }
 
+// Every way fits strains of one beat.
+pub proof fn fits_one_beat(graph: Graph, state: State, beats: Int) {
+  require graph.has_way(state, beats)
+  claim graph.has_way_in_time(state, beats, 1)
+
+  links_fit_one_beat(graph, state.block(), ranked(state.arrangement), beats)
+}
+
+proof fn links_fit_one_beat(graph: Graph, block: Int, rank: Rank, beats: Int) {
+  require graph.gets_home(block, rank, beats)
+  decreases beats
+  claim graph.gets_home_in_time(block, rank, beats, 1)
+
+  if beats > 0 {
+    link = graph.first_link(block, rank, beats)
+    links_fit_one_beat(graph, link.next_block(), moved(rank, link.shuffle), beats - link.beats)
+  }
+}
+
 // These two are `links_from` for claims.
 pub spec fn Graph.first_from(self, state: State) -> Size {
   opaque
