@@ -177,6 +177,30 @@ pub fn Caller.fewest_beats(edit self, start: Floor) -> Size? {
   Size(referee.total_beats(@book, try found.first()))
 }
 
+// This is `fewest_beats` for when a phrase has been refused. If the distance table would be slow,
+// it tries each phrase in turn, which costs no more than a timetable.
+pub fn Caller.shortest_phrase(edit self, start: Floor) -> Size? {
+  claim if result is some(fewest) { can_take(@book, @taught, start, fewest) }
+  claim every way: Way {
+    if is_danceable(@book, @taught, start, none, way) {
+      result is some(fewest) and fewest <= length(@book, way)
+    }
+  }
+
+  if start.strain is not none { return @fewest_beats(start) }
+
+  opening = try @opening(start)
+  if quickest.way_if_quick(@graph, edit @distances, opening.end()) is some(route) {
+    return Size(referee.total_beats(@book, @approved(start, none, opening, [route])[0]))
+  }
+
+  for beats in 0..=max_phrase_beats {
+    if @can_fill(start, beats) { return beats }
+  }
+
+  @fewest_beats(start)
+}
+
 // Some way home obeys the rules, and fills the phrase if there is one, if the dancers first stand
 // still for that many beats.
 pub spec fn wait_works(book: Book, taught: [Size], start: Floor, phrase: Size?, wait: Int) -> Bool {
@@ -249,8 +273,9 @@ pub fn Caller.nearest_phrases(edit self, start: Floor, beats: PhraseBeats) -> Li
   nearest
 }
 
-fn Caller.can_fill(edit self, start: Floor, beats: PhraseBeats) -> Bool {
+fn Caller.can_fill(edit self, start: Floor, beats: Size) -> Bool {
+  proved require beats <= max_phrase_beats
   claim result == can_take(@book, @taught, start, beats)
 
-  not @ways(start, Size(beats), 1).is_empty()
+  not @ways(start, beats, 1).is_empty()
 }

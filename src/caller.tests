@@ -1,5 +1,7 @@
 import random
+import ./figure { Move }
 import ./model { Sketch }
+import ./picture { SpotNumber }
 import ./plain { Atlas }
 import ./samples { squares }
 
@@ -16,6 +18,29 @@ test "one caller answers questions in any order" (sketch: Sketch, questions: [u8
     expect found.size == Int(expected is not none)
     expect found.all(way => model.beats_of(book, taught, start, way) == expected)
   }
+}
+
+test "the shortest phrase is still found if the search for it gives up" {
+  set_time_limit(120s)
+
+  // Each figure swaps two neighbors, so it takes 28 to reverse the set. The dense table can't hold
+  // a way of that many beats, and there are too many figures for a search to get far.
+  var book = model.tangle(0, [1])
+  book.figures = List.filled_by(70, number => {
+    var destinations: [SpotNumber; 8] = [0, 1, 2, 3, 4, 5, 6, 7]
+    destinations.swap(number % 7, number % 7 + 1)
+    moves =
+      List.filled_by(2, from => Move { from, to: number / 35, allowed: [255; 8], destinations })
+    model.figure_of("swap {number}", 15 + number % 2, [], moves)
+  })
+
+  var caller = Caller.new(book, model.every_figure(book))
+  var floor = Floor { position: book.home, last_hand: none }
+  floor.position.dancers = [3, 4, 6, 2, 0, 7, 1, 5]
+  var distances = copy caller.distances
+  expect quickest.way_if_quick(caller.graph, edit distances, State.of(floor)) is none
+  expect not distances.is_finished()
+  expect caller.shortest_phrase(floor) == 28 * 15
 }
 
 test "the nearest phrases that can be filled" {
@@ -45,6 +70,8 @@ fn compare_with_plain(book: Book, taught: [Size], start: Floor, longest: Size, q
     expect newcomer.ways(floor, phrase, count) == expected
     expect veteran.ways(floor, phrase, count) == expected
     expect veteran.fewest_beats(floor) == atlas.fewest_beats(place)
+    newcomer = copy unasked
+    expect newcomer.shortest_phrase(floor) == atlas.fewest_beats(place)
   }
 }
 
@@ -257,6 +284,7 @@ test "every way begins with the chosen figure, none is missed, and none is quick
     counts = model.count_ways(book, taught, start, 1024, 4)
     fewest = counts.find_where(ways => ways > 0)
     found_fewest = caller.fewest_beats(start)
+    expect caller.shortest_phrase(start) == found_fewest
     expect found_fewest == fewest
       or (fewest is none and strain is none and (found_fewest else 0) > 1024)
 

@@ -114,6 +114,18 @@ pub fn Distances.finish(edit self, graph: Graph) {
   @grow_fully(graph) catch _ { panic("every distance fits") }
 }
 
+// Finishes the table, unless that would take seconds because the dense one can't hold it.
+pub fn Distances.finish_if_quick(edit self, graph: Graph) -> Bool {
+  proved require @is_sound(graph)
+  claim @is_sound(graph)
+
+  while not @is_finished() and not @has_tried_dense {
+    @grow(graph, repeats_allowed: steps_before_dense) catch _ { panic("every distance fits") }
+  }
+
+  @is_finished()
+}
+
 // Notes that a search has followed this many links. Returns whether the table has grown as a
 // result.
 pub inline fn Distances.charge(edit self, graph: Graph, work: Size) -> Bool {

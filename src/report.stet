@@ -121,7 +121,8 @@ inline fn width_of_counts(first: Size, last: Size) -> Size {
 }
 
 fn Reporter.explain_no_way(self, edit caller: Caller, floor: Floor, phrase: PhraseBeats?) -> Text {
-  fewest = caller.fewest_beats(floor) else return @explain_no_length(edit caller, floor, phrase)
+  found = if phrase is none { caller.fewest_beats(floor) } else { caller.shortest_phrase(floor) }
+  fewest = found else return @explain_no_length(edit caller, floor, phrase)
   beats = phrase else panic("there's a way, so only a phrase can have ruled it out")
   refusal = "{@no_way_home(floor)} takes exactly {in_beats(beats)}."
   if beats < fewest { return "{refusal} The quickest takes {fewest}." }

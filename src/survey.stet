@@ -42,14 +42,20 @@ pub spec fn Survey.is_sound(self, graph: Graph, distances: Distances, start: Sta
   }
 }
 
-// Searches until the quickest way home is known, or returns none if there's no way.
-pub fn Survey.of(graph: Graph, edit distances: Distances, start: State) -> Survey? {
+// Searches until the quickest way home is known, or returns none if there's no way. If it may give
+// up, it also returns none where the table would have to be finished, and that would be slow.
+pub fn Survey.of(
+  graph: Graph,
+  edit distances: Distances,
+  start: State,
+  may_give_up: Bool = false,
+) -> Survey? {
   proved require distances.is_sound(graph)
   claim distances.is_sound(graph)
   claim if result is some(survey) { survey.is_sound(graph, distances, start) }
   claim every beats in 0..no_way {
     if graph.has_way(start, beats) {
-      result is some(survey) and survey.estimate(distances, start) <= beats
+      if result is some(survey) { survey.estimate(distances, start) <= beats } else { may_give_up }
     }
   }
 
@@ -58,7 +64,16 @@ pub fn Survey.of(graph: Graph, edit distances: Distances, start: State) -> Surve
   proof starts_sound(survey, graph, distances, start)
   while survey.beats_home(distances, start) >= survey.limit {
     if survey.limit == no_way { return none }
-    survey.widen(graph, edit distances, no_way, proof_only(start))
+    if may_give_up and survey.is_full(graph) {
+      if not distances.finish_if_quick(graph) { return none }
+      survey.limit = no_way
+      proof finished_is_sound(survey, graph, distances, start)
+      continue
+    }
+
+    // One round at a time leaves the chance to give up before each.
+    wanted = if may_give_up { survey.limit + 1 } else { no_way }
+    survey.widen(graph, edit distances, wanted, proof_only(start))
   }
 
   survey
@@ -103,7 +118,7 @@ pub simd fn Survey.widen(
   var has_news = false
   while @limit < wanted and not has_news {
     old_size = @nodes.size
-    if old_size + @links_in_round(graph) > max_nodes {
+    if @is_full(graph) {
       distances.finish(graph)
       @limit = no_way
       proof finished_is_sound(self, graph, distances, start)
@@ -131,6 +146,10 @@ pub simd fn Survey.widen(
 
     proof round_is_sound(self, graph, distances, start)
   }
+}
+
+inline fn Survey.is_full(self, graph: Graph) -> Bool {
+  @nodes.size + @links_in_round(graph) > max_nodes
 }
 
 // Returns the most nodes that the next round could add, if it isn't the first.
