@@ -41,6 +41,10 @@ const waste_before_timetable = 2_000_000
 // graph. That's a small part of what the unit costs, so the walk never adds much to the wait.
 const waste_per_unit = 4
 
+// Until then, each phrase that's filled is let off this many. Otherwise a long session of easy ones
+// would add up to a timetable that none of them needs.
+const waste_forgiven = 10_000
+
 // The ways that haven't been offered yet are a tree, which grows as it's walked. A branch is cut
 // off once it has no way left to offer. Its children are branches[first..end], and `first` is 0
 // until it has been taken.
@@ -101,6 +105,7 @@ pub fn Filler.ways(
     found.push(tree.take_way())
   }
 
+  if @timetable is none and not found.is_empty() { @wasted -= min(@wasted, waste_forgiven) }
   found
 }
 

@@ -21,8 +21,9 @@ test "each way fills the phrase, and none is missed or repeated" (sketch: Sketch
   set_time_limit(120s)
   (book, taught, start) = (sketch.book(), sketch.taught(), sketch.start())
   var class = Class.new(book, taught)
-  class.filler.wasted = each(0, waste_before_timetable)
+  head_start = each(0, waste_before_timetable)
   for beats, count in model.count_ways(book, taught, start, 70, 6) {
+    class.filler.wasted = max(class.filler.wasted, head_start)
     found = class.ways(start, beats, 6)
     expect found.size == count and Set.of(found).size == count
     expect found.all(way => model.beats_of(book, taught, start, way) == beats)
@@ -48,6 +49,15 @@ test "a length that the beats can't add up to is refused without a timetable" {
   expect class.ways(home, 645, 1).is_empty()
   expect before.size == 5 and class.ways(home, 315, 5) == before
   expect class.ways(home, 1000, 5).size == 5 and class.filler.timetable is none
+}
+
+test "easy phrases don't add up to a timetable" {
+  book = model.tangle(0, [31, 32])
+  home = Floor { position: book.home, last_hand: none }
+  var class = Class.new(book, model.every_figure(book))
+  class.filler.wasted = waste_before_timetable / 2
+  for _ in 0..200 { expect class.ways(home, 315, 1).size == 1 }
+  expect class.filler.timetable is none and class.filler.wasted < waste_forgiven
 }
 
 test "a timetable takes over if nearly every walk is a dead end" {
