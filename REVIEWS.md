@@ -1,4 +1,6 @@
 # Reviews
+The five bugs below have been fixed, and a suggested wait now suits the phrase. The owner has settled
+the other questions, and those things stay as they are.
 
 ## 2027-01-09, at 632f610
 This second review looked where the first, below, didn't. I found three small bugs, and no panic or wait

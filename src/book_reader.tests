@@ -232,7 +232,7 @@ test "no invisible character counts, wherever a name is matched or checked" {
 
 test "printing leaves out only invisible characters" {
   set_time_limit(120s)
-  for letters in every_character().filter(c => not unicode.is_default_ignorable(c)).chunks(4096) {
+  for letters in every_character().filter(c => not unicode.is_default_ignorable(c)).chunks(256) {
     expect book.as_printed(letters.map(c => "{c}").join("")).char_count() == letters.size
   }
 }
