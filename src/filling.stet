@@ -124,6 +124,7 @@ simd fn Filler.walk_home(
   // The last so many branches on the path were sprouted by this walk.
   var fresh: Size = 0
   while tree.left > 0 {
+    // If the phrase has a way, the tree never loses the last of them.
     invariant distances.is_sound(graph), @is_sound(graph), tree.keeps_ways(graph, fresh, has_way)
 
     at = tree.path[tree.path.size - 1]

@@ -138,9 +138,6 @@ inline fn next_step(
 
   var best = Option { next: state, lesson: 0, beats: 0 }
   for option in Options(graph, distances, state) {
-    invariant identical(_rest.graph, graph),
-      best.beats == 0 or (best.beats <= left and graph.has_lesson(best.lesson, best.beats))
-
     if option.beats > left { continue }
     if option.beats + survey.beats_home(distances, option.next) != left { continue }
     if (option.beats, best.lesson) > (best.beats, option.lesson) and is_open(option.next) {

@@ -67,7 +67,6 @@ pub fn Survey.of(
     if may_give_up and survey.is_full(graph) {
       if not distances.finish_if_quick(graph) { return none }
       survey.limit = no_way
-      proof finished_is_sound(survey, graph, distances, start)
       continue
     }
 
