@@ -240,6 +240,10 @@ simd fn Survey.look_again(edit self, distances: Distances) {
 fn Survey.learn(edit self, place: Size) {
   proved require @nodes.size > 0, @nodes[0].spent == 0
   claim @meetings.size == (old @meetings).size - 1
+  claim every n, kept in @meetings {
+    kept == (old @meetings)[if n == place { @meetings.size } else { n }]
+  }
+
   claim every beats: Int {
     if (old self).has_found(beats) { @has_found(beats) }
   }
