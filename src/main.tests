@@ -19,7 +19,27 @@ fn refusal(message: Str) -> CommandResult {
   CommandResult { exit_code: 2, stderr: "call-home: {message}\n" }
 }
 
+// This starts where a square thru by the heads leaves the dancers.
 const box = `--at "L4> F3< L3> F2< / F4> L1< F1> L2<"`
+
+// This class knows just enough to get home from that box, whichever hand was used last.
+const homeward_class = "dosado\nallemande left\nswing"
+
+// This class can also circle at home, and go out to the box.
+const round_trip_class = "circle left\nheads square thru\ndosado\nallemande left\nswing"
+
+// This class can also change the couples' places and partners, so a square needn't be home.
+const mixing_class = """
+  circle left
+  heads square thru
+  heads lead right
+  heads right and left thru
+  four followers chain
+  dosado
+  allemande left
+  swing
+  promenade a quarter
+  """
 
 test "ways home after some calls" with scenarios {
   expected = """
@@ -63,7 +83,7 @@ test "a dosado frees the hand that has just been used" with scenarios {
     expect run_command("book class {start} -a dosado") == run_command("book class {box}")
 
     // A second dosado would be a useless loop.
-    write_file("class", "dosado\nallemande left\nswing")
+    write_file("class", homeward_class)
     expect run_command("book class {start}") == CommandResult { stdout: expected }
   })
 }
@@ -181,7 +201,7 @@ test "each reason for having nothing to offer" with scenarios {
     expect last_line(run_command("book class {box} --last-hand left"))
       == (1, "Every way home that this class knows would use the same hand twice running.")
 
-    write_file("class", "dosado\nallemande left\nswing")
+    write_file("class", homeward_class)
     expect last_line(run_command("book class {box} --last-hand left -b 16"))
       == (1, "No way home takes exactly 16 beats. The quickest takes 22.")
 
@@ -398,20 +418,6 @@ test "a way that's too long for the table is bad input, and one that just fits i
   })
 }
 
-const three_figures = "dosado\nallemande left\nswing"
-
-const nine_figures = """
-  circle left
-  heads square thru
-  heads lead right
-  heads right and left thru
-  four followers chain
-  dosado
-  allemande left
-  swing
-  promenade a quarter
-  """
-
 test "with a strain, the heading has the count and the steps go on from it" with scenarios {
   expected = """
     Formation: boxes, after the left hand, count 10
@@ -425,7 +431,7 @@ test "with a strain, the heading has the count and the steps go on from it" with
 
     """
   with_tool(() => {
-    write_file("class", three_figures)
+    write_file("class", homeward_class)
     expect run_command(`book class --strain 16 --after "heads square thru"`)
       == CommandResult { stdout: expected }
   })
@@ -451,7 +457,7 @@ test "the quickest way that fits may have a dosado just to fill time" with scena
 
     """
   with_tool(() => {
-    write_file("class", nine_figures)
+    write_file("class", mixing_class)
     expect run_command(`book class --strain 16 --count 6 --after "heads right and left thru" -n 5`)
       == CommandResult { stdout: expected }
   })
@@ -490,7 +496,7 @@ test "at home partway through a strain, there are ways as from anywhere else" wi
 
     """
   with_tool(() => {
-    write_file("class", nine_figures)
+    write_file("class", mixing_class)
     expect run_command("book class --strain 16 --count 4") == CommandResult { stdout: expected }
   })
 }
@@ -546,7 +552,7 @@ test "if no way fits the music, the shortest wait that helps is suggested" with 
       == (1, "No way home fits the music. Try waiting 63 beats.")
 
     // Waiting frees no hand, and a dosado of 6 beats has no place in strains of 4.
-    write_file("class", three_figures)
+    write_file("class", homeward_class)
     expect last_line(run_command("book class {box} --strain 4 --count 1"))
       == (1, "No way home fits the music. Try waiting 3 beats.")
     expect last_line(run_command("book class {box} --strain 4 --count 1 --last-hand left"))
@@ -569,7 +575,7 @@ test "with a phrase, the suggested wait is one after which the phrase fits" with
     expect replies[1].ends_with("Try waiting 5 beats.\n")
     expect replies[3].contains("Way 1, in 32 beats")
 
-    write_file("class", five_figures)
+    write_file("class", round_trip_class)
     expect last_line(run_command("{question} --first dosado --count 14 --beats 20"))
       == (1, "No way home that begins with 'dosado' fits the music.")
   })
@@ -597,7 +603,7 @@ test "only lengths that fit the music are suggested" with scenarios {
 
     """
   with_tool(() => {
-    write_file("class", three_figures)
+    write_file("class", homeward_class)
     expect run_command(`book class --strain 16 --after "heads square thru" --beats 28`)
       == CommandResult { exit_code: 1, stdout: expected }
     expect last_line(run_command("book class {box} --strain 16 --count 4 -b 16"))
@@ -630,8 +636,6 @@ test "a strain or a count that's out of range is refused, with its limits" with 
   })
 }
 
-const five_figures = "circle left\nheads square thru\ndosado\nallemande left\nswing"
-
 test "a chosen figure begins every way, even from home" with scenarios {
   expected = """
     Formation: square, count 0
@@ -648,7 +652,7 @@ test "a chosen figure begins every way, even from home" with scenarios {
 
     """
   with_tool(() => {
-    write_file("class", five_figures)
+    write_file("class", round_trip_class)
     chosen = `--first "Heads  Square Thru"`
     expect run_command("book class {each("", "--first swing")} {chosen} --strain 16")
       == CommandResult { stdout: expected }
@@ -670,7 +674,7 @@ test "a chosen figure that's a way home by itself is the only way" with scenario
 
     """
   with_tool(() => {
-    write_file("class", five_figures)
+    write_file("class", round_trip_class)
     expect run_command(`book class --after "allemande left" --first swing`)
       == CommandResult { stdout: expected }
     expect run_command("book class --first \"circle left\" {each("", "--strain 8")}").stdout
@@ -698,7 +702,7 @@ test "a chosen figure's beats count toward the phrase" with scenarios {
 
     """
   with_tool(() => {
-    write_file("class", five_figures)
+    write_file("class", round_trip_class)
     expect run_command(`book class --first "circle left" --beats 38 -n 5`)
       == CommandResult { stdout: expected }
 
@@ -737,7 +741,7 @@ test "no way begins with a figure that breaks a rule or leads nowhere" with scen
   question = `book class --after "heads square thru"`
   options = each("", "-b 1", "-b 32", "--strain 16", "--strain 5 -b 20")
   with_tool(() => {
-    write_file("class", five_figures)
+    write_file("class", round_trip_class)
     expect run_command("{question} --first SWING")
       == CommandResult { exit_code: 1, stdout: expected }
 
@@ -764,7 +768,7 @@ test "a suggested wait is for ways that begin with the chosen figure" with scena
 
     """
   with_tool(() => {
-    write_file("class", five_figures)
+    write_file("class", round_trip_class)
     question = `book class --after "heads square thru" --first dosado --strain 16 --count 14`
     expect run_command("{question} {each("", "-b 22")}")
       == CommandResult { exit_code: 1, stdout: expected }
@@ -791,7 +795,7 @@ test "suggested lengths are for ways that begin with the chosen figure" with sce
 
     """
   with_tool(() => {
-    write_file("class", five_figures)
+    write_file("class", round_trip_class)
     question = `book class --first "heads square thru"`
     refused = "No way home that begins with 'heads square thru' takes exactly"
     expect run_command("{question} --beats 36") == CommandResult { exit_code: 1, stdout: expected }
@@ -913,7 +917,7 @@ test "a live session keeps time" with scenarios {
 
     """
   with_tool(() => {
-    write_file("class", three_figures)
+    write_file("class", homeward_class)
     screen = run_command("book class --live -n 1", input: typed).stdout
     expect screen.replace("\n> \n", "\n>\n") == expected
   })
@@ -970,7 +974,7 @@ test "a live session takes a chosen figure for one answer" with scenarios {
 
     """
   with_tool(() => {
-    write_file("class", three_figures)
+    write_file("class", homeward_class)
     question = `book class --after "heads square thru, dosado" --first dosado --live -n 1`
     result = run_command(question, input: typed)
     expect result.exit_code == 0 and result.stdout.replace("\n> \n", "\n>\n") == expected
