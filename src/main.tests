@@ -3,7 +3,7 @@ import unicode
 import server/scenarios { CommandResult, becomes_true, run_command, start_command, write_file }
 import ./samples
 
-fn with_tool(scene: fn()) {
+pub fn with_tool(scene: fn()) {
   scenarios.run(main, autostart: false, () => {
     write_file("book", samples.squares_text())
     write_file("class", samples.beginners_text())
@@ -11,25 +11,25 @@ fn with_tool(scene: fn()) {
   })
 }
 
-fn last_line(result: CommandResult) -> (Int, Text) {
+pub fn last_line(result: CommandResult) -> (Int, Text) {
   (result.exit_code, result.stdout.lines().last() else "")
 }
 
-fn refusal(message: Str) -> CommandResult {
+pub fn refusal(message: Str) -> CommandResult {
   CommandResult { exit_code: 2, stderr: "call-home: {message}\n" }
 }
 
 // This starts where a square thru by the heads leaves the dancers.
-const box = `--at "L4> F3< L3> F2< / F4> L1< F1> L2<"`
+pub const box = `--at "L4> F3< L3> F2< / F4> L1< F1> L2<"`
 
 // This class knows just enough to get home from that box, whichever hand was used last.
-const homeward_class = "dosado\nallemande left\nswing"
+pub const homeward_class = "dosado\nallemande left\nswing"
 
 // This class can also circle at home, and go out to the box.
-const round_trip_class = "circle left\nheads square thru\ndosado\nallemande left\nswing"
+pub const round_trip_class = "circle left\nheads square thru\ndosado\nallemande left\nswing"
 
 // This class can also change the couples' places and partners, so a square needn't be home.
-const mixing_class = """
+pub const mixing_class = """
   circle left
   heads square thru
   heads lead right
@@ -387,7 +387,7 @@ fn row_with_gap(gap: Size, labels: Str) -> Text {
 }
 
 // Its one figure has to be danced 270 times to go right round.
-fn long_loop_book(beats: Int) -> Text {
+pub fn long_loop_book(beats: Int) -> Text {
   var text = ""
   for gap in 0..18 {
     text.add("formation gap {gap}\n{row_with_gap(gap, " ".repeat(7))}\n")
@@ -418,169 +418,6 @@ test "a way that's too long for the table is bad input, and one that just fits i
   })
 }
 
-test "with a strain, the heading has the count and the steps go on from it" with scenarios {
-  expected = """
-    Formation: boxes, after the left hand, count 10
-      L4> F3< L3> F2<
-      F4> L1< F1> L2<
-
-    Way 1, in 22 beats
-      11-16  dosado             -> boxes
-      17-24  allemande left  L  -> ring
-      25-32  swing              -> home
-
-    """
-  with_tool(() => {
-    write_file("class", homeward_class)
-    expect run_command(`book class --strain 16 --after "heads square thru"`)
-      == CommandResult { stdout: expected }
-  })
-}
-
-test "the quickest way that fits may have a dosado just to fill time" with scenarios {
-  expected = """
-    Formation: square, after the left hand, count 12
-      .   F1v L1v .
-      L4> .   .   F2<
-      F4> .   .   L2<
-      .   L3^ F3^ .
-
-    Way 1, in 52 beats
-      13-16  heads lead right               -> boxes
-      17-24  allemande left             L   -> ring
-      25-32  swing                          -> square
-      33-38  heads right and left thru  RL  -> square
-      39-42  heads lead right               -> boxes
-      43-48  dosado                         -> boxes
-      49-56  allemande left             L   -> ring
-      57-64  swing                          -> home
-
-    """
-  with_tool(() => {
-    write_file("class", mixing_class)
-    expect run_command(`book class --strain 16 --count 6 --after "heads right and left thru" -n 5`)
-      == CommandResult { stdout: expected }
-  })
-}
-
-test "a figure may fill whole strains" with scenarios {
-  expected = """
-    Formation: square, count 0
-      .   F3v L3v .
-      L4> .   .   F2<
-      F4> .   .   L2<
-      .   L1^ F1^ .
-
-    Way 1, in 32 beats
-       1-16  circle left    -> home
-      17-32  circle left    -> home
-
-    """
-  with_tool(() => {
-    write_file("class", "circle left")
-    expect run_command("book class --strain 8 --beats 32") == CommandResult { stdout: expected }
-  })
-}
-
-test "at home partway through a strain, there are ways as from anywhere else" with scenarios {
-  expected = """
-    Formation: square, count 4
-      .   F3v L3v .
-      L4> .   .   F2<
-      F4> .   .   L2<
-      .   L1^ F1^ .
-
-    Way 1, in 12 beats
-       5-10  heads right and left thru  RL  -> square
-      11-16  heads right and left thru  RL  -> home
-
-    """
-  with_tool(() => {
-    write_file("class", mixing_class)
-    expect run_command("book class --strain 16 --count 4") == CommandResult { stdout: expected }
-  })
-}
-
-test "everyone is home only at the end of a strain" with scenarios {
-  count = each(0, 1, 8, 16, 1023, 1024)
-  with_tool(() => {
-    result = run_command("book class --strain 16 --count {count}")
-    expect result.stdout.starts_with("Formation: square, count {count}\n")
-    expect result.stdout.ends_with("Everyone is home.\n") == (count % 16 == 0)
-  })
-}
-
-test "without a strain, the count changes nothing" with scenarios {
-  question = each("", box, "{box} -b 32", "{box} -b 19")
-  with_tool(() => {
-    expect run_command("book class {question} --count 7") == run_command("book class {question}")
-  })
-}
-
-test "the count may pass 1024, and the phrase is only the way home" with scenarios {
-  with_tool(() => {
-    write_file("class", "circle left")
-    expect last_line(run_command(`book class --strain 16 --count 1024 -a "circle left" -b 1024`))
-      == (0, "  2049-2064  circle left    -> home")
-  })
-}
-
-test "if no way fits the music, the shortest wait that helps is suggested" with scenarios {
-  expected = """
-    Formation: square, count 42
-      .   F3v L3v .
-      L4> .   .   F2<
-      F4> .   .   L2<
-      .   L1^ F1^ .
-
-    No way home fits the music. Try waiting 6 beats.
-
-    """
-  with_tool(() => {
-    write_file("class", "circle left\nallemande left\nswing\ndosado")
-    calls = `--after "allemande left, swing, allemande left, swing"`
-    expect run_command("book class --strain 16 --count 10 -n 5 {calls} {each("", "-b 16")}")
-      == CommandResult { exit_code: 1, stdout: expected }
-    expect run_command("book class --strain 16 --count 10 -n 5 {calls} -b 6")
-      == CommandResult { exit_code: 1, stdout: expected.replace(" Try waiting 6 beats.", "") }
-
-    // Being home when the wait ends a strain is enough.
-    write_file("class", "")
-    expect last_line(run_command("book class --strain 16 --count 15"))
-      == (1, "No way home fits the music. Try waiting 1 beat.")
-    expect last_line(run_command("book class --strain 64 --count 1"))
-      == (1, "No way home fits the music. Try waiting 63 beats.")
-
-    // Waiting frees no hand, and a dosado of 6 beats has no place in strains of 4.
-    write_file("class", homeward_class)
-    expect last_line(run_command("book class {box} --strain 4 --count 1"))
-      == (1, "No way home fits the music. Try waiting 3 beats.")
-    expect last_line(run_command("book class {box} --strain 4 --count 1 --last-hand left"))
-      == (1, "No way home fits the music.")
-  })
-}
-
-test "with a phrase, the suggested wait is one after which the phrase fits" with scenarios {
-  question = `book class --after "heads square thru" --strain 16`
-  refused = "No way home fits the music."
-  with_tool(() => {
-    expect last_line(run_command("{question} --count 1 --beats 32"))
-      == (1, "{refused} Try waiting 5 beats.")
-    expect run_command("{question} --count 6 --beats 32").exit_code == 0
-    expect last_line(run_command("{question} --count 1")) == (1, "{refused} Try waiting 1 beat.")
-    expect last_line(run_command("{question} --count 1 --beats 31")) == (1, refused)
-
-    live = run_command("{question} --count 1 --live", input: ":beats 32\n:wait 5\n:beats 32\n")
-    replies = live.stdout.split_text("\n> \n")
-    expect replies[1].ends_with("Try waiting 5 beats.\n")
-    expect replies[3].contains("Way 1, in 32 beats")
-
-    write_file("class", round_trip_class)
-    expect last_line(run_command("{question} --first dosado --count 14 --beats 20"))
-      == (1, "No way home that begins with 'dosado' fits the music.")
-  })
-}
-
 test "having no way at all comes before the music" with scenarios {
   question = "book class {box} --strain 5 --last-hand left {each("", "-b 20")}"
   with_tool(() => {
@@ -590,49 +427,6 @@ test "having no way at all comes before the music" with scenarios {
     write_file("class", "swing")
     expect last_line(run_command(question))
       == (1, "There's no way home with the figures that this class knows.")
-  })
-}
-
-test "only lengths that fit the music are suggested" with scenarios {
-  expected = """
-    Formation: boxes, after the left hand, count 10
-      L4> F3< L3> F2<
-      F4> L1< F1> L2<
-
-    No way home takes exactly 28 beats. Try 22 or 38.
-
-    """
-  with_tool(() => {
-    write_file("class", homeward_class)
-    expect run_command(`book class --strain 16 --after "heads square thru" --beats 28`)
-      == CommandResult { exit_code: 1, stdout: expected }
-    expect last_line(run_command("book class {box} --strain 16 --count 4 -b 16"))
-      == (1, "No way home takes exactly 16 beats. The quickest takes 28.")
-
-    // Staying at home fits, so the music isn't the reason.
-    write_file("class", "")
-    expect last_line(run_command("book class --strain 16 -b 16"))
-      == (1, "No way home takes exactly 16 beats.")
-  })
-}
-
-test "a way of 1024 beats fits the music, and a longer one doesn't" with scenarios {
-  with_tool(() => {
-    write_file("class", "creep")
-    write_file("book", long_loop_book(4))
-    expect last_line(run_command("book class --strain 4 -a {"creep,".repeat(14)}"))
-      == (0, "  1077-1080  creep    -> home")
-    expect last_line(run_command("book class --strain 4 -a {"creep,".repeat(13)}"))
-      == (1, "No way home fits the music.")
-  })
-}
-
-test "a strain or a count that's out of range is refused, with its limits" with scenarios {
-  with_tool(() => {
-    expect run_command("book class --strain={each(-1, 0, 65)}")
-      == refusal("--strain must be 1 to 64 (see --help)")
-    expect run_command("book class --count={each(-1, 1025)}")
-      == refusal("--count must be 0 to 1024 (see --help)")
   })
 }
 
@@ -755,31 +549,6 @@ test "no way begins with a figure that breaks a rule or leads nowhere" with scen
     write_file("class", each("heads square thru", "heads square thru\nallemande left\nswing"))
     expect last_line(run_command("book class {options} --first \"heads square thru\""))
       == (1, "No way home begins with 'heads square thru'.")
-  })
-}
-
-test "a suggested wait is for ways that begin with the chosen figure" with scenarios {
-  expected = """
-    Formation: boxes, after the left hand, count 24
-      L4> F3< L3> F2<
-      F4> L1< F1> L2<
-
-    No way home that begins with 'dosado' fits the music. Try waiting 2 beats.
-
-    """
-  with_tool(() => {
-    write_file("class", round_trip_class)
-    question = `book class --after "heads square thru" --first dosado --strain 16 --count 14`
-    expect run_command("{question} {each("", "-b 22")}")
-      == CommandResult { exit_code: 1, stdout: expected }
-    expect run_command("{question} -b 24")
-      == CommandResult { exit_code: 1, stdout: expected.replace(" Try waiting 2 beats.", "") }
-
-    // Other ways fit in both of these.
-    expect last_line(run_command(`book class --first "circle left" --strain 16 --count 8`))
-      == (1, "No way home that begins with 'circle left' fits the music. Try waiting 8 beats.")
-    expect last_line(run_command("book class {box} --first dosado --strain 4"))
-      == (1, "No way home that begins with 'dosado' fits the music.")
   })
 }
 
