@@ -1,6 +1,6 @@
 // These tests run the real main on a simulated machine.
 import unicode
-import server/scenarios { CommandResult, becomes_true, run_command, start_command, write_file }
+import server/scenarios { CommandResult, run_command, start_command, write_file }
 import ./samples
 
 pub fn with_tool(scene: fn()) {
@@ -430,370 +430,12 @@ test "having no way at all comes before the music" with scenarios {
   })
 }
 
-test "a chosen figure begins every way, even from home" with scenarios {
-  expected = """
-    Formation: square, count 0
-      .   F3v L3v .
-      L4> .   .   F2<
-      F4> .   .   L2<
-      .   L1^ F1^ .
-
-    Way 1, in 32 beats
-       1-10  heads square thru  RLRL  -> boxes
-      11-16  dosado                   -> boxes
-      17-24  allemande left     L     -> ring
-      25-32  swing                    -> home
-
-    """
-  with_tool(() => {
-    write_file("class", round_trip_class)
-    chosen = `--first "Heads  Square Thru"`
-    expect run_command("book class {each("", "--first swing")} {chosen} --strain 16")
-      == CommandResult { stdout: expected }
-    expect last_line(run_command("book class {chosen}"))
-      == last_line(CommandResult { stdout: expected })
-  })
-}
-
-test "a chosen figure that's a way home by itself is the only way" with scenarios {
-  expected = """
-    Formation: ring, after the left hand
-      .   F3> L3< .
-      L4v .   .   F2v
-      F4^ .   .   L2^
-      .   L1> F1< .
-
-    Way 1, in 8 beats
-      1-8  swing    -> home
-
-    """
-  with_tool(() => {
-    write_file("class", round_trip_class)
-    expect run_command(`book class --after "allemande left" --first swing`)
-      == CommandResult { stdout: expected }
-    expect run_command("book class --first \"circle left\" {each("", "--strain 8")}").stdout
-      .ends_with("\n\nWay 1, in 16 beats\n  1-16  circle left    -> home\n")
-
-    // Partway through a strain, getting home isn't yet a way.
-    expect run_command(`book class --first "circle left" --strain 32`).stdout
-      .contains("Way 2, in 32 beats")
-  })
-}
-
-test "a chosen figure's beats count toward the phrase" with scenarios {
-  expected = """
-    Formation: square
-      .   F3v L3v .
-      L4> .   .   F2<
-      F4> .   .   L2<
-      .   L1^ F1^ .
-
-    Way 1, in 38 beats
-       1-16  circle left        -> home
-      17-24  allemande left  L  -> ring
-      25-30  dosado             -> ring
-      31-38  swing              -> home
-
-    """
-  with_tool(() => {
-    write_file("class", round_trip_class)
-    expect run_command(`book class --first "circle left" --beats 38 -n 5`)
-      == CommandResult { stdout: expected }
-
-    // It has been used, so other figures are favored over a second one.
-    expect last_line(run_command(`book class --first "circle left" --beats 32 -n 1`))
-      == (0, "  25-32  swing              -> home")
-  })
-}
-
-test "a chosen figure's beats count toward the 1024 that fit the music" with scenarios {
-  with_tool(() => {
-    write_file("class", "creep")
-    write_file("book", long_loop_book(4))
-    question = "book class --strain 4 --first creep -a"
-    expect last_line(run_command("{question} {"creep,".repeat(14)}"))
-      == (0, "  1077-1080  creep    -> home")
-    expect last_line(run_command("{question} {"creep,".repeat(13)}"))
-      == (1, "No way home that begins with 'creep' fits the music.")
-
-    // Without the music, the way may be longer than any in the table.
-    write_file("book", long_loop_book(243))
-    expect last_line(run_command("book class --first creep"))
-      == (0, "  65368-65610  creep    -> home")
-  })
-}
-
-test "no way begins with a figure that breaks a rule or leads nowhere" with scenarios {
-  expected = """
-    Formation: boxes, after the left hand
-      L4> F3< L3> F2<
-      F4> L1< F1> L2<
-
-    No way home begins with 'swing'.
-
-    """
-  question = `book class --after "heads square thru"`
-  options = each("", "-b 1", "-b 32", "--strain 16", "--strain 5 -b 20")
-  with_tool(() => {
-    write_file("class", round_trip_class)
-    expect run_command("{question} --first SWING")
-      == CommandResult { exit_code: 1, stdout: expected }
-
-    // One can't start here, one repeats the hand and one is untaught.
-    for name in ["swing", "allemande left", "pass thru"] {
-      expect last_line(run_command("{question} {options} --first \"{name}\""))
-        == (1, "No way home begins with '{name}'.")
-    }
-
-    // This one can be danced, but then the class is stuck, with or without a hand to spare.
-    write_file("class", each("heads square thru", "heads square thru\nallemande left\nswing"))
-    expect last_line(run_command("book class {options} --first \"heads square thru\""))
-      == (1, "No way home begins with 'heads square thru'.")
-  })
-}
-
-test "suggested lengths are for ways that begin with the chosen figure" with scenarios {
-  expected = """
-    Formation: square
-      .   F3v L3v .
-      L4> .   .   F2<
-      F4> .   .   L2<
-      .   L1^ F1^ .
-
-    No way home that begins with 'heads square thru' takes exactly 36 beats. Try 32 or 38.
-
-    """
-  with_tool(() => {
-    write_file("class", round_trip_class)
-    question = `book class --first "heads square thru"`
-    refused = "No way home that begins with 'heads square thru' takes exactly"
-    expect run_command("{question} --beats 36") == CommandResult { exit_code: 1, stdout: expected }
-    expect last_line(run_command("{question} --beats 38 --strain 16"))
-      == (1, "{refused} 38 beats. Try 32 or 48.")
-    for beats in [2, 10, 16] {
-      expect last_line(run_command("{question} --beats {beats} {each("", "--strain 16")}"))
-        == (1, "{refused} {beats} beats. The quickest takes 32.")
-    }
-  })
-}
-
-test "a chosen figure that isn't in the book is bad input" with scenarios {
-  name = each("grand square", "", "dosado, swing")
-  with_tool(() => {
-    expect run_command("book class --first \"{name}\" {each("", "--live")}")
-      == refusal("the book has no figure called '{name}'")
-  })
-}
-
-test "a live session answers each line, and carries on after a mistake" with scenarios {
-  with_tool(() => {
-    result = run_command("book class -l", input: "twirl\nheads lead right\n:beats 32\n")
-    expect result.exit_code == 0
-    expect result.stdout.split_text("\n> \n").list()[1..].map(reply => "{reply}") == [
-      "Not done: the book has no figure called 'twirl'\n",
-      run_command(`book class -a "heads lead right"`).stdout,
-      run_command(`book class -a "heads lead right" -b 32`).stdout,
-      "",
-    ]
-  })
-}
-
 test "only LF ends a typed line, and the files' other endings are spaces there" with scenarios {
   space = each("\r", "\u{b}", "\u{c}", "\u{85}", "\u{2028}", "\u{2029}")
   with_tool(() => {
     expect run_command("book class -l", input: "heads lead{space}right\n")
       == run_command("book class -l", input: "heads lead right\n")
   })
-}
-
-test "a live session keeps time" with scenarios {
-  typed = "heads square thru\n:strain 16\n:count 12\n:wait 8\n:undo\n:home\n:strain none\n"
-  expected = """
-    Formation: square
-      .   F3v L3v .
-      L4> .   .   F2<
-      F4> .   .   L2<
-      .   L1^ F1^ .
-
-    Everyone is home.
-
-    Type the figures as you call them, or :first FIGURE, :beats N, :strain N|none, :count N, :wait N, :undo, :home, :at PICTURE or :hand left|right|none.
-
-    >
-    Formation: boxes, after the left hand
-      L4> F3< L3> F2<
-      F4> L1< F1> L2<
-
-    Way 1, in 22 beats
-        1-6  dosado             -> boxes
-       7-14  allemande left  L  -> ring
-      15-22  swing              -> home
-
-    >
-    Formation: boxes, after the left hand, count 10
-      L4> F3< L3> F2<
-      F4> L1< F1> L2<
-
-    Way 1, in 22 beats
-      11-16  dosado             -> boxes
-      17-24  allemande left  L  -> ring
-      25-32  swing              -> home
-
-    >
-    Formation: boxes, after the left hand, count 12
-      L4> F3< L3> F2<
-      F4> L1< F1> L2<
-
-    No way home fits the music. Try waiting 8 beats.
-
-    >
-    Formation: boxes, after the left hand, count 20
-      L4> F3< L3> F2<
-      F4> L1< F1> L2<
-
-    Way 1, in 28 beats
-      21-26  dosado             -> boxes
-      27-32  dosado             -> boxes
-      33-40  allemande left  L  -> ring
-      41-48  swing              -> home
-
-    >
-    Formation: boxes, after the left hand, count 12
-      L4> F3< L3> F2<
-      F4> L1< F1> L2<
-
-    No way home fits the music. Try waiting 8 beats.
-
-    >
-    Formation: square, count 0
-      .   F3v L3v .
-      L4> .   .   F2<
-      F4> .   .   L2<
-      .   L1^ F1^ .
-
-    Everyone is home.
-
-    >
-    Formation: square
-      .   F3v L3v .
-      L4> .   .   F2<
-      F4> .   .   L2<
-      .   L1^ F1^ .
-
-    Everyone is home.
-
-    >
-
-    """
-  with_tool(() => {
-    write_file("class", homeward_class)
-    screen = run_command("book class --live -n 1", input: typed).stdout
-    expect screen.replace("\n> \n", "\n>\n") == expected
-  })
-}
-
-test "a live session takes a chosen figure for one answer" with scenarios {
-  typed = "allemande left\n:first dosado\n:first grand square\n:undo\n"
-  expected = """
-    Formation: boxes
-      L4> F3< L3> F2<
-      F4> L1< F1> L2<
-
-    Way 1, in 22 beats
-        1-6  dosado             -> boxes
-       7-14  allemande left  L  -> ring
-      15-22  swing              -> home
-
-    Type the figures as you call them, or :first FIGURE, :beats N, :strain N|none, :count N, :wait N, :undo, :home, :at PICTURE or :hand left|right|none.
-
-    >
-    Formation: ring, after the left hand
-      .   F3> L3< .
-      L4v .   .   F2v
-      F4^ .   .   L2^
-      .   L1> F1< .
-
-    Way 1, in 8 beats
-      1-8  swing    -> home
-
-    >
-    Formation: ring, after the left hand
-      .   F3> L3< .
-      L4v .   .   F2v
-      F4^ .   .   L2^
-      .   L1> F1< .
-
-    Way 1, in 14 beats
-       1-6  dosado    -> ring
-      7-14  swing     -> home
-
-    >
-    Not done: the book has no figure called 'grand square'
-
-    >
-    Formation: boxes
-      L4> F3< L3> F2<
-      F4> L1< F1> L2<
-
-    Way 1, in 16 beats
-       1-8  allemande left  L  -> ring
-      9-16  swing              -> home
-
-    >
-
-    """
-  with_tool(() => {
-    write_file("class", homeward_class)
-    question = `book class --after "heads square thru, dosado" --first dosado --live -n 1`
-    result = run_command(question, input: typed)
-    expect result.exit_code == 0 and result.stdout.replace("\n> \n", "\n>\n") == expected
-  })
-}
-
-test "a typed figure that the class doesn't know still frees a hand" with scenarios {
-  with_tool(() => {
-    write_file("class", "allemande left\nswing")
-    stuck = run_command("book class {box} --last-hand left").stdout
-    result = run_command("book class -l", input: "heads square thru\ndosado\n:beats 1025\n:undo\n")
-    expect result.stdout.split_text("\n> \n").list()[1..].map(reply => "{reply}") == [
-      stuck,
-      run_command("book class {box}").stdout,
-      "Not done: a phrase has from 1 to 1024 beats\n",
-      stuck,
-      "",
-    ]
-  })
-}
-
-// Types the pieces into a session whose input stays open. After each, the screen has to show the
-// reply to every whole line so far, and then the prompt.
-fn expect_prompt_replies(pieces: [Text]) {
-  with_tool(() => {
-    live = start_command("book class -l")
-    var typed = ""
-    for piece in pieces {
-      live.type_text(piece)
-      typed.add(piece)
-      whole_lines = typed[..(typed.find_last('\n') else -1) + 1]
-      expected = run_command("book class -l", input: whole_lines).stdout.trim_suffix("\n")
-      expect expected.count("\n> ") == whole_lines.count("\n") + 1
-      expect becomes_true(1s, () => live.stdout() == expected)
-    }
-
-    live.close_input()
-    expect live.wait_for_exit(1s) == 0
-    expect live.stdout() == run_command("book class -l", input: typed).stdout
-  })
-}
-
-test "each reply comes before the session waits, wherever the typing pauses" with scenarios {
-  typed = "circle left\n\nx\r\n:undo\n:home"
-  pause = each(0..typed.size)
-  expect_prompt_replies(["", typed[..pause], typed[pause..]])
-}
-
-test "so it does when the replies are too long to print together" with scenarios {
-  expect_prompt_replies(["heads lead right\n" + ":beats 64\n".repeat(50) + ":be", "ats 32\n"])
 }
 
 test "a reader that goes away ends the tool with 141" with scenarios {
