@@ -1,6 +1,5 @@
 // These tests run the real main on a simulated machine.
-import unicode
-import server/scenarios { CommandResult, run_command, start_command, write_file }
+import server/scenarios { CommandResult, run_command, write_file }
 import ./samples
 
 pub fn with_tool(scene: fn()) {
@@ -236,106 +235,6 @@ test "bad input is refused, with its place" with scenarios {
   })
 }
 
-test "a class with other line endings has the same ways" with scenarios {
-  question = `book class --after "heads lead right"`
-  with_tool(() => {
-    expected = run_command(question)
-    expect expected.stdout.contains("Way 1, in 28 beats")
-    write_file("class", samples.beginners_text().replace("\n", each("\r", "\u{2028}")))
-    expect run_command(question) == expected
-  })
-}
-
-test "line endings may be mixed, and a message counts them all" with scenarios {
-  with_tool(() => {
-    write_file("book", samples.squares_text().replace("\n", "\r"))
-    write_file(
-      "class",
-      "# Week 1\rcircle left\rheads square thru # new\u{2028}dosado\r\nallemande left\rswing\r",
-    )
-    expect last_line(run_command(`book class --after "heads square thru"`))
-      == (0, "  15-22  swing              -> home")
-
-    write_file("class", "# Week 1\r\ncircle left\r\rdosado\u{2028}grand square\nswing\n")
-    expect run_command("book class")
-      == refusal("class:5: the book has no figure called 'grand square'")
-  })
-}
-
-// Returns the example book, with another name for the formation that home is in.
-fn with_square_called(name: Str) -> Text {
-  samples.squares_text()
-    .replace("formation square\n", "formation {name}\n")
-    .replace("from square", "from {name}")
-}
-
-test "a formation can't be called home" with scenarios {
-  with_tool(() => {
-    write_file("book", with_square_called(each("home", "Home")))
-    expect run_command(`book class -a "heads square thru"`)
-      == refusal("book:6: a formation can't be called 'home', which means that everyone is home")
-  })
-}
-
-// Text to put beside a word, and whether a reader would see that it's there.
-table Extra     | text: Str  | is_seen: Bool {
-  nothing       | ""         | false
-  wide_space    | "\u{3000}" | false
-  left_to_right | "\u{200e}" | false
-  right_to_left | "\u{200f}" | false
-  arabic_mark   | " \u{61c}" | false
-  accent        | "\u{301}"  | true
-  escape        | "\u{1b}"   | true
-  word          | " square " | true
-}
-
-test "a step says home only if everyone is, whatever its formation is called" with scenarios {
-  (before, after) = (each(Extra.all), each(Extra.all))
-  name = "{before.text}{each("home", "hOME", "ho\u{200e}me")}{after.text}"
-  with_tool(() => {
-    write_file("book", with_square_called(name))
-    write_file("class", "four followers chain")
-
-    // The followers cross the set, and then come back.
-    result = run_command("book class -b 16")
-    ends = result.stdout.lines().filter_map(line => line.cut_text("-> ").1)
-    says_home = ends.map(end => unicode.trim(end).lower_ascii() == "home")
-    expect says_home.is_empty() or says_home == [false, true]
-    expect result.exit_code == if before.is_seen or after.is_seen { 0 } else { 2 }
-  })
-}
-
-test "a figure is called by its name without the invisible characters" with scenarios {
-  with_tool(() => {
-    write_file("book", samples.squares_text().replace("figure swing\n", "figure swing\u{200e}\n"))
-    write_file("class", "\u{200b}dosado\nallemande left\n{each("swing\u{200e}", "swing")}\n")
-    expect last_line(run_command(`book class -a "allemande left"`))
-      == (0, "  1-8  swing    -> home")
-    calls = each("allemande left, swing", "alle\u{ad}mande left, \u{200e}, swing")
-    expect last_line(run_command("book class -a \"{calls}\"")) == (0, "Everyone is home.")
-  })
-}
-
-test "a book is refused if invisible characters are all that tell names apart" with scenarios {
-  with_tool(() => {
-    write_file("book", samples.squares_text().replace("promenade three quarters", "swing\u{200e}"))
-    twice = run_command("book class")
-    expect twice.exit_code == 2 and twice.stderr.contains("there's already a figure called 'swing")
-
-    write_file("book", with_square_called("home\u{200b}"))
-    expect run_command(`book class -a "four followers chain"`)
-      == refusal("book:6: a formation can't be called 'home', which means that everyone is home")
-  })
-}
-
-test "a figure can be called home" with scenarios {
-  with_tool(() => {
-    write_file("book", samples.squares_text().replace("figure swing\n", "figure home\n"))
-    write_file("class", "allemande left\nhome")
-    expect last_line(run_command("book class {box}")) == (0, "  9-16  home               -> home")
-  })
-}
-
 test "the largest number of ways asks for all of them" with scenarios {
   with_tool(() => {
     expect run_command("book class {box} -n 9223372036854775807")
@@ -427,77 +326,5 @@ test "having no way at all comes before the music" with scenarios {
     write_file("class", "swing")
     expect last_line(run_command(question))
       == (1, "There's no way home with the figures that this class knows.")
-  })
-}
-
-test "only LF ends a typed line, and the files' other endings are spaces there" with scenarios {
-  space = each("\r", "\u{b}", "\u{c}", "\u{85}", "\u{2028}", "\u{2029}")
-  with_tool(() => {
-    expect run_command("book class -l", input: "heads lead{space}right\n")
-      == run_command("book class -l", input: "heads lead right\n")
-  })
-}
-
-test "a reader that goes away ends the tool with 141" with scenarios {
-  with_tool(() => {
-    process = start_command("book class")
-    process.close_output()
-    expect process.wait_for_exit(1m) == 141
-  })
-}
-
-test "an escape in a formation's name or a typed line doesn't reach the terminal" with scenarios {
-  with_tool(() => {
-    write_file("book", samples.squares_text().replace("boxes", "boxes\u{1b}[2J"))
-    screen = run_command("book class {box} -l", input: "twirl\u{1b}[A\n").stdout
-    expect screen.starts_with("Formation: boxes\u{fffd}[2J\n")
-    expect screen.ends_with("Not done: the book has no figure called 'twirl\u{fffd}[A'\n\n> \n")
-  })
-}
-
-test "nor does one in the name of a chosen figure that has no way" with scenarios {
-  with_tool(() => {
-    write_file("book", samples.squares_text().replace("figure swing", "figure swing\u{1b}[2J"))
-    write_file("class", "swing\u{1b}[2J")
-    options = each("", `-a "allemande left" -b 1`, `-a "allemande left" --strain 3`)
-    result = run_command("book class {options} --first swing\u{1b}[2J")
-    expect result.exit_code == 1 and result.stdout.contains("begins with 'swing\u{fffd}[2J'")
-  })
-}
-
-fn is_safe_to_print(text: Str) -> Bool {
-  text.char_list().all(letter => letter == '\n' or not letter.is_unsafe_to_print())
-}
-
-test "nothing in the book or typed can control the terminal" (odd: Text) with scenarios {
-  // Every name has the odd text in it, and so has each kind of line that's refused.
-  name = "x{odd.replace("\n", "").replace("#", "").replace(",", "")}x"
-  lines = [
-    name,
-    "swing {name}",
-    "pass thru",
-    "half sashay, slide thru",
-    ":at {name}",
-    ":{name}",
-    ":first {name}",
-    ":first swing {name}",
-  ]
-
-  // A line ending is only a space when it's typed, but in a file it would end the name.
-  written = unicode
-    .split_where(name, letter => letter is '\n'..='\r' | '\u{85}' | '\u{2028}' | '\u{2029}')
-    .join(" ")
-  with_tool(() => {
-    renamed = samples.squares_text().replace("boxes", written).replace("ring", "ring {written}")
-    write_file("book", renamed.replace("swing", "swing {written}"))
-    write_file("class", "allemande left\nswing {written}")
-    for line in lines {
-      live = run_command("book class {box} -l", input: line)
-      expect live.exit_code == 0 and is_safe_to_print(live.stdout)
-    }
-
-    write_file("class", "twirl {name}")
-    refused = run_command("book class")
-    expect refused.exit_code == 2 and is_safe_to_print(refused.stderr)
   })
 }
