@@ -1,6 +1,7 @@
 // Files, pictures and numbers that are refused, with exit code 2.
 import server/scenarios { run_command, write_file }
 import ../main { box, last_line, long_loop_book, refusal, with_tool }
+import ../samples
 
 test "bad input is refused, with its place" with scenarios {
   with_tool(() => {
@@ -55,5 +56,18 @@ test "a way that's too long for the table is bad input, and one that just fits i
     write_file("book", long_loop_book(244))
     expect run_command("book class -a creep")
       == refusal("some way home is longer than the 65534 beats that fit")
+  })
+}
+
+test "a book is refused if a figure could mean two different things" with scenarios {
+  heading = "figure heads lead right\n  beats 4\n  hands none\n  from square"
+  (above, some(below)) = samples.squares_text().cut_text("{heading}, heads a b g h")
+    else panic("the example book has that figure")
+  place = "book:{above.count("\n") + 4}"
+  with_tool(() => {
+    write_file("book", "{above}{heading}{below}")
+    expect run_command("book class") == refusal(
+      "{place}: 'heads lead right' could mean two different things here, so say who it's for"
+    )
   })
 }

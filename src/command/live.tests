@@ -204,3 +204,102 @@ test "each reply comes before the session waits, wherever the typing pauses" wit
 test "so it does when the replies are too long to print together" with scenarios {
   expect_prompt_replies(["heads lead right\n" + ":beats 64\n".repeat(50) + ":be", "ats 32\n"])
 }
+
+test "a live session keeps its place through a phrase and through bad numbers" with scenarios {
+  typed = """
+    :undo
+    :at L4> F3< L3> F2< / F4> L1< F1> L2<
+    :hand left
+    :beats 28
+    :strain 0
+    :count 1025
+    :wait x
+    :beats
+
+    :undo
+
+    """
+  expected = """
+    Formation: square
+      .   F3v L3v .
+      L4> .   .   F2<
+      F4> .   .   L2<
+      .   L1^ F1^ .
+
+    Everyone is home.
+
+    Type the figures as you call them, or :first FIGURE, :beats N, :strain N|none, :count N, :wait N, :undo, :home, :at PICTURE or :hand left|right|none.
+
+    >
+    Not done: there's nothing to undo
+
+    >
+    Formation: boxes
+      L4> F3< L3> F2<
+      F4> L1< F1> L2<
+
+    Way 1, in 16 beats
+       1-8  allemande left  L  -> ring
+      9-16  swing              -> home
+
+    >
+    Formation: boxes, after the left hand
+      L4> F3< L3> F2<
+      F4> L1< F1> L2<
+
+    Way 1, in 22 beats
+        1-6  dosado             -> boxes
+       7-14  allemande left  L  -> ring
+      15-22  swing              -> home
+
+    >
+    Formation: boxes, after the left hand
+      L4> F3< L3> F2<
+      F4> L1< F1> L2<
+
+    Way 1, in 28 beats
+        1-6  dosado             -> boxes
+       7-14  allemande left  L  -> ring
+      15-20  dosado             -> ring
+      21-28  swing              -> home
+
+    >
+    Not done: a strain has from 1 to 64 beats
+
+    >
+    Not done: the count can be set from 0 to 1024 beats
+
+    >
+    Not done: a wait has from 1 to 1024 beats
+
+    >
+    Not done: a phrase has from 1 to 1024 beats
+
+    >
+    Formation: boxes, after the left hand
+      L4> F3< L3> F2<
+      F4> L1< F1> L2<
+
+    Way 1, in 22 beats
+        1-6  dosado             -> boxes
+       7-14  allemande left  L  -> ring
+      15-22  swing              -> home
+
+    >
+    Formation: boxes
+      L4> F3< L3> F2<
+      F4> L1< F1> L2<
+
+    Way 1, in 16 beats
+       1-8  allemande left  L  -> ring
+      9-16  swing              -> home
+
+    >
+
+    """
+  with_tool(() => {
+    write_file("class", homeward_class)
+    result = run_command("book class --live -n 1", input: typed)
+    expect result.exit_code == 0 and result.stdout.replace("\n> \n", "\n>\n") == expected
+  })
+}

@@ -151,3 +151,46 @@ test "a strain or a count that's out of range is refused, with its limits" with 
       == refusal("--count must be 0 to 1024 (see --help)")
   })
 }
+
+test "a set that the class can't mend has no way, whatever the music" with scenarios {
+  expected = """
+    Formation: boxes, count 0
+      L4> F3< L3> F2<
+      L1> F4< F1> L2<
+
+    There's no way home with the figures that this class knows.
+
+    """
+  with_tool(() => {
+    write_file("class", mixing_class)
+    expect run_command(`book class --at "L4> F3< L3> F2< / L1> F4< F1> L2<" --strain 16`)
+      == CommandResult { exit_code: 1, stdout: expected }
+  })
+}
+
+test "a phrase that fits the music gets all its ways, if there are too few" with scenarios {
+  expected = """
+    Formation: square, count 4
+      .   F3v L3v .
+      L4> .   .   F2<
+      F4> .   .   L2<
+      .   L1^ F1^ .
+
+    Way 1, in 28 beats
+       5-10  heads right and left thru  RL  -> square
+      11-16  heads right and left thru  RL  -> home
+      17-24  four followers chain       RL  -> square
+      25-32  four followers chain       RL  -> home
+
+    Way 2, in 28 beats
+       5-10  heads right and left thru  RL  -> square
+      11-16  heads right and left thru  RL  -> home
+      17-32  circle left                    -> home
+
+    """
+  with_tool(() => {
+    write_file("class", mixing_class)
+    expect run_command("book class --strain 16 --count 4 --beats 28 -n 4")
+      == CommandResult { stdout: expected }
+  })
+}

@@ -111,3 +111,32 @@ test "having no way at all comes before the music" with scenarios {
       == (1, "There's no way home with the figures that this class knows.")
   })
 }
+
+test "each figure of the quickest way can have a picture" with scenarios {
+  expected = """
+    Formation: boxes, after the left hand
+      L4> F3< L3> F2<
+      F4> L1< F1> L2<
+
+    Way 1, in 22 beats
+        1-6  dosado             -> boxes
+                L4> F3< L3> F2<
+                F4> L1< F1> L2<
+       7-14  allemande left  L  -> ring
+                .   F3> L3< .
+                L4v .   .   F2v
+                F4^ .   .   L2^
+                .   L1> F1< .
+      15-22  swing              -> home
+                .   F3v L3v .
+                L4> .   .   F2<
+                F4> .   .   L2<
+                .   L1^ F1^ .
+
+    """
+  with_tool(() => {
+    write_file("class", homeward_class)
+    expect run_command("book class {box} --last-hand left --pictures")
+      == CommandResult { stdout: expected }
+  })
+}
