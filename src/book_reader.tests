@@ -45,7 +45,7 @@ test "a book needs a home, in a formation that it has" {
   expect read_book(lines_book.replace("F2^", "F1^")) fails Mistake { line: 5, .. }
 }
 
-test "mistakes in formations" {
+test "a mistake in a formation is reported with its line" {
   expect mistake_in("home") == "8: the book already says where home is"
   expect mistake_in("formation") == "8: a formation needs a name"
   expect mistake_in("formation a, b") == "8: a name can't have a comma, or begin with a colon"
@@ -85,7 +85,7 @@ test "a figure that doesn't say which of two like lines it's for is refused" {
   expect mistake_in("{heading}from facing lines, heads a b c d;{trade}") is none
 }
 
-test "mistakes in a figure's heading" {
+test "a mistake in a figure's heading is reported with its line" {
   move = "from facing lines, L4 b;{trade}"
   expect mistake_in("beats 4") == "8: this line has to be part of a figure"
   expect mistake_in("figure x;beats 4;{move}")
@@ -103,7 +103,7 @@ test "mistakes in a figure's heading" {
 
 fn mistake_in_move(from: Str, rows: Str) -> Text? { mistake_in("{heading}from {from};{rows}") }
 
-test "mistakes in a move" {
+test "a mistake in a move is reported with its line" {
   expect mistake_in_move("waves", trade) == "11: the picture on the left shows 'facing lines'"
   expect mistake_in_move("facing lines", trade.replace("av bv", "a^ bv"))
     == "11: the picture on the left isn't a formation from further up"

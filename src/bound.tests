@@ -36,7 +36,7 @@ test "well-connected books have a bound that fits the table" {
   expect checked_bound(book, model.every_figure(book)) is some(most) and most <= sparse.max_beats
 }
 
-test "so has a book whose loops make every shuffle before they've all been tried" {
+test "a book has a bound if its loops make every shuffle before they've all been tried" {
   set_time_limit(120s)
   var book = model.tangle(1, [1])
   hand_lists: List<List<Hand>> = [[:left], [:right], []]
@@ -50,7 +50,7 @@ test "so has a book whose loops make every shuffle before they've all been tried
   expect checked_bound(book, model.every_figure(book)) is not none
 }
 
-test "a class that keeps the set symmetric has none" {
+test "a class that keeps the set symmetric has no bound" {
   expect checked_bound(squares(), samples.beginners(squares())) is none
 }
 

@@ -43,7 +43,7 @@ test "the shortest phrase is still found if the search for it gives up" {
   expect caller.shortest_phrase(floor) == 28 * 15
 }
 
-test "the nearest phrases that can be filled" {
+test "the nearest shorter and longer phrases that can be filled are found" {
   example = squares()
   var caller = Caller.new(example, samples.figures(example, "circle left"))
   home = Floor { position: example.home, last_hand: none }
@@ -149,7 +149,7 @@ test "the ways in time are the plain version's, on real figures" {
   compare_in_time(example, taught, home, [16, 8, 4, 10, 64, 31], 36)
 }
 
-test "every way fits, none is missed, and none is quicker" (
+test "every way fits the music, none is missed, and none is quicker" (
   sketch: Sketch,
   strain: Strain,
   count: u16,
@@ -194,12 +194,23 @@ test "a suggested wait is the shortest that works" (sketch: Sketch, strain: Stra
   expect_shortest_wait(sketch, strain, count, none)
 }
 
-test "so it is before a chosen figure" (sketch: Sketch, strain: Strain, count: u8, first: u8) {
+test "a suggested wait is the shortest that works before a chosen figure" (
+  sketch: Sketch,
+  strain: Strain,
+  count: u8,
+  first: u8,
+) {
   set_time_limit(120s)
   expect_shortest_wait(sketch, strain, count, first % 6)
 }
 
-test "so it is for a phrase" (sketch: Sketch, strain: Strain, count: u8, first: u8?, beats: u8) {
+test "a suggested wait is the shortest that lets the phrase fit" (
+  sketch: Sketch,
+  strain: Strain,
+  count: u8,
+  first: u8?,
+  beats: u8,
+) {
   set_time_limit(120s)
   expect_shortest_wait(sketch, strain, count, first.map(n => Size(n % 6)), Size(beats))
 }

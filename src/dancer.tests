@@ -33,6 +33,6 @@ fn can_place(groups: [Group], unplaced: Group) -> Bool {
   })
 }
 
-test "that agrees with trying every placing" (groups: [Group; 8]) {
+test "whether spots can be filled agrees with trying every placing" (groups: [Group; 8]) {
   expect can_fill(groups) == can_place(groups, everyone)
 }

@@ -18,7 +18,7 @@ fn Distances.beats_home(self, from: State) -> Int? {
   if @at_least(from) == no_way { none } else { @at_least(from) }
 }
 
-test "the table agrees with a plain search" (sketch: Sketch) {
+test "the distance table agrees with a plain search" (sketch: Sketch) {
   start = sketch.start()
   distances = finished(Graph.new(sketch.book(), sketch.taught()))
   expect distances.beats_home(State.of(start))

@@ -25,7 +25,7 @@ fn lengths_from_boxes(last_hand: Hand?) -> List<Int> {
   List.filled_by(33, beats => Int(beats)).filter(beats => table.may_fit(start, beats))
 }
 
-test "it rules out what the formations and hands don't allow, as far as it has been made" {
+test "lengths that the formations and hands don't allow are ruled out, as far as the table goes" {
   expect lengths_from_boxes(each<Hand?>(none, :right)) == [16, 22, 28, 31, 32]
   expect lengths_from_boxes(:left) == [22, 28, 31, 32]
 }

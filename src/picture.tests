@@ -7,11 +7,11 @@ test "a picture is drawn as it was read" {
   expect samples.rows(picture(text)).join("/") == text
 }
 
-test "margins and trailing periods make no difference" {
+test "margins and trailing periods make no difference to a picture" {
   expect picture(". . / . v v v v . / . ^ ^ ^ ^ / .") == picture("v v v v / ^ ^ ^ ^")
 }
 
-test "gaps and facings do" {
+test "gaps and facings make one picture differ from another" {
   lines = picture("v v v v / ^ ^ ^ ^")
   expect picture("v v . v v / ^ ^ . ^ ^") != lines
   expect picture("v v v v / ^ ^ ^ v") != lines

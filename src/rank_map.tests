@@ -1,4 +1,4 @@
-test "it agrees with a Map" (stride: Rank, batch_sizes: [u8; 6]) {
+test "a RankMap agrees with a Map" (stride: Rank, batch_sizes: [u8; 6]) {
   var fast = RankMap.new(), plain = Map<Rank, u16>()
   for beats, size in batch_sizes {
     batch: List<Rank> = List.filled_by(Int(size) << beats, i => u16(i * stride % rank_count))
@@ -10,7 +10,7 @@ test "it agrees with a Map" (stride: Rank, batch_sizes: [u8; 6]) {
   for rank in 0..rank_count { expect fast.get(u16(rank)) == plain.get(u16(rank)) }
 }
 
-test "nothing is lost as it grows through each of its forms" {
+test "a RankMap loses nothing as it grows through each of its forms" {
   var map = RankMap.new()
   ranks: List<Rank> = List.filled_by(8000, i => u16(i * 2053 % rank_count))
   for beats in 0..80 {

@@ -34,7 +34,7 @@ test "a way is laid out as the library's table is" (name: Text, figures: List<u8
   compare_with_plain("{name}.", figures, each(0, start))
 }
 
-test "so it is with wide, invisible and unsafe characters" {
+test "a way with wide, invisible or unsafe characters is laid out as the library's table is" {
   name = each("舞踏", "e\u{301}", "a\u{1b}[2J", "a \u{200f}", "\u{200f}", "👩\u{200d}🔬", "long")
   compare_with_plain(name.repeat(each(1, 40)), [0, 1, 2, 6, 5], 0)
 }

@@ -30,7 +30,7 @@ test "one round of a search doesn't take it far past its largest size" {
   expect_small_search(wide_book(24, [8]))
 }
 
-test "a search stays within it however wide the book is, and whatever its figures' beats" {
+test "a search stays within its largest size, whatever the book's width and its figures' beats" {
   set_time_limit(120s)
   lengths: List<Int> = each([1], [8, 16], [1, 255], [254, 255], [2, 3, 5, 8, 11, 16])
   expect_small_search(wide_book(each(2, 8, 16, 40), lengths))

@@ -17,38 +17,40 @@ fn compare(book: Book, taught: [Size], start: Floor, strain: Strain, most: Size)
   table
 }
 
-test "the table agrees with a plain search" (sketch: Sketch, strain: Strain, count: u8) {
+test "the timetable agrees with a plain search" (sketch: Sketch, strain: Strain, count: u8) {
   set_time_limit(120s)
   start = Floor { ..sketch.start(), count }
   _ = compare(sketch.book(), sketch.taught(), start, strain, 400)
 }
 
-test "it agrees on real figures, from any count" {
+test "the timetable agrees with a plain search on real figures, from any count" {
   example = squares()
   position = after(example, "heads square thru, slide thru")
   start = Floor { position, last_hand: :left, count: each(0..12) }
   _ = compare(example, samples.beginners(example), start, 12, 70)
 }
 
-test "it agrees where most arrangements are reached" {
+test "the timetable agrees with a plain search where most arrangements are reached" {
   set_time_limit(120s)
   book = model.tangle(each<u64>(0, 1), [2, 3, 5, 8, 16])
   start = Floor { position: book.home, last_hand: none, count: each(0, 3) }
   _ = compare(book, model.every_figure(book), start, 8, 40)
 }
 
-test "with strains of one beat, it has every length that a plain search finds" (sketch: Sketch) {
+test "a timetable for strains of one beat has every length that a plain search finds" (
+  sketch: Sketch,
+) {
   set_time_limit(120s)
   _ = compare(sketch.book(), sketch.taught(), sketch.start(), 1, 600)
 }
 
-test "so it has on real figures" {
+test "a timetable for strains of one beat has every length that real figures can fill" {
   example = squares()
   start = Floor { position: after(example, "heads square thru, slide thru"), last_hand: :left }
   _ = compare(example, samples.beginners(example), start, 1, 70)
 }
 
-test "so it has for long figures, up to the longest phrase" {
+test "a timetable for strains of one beat has every length that long figures can fill, up to 1024" {
   example = squares()
   circle = example.figures[samples.figures(example, "circle left")[0]]
   lengths: List<Int> = each([7], [64], [128], [255], [65, 191])
@@ -62,7 +64,7 @@ test "so it has for long figures, up to the longest phrase" {
   )
 }
 
-test "it stops growing once the sets come round again" {
+test "the timetable stops growing once its sets come round again" {
   example = squares()
   graph = Graph.new(example, samples.beginners(example))
   var table = Timetable.new(graph, 16)

@@ -1,6 +1,6 @@
 import ./states { LastHand }
 
-test "it finds what a search of a list does" (steps: List<(u8, LastHand)?>) {
+test "a trail finds the same last visit as a search of a list" (steps: List<(u8, LastHand)?>) {
   var trail = Trail { visits: [], latest: [0, 0, 0] }, plain = List<State>()
   for step in steps {
     if step is some((place, last_hand)) {

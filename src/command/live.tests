@@ -201,7 +201,7 @@ test "each reply comes before the session waits, wherever the typing pauses" wit
   expect_prompt_replies(["", typed[..pause], typed[pause..]])
 }
 
-test "so it does when the replies are too long to print together" with scenarios {
+test "each reply comes before the session waits, even if they fill several batches" with scenarios {
   expect_prompt_replies(["heads lead right\n" + ":beats 64\n".repeat(50) + ":be", "ats 32\n"])
 }
 

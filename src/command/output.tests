@@ -21,7 +21,7 @@ test "an escape in a formation's name or a typed line doesn't reach the terminal
   })
 }
 
-test "nor does one in the name of a chosen figure that has no way" with scenarios {
+test "an escape in the name of a refused figure doesn't reach the terminal" with scenarios {
   with_tool(() => {
     write_file("book", samples.squares_text().replace("figure swing", "figure swing\u{1b}[2J"))
     write_file("class", "swing\u{1b}[2J")

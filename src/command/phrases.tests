@@ -2,7 +2,7 @@
 import server/scenarios { CommandResult, run_command, write_file }
 import ../main { box, last_line, mixing_class, refusal, with_tool }
 
-test "a phrase, with pictures" with scenarios {
+test "a way that fills a phrase can have a picture after each figure" with scenarios {
   expected = """
     Formation: boxes
       L4> F3< L3> F2<

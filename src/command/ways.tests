@@ -2,7 +2,7 @@
 import server/scenarios { CommandResult, run_command, write_file }
 import ../main { box, homeward_class, last_line, with_tool }
 
-test "ways home after some calls" with scenarios {
+test "the quickest ways are offered from a picture, or after some calls" with scenarios {
   expected = """
     Formation: boxes, after the right hand
       L4> F3< L3> F2<
@@ -72,7 +72,7 @@ test "the largest number of ways asks for all of them" with scenarios {
   })
 }
 
-test "each reason for having nothing to offer" with scenarios {
+test "each reason for having nothing to offer has its own words" with scenarios {
   with_tool(() => {
     expect last_line(run_command("book class")) == (0, "Everyone is home.")
     expect last_line(run_command("book class {box} -b 15"))
