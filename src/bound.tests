@@ -1,8 +1,7 @@
 import ./book { Book }
 import ./distance { Distances }
 import ./figure { Hand, Move }
-import ./model
-import ./picture { SpotNumber }
+import ./model { Swap }
 import ./samples { squares }
 import ./states { State }
 
@@ -38,14 +37,10 @@ test "well-connected books have a bound that fits the table" {
 
 test "a book has a bound if its loops make every shuffle before they've all been tried" {
   set_time_limit(120s)
-  var book = model.tangle(1, [1])
   hand_lists: List<List<Hand>> = [[:left], [:right], []]
-  book.figures = List.filled_by(64, number => {
-    var destinations: [SpotNumber; 8] = [0, 1, 2, 3, 4, 5, 6, 7]
-    destinations.swap(number / 8, number % 8)
-    swap_two = Move { from: 0, to: 0, allowed: [255; 8], destinations }
-    model.figure_of("swap {number}", number + 1, hand_lists[min(number, 2)], [swap_two])
-  })
+  book = model.swap_book(List.filled_by(64, n => {
+    Swap { spots: (n / 8, n % 8), beats: n + 1, hands: hand_lists[min(n, 2)] }
+  }))
 
   expect checked_bound(book, model.every_figure(book)) is not none
 }

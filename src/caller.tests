@@ -1,7 +1,5 @@
 import random
-import ./figure { Move }
-import ./model { Sketch }
-import ./picture { SpotNumber }
+import ./model { Sketch, Swap }
 import ./plain { Atlas }
 import ./samples { squares }
 
@@ -25,17 +23,12 @@ test "the shortest phrase is still found if the search for it gives up" {
 
   // Each figure swaps two neighbors, so it takes 28 to reverse the set. The dense table can't hold
   // a way of that many beats, and there are too many figures for a search to get far.
-  var book = model.tangle(0, [1])
-  book.figures = List.filled_by(70, number => {
-    var destinations: [SpotNumber; 8] = [0, 1, 2, 3, 4, 5, 6, 7]
-    destinations.swap(number % 7, number % 7 + 1)
-    moves =
-      List.filled_by(2, from => Move { from, to: number / 35, allowed: [255; 8], destinations })
-    model.figure_of("swap {number}", 15 + number % 2, [], moves)
-  })
+  book = model.swap_book(List.filled_by(70, n => {
+    Swap { spots: (n % 7, n % 7 + 1), beats: 15 + n % 2, to: n / 35 }
+  }))
 
   var caller = Caller.new(book, model.every_figure(book))
-  var floor = Floor { position: book.home, last_hand: none }
+  var floor = samples.home(book)
   floor.position.dancers = [3, 4, 6, 2, 0, 7, 1, 5]
   var distances = copy caller.distances
   expect quickest.way_if_quick(caller.graph, edit distances, State.of(floor)) is none
@@ -46,7 +39,7 @@ test "the shortest phrase is still found if the search for it gives up" {
 test "the nearest shorter and longer phrases that can be filled are found" {
   example = squares()
   var caller = Caller.new(example, samples.figures(example, "circle left"))
-  home = Floor { position: example.home, last_hand: none }
+  home = samples.home(example)
   expect caller.nearest_phrases(home, 40) == [32, 48]
   expect caller.nearest_phrases(home, 3) == [16]
   expect caller.nearest_phrases(home, 1023) == [1008, 1024]
@@ -85,16 +78,15 @@ test "the ways are the plain version's, on books that reach most arrangements" {
   seed = each(0..6)
   lengths: List<List<Int>> = [[2, 3, 5, 8, 11, 16], [4, 6, 16], [7, 90, 255]]
   book = model.tangle(u64(seed), lengths[seed % 3])
-  home = Floor { position: book.home, last_hand: none }
+  home = samples.home(book)
   compare_with_plain(book, model.every_figure(book), home, 3 * lengths[seed % 3].sum(), 40)
 }
 
 test "the ways are the plain version's, on real figures" {
   set_time_limit(120s)
   example = squares()
-  symmetric = model.every_figure(example).filter(n => not example.figures[n].name.starts_with("L1"))
-  taught = each(samples.beginners(example), symmetric.reversed())
-  compare_with_plain(example, taught, Floor { position: example.home, last_hand: none }, 128, 40)
+  taught = each(samples.beginners(example), samples.symmetric_class(example))
+  compare_with_plain(example, taught, samples.home(example), 128, 40)
 }
 
 fn compare_every_alternative(book: Book, taught: [Size], start: Floor) {
@@ -112,7 +104,7 @@ test "every alternative is the plain version's, from every floor of a small book
 test "every alternative is the plain version's, from every floor that the beginners reach" {
   set_time_limit(120s)
   example = squares()
-  home = Floor { position: example.home, last_hand: none }
+  home = samples.home(example)
   compare_every_alternative(example, samples.beginners(example), home)
 }
 
@@ -143,9 +135,8 @@ test "the ways in time are the plain version's, on small books" (
 test "the ways in time are the plain version's, on real figures" {
   set_time_limit(120s)
   example = squares()
-  symmetric = model.every_figure(example).filter(n => not example.figures[n].name.starts_with("L1"))
-  taught = each(samples.beginners(example), symmetric.reversed())
-  home = Floor { position: example.home, last_hand: none }
+  taught = each(samples.beginners(example), samples.symmetric_class(example))
+  home = samples.home(example)
   compare_in_time(example, taught, home, [16, 8, 4, 10, 64, 31], 36)
 }
 
@@ -271,15 +262,8 @@ test "the ways with a chosen figure are the plain version's, on small books" (
 test "the ways with a chosen figure are the plain version's, on real figures" {
   set_time_limit(120s)
   example = squares()
-  symmetric = model.every_figure(example).filter(n => not example.figures[n].name.starts_with("L1"))
-  taught = each(samples.beginners(example), symmetric.reversed())
-  compare_with_first(
-    example,
-    taught,
-    Floor { position: example.home, last_hand: none },
-    [16, 8],
-    90,
-  )
+  taught = each(samples.beginners(example), samples.symmetric_class(example))
+  compare_with_first(example, taught, samples.home(example), [16, 8], 90)
 }
 
 test "every way begins with the chosen figure, none is missed, and none is quicker" (

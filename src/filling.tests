@@ -1,7 +1,5 @@
 import ./book { Book }
-import ./figure { Move }
-import ./model { Sketch }
-import ./picture { SpotNumber }
+import ./model { Sketch, Swap }
 import ./referee { Floor, Way }
 import ./samples { squares }
 
@@ -33,7 +31,7 @@ test "each way fills the phrase, and none is missed or repeated" (sketch: Sketch
 test "the ways begin with different figures when they can" {
   example = squares()
   taught = samples.beginners(example)
-  start = Floor { position: example.home, last_hand: none }
+  start = samples.home(example)
   var class = Class.new(example, taught)
   found = class.ways(start, 64, 5)
   expect Set.of(found.map(way => way[0].figure)).size == 5
@@ -43,7 +41,7 @@ test "the ways begin with different figures when they can" {
 test "a length that the beats can't add up to is refused without a timetable" {
   // Twenty figures of 31 or 32 beats are too few for 645, and twenty-one are too many.
   book = model.tangle(0, [31, 32])
-  home = Floor { position: book.home, last_hand: none }
+  home = samples.home(book)
   var class = Class.new(book, model.every_figure(book))
   before = class.ways(home, 315, 5)
   expect class.ways(home, 645, 1).is_empty()
@@ -53,7 +51,7 @@ test "a length that the beats can't add up to is refused without a timetable" {
 
 test "easy phrases don't add up to a timetable" {
   book = model.tangle(0, [31, 32])
-  home = Floor { position: book.home, last_hand: none }
+  home = samples.home(book)
   var class = Class.new(book, model.every_figure(book))
   class.filler.wasted = waste_before_timetable / 2
   for _ in 0..200 { expect class.ways(home, 315, 1).size == 1 }
@@ -65,15 +63,11 @@ test "a timetable takes over if nearly every walk is a dead end" {
 
   // Each figure swaps two dancers in 31 or 33 beats. An odd phrase has an odd number of swaps,
   // which never come home, though the beats can add up to it.
-  var book = model.tangle(0, [1])
-  book.figures = List.filled_by(7, spot => {
-    var destinations: [SpotNumber; 8] = [0, 1, 2, 3, 4, 5, 6, 7]
-    destinations.swap(spot, spot + 1)
-    swap_two = Move { from: 0, to: 0, allowed: [255; 8], destinations }
-    model.figure_of("swap {spot}", 31 + 2 * (spot % 2), [], [swap_two])
-  })
+  book = model.swap_book(List.filled_by(7, spot => {
+    Swap { spots: (spot, spot + 1), beats: 31 + 2 * (spot % 2) }
+  }))
 
-  home = Floor { position: book.home, last_hand: none }
+  home = samples.home(book)
   var class = Class.new(book, model.every_figure(book))
   before = class.ways(home, 318, 5)
   expect before.size == 5 and class.filler.timetable is none

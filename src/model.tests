@@ -227,6 +227,22 @@ pub fn tangle(seed: u64, lengths: [Int]) -> Book {
   }))
 }
 
+// A figure that swaps the dancers on two spots, from either formation if `to` is given, and
+// otherwise only within home's.
+pub data Swap { spots: (Int, Int), beats: Int, hands: List<Hand> = [], to: Size? = none }
+
+// Returns a book whose figures each swap two dancers, and so mix them slowly.
+pub fn swap_book(swaps: [Swap]) -> Book {
+  book_with(List.filled_by(swaps.size, number => {
+    Swap { spots, beats, hands, to } = swaps[number]
+    var destinations: [SpotNumber; 8] = [0, 1, 2, 3, 4, 5, 6, 7]
+    destinations.swap(spots.0, spots.1)
+    move = Move { from: 0, to: to else 0, allowed: [255; 8], destinations }
+    moves: List<Move> = if to is none { [move] } else { [move, Move { ..move, from: 1 }] }
+    figure_of("swap {number}", beats, hands, moves)
+  }))
+}
+
 pub fn every_figure(book: Book) -> List<Size> {
   List.filled_by(book.figures.size, number => Size(number))
 }

@@ -11,7 +11,7 @@ fn way_of(example: Book, calls: Str) -> Way {
 test "a good way is approved, and each broken rule is noticed" {
   example = squares()
   taught = samples.beginners(example)
-  home = Floor { position: example.home, last_hand: :right }
+  home = Floor { ..samples.home(example), last_hand: :right }
   way = way_of(example, "allemande left, right and left grand, promenade halfway")
   expect approves(example, taught, home, none, way)
   expect approves(example, taught, home, 26, way)
@@ -32,7 +32,7 @@ test "a good way is approved, and each broken rule is noticed" {
 test "a figure without hands frees both, and only for the figure directly after it" {
   example = squares()
   taught = samples.beginners(example)
-  home = Floor { position: example.home, last_hand: none }
+  home = samples.home(example)
   twice = way_of(example, "allemande left, swing, allemande left, swing")
   expect approves(example, taught, home, none, twice)
 
@@ -54,7 +54,7 @@ test "a way has to begin with the chosen figure, and it isn't enough to have it 
   example = squares()
   taught = samples.beginners(example)
   way = way_of(example, "allemande left, swing")
-  chosen = Floor { position: example.home, last_hand: none, first: way[0].figure }
+  chosen = Floor { ..samples.home(example), first: way[0].figure }
   expect approves(example, taught, chosen, none, way)
   expect not approves(example, taught, Floor { ..chosen, first: way[1].figure }, none, way)
   expect not approves(example, taught, chosen, none, [])
@@ -62,7 +62,7 @@ test "a way has to begin with the chosen figure, and it isn't enough to have it 
 
 fn fits(calls: Str, strain: Strain, count: Size) -> Bool {
   example = squares()
-  home = Floor { position: example.home, last_hand: none, count, strain }
+  home = Floor { ..samples.home(example), count, strain }
   approves(example, samples.beginners(example), home, none, way_of(example, calls))
 }
 

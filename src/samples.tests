@@ -1,14 +1,19 @@
-// The example book, for other modules' tests.
+// The example book and its classes, for other modules' tests.
 import ./book { Book }
 import ./book_reader
 import ./figure { Position }
+import ./model
 import ./picture { Picture }
+import ./referee { Floor }
 
 const squares_bytes: [u8] = embed "../examples/squares.book"
 
 pub fn squares_text() -> Text { squares_bytes.utf8_lossy() }
 
 pub fn squares() -> Book { book_reader.read_book(squares_text()) }
+
+// Everyone is home, with both hands free and no music.
+pub fn home(of: Book) -> Floor { Floor { position: of.home, last_hand: none } }
 
 // Returns where these figures lead from home.
 pub fn after(of: Book, calls: Str) -> Position {
@@ -44,3 +49,9 @@ const beginners_bytes: [u8] = embed "../examples/beginners.class"
 pub fn beginners_text() -> Text { beginners_bytes.utf8_lossy() }
 
 pub fn beginners(of: Book) -> List<Size> { book_reader.read_class(beginners_text(), of) }
+
+// This class knows every figure that treats opposite dancers alike. It was taught them in reverse,
+// so that the class's order isn't the book's.
+pub fn symmetric_class(of: Book) -> List<Size> {
+  model.every_figure(of).filter(number => not of.figures[number].name.starts_with("L1")).reversed()
+}

@@ -3,7 +3,7 @@ import ./samples { squares }
 
 fn beginners_session() -> Session {
   example = squares()
-  home = Floor { position: example.home, last_hand: none }
+  home = samples.home(example)
   reporter = Reporter.new(example, Style { way_count: 1, has_pictures: false })
   Session.new(Caller.new(example, samples.beginners(example)), reporter, home)
 }

@@ -1,6 +1,6 @@
 import ./book { Book }
 import ./model
-import ./referee { Floor }
+import ./samples
 
 // Returns a book with eight random figures for each of so many tangles.
 fn wide_book(tangles: Size, lengths: [Int]) -> Book {
@@ -11,7 +11,7 @@ fn wide_book(tangles: Size, lengths: [Int]) -> Book {
 // Searches from a mixed-up set until every way is known, which is as far as any question can go.
 fn expect_small_search(book: Book) {
   graph = Graph.new(book, model.every_figure(book))
-  var distances = Distances.new(graph), floor = Floor { position: book.home, last_hand: none }
+  var distances = Distances.new(graph), floor = samples.home(book)
   floor.position.dancers = [0, 1, 2, 3, 4, 5, 6, 7]
   start = State.of(floor)
 

@@ -33,7 +33,7 @@ test "the timetable agrees with a plain search on real figures, from any count" 
 test "the timetable agrees with a plain search where most arrangements are reached" {
   set_time_limit(120s)
   book = model.tangle(each<u64>(0, 1), [2, 3, 5, 8, 16])
-  start = Floor { position: book.home, last_hand: none, count: each(0, 3) }
+  start = Floor { ..samples.home(book), count: each(0, 3) }
   _ = compare(book, model.every_figure(book), start, 8, 40)
 }
 
@@ -55,13 +55,7 @@ test "a timetable for strains of one beat has every length that long figures can
   circle = example.figures[samples.figures(example, "circle left")[0]]
   lengths: List<Int> = each([7], [64], [128], [255], [65, 191])
   only = Book { ..example, figures: lengths.map(beats => model.with_beats(circle, beats)) }
-  _ = compare(
-    only,
-    model.every_figure(only),
-    Floor { position: only.home, last_hand: none },
-    1,
-    1024,
-  )
+  _ = compare(only, model.every_figure(only), samples.home(only), 1, 1024)
 }
 
 test "the timetable stops growing once its sets come round again" {

@@ -5,18 +5,18 @@ const zero_box = "L4> F3< L3> F2< / F4> L1< F1> L2<"
 
 fn from_home(calls: Str) -> Floor {
   example = squares()
-  follow_calls(example, Floor { position: example.home, last_hand: none }, calls)
+  follow_calls(example, samples.home(example), calls)
 }
 
 test "calls lead to a position, a last hand and a count" {
   position = read_position(squares(), zero_box)
   expect from_home("Heads square thru,") == Floor { position, last_hand: :left, count: 10 }
   expect from_home("Heads square thru, dosado,") == Floor { position, last_hand: none, count: 16 }
-  expect from_home("") == Floor { position: squares().home, last_hand: none }
+  expect from_home("") == samples.home(squares())
 }
 
 test "the count goes on from where it was, whether or not a figure fits, and may pass 1024" {
-  start = Floor { position: squares().home, last_hand: none, count: 1020, strain: 16 }
+  start = Floor { ..samples.home(squares()), count: 1020, strain: 16 }
   expect follow_calls(squares(), start, "circle left, forward and back")
     == Floor { ..start, count: 1044 }
 }
