@@ -4,15 +4,15 @@ part proofs/caller
 import ./book { Book }
 import ./distance { Distances }
 import ./figure { leads }
-import ./filling { Filler, max_phrase_beats }
-import ./music { Strain, can_come_after, fits_before, max_fitting_beats }
+import ./filling { Filler }
+import ./music {
+  PhraseBeats, Strain, can_come_after, fits_before, max_fitting_beats, max_phrase_beats,
+}
 import ./options { Opening, Option }
 import ./quickest
 import ./referee { Floor, Step, Way, is_way, length, obeys_rules }
 import ./states { Graph, State }
 import ./timetable { Timetable }
-
-pub type PhraseBeats = Int where 1 <= it <= max_phrase_beats
 
 pub type Caller {
   pub readonly book: Book,

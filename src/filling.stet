@@ -10,14 +10,11 @@ part proofs/filling
 
 import ./distance { Distances }
 import ./lengths { Lengths }
-import ./music { can_come_before }
+import ./music { can_come_before, max_phrase_beats }
 import ./options { Opening, Option, Options }
 import ./states { Graph, State }
 import ./timetable { Timetable }
 import ./trail { Trail }
-
-// A timetable grows with a phrase's length, and no dance needs a longer one.
-pub const max_phrase_beats = 1024
 
 // A state that has no way home in exactly this many beats.
 data DeadEnd { state: State, beats: u16 }

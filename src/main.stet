@@ -5,10 +5,10 @@ import cli
 import io
 import system
 import ./book_reader { Mistake }
-import ./caller { Caller, PhraseBeats }
+import ./caller { Caller }
 import ./distance
 import ./figure { Hand }
-import ./music { SetCount, Strain }
+import ./music { PhraseBeats, SetCount, Strain }
 import ./referee { Floor }
 import ./report { Reporter, Style, WayCount }
 import ./session { Session }

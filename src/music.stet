@@ -4,6 +4,11 @@ pub const max_strain_beats = 64
 
 pub type Strain = Int where 1 <= it <= max_strain_beats
 
+// A timetable grows with a phrase's length, and no dance needs a longer one.
+pub const max_phrase_beats = 1024
+
+pub type PhraseBeats = Int where 1 <= it <= max_phrase_beats
+
 pub const max_set_count = 1024
 
 // The count can be set this high. Figures and waits may take it higher.

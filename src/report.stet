@@ -1,7 +1,8 @@
 // Words the answer for the teacher.
 import unicode
 import ./book { Book }
-import ./caller { Caller, PhraseBeats, is_danceable, wait_works }
+import ./caller { Caller, is_danceable, wait_works }
+import ./music { PhraseBeats }
 import ./referee { Floor, Way }
 
 pub type WayCount = Int where it >= 1, "has to be at least 1"

@@ -1,9 +1,8 @@
 // Follows the teacher while she improvises, and answers after each line from the same tables.
 import printf
-import ./caller { Caller, PhraseBeats }
+import ./caller { Caller }
 import ./figure { Hand }
-import ./filling
-import ./music { SetCount, Strain, Wait }
+import ./music { PhraseBeats, SetCount, Strain, Wait }
 import ./referee { Floor }
 import ./report { Reporter }
 import ./tracking { Refusal }
@@ -43,11 +42,20 @@ fn Session.obey(edit self, line: Str) -> Request {
   rest = line.trim_prefix(command).trim()
   match (command, rest) {
     (":first", _) => return Request { first: tracking.read_figure(@caller.book, rest) }
-    (":beats", _) => return Request { phrase: read_beats(rest) }
+    (":beats", _) => {
+      phrase = read_beats(rest, n => PhraseBeats.of(n), phrase_limits)
+      return Request { phrase }
+    }
     (":strain", "none") => @go_to(Floor { ..@floor, strain: none })
-    (":strain", _) => @go_to(Floor { ..@floor, strain: read_strain(rest) })
-    (":count", _) => @go_to(Floor { ..@floor, count: read_count(rest) })
-    (":wait", _) => @go_to(@floor.after_waiting(read_wait(rest)))
+    (":strain", _) => {
+      strain = read_beats(rest, n => Strain.of(n), strain_limits)
+      @go_to(Floor { ..@floor, strain })
+    }
+    (":count", _) => {
+      count = read_beats(rest, n => SetCount.of(n), count_limits)
+      @go_to(Floor { ..@floor, count })
+    }
+    (":wait", _) => @go_to(@floor.after_waiting(read_beats(rest, n => Wait.of(n), wait_limits)))
     (":undo", "") => @floor = @earlier.pop()
       else fail Refusal { message: "there's nothing to undo" }
     (":home", "") =>
@@ -68,26 +76,13 @@ fn Session.obey(edit self, line: Str) -> Request {
 
 fn Session.go_to(edit self, floor: Floor) { @earlier.push(replace(edit @floor, floor)) }
 
-fn read_beats(text: Str) -> PhraseBeats {
-  problem = Refusal { message: "a phrase has from 1 to {filling.max_phrase_beats} beats" }
-  number = text.parse_digits(10) else fail problem
-  PhraseBeats.of(number) else fail problem
-}
+const phrase_limits = "a phrase has from 1 to {music.max_phrase_beats} beats"
+const strain_limits = "a strain has from 1 to {music.max_strain_beats} beats"
+const count_limits = "the count can be set from 0 to {music.max_set_count} beats"
+const wait_limits = "a wait has from 1 to {music.max_wait_beats} beats"
 
-fn read_strain(text: Str) -> Strain {
-  problem = Refusal { message: "a strain has from 1 to {music.max_strain_beats} beats" }
-  number = text.parse_digits(10) else fail problem
-  Strain.of(number) else fail problem
-}
-
-fn read_count(text: Str) -> SetCount {
-  problem = Refusal { message: "the count can be set from 0 to {music.max_set_count} beats" }
-  number = text.parse_digits(10) else fail problem
-  SetCount.of(number) else fail problem
-}
-
-fn read_wait(text: Str) -> Wait {
-  problem = Refusal { message: "a wait has from 1 to {music.max_wait_beats} beats" }
-  number = text.parse_digits(10) else fail problem
-  Wait.of(number) else fail problem
+// Anything but a number that's in range is refused, with the limits as its message.
+fn read_beats<T: Owned>(text: Str, in_range: fn(Int) -> T?, limits: Str) -> T {
+  number = text.parse_digits(10) else fail Refusal { message: limits }
+  in_range(number) else fail Refusal { message: limits }
 }
