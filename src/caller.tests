@@ -10,9 +10,9 @@ test "one caller answers questions in any order" (sketch: Sketch, questions: [u8
   fewest = model.fewest_beats(book, taught, start)
   var caller = Caller.new(book, taught)
   for question in questions {
-    phrase = question.map(beats => Size(beats))
+    phrase = question.map(beats => PhraseBeats(beats))
     expected = if phrase is some(beats) and counts[beats] == 0 { none } else { phrase else fewest }
-    found = caller.ways(start, phrase, 1)
+    found = caller.ways(Question { floor: start, phrase }, 1)
     expect found.size == Int(expected is not none)
     expect found.all(way => model.beats_of(book, taught, start, way) == expected)
   }
@@ -33,17 +33,17 @@ test "the shortest phrase is still found if the search for it gives up" {
   var distances = copy caller.distances
   expect quickest.way_if_quick(caller.graph, edit distances, State.of(floor)) is none
   expect not distances.is_finished()
-  expect caller.shortest_phrase(floor) == 28 * 15
+  expect caller.shortest_phrase(Question { floor }) == 28 * 15
 }
 
 test "the nearest shorter and longer phrases that can be filled are found" {
   example = squares()
   var caller = Caller.new(example, samples.figures(example, "circle left"))
-  home = samples.home(example)
-  expect caller.nearest_phrases(home, 40) == [32, 48]
-  expect caller.nearest_phrases(home, 3) == [16]
-  expect caller.nearest_phrases(home, 1023) == [1008, 1024]
-  expect caller.nearest_phrases(home, 1024) == [1008]
+  floor = samples.home(example)
+  expect caller.nearest_phrases(Question { floor, phrase: 40 }) == [32, 48]
+  expect caller.nearest_phrases(Question { floor, phrase: 3 }) == [16]
+  expect caller.nearest_phrases(Question { floor, phrase: 1023 }) == [1008, 1024]
+  expect caller.nearest_phrases(Question { floor, phrase: 1024 }) == [1008]
 }
 
 // Asks about floors all over the book, with phrases of up to `longest` beats. One caller answers
@@ -55,16 +55,16 @@ fn compare_with_plain(book: Book, taught: [Size], start: Floor, longest: Size, q
   for question in 0..questions {
     place = rng.below(min(atlas.floors.size, 1 << min(question, 30)))
     floor = atlas.floors[place]
-    phrase: Size? = if question % 2 == 0 { none } else { rng.below(longest) + 1 }
+    phrase: PhraseBeats? = if question % 2 == 0 { none } else { min(rng.below(longest) + 1, 1024) }
     count = [1, 3, 3, 12][rng.below(4)]
     expected = atlas.ways(place, phrase, count)
     veteran.prepare(question, questions - question)
     var newcomer = copy unasked
-    expect newcomer.ways(floor, phrase, count) == expected
-    expect veteran.ways(floor, phrase, count) == expected
-    expect veteran.fewest_beats(floor) == atlas.fewest_beats(place)
+    expect newcomer.ways(Question { floor, phrase }, count) == expected
+    expect veteran.ways(Question { floor, phrase }, count) == expected
+    expect veteran.fewest_beats(Question { floor }) == atlas.fewest_beats(place)
     newcomer = copy unasked
-    expect newcomer.shortest_phrase(floor) == atlas.fewest_beats(place)
+    expect newcomer.shortest_phrase(Question { floor }) == atlas.fewest_beats(place)
   }
 }
 
@@ -92,7 +92,8 @@ test "the ways are the plain version's, on real figures" {
 fn compare_every_alternative(book: Book, taught: [Size], start: Floor) {
   var atlas = Atlas.new(book, taught, start), caller = Caller.new(book, taught)
   for place in 0..atlas.floors.size {
-    expect caller.ways(atlas.floors[place], none, 1000) == atlas.ways(place, none, 1000)
+    expect caller.ways(Question { floor: atlas.floors[place] }, 1000)
+      == atlas.ways(place, none, 1000)
   }
 }
 
@@ -117,9 +118,9 @@ fn compare_in_time(book: Book, taught: [Size], start: Floor, strains: [Strain], 
     strain = strains[question * strains.size / questions]
     floor = Floor { ..atlas.floors[place], count: rng.below(600) * [1, 2, 2][question % 3], strain }
     ending = (floor.count + 1 + rng.below(96)).round_up(if question % 8 == 1 { 1 } else { strain })
-    phrase: Size? = if question % 2 == 0 { none } else { ending - floor.count }
+    phrase: PhraseBeats? = if question % 2 == 0 { none } else { ending - floor.count }
     count = [1, 3, 3, 12][rng.below(4)]
-    expect caller.ways(floor, phrase, count)
+    expect caller.ways(Question { floor, phrase }, count)
       == atlas.ways_in_time(place, strain, floor.count, phrase, count)
   }
 }
@@ -151,7 +152,7 @@ test "every way fits the music, none is missed, and none is quicker" (
   counts = model.count_ways(book, taught, start, 1024, 6)
   fewest = counts.find_where(ways => ways > 0)
   var caller = Caller.new(book, taught)
-  found = caller.ways(start, none, 6)
+  found = caller.ways(Question { floor: start }, 6)
   expect found.size == (fewest.map(beats => counts[beats]) else 0)
   expect Set.of(found).size == found.size
   expect found.all(way => model.beats_of(book, taught, start, way) == fewest)
@@ -162,14 +163,14 @@ fn expect_shortest_wait(
   strain: Strain,
   count: u8,
   first: Size?,
-  phrase: Size? = none,
+  phrase: PhraseBeats? = none,
 ) {
   (book, taught) = (sketch.book(), sketch.taught())
-  start = Floor { ..sketch.start(), count, strain, first }
+  start = Floor { ..sketch.start(), count, strain }
   var expected: Size? = none
   for wait in 1..strain {
     later = Floor { ..start, count: Int(count) + wait }
-    counts = model.count_ways(book, taught, later, phrase else 1024, 1)
+    counts = model.count_ways(book, taught, later, phrase else 1024, 1, first)
     if counts[(phrase else 0)..].has(1) {
       expected = wait
       break
@@ -177,7 +178,7 @@ fn expect_shortest_wait(
   }
 
   var caller = Caller.new(book, taught)
-  expect caller.shortest_wait(start, phrase) == expected
+  expect caller.shortest_wait(Question { floor: start, phrase, first }) == expected
 }
 
 test "a suggested wait is the shortest that works" (sketch: Sketch, strain: Strain, count: u8) {
@@ -203,13 +204,14 @@ test "a suggested wait is the shortest that lets the phrase fit" (
   beats: u8,
 ) {
   set_time_limit(120s)
-  expect_shortest_wait(sketch, strain, count, first.map(n => Size(n % 6)), Size(beats))
+  expect_shortest_wait(sketch, strain, count, first.map(n => Size(n % 6)), PhraseBeats(beats))
 }
 
 test "strains of one beat change nothing about a phrase" (sketch: Sketch, beats: u8, count: u8) {
   var caller = Caller.new(sketch.book(), sketch.taught())
-  expect caller.ways(Floor { ..sketch.start(), count, strain: 1 }, Size(beats), 5)
-    == caller.ways(Floor { ..sketch.start(), count }, Size(beats), 5)
+  free = Question { floor: Floor { ..sketch.start(), count }, phrase: PhraseBeats(beats) }
+  in_time = Question { ..free, floor: Floor { ..free.floor, strain: 1 } }
+  expect caller.ways(in_time, 5) == caller.ways(free, 5)
 }
 
 // Chooses a figure that can be danced in three questions out of four, and otherwise any in the
@@ -233,16 +235,16 @@ fn compare_with_first(
 
     first = choices[rng.below(choices.size)]
     strain = strains.get(question * (strains.size + 1) / questions - 1)
-    floor = Floor { ..atlas.floors[place], count: 2 * rng.below(300), strain, first }
+    floor = Floor { ..atlas.floors[place], count: 2 * rng.below(300), strain }
     ending = floor.count + book.figures[first].beats + 2 * rng.below(48)
-    phrase: Size? = if question % 2 == 0 {
+    phrase: PhraseBeats? = if question % 2 == 0 {
       none
     } else {
       ending.round_up(strain else 1) - floor.count
     }
 
     count = [1, 3, 3, 12][rng.below(4)]
-    expect caller.ways(floor, phrase, count)
+    expect caller.ways(Question { floor, phrase, first }, count)
       == if strain is some(beats) {
         atlas.ways_in_time(place, beats, floor.count, phrase, count, first)
       } else {
@@ -275,19 +277,19 @@ test "every way begins with the chosen figure, none is missed, and none is quick
   (book, taught) = (sketch.book(), sketch.taught())
   var caller = Caller.new(book, taught)
   for first in model.every_figure(book) {
-    start = Floor { ..sketch.start(), count, strain, first }
-    counts = model.count_ways(book, taught, start, 1024, 4)
+    start = Floor { ..sketch.start(), count, strain }
+    counts = model.count_ways(book, taught, start, 1024, 4, first)
     fewest = counts.find_where(ways => ways > 0)
-    found_fewest = caller.fewest_beats(start)
-    expect caller.shortest_phrase(start) == found_fewest
+    found_fewest = caller.fewest_beats(Question { floor: start, first })
+    expect caller.shortest_phrase(Question { floor: start, first }) == found_fewest
     expect found_fewest == fewest
       or (fewest is none and strain is none and (found_fewest else 0) > 1024)
 
     own = book.figures[first].beats
     for beats in [0, own - 1, own, own + 1, own + 8, fewest else 0, counts.find(4) else 0, 1024] {
-      found = caller.ways(start, Size(beats), 4)
+      found = caller.ways(Question { floor: start, phrase: beats, first }, 4)
       expect found.size == counts[beats] and Set.of(found).size == found.size
-      expect found.all(way => model.beats_of(book, taught, start, way) == beats)
+      expect found.all(way => model.beats_of(book, taught, start, way, first) == beats)
     }
   }
 }
@@ -299,8 +301,9 @@ test "choosing the figure that the first way begins with leaves that way as it w
 ) {
   set_time_limit(120s)
   var caller = Caller.new(sketch.book(), sketch.taught())
-  (start, phrase) = (Floor { ..sketch.start(), strain }, beats.map(number => Size(number)))
-  free = caller.ways(start, phrase, 1)
+  floor = Floor { ..sketch.start(), strain }
+  question = Question { floor, phrase: beats.map(number => PhraseBeats(number)) }
+  free = caller.ways(question, 1)
   step = free.first()?.first() else return
-  expect caller.ways(Floor { ..start, first: step.figure }, phrase, 1) == free
+  expect caller.ways(Question { ..question, first: step.figure }, 1) == free
 }

@@ -2,7 +2,7 @@ import ./book { Book }
 import ./figure { Figure, Hand, Move, Position }
 import ./model { Sketch }
 import ./picture { SpotNumber }
-import ./referee { Floor }
+import ./question { Floor }
 import ./samples { after, squares }
 import ./sparse { TooFar }
 

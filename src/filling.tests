@@ -1,6 +1,7 @@
 import ./book { Book }
 import ./model { Sketch, Swap }
-import ./referee { Floor, Way }
+import ./question { Floor }
+import ./referee { Way }
 import ./samples { squares }
 
 type Class { taught: List<Size>, graph: Graph, distances: Distances, filler: Filler }

@@ -1,6 +1,6 @@
 import ./figure { Hand }
 import ./model { Sketch }
-import ./referee { Floor }
+import ./question { Floor }
 import ./samples { after, squares }
 
 fn table_up_to(graph: Graph, most: Size) -> Lengths {

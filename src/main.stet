@@ -8,8 +8,8 @@ import ./book_reader { Mistake }
 import ./caller { Caller }
 import ./distance
 import ./figure { Hand }
-import ./music { PhraseBeats, SetCount, Strain }
-import ./referee { Floor }
+import ./music { SetCount, Strain, TypedPhrase }
+import ./question { Floor, Question }
 import ./report { Reporter, Style, WayCount }
 import ./session { Session }
 import ./tracking { Refusal }
@@ -22,7 +22,7 @@ data Options {
   last_hand: Hand?,     // the hand that was used last, at the start
   after: List<Text>,    // the figures danced since the start, with commas between them
   first: Text?,         // offer only ways that begin with this figure
-  beats: PhraseBeats?,  // fill a phrase of exactly this many beats
+  beats: TypedPhrase?,  // fill a phrase of exactly this many beats
   strain: Strain?,      // offer only ways that fit strains of this many beats
   count: SetCount = 0,  // the beats that had gone by, at the start
   ways: WayCount = 3,   // offer up to this many ways
@@ -74,7 +74,7 @@ fn run(options: Options) -> u8 {
 
   style = Style { way_count: options.ways, has_pictures: options.pictures }
   reporter = Reporter.new(helper.book, style)
-  answer = reporter.answer(edit helper, Floor { ..floor, first }, options.beats)
+  answer = reporter.answer(edit helper, Question { floor, phrase: options.beats, first })
   print(answer.text)
   if not options.live {
     return if answer.has_way { 0 } else { 1 }

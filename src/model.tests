@@ -5,7 +5,8 @@ import ./book { Book, Formation }
 import ./dancer { Dancer, Group }
 import ./figure { Figure, Hand, Move, Position }
 import ./picture { Spot, SpotNumber }
-import ./referee { Floor, Step }
+import ./question { Floor }
+import ./referee { Step }
 
 pub fn step(figure: Figure, floor: Floor) -> Floor? {
   var last_hand = floor.last_hand
@@ -51,9 +52,15 @@ pub fn may_end(start: Floor, spent: Int) -> Bool {
   (start.count + spent) % strain == 0 and spent <= 1024
 }
 
-// Returns the way's beats, or none if it breaks a rule.
-pub fn beats_of(book: Book, taught: [Size], start: Floor, way: [Step]) -> Int? {
-  if start.first is some(chosen) and (way.is_empty() or way[0].figure != chosen) { return none }
+// Returns the way's beats, or none if it breaks a rule or doesn't begin with the `first` figure.
+pub fn beats_of(
+  book: Book,
+  taught: [Size],
+  start: Floor,
+  way: [Step],
+  first: Size? = none,
+) -> Int? {
+  if first is some(chosen) and (way.is_empty() or way[0].figure != chosen) { return none }
 
   var floor = start, beats = 0
   for called in way {
@@ -82,13 +89,21 @@ pub fn fewest_beats(book: Book, taught: [Size], start: Floor) -> Int? {
 }
 
 // Returns how many ways home take each number of beats up to `most`, counting no higher than `cap`.
-pub fn count_ways(book: Book, taught: [Size], start: Floor, most: Size, cap: Int) -> List<Int> {
+// If there's a `first` figure, only the ways that begin with it count.
+pub fn count_ways(
+  book: Book,
+  taught: [Size],
+  start: Floor,
+  most: Size,
+  cap: Int,
+  first: Size? = none,
+) -> List<Int> {
   var reached = List.filled_by(most + 1, _ => Map<Floor, Int>()), counts = List<Int>()
   reached[0][start] = 1
   for beats in 0..=most {
     var count = 0
     for floor, ways in copy reached[beats] {
-      chosen = if beats == 0 { start.first } else { none }
+      chosen = if beats == 0 { first } else { none }
       if floor.position == book.home and may_end(start, beats) and chosen is none { count += ways }
       for number in taught.filter(number => number == (chosen else number)) {
         later = beats + book.figures[number].beats

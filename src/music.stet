@@ -7,7 +7,9 @@ pub type Strain = Int where 1 <= it <= max_strain_beats
 // A timetable grows with a phrase's length, and no dance needs a longer one.
 pub const max_phrase_beats = 1024
 
-pub type PhraseBeats = Int where 1 <= it <= max_phrase_beats
+// The program may ask itself for a way of no beats, but the teacher can't.
+pub type PhraseBeats = Int where 0 <= it <= max_phrase_beats
+pub type TypedPhrase = Int where 1 <= it <= max_phrase_beats
 
 pub const max_set_count = 1024
 

@@ -3,7 +3,8 @@
 import ./book { Book }
 import ./figure { Position }
 import ./model
-import ./referee { Floor, Step, Way }
+import ./question { Floor }
+import ./referee { Step, Way }
 
 // `next` is a place in the list of floors.
 data Option { figure: Size, beats: Size, next: Size }

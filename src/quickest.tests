@@ -1,7 +1,8 @@
 import ./book { Book }
 import ./figure { Move, Position }
 import ./model { Sketch }
-import ./referee { Floor, Way }
+import ./question { Floor }
+import ./referee { Way }
 import ./samples { after, squares }
 
 fn ways_for(book: Book, taught: [Size], start: Floor, count: Size) -> List<Way> {

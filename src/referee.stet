@@ -6,32 +6,15 @@ import ./book { Book }
 import ./figure { Figure, Hand, Move, Position, leads }
 import ./music { Strain, fits_before, max_fitting_beats }
 import ./picture { dancer_count }
-
-// Where the dancers are, the hand that they used last, if any, and how many beats have gone by.
-// With a strain, a way from here has to fit the music. With `first`, which is a place in the book,
-// it has to begin with that figure.
-pub data Floor {
-  position: Position,
-  last_hand: Hand?,
-  count: Size = 0,
-  strain: Strain? = none,
-  first: Size? = none,
-}
-
-pub fn Floor.after_waiting(self, beats: Size) -> Floor { Floor { ..self, count: @count + beats } }
+import ./question { Floor, Question }
 
 // A figure, by its place in the book, and where it leaves the dancers.
 pub data Step { figure: Size, after: Position }
 
 pub type Way = List<Step>
 
-pub spec fn obeys_rules(
-  book: Book,
-  taught: [Size],
-  start: Floor,
-  phrase: Size?,
-  way: [Step],
-) -> Bool {
+pub spec fn obeys_rules(book: Book, taught: [Size], question: Question, way: [Step]) -> Bool {
+  start = question.floor
   (every step in way { step.figure < book.figures.size and taught.has(step.figure) })
     and (every i in 0..way.size {
       any move in moves_of(book, way[i]) { leads(move, before(start, way, i), way[i].after) }
@@ -40,9 +23,13 @@ pub spec fn obeys_rules(
     and (every i in 0..way.size {
       alternates(held(hand_before(book, start, way, i)) + hands_of(book, way[i]))
     })
-    and (if phrase is some(beats) { length(book, way) == beats })
+    and (if question.phrase is some(beats) { length(book, way) == beats })
     and (if start.strain is some(strain) { fits_music(book, strain, start.count, way) })
-    and (if start.first is some(chosen) { way.size > 0 and way[0].figure == chosen })
+    and begins_as_chosen(question, way)
+}
+
+pub spec fn begins_as_chosen(question: Question, way: [Step]) -> Bool {
+  if question.first is some(chosen) { way.size > 0 and way[0].figure == chosen }
 }
 
 spec fn fits_music(book: Book, strain: Strain, count: Int, way: [Step]) -> Bool {
@@ -60,11 +47,17 @@ spec fn is_in_time(strain: Strain, count: Int, beats: Int) -> Bool {
 }
 
 // However the rule is worded, no strain ends partway through a figure that's short enough for one.
-pub proof fn no_figure_runs_over(book: Book, taught: [Size], start: Floor, way: [Step], i: Int) {
-  require obeys_rules(book, taught, start, none, way), 0 <= i < way.size
+pub proof fn no_figure_runs_over(
+  book: Book,
+  taught: [Size],
+  question: Question,
+  way: [Step],
+  i: Int,
+) {
+  require obeys_rules(book, taught, question, way), 0 <= i < way.size
 
-  spec (count, beats) = (start.count + length(book, way[..i]), beats_of(book, way[i]))
-  claim if start.strain is some(strain) and beats <= strain {
+  spec (count, beats) = (question.floor.count + length(book, way[..i]), beats_of(book, way[i]))
+  claim if question.floor.strain is some(strain) and beats <= strain {
     every beat in count + 1..count + beats { beat % strain != 0 }
   }
 }
@@ -100,14 +93,15 @@ spec fn alternates(hands: [Hand]) -> Bool {
   every i in 1..hands.size { hands[i - 1] != hands[i] }
 }
 
-pub fn approves(book: Book, taught: [Size], start: Floor, phrase: Size?, way: [Step]) -> Bool {
-  claim result == obeys_rules(book, taught, start, phrase, way)
+pub fn approves(book: Book, taught: [Size], question: Question, way: [Step]) -> Bool {
+  claim result == obeys_rules(book, taught, question, way)
 
+  Question { floor: start, phrase, first } = question
   way.all(step => step.figure < book.figures.size and taught.has(step.figure))
     and dances_home(book, start, way)
     and changes_hands(book, start, way)
     and (phrase is none or phrase == total_beats(book, way))
-    and (start.first is none or start.first == way.first()?.figure)
+    and (first is none or first == way.first()?.figure)
     and if start.strain is some(strain) { keeps_time(book, strain, start.count, way) } else { true }
 }
 

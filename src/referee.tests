@@ -11,59 +11,55 @@ fn way_of(example: Book, calls: Str) -> Way {
 test "a good way is approved, and each broken rule is noticed" {
   example = squares()
   taught = samples.beginners(example)
-  home = Floor { ..samples.home(example), last_hand: :right }
+  home = Question { floor: Floor { ..samples.home(example), last_hand: :right } }
   way = way_of(example, "allemande left, right and left grand, promenade halfway")
-  expect approves(example, taught, home, none, way)
-  expect approves(example, taught, home, 26, way)
-  expect approves(example, [], home, 0, [])
+  expect approves(example, taught, home, way)
+  expect approves(example, taught, Question { ..home, phrase: 26 }, way)
+  expect approves(example, [], Question { ..home, phrase: 0 }, [])
 
-  expect not approves(example, taught, home, each(25, 27), way)
-  expect not approves(example, taught.filter(number => number != way[1].figure), home, none, way)
-  expect not approves(example, taught, Floor { ..home, last_hand: :left }, none, way)
-  expect not approves(example, taught, home, none, way[..2])
-  expect not approves(example, taught, home, none, way[1..])
-  expect not approves(example, [999], home, none, [Step { figure: 999, after: example.home }])
+  expect not approves(example, taught, Question { ..home, phrase: each(25, 27) }, way)
+  expect not approves(example, taught.filter(number => number != way[1].figure), home, way)
+  after_left = Question { floor: Floor { ..home.floor, last_hand: :left } }
+  expect not approves(example, taught, after_left, way)
+  expect not approves(example, taught, home, way[..2])
+  expect not approves(example, taught, home, way[1..])
+  expect not approves(example, [999], home, [Step { figure: 999, after: example.home }])
 
   // A promenade from here would end across the set.
   shortcut = [way[0], way[2]]
-  expect not approves(example, taught, home, none, shortcut)
+  expect not approves(example, taught, home, shortcut)
 }
 
 test "a figure without hands frees both, and only for the figure directly after it" {
   example = squares()
   taught = samples.beginners(example)
-  home = samples.home(example)
+  home = Question { floor: samples.home(example) }
   twice = way_of(example, "allemande left, swing, allemande left, swing")
-  expect approves(example, taught, home, none, twice)
+  expect approves(example, taught, home, twice)
 
-  after_left = Floor { ..home, last_hand: :left }
-  expect approves(
-    example,
-    taught,
-    after_left,
-    none,
-    way_of(example, "circle left, allemande left, swing"),
-  )
+  after_left = Question { floor: Floor { ..home.floor, last_hand: :left } }
+  circled = way_of(example, "circle left, allemande left, swing")
+  expect approves(example, taught, after_left, circled)
 
   freed = way_of(example, "circle left, heads square thru, dosado, allemande left, swing")
-  expect approves(example, taught, home, none, freed)
-  expect not approves(example, taught, home, none, freed[..2].list() + freed[3..].list())
+  expect approves(example, taught, home, freed)
+  expect not approves(example, taught, home, freed[..2].list() + freed[3..].list())
 }
 
 test "a way has to begin with the chosen figure, and it isn't enough to have it later" {
   example = squares()
   taught = samples.beginners(example)
   way = way_of(example, "allemande left, swing")
-  chosen = Floor { ..samples.home(example), first: way[0].figure }
-  expect approves(example, taught, chosen, none, way)
-  expect not approves(example, taught, Floor { ..chosen, first: way[1].figure }, none, way)
-  expect not approves(example, taught, chosen, none, [])
+  chosen = Question { floor: samples.home(example), first: way[0].figure }
+  expect approves(example, taught, chosen, way)
+  expect not approves(example, taught, Question { ..chosen, first: way[1].figure }, way)
+  expect not approves(example, taught, chosen, [])
 }
 
 fn fits(calls: Str, strain: Strain, count: Size) -> Bool {
   example = squares()
-  home = Floor { ..samples.home(example), count, strain }
-  approves(example, samples.beginners(example), home, none, way_of(example, calls))
+  home = Question { floor: Floor { ..samples.home(example), count, strain } }
+  approves(example, samples.beginners(example), home, way_of(example, calls))
 }
 
 test "each figure lies inside a strain, and the last ends one" {

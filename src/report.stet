@@ -2,8 +2,8 @@
 import unicode
 import ./book { Book }
 import ./caller { Caller, is_danceable, wait_works }
-import ./music { PhraseBeats }
-import ./referee { Floor, Way }
+import ./question { Floor, Question }
+import ./referee { Way }
 
 pub type WayCount = Int where it >= 1, "has to be at least 1"
 
@@ -25,37 +25,35 @@ pub fn Reporter.new(book: Book, style: Style) -> Reporter {
   }
 }
 
-pub fn Reporter.answer(self, edit caller: Caller, floor: Floor, phrase: PhraseBeats?) -> Report {
+pub fn Reporter.answer(self, edit caller: Caller, question: Question) -> Report {
   spec book = old caller.book
   spec taught = old caller.taught
-  spec wanted = phrase.map(beats => Size(beats))
   claim if result.has_way {
-    any way: Way { referee.obeys_rules(book, taught, floor, wanted, way) }
+    any way: Way { referee.obeys_rules(book, taught, question, way) }
   }
 
   claim every way: Way {
-    if is_danceable(book, taught, floor, wanted, way) { result.has_way }
+    if is_danceable(book, taught, question, way) { result.has_way }
   }
 
+  Question { floor, phrase, first } = question
   var text = ""
   @describe_floor(caller.book, floor, edit text)
   is_mid_strain = floor.strain is some(strain) and floor.count % strain != 0
-  wants_figures = phrase is not none or floor.first is not none or is_mid_strain
+  wants_figures = phrase is not none or first is not none or is_mid_strain
   if floor.position == caller.book.home and not wants_figures {
-    prove referee.obeys_rules(book, taught, floor, wanted, Way())
+    prove referee.obeys_rules(book, taught, question, Way())
     return Report { text: text + "\nEveryone is home.\n", has_way: true }
   }
 
-  ways = caller.ways(floor, phrase.map(beats => Size(beats)), @style.way_count)
+  ways = caller.ways(question, @style.way_count)
   for index, way in ways {
     beats = referee.total_beats(caller.book, way)
     text.add("\nWay {index + 1}, in {in_beats(beats)}\n")
     @describe_way(caller.book, way, if floor.strain is none { 0 } else { floor.count }, edit text)
   }
 
-  if ways.is_empty() {
-    text.add("\n{@explain_no_way(edit caller, floor, phrase)}\n")
-  }
+  if ways.is_empty() { text.add("\n{@explain_no_way(edit caller, question)}\n") }
 
   Report { text, has_way: not ways.is_empty() }
 }
@@ -121,41 +119,41 @@ inline fn width_of_counts(first: Size, last: Size) -> Size {
   u64(first).ilog10() + u64(last).ilog10() + 3
 }
 
-fn Reporter.explain_no_way(self, edit caller: Caller, floor: Floor, phrase: PhraseBeats?) -> Text {
-  found = if phrase is none { caller.fewest_beats(floor) } else { caller.shortest_phrase(floor) }
-  fewest = found else return @explain_no_length(edit caller, floor, phrase)
-  beats = phrase else panic("there's a way, so only a phrase can have ruled it out")
-  refusal = "{@no_way_home(floor)} takes exactly {in_beats(beats)}."
+fn Reporter.explain_no_way(self, edit caller: Caller, question: Question) -> Text {
+  found = if question.phrase is none {
+    caller.fewest_beats(question)
+  } else {
+    caller.shortest_phrase(question)
+  }
+
+  fewest = found else return @explain_no_length(edit caller, question)
+  beats = question.phrase else panic("there's a way, so only a phrase can have ruled it out")
+  refusal = "{@no_way_home(question)} takes exactly {in_beats(beats)}."
   if beats < fewest { return "{refusal} The quickest takes {fewest}." }
-  match caller.nearest_phrases(floor, beats) {
+  match caller.nearest_phrases(question) {
     [] => refusal
     nearest => "{refusal} Try {nearest.map(length => "{length}").join(" or ")}."
   }
 }
 
 // Says why there's no way of any length.
-fn Reporter.explain_no_length(
-  self,
-  edit caller: Caller,
-  floor: Floor,
-  phrase: PhraseBeats?,
-) -> Text {
-  proved require has_no_way(caller, floor)
+fn Reporter.explain_no_length(self, edit caller: Caller, question: Question) -> Text {
+  proved require has_no_way(caller, question.floor, question.first)
 
-  without_music = Floor { ..floor, strain: none }
-  if floor.strain is not none and caller.fewest_beats(without_music) is not none {
-    refusal = "{@no_way_home(floor)} fits the music."
-    wanted = phrase.map(beats => Size(beats))
-    wait = caller.shortest_wait(floor, wanted) else return refusal
-    advice = suggest_wait(wait, proof_only(caller), proof_only(floor), proof_only(wanted))
+  if question.floor.strain is not none
+      and caller.fewest_beats(question.without_music()) is not none {
+    refusal = "{@no_way_home(question)} fits the music."
+    wait = caller.shortest_wait(question) else return refusal
+    advice = suggest_wait(wait, proof_only(caller), proof_only(question))
     return "{refusal} {advice}"
   }
 
-  if floor.first is some(chosen) {
-    return @refuse_figure(chosen, proof_only(caller), proof_only(floor))
+  if question.first is some(chosen) {
+    return @refuse_figure(chosen, proof_only(caller), proof_only(question.floor))
   }
 
-  if caller.fewest_beats(Floor { ..without_music, last_hand: none }) is none {
+  with_either_hand = Floor { position: question.floor.position, last_hand: none }
+  if caller.fewest_beats(Question { floor: with_either_hand }) is none {
     return "There's no way home with the figures that this class knows."
   }
 
@@ -163,20 +161,15 @@ fn Reporter.explain_no_length(
 }
 
 // The teacher is told to wait only if the same question then has a way.
-fn suggest_wait(
-  wait: Size,
-  caller: ProofOnly<Caller>,
-  floor: ProofOnly<Floor>,
-  phrase: ProofOnly<Size?>,
-) -> Text {
-  proved require wait_works(caller.book, caller.taught, floor, phrase, wait)
+fn suggest_wait(wait: Size, caller: ProofOnly<Caller>, question: ProofOnly<Question>) -> Text {
+  proved require wait_works(caller.book, caller.taught, question, wait)
 
   "Try waiting {in_beats(wait)}."
 }
 
-spec fn has_no_way(caller: Caller, floor: Floor) -> Bool {
+spec fn has_no_way(caller: Caller, floor: Floor, first: Size?) -> Bool {
   every way: Way {
-    not is_danceable(caller.book, caller.taught, floor, none, way)
+    not is_danceable(caller.book, caller.taught, Question { floor, first }, way)
   }
 }
 
@@ -187,13 +180,13 @@ fn Reporter.refuse_figure(
   caller: ProofOnly<Caller>,
   floor: ProofOnly<Floor>,
 ) -> Text {
-  proved require has_no_way(caller, Floor { ..floor, strain: none, first: chosen })
+  proved require has_no_way(caller, Floor { ..floor, strain: none }, chosen)
 
   "No way home begins with '{@figures[chosen].text}'."
 }
 
 // Begins a refusal, which is only about the ways that begin with the chosen figure if there's one.
-fn Reporter.no_way_home(self, floor: Floor) -> Text {
-  chosen = floor.first else return "No way home"
+fn Reporter.no_way_home(self, question: Question) -> Text {
+  chosen = question.first else return "No way home"
   "No way home that begins with '{@figures[chosen].text}'"
 }

@@ -1,6 +1,6 @@
 import ./figure { Position }
 import ./model { Sketch }
-import ./music { Strain }
+import ./music { TypedPhrase, Strain }
 import ./samples { squares }
 
 fn plain_table(book: Book, way: Way, start: Size) -> Text {
@@ -42,17 +42,18 @@ test "a way with wide, invisible or unsafe characters is laid out as the library
 test "after a suggested wait, the same question isn't refused" (
   sketch: Sketch,
   strain: Strain,
-  phrase: PhraseBeats?,
+  phrase: TypedPhrase?,
   first: u8?,
 ) {
   set_time_limit(120s)
   var caller = Caller.new(sketch.book(), sketch.taught())
   reporter = Reporter.new(caller.book, Style { way_count: 1, has_pictures: false })
   for count in 0..min(strain, 8) {
-    floor = Floor { ..sketch.start(), count, strain, first: first.map(n => Size(n % 6)) }
-    text = reporter.answer(edit caller, floor, phrase).text
+    floor = Floor { ..sketch.start(), count, strain }
+    question = Question { floor, phrase, first: first.map(n => Size(n % 6)) }
+    text = reporter.answer(edit caller, question).text
     advice = text.cut_text("Try waiting ").1 else continue
     wait = try advice.cut(' ').0.to_int()
-    expect reporter.answer(edit caller, floor.after_waiting(wait), phrase).has_way
+    expect reporter.answer(edit caller, question.after_waiting(wait)).has_way
   }
 }

@@ -4,7 +4,7 @@ import ./book_reader
 import ./figure { Position }
 import ./model
 import ./picture { Picture }
-import ./referee { Floor }
+import ./question { Floor }
 
 const squares_bytes: [u8] = embed "../examples/squares.book"
 

@@ -2,8 +2,8 @@
 import printf
 import ./caller { Caller }
 import ./figure { Hand }
-import ./music { PhraseBeats, SetCount, Strain, Wait }
-import ./referee { Floor }
+import ./music { SetCount, Strain, TypedPhrase, Wait }
+import ./question { Floor, Question }
 import ./report { Reporter }
 import ./tracking { Refusal }
 
@@ -11,9 +11,6 @@ pub const help = "Type the figures as you call them, or :first FIGURE, :beats N,
 
 // `earlier` has the floor from before each line that can be undone.
 pub type Session { caller: Caller, reporter: Reporter, floor: Floor, earlier: List<Floor> }
-
-// What a line asks of its own answer. The next answer knows nothing of it.
-data Request { phrase: PhraseBeats? = none, first: Size? = none }
 
 pub fn Session.new(take caller: Caller, take reporter: Reporter, floor: Floor) -> Session {
   Session { caller, reporter, floor, earlier: [] }
@@ -25,26 +22,31 @@ pub fn Session.prepare(edit self, lines_read: Size, lines_waiting: Size) {
 
 // A line that's refused changes nothing.
 pub fn Session.reply(edit self, line: Str) -> Text {
-  Request { phrase, first } = @obey(line.trim()) catch refusal {
+  question = @obey(line.trim()) catch refusal {
     return "Not done: {printf.replace_control_chars(refusal.message)}\n"
   }
 
-  @reporter.answer(edit @caller, Floor { ..@floor, first }, phrase).text
+  @reporter.answer(edit @caller, question).text
 }
 
-fn Session.obey(edit self, line: Str) -> Request {
+// Does what the line says, and returns the question that it leaves to be answered.
+fn Session.obey(edit self, line: Str) -> Question {
+  claim if succeeds { result.floor == @floor }
   claim if fails { identical(self, old self) }
 
   // Choosing a figure moves nobody, counts nothing and leaves nothing to undo.
   claim if succeeds and result.first is not none { identical(self, old self) }
 
-  command = line.words().first() else return Request {}
+  command = line.words().first() else return Question { floor: @floor }
   rest = line.trim_prefix(command).trim()
   match (command, rest) {
-    (":first", _) => return Request { first: tracking.read_figure(@caller.book, rest) }
+    (":first", _) => {
+      first = tracking.read_figure(@caller.book, rest)
+      return Question { floor: @floor, first }
+    }
     (":beats", _) => {
-      phrase = read_beats(rest, n => PhraseBeats.of(n), phrase_limits)
-      return Request { phrase }
+      phrase = read_beats(rest, n => TypedPhrase.of(n), phrase_limits)
+      return Question { floor: @floor, phrase }
     }
     (":strain", "none") => @go_to(Floor { ..@floor, strain: none })
     (":strain", _) => {
@@ -71,7 +73,7 @@ fn Session.obey(edit self, line: Str) -> Request {
     _ => @go_to(tracking.follow_calls(@caller.book, @floor, line))
   }
 
-  Request {}
+  Question { floor: @floor }
 }
 
 fn Session.go_to(edit self, floor: Floor) { @earlier.push(replace(edit @floor, floor)) }

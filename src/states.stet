@@ -11,8 +11,9 @@ import ./dancer { Arrangement }
 import ./figure { Figure, Hand, Move, Position, leads, max_figure_beats }
 import ./multiples { is_multiple }
 import ./music { Strain, fits_before }
+import ./question { Floor }
 import ./rank { Packed, Placings, Rank, is_free, is_one_to_one, moved, nth, ranked, unranked }
-import ./referee { Floor, Step, Way, is_way }
+import ./referee { Step, Way, is_way }
 
 pub type LastHand = left | right | neither
 

@@ -1,6 +1,6 @@
 import ./book { Book }
 import ./model { Sketch }
-import ./referee { Floor }
+import ./question { Floor }
 import ./samples { after, squares }
 
 // Returns the table, once it has been compared with the model for each length up to `most` that

@@ -2,7 +2,7 @@
 import ./book { Book }
 import ./figure { Position }
 import ./picture { Picture }
-import ./referee { Floor }
+import ./question { Floor }
 
 pub data Refusal { message: Text }
 
@@ -59,7 +59,6 @@ spec fn followed(of: Book, start: Floor, calls: [Call]) -> Floor? {
     last_hand: called.hands.last(),
     count: try Size.of(before.count + called.beats),
     strain: start.strain,
-    first: start.first,
   }
 }
 

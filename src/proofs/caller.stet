@@ -20,16 +20,18 @@ spec fn begins_way(opening: Opening, graph: Graph, start: Floor, beats: Int) -> 
     }
 }
 
-// Each way from the start is one that the opening begins.
+// Each way that begins as the question asks is one that the opening begins.
 spec fn begins_every_way(
   opening: Opening,
   graph: Graph,
   book: Book,
   taught: [Size],
-  start: Floor,
+  question: Question,
 ) -> Bool {
   every way: Way {
-    if is_way(book, taught, start, way) { begins_way(opening, graph, start, length(book, way)) }
+    if is_way(book, taught, question.floor, way) and begins_as_chosen(question, way) {
+      begins_way(opening, graph, question.floor, length(book, way))
+    }
   }
 }
 
@@ -42,13 +44,14 @@ proof fn chosen_begins_way(
   way: Way,
   number: Size,
 ) {
-  require graph.covers(book, taught), is_way(book, taught, start, way), start.first == number
+  require graph.covers(book, taught), is_way(book, taught, start, way)
+  require way.size > 0, way[0].figure == number
   claim number < book.figures.size, taught.has(number)
 
   spec figure = book.figures[number]
   claim start.last_hand is none or figure.hands.first() != start.last_hand
   claim if start.strain is some(strain) { fits_before(strain, figure.beats, start.count) }
-  claim way.size > 0, any move in figure.moves { leads(move, start.position, way[0].after) }
+  claim any move in figure.moves { leads(move, start.position, way[0].after) }
 
   spec next = states.state_of(Floor { position: way[0].after, last_hand: figure.hands.last() })
   spec rest = length(book, way) - figure.beats

@@ -1,10 +1,10 @@
 // Takes a way that obeys the rules apart, a figure at a time.
 part of referee
 
-// This is `obeys_rules`, for proofs that only need the lemmas below.
+// This is `obeys_rules` for a floor alone, for proofs that only need the lemmas below.
 pub spec fn is_way(book: Book, taught: [Size], start: Floor, way: [Step]) -> Bool {
   opaque
-  obeys_rules(book, taught, start, none, way)
+  obeys_rules(book, taught, Question { floor: start }, way)
 }
 
 pub proof fn no_steps(book: Book, taught: [Size], start: Floor, way: [Step]) {
@@ -21,7 +21,7 @@ pub proof fn first_step(book: Book, taught: [Size], start: Floor, way: [Step]) {
   claim is_way(book, taught, after_first(book, way[0]), way[1..])
   claim length(book, way) == book.figures[way[0].figure].beats + length(book, way[1..])
 
-  prove obeys_rules(book, taught, start, none, way)
+  prove obeys_rules(book, taught, Question { floor: start }, way)
 }
 
 pub spec fn after_first(book: Book, step: Step) -> Floor {
