@@ -13,6 +13,7 @@ import ./question { Floor, Question }
 import ./quickest
 import ./referee { Step, Way, begins_as_chosen, is_way, length, obeys_rules }
 import ./states { Graph, State }
+import ./survey
 import ./timetable { Timetable }
 
 pub type Caller {
@@ -155,6 +156,18 @@ pub fn Caller.prepare(edit self, asked: Size, to_come: Size) {
   @distances.prepare(@graph, asked, to_come)
 }
 
+pub fn Caller.has_way(edit self, question: Question) -> Bool {
+  claim if result {
+    any way: Way { obeys_rules(@book, @taught, question, way) }
+  }
+
+  claim every way: Way {
+    if is_danceable(@book, @taught, question, way) { result }
+  }
+
+  not @ways(question, 1).is_empty()
+}
+
 // Some way would answer the question if it asked for that many beats, whatever its own phrase is.
 pub spec fn can_take(book: Book, taught: [Size], question: Question, beats: Size) -> Bool {
   opaque
@@ -164,6 +177,8 @@ pub spec fn can_take(book: Book, taught: [Size], question: Question, beats: Size
   }
 }
 
+// Returns the beats of the quickest way, whatever the question's phrase is, or none if there's no
+// way of any length.
 pub fn Caller.fewest_beats(edit self, question: Question) -> Size? {
   claim if result is some(fewest) { can_take(@book, @taught, question, fewest) }
   claim every way: Way {
@@ -172,34 +187,25 @@ pub fn Caller.fewest_beats(edit self, question: Question) -> Size? {
     }
   }
 
-  found = @ways(question.at_any_length(), 1)
-  Size(referee.total_beats(@book, try found.first()))
-}
+  any_length = question.at_any_length()
+  if question.floor.strain is none {
+    opening = try @opening(question)
+    match survey.search(@graph, edit @distances, opening.end()) {
+      :found(known) => {
+        route = quickest.descend(@graph, @distances, known, opening.end())
+        return Size(referee.total_beats(@book, @approved(any_length, opening, [route])[0]))
+      }
+      :no_way => return none
 
-// This is `fewest_beats` for when a phrase has been refused. If the distance table would be slow,
-// it tries each phrase in turn, which costs no more than a timetable.
-pub fn Caller.shortest_phrase(edit self, question: Question) -> Size? {
-  claim if result is some(fewest) { can_take(@book, @taught, question, fewest) }
-  claim every way: Way {
-    if is_danceable(@book, @taught, Question { ..question, phrase: none }, way) {
-      result is some(fewest) and fewest <= length(@book, way)
+      // Trying each phrase costs no more than a timetable. Only a longer way needs the whole table.
+      :gave_up => for beats in 0..=max_phrase_beats {
+        if @can_fill(question, beats) { return beats }
+      }
     }
   }
 
-  if question.floor.strain is not none { return @fewest_beats(question) }
-
-  opening = try @opening(question)
-  if quickest.way_if_quick(@graph, edit @distances, opening.end()) is some(route) {
-    return Size(
-      referee.total_beats(@book, @approved(question.at_any_length(), opening, [route])[0])
-    )
-  }
-
-  for beats in 0..=max_phrase_beats {
-    if @can_fill(question, beats) { return beats }
-  }
-
-  @fewest_beats(question)
+  found = @ways(any_length, 1)
+  Size(referee.total_beats(@book, try found.first()))
 }
 
 // Some way home obeys the rules, and fills the phrase if there is one, if the dancers first stand
@@ -207,14 +213,8 @@ pub fn Caller.shortest_phrase(edit self, question: Question) -> Size? {
 pub spec fn wait_works(book: Book, taught: [Size], question: Question, wait: Int) -> Bool {
   opaque
   count = Size.of(question.floor.count + wait) else return false
-  any way: Way {
-    is_danceable(
-      book,
-      taught,
-      Question { ..question, floor: Floor { ..question.floor, count } },
-      way,
-    )
-  }
+  later = Question { ..question, floor: Floor { ..question.floor, count } }
+  any way: Way { is_danceable(book, taught, later, way) }
 }
 
 // Returns the shortest wait, of less than a strain, after which some way fits the music, and fills
@@ -239,7 +239,7 @@ fn Caller.can_wait(edit self, question: Question, wait: Size) -> Bool {
   proved require question.floor.strain is not none
   claim result == wait_works(@book, @taught, question, wait)
 
-  not @ways(question.after_waiting(wait), 1).is_empty()
+  @has_way(question.after_waiting(wait))
 }
 
 // Returns the nearest shorter and the nearest longer phrase that can be filled, where there's one
@@ -285,5 +285,5 @@ pub fn Caller.nearest_phrases(edit self, question: Question) -> List<Size> {
 fn Caller.can_fill(edit self, question: Question, beats: PhraseBeats) -> Bool {
   claim result == can_take(@book, @taught, question, beats)
 
-  not @ways(Question { ..question, phrase: beats }, 1).is_empty()
+  @has_way(Question { ..question, phrase: beats })
 }

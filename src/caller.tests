@@ -18,7 +18,7 @@ test "one caller answers questions in any order" (sketch: Sketch, questions: [u8
   }
 }
 
-test "the shortest phrase is still found if the search for it gives up" {
+test "the quickest way is still found if the search for it gives up" {
   set_time_limit(120s)
 
   // Each figure swaps two neighbors, so it takes 28 to reverse the set. The dense table can't hold
@@ -31,9 +31,12 @@ test "the shortest phrase is still found if the search for it gives up" {
   var floor = samples.home(book)
   floor.position.dancers = [3, 4, 6, 2, 0, 7, 1, 5]
   var distances = copy caller.distances
-  expect quickest.way_if_quick(caller.graph, edit distances, State.of(floor)) is none
+  expect survey.search(caller.graph, edit distances, State.of(floor)) is :gave_up
   expect not distances.is_finished()
-  expect caller.shortest_phrase(Question { floor }) == 28 * 15
+
+  var patient = copy caller
+  expect caller.fewest_beats(Question { floor }) == 28 * 15
+  expect patient.ways(Question { floor }, 1).map(way => referee.total_beats(book, way)) == [28 * 15]
 }
 
 test "the nearest shorter and longer phrases that can be filled are found" {
@@ -64,7 +67,7 @@ fn compare_with_plain(book: Book, taught: [Size], start: Floor, longest: Size, q
     expect veteran.ways(Question { floor, phrase }, count) == expected
     expect veteran.fewest_beats(Question { floor }) == atlas.fewest_beats(place)
     newcomer = copy unasked
-    expect newcomer.shortest_phrase(Question { floor }) == atlas.fewest_beats(place)
+    expect newcomer.fewest_beats(Question { floor }) == atlas.fewest_beats(place)
   }
 }
 
@@ -280,14 +283,16 @@ test "every way begins with the chosen figure, none is missed, and none is quick
     start = Floor { ..sketch.start(), count, strain }
     counts = model.count_ways(book, taught, start, 1024, 4, first)
     fewest = counts.find_where(ways => ways > 0)
-    found_fewest = caller.fewest_beats(Question { floor: start, first })
-    expect caller.shortest_phrase(Question { floor: start, first }) == found_fewest
+    question = Question { floor: start, first }
+    found_fewest = caller.fewest_beats(question)
+    expect caller.ways(question, 1).first().map(way => referee.total_beats(book, way))
+      == found_fewest
     expect found_fewest == fewest
       or (fewest is none and strain is none and (found_fewest else 0) > 1024)
 
     own = book.figures[first].beats
     for beats in [0, own - 1, own, own + 1, own + 8, fewest else 0, counts.find(4) else 0, 1024] {
-      found = caller.ways(Question { floor: start, phrase: beats, first }, 4)
+      found = caller.ways(Question { ..question, phrase: beats }, 4)
       expect found.size == counts[beats] and Set.of(found).size == found.size
       expect found.all(way => model.beats_of(book, taught, start, way, first) == beats)
     }

@@ -114,7 +114,8 @@ pub fn Distances.finish(edit self, graph: Graph) {
   @grow_fully(graph) catch _ { panic("every distance fits") }
 }
 
-// Finishes the table, unless that would take seconds because the dense one can't hold it.
+// Finishes the table, unless that would take seconds because the dense one can't hold it. Returns
+// whether it's finished.
 pub fn Distances.finish_if_quick(edit self, graph: Graph) -> Bool {
   proved require @is_sound(graph)
   claim @is_sound(graph)

@@ -51,20 +51,6 @@ pub simd fn ways(
   found
 }
 
-// Returns the quickest way, or none if there's no way or the distance table would be slow to tell.
-pub fn way_if_quick(graph: Graph, edit distances: Distances, start: State) -> List<Option>? {
-  proved require distances.is_sound(graph)
-  claim distances.is_sound(graph)
-  claim every beats in 0..no_way {
-    if result is some(route) and graph.has_way(start, beats) {
-      length(route) <= beats and are_lessons(graph, route)
-    }
-  }
-
-  survey = try Survey.of(graph, edit distances, start, may_give_up: true)
-  descend(graph, distances, survey, start)
-}
-
 // A tie goes to the detour that leaves first, and then to the figure that was taught first.
 fn find_quickest(detours: [Detour]) -> Size? {
   var best: Size = 0, fewest = (try detours.first()).beats
@@ -105,7 +91,12 @@ simd fn measure(edit detours: [Detour], distances: Distances, survey: Survey) {
 }
 
 // Returns the quickest way from a start whose distance is known.
-simd fn descend(graph: Graph, distances: Distances, survey: Survey, start: State) -> List<Option> {
+pub simd fn descend(
+  graph: Graph,
+  distances: Distances,
+  survey: Survey,
+  start: State,
+) -> List<Option> {
   claim length(result) == max(survey.estimate(distances, start), 0), are_lessons(graph, result)
 
   var route = List<Option>(), state = start, left = survey.beats_home(distances, start)

@@ -120,14 +120,10 @@ inline fn width_of_counts(first: Size, last: Size) -> Size {
 }
 
 fn Reporter.explain_no_way(self, edit caller: Caller, question: Question) -> Text {
-  found = if question.phrase is none {
-    caller.fewest_beats(question)
-  } else {
-    caller.shortest_phrase(question)
-  }
+  proved require every way: Way { not is_danceable(caller.book, caller.taught, question, way) }
 
-  fewest = found else return @explain_no_length(edit caller, question)
-  beats = question.phrase else panic("there's a way, so only a phrase can have ruled it out")
+  beats = question.phrase else return @explain_no_length(edit caller, question)
+  fewest = caller.fewest_beats(question) else return @explain_no_length(edit caller, question)
   refusal = "{@no_way_home(question)} takes exactly {in_beats(beats)}."
   if beats < fewest { return "{refusal} The quickest takes {fewest}." }
   match caller.nearest_phrases(question) {
@@ -140,8 +136,7 @@ fn Reporter.explain_no_way(self, edit caller: Caller, question: Question) -> Tex
 fn Reporter.explain_no_length(self, edit caller: Caller, question: Question) -> Text {
   proved require has_no_way(caller, question.floor, question.first)
 
-  if question.floor.strain is not none
-      and caller.fewest_beats(question.without_music()) is not none {
+  if question.floor.strain is not none and caller.has_way(question.without_music()) {
     refusal = "{@no_way_home(question)} fits the music."
     wait = caller.shortest_wait(question) else return refusal
     advice = suggest_wait(wait, proof_only(caller), proof_only(question))
@@ -153,7 +148,7 @@ fn Reporter.explain_no_length(self, edit caller: Caller, question: Question) -> 
   }
 
   with_either_hand = Floor { position: question.floor.position, last_hand: none }
-  if caller.fewest_beats(Question { floor: with_either_hand }) is none {
+  if not caller.has_way(Question { floor: with_either_hand }) {
     return "There's no way home with the figures that this class knows."
   }
 

@@ -42,40 +42,58 @@ pub spec fn Survey.is_sound(self, graph: Graph, distances: Distances, start: Sta
   }
 }
 
-// Searches until the quickest way home is known, or returns none if there's no way. If it may give
-// up, it also returns none where the table would have to be finished, and that would be slow.
-pub fn Survey.of(
-  graph: Graph,
-  edit distances: Distances,
-  start: State,
-  may_give_up: Bool = false,
-) -> Survey? {
+// No way home from the start is quicker than the survey says.
+pub spec fn Survey.knows_quickest(self, graph: Graph, distances: Distances, start: State) -> Bool {
+  @is_sound(graph, distances, start) and every beats in 0..no_way {
+    if graph.has_way(start, beats) { @estimate(distances, start) <= beats }
+  }
+}
+
+// How a search ended. One that gave up has shown nothing about whether there's a way.
+pub type Outcome = found(Survey) | no_way | gave_up
+
+// Searches until the quickest way home is known, or that there's none. It gives up if it gets full,
+// and the table would be slow to finish.
+pub fn search(graph: Graph, edit distances: Distances, start: State) -> Outcome {
   proved require distances.is_sound(graph)
   claim distances.is_sound(graph)
-  claim if result is some(survey) { survey.is_sound(graph, distances, start) }
-  claim every beats in 0..no_way {
-    if graph.has_way(start, beats) {
-      if result is some(survey) { survey.estimate(distances, start) <= beats } else { may_give_up }
-    }
+  claim if result is :found(survey) { survey.knows_quickest(graph, distances, start) }
+  claim if result is :no_way {
+    every beats in 0..no_way { not graph.has_way(start, beats) }
   }
 
   root = Node { state: start, spent: 0, parent: 0, next: 0 }
   var survey = Survey { limit: distances.horizon, nodes: [root] }
   proof starts_sound(survey, graph, distances, start)
   while survey.beats_home(distances, start) >= survey.limit {
-    if survey.limit == no_way { return none }
-    if may_give_up and survey.is_full(graph) {
-      if not distances.finish_if_quick(graph) { return none }
+    if survey.limit == no_way { return :no_way }
+    if survey.is_full(graph) {
+      if not distances.finish_if_quick(graph) { return :gave_up }
       survey.limit = no_way
-      continue
+    } else {
+      _ = survey.go_one_round(graph, edit distances, proof_only(start))
     }
-
-    // One round at a time leaves the chance to give up before each.
-    wanted = if may_give_up { survey.limit + 1 } else { no_way }
-    survey.widen(graph, edit distances, wanted, proof_only(start))
   }
 
-  survey
+  :found(survey)
+}
+
+// Searches for as long as it takes, so it returns none only if there's no way home.
+pub fn Survey.of(graph: Graph, edit distances: Distances, start: State) -> Survey? {
+  proved require distances.is_sound(graph)
+  claim distances.is_sound(graph)
+  claim if result is some(survey) { survey.knows_quickest(graph, distances, start) }
+  claim if result is none {
+    every beats in 0..no_way { not graph.has_way(start, beats) }
+  }
+
+  loop {
+    match search(graph, edit distances, start) {
+      :found(survey) => return survey
+      :no_way => return none
+      :gave_up => distances.finish(graph)  // The next search then ends at once.
+    }
+  }
 }
 
 // This is `beats_home` for claims.
@@ -104,7 +122,7 @@ inline fn filter_bit(state: State) -> u64 {
 }
 
 // Raises the limit to `wanted`, or stops sooner if some distance may have changed.
-pub simd fn Survey.widen(
+pub fn Survey.widen(
   edit self,
   graph: Graph,
   edit distances: Distances,
@@ -114,9 +132,7 @@ pub simd fn Survey.widen(
   proved require distances.is_sound(graph), @is_sound(graph, distances, start)
   claim distances.is_sound(graph), @is_sound(graph, distances, start)
 
-  var has_news = false
-  while @limit < wanted and not has_news {
-    old_size = @nodes.size
+  while @limit < wanted {
     if @is_full(graph) {
       distances.finish(graph)
       @limit = no_way
@@ -124,27 +140,40 @@ pub simd fn Survey.widen(
       return
     }
 
-    @expand_round(graph, distances, start)
-    if distances.charge(graph, @nodes.size - old_size) {
-      if not distances.is_finished() { @look_again(distances) }
-      has_news = true
-    }
-
-    is_over = distances.is_finished() or @waiting[@depth..].all(first => first == 0)
-    @limit = if is_over { no_way } else { @depth + distances.horizon }
-
-    // Learning from a meeting moves the last one into its place, and that has been looked at.
-    for place in reverse 0..@meetings.size {
-      invariant @has_met(distances), place <= @meetings.size
-      invariant every later in place..@meetings.size { @meetings[later].beats >= @limit }
-
-      if @meetings[place].beats >= @limit { continue }
-      @learn(place)
-      has_news = true
-    }
-
-    proof round_is_sound(self, graph, distances, start)
+    if @go_one_round(graph, edit distances, start) { return }
   }
+}
+
+// Searches a little deeper, and raises the limit. Returns whether some distance may have changed.
+simd fn Survey.go_one_round(
+  edit self,
+  graph: Graph,
+  edit distances: Distances,
+  start: ProofOnly<State>,
+) -> Bool {
+  proved require distances.is_sound(graph), @is_sound(graph, distances, start)
+  claim distances.is_sound(graph), @is_sound(graph, distances, start)
+
+  old_size = @nodes.size
+  @expand_round(graph, distances, start)
+  var has_news = distances.charge(graph, @nodes.size - old_size)
+  if has_news and not distances.is_finished() { @look_again(distances) }
+
+  is_over = distances.is_finished() or @waiting[@depth..].all(first => first == 0)
+  @limit = if is_over { no_way } else { @depth + distances.horizon }
+
+  // Learning from a meeting moves the last one into its place, and that has been looked at.
+  for place in reverse 0..@meetings.size {
+    invariant @has_met(distances), place <= @meetings.size
+    invariant every later in place..@meetings.size { @meetings[later].beats >= @limit }
+
+    if @meetings[place].beats >= @limit { continue }
+    @learn(place)
+    has_news = true
+  }
+
+  proof round_is_sound(self, graph, distances, start)
+  has_news
 }
 
 inline fn Survey.is_full(self, graph: Graph) -> Bool {
