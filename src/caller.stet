@@ -22,10 +22,10 @@ pub type Caller {
   graph: Graph,
   distances: Distances,
   filler: Filler,
-  timetable: Timetable? = none,  // This is for the last strain that was asked about.
+  timetable: Timetable,  // This is for the last strain that was asked about.
 }
   claim @graph.covers(@book, @taught), @distances.is_sound(@graph), @filler.is_sound(@graph)
-  claim if @timetable is some(table) { table.is_sound(@graph) }
+  claim @timetable.is_sound(@graph)
   claim every method { identical(@book, old @book) and @taught == old @taught }
 
 // The claims leave out ways of a trillion beats or more, which would take millennia to dance.
@@ -38,7 +38,7 @@ pub fn Caller.new(take book: Book, take taught: List<Size>) -> Caller {
 
   graph = Graph.new(book, taught)
   distances = Distances.new(graph)
-  Caller { book, taught, graph, distances, filler: Filler.new() }
+  Caller { book, taught, graph, distances, filler: Filler.new(), timetable: Timetable.new(1) }
 }
 
 // Returns up to `count` ways home, which fill the phrase if there is one, fit the music if there's
@@ -116,12 +116,11 @@ fn Caller.ways_in_time(
   spent = opening.beats()
   if not can_come_after(strain, spent, floor.count) { return [] }
 
-  if @timetable?.strain != strain { @timetable = Timetable.new(@graph, strain) }
-  edit table = @timetable else panic("it has been made")
+  if @timetable.strain != strain { @timetable = Timetable.new(strain) }
   (least, most) = ((phrase else spent) - spent, (phrase else max_fitting_beats) - spent)
-  rest = table.first_fit(opening.end(), floor.count + spent, least, most, proof_only(@graph))
-    else return []
-  routes = filling.ways_in_time(@graph, @distances, table, opening, u16(rest), count)
+  rest =
+    @timetable.first_fit(@graph, opening.end(), floor.count + spent, least, most) else return []
+  routes = filling.ways_in_time(@graph, @distances, @timetable, opening, u16(rest), count)
   @approved(Question { ..question, phrase: spent + rest }, opening, routes)
 }
 

@@ -25,7 +25,7 @@ pub type Filler {
   dead_ends: List<DeadEnd> = [],
   wasted: Size = 0,
   lengths: Lengths,
-  timetable: Timetable? = none,
+  timetable: Timetable,
 }
 
 const remembered_dead_ends = 2048
@@ -67,10 +67,13 @@ pub spec fn Filler.is_sound(self, graph: Graph) -> Bool {
     dead_end.beats == 0 or not graph.has_way(dead_end.state, dead_end.beats)
   })
     and @lengths.is_sound(graph)
-    and if @timetable is some(table) { table.is_sound(graph) and table.strain == 1 }
+    and @timetable.is_sound(graph)
+    and @timetable.strain == 1
 }
 
-pub fn Filler.new() -> Filler { Filler { lengths: Lengths.new() } }
+pub fn Filler.new() -> Filler {
+  Filler { lengths: Lengths.new(), timetable: Timetable.new(1) }
+}
 
 // Returns `count` different ways to follow the opening in exactly that many beats, or all of them
 // if there are fewer.
@@ -102,7 +105,7 @@ pub fn Filler.ways(
     found.push(tree.take_way())
   }
 
-  if @timetable is none and not found.is_empty() { @wasted -= min(@wasted, waste_forgiven) }
+  if @timetable.is_empty() and not found.is_empty() { @wasted -= min(@wasted, waste_forgiven) }
   found
 }
 
@@ -173,10 +176,8 @@ inline fn Filler.note(edit self, graph: Graph, edit distances: Distances, dead_e
   excess = @wasted - waste_before_timetable
   if excess <= 0 { return }
 
-  if @timetable is none { @timetable = Timetable.new(graph, 1) }
-  edit table = @timetable else panic("it has been made")
   paid_for = excess / (waste_per_unit * graph.links.size) * graph.unit
-  table.cover(min(paid_for, dead_end.beats), proof_only(graph))
+  @timetable.cover(graph, min(paid_for, dead_end.beats))
 }
 
 // Gives the branch a child for each figure that might lead home in the beats that are left.
@@ -208,7 +209,7 @@ inline fn Filler.sprout(self, graph: Graph, distances: Distances, edit tree: Tre
 
       if not distances.may_be_within(option.next, rest) { continue }
       if not @lengths.may_fit(option.next, rest) { continue }
-      if @timetable is some(table) and not table.may_fit(option.next, rest) { continue }
+      if not @timetable.may_fit(option.next, rest) { continue }
       tree.branches.push(Branch { option })
     }
   }

@@ -47,7 +47,7 @@ test "a length that the beats can't add up to is refused without a timetable" {
   before = class.ways(home, 315, 5)
   expect class.ways(home, 645, 1).is_empty()
   expect before.size == 5 and class.ways(home, 315, 5) == before
-  expect class.ways(home, 1000, 5).size == 5 and class.filler.timetable is none
+  expect class.ways(home, 1000, 5).size == 5 and class.filler.timetable.is_empty()
 }
 
 test "easy phrases don't add up to a timetable" {
@@ -56,7 +56,7 @@ test "easy phrases don't add up to a timetable" {
   var class = Class.new(book, model.every_figure(book))
   class.filler.wasted = waste_before_timetable / 2
   for _ in 0..200 { expect class.ways(home, 315, 1).size == 1 }
-  expect class.filler.timetable is none and class.filler.wasted < waste_forgiven
+  expect class.filler.timetable.is_empty() and class.filler.wasted < waste_forgiven
 }
 
 test "a timetable takes over if nearly every walk is a dead end" {
@@ -71,9 +71,9 @@ test "a timetable takes over if nearly every walk is a dead end" {
   home = samples.home(book)
   var class = Class.new(book, model.every_figure(book))
   before = class.ways(home, 318, 5)
-  expect before.size == 5 and class.filler.timetable is none
+  expect before.size == 5 and class.filler.timetable.is_empty()
   expect class.ways(home, 671, 1).is_empty()
-  expect class.filler.timetable is not none
+  expect not class.filler.timetable.is_empty()
   expect class.ways(home, 318, 5) == before
   expect class.ways(home, 1000, 5).size == 5
 }

@@ -1,6 +1,9 @@
 // The timetable, which says whether a state can get home in exactly so many beats, in time with the
 // music. It's worked backward from home at the end of a strain, and has a layer for each beat.
 //
+// It serves plain phrases too. Every way fits strains of one beat, so a timetable for those says
+// which lengths can be filled without any music.
+//
 // A layer has a set of ranks for each block. The same sets soon come round again, so each is kept
 // once, and so is each step from some sets to the next. After that, a layer costs next to nothing.
 part proofs/timetable
@@ -23,28 +26,39 @@ data Exit { after: Size, beats: u8, map: RowMap }
 data Goal { block: Size, ends: List<Size> }
 
 // layers[beats][block] is a place in `sets`, where the empty set is first. So is starts[goal],
-// which has the ranks that reach that goal by some exit.
+// which has the ranks that reach that goal by some exit. They're all empty until the table is first
+// asked to cover some beats.
 pub type Timetable {
   pub readonly strain: Strain,
-  exits: List<List<Exit>>,
-  sets: Set<Ranks>,
-  starts: Map<Goal, Size>,
-  layers: List<List<Size>>,
+  exits: List<List<Exit>> = [],
+  sets: Set<Ranks> = Set(),
+  starts: Map<Goal, Size> = Map(),
+  layers: List<List<Size>> = [],
 }
 
 // The table misses no way that fits the music, as far as it has been made.
 pub spec fn Timetable.is_sound(self, graph: Graph) -> Bool {
   opaque
+  if @layers.is_empty() { return true }
   are_exits_of(@exits, graph)
     and are_starts(@starts, @sets, @exits)
-    and @layers.size > 0
     and every beats, layer in @layers {
       layer.size == @exits.size and misses_no_way(layer, @sets, graph, beats, @strain)
     }
 }
 
-pub fn Timetable.new(graph: Graph, strain: Strain) -> Timetable {
-  claim result.is_sound(graph), result.strain == strain
+// A new table is empty, and costs nothing.
+pub fn Timetable.new(strain: Strain) -> Timetable {
+  claim result.strain == strain, every graph: Graph { result.is_sound(graph) }
+
+  Timetable { strain }
+}
+
+pub fn Timetable.is_empty(self) -> Bool { @layers.is_empty() }
+
+// Returns a table with just the layer for no beats.
+fn Timetable.at_home(graph: Graph, strain: Strain) -> Timetable {
+  claim result.is_sound(graph), result.strain == strain, result.layers.size > 0
 
   exits = List.filled_by(graph.block_count(), block => {
     graph.exits(block).map(link => Exit {
@@ -65,11 +79,11 @@ pub fn Timetable.new(graph: Graph, strain: Strain) -> Timetable {
 // The table then covers that many.
 pub fn Timetable.first_fit(
   edit self,
+  graph: Graph,
   state: State,
   count: Size,
   least: Size,
   most: Size,
-  graph: ProofOnly<Graph>,
 ) -> Size? {
   proved require @is_sound(graph)
   claim @is_sound(graph), @strain == old @strain
@@ -82,7 +96,7 @@ pub fn Timetable.first_fit(
 
   for beats in least..=most {
     if (count + beats) % @strain != 0 { continue }
-    @cover(beats, graph)
+    @cover(graph, beats)
     if @fits(state, beats) { return beats }
   }
 
@@ -90,14 +104,17 @@ pub fn Timetable.first_fit(
 }
 
 // Makes the table answer for ways of up to this many beats.
-pub fn Timetable.cover(edit self, beats: Size, graph: ProofOnly<Graph>) {
+pub fn Timetable.cover(edit self, graph: Graph, beats: Size) {
   proved require @is_sound(graph)
   claim @is_sound(graph), @strain == old @strain
 
+  if @is_empty() { self = Timetable.at_home(graph, @strain) }
   while @layers.size <= beats {
+    invariant @is_sound(graph), @layers.size > 0
+
     var layer = List<Size>()
     for block in 0..@exits.size {
-      invariant @is_sound(graph), layer.size == block
+      invariant @is_sound(graph), @layers.size > 0, layer.size == block
       invariant misses_no_way(layer, @sets, graph, @layers.size, @strain)
 
       goal = @next_goal(block)

@@ -7,10 +7,10 @@ import ./samples { after, squares }
 // ends a strain.
 fn compare(book: Book, taught: [Size], start: Floor, strain: Strain, most: Size) -> Timetable {
   graph = Graph.new(book, taught)
-  var table = Timetable.new(graph, strain)
+  var table = Timetable.new(strain)
   for beats, count in model.count_ways(book, taught, Floor { ..start, strain }, most, 1) {
     if (start.count + beats) % strain != 0 { continue }
-    table.cover(beats, proof_only(graph))
+    table.cover(graph, beats)
     expect table.fits(State.of(start), beats) == (count > 0)
   }
 
@@ -61,9 +61,9 @@ test "a timetable for strains of one beat has every length that long figures can
 test "the timetable stops growing once its sets come round again" {
   example = squares()
   graph = Graph.new(example, samples.beginners(example))
-  var table = Timetable.new(graph, 16)
-  table.cover(512, proof_only(graph))
+  var table = Timetable.new(16)
+  table.cover(graph, 512)
   sizes = (table.sets.size, table.starts.size)
-  table.cover(1024, proof_only(graph))
+  table.cover(graph, 1024)
   expect (table.sets.size, table.starts.size) == sizes
 }

@@ -90,7 +90,8 @@ proof fn block_is_done(
   goal: Goal,
   place: Size,
 ) {
-  require before.is_sound(graph), before.is_next_goal(goal), goal.block == layer.size
+  require before.is_sound(graph), before.layers.size > 0
+  require before.is_next_goal(goal), goal.block == layer.size
   require misses_no_way(layer, before.sets, graph, before.layers.size, before.strain)
   require identical(after, Timetable { ..before, sets: after.sets, starts: after.starts })
   require is_start_of(before.sets, after.sets), are_starts(after.starts, after.sets, after.exits)
