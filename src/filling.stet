@@ -14,7 +14,7 @@ import ./music { can_come_before, max_phrase_beats }
 import ./options { Opening, Option, Options }
 import ./states { Graph, State }
 import ./timetable { Timetable }
-import ./trail { Trail }
+import ./variety { Variety }
 
 // A state that has no way home in exactly this many beats.
 data DeadEnd { state: State, beats: u16 }
@@ -47,19 +47,9 @@ const waste_forgiven = 10_000
 // until it has been taken.
 data Branch { option: Option, first: u32 = 0, end: u32 = 0 }
 
-// How often a figure has been called in the way that's being walked, and in the earlier ones.
-data Uses { here: u16 = 0, earlier: u32 = 0 }
-
 // The root is where the opening ends. `path` has the branches that the walk has taken, from the
 // root at 0, and `left` is how many of the beats after the opening it has yet to fill.
-type Tree {
-  opening: Opening,
-  branches: List<Branch>,
-  uses: List<Uses>,
-  path: List<Size>,
-  trail: Trail,
-  left: Int,
-}
+type Tree { branches: List<Branch>, path: List<Size>, left: Int, variety: Variety }
 
 // Nothing that it has learned rules out a way that exists.
 pub spec fn Filler.is_sound(self, graph: Graph) -> Bool {
@@ -284,41 +274,25 @@ inline fn DeadEnd.slot(self) -> Size {
   states.slot_for(@state.position_key() ^ (u64(@beats) << 48), remembered_dead_ends)
 }
 
-// A chosen figure counts for variety just as if the walk had taken it.
 fn Tree.new(graph: Graph, opening: Opening, beats: u16) -> Tree {
   claim result.is_new(opening.end(), beats)
 
-  var trail = Trail.new(beats / 4), uses = List.filled(graph.lesson_count, Uses {})
-  trail.push(opening.start)
-  if opening.chosen is some(option) {
-    trail.push(option.next)
-    uses[option.lesson].here = 1
-  }
-
   root = Branch { option: Option { next: opening.end(), lesson: 0, beats: 0 } }
-  Tree { opening, branches: [root], uses, path: [0], trail, left: beats }
+  Tree { branches: [root], path: [0], left: beats, variety: Variety.new(graph, opening, beats) }
 }
 
-// What matters most is not to repeat a figure in this way, then to go somewhere new, and then to
-// differ from the earlier ways.
 inline fn Tree.freshest(self, first: Size, end: Size) -> Size {
   claim first <= result < end
 
   if end - first == 1 { return first }
-  place = @branches[first..end].find_min_by(branch => {
-    Option { next, lesson, .. } = branch.option
-    staleness = 2 * Int(@uses[lesson].here) + Int(@trail.last_visit(next) is not none)
-    (staleness, (u64(@uses[lesson].earlier) << 32) | u64(lesson))
-  })
-
+  place = @branches[first..end].find_min_by(branch => @variety.staleness(branch.option))
   first + (place else panic("there's a branch to choose"))
 }
 
 inline fn Tree.advance(edit self, to: Size) {
   option = @branches[to].option
   @path.push(to)
-  @trail.push(option.next)
-  @uses[option.lesson].here += 1
+  @variety.advance(option)
   @left -= option.beats
 }
 
@@ -326,8 +300,7 @@ inline fn Tree.advance(edit self, to: Size) {
 inline fn Tree.retreat(edit self) -> Size {
   from = @path.pop() else panic("the path begins at the root")
   option = @branches[from].option
-  _ = @trail.pop()
-  @uses[option.lesson].here -= 1
+  @variety.retreat(option)
   @left += option.beats
   from
 }
@@ -343,8 +316,7 @@ inline fn Tree.cut(edit self, child: Size) {
 // enough, since a later walk backs out of any branch that's left empty.
 fn Tree.take_way(edit self) -> List<Option> {
   way = @path[1..].map(at => @branches[at].option)
-  for option in way { @uses[option.lesson].earlier += 1 }
-  if @opening.chosen is some(option) { @uses[option.lesson].earlier += 1 }
+  @variety.remember(way)
   @cut(@retreat())
   while @path.size > 1 { _ = @retreat() }
   way
