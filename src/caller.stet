@@ -4,7 +4,8 @@ part proofs/caller
 import ./book { Book }
 import ./distance { Distances }
 import ./figure { leads }
-import ./filling { Filler }
+import ./filling
+import ./guide { Guide }
 import ./music {
   PhraseBeats, Strain, can_come_after, fits_before, max_fitting_beats, max_phrase_beats,
 }
@@ -21,10 +22,10 @@ pub type Caller {
   pub readonly taught: List<Size>,
   graph: Graph,
   distances: Distances,
-  filler: Filler,
+  guide: Guide,
   timetable: Timetable,  // This is for the last strain that was asked about.
 }
-  claim @graph.covers(@book, @taught), @distances.is_sound(@graph), @filler.is_sound(@graph)
+  claim @graph.covers(@book, @taught), @distances.is_sound(@graph), @guide.is_sound(@graph)
   claim @timetable.is_sound(@graph)
   claim every method { identical(@book, old @book) and @taught == old @taught }
 
@@ -38,7 +39,7 @@ pub fn Caller.new(take book: Book, take taught: List<Size>) -> Caller {
 
   graph = Graph.new(book, taught)
   distances = Distances.new(graph)
-  Caller { book, taught, graph, distances, filler: Filler.new(), timetable: Timetable.new(1) }
+  Caller { book, taught, graph, distances, guide: Guide.new(), timetable: Timetable.new(1) }
 }
 
 // Returns up to `count` ways home, which fill the phrase if there is one, fit the music if there's
@@ -61,7 +62,7 @@ pub fn Caller.ways(edit self, question: Question, count: Int) -> List<Way> {
   }
 
   routes = if question.phrase is some(beats) {
-    @filler.ways(@graph, edit @distances, opening, u16(beats - opening.beats()), count)
+    filling.ways(@graph, edit @distances, edit @guide, opening, u16(beats - opening.beats()), count)
   } else {
     quickest.ways(@graph, edit @distances, opening.end(), count)
   }

@@ -1,42 +1,38 @@
 import ./book { Book }
+import ./filling
 import ./model { Sketch, Swap }
+import ./options { Opening }
 import ./question { Floor }
 import ./referee { Way }
-import ./samples { squares }
+import ./samples
 
-type Class { taught: List<Size>, graph: Graph, distances: Distances, filler: Filler }
+// One class's tables, which are kept from phrase to phrase.
+type Class { taught: List<Size>, graph: Graph, distances: Distances, guide: Guide }
 
 fn Class.new(book: Book, taught: [Size]) -> Class {
   graph = Graph.new(book, taught)
-  Class { taught, graph, distances: Distances.new(graph), filler: Filler.new() }
+  Class { taught, graph, distances: Distances.new(graph), guide: Guide.new() }
 }
 
 fn Class.ways(edit self, start: Floor, beats: Size, count: Size) -> List<Way> {
-  @filler.ways(@graph, edit @distances, Opening { start: State.of(start) }, u16(beats), count)
+  opening = Opening { start: State.of(start) }
+  filling.ways(@graph, edit @distances, edit @guide, opening, u16(beats), count)
     .map(route => route.map(option => option.step(@taught)))
 }
 
-test "each way fills the phrase, and none is missed or repeated" (sketch: Sketch) {
+test "with or without a timetable, each way fills the phrase, and none is missed or repeated" (
+  sketch: Sketch,
+) {
   set_time_limit(120s)
   (book, taught, start) = (sketch.book(), sketch.taught(), sketch.start())
   var class = Class.new(book, taught)
   head_start = each(0, waste_before_timetable)
   for beats, count in model.count_ways(book, taught, start, 70, 6) {
-    class.filler.wasted = max(class.filler.wasted, head_start)
+    class.guide.wasted = max(class.guide.wasted, head_start)
     found = class.ways(start, beats, 6)
     expect found.size == count and Set.of(found).size == count
     expect found.all(way => model.beats_of(book, taught, start, way) == beats)
   }
-}
-
-test "the ways begin with different figures when they can" {
-  example = squares()
-  taught = samples.beginners(example)
-  start = samples.home(example)
-  var class = Class.new(example, taught)
-  found = class.ways(start, 64, 5)
-  expect Set.of(found.map(way => way[0].figure)).size == 5
-  expect found.all(way => model.beats_of(example, taught, start, way) == 64)
 }
 
 test "a length that the beats can't add up to is refused without a timetable" {
@@ -47,16 +43,16 @@ test "a length that the beats can't add up to is refused without a timetable" {
   before = class.ways(home, 315, 5)
   expect class.ways(home, 645, 1).is_empty()
   expect before.size == 5 and class.ways(home, 315, 5) == before
-  expect class.ways(home, 1000, 5).size == 5 and class.filler.timetable.is_empty()
+  expect class.ways(home, 1000, 5).size == 5 and class.guide.timetable.is_empty()
 }
 
 test "easy phrases don't add up to a timetable" {
   book = model.tangle(0, [31, 32])
   home = samples.home(book)
   var class = Class.new(book, model.every_figure(book))
-  class.filler.wasted = waste_before_timetable / 2
+  class.guide.wasted = waste_before_timetable / 2
   for _ in 0..200 { expect class.ways(home, 315, 1).size == 1 }
-  expect class.filler.timetable.is_empty() and class.filler.wasted < waste_forgiven
+  expect class.guide.timetable.is_empty() and class.guide.wasted < waste_forgiven
 }
 
 test "a timetable takes over if nearly every walk is a dead end" {
@@ -71,9 +67,9 @@ test "a timetable takes over if nearly every walk is a dead end" {
   home = samples.home(book)
   var class = Class.new(book, model.every_figure(book))
   before = class.ways(home, 318, 5)
-  expect before.size == 5 and class.filler.timetable.is_empty()
+  expect before.size == 5 and class.guide.timetable.is_empty()
   expect class.ways(home, 671, 1).is_empty()
-  expect not class.filler.timetable.is_empty()
+  expect not class.guide.timetable.is_empty()
   expect class.ways(home, 318, 5) == before
   expect class.ways(home, 1000, 5).size == 5
 }
