@@ -15,18 +15,17 @@ import ./quickest
 import ./referee { Step, Way, begins_as_chosen, is_way, length, obeys_rules }
 import ./states { Graph, State }
 import ./survey
-import ./timetable { Timetable }
 
 pub type Caller {
   pub readonly book: Book,
   pub readonly taught: List<Size>,
   graph: Graph,
   distances: Distances,
-  guide: Guide,
-  timetable: Timetable,  // This is for the last strain that was asked about.
+  plain_guide: Guide,   // This is for phrases without a strain.
+  strain_guide: Guide,  // This is for the last strain that was asked about.
 }
-  claim @graph.covers(@book, @taught), @distances.is_sound(@graph), @guide.is_sound(@graph)
-  claim @timetable.is_sound(@graph)
+  claim @graph.covers(@book, @taught), @distances.is_sound(@graph)
+  claim @plain_guide.is_sound(@graph), @plain_guide.is_plain(), @strain_guide.is_sound(@graph)
   claim every method { identical(@book, old @book) and @taught == old @taught }
 
 // The claims leave out ways of a trillion beats or more, which would take millennia to dance.
@@ -39,7 +38,7 @@ pub fn Caller.new(take book: Book, take taught: List<Size>) -> Caller {
 
   graph = Graph.new(book, taught)
   distances = Distances.new(graph)
-  Caller { book, taught, graph, distances, guide: Guide.new(), timetable: Timetable.new(1) }
+  Caller { book, taught, graph, distances, plain_guide: Guide.new(1), strain_guide: Guide.new(1) }
 }
 
 // Returns up to `count` ways home, which fill the phrase if there is one, fit the music if there's
@@ -62,7 +61,8 @@ pub fn Caller.ways(edit self, question: Question, count: Int) -> List<Way> {
   }
 
   routes = if question.phrase is some(beats) {
-    filling.ways(@graph, edit @distances, edit @guide, opening, u16(beats - opening.beats()), count)
+    rest = u16(beats - opening.beats())
+    filling.ways(@graph, edit @distances, edit @plain_guide, opening, rest, count)
   } else {
     quickest.ways(@graph, edit @distances, opening.end(), count)
   }
@@ -117,11 +117,12 @@ fn Caller.ways_in_time(
   spent = opening.beats()
   if not can_come_after(strain, spent, floor.count) { return [] }
 
-  if @timetable.strain != strain { @timetable = Timetable.new(strain) }
+  if @strain_guide.timetable.strain != strain { @strain_guide = Guide.new(strain) }
   (least, most) = ((phrase else spent) - spent, (phrase else max_fitting_beats) - spent)
-  rest =
-    @timetable.first_fit(@graph, opening.end(), floor.count + spent, least, most) else return []
-  routes = filling.ways_in_time(@graph, @distances, @timetable, opening, u16(rest), count)
+  rest = @strain_guide.timetable.first_fit(@graph, opening.end(), floor.count + spent, least, most)
+    else return []
+  routes = filling.ways(@graph, edit @distances, edit @strain_guide, opening, u16(rest), count)
+  if routes.is_empty() { panic("some way accounts for each bit of the timetable") }
   @approved(Question { ..question, phrase: spent + rest }, opening, routes)
 }
 

@@ -1,15 +1,13 @@
 // Finds ways of an exact length, by a walk that always takes the figure that gives most variety,
-// and backs up from a dead end. A guide says which figures are worth trying.
-//
-// With a strain, the timetable steers the same walk, and leaves no dead ends to learn from.
+// and backs up from a dead end. A guide says which figures are worth trying, and with a strain,
+// which fit the music.
 part proofs/filling
 
 import ./distance { Distances }
 import ./guide { DeadEnd, Guide }
-import ./music { can_come_before, max_phrase_beats }
+import ./music { max_phrase_beats }
 import ./options { Opening, Option, Options }
 import ./states { Graph, State }
-import ./timetable { Timetable }
 import ./variety { Variety }
 
 // The ways that haven't been offered yet are a tree, which grows as it's walked. A branch is cut
@@ -22,7 +20,7 @@ data Branch { option: Option, first: u32 = 0, end: u32 = 0 }
 type Tree { branches: List<Branch>, path: List<Size>, left: Int, variety: Variety }
 
 // Returns `count` different ways to follow the opening in exactly that many beats, or all of them
-// if there are fewer.
+// if there are fewer. With a strain, the guide's timetable has to cover that many.
 pub fn ways(
   graph: Graph,
   edit distances: Distances,
@@ -34,8 +32,10 @@ pub fn ways(
   require count > 0
   proved require beats <= max_phrase_beats
   proved require distances.is_sound(graph), guide.is_sound(graph)
-  claim distances.is_sound(graph), guide.is_sound(graph)
-  claim if graph.has_way(opening.end(), beats) { result.size > 0 }
+  claim distances.is_sound(graph),
+    guide.is_sound(graph),
+    guide.timetable.strain == old guide.timetable.strain
+  claim if guide.is_plain() and graph.has_way(opening.end(), beats) { result.size > 0 }
 
   start = opening.end()
   proof if graph.has_way(start, beats) { is_not_ruled_out(graph, distances, start, beats) }
@@ -61,23 +61,27 @@ simd fn walk_home(
   edit tree: Tree,
 ) -> Bool {
   proved require distances.is_sound(graph), guide.is_sound(graph)
-  claim distances.is_sound(graph), guide.is_sound(graph)
-  spec has_way = (old tree).is_new_with_way(graph)
+  claim distances.is_sound(graph),
+    guide.is_sound(graph),
+    guide.timetable.strain == old guide.timetable.strain
+  spec has_way = (old guide).is_plain() and (old tree).is_new_with_way(graph)
   claim if has_way { result }
 
   // The last so many branches on the path were sprouted by this walk.
   var fresh: Size = 0
   while tree.left > 0 {
-    // If the phrase has a way, the tree never loses the last of them.
     invariant distances.is_sound(graph),
       guide.is_sound(graph),
-      tree.keeps_ways(graph, fresh, has_way)
+      guide.timetable.strain == old guide.timetable.strain
+
+    // If a plain phrase has a way, the tree never loses the last of them.
+    invariant if guide.is_plain() { tree.keeps_ways(graph, fresh, has_way) }
 
     at = tree.path[tree.path.size - 1]
     if tree.branches[at].first == 0 {
       spec before = tree
       sprout(graph, distances, guide, edit tree, at)
-      proof sprouting_keeps_ways(before, tree, graph, fresh, has_way)
+      proof if guide.is_plain() { sprouting_keeps_ways(before, tree, graph, fresh, has_way) }
       fresh += 1
     }
 
@@ -85,7 +89,7 @@ simd fn walk_home(
     Branch { option, first, end } = tree.branches[at]
     if first < end {
       tree.advance(tree.freshest(first, end))
-      proof advancing_keeps_ways(before, tree, graph, fresh, has_way)
+      proof if guide.is_plain() { advancing_keeps_ways(before, tree, graph, fresh, has_way) }
       continue
     }
 
@@ -100,7 +104,7 @@ simd fn walk_home(
 
     spec pruned = tree
     tree.cut(tree.retreat())
-    proof cutting_keeps_ways(pruned, tree, graph, fresh, has_way)
+    proof if guide.is_plain() { cutting_keeps_ways(pruned, tree, graph, fresh, has_way) }
   }
 
   true
@@ -110,13 +114,14 @@ simd fn walk_home(
 inline fn sprout(graph: Graph, distances: Distances, guide: Guide, edit tree: Tree, at: Size) {
   proved require distances.is_sound(graph), guide.is_sound(graph), tree.left > 0
   claim tree.path == old tree.path, tree.left == old tree.left
-  claim sprouts(old tree.branches, tree.branches, at), has_heir(tree.branches, graph, at, tree.left)
+  claim sprouts(old tree.branches, tree.branches, at)
+  claim if guide.is_plain() { has_heir(tree.branches, graph, at, tree.left) }
 
   here = DeadEnd { state: tree.branches[at].option.next, beats: u16(tree.left) }
   tree.branches[at].first = u32(tree.branches.size)
   if not guide.remembers(here) {
     for option in Options(graph, distances, here.state) {
-      invariant if graph.has_way(here.state, here.beats) {
+      invariant if guide.is_plain() and graph.has_way(here.state, here.beats) {
         _rest.has_way(here.beats)
           or any_leads_home(
             tree.branches,
@@ -134,69 +139,6 @@ inline fn sprout(graph: Graph, distances: Distances, guide: Guide, edit tree: Tr
   }
 
   tree.branches[at].end = u32(tree.branches.size)
-}
-
-// Returns `count` different ways to follow the opening that fit the music in exactly that many
-// beats, or all of them if there are fewer. The timetable has to say that there's one.
-pub fn ways_in_time(
-  graph: Graph,
-  distances: Distances,
-  table: Timetable,
-  opening: Opening,
-  beats: u16,
-  count: Int,
-) -> List<List<Option>> {
-  require count > 0
-  proved require beats <= max_phrase_beats
-  claim result.size > 0
-
-  if beats == 0 { return [[]] }
-
-  var tree = Tree.new(graph, opening, beats), found = List<List<Option>>()
-  while found.size < count and tree.walk_in_time(graph, distances, table) {
-    found.push(tree.take_way())
-  }
-
-  if found.is_empty() { panic("some way accounts for each bit of the timetable") }
-  found
-}
-
-// Walks from the root to the end of a way, or returns false if there's none left.
-simd fn Tree.walk_in_time(edit self, graph: Graph, distances: Distances, table: Timetable) -> Bool {
-  while @left > 0 {
-    at = @path[@path.size - 1]
-    if @branches[at].first == 0 { @sprout_in_time(graph, distances, table, at) }
-
-    Branch { first, end, .. } = @branches[at]
-    if first < end {
-      @advance(@freshest(first, end))
-      continue
-    }
-
-    if @path.size == 1 { return false }
-    @cut(@retreat())
-  }
-
-  true
-}
-
-// Gives the branch a child for each figure that fits the music, and leaves a way home that does.
-inline fn Tree.sprout_in_time(
-  edit self,
-  graph: Graph,
-  distances: Distances,
-  table: Timetable,
-  at: Size,
-) {
-  @branches[at].first = u32(@branches.size)
-  for option in Options(graph, distances, @branches[at].option.next) {
-    rest = Size.of(@left - option.beats) else continue
-    if can_come_before(table.strain, option.beats, rest) and table.fits(option.next, rest) {
-      @branches.push(Branch { option })
-    }
-  }
-
-  @branches[at].end = u32(@branches.size)
 }
 
 fn Tree.new(graph: Graph, opening: Opening, beats: u16) -> Tree {

@@ -1,12 +1,15 @@
 // Says which figures might still lead home in the beats that are left, and learns from dead ends.
 //
-// The distance table rules out the figures that leave too few beats, and a state with beats to
-// spare can nearly always use them up, so a walk seldom meets many dead ends. When it does, the
-// table of lengths follows it, and rules out beats that can't add up. If that isn't enough either,
-// so does a timetable for strains of one beat, which every way fits. That rules out every dead end,
-// as far as it has been made.
+// For a plain phrase, the distance table rules out the figures that leave too few beats. A state
+// with beats to spare can nearly always use them up, so a walk seldom meets many dead ends. When it
+// does, the table of lengths follows it, and rules out beats that can't add up. If that isn't
+// enough either, so does a timetable for strains of one beat, which every way fits. That rules out
+// every dead end, as far as it has been made.
+//
+// With a strain, the timetable is made before the walk, and leaves no dead ends to learn from.
 import ./distance { Distances }
 import ./lengths { Lengths }
+import ./music { Strain, can_come_before }
 import ./options { Option }
 import ./states { Graph, State }
 import ./timetable { Timetable }
@@ -20,7 +23,7 @@ pub type Guide {
   dead_ends: List<DeadEnd> = [],
   wasted: Size = 0,
   lengths: Lengths,
-  timetable: Timetable,
+  pub timetable: Timetable,
 }
 
 const remembered_dead_ends = 2048
@@ -39,14 +42,19 @@ const waste_forgiven = 10_000
 
 // Nothing that it has learned rules out a way that exists.
 pub spec fn Guide.is_sound(self, graph: Graph) -> Bool {
-  (every dead_end in @dead_ends { not graph.has_way(dead_end.state, dead_end.beats) })
-    and @lengths.is_sound(graph)
+  @lengths.is_sound(graph)
     and @timetable.is_sound(graph)
-    and @timetable.strain == 1
+    and if @is_plain() {
+      every dead_end in @dead_ends { not graph.has_way(dead_end.state, dead_end.beats) }
+    }
 }
 
-pub fn Guide.new() -> Guide {
-  Guide { lengths: Lengths.new(), timetable: Timetable.new(1) }
+// The music rules out no way.
+pub spec fn Guide.is_plain(self) -> Bool { @timetable.strain == 1 }
+
+// Plain phrases have a strain of 1.
+pub fn Guide.new(strain: Strain) -> Guide {
+  Guide { lengths: Lengths.new(), timetable: Timetable.new(strain) }
 }
 
 pub inline fn Guide.remembers(self, dead_end: DeadEnd) -> Bool {
@@ -62,25 +70,29 @@ pub inline fn Guide.allows(
   graph: ProofOnly<Graph>,
 ) -> Bool {
   proved require distances.is_sound(graph), @is_sound(graph)
-  claim if graph.has_way(option.next, Int(left) - option.beats) { result }
+  claim if @is_plain() and graph.has_way(option.next, Int(left) - option.beats) { result }
 
-  rest = Int(left) - option.beats
+  rest = Size.of(Int(left) - option.beats) else return false
   proof if graph.has_way(option.next, rest) {
     distance.never_overestimates(distances, graph, option.next, rest)
     states.fits_one_beat(graph, option.next, rest)
   }
 
-  distances.may_be_within(option.next, rest)
-    and @lengths.may_fit(option.next, rest)
-    and @timetable.may_fit(option.next, rest)
+  // Where the timetable has an answer, it's exact.
+  if @timetable.covers(rest) {
+    return can_come_before(@timetable.strain, option.beats, rest)
+      and @timetable.fits(option.next, rest)
+  }
+
+  distances.may_be_within(option.next, rest) and @lengths.may_fit(option.next, rest)
 }
 
 // Each dead end pays for a row of lengths. Enough of them pay for a larger distance table, and
 // after that for the timetable.
 pub inline fn Guide.note(edit self, graph: Graph, edit distances: Distances, dead_end: DeadEnd) {
   proved require distances.is_sound(graph), @is_sound(graph)
-  proved require not graph.has_way(dead_end.state, dead_end.beats)
-  claim distances.is_sound(graph), @is_sound(graph)
+  proved require if @is_plain() { not graph.has_way(dead_end.state, dead_end.beats) }
+  claim distances.is_sound(graph), @is_sound(graph), @timetable.strain == old @timetable.strain
 
   if @dead_ends.is_empty() { @dead_ends = List.filled(remembered_dead_ends, dead_end) }
   @dead_ends[dead_end.slot()] = dead_end

@@ -11,7 +11,7 @@ type Class { taught: List<Size>, graph: Graph, distances: Distances, guide: Guid
 
 fn Class.new(book: Book, taught: [Size]) -> Class {
   graph = Graph.new(book, taught)
-  Class { taught, graph, distances: Distances.new(graph), guide: Guide.new() }
+  Class { taught, graph, distances: Distances.new(graph), guide: Guide.new(1) }
 }
 
 fn Class.ways(edit self, start: Floor, beats: Size, count: Size) -> List<Way> {

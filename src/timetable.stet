@@ -139,14 +139,7 @@ pub fn Timetable.fits(self, state: State, beats: Size) -> Bool {
   (word >> (number % row_size)) & 1 == 1
 }
 
-// Returns false if the table covers that many beats, and shows that no way that fits takes them.
-pub inline fn Timetable.may_fit(self, state: State, beats: Size) -> Bool {
-  claim every graph: Graph {
-    if @is_sound(graph) and graph.has_way_in_time(state, beats, @strain) { result }
-  }
-
-  beats >= @layers.size or @fits(state, beats)
-}
+pub inline fn Timetable.covers(self, beats: Size) -> Bool { beats < @layers.size }
 
 // Returns the block's goal in the layer that's to be made next.
 fn Timetable.next_goal(self, block: Size) -> Goal {
