@@ -1,23 +1,13 @@
 // Finds ways of an exact length, by a walk that always takes the figure that gives most variety,
 // and backs up from a dead end. A guide says which figures are worth trying, and with a strain,
 // which fit the music.
-part proofs/filling
-
 import ./distance { Distances }
 import ./guide { DeadEnd, Guide }
 import ./music { max_phrase_beats }
-import ./options { Opening, Option, Options }
+import ./options { Opening, Option }
+import ./rank
 import ./states { Graph, State }
-import ./variety { Variety }
-
-// The ways that haven't been offered yet are a tree, which grows as it's walked. A branch is cut
-// off once it has no way left to offer. Its children are branches[first..end], and `first` is 0
-// until it has been taken.
-data Branch { option: Option, first: u32 = 0, end: u32 = 0 }
-
-// The root is where the opening ends. `path` has the branches that the walk has taken, from the
-// root at 0, and `left` is how many of the beats after the opening it has yet to fill.
-type Tree { branches: List<Branch>, path: List<Size>, left: Int, variety: Variety }
+import ./tree { Branch, Tree, advancing_keeps_ways, cutting_keeps_ways, sprouting_keeps_ways }
 
 // Returns `count` different ways to follow the opening in exactly that many beats, or all of them
 // if there are fewer. With a strain, the guide's timetable has to cover that many.
@@ -80,7 +70,7 @@ simd fn walk_home(
     at = tree.path[tree.path.size - 1]
     if tree.branches[at].first == 0 {
       spec before = tree
-      sprout(graph, distances, guide, edit tree, at)
+      tree.sprout(graph, distances, guide, at)
       proof if guide.is_plain() { sprouting_keeps_ways(before, tree, graph, fresh, has_way) }
       fresh += 1
     }
@@ -97,7 +87,7 @@ simd fn walk_home(
 
     // A branch that had children before this walk isn't a dead end. Its ways have been offered.
     if fresh > 0 {
-      tree.branches.truncate(first)
+      tree.forget_from(first)
       guide.note(graph, edit distances, DeadEnd { state: option.next, beats: u16(tree.left) })
       fresh -= 1
     }
@@ -110,81 +100,10 @@ simd fn walk_home(
   true
 }
 
-// Gives the branch a child for each figure that might lead home in the beats that are left.
-inline fn sprout(graph: Graph, distances: Distances, guide: Guide, edit tree: Tree, at: Size) {
-  proved require distances.is_sound(graph), guide.is_sound(graph), tree.left > 0
-  claim tree.path == old tree.path, tree.left == old tree.left
-  claim sprouts(old tree.branches, tree.branches, at)
-  claim if guide.is_plain() { has_heir(tree.branches, graph, at, tree.left) }
+proof fn is_not_ruled_out(graph: Graph, distances: Distances, start: State, beats: u16) {
+  require distances.is_sound(graph), graph.has_way(start, beats)
+  claim beats % graph.unit == 0, distances.estimate(start) <= beats
 
-  here = DeadEnd { state: tree.branches[at].option.next, beats: u16(tree.left) }
-  tree.branches[at].first = u32(tree.branches.size)
-  if not guide.remembers(here) {
-    for option in Options(graph, distances, here.state) {
-      invariant if guide.is_plain() and graph.has_way(here.state, here.beats) {
-        _rest.has_way(here.beats)
-          or any_leads_home(
-            tree.branches,
-            graph,
-            (old tree.branches).size,
-            tree.branches.size,
-            here.beats,
-          )
-      }
-
-      if guide.allows(distances, option, here.beats, proof_only(graph)) {
-        tree.branches.push(Branch { option })
-      }
-    }
-  }
-
-  tree.branches[at].end = u32(tree.branches.size)
-}
-
-fn Tree.new(graph: Graph, opening: Opening, beats: u16) -> Tree {
-  claim result.is_new(opening.end(), beats)
-
-  root = Branch { option: Option { next: opening.end(), lesson: 0, beats: 0 } }
-  Tree { branches: [root], path: [0], left: beats, variety: Variety.new(graph, opening, beats) }
-}
-
-inline fn Tree.freshest(self, first: Size, end: Size) -> Size {
-  claim first <= result < end
-
-  if end - first == 1 { return first }
-  place = @branches[first..end].find_min_by(branch => @variety.staleness(branch.option))
-  first + (place else panic("there's a branch to choose"))
-}
-
-inline fn Tree.advance(edit self, to: Size) {
-  option = @branches[to].option
-  @path.push(to)
-  @variety.advance(option)
-  @left -= option.beats
-}
-
-// Goes back one figure, and returns the branch that it has left.
-inline fn Tree.retreat(edit self) -> Size {
-  from = @path.pop() else panic("the path begins at the root")
-  option = @branches[from].option
-  @variety.retreat(option)
-  @left += option.beats
-  from
-}
-
-// Removes a child of the branch that the walk is at.
-inline fn Tree.cut(edit self, child: Size) {
-  parent = @path[@path.size - 1]
-  @branches[parent].end -= 1
-  @branches[child] = @branches[@branches[parent].end]
-}
-
-// Returns the way that has been walked, and goes back to the root. Cutting off its last figure is
-// enough, since a later walk backs out of any branch that's left empty.
-fn Tree.take_way(edit self) -> List<Option> {
-  way = @path[1..].map(at => @branches[at].option)
-  @variety.remember(way)
-  @cut(@retreat())
-  while @path.size > 1 { _ = @retreat() }
-  way
+  distance.never_overestimates(distances, graph, start, beats)
+  states.way_is_multiple(graph, start.block(), rank.ranked(start.arrangement), beats)
 }

@@ -1,18 +1,8 @@
 // Why the walk gives up only where there's no way. If a branch that this walk has sprouted has a
 // way home in the beats that are left, then so has one of the children that it still has.
-part of filling
+part of tree
 
-import ../rank
-
-proof fn is_not_ruled_out(graph: Graph, distances: Distances, start: State, beats: u16) {
-  require distances.is_sound(graph), graph.has_way(start, beats)
-  claim beats % graph.unit == 0, distances.estimate(start) <= beats
-
-  distance.never_overestimates(distances, graph, start, beats)
-  states.way_is_multiple(graph, start.block(), rank.ranked(start.arrangement), beats)
-}
-
-spec fn Tree.is_new(self, start: State, beats: Int) -> Bool {
+pub spec fn Tree.is_new(self, start: State, beats: Int) -> Bool {
   @path == [0]
     and @branches.size > 0
     and @branches[0].first == 0
@@ -20,7 +10,7 @@ spec fn Tree.is_new(self, start: State, beats: Int) -> Bool {
     and @left == beats
 }
 
-spec fn Tree.is_new_with_way(self, graph: Graph) -> Bool {
+pub spec fn Tree.is_new_with_way(self, graph: Graph) -> Bool {
   @branches.size > 0
     and @is_new(@branches[0].option.next, @left)
     and graph.has_way(@branches[0].option.next, @left)
@@ -83,7 +73,7 @@ spec fn has_fresh_parents(
     )
 }
 
-spec fn Tree.keeps_ways(self, graph: Graph, fresh: Int, has_way: Bool) -> Bool {
+pub spec fn Tree.keeps_ways(self, graph: Graph, fresh: Int, has_way: Bool) -> Bool {
   opaque
   if fresh == 0 and not has_way { return true }
   at = @path.last() else return false
@@ -112,7 +102,13 @@ spec fn sprouts(before: [Branch], after: [Branch], at: Size) -> Bool {
   is_sprouting(before, after, at) and after[at].end == after.size
 }
 
-proof fn sprouting_keeps_ways(before: Tree, after: Tree, graph: Graph, fresh: Size, has_way: Bool) {
+pub proof fn sprouting_keeps_ways(
+  before: Tree,
+  after: Tree,
+  graph: Graph,
+  fresh: Size,
+  has_way: Bool,
+) {
   require before.keeps_ways(graph, fresh, has_way),
     before.path.size > 0,
     after.path == before.path,
@@ -127,7 +123,13 @@ proof fn sprouting_keeps_ways(before: Tree, after: Tree, graph: Graph, fresh: Si
   claim after.keeps_ways(graph, fresh + 1, has_way), after.branches[at].first != 0
 }
 
-proof fn advancing_keeps_ways(before: Tree, after: Tree, graph: Graph, fresh: Size, has_way: Bool) {
+pub proof fn advancing_keeps_ways(
+  before: Tree,
+  after: Tree,
+  graph: Graph,
+  fresh: Size,
+  has_way: Bool,
+) {
   require before.keeps_ways(graph, fresh, has_way),
     before.path.size > 0,
     after.path.size == before.path.size + 1
@@ -143,7 +145,13 @@ proof fn advancing_keeps_ways(before: Tree, after: Tree, graph: Graph, fresh: Si
   claim after.keeps_ways(graph, fresh, has_way)
 }
 
-proof fn cutting_keeps_ways(before: Tree, after: Tree, graph: Graph, fresh: Size, has_way: Bool) {
+pub proof fn cutting_keeps_ways(
+  before: Tree,
+  after: Tree,
+  graph: Graph,
+  fresh: Size,
+  has_way: Bool,
+) {
   require before.path.size > 1,
     after.path == before.path[..before.path.size - 1],
     fresh > 0 or not has_way
