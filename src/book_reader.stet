@@ -3,6 +3,7 @@ import ./book { Book, Formation, is_same_name }
 import ./dancer { Group }
 import ./figure { Destinations, Figure, FigureBeats, Hand, Move, Position, max_figure_beats }
 import ./picture { Layout, Picture, SpotNumber, dancer_count }
+import ./source { Line, Source }
 
 // `line` is none for a mistake that's in no one line.
 pub data Mistake { line: Int?, message: Text }
@@ -28,11 +29,9 @@ type Draft {
 
 pub fn read_book(text: Str) -> Book {
   // An entry is a formation, the home or a figure, with the sections that follow it.
-  var draft = Draft {}, entry = List<Section>(), line = 0
-  plain = with_line_feeds(text)
-  for whole_line in lines_of(plain) {
-    line += 1
-    content = content_of(whole_line)
+  var draft = Draft {}, entry = List<Section>()
+  source = Source(text)
+  for Line { number: line, content } in source.lines() {
     word = content.words().first() else continue
     if Keyword.from_name(word) is some(keyword) {
       if keyword is :formation | :home | :figure {
@@ -56,11 +55,9 @@ pub fn read_book(text: Str) -> Book {
 
 // Returns the figures that a class has been taught, by their places in the book.
 pub fn read_class(text: Str, of: Book) -> List<Size> {
-  var taught = List<Size>(), is_taught = List.filled(of.figures.size, false), line = 0
-  plain = with_line_feeds(text)
-  for whole_line in lines_of(plain) {
-    line += 1
-    name = content_of(whole_line)
+  var taught = List<Size>(), is_taught = List.filled(of.figures.size, false)
+  source = Source(text)
+  for Line { number: line, content: name } in source.lines() {
     if book.is_blank(name) { continue }
     number = of.find_figure(name)
       else fail Mistake { line, message: "the book has no figure called '{name}'" }
@@ -69,34 +66,6 @@ pub fn read_class(text: Str, of: Book) -> List<Size> {
 
   taught
 }
-
-// CR LF comes before CR, since it's one ending.
-const other_line_endings: List<Text> = [
-  "\r\n",
-  "\r",
-  "\u{b}",
-  "\u{c}",
-  "\u{85}",
-  "\u{2028}",
-  "\u{2029}",
-]
-
-// Returns the text with an LF for each line ending.
-fn with_line_feeds(text: Str) -> Text {
-  var plain: Text = text
-  for ending in other_line_endings {
-    if plain.contains(ending) { plain = plain.replace(ending, "\n") }
-  }
-
-  plain
-}
-
-// Some editors add a byte-order mark to a file that has one already.
-fn lines_of(text: Str) -> Parts {
-  text.trim_prefix("\u{feff}").trim_prefix("\u{feff}").split('\n')
-}
-
-inline fn content_of(line: Str) -> Str { line.cut('#').0.trim() }
 
 fn Draft.add_entry(edit self, sections: [Section]) {
   for section in sections {
