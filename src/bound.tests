@@ -11,12 +11,12 @@ fn checked_bound(book: Book, taught: [Size]) -> Int? {
   var distances = Distances.new(graph)
   distances.finish(graph)
   hub = choose_hub(graph)
-  goal = rank.unrank(try distances.ranks_with_a_way(hub).first())
+  goal = rank.unrank(try distance.ranks_with_a_way(distances, hub).first())
   most = try farthest(graph, hub, goal, distances.at_least(state_in(hub, goal)))
 
-  expect distances.ranks_with_a_way(hub).size == rank_count
+  expect distance.ranks_with_a_way(distances, hub).size == rank_count
   for block in 0..graph.block_count() {
-    for ranked in distances.ranks_with_a_way(block) {
+    for ranked in distance.ranks_with_a_way(distances, block) {
       expect distances.at_least(state_in(block, rank.unrank(ranked))) <= most
     }
   }

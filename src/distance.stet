@@ -157,19 +157,6 @@ pub fn Distances.prepare(edit self, graph: Graph, asked: Size, to_come: Size) {
   @enlarge(graph, best_work.to_int() else panic("it's far less than an Int holds"))
 }
 
-// Returns the ranks in that block that have a way home, in order.
-pub fn Distances.ranks_with_a_way(self, block: Size) -> List<Rank> {
-  require @is_finished()
-  claim result.size <= rank_count
-
-  var ranks = List<Rank>()
-  for rank in 0..rank_count {
-    if @get(block, u16(rank)) is not none { ranks.push(u16(rank)) }
-  }
-
-  ranks
-}
-
 inline fn Distances.get(self, block: Size, rank: Rank) -> Int? {
   claim result == @entry(block, rank)
 

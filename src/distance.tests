@@ -18,6 +18,19 @@ fn Distances.beats_home(self, from: State) -> Int? {
   if @at_least(from) == no_way { none } else { @at_least(from) }
 }
 
+// Returns the ranks in that block that have a way home, in order.
+pub fn ranks_with_a_way(distances: Distances, block: Size) -> List<Rank> {
+  require distances.is_finished()
+  claim result.size <= rank_count
+
+  var ranks = List<Rank>()
+  for rank in 0..rank_count {
+    if distances.get(block, u16(rank)) is not none { ranks.push(u16(rank)) }
+  }
+
+  ranks
+}
+
 test "the distance table agrees with a plain search" (sketch: Sketch) {
   start = sketch.start()
   distances = finished(Graph.new(sketch.book(), sketch.taught()))
@@ -41,7 +54,7 @@ test "the whole example book brings home every arrangement in every formation" {
   example = squares()
   distances = finished(Graph.new(example, List.filled_by(example.figures.size, n => Size(n))))
   expect example.formations.size == 20
-  for block in 0..60 { expect distances.ranks_with_a_way(block).size == 40_320 }
+  for block in 0..60 { expect ranks_with_a_way(distances, block).size == 40_320 }
 }
 
 // Returns a book whose one figure has to be danced 15 times for each formation, to go right round.

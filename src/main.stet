@@ -15,7 +15,7 @@ import ./session { Session }
 import ./tracking { Refusal }
 
 // Finds sequences of figures that bring eight dancers home.
-data Options {
+data CommandLine {
   book: cli.File,       // the formations and figures
   class: cli.File,      // the figures that the class knows, one on each line
   at: Text?,            // start from this picture, with / between its rows, and not from home
@@ -30,7 +30,7 @@ data Options {
   live: Bool,           // then follow the figures that are typed, and answer after each line
 }
 
-Options is cli.Cli {
+CommandLine is cli.Cli {
   book as "BOOK",
   class as "CLASS",
   at as "--at PICTURE",
@@ -59,28 +59,28 @@ fn print(text: Str) {
   io.with_stdout(add => add(text)) catch e { fail LostOutput { reason: "{e}" } }
 }
 
-fn run(options: Options) -> u8 {
+fn run(options: CommandLine) -> u8 {
   book = read_file(options.book, text => book_reader.read_book(text))
   taught = read_file(options.class, text => book_reader.read_class(text, book))
   position = if options.at is some(drawn) { tracking.read_position(book, drawn) } else { book.home }
-  Options { last_hand, count, strain, .. } = options
+  CommandLine { last_hand, count, strain, .. } = options
   start = Floor { position, last_hand, count, strain }
   floor = tracking.follow_calls(book, start, options.after.join(","))
   first = if options.first is some(name) { tracking.read_figure(book, name) } else { none }
 
-  var helper = Caller.new(book, taught) catch _ {
+  var caller = Caller.new(book, taught) catch _ {
     fail Refusal { message: "some way home is longer than the {distance.max_beats} beats that fit" }
   }
 
   style = Style { way_count: options.ways, has_pictures: options.pictures }
-  reporter = Reporter.new(helper.book, style)
-  answer = reporter.answer(edit helper, Question { floor, phrase: options.beats, first })
+  reporter = Reporter.new(caller.book, style)
+  answer = reporter.answer(edit caller, Question { floor, phrase: options.beats, first })
   print(answer.text)
   if not options.live {
     return if answer.has_way { 0 } else { 1 }
   }
 
-  converse(Session.new(helper, reporter, floor))
+  converse(Session.new(caller, reporter, floor))
   0
 }
 
@@ -113,7 +113,7 @@ fn converse(take live: Session) {
 }
 
 fn main() -> u8 {
-  options = cli.read<Options>("call-home") catch e { return cli.report(e) }
+  options = cli.read<CommandLine>("call-home") catch e { return cli.report(e) }
   run(options) catch failure {
     match failure {
       // The library escapes every other control character.
