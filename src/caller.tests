@@ -1,4 +1,4 @@
-import random
+import random { Rng }
 import ./model { Sketch, Swap }
 import ./plain { Atlas }
 import ./samples { squares }
@@ -49,31 +49,93 @@ test "the nearest shorter and longer phrases that can be filled are found" {
   expect caller.nearest_phrases(Question { floor, phrase: 1024 }) == [1008]
 }
 
-// Asks about floors all over the book, with phrases of up to `longest` beats. One caller answers
-// every question, and a new one answers each too.
-fn compare_with_plain(book: Book, taught: [Size], start: Floor, longest: Size, questions: Size) {
+// The kinds of question to ask. In each, every other question has a phrase.
+type Mix =
+  | without_music(longest_phrase: Size)
+  | in_time(strains: List<Strain>)
+  | with_first(strains: List<Strain>)
+
+// A question's place among all that are asked.
+data Turn { number: Size, total: Size }
+
+// Asks about floors all over the book. One caller answers every question, and a new one answers
+// each too.
+fn compare_with_plain(book: Book, taught: [Size], start: Floor, mix: Mix, total: Size) {
   var atlas = Atlas.new(book, taught, start), rng = random.new(1)
   var veteran = Caller.new(book, taught)
   unasked = copy veteran
-  for question in 0..questions {
-    place = rng.below(min(atlas.floors.size, 1 << min(question, 30)))
-    floor = atlas.floors[place]
-    phrase: PhraseBeats? = if question % 2 == 0 { none } else { min(rng.below(longest) + 1, 1024) }
+  for number in 0..total {
+    place = rng.below(min(atlas.floors.size, 1 << min(number, 30)))
+    (floor, turn) = (atlas.floors[place], Turn { number, total })
+    question = match mix {
+      :without_music(longest_phrase) => ask_without_music(floor, turn, longest_phrase, edit rng)
+      :in_time(strains) => ask_in_time(floor, turn, strains, edit rng)
+      :with_first(strains) => {
+        first = choose_figure(book, taught, floor, edit rng)
+        ask_with_first(book, floor, first, turn, strains, edit rng)
+      }
+    }
+
     count = [1, 3, 3, 12][rng.below(4)]
-    expected = atlas.ways(place, phrase, count)
-    veteran.prepare(question, questions - question)
+    expected = atlas.answer(place, question, count)
+    veteran.prepare(number, total - number)
     var newcomer = copy unasked
-    expect newcomer.ways(Question { floor, phrase }, count) == expected
-    expect veteran.ways(Question { floor, phrase }, count) == expected
+    expect newcomer.ways(question, count) == expected
+    expect veteran.ways(question, count) == expected
     expect veteran.fewest_beats(Question { floor }) == atlas.fewest_beats(place)
     newcomer = copy unasked
     expect newcomer.fewest_beats(Question { floor }) == atlas.fewest_beats(place)
   }
 }
 
+fn Turn.has_phrase(self) -> Bool { @number % 2 == 1 }
+
+fn ask_without_music(floor: Floor, turn: Turn, longest_phrase: Size, edit rng: Rng) -> Question {
+  if not turn.has_phrase() { return Question { floor } }
+  Question { floor, phrase: min(rng.below(longest_phrase) + 1, max_phrase_beats) }
+}
+
+// The strains are taken in turn, with all sorts of counts. Most of the phrases end with a strain.
+fn ask_in_time(start: Floor, turn: Turn, strains: [Strain], edit rng: Rng) -> Question {
+  strain = strains[turn.number * strains.size / turn.total]
+  count = rng.below(600) * [1, 2, 2][turn.number % 3]
+  ending = (count + 1 + rng.below(96)).round_up(if turn.number % 8 == 1 { 1 } else { strain })
+  floor = Floor { ..start, count, strain }
+  Question { floor, phrase: if turn.has_phrase() { ending - count } else { none } }
+}
+
+// Three times out of four it's a figure that can be danced, and otherwise any in the book.
+fn choose_figure(book: Book, taught: [Size], floor: Floor, edit rng: Rng) -> Size {
+  possible = taught.filter(number => model.step(book.figures[number], floor) is not none)
+  if possible.is_empty() or rng.below(4) == 0 { return rng.below(book.figures.size) }
+  possible[rng.below(possible.size)]
+}
+
+// Questions without a strain come first, and then those with each of these.
+fn ask_with_first(
+  book: Book,
+  start: Floor,
+  first: Size,
+  turn: Turn,
+  strains: [Strain],
+  edit rng: Rng,
+) -> Question {
+  strain = strains.get(turn.number * (strains.size + 1) / turn.total - 1)
+  count = 2 * rng.below(300)
+  ending = (count + book.figures[first].beats + 2 * rng.below(48)).round_up(strain else 1)
+  floor = Floor { ..start, count, strain }
+  Question { floor, phrase: if turn.has_phrase() { ending - count } else { none }, first }
+}
+
+fn compare_on_real_figures(mix: Mix, total: Size) {
+  example = squares()
+  taught = each(samples.beginners(example), samples.symmetric_class(example))
+  compare_with_plain(example, taught, samples.home(example), mix, total)
+}
+
 test "the ways are the plain version's, on small books" (sketch: Sketch) {
   set_time_limit(120s)
-  compare_with_plain(sketch.book(), sketch.taught(), sketch.start(), 300, 8)
+  compare_with_plain(sketch.book(), sketch.taught(), sketch.start(), :without_music(300), 8)
 }
 
 test "the ways are the plain version's, on books that reach most arrangements" {
@@ -81,22 +143,20 @@ test "the ways are the plain version's, on books that reach most arrangements" {
   seed = each(0..6)
   lengths: List<List<Int>> = [[2, 3, 5, 8, 11, 16], [4, 6, 16], [7, 90, 255]]
   book = model.tangle(u64(seed), lengths[seed % 3])
-  home = samples.home(book)
-  compare_with_plain(book, model.every_figure(book), home, 3 * lengths[seed % 3].sum(), 40)
+  mix: Mix = :without_music(3 * lengths[seed % 3].sum())
+  compare_with_plain(book, model.every_figure(book), samples.home(book), mix, 40)
 }
 
 test "the ways are the plain version's, on real figures" {
   set_time_limit(120s)
-  example = squares()
-  taught = each(samples.beginners(example), samples.symmetric_class(example))
-  compare_with_plain(example, taught, samples.home(example), 128, 40)
+  compare_on_real_figures(:without_music(128), 40)
 }
 
 fn compare_every_alternative(book: Book, taught: [Size], start: Floor) {
   var atlas = Atlas.new(book, taught, start), caller = Caller.new(book, taught)
   for place in 0..atlas.floors.size {
-    expect caller.ways(Question { floor: atlas.floors[place] }, 1000)
-      == atlas.ways(place, none, 1000)
+    question = Question { floor: atlas.floors[place] }
+    expect caller.ways(question, 1000) == atlas.answer(place, question, 1000)
   }
 }
 
@@ -112,36 +172,17 @@ test "every alternative is the plain version's, from every floor that the beginn
   compare_every_alternative(example, samples.beginners(example), home)
 }
 
-// Asks about floors all over the book, with these strains and all sorts of counts. Half of the
-// questions have a phrase, and most of those end with a strain.
-fn compare_in_time(book: Book, taught: [Size], start: Floor, strains: [Strain], questions: Size) {
-  var atlas = Atlas.new(book, taught, start), rng = random.new(1), caller = Caller.new(book, taught)
-  for question in 0..questions {
-    place = rng.below(min(atlas.floors.size, 1 << min(question, 30)))
-    strain = strains[question * strains.size / questions]
-    floor = Floor { ..atlas.floors[place], count: rng.below(600) * [1, 2, 2][question % 3], strain }
-    ending = (floor.count + 1 + rng.below(96)).round_up(if question % 8 == 1 { 1 } else { strain })
-    phrase: PhraseBeats? = if question % 2 == 0 { none } else { ending - floor.count }
-    count = [1, 3, 3, 12][rng.below(4)]
-    expect caller.ways(Question { floor, phrase }, count)
-      == atlas.ways_in_time(place, strain, floor.count, phrase, count)
-  }
-}
-
 test "the ways in time are the plain version's, on small books" (
   sketch: Sketch,
   strains: [Strain; 2],
 ) {
   set_time_limit(120s)
-  compare_in_time(sketch.book(), sketch.taught(), sketch.start(), strains, 8)
+  compare_with_plain(sketch.book(), sketch.taught(), sketch.start(), :in_time(strains.list()), 8)
 }
 
 test "the ways in time are the plain version's, on real figures" {
   set_time_limit(120s)
-  example = squares()
-  taught = each(samples.beginners(example), samples.symmetric_class(example))
-  home = samples.home(example)
-  compare_in_time(example, taught, home, [16, 8, 4, 10, 64, 31], 36)
+  compare_on_real_figures(:in_time([16, 8, 4, 10, 64, 31]), 36)
 }
 
 test "every way fits the music, none is missed, and none is quicker" (
@@ -217,58 +258,17 @@ test "strains of one beat change nothing about a phrase" (sketch: Sketch, beats:
   expect caller.ways(in_time, 5) == caller.ways(free, 5)
 }
 
-// Chooses a figure that can be danced in three questions out of four, and otherwise any in the
-// book. Questions without a strain come first, and then those with each of these.
-fn compare_with_first(
-  book: Book,
-  taught: [Size],
-  start: Floor,
-  strains: [Strain],
-  questions: Size,
-) {
-  var atlas = Atlas.new(book, taught, start), rng = random.new(1), caller = Caller.new(book, taught)
-  for question in 0..questions {
-    place = rng.below(min(atlas.floors.size, 1 << min(question, 30)))
-    possible = taught.filter(n => model.step(book.figures[n], atlas.floors[place]) is not none)
-    choices = if possible.is_empty() or rng.below(4) == 0 {
-      model.every_figure(book)
-    } else {
-      possible
-    }
-
-    first = choices[rng.below(choices.size)]
-    strain = strains.get(question * (strains.size + 1) / questions - 1)
-    floor = Floor { ..atlas.floors[place], count: 2 * rng.below(300), strain }
-    ending = floor.count + book.figures[first].beats + 2 * rng.below(48)
-    phrase: PhraseBeats? = if question % 2 == 0 {
-      none
-    } else {
-      ending.round_up(strain else 1) - floor.count
-    }
-
-    count = [1, 3, 3, 12][rng.below(4)]
-    expect caller.ways(Question { floor, phrase, first }, count)
-      == if strain is some(beats) {
-        atlas.ways_in_time(place, beats, floor.count, phrase, count, first)
-      } else {
-        atlas.ways(place, phrase, count, first)
-      }
-  }
-}
-
 test "the ways with a chosen figure are the plain version's, on small books" (
   sketch: Sketch,
   strain: Strain,
 ) {
   set_time_limit(120s)
-  compare_with_first(sketch.book(), sketch.taught(), sketch.start(), [strain], 12)
+  compare_with_plain(sketch.book(), sketch.taught(), sketch.start(), :with_first([strain]), 12)
 }
 
 test "the ways with a chosen figure are the plain version's, on real figures" {
   set_time_limit(120s)
-  example = squares()
-  taught = each(samples.beginners(example), samples.symmetric_class(example))
-  compare_with_first(example, taught, samples.home(example), [16, 8], 90)
+  compare_on_real_figures(:with_first([16, 8]), 90)
 }
 
 test "every way begins with the chosen figure, none is missed, and none is quicker" (

@@ -3,7 +3,7 @@
 import ./book { Book }
 import ./figure { Position }
 import ./model
-import ./question { Floor }
+import ./question { Floor, Question }
 import ./referee { Step, Way }
 
 // `next` is a place in the list of floors.
@@ -60,14 +60,15 @@ pub fn Atlas.fewest_beats(self, floor: Size) -> Int? {
   if @distances[floor] == no_way { none } else { @distances[floor] }
 }
 
+// `start` is the place of the question's floor, apart from its count and its strain.
+pub fn Atlas.answer(edit self, start: Size, question: Question, count: Size) -> List<Way> {
+  Question { floor, phrase, first } = question
+  strain = floor.strain else return @ways(start, phrase, count, first)
+  @ways_in_time(start, strain, floor.count, phrase, count, first)
+}
+
 // `first` is the figure that every way has to begin with, if one has been chosen.
-pub fn Atlas.ways(
-  edit self,
-  start: Size,
-  phrase: Size?,
-  count: Size,
-  first: Size? = none,
-) -> List<Way> {
+fn Atlas.ways(edit self, start: Size, phrase: Size?, count: Size, first: Size?) -> List<Way> {
   var opening: Route = []
   if first is some(figure) {
     opening.push(@options[start].first_where(option => option.figure == figure) else return [])
@@ -85,14 +86,14 @@ pub fn Atlas.ways(
 }
 
 // Returns the ways that fit the music, for the phrase or else for the quickest length that has any.
-pub fn Atlas.ways_in_time(
+fn Atlas.ways_in_time(
   edit self,
   start: Size,
   strain: Int,
   beats_gone: Int,
   phrase: Size?,
   count: Size,
-  first: Size? = none,
+  first: Size?,
 ) -> List<Way> {
   var found = List<Way>()
   @known_fits.clear()
