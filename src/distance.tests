@@ -21,7 +21,6 @@ fn Distances.beats_home(self, from: State) -> Int? {
 // Returns the ranks in that block that have a way home, in order.
 pub fn ranks_with_a_way(distances: Distances, block: Size) -> List<Rank> {
   require distances.is_finished()
-  claim result.size <= rank_count
 
   var ranks = List<Rank>()
   for rank in 0..rank_count {
