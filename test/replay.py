@@ -68,7 +68,13 @@ def read_book():
     return shapes, home, figures
 
 
+def read_class(name):
+    text = re.sub("#.*", "", (EXAMPLES / f"{name}.class").read_text())
+    return [line for line in text.split("\n") if line]
+
+
 SHAPES, HOME, FIGURES = read_book()
+BEGINNERS = read_class("beginners")
 
 
 def dance(figure, floor, hand):
@@ -156,6 +162,15 @@ def checked_ways(taught, start, start_hand, *options, strain=None, start_count=0
     return totals
 
 
+def wander(rng, names, chance_of_more, may_end_at_home=False):
+    """Dances some of these figures from home, and returns the floor, the hand and the count."""
+    floor, hand, count = HOME, "", 0
+    while (floor == HOME and not may_end_at_home) or rng.random() < chance_of_more:
+        figure = FIGURES[rng.choice([name for name in names if dance(FIGURES[name], floor, hand)])]
+        (floor, hand), count = dance(figure, floor, hand), count + figure.beats
+    return floor, hand, count
+
+
 def check_scrambles(rng):
     """With every figure, the example book can mend any arrangement in any of its formations."""
     for shape in SHAPES:
@@ -175,11 +190,7 @@ def check_classes(rng):
     symmetric = [name for name in FIGURES if not name.startswith("L1")]
     outcomes = set()
     for _ in range(12):
-        start, hand = HOME, ""
-        while start == HOME or rng.random() < 0.85:
-            start, hand = rng.choice([
-                after for name in symmetric if (after := dance(FIGURES[name], start, hand))
-            ])
+        start, hand, _ = wander(rng, symmetric, 0.85)
         taught = [name for name in symmetric if rng.random() < 0.7]
         totals = checked_ways(taught, start, hand)
         assert (totals[0] if totals else None) == fewest_beats(taught, start, hand), (taught, start)
@@ -189,16 +200,11 @@ def check_classes(rng):
 
 def check_music(rng):
     """With a strain, a class gets the quickest ways that fit, if it has any."""
-    beginners = re.sub("#.*", "", (EXAMPLES / "beginners.class").read_text())
-    taught = [name for name in beginners.split("\n") if name]
     outcomes = set()
     for strain in [4, 6, 8, 10, 12, 16, 16, 16, 31, 32, 64]:
-        start, hand, count = HOME, "", 0
-        while start == HOME or rng.random() < 0.7:
-            name = rng.choice([name for name in taught if dance(FIGURES[name], start, hand)])
-            (start, hand), count = dance(FIGURES[name], start, hand), count + FIGURES[name].beats
-        totals = checked_ways(taught, start, hand, strain=strain, start_count=count)
-        fewest = fewest_in_time(taught, start, hand, strain, count)
+        start, hand, count = wander(rng, BEGINNERS, 0.7)
+        totals = checked_ways(BEGINNERS, start, hand, strain=strain, start_count=count)
+        fewest = fewest_in_time(BEGINNERS, start, hand, strain, count)
         assert set(totals) == {fewest} - {None}, (start, hand, strain, count)
         outcomes.add(bool(totals))
     assert outcomes == {False, True}
@@ -206,22 +212,17 @@ def check_music(rng):
 
 def check_choices(rng):
     """A chosen figure gets the quickest way that begins with it, if any does."""
-    beginners = re.sub("#.*", "", (EXAMPLES / "beginners.class").read_text())
-    taught = [name for name in beginners.split("\n") if name]
     outcomes = set()
     for strain in [None, None, None, 8, 16, 16, 32]:
-        start, hand, count = HOME, "", 0
-        while rng.random() < 0.7:
-            name = rng.choice([name for name in taught if dance(FIGURES[name], start, hand)])
-            (start, hand), count = dance(FIGURES[name], start, hand), count + FIGURES[name].beats
+        start, hand, count = wander(rng, BEGINNERS, 0.7, may_end_at_home=True)
         possible = [name for name in FIGURES if dance(FIGURES[name], start, "")]
-        for first in rng.sample(possible, min(len(possible), 4)) + [rng.choice(taught)]:
+        for first in rng.sample(possible, min(len(possible), 4)) + [rng.choice(BEGINNERS)]:
             beats, after = FIGURES[first].beats, dance(FIGURES[first], start, hand)
             rest = None
-            if first in taught and after and is_in_time(strain or 1, count, beats):
-                rest = fewest_in_time(taught, *after, strain or 1, count + beats)
+            if first in BEGINNERS and after and is_in_time(strain or 1, count, beats):
+                rest = fewest_in_time(BEGINNERS, *after, strain or 1, count + beats)
             music = {"strain": strain, "start_count": count} if strain else {}
-            totals = checked_ways(taught, start, hand, first=first, **music)
+            totals = checked_ways(BEGINNERS, start, hand, first=first, **music)
             assert totals[:1] == ([] if rest is None else [beats + rest]), (start, hand, first)
             outcomes.add(bool(totals))
     assert outcomes == {False, True}
