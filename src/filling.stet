@@ -60,10 +60,6 @@ simd fn walk_home(
   // The last so many branches on the path were sprouted by this walk.
   var fresh: Size = 0
   while tree.left > 0 {
-    invariant distances.is_sound(graph),
-      guide.is_sound(graph),
-      guide.timetable.strain == old guide.timetable.strain
-
     // If a plain phrase has a way, the tree never loses the last of them.
     invariant if guide.is_plain() { tree.keeps_ways(graph, fresh, has_way) }
 

@@ -115,6 +115,8 @@ pub fn Timetable.cover(edit self, graph: Graph, beats: Size) {
     var layer = List<Size>()
     for block in 0..@exits.size {
       invariant @is_sound(graph), @layers.size > 0, layer.size == block
+
+      // The blocks that are done have every way of this many beats.
       invariant misses_no_way(layer, @sets, graph, @layers.size, @strain)
 
       goal = @next_goal(block)
